@@ -1,0 +1,45 @@
+test "a long vowel mark or a glottal stop makes another word" {
+  expect spelling_of("tama") != spelling_of("tamā")
+  expect spelling_of("ai") != spelling_of("ʻai")
+  expect spelling_of("lou") != spelling_of("lo'u")
+  expect spelling_of("ʻaiga") != spelling_of("ʻāiga")
+  expect spelling_of("tamâ") != spelling_of("tamā")
+}
+
+test "the way that a word was typed doesn't" {
+  expect spelling_of(each("LOʻU", "lo'u", "Lo’u", "lo‘u", "lo`u")) == "loʻu"
+}
+
+expect spelling_of("TAMA\u{304}") == "tamā"
+expect spelling_of("ta\u{AD}mā\u{200B}") == "tamā"
+expect bare_letters("ʻāiga") == "aiga"
+expect capitalized_like("Aiga", "ʻāiga") == "ʻĀiga"
+expect capitalized_like("'O", "o") == "O"
+expect capitalized_like("talofa", "tālofa") == "tālofa"
+
+type Sound = short_a | long_a | short_o | long_o | glottal | t
+
+table ways_to_type(sound: Sound) -> List<Text> {
+  :short_a => ["a", "A"]
+  :long_a  => ["ā", "Ā", "a\u{304}", "A\u{304}"]
+  :short_o => ["o", "O"]
+  :long_o  => ["ō", "Ō", "o\u{304}"]
+  :glottal => ["ʻ", "'", "’", "‘", "ʼ"]
+  :t       => ["t", "T"]
+}
+
+fn typed(keys: [(Sound, u8)]) -> Text {
+  keys.map(((sound, way)) => ways_to_type(sound)[Int(way) % ways_to_type(sound).size]).join("")
+}
+
+test "changing one sound changes the spelling, and retyping it doesn't" (
+  before: List<(Sound, u8)>,
+  one: (Sound, u8),
+  other: (Sound, u8),
+  after: List<(Sound, u8)>,
+) {
+  first = spelling_of(typed(before + [one] + after))
+  second = spelling_of(typed(before + [other] + after))
+  expect (first == second) == (one.0 == other.0)
+  expect first != spelling_of(typed(before + after))
+}
