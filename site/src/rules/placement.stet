@@ -1,0 +1,148 @@
+// The page's main rule: a sentence is never placed before all its words and set phrases have been
+// taught.
+import ./course { Course, Entry }
+import ./pieces { Word }
+
+// The rule itself, which the code below is proved against. A word that's part of a set phrase is
+// taught with that phrase. A set phrase has to be taught even if each of its words already has
+// been.
+pub spec fn is_ready(course: Course, words: [Word], lesson: Int) -> Bool {
+  phrases_are_taught = every phrase in course.phrases {
+    every start in 0..words.size {
+      if occurs(phrase, words, start) { phrase.lesson <= lesson }
+    }
+  }
+
+  words_are_taught = every at in 0..words.size {
+    is_in_phrase(course, words, at)
+      or (course.words.get(words[at].spelling) is some(entry) and entry.lesson <= lesson)
+  }
+
+  words.size > 0 and phrases_are_taught and words_are_taught
+}
+
+spec fn is_in_phrase(course: Course, words: [Word], at: Int) -> Bool {
+  any phrase in course.phrases {
+    any start in 0..words.size {
+      occurs(phrase, words, start) and start <= at < start + phrase.spellings.size
+    }
+  }
+}
+
+spec fn occurs(phrase: Entry, words: [Word], start: Int) -> Bool {
+  0 <= start
+    and start + phrase.spellings.size <= words.size
+    and every k in 0..phrase.spellings.size {
+      words[start + k].spelling == phrase.spellings[k]
+        and (k == 0 or not words[start + k].follows_stop)
+    }
+}
+
+// A place where a sentence uses an entry of the word lists.
+pub data Use { entry: Entry, start: Size }
+
+pub fn Use.covers(self, at: Int) -> Bool { @start <= at and at - @start < @entry.spellings.size }
+
+pub data Reading {
+  uses: List<Use>,
+  // These are the positions of the words that no lesson teaches.
+  untaught: List<Size>,
+  earliest: Int?,
+}
+
+pub fn read_sentence(course: Course, words: [Word]) -> Reading {
+  // A lesson is ready for the sentence exactly if it's the earliest or comes after it.
+  claim every lesson: Int {
+    is_ready(course, words, lesson) == (result.earliest is some(earliest) and earliest <= lesson)
+  }
+
+  claim every at in 0..words.size {
+    result.untaught.has(at)
+      == (not is_in_phrase(course, words, at) and not course.words.has(words[at].spelling))
+  }
+
+  phrases = phrases_in(course, words)
+  loose = outside_phrases(phrases, words.size)
+  prove every at in 0..words.size { loose.has(at) == not is_in_phrase(course, words, at) }
+
+  untaught = loose.filter(at => not course.words.has(words[at].spelling))
+  uses = phrases + listed_words(course, words, loose)
+  earliest = if untaught.is_empty() { last_lesson(uses) } else { none }
+  Reading { uses, untaught, earliest }
+}
+
+fn last_lesson(uses: [Use]) -> Int? {
+  claim (result is none) == uses.is_empty()
+  claim if result is some(last) {
+    (every use in uses { use.entry.lesson <= last })
+      and any use in uses { use.entry.lesson == last }
+  }
+
+  uses.map(use => use.entry.lesson).max()
+}
+
+fn outside_phrases(phrases: [Use], word_count: Size) -> List<Size> {
+  claim every at in result { at < word_count }
+  claim every at in 0..word_count {
+    result.has(at) == not any use in phrases { use.covers(at) }
+  }
+
+  var loose = List<Size>()
+  for at in 0..word_count {
+    if not phrases.any(use => use.covers(at)) { loose.push(at) }
+  }
+
+  loose
+}
+
+fn listed_words(course: Course, words: [Word], positions: [Size]) -> List<Use> {
+  require positions.all(at => at < words.size)
+  claim every use in result {
+    positions.has(use.start) and course.words.get(words[use.start].spelling) == use.entry
+  }
+
+  claim every at in positions {
+    if course.words.get(words[at].spelling) is some(entry) { result.has(Use { entry, start: at }) }
+  }
+
+  var found = List<Use>()
+  for at in positions {
+    if course.words.get(words[at].spelling) is some(entry) { found.push(Use { entry, start: at }) }
+  }
+
+  found
+}
+
+// Finds every set phrase in a sentence, including those that overlap.
+fn phrases_in(course: Course, words: [Word]) -> List<Use> {
+  claim every use in result {
+    course.phrases.has(use.entry) and use.start < words.size and occurs(use.entry, words, use.start)
+  }
+
+  claim every start in 0..words.size {
+    every entry in course.phrases {
+      if occurs(entry, words, start) { result.has(Use { entry, start }) }
+    }
+  }
+
+  var found = List<Use>()
+  for start in 0..words.size {
+    for entry in course.phrases {
+      if starts_at(entry, words, start) { found.push(Use { entry, start }) }
+    }
+  }
+
+  found
+}
+
+fn starts_at(phrase: Entry, words: [Word], start: Size) -> Bool {
+  claim result == occurs(phrase, words, start)
+
+  if phrase.spellings.size > words.size - start { return false }
+  for k, spelling in phrase.spellings {
+    word = words[start + k]
+    if word.spelling != spelling or (k > 0 and word.follows_stop) { return false }
+  }
+
+  true
+}

@@ -1,0 +1,137 @@
+// Reads the course's word lists, as the reviewer pastes them:
+//
+//     Lesson 1: Greetings
+//     tālofa = hello
+//     ʻioe, leai
+//     Names: Sina, Pita
+import unicode
+import ./course { Course, Entry, Lesson }
+import ./pieces { is_stop, pieces_of, words_of }
+
+pub type Trouble = unclear_heading | no_lesson | no_word | repeated(written: Text, lesson: Int)
+pub data Problem { line: Int, trouble: Trouble }
+
+pub fn Problem.message(self) -> Text {
+  match @trouble {
+    :unclear_heading =>
+      "This may be a heading. Write one as “Lesson 3”, or a word as “word = meaning”."
+    :no_lesson => "These words are left out until a heading such as “Lesson 3” is above them."
+    :no_word => "No word comes before the meaning, so this is left out."
+    :repeated(written, lesson) => "“{written}” is listed twice. It counts from Lesson {lesson}."
+  }
+}
+
+pub data WordLists { course: Course, problems: List<Problem> }
+
+type Line = blank | heading(Lesson) | unclear | entries
+
+const heading_words: List<Text> = ["lesson", "lesona", "unit", "week", "chapter"]
+const decoration = ascii_set("#* ")
+const meaning_marks: List<Text> = ["=", "\t", "|", ":", "(", " - ", " – ", " — "]
+
+pub fn read_word_lists(text: Str) -> WordLists {
+  var lessons = Map<Int, Lesson>(), listed = List<(Int, Entry)>(), problems = List<Problem>()
+  var current: Int? = none
+  for index, raw_line in text.lines() {
+    line = unicode.trim(raw_line)
+    match kind_of(line) {
+      :blank => {}
+      :heading(lesson) => {
+        _ = lessons.get_or_insert(lesson.number, lesson)
+        current = lesson.number
+      }
+      // If this was meant as a heading, the words below it mustn't join the lesson above.
+      :unclear => {
+        problems.push(Problem { line: index + 1, trouble: :unclear_heading })
+        current = none
+      }
+      :entries => if current is some(lesson) {
+        entries = entries_on(line, lesson)
+        if entries.is_empty() {
+          problems.push(Problem { line: index + 1, trouble: :no_word })
+        }
+
+        for entry in entries { listed.push((index + 1, entry)) }
+      } else {
+        problems.push(Problem { line: index + 1, trouble: :no_lesson })
+      }
+    }
+  }
+
+  course = gather(lessons.values(), listed, edit problems)
+  WordLists { course, problems: problems.sorted_by(problem => problem.line) }
+}
+
+// An entry that's listed twice belongs to the earlier lesson, wherever that is in the text.
+fn gather(lessons: [Lesson], listed: [(Int, Entry)], edit problems: List<Problem>) -> Course {
+  var firsts = Map<Text, Entry>()
+  for (line, entry) in listed.sorted_by(((_, entry)) => entry.lesson) {
+    if firsts.get(entry.key()) is some(first) {
+      problems.push(Problem { line, trouble: :repeated(entry.written, first.lesson) })
+    } else {
+      firsts[entry.key()] = entry
+    }
+  }
+
+  Course {
+    lessons: lessons.sorted_by(lesson => lesson.number),
+    words: firsts.filter((_, entry) => entry.spellings.size == 1),
+    phrases: firsts.values().filter(entry => entry.spellings.size > 1),
+  }
+}
+
+fn kind_of(line: Str) -> Line {
+  if words_of(pieces_of(line)).is_empty() { return :blank }
+
+  (label, rest) = unicode.split_prefix_where(line.trim_start_chars(decoration), unicode.is_letter)
+  is_labeled = heading_words.has(label.lower_ascii())
+  if is_labeled and numbered(rest.trim()) is some(lesson) {
+    return if line.has('=') { :unclear } else { :heading(lesson) }
+  }
+
+  if line.has('=') or names_on(line) is not none { return :entries }
+
+  // A course may teach the word "lesona" itself.
+  has_label = is_labeled and label != "lesona" and not rest.is_empty()
+  has_number = split_meaning(line).0.bytes.any(byte => byte.is_digit())
+  if has_label or has_number or line.starts_with("#") { :unclear } else { :entries }
+}
+
+// Reads "3: Family". Neither "3a" nor "3.1" will do, since either would be merged with Lesson 3.
+fn numbered(text: Str) -> Lesson? {
+  (digits, rest) = unicode.split_prefix_where(text, c => c.is_digit())
+  number = try digits.to_int()
+  (joint, title) = unicode.split_prefix_where(rest, c => c.is_space() or ":.-–—*".contains("{c}"))
+  runs_on = joint.is_empty() or (joint is "." | "-" and title.get(0) is some('0'..='9'))
+  if runs_on and not title.is_empty() { return none }
+
+  Lesson { number, title: title.trim_end_chars(decoration) }
+}
+
+fn names_on(line: Str) -> Str? {
+  (label, names) = line.cut(':')
+  if label.trim().equals_no_case_ascii("names") { names } else { none }
+}
+
+fn entries_on(line: Str, lesson: Int) -> List<Entry> {
+  names = names_on(line)
+  (samoan, meaning) = split_meaning(names else line)
+  unicode.split_where(samoan, c => c is ',' | '/' or is_stop(c)).filter_map(written => {
+    spellings = words_of(pieces_of(written)).map(word => word.spelling)
+    if spellings.is_empty() { return none }
+    Entry {
+      kind: if names is not none { :name } else if spellings.size > 1 { :phrase } else { :word },
+      spellings,
+      written: unicode.trim(written),
+      meaning,
+      lesson,
+    }
+  })
+}
+
+// Splits a line at the first mark that sets off a meaning.
+fn split_meaning(line: Str) -> (Str, Str) {
+  mark = meaning_marks.min_by(mark => line.cut_text(mark).0.size) else panic("there are marks")
+  (samoan, some(meaning)) = line.cut_text(mark) else return (line, "")
+  (samoan, if mark == "(" { line[samoan.size..] } else { meaning.trim() })
+}

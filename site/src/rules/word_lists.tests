@@ -1,0 +1,63 @@
+fn listing(text: Str) -> List<Text> {
+  read_word_lists(text).course
+    .entries()
+    .map(it => "{it.lesson} {it.kind.name} {it.written}={it.meaning}")
+}
+
+fn troubles(text: Str) -> List<(Int, Trouble)> {
+  read_word_lists(text).problems.map(problem => (problem.line, problem.trouble))
+}
+
+test "words, names and set phrases are read with their lessons and meanings" {
+  text =
+    "Lesson 1: Greetings\r\nʻO ā mai ʻoe? = how are you, friend\r\nʻioe, leai\n\n---\nNames: Sina\n"
+      + "## LESONA 2\ntamā\tfather\ntinā - mother\nfale (house)"
+  expect listing(text) == [
+    "1 word ʻioe=",
+    "1 word leai=",
+    "1 name Sina=",
+    "1 phrase ʻO ā mai ʻoe=how are you, friend",
+    "2 word tamā=father",
+    "2 word tinā=mother",
+    "2 word fale=(house)",
+  ]
+  expect read_word_lists(text).course.lessons.map(it => it.heading())
+    == ["Lesson 1: Greetings", "Lesson 2"]
+  expect troubles(text) == []
+}
+
+test "lessons go by their numbers, and a repeated word belongs to the earlier one" {
+  text = "Lesson 10\nfale = building\ntamā\nLesson 9\nFale = house\ntama"
+  expect listing(text) == ["9 word Fale=house", "9 word tama=", "10 word tamā="]
+  expect read_word_lists(text).course.lessons.map(it => it.number) == [9, 10]
+  expect troubles(text) == [(2, :repeated("fale", 9))]
+}
+
+test "words under a heading that can't be read don't join the lesson above" {
+  heading = each(
+    "Lesson Two",
+    "Lesona Lua",
+    "Lesson 1b",
+    "Lesson 2 = Food",
+    "Lesson 1.2",
+    "Part 2",
+    "2. Food",
+    "# Food",
+    "Lesson 99999999999999999999",
+  )
+  text = "Lesson 1\nfale\n{heading}\ntalo"
+  expect listing(text) == ["1 word fale="]
+  expect troubles(text) == [(3, :unclear_heading), (4, :no_lesson)]
+}
+
+test "the word for a lesson, and a numeral, can still be taught" {
+  expect listing("Lesson 1\nlesona, tusi\n5 = lima\nlima: 5")
+    == ["1 word lesona=", "1 word tusi=", "1 word 5=lima", "1 word lima=5"]
+}
+
+expect troubles("fale\nLesson 1\n= house") == [(1, :no_lesson), (3, :no_word)]
+
+test "any text can be read, and every entry is in a lesson" (parts: List<Text>) {
+  course = read_word_lists("Lesson 1\n" + parts.join("\nLesson ")).course
+  expect course.entries().all(entry => course.has_lesson(entry.lesson))
+}
