@@ -1,0 +1,148 @@
+// All that the reviewer has pasted and decided. This is what's saved, and the rest is worked out
+// from it.
+import json { Json }
+import ./pieces { pieces_of, words_of }
+import ./submissions { Submission }
+
+pub type Decision is Json = waiting | accepted(lesson: Int) | returned(note: Text)
+
+pub data Sentence is Json {
+  // This is what the volunteer wrote, and `samoan` differs only if the reviewer has corrected it.
+  original: Text,
+  samoan: Text,
+  english: Text = "",
+  volunteer: Text = "",
+  decision: Decision = :waiting,
+  // The reviewer has said that the word at each of these positions is the course's word given here.
+  confirmed: Map<Int, Text> = Map(),
+}
+
+pub type Target = Int where 1 <= it <= 999, "Choose a number from 1 to 999."
+
+pub type Desk {
+  pub readonly word_lists: Text,
+  pub readonly sentences: Map<Int, Sentence>,
+  // The reviewer has said that each of these spellings is the course's word, in every sentence.
+  pub readonly confirmed: Map<Text, Text> = Map(),
+  pub readonly sentences_per_lesson: Target = 10,
+  pub readonly examples_per_word: Target = 2,
+  next_id: Int = 1,
+}
+  claim every id, _ in @sentences { id < @next_id }
+
+pub Desk is Json
+
+pub fn Desk.new() -> Desk { Desk { word_lists: "", sentences: Map() } }
+
+// Each of these is something that the reviewer does. The page makes none of them by itself.
+pub type Change =
+  | add(List<Submission>)
+  | remove(id: Int)
+  | decide(id: Int, decision: Decision)
+  | correct(id: Int, samoan: Text, english: Text)
+  | confirm_here(id: Int, position: Int, taught: Text?)
+  | confirm_everywhere(written: Text, taught: Text?)
+  | set_word_lists(Text)
+  | set_sentences_per_lesson(Target)
+  | set_examples_per_word(Target)
+
+pub fn Desk.apply(edit self, change: Change) {
+  // Only her own correction changes a sentence's Samoan, and nothing changes the original.
+  claim every id, before in old @sentences {
+    if @sentences.get(id) is some(after) {
+      after.original == before.original
+        and (after.samoan == before.samoan
+          or (change is :correct(corrected, samoan, _)
+            and corrected == id
+            and after.samoan == samoan))
+    } else {
+      change == :remove(id)
+    }
+  }
+
+  // A new sentence is just as it was pasted, and has nothing decided or confirmed.
+  claim every id, sentence in @sentences {
+    (old @sentences).has(id)
+      or (change is :add(pasted) and any submission in pasted { sentence == fresh(submission) })
+  }
+
+  claim @word_lists == if change is :set_word_lists(text) { text } else { old @word_lists }
+
+  // No two spellings are joined unless she says so.
+  claim every written, taught in @confirmed {
+    (old @confirmed).get(written) == taught or change == :confirm_everywhere(written, taught)
+  }
+
+  claim every id, before in old @sentences {
+    if @sentences.get(id) is some(after) {
+      every position, taught in after.confirmed {
+        before.confirmed.get(position) == taught or change == :confirm_here(id, position, taught)
+      }
+    }
+  }
+
+  match change {
+    :add(pasted) => @add(pasted)
+    :remove(id) => @sentences.retain((other, _) => other != id)
+    :decide(id, decision) => if edit @sentences.get(id) is some(sentence) {
+      sentence.decision = decision
+    }
+    :correct(id, samoan, english) => if edit @sentences.get(id) is some(sentence) {
+      sentence.correct(samoan, english)
+    }
+    :confirm_here(id, position, taught) => if edit @sentences.get(id) is some(sentence) {
+      set_or_remove(edit sentence.confirmed, position, taught)
+    }
+    :confirm_everywhere(written, taught) => set_or_remove(edit @confirmed, written, taught)
+    :set_word_lists(text) => @word_lists = text
+    :set_sentences_per_lesson(count) => @sentences_per_lesson = count
+    :set_examples_per_word(count) => @examples_per_word = count
+  }
+}
+
+fn set_or_remove<K: Key + Copy + Owned>(edit confirmed: Map<K, Text>, key: K, taught: Text?) {
+  if taught is some(spelling) { confirmed[key] = spelling } else { confirmed.swap_remove(key) }
+}
+
+fn fresh(submission: Submission) -> Sentence {
+  claim result.samoan == submission.samoan and result.original == submission.samoan
+  claim result.decision == :waiting and result.confirmed.is_empty()
+
+  Submission { samoan, english, volunteer } = submission
+  Sentence { original: samoan, samoan, english, volunteer }
+}
+
+fn Desk.add(edit self, pasted: [Submission]) {
+  for submission in @unseen(pasted) {
+    @sentences[@next_id] = fresh(submission)
+    @next_id += 1
+  }
+}
+
+// Leaves out what's already here, letter for letter, so that a growing list can be pasted again.
+pub fn Desk.unseen(self, pasted: [Submission]) -> List<Submission> {
+  claim every submission in result { pasted.has(submission) }
+
+  var seen = Set<(Text, Text)>(), unseen = List<Submission>()
+  for _, sentence in @sentences {
+    seen.add((sentence.original, sentence.english))
+    seen.add((sentence.samoan, sentence.english))
+  }
+
+  for submission in pasted {
+    if seen.add((submission.samoan, submission.english)) { unseen.push(submission) }
+  }
+
+  unseen
+}
+
+// A corrected sentence has to be accepted afresh. A confirmation stays only if its word is where it
+// was, since it could otherwise pass to a word that the reviewer never looked at.
+fn Sentence.correct(edit self, samoan: Str, english: Str) {
+  before = words_of(pieces_of(@samoan))
+  after = words_of(pieces_of(samoan))
+  @confirmed.retain((at, _) => before.size == after.size and before.get(at) == after.get(at))
+  @samoan = samoan
+  @english = english
+  @decision = :waiting
+}

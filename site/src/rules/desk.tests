@@ -1,0 +1,40 @@
+import ./submissions { read_submissions }
+
+fn desk_with(pasted: Str) -> Desk {
+  var desk = Desk()
+  desk.apply(:add(read_submissions(pasted, "")))
+  desk
+}
+
+test "a sentence that's pasted again is left out, unless a mark or its English differs" {
+  var desk = desk_with("Le tama. | The boy.\nLe tama. | The boy.")
+  desk.apply(
+    :add(read_submissions("Le tama. | The boy.\nLe tamā. | The boy.\nLe tama. | A boy.", ""))
+  )
+  expect desk.sentences.values().map(it => "{it.samoan} {it.english}")
+    == ["Le tama. The boy.", "Le tamā. The boy.", "Le tama. A boy."]
+}
+
+test "a correction keeps the original, which isn't added again" {
+  var desk = desk_with("Talofa.")
+  desk.apply(:decide(1, :accepted(1)))
+  desk.apply(:correct(1, "Tālofa.", ""))
+  desk.apply(:add(read_submissions("Talofa.", "")))
+  expect desk.sentences.values() == [Sentence { original: "Talofa.", samoan: "Tālofa." }]
+}
+
+test "a confirmation doesn't pass to another word when the sentence is corrected" {
+  var desk = desk_with("le tama ma le tama")
+  desk.apply(:confirm_here(1, 1, "tamā"))
+  desk.apply(:confirm_here(1, 4, "tamā"))
+  desk.apply(:correct(1, "le teine ma le tama", ""))
+  expect desk.sentences[1].confirmed.keys() == [4]
+  desk.apply(:correct(1, "le tama ma se tama ma le tama", ""))
+  expect desk.sentences[1].confirmed.is_empty()
+}
+
+test "whatever she does can be saved and read back" (changes: List<Change>) {
+  var desk = desk_with("Tālofa.\nTōfā.")
+  for change in changes { desk.apply(change) }
+  expect json.try_decode<Desk>(json.encode(desk)) == desk
+}
