@@ -26,6 +26,11 @@ pub fn Course.has_lesson(self, number: Int) -> Bool {
   @lessons.any(lesson => lesson.number == number)
 }
 
+// Whether any entry has a word that's spelled this way, alone or in a set phrase.
+pub fn Course.spells(self, spelling: Str) -> Bool {
+  @words.has(spelling) or @phrases.any(phrase => phrase.spellings.has(spelling))
+}
+
 // Lists the entries lesson by lesson, with each lesson's words before its phrases.
 pub fn Course.entries(self) -> List<Entry> {
   (@words.values() + @phrases).sorted_by(entry => entry.lesson)

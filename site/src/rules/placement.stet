@@ -50,11 +50,13 @@ pub data Reading {
   earliest: Int?,
 }
 
+pub fn Reading.allows(self, lesson: Int) -> Bool {
+  @earliest is some(earliest) and earliest <= lesson
+}
+
 pub fn read_sentence(course: Course, words: [Word]) -> Reading {
   // A lesson is ready for the sentence exactly if it's the earliest or comes after it.
-  claim every lesson: Int {
-    is_ready(course, words, lesson) == (result.earliest is some(earliest) and earliest <= lesson)
-  }
+  claim every lesson: Int { is_ready(course, words, lesson) == result.allows(lesson) }
 
   claim every at in 0..words.size {
     result.untaught.has(at)

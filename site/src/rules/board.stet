@@ -1,0 +1,124 @@
+// Reads every sentence against the word lists, and works out what's in each lesson. Nothing here is
+// saved, so a sentence leaves its lesson as soon as the word lists stop supporting it.
+import ./course { Course }
+import ./desk { Desk, Sentence, Target }
+import ./pieces { Piece, Word, pieces_of, words_of }
+import ./placement { Reading, is_ready, read_sentence }
+
+// A sentence has slipped if it was accepted for a lesson that can no longer support it.
+pub type Standing = waiting | placed(lesson: Int) | slipped(lesson: Int) | returned(note: Text)
+
+pub data Card {
+  key id: Int,
+  sentence: Sentence,
+  pieces: List<Piece>,
+  written: List<Word>,
+  // These are the written words, but with the spellings that the reviewer has confirmed.
+  words: List<Word>,
+  reading: Reading,
+  standing: Standing,
+}
+
+pub fn Card.is_in_queue(self) -> Bool { @standing is :waiting | :slipped(_) }
+
+pub type Board {
+  pub readonly course: Course,
+  pub readonly cards: List<Card>,
+  pub readonly sentences_per_lesson: Target,
+}
+  claim every card in @cards { is_sound(@course, card) }
+
+spec fn is_sound(course: Course, card: Card) -> Bool {
+  shows_earliest = every lesson: Int {
+    is_ready(course, card.words, lesson) == card.reading.allows(lesson)
+  }
+
+  shows_earliest and if card.standing is :placed(lesson) { is_ready(course, card.words, lesson) }
+}
+
+pub fn Board.new(course: Course, desk: Desk) -> Board {
+  cards = desk.sentences.map((id, sentence) => card_for(course, desk.confirmed, id, sentence))
+  Board { course, cards, sentences_per_lesson: desk.sentences_per_lesson }
+}
+
+fn card_for(course: Course, everywhere: Map<Text, Text>, id: Int, sentence: Sentence) -> Card {
+  claim is_sound(course, result) and result.sentence == sentence
+  claim every lesson: Int {
+    (result.standing == :placed(lesson))
+      == (sentence.decision == :accepted(lesson)
+        and course.has_lesson(lesson)
+        and is_ready(course, result.words, lesson))
+  }
+
+  pieces = pieces_of(sentence.samoan)
+  written = words_of(pieces)
+  words = as_confirmed(course, everywhere, sentence.confirmed, written)
+  reading = read_sentence(course, words)
+  standing: Standing = match sentence.decision {
+    :waiting => :waiting
+    :returned(note) => :returned(note)
+    :accepted(lesson) if course.has_lesson(lesson) and reading.allows(lesson) => :placed(lesson)
+    :accepted(lesson) => :slipped(lesson)
+  }
+
+  Card { id, sentence, pieces, written, words, reading, standing }
+}
+
+// What she said about this sentence comes first. What she said about every sentence lapses if the
+// course comes to teach that spelling as a word of its own.
+fn as_confirmed(
+  course: Course,
+  everywhere: Map<Text, Text>,
+  here: Map<Int, Text>,
+  written: [Word],
+) -> List<Word> {
+  claim result.size == written.size
+  claim every at, word in written {
+    result[at] == word
+      or here.get(at) == result[at].spelling
+      or (everywhere.get(word.spelling) == result[at].spelling and not course.spells(word.spelling))
+  }
+
+  var words = List<Word>()
+  for at, word in written {
+    if here.get(at) is some(spelling) {
+      words.push(Word { ..word, spelling })
+    } else if everywhere.get(word.spelling) is some(spelling) and not course.spells(word.spelling) {
+      words.push(Word { ..word, spelling })
+    } else {
+      words.push(word)
+    }
+  }
+
+  words
+}
+
+pub fn Board.set_for(self, lesson: Int) -> List<Card> {
+  claim every card in result { is_ready(@course, card.words, lesson) }
+
+  @cards.filter(card => card.standing == :placed(lesson))
+}
+
+pub data Shelf { key lesson: Int, filled: Int, has_room: Bool }
+
+pub fn Board.shelves(self) -> List<Shelf> {
+  @course.lessons.map(lesson => {
+    filled = @cards.count(card => card.standing == :placed(lesson.number))
+    Shelf { lesson: lesson.number, filled, has_room: filled < @sentences_per_lesson }
+  })
+}
+
+pub fn Shelf.can_take(self, card: Card) -> Bool { @has_room and card.reading.allows(@lesson) }
+
+// The lesson that a sentence is offered is the earliest that supports it and isn't full.
+pub fn first_open_lesson(shelves: [Shelf], card: Card) -> Int? {
+  claim every shelf in shelves {
+    if shelf.can_take(card) { result is some(lesson) and lesson <= shelf.lesson }
+  }
+
+  claim if result is some(lesson) {
+    any shelf in shelves { shelf.lesson == lesson and shelf.can_take(card) }
+  }
+
+  shelves.filter(shelf => shelf.can_take(card)).map(shelf => shelf.lesson).min()
+}

@@ -1,0 +1,33 @@
+import ./board { Board }
+import ./desk { Change, Desk }
+import ./submissions { read_submissions }
+import ./word_lists { read_word_lists }
+
+pub const small_course = """
+  Lesson 1: People
+  le = the
+  tama = boy
+  teine = girl
+  Names: Sina
+  Lesson 2: Home
+  tamā = father
+  fale = house
+  maʻi = sick
+  Lesson 3: Town
+  fale maʻi = hospital
+  sami = sea
+  """
+
+// The sentences get the ids 1, 2, 3 and so on.
+pub fn desk_after(pasted: Str, changes: [Change]) -> Desk {
+  var desk = Desk()
+  desk.apply(:set_word_lists(small_course))
+  desk.apply(:add(read_submissions(pasted, "")))
+  for change in changes { desk.apply(change) }
+  desk
+}
+
+pub fn board_after(pasted: Str, changes: [Change]) -> Board {
+  desk = desk_after(pasted, changes)
+  Board(read_word_lists(desk.word_lists).course, desk)
+}
