@@ -54,6 +54,16 @@ pub fn Reading.allows(self, lesson: Int) -> Bool {
   @earliest is some(earliest) and earliest <= lesson
 }
 
+// The words and set phrases that a sentence gives practice in, each listed once.
+pub fn Reading.practiced(self) -> List<Entry> {
+  var entries = List<Entry>()
+  for use in @uses.sorted_by(use => use.start) {
+    if use.entry.kind != :name and not entries.has(use.entry) { entries.push(use.entry) }
+  }
+
+  entries
+}
+
 pub fn read_sentence(course: Course, words: [Word]) -> Reading {
   // A lesson is ready for the sentence exactly if it's the earliest or comes after it.
   claim every lesson: Int { is_ready(course, words, lesson) == result.allows(lesson) }
