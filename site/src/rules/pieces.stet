@@ -2,7 +2,8 @@
 import unicode
 import ./spelling { is_glottal_stop, spelling_of }
 
-pub data Piece { text: Text, is_word: Bool }
+// A piece that's a word has a position, which counts the words before it.
+pub data Piece { text: Text, position: Size? }
 
 // A word as it's compared with the word lists. A set phrase can't run on past a full stop.
 pub data Word { spelling: Text, follows_stop: Bool = false }
@@ -11,11 +12,13 @@ pub data Word { spelling: Text, follows_stop: Bool = false }
 pub fn pieces_of(text: Str) -> List<Piece> {
   claim result.flat_map(piece => piece.text.bytes) == text.bytes
 
-  var pieces = List<Piece>()
+  var pieces = List<Piece>(), word_count = 0
   var rest = text
   while not rest.is_empty() {
     (run, after) = first_run(rest)
-    pieces.push(Piece { text: run, is_word: run.char_list().any(is_letter_or_digit) })
+    is_word = run.char_list().any(is_letter_or_digit)
+    pieces.push(Piece { text: run, position: if is_word { word_count } else { none } })
+    if is_word { word_count += 1 }
     rest = after
   }
 
@@ -46,7 +49,7 @@ pub fn is_stop(c: Char) -> Bool { c is '.' | '?' | '!' | ';' | '…' }
 pub fn words_of(pieces: [Piece]) -> List<Word> {
   var words = List<Word>(), follows_stop = false
   for piece in pieces {
-    if piece.is_word {
+    if piece.position is not none {
       words.push(Word { spelling: spelling_of(piece.text), follows_stop })
       follows_stop = false
     } else if piece.text.char_list().any(is_stop) {

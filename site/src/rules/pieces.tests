@@ -1,5 +1,5 @@
 fn written_words(text: Str) -> List<Text> {
-  pieces_of(text).filter(piece => piece.is_word).map(piece => piece.text)
+  pieces_of(text).filter(piece => piece.position is not none).map(piece => piece.text)
 }
 
 expect written_words("ʻO ā mai ʻoe, Sina?") == ["ʻO", "ā", "mai", "ʻoe", "Sina"]

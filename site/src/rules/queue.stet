@@ -1,6 +1,7 @@
 // Puts the sentences that are waiting in the order that they're worth reviewing.
 import ./board { Board, Card, Shelf, first_open_lesson }
 import ./coverage { Coverage, Tally }
+import ./spelling { bare_letters, spelling_of }
 
 // The queue has these groups, in this order.
 pub type Group = slipped | ready | no_room | untaught
@@ -65,4 +66,22 @@ pub fn rank(board: Board, coverage: Coverage) -> List<Offer> {
 // Where points are equal, the sentence that's less work to review, and then to learn, goes first.
 fn Offer.order(self) -> (Int, Int, Int, Int) {
   (Int(@group), -@points, @card.reading.untaught.size, @card.words.size)
+}
+
+pub type Filter = all | untaught | lesson(Int)
+
+pub fn Offer.passes(self, filter: Filter) -> Bool {
+  match filter {
+    :all => true
+    :untaught => not @card.reading.untaught.is_empty()
+    :lesson(number) => @card.reading.earliest == number
+  }
+}
+
+// A search is forgiving about marks, since it only chooses what's listed.
+pub fn Offer.mentions(self, search: Str) -> Bool {
+  if search.is_blank() { return true }
+  sentence = @card.sentence
+  text = "{sentence.samoan}\n{sentence.english}\n{sentence.volunteer}"
+  bare_letters(spelling_of(text)).contains(bare_letters(spelling_of(search.trim())))
 }

@@ -1,0 +1,14 @@
+import json
+import test_tabs { BrowserTab, css, open_blank_tab }
+import ./rules/desk { Change }
+import ./rules/helpers { desk_after }
+
+// Opens the page on the small course in rules/helpers.tests, with these sentences and changes.
+pub fn open_with(pasted: Str, changes: [Change] = []) -> BrowserTab {
+  tab = open_blank_tab()
+  tab.visit("/")
+  tab.store(:unsent, "desk", json.encode(desk_after(pasted, changes)))
+  tab
+}
+
+pub fn queued(tab: BrowserTab) -> List<Text> { tab.texts(css(".offer .samoan")) }
