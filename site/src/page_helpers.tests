@@ -12,3 +12,8 @@ pub fn open_with(pasted: Str, changes: [Change] = []) -> BrowserTab {
 }
 
 pub fn queued(tab: BrowserTab) -> List<Text> { tab.texts(css(".offer .samoan")) }
+
+// The sentence that's open, read from its stretches.
+pub fn under_review(tab: BrowserTab) -> Text { tab.texts(css(".written")).join(" ") }
+
+pub fn lesson_sizes(tab: BrowserTab) -> List<Text> { tab.texts(css(".tile .fill")) }

@@ -1,12 +1,16 @@
 // The saved desk, and all that's worked out from it.
 import storage
+import extra/undo
 import ./rules/board { Board }
 import ./rules/coverage { Coverage }
+import ./rules/desk { Change, Desk }
 import ./rules/queue { rank }
 import ./rules/word_lists { read_word_lists }
 import ./sample/sample { sample_desk }
 
-live saved = storage.slot("desk", sample_desk(), area: :unsent)
+// Undo starts over when another tab saves, since it would otherwise erase that tab's work.
+live saved = storage.slot("desk", sample_desk(), area: :unsent, on.outside_change: @history.clear())
+pub var history = undo.History<Desk>.new(max_steps: 100)
 
 pub live desk = @saved.value
 live lists_text = @desk.word_lists
@@ -16,3 +20,19 @@ pub live board = Board(@course, @desk)
 pub live shelves = @board.shelves()
 pub live coverage = Coverage(@board, @desk.examples_per_word)
 pub live offers = rank(@board, @coverage)
+
+pub fn apply(change: Change) {
+  before = copy @desk
+  @saved.change(it => it.apply(change))
+  if @desk != before { @history.record(before) }
+}
+
+pub fn undo_change() {
+  var earlier = copy @desk
+  if @history.undo(edit earlier) { @saved.set(earlier) }
+}
+
+pub fn redo_change() {
+  var later = copy @desk
+  if @history.redo(edit later) { @saved.set(later) }
+}

@@ -3,6 +3,7 @@ import ../rules/board { Shelf }
 import ../rules/queue { Filter, Offer }
 import ../state
 import ./samoan { Samoan }
+import ./workbench { Workbench }
 
 pub view QueueScreen() {
   <div class="strip" role="group" aria-label="Show sentences by their earliest lesson">
@@ -34,6 +35,7 @@ pub view QueueScreen() {
       </ol>
       if review.shown.is_empty() { <p class="empty">"No waiting sentence matches."</p> }
     </section>
+    if review.current is some(offer) { <Workbench offer={offer}/> }
   </div>
 }
 

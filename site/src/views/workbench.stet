@@ -1,0 +1,136 @@
+// The sentence that's being reviewed, and all that the reviewer can do with it.
+import icons { Icon }
+import ../review
+import ../rules/board { Card }
+import ../rules/coverage { Tally }
+import ../rules/glosses { deciding_entries, untaught_words }
+import ../rules/queue { Offer, gains, points_for }
+import ../state
+import ./interlinear { Interlinear }
+
+pub view Workbench(offer: Offer) {
+  live card = offer.card
+  live sentence = @card.sentence
+
+  <article class="workbench" aria-label="Sentence under review">
+    <header>
+      <small class="muted credit">
+        if not @sentence.volunteer.is_empty() { "From {@sentence.volunteer}" }
+      </small>
+    </header>
+    <Interlinear card={@card}/>
+    if not @sentence.english.is_empty() { <p class="english">{@sentence.english}</p> }
+    if @card.standing is :slipped(lesson) {
+      <p class="alert warning">
+        "You accepted this for Lesson {lesson}, but it no longer fits there."
+      </p>
+    }
+    <section class="placing">
+      <Verdict card={@card}/>
+      if @card.reading.earliest is not none { <LessonPicker card={@card}/> }
+      <footer class="row">
+        // The next sentence appears under the pointer at once, so a double click mustn't take it
+        // too.
+        <button
+          class="primary"
+          disabled={review.lesson is none}
+          on.click={if event.click_count < 2 { review.accept() }}
+        >
+          <Icon name={icons.check}/>
+          if review.lesson is some(lesson) { "Accept for Lesson {lesson}" } else { "Accept" }
+        </button>
+      </footer>
+    </section>
+    if review.lesson is some(lesson) { <Gains card={@card} lesson={lesson}/> }
+  </article>
+}
+
+view Verdict(card: Card) {
+  <p class="verdict">
+    if card.reading.earliest is some(earliest) {
+      <strong>"Ready from Lesson {earliest}"</strong>
+      ", which teaches "
+      for index, entry in deciding_entries(card) key index {
+        if index > 0 { ", " }
+        if entry.kind == :phrase { "the set phrase " }
+        <span class="samoan" lang="sm">{entry.written}</span>
+      }
+      "."
+    } else if card.words.is_empty() {
+      <strong>"There are no words in this sentence."</strong>
+    } else {
+      <strong>"Not ready for any lesson."</strong>
+      " Untaught: "
+      <span class="samoan" lang="sm">{untaught_words(card).join(", ")}</span>
+      "."
+    }
+  </p>
+}
+
+view LessonPicker(card: Card) {
+  <div class="lessons" role="group" aria-label="Lesson to accept it for">
+    for shelf in state.shelves {
+      is_ready = card.reading.allows(shelf.lesson)
+      <button
+        class="plain"
+        class.early={not is_ready}
+        aria-label="Choose Lesson {shelf.lesson}"
+        aria-pressed={review.lesson == shelf.lesson}
+        disabled={not shelf.can_take(card)}
+        on.click={review.pick_lesson(card.id, shelf.lesson)}
+      >
+        <b>"{shelf.lesson}"</b>
+        " "
+        <small>
+          if not is_ready {
+            "too early"
+          } else if shelf.has_room {
+            "{state.board.sentences_per_lesson - shelf.filled} free"
+          } else {
+            "full"
+          }
+        </small>
+      </button>
+    }
+  </div>
+  if review.lesson is none {
+    <p class="muted">
+      "Every lesson that could take it is full. You can make room under Lesson sets."
+    </p>
+  }
+}
+
+view Gains(card: Card, lesson: Int) {
+  live tallies = gains(state.coverage, card, lesson)
+
+  <section class="gains">
+    <h2>
+      "Worth {points_for(state.coverage, card, lesson).with_noun("point", "points")} in Lesson {lesson}"
+    </h2>
+    if @tallies.is_empty() {
+      <p class="muted">"Its words already have the examples that they need."</p>
+    }
+    <ul>
+      for tally in @tallies key tally.entry.key() {
+        <li>
+          <b>"+{tally.points(lesson)}"</b>
+          " "
+          <span class="samoan" lang="sm">{tally.entry.written}</span>
+          " "
+          <small class="muted">{reason(tally, lesson)}</small>
+        </li>
+      }
+    </ul>
+  </section>
+}
+
+fn reason(tally: Tally, lesson: Int) -> Text {
+  count = tally.met_in.size
+  if count == 0 and tally.comes_back_in(lesson) {
+    return "unused since Lesson {tally.entry.lesson}"
+  }
+
+  if count == 0 { return "no examples yet" }
+  if tally.comes_back_in(lesson) { return "only met in Lesson {tally.entry.lesson}" }
+  "{count} of {tally.wanted} examples"
+}
