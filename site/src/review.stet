@@ -8,8 +8,10 @@ pub var filter: Filter = :all
 pub var search = ""
 var chosen_id: Int? = none
 
-// She may pick a later lesson than the one that's offered. That's kept with the sentence's id.
+// A lesson that she has picked and a word that she has opened are each kept with their sentence's
+// id, so that neither carries over to the next.
 var picked: (Int, Int)? = none
+var opened: (Int, Size)? = none
 
 pub live shown = state.offers.filter(offer => offer.passes(@filter) and offer.mentions(@search))
 
@@ -23,6 +25,24 @@ fn lesson_for(offer: Offer) -> Int? {
   shelf =
     state.shelves.first_where(it => @picked == (offer.id, it.lesson) and it.can_take(offer.card))
   shelf?.lesson else offer.lesson
+}
+
+// Until she opens a word, the first one that's untaught is open.
+pub live open_word: Size? = if @opened is some((id, position)) and id == @current?.id {
+  position
+} else {
+  @current?.card.reading.untaught.first()
+}
+
+pub fn toggle_word(id: Int, position: Size) {
+  @opened = if @open_word == position { none } else { (id, position) }
+}
+
+// Changes the open sentence, which stays open wherever that moves it to.
+pub fn amend(changes: [Change]) {
+  @chosen_id = @current?.id
+  @opened = none
+  state.apply(changes)
 }
 
 pub fn choose(id: Int) {
@@ -48,6 +68,6 @@ pub fn accept() {
 // Takes a sentence out of the queue, and opens whichever one then has its place.
 fn settle(id: Int, change: Change) {
   place = @shown.find_where(offer => offer.id == id) else 0
-  state.apply(change)
+  state.apply([change])
   @chosen_id = if place == 0 { none } else { (@shown.get(place) else @shown.last())?.id }
 }

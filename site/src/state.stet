@@ -4,6 +4,7 @@ import extra/undo
 import ./rules/board { Board }
 import ./rules/coverage { Coverage }
 import ./rules/desk { Change, Desk }
+import ./rules/look_alikes { LookAlikes }
 import ./rules/queue { rank }
 import ./rules/word_lists { read_word_lists }
 import ./sample/sample { sample_desk }
@@ -16,14 +17,16 @@ pub live desk = @saved.value
 live lists_text = @desk.word_lists
 pub live lists = read_word_lists(@lists_text)
 pub live course = @lists.course
+pub live look_alikes = LookAlikes(@course)
 pub live board = Board(@course, @desk)
 pub live shelves = @board.shelves()
 pub live coverage = Coverage(@board, @desk.examples_per_word)
 pub live offers = rank(@board, @coverage)
 
-pub fn apply(change: Change) {
+// The changes are one step for Undo.
+pub fn apply(changes: [Change]) {
   before = copy @desk
-  @saved.change(it => it.apply(change))
+  @saved.change(it => for change in changes { it.apply(change) })
   if @desk != before { @history.record(before) }
 }
 

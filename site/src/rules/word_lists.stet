@@ -135,3 +135,20 @@ fn split_meaning(line: Str) -> (Str, Str) {
   (samoan, some(meaning)) = line.cut_text(mark) else return (line, "")
   (samoan, if mark == "(" { line[samoan.size..] } else { meaning.trim() })
 }
+
+// Adds a line at the end of a lesson's list, and leaves the other lines as they are.
+pub fn with_line_added(text: Str, lesson: Int, added: Str) -> Text {
+  var lines = text.split_text("\n")
+  var end: Int? = none
+  for index, line in lines {
+    match kind_of(unicode.trim(line)) {
+      :blank => {}
+      :entries => if end is not none { end = index + 1 }
+      :heading(heading) if end is none and heading.number == lesson => end = index + 1
+      :heading(_) | :unclear => if end is not none { break }
+    }
+  }
+
+  lines.insert(end else return text, added)
+  lines.join("\n")
+}

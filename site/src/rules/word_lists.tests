@@ -61,3 +61,11 @@ test "any text can be read, and every entry is in a lesson" (parts: List<Text>) 
   course = read_word_lists("Lesson 1\n" + parts.join("\nLesson ")).course
   expect course.entries().all(entry => course.has_lesson(entry.lesson))
 }
+
+test "a line is added at the end of its lesson" {
+  text = "Lesson 1\nle\n\nLesson 2\nPart 3\nsami\nLesson 4"
+  expect with_line_added(text, 1, "new") == text.replace("le\n", "le\nnew\n")
+  expect with_line_added(text, 2, "new") == text.replace("Part", "new\nPart")
+  expect with_line_added(text, 4, "new") == "{text}\nnew"
+  expect with_line_added(text, 3, "new") == text
+}

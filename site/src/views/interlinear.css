@@ -28,3 +28,9 @@
 }
 
 .deciding { background: var(--primary); color: var(--primary-foreground) }
+
+.word { display: inline; min-height: 0; padding: 0; border-radius: 4px; color: inherit; font: inherit; user-select: text }
+.word:hover, .word[aria-expanded="true"] { background: var(--tint) }
+.untaught .word:is(:hover, [aria-expanded="true"]) { background: var(--untaught-tint) }
+.alike { text-decoration: underline dotted var(--bark) 2px; text-underline-offset: 0.14em }
+.read-as { color: var(--bark); font-size: 0.8rem; font-weight: 600 }

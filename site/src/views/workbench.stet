@@ -7,6 +7,7 @@ import ../rules/glosses { deciding_entries, untaught_words }
 import ../rules/queue { Offer, gains, points_for }
 import ../state
 import ./interlinear { Interlinear }
+import ./word_panel { WordPanel }
 
 pub view Workbench(offer: Offer) {
   live card = offer.card
@@ -20,6 +21,18 @@ pub view Workbench(offer: Offer) {
     </header>
     <Interlinear card={@card}/>
     if not @sentence.english.is_empty() { <p class="english">{@sentence.english}</p> }
+    if @sentence.samoan != @sentence.original {
+      <p class="original muted">
+        "You corrected this from: " <span class="samoan" lang="sm">{@sentence.original}</span>
+      </p>
+    }
+    if review.open_word is some(position) and position < @card.words.size {
+      <WordPanel key={(@card.id, position)} card={@card} position={position}/>
+    } else {
+      <small class="muted">
+        "Select a word to confirm its spelling. A dotted one has a look-alike in the course."
+      </small>
+    }
     if @card.standing is :slipped(lesson) {
       <p class="alert warning">
         "You accepted this for Lesson {lesson}, but it no longer fits there."

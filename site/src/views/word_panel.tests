@@ -1,0 +1,71 @@
+import test_tabs { css }
+import ../page_helpers { open_with, queued, under_review }
+
+with test_tabs
+
+test "a spelling that's confirmed here isn't changed, and isn't confirmed elsewhere" {
+  tab = open_with("Le fāle.\nLe fāle tama.")
+  expect tab.texts(css(".candidate p")) == ["Was fale meant? “house”, from Lesson 2"]
+  tab.click("Yes, here")
+  expect tab.texts(css(".offer .badge")) == ["Lesson 2", "1 untaught"]
+  expect under_review(tab) == "Le fāle." and tab.is_visible("read as fale")
+
+  tab.click("fāle")
+  expect tab.has_text(css(".status-line"), "fāle is read as fale here, because you said so.")
+  tab.click("Withdraw")
+  expect tab.texts(css(".offer .badge")) == ["1 untaught", "1 untaught"]
+}
+
+test "a spelling can be confirmed everywhere, and the sentence stays open as it moves" {
+  tab = open_with("Le fāle.\nLe fāle tama.")
+  tab.click("Show No lesson")
+  tab.click("Yes, everywhere")
+  expect under_review(tab) == "Le fāle." and queued(tab) == []
+  tab.click("Show All")
+  expect queued(tab) == ["Le fāle tama.", "Le fāle."]
+  tab.click("fāle")
+  tab.click("Withdraw")
+  expect tab.texts(css(".offer mark")) == ["fāle", "fāle"]
+}
+
+test "a taught word's look-alike is offered for that place only, and can be corrected" {
+  tab = open_with("Tama, le tama. | Boy, the father.")
+  expect tab.texts(css(".alike")) == ["Tama", "tama"] and tab.is_visible("Accept for Lesson 1")
+  tab.click("tama")
+  expect tab.is_visible("Yes, here") and not tab.is_visible("Yes, everywhere")
+  tab.click("Yes, and correct it")
+  expect queued(tab) == ["Tama, le tamā."] and tab.is_visible("Accept for Lesson 2")
+  expect tab.is_visible("You corrected this from: Tama, le tama.")
+  expect tab.is_visible("Boy, the father.")
+}
+
+test "a double click confirms one word" {
+  tab = open_with("Fāle sāmi.")
+  tab.double_click("Yes, here")
+  expect tab.texts(css(".offer mark")) == ["sāmi"]
+}
+
+test "an untaught word or name can be added to a lesson" {
+  tab = open_with("Pusi, Malia.")
+  tab.click("Add it to the word lists")
+  tab.type("Meaning", "cat")
+  expect tab.is_disabled("Add")
+  tab.type("Lesson that teaches it", "Lesson 2: Home")
+  tab.click("Add")
+
+  tab.click("Add it to the word lists")
+  expect tab.value("Meaning") == ""
+  tab.type("Lesson that teaches it", "Lesson 1: People")
+  tab.click("It’s a name")
+  tab.click("Add")
+  expect tab.texts(css(".gloss")) == ["2 cat", "1 name"]
+  expect tab.is_visible("Worth 2 points in Lesson 2")
+}
+
+test "a set phrase with no marks is confirmed in one step" {
+  tab = open_with("Le fāle mai.")
+  tab.click(css("[aria-label='fale maʻi'] button", text: "Yes, here"))
+  expect tab.is_visible("Accept for Lesson 3") and queued(tab) == ["Le fāle mai."]
+  tab.click("Undo")
+  expect tab.texts(css(".offer mark")) == ["fāle", "mai"]
+}
