@@ -1,8 +1,13 @@
 import icons { Icon }
+import widgets/tabs
 import widgets/toasts
 import widgets/tooltips
+import ./review
+import ./screens { Screen }
 import ./state
 import ./views/queue_screen { QueueScreen }
+import ./views/returned_screen { ReturnedScreen }
+import ./views/sentence_dialogs { EditDialog, ReturnDialog }
 
 view Page() {
   <div class="page">
@@ -14,11 +19,40 @@ view Page() {
       <Toolbar/>
     </header>
     <main>
-      <QueueScreen/>
+      <tabs.Tabs
+        id="screens"
+        aria-label="Screens"
+        items={Screen.all}
+        selected={screens.current}
+        on.select={screens.go_to(value)}
+      >
+        view label(screen) {
+          {screen.title}
+          if count_for(screen) > 0 { " " <span class="count">"{count_for(screen)}"</span> }
+        }
+      </tabs.Tabs>
+      <tabs.Panel id="screens">
+        match screens.current {
+          :queue => <QueueScreen/>
+          :returned => <ReturnedScreen/>
+        }
+      </tabs.Panel>
     </main>
+    match review.dialog {
+      some(:returning(card)) => <ReturnDialog key={card.id} card={card}/>
+      some(:editing(card)) => <EditDialog key={card.id} card={card}/>
+      none => {}
+    }
     <toasts.ToastList/>
     <tooltips.Tooltips/>
   </div>
+}
+
+fn count_for(screen: Screen) -> Int {
+  match screen {
+    :queue => state.offers.size
+    :returned => state.board.cards.count(card => card.standing is :returned(_))
+  }
 }
 
 view Toolbar() {

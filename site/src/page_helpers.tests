@@ -17,3 +17,5 @@ pub fn queued(tab: BrowserTab) -> List<Text> { tab.texts(css(".offer .samoan")) 
 pub fn under_review(tab: BrowserTab) -> Text { tab.texts(css(".written")).join(" ") }
 
 pub fn lesson_sizes(tab: BrowserTab) -> List<Text> { tab.texts(css(".tile .fill")) }
+
+pub fn go_to(tab: BrowserTab, screen: Str) { tab.click(css("[role=tab]", showing: screen)) }

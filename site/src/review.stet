@@ -1,5 +1,6 @@
 // Where the reviewer is in the queue.
 import widgets/toasts
+import ./rules/board { Card }
 import ./rules/desk { Change }
 import ./rules/queue { Filter, Offer }
 import ./state
@@ -12,6 +13,10 @@ var chosen_id: Int? = none
 // id, so that neither carries over to the next.
 var picked: (Int, Int)? = none
 var opened: (Int, Size)? = none
+
+// A dialog keeps the card that it was opened for, whatever another tab does to the queue.
+pub type Dialog = returning(Card) | editing(Card)
+pub var dialog: Dialog? = none
 
 pub live shown = state.offers.filter(offer => offer.passes(@filter) and offer.mentions(@search))
 
@@ -63,6 +68,32 @@ pub fn accept() {
   number = @lesson else return
   settle(id, :decide(id, :accepted(number)))
   toasts.show("Accepted for Lesson {number}.", kind: :success, duration: 2s)
+}
+
+pub fn start_returning() {
+  if @current is some(offer) { @dialog = :returning(offer.card) }
+}
+
+pub fn start_editing() {
+  if @current is some(offer) { @dialog = :editing(offer.card) }
+}
+
+pub fn close_dialog() { @dialog = none }
+
+pub fn send_back(id: Int, note: Str) {
+  settle(id, :decide(id, :returned(note)))
+  close_dialog()
+  toasts.show("Moved to Returned.", duration: 2s)
+}
+
+pub fn delete(id: Int) {
+  settle(id, :remove(id))
+  toasts.show("Deleted. Undo brings it back.", duration: 3s)
+}
+
+pub fn reopen(id: Int) {
+  state.apply([:decide(id, :waiting)])
+  toasts.show("It’s back in the queue.", duration: 2s)
 }
 
 // Takes a sentence out of the queue, and opens whichever one then has its place.

@@ -18,6 +18,12 @@ pub view Workbench(offer: Offer) {
       <small class="muted credit">
         if not @sentence.volunteer.is_empty() { "From {@sentence.volunteer}" }
       </small>
+      <button class="ghost small" on.click={review.start_editing()}>
+        <Icon name={icons.pencil}/>"Correct"
+      </button>
+      <button class="ghost small" on.click={if event.click_count < 2 { review.delete(@card.id) }}>
+        <Icon name={icons.trash_2}/>"Delete"
+      </button>
     </header>
     <Interlinear card={@card}/>
     if not @sentence.english.is_empty() { <p class="english">{@sentence.english}</p> }
@@ -51,6 +57,9 @@ pub view Workbench(offer: Offer) {
         >
           <Icon name={icons.check}/>
           if review.lesson is some(lesson) { "Accept for Lesson {lesson}" } else { "Accept" }
+        </button>
+        <button on.click={review.start_returning()}>
+          <Icon name={icons.corner_up_left}/>"Return"
         </button>
       </footer>
     </section>

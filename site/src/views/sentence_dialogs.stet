@@ -1,0 +1,54 @@
+import unicode
+import widgets/dialog
+import ../review
+import ../rules/board { Card }
+import ../rules/reports { suggested_note }
+import ./samoan { Samoan }
+import ./samoan_field { SamoanField }
+
+pub view ReturnDialog(card: Card) {
+  var note = suggested_note(card)
+
+  <dialog.Dialog aria-label="Return this sentence" on.close={review.close_dialog()}>
+    <form on.submit={review.send_back(card.id, unicode.trim(@note))}>
+      <h2>"Return this sentence"</h2>
+      <p><Samoan card={card}/></p>
+      <SamoanField
+        id="note"
+        label="Note for the volunteer"
+        text={@note}
+        on.change={@note = value}
+        autofocus
+      />
+      <footer>
+        <button type="button" on.click={review.close_dialog()}>"Cancel"</button>
+        <button class="primary">"Return it"</button>
+      </footer>
+    </form>
+  </dialog.Dialog>
+}
+
+pub view EditDialog(card: Card) {
+  var samoan = card.sentence.samoan
+  var english = card.sentence.english
+
+  fn save() {
+    review.amend([:correct(card.id, unicode.trim(@samoan), unicode.trim(@english))])
+    review.close_dialog()
+  }
+
+  <dialog.Dialog aria-label="Correct this sentence" on.close={review.close_dialog()}>
+    <form on.submit={save()}>
+      <h2>"Correct this sentence"</h2>
+      <SamoanField id="samoan" label="Samoan" text={@samoan} on.change={@samoan = value} autofocus/>
+      <label>"English" <input value={edit @english}/></label>
+      <p class="muted">
+        "The original is kept: " <span class="samoan" lang="sm">{card.sentence.original}</span>
+      </p>
+      <footer>
+        <button type="button" on.click={review.close_dialog()}>"Cancel"</button>
+        <button class="primary" disabled={unicode.trim(@samoan).is_empty()}>"Save"</button>
+      </footer>
+    </form>
+  </dialog.Dialog>
+}
