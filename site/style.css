@@ -52,3 +52,12 @@ dialog { width: min(40rem, 100vw - 1.5rem) }
 .sheet li > div { display: grid; min-width: 0; overflow-wrap: anywhere }
 .sheet button { flex: none }
 .note { white-space: pre-wrap }
+
+main { position: relative }
+.sample { margin-block: 0 0.5rem; color: var(--muted-foreground) }
+.empty { margin-block: 1rem }
+.empty :is(h2, p) { margin: 0 }
+
+@media (width >= 68rem) {
+  .sample { position: absolute; z-index: 1; inset: 0.5rem 0 auto auto }
+}

@@ -1,10 +1,14 @@
 import icons { Icon }
+import widgets/dialog
 import widgets/tabs
 import widgets/toasts
 import widgets/tooltips
 import ./review
 import ./screens { Screen }
 import ./state
+import ./views/add_dialog { AddDialog }
+import ./views/getting_started { SampleNotice }
+import ./views/lists_screen { ListsScreen }
 import ./views/queue_screen { QueueScreen }
 import ./views/returned_screen { ReturnedScreen }
 import ./views/sentence_dialogs { EditDialog, ReturnDialog }
@@ -19,6 +23,7 @@ view Page() {
       <Toolbar/>
     </header>
     <main>
+      <SampleNotice/>
       <tabs.Tabs
         id="screens"
         aria-label="Screens"
@@ -35,14 +40,17 @@ view Page() {
         match screens.current {
           :queue => <QueueScreen/>
           :returned => <ReturnedScreen/>
+          :lists => <ListsScreen/>
         }
       </tabs.Panel>
     </main>
-    match review.dialog {
+    match review.open_dialog {
+      some(:adding) => <AddDialog/>
       some(:returning(card)) => <ReturnDialog key={card.id} card={card}/>
       some(:editing(card)) => <EditDialog key={card.id} card={card}/>
       none => {}
     }
+    <dialog.ConfirmDialog/>
     <toasts.ToastList/>
     <tooltips.Tooltips/>
   </div>
@@ -52,6 +60,7 @@ fn count_for(screen: Screen) -> Int {
   match screen {
     :queue => state.offers.size
     :returned => state.board.cards.count(card => card.standing is :returned(_))
+    :lists => state.lists.problems.size
   }
 }
 
@@ -75,5 +84,6 @@ view Toolbar() {
     >
       <Icon name={icons.redo_2}/>
     </button>
+    <button on.click={review.start_adding()}><Icon name={icons.plus}/>"Add sentences"</button>
   </div>
 }

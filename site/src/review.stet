@@ -1,8 +1,11 @@
 // Where the reviewer is in the queue.
+import widgets/dialog { confirm }
 import widgets/toasts
 import ./rules/board { Card }
-import ./rules/desk { Change }
+import ./rules/desk { Change, Desk }
 import ./rules/queue { Filter, Offer }
+import ./rules/submissions { Submission }
+import ./screens
 import ./state
 
 pub var filter: Filter = :all
@@ -15,8 +18,8 @@ var picked: (Int, Int)? = none
 var opened: (Int, Size)? = none
 
 // A dialog keeps the card that it was opened for, whatever another tab does to the queue.
-pub type Dialog = returning(Card) | editing(Card)
-pub var dialog: Dialog? = none
+pub type Dialog = adding | returning(Card) | editing(Card)
+pub var open_dialog: Dialog? = none
 
 pub live shown = state.offers.filter(offer => offer.passes(@filter) and offer.mentions(@search))
 
@@ -70,15 +73,42 @@ pub fn accept() {
   toasts.show("Accepted for Lesson {number}.", kind: :success, duration: 2s)
 }
 
+pub fn start_adding() { @open_dialog = :adding }
+
 pub fn start_returning() {
-  if @current is some(offer) { @dialog = :returning(offer.card) }
+  if @current is some(offer) { @open_dialog = :returning(offer.card) }
 }
 
 pub fn start_editing() {
-  if @current is some(offer) { @dialog = :editing(offer.card) }
+  if @current is some(offer) { @open_dialog = :editing(offer.card) }
 }
 
-pub fn close_dialog() { @dialog = none }
+pub fn close_dialog() { @open_dialog = none }
+
+pub fn add(submissions: [Submission]) {
+  count = submissions.size
+  state.apply([:add(submissions)])
+  close_dialog()
+  show(:all)
+  screens.go_to(:queue)
+  toasts.show("Added {count.with_noun("sentence", "sentences")}.", kind: :success, duration: 3s)
+}
+
+pub action start_over() {
+  skip if running
+
+  detail = "This clears the word lists and every sentence."
+  if await confirm(
+    "Start an empty course?",
+    detail: detail,
+    accept: "Clear it all",
+    is_destructive: true,
+  ) {
+    state.replace_desk(Desk())
+    show(:all)
+    screens.go_to(:lists)
+  }
+}
 
 pub fn send_back(id: Int, note: Str) {
   settle(id, :decide(id, :returned(note)))

@@ -1,6 +1,7 @@
 pub table Screen | title: Str {
   queue          | "Queue"
   returned       | "Returned"
+  lists          | "Word lists"
 }
 
 pub var current = Screen.queue

@@ -12,6 +12,7 @@ import ./sample/sample { sample_desk }
 // Undo starts over when another tab saves, since it would otherwise erase that tab's work.
 live saved = storage.slot("desk", sample_desk(), area: :unsent, on.outside_change: @history.clear())
 pub var history = undo.History<Desk>.new(max_steps: 100)
+var is_typing = false
 
 pub live desk = @saved.value
 live lists_text = @desk.word_lists
@@ -25,17 +26,35 @@ pub live offers = rank(@board, @coverage)
 
 // The changes are one step for Undo.
 pub fn apply(changes: [Change]) {
+  stop_typing()
   before = copy @desk
   @saved.change(it => for change in changes { it.apply(change) })
   if @desk != before { @history.record(before) }
 }
 
+// Every key is saved, but a spell of typing is one step for Undo.
+pub fn type_word_lists(text: Str) {
+  if not @is_typing or not @history.can_undo() { @history.record(copy @desk) }
+  @is_typing = true
+  @saved.change(it => it.apply(:set_word_lists(text)))
+}
+
+pub fn stop_typing() { @is_typing = false }
+
+pub fn replace_desk(next: Desk) {
+  stop_typing()
+  @history.record(copy @desk)
+  @saved.set(next)
+}
+
 pub fn undo_change() {
+  stop_typing()
   var earlier = copy @desk
   if @history.undo(edit earlier) { @saved.set(earlier) }
 }
 
 pub fn redo_change() {
+  stop_typing()
   var later = copy @desk
   if @history.redo(edit later) { @saved.set(later) }
 }

@@ -2,10 +2,20 @@ import ../review
 import ../rules/board { Shelf }
 import ../rules/queue { Filter, Offer }
 import ../state
+import ./getting_started { NoWordLists, NothingWaiting }
 import ./samoan { Samoan }
 import ./workbench { Workbench }
 
 pub view QueueScreen() {
+  if state.course.lessons.is_empty() { <NoWordLists/> } else { <LessonStrip/> }
+  if not state.offers.is_empty() {
+    <Review/>
+  } else if not state.course.lessons.is_empty() {
+    <NothingWaiting/>
+  }
+}
+
+view LessonStrip() {
   <div class="strip" role="group" aria-label="Show sentences by their earliest lesson">
     <Tile filter={:all} name="All" title="Whole queue"></Tile>
     for index, shelf in state.shelves {
@@ -19,6 +29,9 @@ pub view QueueScreen() {
     }
     <Tile filter={:untaught} name="No lesson" title="Untaught words"></Tile>
   </div>
+}
+
+view Review() {
   <div class="review">
     <section class="queue" aria-label="Queue">
       <input

@@ -40,7 +40,7 @@ view Volunteer(bundle: Bundle) {
           <button
             class="ghost small"
             aria-label="Reopen {returned.samoan}"
-            on.click={if event.click_count < 2 { review.reopen(returned.id) }}
+            on.click={review.reopen(returned.id)}
           >
             "Reopen"
           </button>

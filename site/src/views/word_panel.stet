@@ -52,11 +52,6 @@ fn describe(entry: Entry, word_count: Int = 1) -> Text {
   "{what}, from Lesson {entry.lesson}"
 }
 
-// The panel moves on to the next word at once, so a double click mustn't answer for that one too.
-fn answer(click: PointerEvent, changes: [Change]) {
-  if click.click_count < 2 { review.amend(changes) }
-}
-
 view Confirmation(card: Card, position: Size) {
   live is_here_only = card.sentence.confirmed.has(position)
   live withdrawal: Change = if @is_here_only {
@@ -68,7 +63,7 @@ view Confirmation(card: Card, position: Size) {
   "is read as {card.words[position].spelling} "
   if @is_here_only { "here" } else { "everywhere" }
   ", because you said so. "
-  <button class="link" on.click={answer(event, [@withdrawal])}>"Withdraw"</button>
+  <button class="link" on.click={review.amend([@withdrawal])}>"Withdraw"</button>
 }
 
 view Candidate(card: Card, suggestion: Suggestion) {
@@ -91,7 +86,7 @@ view Candidate(card: Card, suggestion: Suggestion) {
       <button
         class="small"
         data-tip="Read it that way in this place. The text stays as it is."
-        on.click={answer(event, suggestion.confirmations(card))}
+        on.click={review.amend(suggestion.confirmations(card))}
       >
         "Yes, here"
       </button>
@@ -99,7 +94,7 @@ view Candidate(card: Card, suggestion: Suggestion) {
         <button
           class="small"
           data-tip="Read it that way in every sentence. The text stays as it is."
-          on.click={answer(event, [:confirm_everywhere(@written, @meant)])}
+          on.click={review.amend([:confirm_everywhere(@written, @meant)])}
         >
           "Yes, everywhere"
         </button>
@@ -107,7 +102,7 @@ view Candidate(card: Card, suggestion: Suggestion) {
       <button
         class="small"
         data-tip="Change the text. The volunteer’s original is kept."
-        on.click={answer(event, [suggestion.correction(card)])}
+        on.click={review.amend([suggestion.correction(card)])}
       >
         "Yes, and correct it"
       </button>

@@ -1,0 +1,72 @@
+import widgets/dialog
+import ../review
+import ../rules/submissions { Submission, read_submissions }
+import ../state
+import ./samoan_field { SamoanField }
+
+const preview_size = 3
+
+// These outlast the dialog, so a stray click outside it doesn't lose a long paste.
+var pasted = ""
+var volunteer = ""
+
+pub view AddDialog() {
+  live submissions = read_submissions(@pasted, @volunteer)
+  live unseen = state.desk.unseen(@submissions)
+
+  fn add() {
+    review.add(@unseen)
+    @pasted = ""
+    @volunteer = ""
+  }
+
+  <dialog.Dialog aria-label="Add sentences" on.close={review.close_dialog()}>
+    <form on.submit={add()}>
+      <h2>"Add sentences"</h2>
+      <p class="muted">
+        "Paste one to a line. The English and the volunteer’s name may follow, after a | or in a spreadsheet’s next columns."
+      </p>
+      <SamoanField
+        id="pasted"
+        label="Sentences"
+        text={@pasted}
+        on.change={@pasted = value}
+        class="pasted"
+        placeholder="ʻO ai lou igoa? | What is your name? | Mele"
+        autofocus
+      />
+      <label>"Volunteer, for lines that name nobody" <input value={edit @volunteer}/></label>
+      <Preview unseen={@unseen} repeats={@submissions.size - @unseen.size}/>
+      <footer>
+        <button type="button" on.click={review.close_dialog()}>"Close"</button>
+        <button class="primary" disabled={@unseen.is_empty()}>
+          "Add {@unseen.size.with_noun("sentence", "sentences")}"
+        </button>
+      </footer>
+    </form>
+  </dialog.Dialog>
+}
+
+// Shows how the first lines were split, so that columns in the wrong order get noticed.
+view Preview(unseen: [Submission], repeats: Int) {
+  <ul class="preview">
+    for index, submission in unseen.first_items(preview_size) key index {
+      <li>
+        <span class="samoan" lang="sm">{submission.samoan}</span>
+        " "
+        <i>{submission.english}</i>
+        if not submission.volunteer.is_empty() {
+          " " <small class="muted">"from {submission.volunteer}"</small>
+        }
+      </li>
+    }
+    if unseen.size > preview_size {
+      <li class="muted">"and {unseen.size - preview_size} more"</li>
+    }
+  </ul>
+  if repeats > 0 {
+    <p class="alert" role="status">
+      "Leaving out {repeats.with_noun("line", "lines")} that you already have."
+    </p>
+  }
+}

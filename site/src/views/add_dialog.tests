@@ -1,0 +1,33 @@
+import test_tabs { css }
+import ../page_helpers { open_with, queued }
+
+with test_tabs
+
+test "pasted lines are previewed, and those that she already has are left out" {
+  tab = open_with("Le tama. | The boy.")
+  tab.click("Add sentences")
+  expect tab.is_disabled("Add 0 sentences")
+  tab.paste("Sentences", "Le tama.\tThe boy.\nLe fale.\tThe house.\tPita\n\nle  TEINE\nSami\nPusi")
+  tab.type("Volunteer, for lines that name nobody", "Mele")
+  expect tab.texts(css(".preview li"))
+    == ["Le fale. The house. from Pita", "le TEINE from Mele", "Sami from Mele", "and 1 more"]
+  expect tab.is_visible("Leaving out 1 line that you already have.")
+  tab.click("Add 4 sentences")
+  expect tab.texts(css(".offer .badge"))
+    == ["Lesson 2", "Lesson 1", "Lesson 1", "Lesson 3", "1 untaught"]
+  expect tab.is_visible("From Pita") and tab.is_visible("Added 4 sentences.")
+  expect tab.stored(:unsent, "desk")?.contains("le  TEINE") == true
+}
+
+test "a paste outlasts closing the dialog, until it's added" {
+  tab = open_with("")
+  tab.click("Paste sentences")
+  tab.paste("Sentences", "Le tama.")
+  tab.press("escape")
+  expect queued(tab) == []
+  tab.click("Add sentences")
+  tab.click("Add 1 sentence")
+  expect queued(tab) == ["Le tama."]
+  tab.click("Add sentences")
+  expect tab.value("Sentences") == ""
+}

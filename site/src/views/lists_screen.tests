@@ -1,0 +1,55 @@
+import test_tabs { css, open_tab }
+import ../page_helpers { go_to, lesson_sizes, open_with, queued }
+import ../rules/helpers { small_course }
+
+with test_tabs
+
+const editor = "The course’s word lists"
+
+test "she clears the sample and types her own lists, which one Undo takes back" {
+  tab = open_tab("/")
+  tab.click("Start your own")
+  tab.click("Clear it all")
+  expect not tab.is_visible("Start your own")
+  tab.type(editor, "Lesson 1: Hi\nle, le fale\nNames: Sina\nLesson Two\nsami")
+  expect tab.texts(css(".sheet h2")) == ["Lesson 1: Hi"] and tab.is_visible("3 entries")
+  expect tab.texts(css(".entry")) == ["le", "Sina name", "le fale phrase"]
+  expect tab.texts(css(".problems button")) == ["Line 4", "Line 5"]
+  tab.click("Line 4")
+  tab.press("!")
+  expect tab.value(editor).contains("Lesson Two!\n")
+
+  tab.click("Undo")
+  tab.click("Undo")
+  go_to(tab, "Queue")
+  expect tab.is_visible("Begin with the course’s word lists")
+  tab.click("Undo")
+  expect tab.is_visible("Start your own")
+}
+
+test "moving a word to a later lesson takes its sentences out of the earlier one" {
+  tab = open_with("Le teine.\nLe tama, le fale.", [:decide(1, :accepted(1))])
+  go_to(tab, "Word lists")
+  expect tab.count(css(".slipped")) == 0
+  tab.type(editor, small_course.replace("teine = girl", "") + "\nteine")
+  expect tab.has_text(css(".slipped"), "An accepted sentence no longer fits")
+
+  go_to(tab, "Queue")
+  expect lesson_sizes(tab) == ["0/10", "0/10", "0/10"]
+  expect queued(tab) == ["Le teine.", "Le tama, le fale."]
+  expect tab.is_visible("You accepted this for Lesson 1, but it no longer fits there.")
+  tab.click("Accept for Lesson 3")
+  expect lesson_sizes(tab) == ["0/10", "0/10", "1/10"]
+}
+
+test "spellings that were confirmed everywhere are listed, and can be withdrawn" {
+  tab = open_with("Le fāle.", [
+    :confirm_everywhere("fāle", "fale"), :confirm_everywhere("tama", "tamā"),
+  ])
+  go_to(tab, "Word lists")
+  expect tab.texts(css(".confirmed p"))
+    == ["fāle is read as fale", "tama is now in the course, so it’s no longer read as tamā"]
+  tab.click("Withdraw fāle")
+  go_to(tab, "Queue")
+  expect tab.texts(css(".offer mark")) == ["fāle"]
+}
