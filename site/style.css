@@ -61,3 +61,15 @@ main { position: relative }
 @media (width >= 68rem) {
   .sample { position: absolute; z-index: 1; inset: 0.5rem 0 auto auto }
 }
+
+.controls { display: flex; flex-wrap: wrap; align-items: center; justify-content: space-between; gap: 0.75rem; margin-block-end: 1rem }
+.target { display: flex; align-items: center; gap: 0.5rem }
+.target input { width: 4.5rem }
+.controls + .alert { margin-block-end: 1rem }
+
+@media print {
+  :root, body { background: none }
+  body::before, .masthead, .sample, .controls, [role="tablist"], .sheet button { display: none }
+  .sheets { display: block }
+  .sheet { margin-block-end: 1rem; border: 0; break-inside: avoid }
+}

@@ -12,6 +12,7 @@ import ./views/lists_screen { ListsScreen }
 import ./views/queue_screen { QueueScreen }
 import ./views/returned_screen { ReturnedScreen }
 import ./views/sentence_dialogs { EditDialog, ReturnDialog }
+import ./views/sets_screen { SetsScreen }
 
 view Page() {
   <div class="page">
@@ -39,6 +40,7 @@ view Page() {
       <tabs.Panel id="screens">
         match screens.current {
           :queue => <QueueScreen/>
+          :sets => <SetsScreen/>
           :returned => <ReturnedScreen/>
           :lists => <ListsScreen/>
         }
@@ -59,6 +61,7 @@ view Page() {
 fn count_for(screen: Screen) -> Int {
   match screen {
     :queue => state.offers.size
+    :sets => state.shelves.sum(shelf => shelf.filled)
     :returned => state.board.cards.count(card => card.standing is :returned(_))
     :lists => state.lists.problems.size
   }

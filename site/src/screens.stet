@@ -1,5 +1,6 @@
 pub table Screen | title: Str {
   queue          | "Queue"
+  sets           | "Lesson sets"
   returned       | "Returned"
   lists          | "Word lists"
 }

@@ -1,5 +1,5 @@
 // Counts how often learners meet each word and set phrase, and says what one more example is worth.
-import ./board { Board }
+import ./board { Board, Card }
 import ./course { Entry }
 import ./desk { Target }
 
@@ -32,6 +32,11 @@ pub fn Coverage.tally(self, entry: Entry) -> Tally {
 pub fn Coverage.tallies(self, board: Board) -> List<Tally> {
   entries = board.course.entries().filter(entry => entry.kind != :name)
   entries.map(entry => @tally(entry)).sorted_by(tally => (-tally.missing(), tally.is_met_again()))
+}
+
+// The entries that would have no example if a placed sentence were taken out.
+pub fn Coverage.resting_on(self, card: Card) -> List<Entry> {
+  card.reading.practiced().filter(entry => @tally(entry).met_in.size == 1)
 }
 
 pub fn Tally.missing(self) -> Int { max(@wanted - @met_in.size, 0) }

@@ -47,3 +47,11 @@ pub fn untaught_words(card: Card) -> List<Text> {
   words = card.pieces.filter(piece => piece.position is some(at) and card.reading.untaught.has(at))
   Set.of(words.map(piece => piece.text)).keys()
 }
+
+// Each word that the reviewer has said to read as another, with that other spelling.
+pub fn confirmed_spellings(card: Card) -> List<(Text, Text)> {
+  card.pieces.filter_map(piece => {
+    at = try piece.position
+    if card.words[at] == card.written[at] { none } else { (piece.text, card.words[at].spelling) }
+  })
+}

@@ -1,6 +1,22 @@
 // The text that the reviewer takes away, to send to volunteers or put in the course.
 import ./board { Board, Card }
+import ./course { Lesson }
 import ./glosses { untaught_words }
+
+pub fn lesson_text(board: Board, lesson: Lesson) -> Text {
+  var lines = [lesson.heading()].list()
+  for index, card in board.set_for(lesson.number) {
+    lines.push("{index + 1}. {card.sentence.samoan}")
+    if not card.sentence.english.is_empty() { lines.push("   {card.sentence.english}") }
+  }
+
+  if lines.size == 1 { lines.push("(No sentences yet)") }
+  lines.join("\n")
+}
+
+pub fn all_lessons_text(board: Board) -> Text {
+  board.course.lessons.map(lesson => lesson_text(board, lesson)).join("\n\n") + "\n"
+}
 
 pub fn suggested_note(card: Card) -> Text {
   words = untaught_words(card)

@@ -1,0 +1,69 @@
+import test_tabs { css }
+import ../page_helpers { go_to, open_with, queued }
+import ../rules/desk { Change }
+
+with test_tabs
+
+const pasted = """
+  Le tama. | The boy.
+  Le  Fāle ma'i!
+  Le teine, le tama. | The girl, the boy.
+  Le sami. | This slipped.
+  Le tamā. | This is waiting.
+  """
+
+const changes: List<Change> = [
+  :confirm_here(2, 1, "fale"),
+  :decide(1, :accepted(1)),
+  :decide(2, :accepted(3)),
+  :decide(3, :accepted(1)),
+  :decide(4, :accepted(2)),
+]
+
+test "the sets show, copy and download the supported sentences, as they're written" {
+  tab = open_with(pasted, changes)
+  go_to(tab, "Lesson sets")
+  expect tab.texts(css(".count")) == ["2", "3"]
+  expect tab.texts(css(".sheet .badge")) == ["2 of 10", "0 of 10", "1 of 10"]
+  expect tab.texts(css(".sheet .samoan")) == ["Le tama.", "Le teine, le tama.", "Le Fāle ma'i!"]
+  expect tab.texts(css(".aside")) == [
+    "Only example of teine",
+    "Written Fāle, where the course has fale",
+    "Only example of fale maʻi",
+  ]
+  tab.click("Copy Lesson 3")
+  expect tab.copied() == "Lesson 3: Town\n1. Le  Fāle ma'i!"
+  tab.click("Download all")
+  expect tab.downloads()[0].text() == """
+    Lesson 1: People
+    1. Le tama.
+       The boy.
+    2. Le teine, le tama.
+       The girl, the boy.
+
+    Lesson 2: Home
+    (No sentences yet)
+
+    Lesson 3: Town
+    1. Le  Fāle ma'i!
+
+    """
+}
+
+test "making lessons smaller loses nothing, and she chooses what to take out" {
+  tab = open_with(pasted, changes)
+  go_to(tab, "Lesson sets")
+  for refused in ["0", "", "2.5"] {
+    tab.type("Each lesson holds", refused)
+    tab.press("enter")
+    expect tab.texts(css(".sheet .badge")).first() == "2 of 10"
+  }
+
+  tab.type("Each lesson holds", "1")
+  tab.press("enter")
+  expect tab.texts(css(".sheet .badge")) == ["2 of 1, 1 too many", "0 of 1", "1 of 1"]
+  tab.click("Take out Le tama.")
+  expect tab.texts(css(".sheet .badge")).first() == "1 of 1"
+  go_to(tab, "Queue")
+  expect queued(tab).has("Le tama.")
+}
