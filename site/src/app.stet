@@ -13,6 +13,7 @@ import ./views/queue_screen { QueueScreen }
 import ./views/returned_screen { ReturnedScreen }
 import ./views/sentence_dialogs { EditDialog, ReturnDialog }
 import ./views/sets_screen { SetsScreen }
+import ./views/words_screen { WordsScreen }
 
 view Page() {
   <div class="page">
@@ -41,6 +42,7 @@ view Page() {
         match screens.current {
           :queue => <QueueScreen/>
           :sets => <SetsScreen/>
+          :words => <WordsScreen/>
           :returned => <ReturnedScreen/>
           :lists => <ListsScreen/>
         }
@@ -62,6 +64,7 @@ fn count_for(screen: Screen) -> Int {
   match screen {
     :queue => state.offers.size
     :sets => state.shelves.sum(shelf => shelf.filled)
+    :words => state.tallies.count(tally => tally.need(state.board) != :covered)
     :returned => state.board.cards.count(card => card.standing is :returned(_))
     :lists => state.lists.problems.size
   }

@@ -1,6 +1,7 @@
 pub table Screen | title: Str {
   queue          | "Queue"
   sets           | "Lesson sets"
+  words          | "Words"
   returned       | "Returned"
   lists          | "Word lists"
 }

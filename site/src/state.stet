@@ -22,6 +22,7 @@ pub live look_alikes = LookAlikes(@course)
 pub live board = Board(@course, @desk)
 pub live shelves = @board.shelves()
 pub live coverage = Coverage(@board, @desk.examples_per_word)
+pub live tallies = @coverage.tallies(@board)
 pub live offers = rank(@board, @coverage)
 
 // The changes are one step for Undo.

@@ -63,7 +63,11 @@ pub proof fn examples_lower_points(before: Tally, after: Tally, added: Int, less
   claim after.points(lesson) <= before.points(lesson)
 }
 
-pub type Need = short | not_met_again | covered
+pub table Need  | label: Str {
+  short         | "Needs examples"
+  not_met_again | "Never met again"
+  covered       | "Covered"
+}
 
 // Words from the last lesson have no later one to be met in.
 pub fn Tally.need(self, board: Board) -> Need {

@@ -1,5 +1,6 @@
 // Puts the sentences that are waiting in the order that they're worth reviewing.
 import ./board { Board, Card, Shelf, first_open_lesson }
+import ./course { Entry }
 import ./coverage { Coverage, Tally }
 import ./spelling { bare_letters, spelling_of }
 
@@ -68,13 +69,14 @@ fn Offer.order(self) -> (Int, Int, Int, Int) {
   (Int(@group), -@points, @card.reading.untaught.size, @card.words.size)
 }
 
-pub type Filter = all | untaught | lesson(Int)
+pub type Filter = all | untaught | lesson(Int) | using(Entry)
 
 pub fn Offer.passes(self, filter: Filter) -> Bool {
   match filter {
     :all => true
     :untaught => not @card.reading.untaught.is_empty()
     :lesson(number) => @card.reading.earliest == number
+    :using(entry) => @card.reading.uses.any(use => use.entry.spellings == entry.spellings)
   }
 }
 
@@ -84,4 +86,14 @@ pub fn Offer.mentions(self, search: Str) -> Bool {
   sentence = @card.sentence
   text = "{sentence.samoan}\n{sentence.english}\n{sentence.volunteer}"
   bare_letters(spelling_of(text)).contains(bare_letters(spelling_of(search.trim())))
+}
+
+// How many sentences in the queue use each entry, by its key.
+pub fn waiting_examples(offers: [Offer]) -> Map<Text, Int> {
+  var counts = Map<Text, Int>()
+  for offer in offers {
+    for entry in offer.card.reading.practiced() { counts.increment(entry.key()) }
+  }
+
+  counts
 }

@@ -1,6 +1,7 @@
 // The text that the reviewer takes away, to send to volunteers or put in the course.
 import ./board { Board, Card }
 import ./course { Lesson }
+import ./coverage { Tally }
 import ./glosses { untaught_words }
 
 pub fn lesson_text(board: Board, lesson: Lesson) -> Text {
@@ -16,6 +17,27 @@ pub fn lesson_text(board: Board, lesson: Lesson) -> Text {
 
 pub fn all_lessons_text(board: Board) -> Text {
   board.course.lessons.map(lesson => lesson_text(board, lesson)).join("\n\n") + "\n"
+}
+
+// What to ask volunteers for next, lesson by lesson.
+pub fn wanted_words_text(board: Board, tallies: [Tally]) -> Text {
+  wanted = tallies.filter(tally => tally.need(board) != :covered)
+  sections = board.course.lessons.filter_map(lesson => {
+    lines = wanted.filter(tally => tally.entry.lesson == lesson.number).map(request_for)
+    if lines.is_empty() { none } else { "{lesson.heading()}\n{lines.join("\n")}" }
+  })
+
+  "Words still needing examples\n\n{sections.join("\n\n")}\n"
+}
+
+fn request_for(tally: Tally) -> Text {
+  entry = tally.entry
+  word = if entry.meaning.is_empty() { entry.written } else { "{entry.written} = {entry.meaning}" }
+  if tally.missing() > 0 {
+    "{word} ({tally.missing()} more)"
+  } else {
+    "{word} (1 in a later lesson)"
+  }
 }
 
 pub fn suggested_note(card: Card) -> Text {

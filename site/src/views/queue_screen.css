@@ -33,6 +33,8 @@
 
 .review { display: grid; grid-template-columns: minmax(18rem, 2fr) minmax(0, 3fr); align-items: start; gap: 1.25rem }
 .queue { display: grid; gap: 0.5rem; min-width: 0 }
+.using { margin: 0 }
+.using button { float: inline-end; margin-block-start: 0.3rem }
 .queue input { width: 100% }
 
 ol {

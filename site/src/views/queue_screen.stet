@@ -41,6 +41,12 @@ view Review() {
         value={review.search}
         on.input={review.show(review.filter, value)}
       />
+      if review.filter is :using(entry) {
+        <p class="using">
+          "Sentences that use " <span class="samoan" lang="sm">{entry.written}</span> " "
+          <button class="link" on.click={review.show(:all)}>"Show the whole queue"</button>
+        </p>
+      }
       <ol id="queue">
         for offer in review.shown row_height 72 {
           <li><Row offer={offer}/></li>

@@ -12,7 +12,7 @@ test "returned sentences are gathered by volunteer, as they wrote them, and can 
   tab.click("Return it")
   expect queued(tab) == []
 
-  expect tab.texts(css(".count")) == ["3"]
+  expect tab.texts(css(".count")) == ["8", "3"]
   go_to(tab, "Returned")
   expect tab.texts(css(".sheet h2")) == ["Mele", "Pita"]
   tab.click("Copy notes for Mele")

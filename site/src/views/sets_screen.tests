@@ -23,7 +23,7 @@ const changes: List<Change> = [
 test "the sets show, copy and download the supported sentences, as they're written" {
   tab = open_with(pasted, changes)
   go_to(tab, "Lesson sets")
-  expect tab.texts(css(".count")) == ["2", "3"]
+  expect tab.texts(css(".count")) == ["2", "3", "7"]
   expect tab.texts(css(".sheet .badge")) == ["2 of 10", "0 of 10", "1 of 10"]
   expect tab.texts(css(".sheet .samoan")) == ["Le tama.", "Le teine, le tama.", "Le Fāle ma'i!"]
   expect tab.texts(css(".aside")) == [

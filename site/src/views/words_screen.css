@@ -1,0 +1,15 @@
+.stats { margin-block: 0 1rem }
+.meetings { display: flex; flex-wrap: wrap; gap: 2px }
+
+.meetings span {
+  min-width: 1.25rem;
+  border: 1px solid var(--border);
+  border-radius: 4px;
+  color: var(--muted-foreground);
+  font-size: 0.65rem;
+  line-height: 1.15rem;
+  text-align: center;
+}
+
+.meetings .untaught { visibility: hidden }
+.meetings .met { border-color: var(--primary); background: var(--primary); color: var(--primary-foreground) }

@@ -1,0 +1,70 @@
+import test_tabs { BrowserTab, css }
+import ../page_helpers { go_to, open_with, queued }
+
+with test_tabs
+
+fn open_words() -> BrowserTab {
+  tab = open_with(
+    "Le tama, le tama.\nLe tama.\nLe teine, Sina.\nLe fale maʻi.\nLe fale.\nLe fale maʻi, sami.",
+    [
+      :decide(1, :accepted(1)), :decide(2, :accepted(1)), :decide(3, :accepted(2)),
+      :decide(4, :accepted(3)),
+    ],
+  )
+  go_to(tab, "Words")
+  tab
+}
+
+fn column_of(tab: BrowserTab, number: Int) -> List<Text> {
+  tab.texts(css("tbody tr > :nth-child({number})"))
+}
+
+test "each word shows its examples, with the most neglected first" {
+  tab = open_words()
+  expect tab.texts(css("tbody .samoan"))
+    == ["tamā", "fale", "maʻi", "sami", "fale maʻi", "teine", "tama", "le"]
+  expect column_of(tab, 3) == ["2", "2", "2", "3", "3", "1", "1", "1"]
+  expect column_of(tab, 4)
+    == ["0 of 2", "0 of 2", "0 of 2", "0 of 2", "1 of 2", "1 of 2", "2 of 2", "4 of 2"]
+  expect tab.texts(css(".met")) == ["3", "2", "1", "1", "2", "3"]
+  expect column_of(tab, 6)[5..] == ["Needs examples", "Never met again", "Covered"]
+  expect column_of(tab, 7)
+    == ["None", "Review 1", "None", "Review 1", "Review 1", "None", "None", "Review 2"]
+  expect tab.texts(css(".stats dd")) == ["6", "1", "1"]
+  expect tab.texts(css(".count")) == ["2", "4", "7"]
+}
+
+test "the list for volunteers follows the number of examples that's wanted" {
+  tab = open_words()
+  tab.type("Each word needs", "1")
+  tab.press("enter")
+  tab.click("Download what’s needed")
+  tab.click("Copy for volunteers")
+  expect tab.copied() == tab.downloads()[0].text()
+  expect tab.copied() == """
+    Words still needing examples
+
+    Lesson 1: People
+    tama = boy (1 in a later lesson)
+
+    Lesson 2: Home
+    tamā = father (1 more)
+    fale = house (1 more)
+    maʻi = sick (1 more)
+
+    Lesson 3: Town
+    sami = sea (1 more)
+
+    """
+}
+
+test "a word is found without its marks, and leads to the sentences that use it" {
+  tab = open_words()
+  tab.type(css("input[type=search]"), "mai")
+  expect tab.texts(css("tbody .samoan")) == ["maʻi", "fale maʻi"]
+  tab.type(css("input[type=search]"), "")
+  tab.click("Review sentences with fale")
+  expect queued(tab) == ["Le fale."]
+  tab.click("Show the whole queue")
+  expect queued(tab).size == 2
+}
