@@ -33,7 +33,6 @@ body::before {
 .samoan { font-family: var(--font-serif); font-size: 1.2rem; white-space: pre-wrap; overflow-wrap: anywhere }
 mark { padding-inline: 0.1em; border-radius: 3px; background: var(--untaught-tint); color: var(--untaught) }
 
-.toolbar { --gap: 0.25rem }
 .toasts { --toasts-inset: auto auto 1rem 1rem }
 
 [role="tablist"] { margin-block-end: 1rem }

@@ -1,22 +1,24 @@
-import icons { Icon }
 import widgets/dialog
 import widgets/tabs
 import widgets/toasts
 import widgets/tooltips
+import ./commands
 import ./review
 import ./screens { Screen }
 import ./state
 import ./views/add_dialog { AddDialog }
 import ./views/getting_started { SampleNotice }
+import ./views/help_dialog { HelpDialog }
 import ./views/lists_screen { ListsScreen }
 import ./views/queue_screen { QueueScreen }
 import ./views/returned_screen { ReturnedScreen }
 import ./views/sentence_dialogs { EditDialog, ReturnDialog }
 import ./views/sets_screen { SetsScreen }
+import ./views/toolbar { Toolbar }
 import ./views/words_screen { WordsScreen }
 
 view Page() {
-  <div class="page">
+  <div class="page" on.keydown={commands.press(event)}>
     <header class="masthead">
       <hgroup>
         <h1>"Ready for Which Lesson"</h1>
@@ -49,6 +51,7 @@ view Page() {
       </tabs.Panel>
     </main>
     match review.open_dialog {
+      some(:help) => <HelpDialog/>
       some(:adding) => <AddDialog/>
       some(:returning(card)) => <ReturnDialog key={card.id} card={card}/>
       some(:editing(card)) => <EditDialog key={card.id} card={card}/>
@@ -68,28 +71,4 @@ fn count_for(screen: Screen) -> Int {
     :returned => state.board.cards.count(card => card.standing is :returned(_))
     :lists => state.lists.problems.size
   }
-}
-
-view Toolbar() {
-  <div class="toolbar row">
-    <button
-      class="ghost icon"
-      aria-label="Undo"
-      data-tip="Undo"
-      disabled={not state.history.can_undo()}
-      on.click={state.undo_change()}
-    >
-      <Icon name={icons.undo_2}/>
-    </button>
-    <button
-      class="ghost icon"
-      aria-label="Redo"
-      data-tip="Redo"
-      disabled={not state.history.can_redo()}
-      on.click={state.redo_change()}
-    >
-      <Icon name={icons.redo_2}/>
-    </button>
-    <button on.click={review.start_adding()}><Icon name={icons.plus}/>"Add sentences"</button>
-  </div>
 }

@@ -1,8 +1,7 @@
 // Where the reviewer is in the queue.
-import widgets/dialog { confirm }
 import widgets/toasts
 import ./rules/board { Card }
-import ./rules/desk { Change, Desk }
+import ./rules/desk { Change }
 import ./rules/queue { Filter, Offer }
 import ./rules/submissions { Submission }
 import ./screens
@@ -18,7 +17,7 @@ var picked: (Int, Int)? = none
 var opened: (Int, Size)? = none
 
 // A dialog keeps the card that it was opened for, whatever another tab does to the queue.
-pub type Dialog = adding | returning(Card) | editing(Card)
+pub type Dialog = help | adding | returning(Card) | editing(Card)
 pub var open_dialog: Dialog? = none
 
 pub live shown = state.offers.filter(offer => offer.passes(@filter) and offer.mentions(@search))
@@ -58,6 +57,14 @@ pub fn choose(id: Int) {
   Window.scroll_into_view("sentence")
 }
 
+// Moves up or down the queue. From a sentence that the filter hides, that starts at the top.
+pub fn step(distance: Int) {
+  place = @shown.find_where(offer => offer.id == @current?.id)
+  id = @shown.get(if place is some(at) { at + distance } else { 0 })?.id else return
+  @chosen_id = id
+  Window.reveal_row("queue", "{id}")
+}
+
 pub fn pick_lesson(id: Int, number: Int) { @picked = (id, number) }
 
 pub fn show(next: Filter, text: Str = "") {
@@ -72,6 +79,8 @@ pub fn accept() {
   settle(id, :decide(id, :accepted(number)))
   toasts.show("Accepted for Lesson {number}.", kind: :success, duration: 2s)
 }
+
+pub fn show_help() { @open_dialog = :help }
 
 pub fn start_adding() { @open_dialog = :adding }
 
@@ -92,22 +101,6 @@ pub fn add(submissions: [Submission]) {
   show(:all)
   screens.go_to(:queue)
   toasts.show("Added {count.with_noun("sentence", "sentences")}.", kind: :success, duration: 3s)
-}
-
-pub action start_over() {
-  skip if running
-
-  detail = "This clears the word lists and every sentence."
-  if await confirm(
-    "Start an empty course?",
-    detail: detail,
-    accept: "Clear it all",
-    is_destructive: true,
-  ) {
-    state.replace_desk(Desk())
-    show(:all)
-    screens.go_to(:lists)
-  }
 }
 
 pub fn send_back(id: Int, note: Str) {

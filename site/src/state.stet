@@ -15,6 +15,7 @@ pub var history = undo.History<Desk>.new(max_steps: 100)
 var is_typing = false
 
 pub live desk = @saved.value
+pub live is_unreadable = @saved.is_unreadable
 live lists_text = @desk.word_lists
 pub live lists = read_word_lists(@lists_text)
 pub live course = @lists.course

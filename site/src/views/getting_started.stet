@@ -1,13 +1,18 @@
+import ../course_file
 import ../review
 import ../sample/sample { sample_word_lists }
 import ../screens
 import ../state
 
 pub view SampleNotice() {
-  if state.desk.word_lists == sample_word_lists {
+  if state.is_unreadable {
+    <p class="alert danger" role="alert">
+      "What was saved in this browser can’t be read, so this is the sample course. If you have a backup, open it from Course."
+    </p>
+  } else if state.desk.word_lists == sample_word_lists {
     <p class="sample">
       "This is a sample course to try things on. "
-      <button class="link" on.click={review.start_over()}>"Start your own"</button>
+      <button class="link" on.click={course_file.start_empty()}>"Start your own"</button>
     </p>
   }
 }

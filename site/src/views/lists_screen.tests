@@ -9,7 +9,7 @@ const editor = "The course’s word lists"
 test "she clears the sample and types her own lists, which one Undo takes back" {
   tab = open_tab("/")
   tab.click("Start your own")
-  tab.click("Clear it all")
+  tab.click("Replace them")
   expect not tab.is_visible("Start your own")
   tab.type(editor, "Lesson 1: Hi\nle, le fale\nNames: Sina\nLesson Two\nsami")
   expect tab.texts(css(".sheet h2")) == ["Lesson 1: Hi"] and tab.is_visible("3 entries")

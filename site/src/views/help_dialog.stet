@@ -1,0 +1,31 @@
+import widgets/dialog
+import widgets/shortcuts
+import ../commands { all_commands }
+import ../review
+import ../rules/coverage { comeback_points }
+
+pub view HelpDialog() {
+  <dialog.Dialog aria-label="How it works" on.close={review.close_dialog()}>
+    <div class="stack">
+      <h2>"How it works"</h2>
+      <p>
+        <strong>"Placing. "</strong>
+        "A sentence is ready once all its words and set phrases have been taught. A set phrase teaches its words only as that phrase."
+      </p>
+      <p>
+        <strong>"Spelling. "</strong>
+        "A long vowel mark or a glottal stop makes a different word, unless you confirm that it’s the same. Capitals don’t matter, and an apostrophe counts as a glottal stop. Only your own corrections change the text."
+      </p>
+      <p>
+        <strong>"Points. "</strong>
+        "Each word earns a point for every example that it still needs, and {comeback_points} more the first time that it comes back in a later lesson. The queue is ranked again after each sentence you accept."
+      </p>
+      <p>
+        <strong>"Saving. "</strong>
+        "Your work is kept in this browser only, so save a backup now and then."
+      </p>
+      <shortcuts.Sheet commands={all_commands}/>
+      <footer><button on.click={review.close_dialog()}>"Close"</button></footer>
+    </div>
+  </dialog.Dialog>
+}
