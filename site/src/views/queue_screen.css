@@ -48,8 +48,6 @@ ol {
   list-style: none;
 }
 
-ol:not(:has(.offer)) { display: none }
-
 .offer {
   display: flex;
   justify-content: space-between;

@@ -47,12 +47,15 @@ view Review() {
           <button class="link" on.click={review.show(:all)}>"Show the whole queue"</button>
         </p>
       }
-      <ol id="queue">
-        for offer in review.shown row_height 72 {
-          <li><Row offer={offer}/></li>
-        }
-      </ol>
-      if review.shown.is_empty() { <p class="empty">"No waiting sentence matches."</p> }
+      if review.shown.is_empty() {
+        <p class="empty">"No waiting sentence matches."</p>
+      } else {
+        <ol id="queue">
+          for offer in review.shown row_height 68 {
+            <li><Row offer={offer}/></li>
+          }
+        </ol>
+      }
     </section>
     if review.current is some(offer) { <Workbench offer={offer}/> }
   </div>

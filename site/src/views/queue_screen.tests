@@ -1,5 +1,5 @@
 import test_tabs { css, open_tab }
-import ../page_helpers { open_with, queued }
+import ../page_helpers { go_to, open_with, queued }
 
 with test_tabs
 
@@ -43,4 +43,11 @@ test "the queue can be narrowed by lesson, and searched" {
   tab.click("Show All")
   tab.type("Search the queue", "fale mai")
   expect queued(tab) == ["Le fale maʻi."]
+}
+
+test "a long queue shows its best rows when she comes back to it" {
+  tab = open_with(List.filled_by(600, n => "Le tama. | Number {n}").join("\n") + "\nLe tamā fale.")
+  go_to(tab, "Returned")
+  go_to(tab, "Queue")
+  expect queued(tab).first_items(2) == ["Le tamā fale.", "Le tama."]
 }
