@@ -9,13 +9,17 @@ import ./rules/queue { rank }
 import ./rules/word_lists { read_word_lists }
 import ./sample/sample { sample_desk }
 
+const typing_pause = 300ms
+
 // Undo starts over when another tab saves, since it would otherwise erase that tab's work.
 live saved = storage.slot("desk", sample_desk(), area: :unsent, on.outside_change: @history.clear())
 pub var history = undo.History<Desk>.new(max_steps: 100)
 var is_typing = false
+var unsaved_typing: Text? = none
 
 pub live desk = @saved.value
 pub live is_unreadable = @saved.is_unreadable
+pub live typed_lists = @unsaved_typing else @desk.word_lists
 live lists_text = @desk.word_lists
 pub live lists = read_word_lists(@lists_text)
 pub live course = @lists.course
@@ -34,14 +38,29 @@ pub fn apply(changes: [Change]) {
   if @desk != before { @history.record(before) }
 }
 
-// Every key is saved, but a spell of typing is one step for Undo.
-pub fn type_word_lists(text: Str) {
+pub fn type_word_lists(text: Str) { @unsaved_typing = text }
+
+// Reading a large course again at every key would make typing lag, so that waits for a pause.
+task save_at_pause {
+  run while @unsaved_typing is not none
+  restart on @unsaved_typing
+
+  await sleep(typing_pause)
+  save_typing()
+}
+
+// A spell of typing is one step for Undo, however many pauses it has.
+fn save_typing() {
+  text = @unsaved_typing.take() else return
   if not @is_typing or not @history.can_undo() { @history.record(copy @desk) }
   @is_typing = true
   @saved.change(it => it.apply(:set_word_lists(text)))
 }
 
-pub fn stop_typing() { @is_typing = false }
+pub fn stop_typing() {
+  save_typing()
+  @is_typing = false
+}
 
 pub fn replace_desk(next: Desk) {
   stop_typing()

@@ -26,7 +26,7 @@ pub view ListsScreen() {
       label="The course’s word lists"
       class="editor"
       placeholder={example}
-      text={state.desk.word_lists}
+      text={state.typed_lists}
       on.change={state.type_word_lists(value)}
       on.blur={state.stop_typing()}
     />

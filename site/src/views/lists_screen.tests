@@ -1,4 +1,4 @@
-import test_tabs { css, open_tab }
+import test_tabs { css, open_tab, wait }
 import ../page_helpers { go_to, lesson_sizes, open_with, queued }
 import ../rules/helpers { small_course }
 
@@ -12,6 +12,7 @@ test "she clears the sample and types her own lists, which one Undo takes back" 
   tab.click("Replace them")
   expect not tab.is_visible("Start your own")
   tab.type(editor, "Lesson 1: Hi\nle, le fale\nNames: Sina\nLesson Two\nsami")
+  wait(1s)
   expect tab.texts(css(".sheet h2")) == ["Lesson 1: Hi"] and tab.is_visible("3 entries")
   expect tab.texts(css(".entry")) == ["le", "Sina name", "le fale phrase"]
   expect tab.texts(css(".problems button")) == ["Line 4", "Line 5"]
@@ -32,6 +33,7 @@ test "moving a word to a later lesson takes its sentences out of the earlier one
   go_to(tab, "Word lists")
   expect tab.count(css(".slipped")) == 0
   tab.type(editor, small_course.replace("teine = girl", "") + "\nteine")
+  wait(1s)
   expect tab.has_text(css(".slipped"), "An accepted sentence no longer fits")
 
   go_to(tab, "Queue")
@@ -52,4 +54,17 @@ test "spellings that were confirmed everywhere are listed, and can be withdrawn"
   tab.click("Withdraw fāle")
   go_to(tab, "Queue")
   expect tab.texts(css(".offer mark")) == ["fāle"]
+}
+
+test "typing is saved at each pause and on leaving, and is one step for Undo" {
+  tab = open_with("Le sami.")
+  go_to(tab, "Word lists")
+  tab.type(editor, "Lesson 7\nle")
+  wait(1s)
+  expect tab.stored(:unsent, "desk")?.contains("Lesson 7") == true
+  tab.type(editor, "Lesson 7\nle, sami")
+  go_to(tab, "Queue")
+  expect tab.texts(css(".offer .badge")) == ["Lesson 7"]
+  tab.click("Undo")
+  expect tab.texts(css(".offer .badge")) == ["Lesson 3"]
 }
