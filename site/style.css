@@ -35,17 +35,19 @@ mark { padding-inline: 0.1em; border-radius: 3px; background: var(--untaught-tin
 
 .toasts { --toasts-inset: auto auto 1rem 1rem }
 
-[role="tablist"] { margin-block-end: 1rem }
+[role="tablist"] { flex-wrap: wrap; row-gap: 0; margin-block-end: 1rem }
 [role="tabpanel"] { padding: 0 }
 .count { padding-inline: 0.45em; border-radius: 1em; background: color-mix(in oklab, var(--bark) 14%, transparent); font-size: 0.75rem; font-variant-numeric: tabular-nums }
 .lead { max-width: 52rem; margin-block: 0 1rem; color: var(--muted-foreground) }
-dialog { width: min(40rem, 100vw - 1.5rem) }
+dialog:not(.confirm) { width: min(40rem, 100vw - 1.5rem) }
+dialog h2:focus { outline: none }
+dialog form > p { margin: 0 }
 
 /* A sheet is a titled list of sentences or words. */
 .sheets { display: grid; grid-template-columns: repeat(auto-fill, minmax(min(24rem, 100%), 1fr)); align-items: start; gap: 1rem }
 .sheet { padding: 0.85rem 1.1rem 0.5rem; border: 1px solid var(--border); border-radius: var(--radius); background: var(--card) }
 .sheet > header { display: flex; align-items: center; justify-content: space-between; gap: 0.5rem; margin-block-end: 0.5rem }
-.sheet h2 { margin: 0; font-size: 1.2rem; overflow-wrap: anywhere }
+.sheet h2 { margin: 0; font-family: var(--font-serif); font-size: 1.25rem; overflow-wrap: anywhere }
 .sheet :is(ul, ol) { margin: 0; padding: 0; list-style: none }
 .sheet li { display: flex; align-items: start; justify-content: space-between; gap: 0.5rem; margin: 0; padding-block: 0.5rem; border-block-start: 1px solid var(--border) }
 .sheet li > div { display: grid; min-width: 0; overflow-wrap: anywhere }

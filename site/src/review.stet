@@ -71,6 +71,7 @@ pub fn show(next: Filter, text: Str = "") {
   @filter = next
   @search = text
   @chosen_id = none
+  Window.scroll("queue", 0, 0)
 }
 
 pub fn accept() {

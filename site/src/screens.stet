@@ -1,7 +1,7 @@
 pub table Screen | title: Str {
   queue          | "Queue"
   sets           | "Lesson sets"
-  words          | "Words"
+  words          | "Words wanted"
   returned       | "Returned"
   lists          | "Word lists"
 }

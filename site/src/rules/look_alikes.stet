@@ -24,7 +24,8 @@ pub fn LookAlikes.new(course: Course) -> LookAlikes {
   LookAlikes { words, phrases }
 }
 
-// What else the word at a position might be. Set phrases come first, since they're likelier.
+// What else the word at a position might be. Set phrases come first, since they're likelier, and a
+// word isn't offered alone if its whole phrase is.
 pub fn LookAlikes.suggest(self, card: Card, position: Size) -> List<Suggestion> {
   letters = card.written.map(word => bare_letters(word.spelling))
   var found = List<Suggestion>()
@@ -38,6 +39,7 @@ pub fn LookAlikes.suggest(self, card: Card, position: Size) -> List<Suggestion> 
 
   if @words.get(letters[position]) is some(alikes) {
     for spelling, entry in alikes {
+      if found.any(it => it.entry == entry and it.spellings.size > 1) { continue }
       found.push(Suggestion { start: position, spellings: [spelling], entry })
     }
   }

@@ -12,6 +12,7 @@ expect suggested("Ai", 0) == ["ʻai"]
 expect suggested("aia", 0) == []
 expect suggested("tama o a mai", 3) == ["ʻo ā mai", "maʻi"]
 expect suggested("tama o a mai", 0) == ["tamā"]
+expect suggested("o a mai", 1) == ["ʻo ā mai"]
 expect suggested("o a", 1) == ["ā"]
 expect suggested("'O ā mai", 1) == []
 

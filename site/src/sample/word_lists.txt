@@ -64,7 +64,7 @@ sami = sea
 fale maʻi = hospital
 Names: Apia, Sāmoa
 
-Lesson 6: Days and weather
+Lesson 6: Sun and rain
 aso = day
 ananafi = yesterday
 taeao = tomorrow

@@ -33,7 +33,7 @@ pub view NothingWaiting() {
     } else {
       <h2>"Mālō! Every sentence has been reviewed"</h2>
       <p>
-        "Your lessons are under Lesson sets, and what to ask volunteers for next is under Words."
+        "Your lessons are under Lesson sets, and what to ask volunteers for next is under Words wanted."
       </p>
     }
     <button class="primary" on.click={review.start_adding()}>"Paste sentences"</button>

@@ -7,7 +7,7 @@ import ../rules/coverage { comeback_points }
 pub view HelpDialog() {
   <dialog.Dialog aria-label="How it works" on.close={review.close_dialog()}>
     <div class="stack">
-      <h2>"How it works"</h2>
+      <h2 tabindex="-1" autofocus>"How it works"</h2>
       <p>
         <strong>"Placing. "</strong>
         "A sentence is ready once all its words and set phrases have been taught. A set phrase teaches its words only as that phrase."

@@ -13,7 +13,7 @@
   grid-template-columns: minmax(0, 1fr);
   align-content: start;
   gap: 0.1rem;
-  padding: 0.6rem 0.75rem;
+  padding: 0.6rem;
   border: 1px solid var(--border);
   border-radius: var(--radius);
   background: var(--card);

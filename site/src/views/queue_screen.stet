@@ -18,6 +18,7 @@ pub view QueueScreen() {
 view LessonStrip() {
   <div class="strip" role="group" aria-label="Show sentences by their earliest lesson">
     <Tile filter={:all} name="All" title="Whole queue"></Tile>
+    <Tile filter={:untaught} name="No lesson" title="Untaught words"></Tile>
     for index, shelf in state.shelves {
       <Tile
         filter={:lesson(shelf.lesson)}
@@ -27,7 +28,6 @@ view LessonStrip() {
         <Fill shelf={shelf}/>
       </Tile>
     }
-    <Tile filter={:untaught} name="No lesson" title="Untaught words"></Tile>
   </div>
 }
 

@@ -25,13 +25,13 @@ test "each sentence is listed with its earliest lesson or its untaught words, be
   expect tab.texts(css(".verdict small")) == ["10 points", "5 points", "3 points"]
   expect tab.texts(css(".offer mark")) == ["pusi", "fāle"]
   expect tab.texts(css(".tile .fill")) == ["1/10", "0/10", "0/10"]
-  expect tab.attribute(css(".tile:nth-of-type(2) .bar span"), "style")?.contains("10%") == true
+  expect tab.attribute(css(".tile:nth-of-type(3) .bar span"), "style")?.contains("10%") == true
 }
 
 test "the queue can be narrowed by lesson, and searched" {
   tab = open_with(pasted)
   expect tab.texts(css(".tile .waiting"))
-    == ["5 waiting", "2 waiting", "1 waiting", "1 waiting", "1 waiting"]
+    == ["5 waiting", "1 waiting", "2 waiting", "1 waiting", "1 waiting"]
   tab.click("Show Lesson 1")
   expect queued(tab) == ["Le tama.", "Le teine."]
   tab.type("Search the queue", "mele")

@@ -1,4 +1,5 @@
-.stats { margin-block: 0 1rem }
+.stats { display: grid; grid-template-columns: repeat(3, minmax(0, 1fr)); gap: 1rem; margin-block: 0 1rem }
+.words { padding: 1rem; border: 1px solid var(--border); border-radius: var(--radius); background: var(--background) }
 .meetings { display: flex; flex-wrap: wrap; gap: 2px }
 
 .meetings span {

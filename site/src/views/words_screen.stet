@@ -75,25 +75,27 @@ pub view WordsScreen() {
       <div><dt>{need.label}</dt><dd>"{@rows.count(row => row.need == need)}"</dd></div>
     }
   </dl>
-  <DataTable table={@table} label="Words" empty="The word lists have no words yet.">
-    view cell(row, field) {
-      tally = state.tallies.get(row.place) else return
-      match field {
-        "word" => <span class="samoan" lang="sm" translate="no">{row.word}</span>
-        "examples" => "{row.examples} of {tally.wanted}"
-        "met" => <Meetings tally={tally}/>
-        "need" => <span
-          class="badge"
-          class.warning={row.need == :short}
-          class.success={row.need == :covered}
-        >
-          {row.need.label}
-        </span>
-        "waiting" => <Waiting tally={tally} count={row.waiting}/>
-        else => "{@table.cell_text(row, field)}"
+  <div class="words">
+    <DataTable table={@table} label="Words" empty="The word lists have no words yet.">
+      view cell(row, field) {
+        tally = state.tallies.get(row.place) else return
+        match field {
+          "word" => <span class="samoan" lang="sm" translate="no">{row.word}</span>
+          "examples" => "{row.examples} of {tally.wanted}"
+          "met" => <Meetings tally={tally}/>
+          "need" => <span
+            class="badge"
+            class.warning={row.need == :short}
+            class.success={row.need == :covered}
+          >
+            {row.need.label}
+          </span>
+          "waiting" => <Waiting tally={tally} count={row.waiting}/>
+          else => "{@table.cell_text(row, field)}"
+        }
       }
-    }
-  </DataTable>
+    </DataTable>
+  </div>
 }
 
 view Controls() {

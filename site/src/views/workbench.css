@@ -23,7 +23,7 @@ p { margin: 0; overflow-wrap: anywhere }
   justify-items: center;
   gap: 0;
   padding: 0.3rem 0.2rem;
-  border: 1px solid var(--primary);
+  border: 1px solid color-mix(in oklab, var(--primary) 40%, var(--border));
   border-radius: 6px;
   color: var(--primary-text);
   line-height: 1.25;
@@ -33,7 +33,7 @@ p { margin: 0; overflow-wrap: anywhere }
 .lessons button:enabled:hover { background: var(--tint) }
 .lessons button:disabled { border-color: var(--border); background: var(--muted); color: var(--muted-foreground); opacity: 1 }
 .lessons button.early { background: repeating-linear-gradient(135deg, transparent 0 5px, var(--muted) 5px 10px) }
-.lessons button:enabled[aria-pressed="true"] { background: var(--tint); box-shadow: 0 0 0 1px var(--primary) }
+.lessons button:enabled[aria-pressed="true"] { background: color-mix(in oklab, var(--primary) 18%, var(--card)); box-shadow: 0 0 0 2px var(--primary) }
 
 .gains h2 { margin: 0; font-family: var(--font-sans); font-size: 0.875rem; letter-spacing: 0 }
 .gains ul { display: grid; grid-template-columns: repeat(auto-fill, minmax(15rem, 1fr)); gap: 0.1rem 1rem; margin: 0; padding: 0; list-style: none }
