@@ -76,3 +76,10 @@ test "random use never breaks the page" {
   set_time_limit(120s)
   open_tab("/").run_random_steps(120)
 }
+
+test "she's told if the browser has no room to save" {
+  tab = open_with("Le tama.")
+  tab.set_storage_full(true)
+  tab.click("Accept for Lesson 1")
+  expect tab.has_text(role(:alert), "save")
+}

@@ -18,7 +18,17 @@ var opened: (Int, Size)? = none
 
 // A dialog keeps the card that it was opened for, whatever another tab does to the queue.
 pub type Dialog = help | adding | returning(Card) | editing(Card)
-pub var open_dialog: Dialog? = none
+var asked_dialog: Dialog? = none
+
+// If another tab has deleted or replaced that sentence, saving could change someone else's.
+pub live open_dialog: Dialog? = match @asked_dialog {
+  some(:returning(card)) | some(:editing(card)) if not is_still_here(card) => none
+  else => @asked_dialog
+}
+
+fn is_still_here(card: Card) -> Bool {
+  state.desk.sentences.get(card.id)?.original == card.sentence.original
+}
 
 pub live shown = state.offers.filter(offer => offer.passes(@filter) and offer.mentions(@search))
 
@@ -81,19 +91,19 @@ pub fn accept() {
   toasts.show("Accepted for Lesson {number}.", kind: :success, duration: 2s)
 }
 
-pub fn show_help() { @open_dialog = :help }
+pub fn show_help() { @asked_dialog = :help }
 
-pub fn start_adding() { @open_dialog = :adding }
+pub fn start_adding() { @asked_dialog = :adding }
 
 pub fn start_returning() {
-  if @current is some(offer) { @open_dialog = :returning(offer.card) }
+  if @current is some(offer) { @asked_dialog = :returning(offer.card) }
 }
 
 pub fn start_editing() {
-  if @current is some(offer) { @open_dialog = :editing(offer.card) }
+  if @current is some(offer) { @asked_dialog = :editing(offer.card) }
 }
 
-pub fn close_dialog() { @open_dialog = none }
+pub fn close_dialog() { @asked_dialog = none }
 
 pub fn add(submissions: [Submission]) {
   count = submissions.size

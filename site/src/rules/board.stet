@@ -43,6 +43,13 @@ pub fn Board.new(course: Course, desk: Desk) -> Board {
 
 fn card_for(course: Course, everywhere: Map<Text, Text>, id: Int, sentence: Sentence) -> Card {
   claim is_sound(course, result) and result.sentence == sentence
+  claim result.pieces.flat_map(piece => piece.text.bytes) == sentence.samoan.bytes
+
+  // Until the reviewer confirms a spelling, every word is read as it's written.
+  claim if everywhere.is_empty() and sentence.confirmed.is_empty() {
+    result.words == result.written
+  }
+
   claim every lesson: Int {
     (result.standing == :placed(lesson))
       == (sentence.decision == :accepted(lesson)
@@ -95,6 +102,9 @@ fn as_confirmed(
 
 pub fn Board.set_for(self, lesson: Int) -> List<Card> {
   claim every card in result { is_ready(@course, card.words, lesson) }
+  claim every card in @cards {
+    if card.standing == :placed(lesson) { result.has(card) }
+  }
 
   @cards.filter(card => card.standing == :placed(lesson))
 }

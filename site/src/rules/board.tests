@@ -44,3 +44,49 @@ test "a full lesson passes a sentence on to the next that has room" {
   ])
   expect board.cards[2..].map(card => first_open_lesson(board.shelves(), card)) == [2, none, none]
 }
+
+// These pairs differ only by a mark, and each word is typed another way in a sentence.
+table Token | listed: Str | typed: Str {
+  tama      | "tama"      | "TAMA"
+  father    | "tamā"      | "tama\u{304}"
+  ai        | "ai"        | "Ai"
+  eat       | "ʻai"       | "’ai"
+}
+
+type LessonNumber = Int where 1 <= it <= 4
+type Listing { first: Token, second: Token?, lesson: LessonNumber }
+
+// Tries each lesson in turn, knowing nothing of spellings, maps or how the lists are read.
+fn plain_earliest(listings: [Listing], tokens: [Token]) -> Int? {
+  for lesson in 1..=4 {
+    known = listings.filter(it => it.lesson <= lesson).map(it => (it.first, it.second))
+    var is_met = tokens.map(token => known.has((token, none))), has_new_phrase = false
+    for at in 1..tokens.size {
+      pair = (tokens[at - 1], some(tokens[at]))
+      if known.has(pair) {
+        is_met[at - 1] = true
+        is_met[at] = true
+      } else if listings.any(it => (it.first, it.second) == pair) {
+        has_new_phrase = true
+      }
+    }
+
+    if is_met.all(it => it) and not has_new_phrase { return lesson }
+  }
+
+  none
+}
+
+test "from pasted text to the earliest lesson, the page agrees with a plain model" (
+  listings: List<Listing>,
+  first: Token,
+  rest: List<Token>,
+) {
+  tokens = [first] + rest.first_items(4)
+  lists = listings.map(
+    it => "Lesson {it.lesson}\n{it.first.listed} {it.second?.listed else ""} = meaning"
+  )
+  pasted = tokens.map(token => token.typed).join(" ") + "."
+  expect earliest_lessons(pasted, [:set_word_lists(lists.join("\n"))])
+    == [plain_earliest(listings, tokens)]
+}

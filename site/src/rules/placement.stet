@@ -158,3 +158,15 @@ fn starts_at(phrase: Entry, words: [Word], start: Size) -> Bool {
 
   true
 }
+
+// The harm to rule out, from a learner's side: opening a lesson and finding a word that's on none
+// of the lists so far, either alone or in a phrase.
+pub proof fn no_word_is_new(course: Course, words: [Word], lesson: Int) {
+  require is_ready(course, words, lesson)
+  claim every word in words {
+    (course.words.get(word.spelling) is some(entry) and entry.lesson <= lesson)
+      or any phrase in course.phrases {
+        phrase.lesson <= lesson and phrase.spellings.has(word.spelling)
+      }
+  }
+}

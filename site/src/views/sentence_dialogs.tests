@@ -56,3 +56,11 @@ test "deleting takes one sentence, and can be undone" {
   tab.click("Undo")
   expect queued(tab) == ["Le tama.", "Le teine."]
 }
+
+test "a dialog closes if another tab puts a different sentence in its sentence's place" {
+  tab = open_with("Le tama.")
+  tab.click("Correct")
+  expect tab.is_visible("Correct this sentence")
+  _ = open_with("Le teine.")
+  expect not tab.is_visible("Correct this sentence") and queued(tab) == ["Le teine."]
+}
