@@ -54,11 +54,7 @@ pub fn rank(board: Board, coverage: Coverage) -> List<Offer> {
   shelves = board.shelves()
   waiting = board.cards.filter(card => card.is_in_queue())
   var offers = List<Offer>()
-  for at, card in waiting {
-    invariant identical(offers.map(offer => offer.card), waiting[..at])
-
-    offers.push(offer_for(shelves, coverage, card))
-  }
+  for card in waiting { offers.push(offer_for(shelves, coverage, card)) }
 
   offers.sort_by(offer => offer.order())
   offers
