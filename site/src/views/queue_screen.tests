@@ -51,3 +51,10 @@ test "a long queue shows its best rows when she comes back to it" {
   go_to(tab, "Queue")
   expect queued(tab).first_items(2) == ["Le tamā fale.", "Le tama."]
 }
+
+test "a sentence is listed under its earliest lesson even if that's full" {
+  tab = open_with("Le tama.\nLe teine.", [:set_sentences_per_lesson(1), :decide(1, :accepted(1))])
+  tab.click("Show Lesson 1")
+  expect queued(tab) == ["Le teine."] and tab.texts(css(".offer .badge")) == ["Lesson 1"]
+  expect tab.is_visible("Accept for Lesson 2")
+}

@@ -67,3 +67,10 @@ test "making lessons smaller loses nothing, and she chooses what to take out" {
   go_to(tab, "Queue")
   expect queued(tab).has("Le tama.")
 }
+
+test "learners get the reviewer's correction" {
+  tab = open_with("Le fāle.", [:correct(1, "Le fale.", ""), :decide(1, :accepted(2))])
+  go_to(tab, "Lesson sets")
+  tab.click("Copy Lesson 2")
+  expect tab.copied() == "Lesson 2: Home\n1. Le fale."
+}

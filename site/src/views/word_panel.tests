@@ -69,3 +69,11 @@ test "a set phrase with no marks is confirmed in one step" {
   tab.click("Undo")
   expect tab.texts(css(".offer mark")) == ["fāle", "mai"]
 }
+
+test "a word that's open in one sentence isn't open in the next" {
+  tab = open_with("Le tama.\nLe teine.")
+  tab.click("tama")
+  expect tab.texts(css(".status-line")) == ["tama is read as it’s spelled: “boy”, from Lesson 1."]
+  tab.click("Accept for Lesson 1")
+  expect tab.texts(css(".status-line")) == []
+}

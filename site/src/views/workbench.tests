@@ -81,3 +81,12 @@ test "Undo and Redo go back and forth, but never over another tab's work" {
   tab.click("Accept for Lesson 1")
   expect lesson_sizes(other) == ["2/10", "1/10", "0/10"]
 }
+
+test "a picked lesson is dropped if a spelling then makes it too early" {
+  tab = open_with("Le tama.\nTeine.", [:decide(2, :accepted(3))])
+  expect tab.texts(css(".lessons button")) == ["1 10 free", "2 10 free", "3 9 free"]
+  tab.click("Choose Lesson 1")
+  tab.click("tama")
+  tab.click("Yes, here")
+  expect tab.is_visible("Accept for Lesson 2")
+}
