@@ -36,7 +36,21 @@ spec fn is_sound(course: Course, card: Card) -> Bool {
   shows_earliest and if card.standing is :placed(lesson) { is_ready(course, card.words, lesson) }
 }
 
+// A word is read as another only where the reviewer has said so.
+spec fn is_read_fairly(everywhere: Map<Text, Text>, card: Card) -> Bool {
+  card.words.size == card.written.size and every at, word in card.written {
+    card.words[at] == word
+      or card.sentence.confirmed.get(at) == card.words[at].spelling
+      or everywhere.get(word.spelling) == card.words[at].spelling
+  }
+}
+
 pub fn Board.new(course: Course, desk: Desk) -> Board {
+  claim result.cards.size == desk.sentences.size
+  claim every at, card in result.cards {
+    card.sentence == desk.sentences.value_at(at) and is_read_fairly(desk.confirmed, card)
+  }
+
   cards = desk.sentences.map((id, sentence) => card_for(course, desk.confirmed, id, sentence))
   Board { course, cards, sentences_per_lesson: desk.sentences_per_lesson }
 }
@@ -44,6 +58,8 @@ pub fn Board.new(course: Course, desk: Desk) -> Board {
 fn card_for(course: Course, everywhere: Map<Text, Text>, id: Int, sentence: Sentence) -> Card {
   claim is_sound(course, result) and result.sentence == sentence
   claim result.pieces.flat_map(piece => piece.text.bytes) == sentence.samoan.bytes
+
+  claim is_read_fairly(everywhere, result)
 
   // Until the reviewer confirms a spelling, every word is read as it's written.
   claim if everywhere.is_empty() and sentence.confirmed.is_empty() {
