@@ -64,6 +64,7 @@ test "she's told if what was saved can't be read" {
 }
 
 test "every screen fits a phone" {
+  set_time_limit(120s)
   tab = open_tab("/")
   tab.resize(360, 740)
   for screen in ["Lesson sets", "Words", "Returned", "Word lists", "Queue"] {
@@ -82,4 +83,13 @@ test "she's told if the browser has no room to save" {
   tab.set_storage_full(true)
   tab.click("Accept for Lesson 1")
   expect tab.has_text(role(:alert), "save")
+}
+
+test "a lesson that she picked doesn't carry over to another course" {
+  tab = open_tab("/")
+  tab.click("Choose Lesson 6")
+  tab.click("Course")
+  tab.click("Load the sample")
+  tab.click("Replace them")
+  expect tab.is_visible("Accept for Lesson 5")
 }

@@ -81,6 +81,8 @@ pub fn show(next: Filter, text: Str = "") {
   @filter = next
   @search = text
   @chosen_id = none
+  @picked = none
+  @opened = none
   Window.scroll("queue", 0, 0)
 }
 

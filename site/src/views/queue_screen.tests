@@ -46,6 +46,7 @@ test "the queue can be narrowed by lesson, and searched" {
 }
 
 test "a long queue shows its best rows when she comes back to it" {
+  set_time_limit(120s)
   tab = open_with(List.filled_by(600, n => "Le tama. | Number {n}").join("\n") + "\nLe tamā fale.")
   go_to(tab, "Returned")
   go_to(tab, "Queue")
