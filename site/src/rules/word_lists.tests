@@ -1,3 +1,5 @@
+import ./helpers { board_after }
+
 fn listing(text: Str) -> List<Text> {
   read_word_lists(text).course
     .entries()
@@ -6,6 +8,16 @@ fn listing(text: Str) -> List<Text> {
 
 fn troubles(text: Str) -> List<(Int, Trouble)> {
   read_word_lists(text).problems.map(problem => (problem.line, problem.trouble))
+}
+
+fn flagged(text: Str) -> List<Int> { troubles(text).map(trouble => trouble.0) }
+
+fn headings(text: Str) -> List<Text> {
+  read_word_lists(text).course.lessons.map(it => it.heading())
+}
+
+fn ready_from(text: Str, sentence: Str) -> Int? {
+  board_after(sentence, [:set_word_lists(text)]).cards[0].reading.earliest
 }
 
 test "words, names and set phrases are read with their lessons and meanings" {
@@ -48,6 +60,28 @@ test "words under a heading that can't be read don't join the lesson above" {
   text = "Lesson 1\nfale\n{heading}\ntalo"
   expect listing(text) == ["1 word fale="]
   expect troubles(text) == [(3, :unclear_heading), (4, :no_lesson)]
+}
+
+test "lesson numbers that start again in each unit are flagged, with their words" {
+  text = "Unit 1\nLesson 1\nle\nLesson 2\nfale\nUnit 2\nLesson 1\ntalo\nLesson 2\nfaʻi"
+  expect listing(text) == ["1 word le=", "2 word fale="]
+  expect flagged(text) == [7, 8, 9, 10]
+  expect read_word_lists(text).problems[0].message()
+    == "The heading on line 2 already has this number. Number the lessons straight through."
+  expect ready_from(text, "Le fale.") == 2 and ready_from(text, "Le talo.") is none
+}
+
+test "a unit is no lesson if the lists have lessons, and it ends the one above" {
+  text = "Unit 1\nLesson 1\nle\nLesson 2\nfale\nUnit 2: Food\ntalo\nLesson 3\nfaʻi"
+  expect headings(text) == ["Lesson 1", "Lesson 2", "Lesson 3"]
+  expect listing(text) == ["1 word le=", "2 word fale=", "3 word faʻi="]
+  expect flagged(text) == [7]
+  expect ready_from(text, "Le faʻi.") == 3 and ready_from(text, "Le talo.") is none
+}
+
+test "weeks head the lessons if nothing else does" {
+  text = "Week 2\nfale\nWeek 1\nle"
+  expect flagged(text) == [] and ready_from(text, "Le fale.") == 2
 }
 
 test "the word for a lesson, and a numeral, can still be taught" {

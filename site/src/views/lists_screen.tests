@@ -68,3 +68,16 @@ test "typing is saved at each pause and on leaving, and is one step for Undo" {
   tab.click("Undo")
   expect tab.texts(css(".offer .badge")) == ["Lesson 3"]
 }
+
+test "a saved course whose lesson numbers start again is flagged, and loses what was too early" {
+  lists = "Unit 1\nLesson 1\nle\nLesson 2\nfale\nUnit 2\nLesson 1\ntalo\nLesson 2\nfaʻi"
+  tab = open_with("Le talo.\nLe fale.", [:set_word_lists(lists), :decide(1, :accepted(1))])
+  expect lesson_sizes(tab) == ["0/10", "0/10"]
+  expect tab.texts(css(".offer mark")) == ["talo"]
+
+  go_to(tab, "Word lists")
+  expect tab.texts(css(".problems button")) == ["Line 7", "Line 8", "Line 9", "Line 10"]
+  expect tab.texts(css(".problems li"))[0]
+    == "Line 7: The heading on line 2 already has this number. Number the lessons straight through."
+  expect tab.texts(css(".entry")) == ["le", "fale"] and tab.value(editor) == lists
+}

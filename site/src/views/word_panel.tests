@@ -1,5 +1,5 @@
 import test_tabs { css }
-import ../page_helpers { open_with, queued, under_review }
+import ../page_helpers { go_to, open_with, queued, under_review }
 
 with test_tabs
 
@@ -76,4 +76,17 @@ test "a word that's open in one sentence isn't open in the next" {
   expect tab.texts(css(".status-line")) == ["tama is read as it’s spelled: “boy”, from Lesson 1."]
   tab.click("Accept for Lesson 1")
   expect tab.texts(css(".status-line")) == []
+}
+
+test "a word that's left out under a unit can be added to the lesson with that unit's number" {
+  lists = "Unit 1\nLesson 1\nle\nLesson 2\nfale\nUnit 2: Food\ntalo\nLesson 3\nfaʻi"
+  tab = open_with("Le talo.", [:set_word_lists(lists)])
+  expect tab.texts(css(".offer mark")) == ["talo"]
+  tab.click("Add it to the word lists")
+  tab.type("Lesson that teaches it", "Lesson 2")
+  tab.type("Meaning", "taro")
+  tab.click("Add")
+  expect tab.is_visible("Accept for Lesson 2")
+  go_to(tab, "Word lists")
+  expect tab.value("The course’s word lists") == lists.replace("fale\n", "fale\ntalo = taro\n")
 }
