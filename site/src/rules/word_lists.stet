@@ -30,36 +30,60 @@ const decoration = ascii_set("#* ")
 const meaning_marks: List<Text> = ["=", "\t", "|", ":", "(", " - ", " – ", " — "]
 
 pub fn read_word_lists(text: Str) -> WordLists {
+  lines = text.lines().map(line => unicode.trim(line))
+  kinds = lines.map(line => kind_of(line))
+  owners = lessons_by_line(kinds)
   var lessons = Map<Int, Lesson>(), listed = List<(Int, Entry)>(), problems = List<Problem>()
-  var current: Int? = none
-  for index, raw_line in text.lines() {
-    line = unicode.trim(raw_line)
-    match kind_of(line) {
-      :blank => {}
-      :heading(lesson) => {
-        _ = lessons.get_or_insert(lesson.number, lesson)
-        current = lesson.number
-      }
-      // If this was meant as a heading, the words below it mustn't join the lesson above.
-      :unclear => {
-        problems.push(Problem { line: index + 1, trouble: :unclear_heading })
-        current = none
-      }
-      :entries => if current is some(lesson) {
-        entries = entries_on(line, lesson)
-        if entries.is_empty() {
-          problems.push(Problem { line: index + 1, trouble: :no_word })
-        }
-
-        for entry in entries { listed.push((index + 1, entry)) }
-      } else {
-        problems.push(Problem { line: index + 1, trouble: :no_lesson })
+  for index, kind in kinds {
+    line = index + 1
+    match (kind, owners[index]) {
+      (:blank, _) => {}
+      (:heading(lesson), _) => _ = lessons.get_or_insert(lesson.number, lesson)
+      (:unclear, _) => problems.push(Problem { line, trouble: :unclear_heading })
+      (:entries, none) => problems.push(Problem { line, trouble: :no_lesson })
+      (:entries, some(lesson)) => {
+        entries = entries_on(lines[index], lesson)
+        if entries.is_empty() { problems.push(Problem { line, trouble: :no_word }) }
+        for entry in entries { listed.push((line, entry)) }
       }
     }
   }
 
   course = gather(lessons.values(), listed, edit problems)
   WordLists { course, problems: problems.sorted_by(problem => problem.line) }
+}
+
+// A lesson runs from the first heading with its number to the next line that may be a heading.
+spec fn is_in_lesson(kinds: [Line], at: Int, lesson: Int) -> Bool {
+  any top in 0..=at {
+    heads(kinds[top], lesson)
+      and (every above in 0..top { not heads(kinds[above], lesson) })
+      and every below in top + 1..=at { kinds[below] is :blank | :entries }
+  }
+}
+
+spec fn heads(kind: Line, lesson: Int) -> Bool { kind is :heading(it) and it.number == lesson }
+
+// Says which lesson each line belongs to, if any.
+fn lessons_by_line(kinds: [Line]) -> List<Int?> {
+  claim result.size == kinds.size
+  claim every at, owner in result {
+    every lesson: Int { (owner == lesson) == is_in_lesson(kinds, at, lesson) }
+  }
+
+  var owners = List<Int?>(), current: Int? = none
+  for kind in kinds {
+    match kind {
+      :blank | :entries => {}
+      :heading(lesson) => current = lesson.number
+      // If this was meant as a heading, the words below it mustn't join the lesson above.
+      :unclear => current = none
+    }
+
+    owners.push(current)
+  }
+
+  owners
 }
 
 // An entry that's listed twice belongs to the earlier lesson, wherever that is in the text.
