@@ -26,6 +26,17 @@ It opens on a sample course, which no fluent speaker has checked. Choose **Start
 4. Take away the **Lesson sets**, the **Words wanted**, and the **Returned** notes for each volunteer.
    **Course** saves and opens backups.
 
+## How the word lists are read
+
+A line that's *flagged* is listed with its number among the warnings beside the lists. The page never rewrites
+the lists, and reads them afresh each time, so these rules apply to saved courses and backups too.
+
+- **Lessons** may come in any order, but a number heads only one. A later heading with the same number is
+  flagged, and its words are flagged and left out.
+- **Units.** If the lists have any heading such as `Lesson 3` or `Lesona 3`, a numbered Unit, Week or Chapter line
+  is no lesson. It ends the lesson above, and words under it are flagged and left out until the next lesson
+  heading. In other lists, those lines head the lessons.
+
 ## Open questions
 
 The brief doesn't settle these, so a Samoan teacher should look at the answers that the page gives.
@@ -46,7 +57,9 @@ The brief doesn't settle these, so a Samoan teacher should look at the answers t
   are exactly those with no entry of their own that aren't in a set phrase.
   No lesson set has a sentence that's too early, even after the word lists
   change. (Such a sentence goes back to the top of the queue.)
-- Only tested: reading the word lists, and finding a sentence's words. Generated courses are compared with a
+  A lesson has exactly the lines from the first heading with its number to the next heading, unit or possible heading.
+- Only tested: telling which lines those are, reading the entries on a line and gathering them into the course,
+  and finding a sentence's words. Generated courses are compared with a
   plain model. A heading that has no number or label, such as a bare "Food", is taken for a word, so look over
   the lessons that are shown beside the lists.
 

@@ -83,9 +83,11 @@ test "from pasted text to the earliest lesson, the page agrees with a plain mode
   rest: List<Token>,
 ) {
   tokens = [first] + rest.first_items(4)
-  lists = listings.map(
-    it => "Lesson {it.lesson}\n{it.first.listed} {it.second?.listed else ""} = meaning"
-  )
+  lists = listings.group_by(it => it.lesson).map((lesson, listed) => {
+    lines = listed.map(it => "{it.first.listed} {it.second?.listed else ""} = meaning")
+    "Lesson {lesson}\n{lines.join("\n")}"
+  })
+
   pasted = tokens.map(token => token.typed).join(" ") + "."
   expect earliest_lessons(pasted, [:set_word_lists(lists.join("\n"))])
     == [plain_earliest(listings, tokens)]

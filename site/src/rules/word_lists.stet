@@ -8,13 +8,20 @@ import unicode
 import ./course { Course, Entry, Lesson }
 import ./pieces { is_stop, pieces_of, words_of }
 
-pub type Trouble = unclear_heading | no_lesson | no_word | repeated(written: Text, lesson: Int)
+pub type Trouble =
+  | unclear_heading
+  | repeated_number(first_line: Int)
+  | no_lesson
+  | no_word
+  | repeated(written: Text, lesson: Int)
+
 pub data Problem { line: Int, trouble: Trouble }
 
 pub fn Problem.message(self) -> Text {
   match @trouble {
     :unclear_heading =>
       "This may be a heading. Write one as “Lesson 3”, or a word as “word = meaning”."
+    :repeated_number(first_line) => "The heading on line {first_line} already has this number. Number the lessons straight through."
     :no_lesson => "These words are left out until a heading such as “Lesson 3” is above them."
     :no_word => "No word comes before the meaning, so this is left out."
     :repeated(written, lesson) => "“{written}” is listed twice. It counts from Lesson {lesson}."
@@ -23,33 +30,38 @@ pub fn Problem.message(self) -> Text {
 
 pub data WordLists { course: Course, problems: List<Problem> }
 
-type Line = blank | heading(Lesson) | unclear | entries
+type Line = blank | heading(Lesson) | unit(Lesson) | unclear | entries
 
-const heading_words: List<Text> = ["lesson", "lesona", "unit", "week", "chapter"]
+const lesson_words: List<Text> = ["lesson", "lesona"]
+const unit_words: List<Text> = ["unit", "week", "chapter"]
 const decoration = ascii_set("#* ")
 const meaning_marks: List<Text> = ["=", "\t", "|", ":", "(", " - ", " – ", " — "]
 
 pub fn read_word_lists(text: Str) -> WordLists {
-  lines = text.lines().map(line => unicode.trim(line))
-  kinds = lines.map(line => kind_of(line))
+  lines = text.lines()
+  kinds = kinds_of(lines)
   owners = lessons_by_line(kinds)
-  var lessons = Map<Int, Lesson>(), listed = List<(Int, Entry)>(), problems = List<Problem>()
+  var lessons = List<Lesson>(), listed = List<(Int, Entry)>(), problems = List<Problem>()
   for index, kind in kinds {
     line = index + 1
     match (kind, owners[index]) {
-      (:blank, _) => {}
-      (:heading(lesson), _) => _ = lessons.get_or_insert(lesson.number, lesson)
+      (:blank | :unit(_), _) => {}
+      (:heading(lesson), some(_)) => lessons.push(lesson)
+      (:heading(lesson), none) => {
+        first = owners.find(lesson.number) else panic("an earlier heading has this number")
+        problems.push(Problem { line, trouble: :repeated_number(first + 1) })
+      }
       (:unclear, _) => problems.push(Problem { line, trouble: :unclear_heading })
       (:entries, none) => problems.push(Problem { line, trouble: :no_lesson })
       (:entries, some(lesson)) => {
-        entries = entries_on(lines[index], lesson)
+        entries = entries_on(unicode.trim(lines[index]), lesson)
         if entries.is_empty() { problems.push(Problem { line, trouble: :no_word }) }
         for entry in entries { listed.push((line, entry)) }
       }
     }
   }
 
-  course = gather(lessons.values(), listed, edit problems)
+  course = gather(lessons, listed, edit problems)
   WordLists { course, problems: problems.sorted_by(problem => problem.line) }
 }
 
@@ -71,13 +83,22 @@ fn lessons_by_line(kinds: [Line]) -> List<Int?> {
     every lesson: Int { (owner == lesson) == is_in_lesson(kinds, at, lesson) }
   }
 
-  var owners = List<Int?>(), current: Int? = none
-  for kind in kinds {
+  var owners = List<Int?>(), numbers = Set<Int>(), current: Int? = none
+  for done, kind in kinds {
+    invariant every lesson: Int {
+      numbers.has(lesson) == any above in 0..done { heads(kinds[above], lesson) }
+    }
+
+    invariant every lesson: Int { (current == lesson) == is_in_lesson(kinds, done - 1, lesson) }
+    invariant owners.size == done and every at, owner in owners {
+      every lesson: Int { (owner == lesson) == is_in_lesson(kinds, at, lesson) }
+    }
+
     match kind {
       :blank | :entries => {}
-      :heading(lesson) => current = lesson.number
-      // If this was meant as a heading, the words below it mustn't join the lesson above.
-      :unclear => current = none
+      :heading(lesson) => current = if numbers.add(lesson.number) { lesson.number } else { none }
+      // If an unclear line was meant as a heading, its words mustn't join the lesson above.
+      :unit(_) | :unclear => current = none
     }
 
     owners.push(current)
@@ -104,13 +125,21 @@ fn gather(lessons: [Lesson], listed: [(Int, Entry)], edit problems: List<Problem
   }
 }
 
+// Units, weeks and chapters head the lessons only in lists that have no other headings.
+fn kinds_of(lines: [Str]) -> List<Line> {
+  kinds = lines.map(line => kind_of(unicode.trim(line)))
+  if kinds.any(kind => kind is :heading(_)) { return kinds }
+  kinds.map(kind => if kind is :unit(lesson) { :heading(lesson) } else { kind })
+}
+
 fn kind_of(line: Str) -> Line {
   if words_of(pieces_of(line)).is_empty() { return :blank }
 
   (label, rest) = unicode.split_prefix_where(line.trim_start_chars(decoration), unicode.is_letter)
-  is_labeled = heading_words.has(label.lower_ascii())
+  is_unit = unit_words.has(label.lower_ascii())
+  is_labeled = is_unit or lesson_words.has(label.lower_ascii())
   if is_labeled and numbered(rest.trim()) is some(lesson) {
-    return if line.has('=') { :unclear } else { :heading(lesson) }
+    return if line.has('=') { :unclear } else if is_unit { :unit(lesson) } else { :heading(lesson) }
   }
 
   if line.has('=') or names_on(line) is not none { return :entries }
@@ -163,14 +192,10 @@ fn split_meaning(line: Str) -> (Str, Str) {
 // Adds a line at the end of a lesson's list, and leaves the other lines as they are.
 pub fn with_line_added(text: Str, lesson: Int, added: Str) -> Text {
   var lines = text.split_text("\n")
+  kinds = kinds_of(lines)
   var end: Int? = none
-  for index, line in lines {
-    match kind_of(unicode.trim(line)) {
-      :blank => {}
-      :entries => if end is not none { end = index + 1 }
-      :heading(heading) if end is none and heading.number == lesson => end = index + 1
-      :heading(_) | :unclear => if end is not none { break }
-    }
+  for index, owner in lessons_by_line(kinds) {
+    if owner == lesson and kinds[index] is not :blank { end = index + 1 }
   }
 
   lines.insert(end else return text, added)
