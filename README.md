@@ -37,17 +37,15 @@ the lists, and reads them afresh each time, so these rules apply to saved course
   is no lesson. It ends the lesson above, and words under it are flagged and left out until the next lesson
   heading. In other lists, those lines head the lessons.
 
-## Open questions
+## What counts as taught
 
-The brief doesn't settle these, so a Samoan teacher should look at the answers that the page gives.
-
-- **Does a set phrase teach its words?** Only inside that phrase. If Lesson 1 has *ʻo ā mai ʻoe*, the
+- **A set phrase teaches its words only inside that phrase.** If Lesson 1 has *ʻo ā mai ʻoe*, the
   greeting is ready there, but *mai* by itself is untaught. A phrase can run past a comma, but not a full stop.
-- **Is an apostrophe a glottal stop?** Yes, if it touches a word, so *lo'u* is *loʻu*. A single quotation
+- **An apostrophe that touches a word is a glottal stop,** so *lo'u* is *loʻu*. A single quotation
   mark looks the same, so a quoted *‘ai* is read as *ʻai*. The meaning under each word shows how it was read.
-- **What about one spelling with two meanings?** The page can't tell them apart, and counts it from the first
-  lesson that lists it. The reviewer can choose a later lesson for the sentence.
-- **Do names need teaching?** Yes, on a `Names:` line, but they need no examples. Numerals need teaching too.
+- **One spelling with two meanings counts from the first lesson that lists it,** since the page can't tell them
+  apart. The reviewer can choose a later lesson for the sentence.
+- **Names need teaching,** on a `Names:` line, but they need no examples. Numerals need teaching too.
 
 ## The rules that it keeps
 
