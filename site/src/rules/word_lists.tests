@@ -84,6 +84,32 @@ test "weeks head the lessons if nothing else does" {
   expect flagged(text) == [] and ready_from(text, "Le fale.") == 2
 }
 
+test "a label isn't taught as a word, and its words don't join the lesson above" {
+  text = """
+    Lesson 1
+    le, fale, maʻi
+    Lesson 2
+    Phrases: fale maʻi
+    Lesson 3
+    Food
+    talo
+    Lesson 4
+    sami: sea
+    DVD = disc
+    Names: John
+    """
+  expect troubles(text) == [(4, :unclear_heading), (6, :unclear_heading), (7, :no_lesson)]
+  expect headings(text) == ["Lesson 1", "Lesson 2", "Lesson 3", "Lesson 4"]
+  expect listing(text) == [
+    "1 word le=",
+    "1 word fale=",
+    "1 word maʻi=",
+    "4 word sami=sea",
+    "4 word DVD=disc",
+    "4 name John=",
+  ]
+}
+
 test "the word for a lesson, and a numeral, can still be taught" {
   expect listing("Lesson 1\nlesona, tusi\n5 = lima\nlima: 5")
     == ["1 word lesona=", "1 word tusi=", "1 word 5=lima", "1 word lima=5"]
