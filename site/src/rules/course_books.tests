@@ -16,23 +16,77 @@ table Unclear | text: Str {
   numbered    | "2. Food"
 }
 
+table Ending   | text: Str   | is_vowel: Bool {
+  a            | "a"         | true
+  e            | "e"         | true
+  i            | "ʻi"        | true
+  o            | "o"         | true
+  u            | "U"         | true
+  long_a       | "ā"         | true
+  long_e       | "Ē"         | true
+  long_i       | "i\u{304}"  | true
+  long_o       | "ō\u{200B}" | true
+  long_u       | "’ū"        | true
+  s            | "as"        | false
+  y            | "Y"         | false
+  glottal_stop | "a’"        | false
+}
+
+// A meaning as it's typed after its words, and as the page should keep it.
+table Meaning | typed: Str          | kept: Str {
+  missing     | ""                  | ""
+  equals      | " = go, leave"      | "go, leave"
+  tab         | "\tboy"             | "boy"
+  bar         | " | 5"              | "5"
+  colon       | ": fish"            | "fish"
+  dash        | " – sick"           | "sick"
+  bracket     | " (girl, daughter)" | "(girl, daughter)"
+}
+
+// A word or a set phrase is given by how each of its words ends.
+type Term = List<Ending> where 1 <= it.size <= 2
+type Terms = List<Term> where 1 <= it.size <= 2
+type Words { is_names: Bool, terms: Terms, meaning: Meaning }
+
 type Number = Int where 1 <= it <= 3
-type Row = heading(Label, Number, has_title: Bool) | unclear(Unclear) | blank | word
+type Row = heading(Label, Number, has_title: Bool) | unclear(Unclear) | blank | words(Words)
 type Book = List<Row> where it.size <= 16
 
-// No two rows have a word in common.
-fn word_on(at: Int) -> Text { "ta" + "lo".repeat(at) }
+// A term is spelled from its place in the book, so that none is listed twice.
+fn spell(term: Term, at: Int, place: Int) -> Text {
+  term.map(ending => "t{"al".repeat(at)}{"om".repeat(place)}{ending.text}").join(" ")
+}
+
+fn Words.written(self, at: Int) -> List<Text> {
+  List.filled_by(@terms.size, place => spell(@terms[place], at, place))
+}
+
+fn Words.text(self, at: Int) -> Text {
+  label = if @is_names { "Names: " } else { "" }
+  "{label}{@written(at).join(", ")}{@meaning.typed}"
+}
+
+fn Words.may_be_heading(self) -> Bool {
+  is_samoan = @terms.all(term => term.all(ending => ending.is_vowel))
+  not is_samoan and not @is_names and @meaning != :equals
+}
+
+fn Row.text(self, at: Int) -> Text {
+  match self {
+    :heading(label, number, true) => "{label.text} {number}: Food"
+    :heading(label, number, false) => "{label.text} {number}"
+    :unclear(unclear) => unclear.text
+    :blank => ""
+    :words(words) => words.text(at)
+  }
+}
+
+fn Row.ends_lesson(self) -> Bool {
+  if self is :words(words) { words.may_be_heading() } else { self is not :blank }
+}
 
 fn text_of(book: Book) -> Text {
-  List
-    .filled_by(book.size, at => match book[at] {
-      :heading(label, number, true) => "{label.text} {number}: Food"
-      :heading(label, number, false) => "{label.text} {number}"
-      :unclear(unclear) => "{unclear.text}"
-      :blank => ""
-      :word => "{word_on(at)} = taro"
-    })
-    .join("\n")
+  List.filled_by(book.size, at => book[at].text(at)).join("\n")
 }
 
 // The number that a row asks for, if it's of the sort that heads this book's lessons.
@@ -44,7 +98,7 @@ fn number_of(book: Book, row: Row) -> Int? {
 
 // Looks up the page from a row, as a reader would.
 fn lesson_of(book: Book, at: Int) -> Int? {
-  top = try book[..at + 1].find_last_where(row => row is :heading(_, _, _) | :unclear(_))
+  top = try book[..at + 1].find_last_where(row => row.ends_lesson())
   number = try number_of(book, book[top])
   if book[..top].any(row => number_of(book, row) == number) { none } else { number }
 }
@@ -53,14 +107,16 @@ fn taught_by(text: Str) -> List<(Int, Text, Text)> {
   read_word_lists(text).course.entries().map(it => (it.lesson, it.written, it.meaning)).sorted()
 }
 
-test "a lesson teaches just what's under its own heading, and all else is flagged" (book: Book) {
+fn expect_read_rightly(book: Book) {
   var lessons = List<Int>(), taught = List<(Int, Text, Text)>(), flagged = List<Int>()
   for at, row in book {
     match (row, lesson_of(book, at)) {
       (:blank, _) => {}
       (:heading(_, _, _), some(lesson)) => lessons.push(lesson)
       (:heading(_, _, _), none) => if number_of(book, row) is not none { flagged.push(at + 1) }
-      (:word, some(lesson)) => taught.push((lesson, word_on(at), "taro"))
+      (:words(words), some(lesson)) => for written in words.written(at) {
+        taught.push((lesson, written, words.meaning.kept))
+      }
       else => flagged.push(at + 1)
     }
   }
@@ -69,6 +125,14 @@ test "a lesson teaches just what's under its own heading, and all else is flagge
   expect taught_by(text_of(book)) == taught.sorted()
   expect lists.course.lessons.map(lesson => lesson.number) == lessons.sorted()
   expect lists.problems.map(problem => problem.line) == flagged
+}
+
+test "a lesson teaches just what's under its own heading, and all else is flagged" (book: Book) {
+  expect_read_rightly(book)
+}
+
+test "a line in a lesson teaches just its own entries, or is flagged" (line: Words, next: Words) {
+  expect_read_rightly([:heading(:lesson, 1, false), :words(line), :words(next)])
 }
 
 test "a word that's added to a lesson is taught there, and nothing else changes" (book: Book) {
