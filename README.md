@@ -36,6 +36,11 @@ the lists, and reads them afresh each time, so these rules apply to saved course
 - **Units.** If the lists have any heading such as `Lesson 3` or `Lesona 3`, a numbered Unit, Week or Chapter line
   is no lesson. It ends the lesson above, and words under it are flagged and left out until the next lesson
   heading. In other lists, those lines head the lessons.
+- **Labels.** Samoan words end in a vowel. So a line that has no "=" and isn't a `Names:` line is flagged as a
+  possible heading if a word before its meaning has a digit, or ends in a letter other than a, e, i, o or u, long or
+  short. A glottal stop counts as such a letter. That line ends the lesson too, so write `DVD = disc` to teach such a
+  word. The limit is that a bare `Home` still passes for a word, as does a label on a line with "=", so look over the
+  lessons that are shown beside the lists.
 
 ## What counts as taught
 
@@ -58,8 +63,7 @@ the lists, and reads them afresh each time, so these rules apply to saved course
   A lesson has exactly the lines from the first heading with its number to the next heading, unit or possible heading.
 - Only tested: telling which lines those are, reading the entries on a line and gathering them into the course,
   and finding a sentence's words. Generated courses are compared with a
-  plain model. A heading that has no number or label, such as a bare "Food", is taken for a word, so look over
-  the lessons that are shown beside the lists.
+  plain model.
 
 **Words that differ by a long vowel mark or a glottal stop stay distinct, unless the reviewer says otherwise.**
 

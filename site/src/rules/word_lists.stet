@@ -146,8 +146,16 @@ fn kind_of(line: Str) -> Line {
 
   // A course may teach the word "lesona" itself.
   has_label = is_labeled and label != "lesona" and not rest.is_empty()
-  has_number = split_meaning(line).0.bytes.any(byte => byte.is_digit())
-  if has_label or has_number or line.starts_with("#") { :unclear } else { :entries }
+  is_samoan = may_be_samoan(split_meaning(line).0)
+  if has_label or not is_samoan or line.starts_with("#") { :unclear } else { :entries }
+}
+
+// Samoan words have no digits, and end in a vowel. A glottal stop is a letter, but a mark isn't.
+fn may_be_samoan(text: Str) -> Bool {
+  not text.bytes.any(byte => byte.is_digit()) and words_of(pieces_of(text)).all(word => {
+    last = unicode.nfd(word.spelling).char_list().last_where(unicode.is_letter)
+    last is none | some('a' | 'e' | 'i' | 'o' | 'u')
+  })
 }
 
 // Reads "3: Family". Neither "3a" nor "3.1" will do, since either would be merged with Lesson 3.
