@@ -115,6 +115,31 @@ test "the word for a lesson, and a numeral, can still be taught" {
     == ["1 word lesona=", "1 word tusi=", "1 word 5=lima", "1 word lima=5"]
 }
 
+test "a line goes on after a meaning in brackets and a comma" {
+  text = """
+    Lesson 1
+    tama (boy), teine (girl, daughter), fale
+    Names: Pita (a boy), Mele
+    alu (pl. ō) = go, leave
+    """
+  expect flagged(text) == []
+  expect listing(text) == [
+    "1 word tama=(boy)",
+    "1 word teine=(girl, daughter)",
+    "1 word fale=",
+    "1 name Pita=(a boy)",
+    "1 name Mele=",
+    "1 word alu=(pl. ō) = go, leave",
+  ]
+}
+
+test "a line with more than one = is left out, and the lesson goes on" {
+  text = "Lesson 1\nsami = sea, vai = water\nle = the"
+  expect flagged(text) == [2] and listing(text) == ["1 word le=the"]
+  expect read_word_lists(text).problems[0].message()
+    == "This has more than one “=”, so it’s left out. Give each word a line of its own."
+}
+
 expect troubles("fale\nLesson 1\n= house") == [(1, :no_lesson), (3, :no_word)]
 
 test "any text can be read, and every entry is in a lesson" (parts: List<Text>) {
