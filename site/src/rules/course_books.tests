@@ -33,20 +33,34 @@ table Ending   | text: Str   | is_vowel: Bool {
 }
 
 // A meaning as it's typed after its words, and as the page should keep it.
-table Meaning | typed: Str          | kept: Str {
-  missing     | ""                  | ""
-  equals      | " = go, leave"      | "go, leave"
-  tab         | "\tboy"             | "boy"
-  bar         | " | 5"              | "5"
-  colon       | ": fish"            | "fish"
-  dash        | " – sick"           | "sick"
-  bracket     | " (girl, daughter)" | "(girl, daughter)"
+table Meaning   | typed: Str             | kept: Str {
+  missing       | ""                     | ""
+  equals        | " = go, leave"         | "go, leave"
+  tab           | "\tboy"                | "boy"
+  bar           | " | 5"                 | "5"
+  colon         | ": fish"               | "fish"
+  dash          | " – sick"              | "sick"
+  bracket       | " (girl, daughter)"    | "(girl, daughter)"
+  note          | " (pl. ō) = go, leave" | "(pl. ō) = go, leave"
+  late_bracket  | " - boy (young), son"  | "boy (young), son"
+  unclosed      | " (boy, son"           | "(boy, son"
+  second_equals | " = sea, vai = water"  | ""
 }
 
 // A word or a set phrase is given by how each of its words ends.
 type Term = List<Ending> where 1 <= it.size <= 2
 type Terms = List<Term> where 1 <= it.size <= 2
-type Words { is_names: Bool, terms: Terms, meaning: Meaning }
+
+table Bracket | text: Str                    | comma: Str {
+  plain       | "(boy)"                      | ", "
+  with_marks  | "(pl. ō: girl, daughter)"    | ",\t"
+  nested      | "(a (big) house, (or) hall)" | " ,"
+  with_equals | "(= lē)"                     | ","
+}
+
+// These come first on a line, each with its meaning in brackets and then a comma.
+type Bracketed = List<(Term, Bracket)> where it.size <= 2
+type Words { is_names: Bool, bracketed: Bracketed, terms: Terms, meaning: Meaning }
 
 type Number = Int where 1 <= it <= 3
 type Row = heading(Label, Number, has_title: Bool) | unclear(Unclear) | blank | words(Words)
@@ -57,18 +71,33 @@ fn spell(term: Term, at: Int, place: Int) -> Text {
   term.map(ending => "t{"al".repeat(at)}{"om".repeat(place)}{ending.text}").join(" ")
 }
 
-fn Words.written(self, at: Int) -> List<Text> {
-  List.filled_by(@terms.size, place => spell(@terms[place], at, place))
+fn Words.all_terms(self) -> List<Term> { @bracketed.map(it => it.0) + @terms }
+
+// Each entry as it's written, with its meaning.
+fn Words.entries(self, at: Int) -> List<(Text, Text)> {
+  terms = @all_terms()
+  List.filled_by(terms.size, place => {
+    (spell(terms[place], at, place), @bracketed.get(place)?.1.text else @meaning.kept)
+  })
 }
 
 fn Words.text(self, at: Int) -> Text {
-  label = if @is_names { "Names: " } else { "" }
-  "{label}{@written(at).join(", ")}{@meaning.typed}"
+  written = @entries(at).map(entry => entry.0)
+  var text: Text = if @is_names { "Names: " } else { "" }
+  for place, (_, bracket) in @bracketed {
+    text.add("{written[place]} {bracket.text}{bracket.comma}")
+  }
+
+  text + written[@bracketed.size..].join(", ") + @meaning.typed
+}
+
+fn Words.equals_signs(self) -> Int {
+  @bracketed.count(it => it.1 == :with_equals) + @meaning.typed.count("=")
 }
 
 fn Words.may_be_heading(self) -> Bool {
-  is_samoan = @terms.all(term => term.all(ending => ending.is_vowel))
-  not is_samoan and not @is_names and @meaning != :equals
+  is_samoan = @all_terms().all(term => term.all(ending => ending.is_vowel))
+  not is_samoan and not @is_names and @equals_signs() == 0
 }
 
 fn Row.text(self, at: Int) -> Text {
@@ -114,8 +143,8 @@ fn expect_read_rightly(book: Book) {
       (:blank, _) => {}
       (:heading(_, _, _), some(lesson)) => lessons.push(lesson)
       (:heading(_, _, _), none) => if number_of(book, row) is not none { flagged.push(at + 1) }
-      (:words(words), some(lesson)) => for written in words.written(at) {
-        taught.push((lesson, written, words.meaning.kept))
+      (:words(words), some(lesson)) if words.equals_signs() <= 1 => {
+        for (written, meaning) in words.entries(at) { taught.push((lesson, written, meaning)) }
       }
       else => flagged.push(at + 1)
     }
