@@ -41,6 +41,11 @@ the lists, and reads them afresh each time, so these rules apply to saved course
   short. A glottal stop counts as such a letter. That line ends the lesson too, so write `DVD = disc` to teach such a
   word. The limit is that a bare `Home` still passes for a word, as does a label on a line with "=", so look over the
   lessons that are shown beside the lists.
+- **Meanings.** If a meaning is in round brackets and a comma follows it, the line goes on with more entries, as in
+  `tama (boy), teine (girl, daughter), fale`. Any other meaning runs to the end of the line. Words that come together
+  before a meaning share it, as in `ʻioe, ia (yes)`.
+- **More than one "="** gets a line flagged and left out. The lines after it count as usual, unless it's a numbered
+  heading, which always ends the lesson above.
 
 ## What counts as taught
 

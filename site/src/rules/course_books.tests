@@ -1,6 +1,6 @@
 // Lays out generated word lists as course books do. What each row should teach is worked out from
 // the values that it was made of, and never from its text.
-import ./word_lists { read_word_lists, with_line_added }
+import ./word_lists { line_teaching, read_word_lists, with_line_added }
 
 table Label | text: Str   | is_lesson: Bool {
   lesson    | "Lesson"    | true
@@ -164,11 +164,15 @@ test "a line in a lesson teaches just its own entries, or is flagged" (line: Wor
   expect_read_rightly([:heading(:lesson, 1, false), :words(line), :words(next)])
 }
 
-test "a word that's added to a lesson is taught there, and nothing else changes" (book: Book) {
+test "a word that's added to a lesson is taught there, and nothing else changes" (
+  book: Book,
+  added: Meaning,
+) {
   text = text_of(book)
+  line = line_teaching("pusi", added.kept) else panic("no such meaning has a second =")
   for lesson in read_word_lists(text).course.lessons {
-    after = with_line_added(text, lesson.number, "pusi = cat")
-    expect taught_by(after) == (taught_by(text) + [(lesson.number, "pusi", "cat")]).sorted()
-    expect after.replace("\npusi = cat", "") == text
+    after = with_line_added(text, lesson.number, line)
+    expect taught_by(after) == (taught_by(text) + [(lesson.number, "pusi", added.kept)]).sorted()
+    expect after.replace("\n{line}", "") == text
   }
 }

@@ -13,6 +13,7 @@ pub type Trouble =
   | repeated_number(first_line: Int)
   | no_lesson
   | no_word
+  | several_meanings
   | repeated(written: Text, lesson: Int)
 
 pub data Problem { line: Int, trouble: Trouble }
@@ -24,6 +25,8 @@ pub fn Problem.message(self) -> Text {
     :repeated_number(first_line) => "The heading on line {first_line} already has this number. Number the lessons straight through."
     :no_lesson => "These words are left out until a heading such as “Lesson 3” is above them."
     :no_word => "No word comes before the meaning, so this is left out."
+    :several_meanings =>
+      "This has more than one “=”, so it’s left out. Give each word a line of its own."
     :repeated(written, lesson) => "“{written}” is listed twice. It counts from Lesson {lesson}."
   }
 }
@@ -52,6 +55,8 @@ pub fn read_word_lists(text: Str) -> WordLists {
         problems.push(Problem { line, trouble: :repeated_number(first + 1) })
       }
       (:unclear, _) => problems.push(Problem { line, trouble: :unclear_heading })
+      (:entries, _) if lines[index].count("=") > 1 =>
+        problems.push(Problem { line, trouble: :several_meanings })
       (:entries, none) => problems.push(Problem { line, trouble: :no_lesson })
       (:entries, some(lesson)) => {
         entries = entries_on(unicode.trim(lines[index]), lesson)
@@ -146,7 +151,7 @@ fn kind_of(line: Str) -> Line {
 
   // A course may teach the word "lesona" itself.
   has_label = is_labeled and label != "lesona" and not rest.is_empty()
-  is_samoan = may_be_samoan(split_meaning(line).0)
+  is_samoan = split_meanings(line).all(((samoan, _)) => may_be_samoan(samoan))
   if has_label or not is_samoan or line.starts_with("#") { :unclear } else { :entries }
 }
 
@@ -176,18 +181,51 @@ fn names_on(line: Str) -> Str? {
 
 fn entries_on(line: Str, lesson: Int) -> List<Entry> {
   names = names_on(line)
-  (samoan, meaning) = split_meaning(names else line)
-  unicode.split_where(samoan, c => c is ',' | '/' or is_stop(c)).filter_map(written => {
-    spellings = words_of(pieces_of(written)).map(word => word.spelling)
-    if spellings.is_empty() { return none }
-    Entry {
-      kind: if names is not none { :name } else if spellings.size > 1 { :phrase } else { :word },
-      spellings,
-      written: unicode.trim(written),
-      meaning,
-      lesson,
+  var entries = List<Entry>()
+  for (samoan, meaning) in split_meanings(names else line) {
+    for written in unicode.split_where(samoan, c => c is ',' | '/' or is_stop(c)) {
+      spellings = words_of(pieces_of(written)).map(word => word.spelling)
+      if spellings.is_empty() { continue }
+      entries.push(Entry {
+        kind: if names is not none { :name } else if spellings.size > 1 { :phrase } else { :word },
+        spellings,
+        written: unicode.trim(written),
+        meaning,
+        lesson,
+      })
     }
-  })
+  }
+
+  entries
+}
+
+// Splits a line into stretches of Samoan, each with its meaning.
+fn split_meanings(line: Str) -> List<(Str, Str)> {
+  var pairs = List<(Str, Str)>(), rest = line
+  while split_bracketed(rest) is some((samoan, meaning, after)) {
+    pairs.push((samoan, meaning))
+    rest = after
+  }
+
+  pairs.push(split_meaning(rest))
+  pairs
+}
+
+// Splits "tama (boy), teine" into its Samoan, its meaning and what follows the comma.
+fn split_bracketed(line: Str) -> (Str, Str, Str)? {
+  samoan = line.cut('(').0
+  if meaning_marks.any(mark => samoan.contains(mark)) { return none }
+
+  var depth = 0
+  for at in samoan.size..line.size {
+    if line[at] == '(' { depth += 1 } else if line[at] == ')' { depth -= 1 }
+    if depth == 0 {
+      after = try unicode.trim(line[at + 1..]).strip_prefix(",")
+      return (samoan, line[samoan.size..at + 1], unicode.trim(after))
+    }
+  }
+
+  none
 }
 
 // Splits a line at the first mark that sets off a meaning.
@@ -195,6 +233,15 @@ fn split_meaning(line: Str) -> (Str, Str) {
   mark = meaning_marks.min_by(mark => line.cut_text(mark).0.size) else panic("there are marks")
   (samoan, some(meaning)) = line.cut_text(mark) else return (line, "")
   (samoan, if mark == "(" { line[samoan.size..] } else { meaning.trim() })
+}
+
+// Writes a line that teaches a word, unless that would take more than one "=".
+pub fn line_teaching(word: Str, meaning: Str) -> Text? {
+  match meaning.count("=") {
+    0 => "{word} = {meaning}"
+    1 => "{word} | {meaning}"
+    else => none
+  }
 }
 
 // Adds a line at the end of a lesson's list, and leaves the other lines as they are.

@@ -51,6 +51,7 @@ test "words under a heading that can't be read don't join the lesson above" {
     "Lesona Lua",
     "Lesson 1b",
     "Lesson 2 = Food",
+    "Lesson 2 = Food = Meaʻai",
     "Lesson 1.2",
     "Part 2",
     "2. Food",
@@ -139,6 +140,9 @@ test "a line with more than one = is left out, and the lesson goes on" {
   expect read_word_lists(text).problems[0].message()
     == "This has more than one “=”, so it’s left out. Give each word a line of its own."
 }
+
+expect listing("Lesson 1\nʻioe, ia (yes), leai (no),")
+  == ["1 word ʻioe=(yes)", "1 word ia=(yes)", "1 word leai=(no)"]
 
 expect troubles("fale\nLesson 1\n= house") == [(1, :no_lesson), (3, :no_word)]
 

@@ -4,7 +4,7 @@ import ../rules/board { Card }
 import ../rules/course { Entry }
 import ../rules/desk { Change }
 import ../rules/look_alikes { Suggestion }
-import ../rules/word_lists { with_line_added }
+import ../rules/word_lists { line_teaching, with_line_added }
 import ../state
 
 pub view WordPanel(card: Card, position: Size) {
@@ -114,11 +114,16 @@ view TeachForm(written: Str, spelling: Str) {
   var lesson: Int? = none
   var meaning = ""
   var is_name = false
+  live line: Text? = if @is_name {
+    "Names: {written}"
+  } else {
+    line_teaching(spelling, @meaning.trim())
+  }
 
   fn teach() {
     number = @lesson else return
-    line = if @is_name { "Names: {written}" } else { "{spelling} = {@meaning.trim()}" }
-    review.amend([:set_word_lists(with_line_added(state.desk.word_lists, number, line))])
+    added = @line else return
+    review.amend([:set_word_lists(with_line_added(state.desk.word_lists, number, added))])
   }
 
   <details>
@@ -132,7 +137,10 @@ view TeachForm(written: Str, spelling: Str) {
       </select>
       <input aria-label="Meaning" placeholder="Meaning" disabled={@is_name} value={edit @meaning}/>
       <label><input type="checkbox" checked={edit @is_name}/>"It’s a name"</label>
-      <button disabled={@lesson is none}>"Add"</button>
+      <button disabled={@lesson is none or @line is none}>"Add"</button>
     </form>
+    if @line is none {
+      <p class="danger" role="alert">"A meaning can have only one “=”."</p>
+    }
   </details>
 }

@@ -90,3 +90,14 @@ test "a word that's left out under a unit can be added to the lesson with that u
   go_to(tab, "Word lists")
   expect tab.value("The course’s word lists") == lists.replace("fale\n", "fale\ntalo = taro\n")
 }
+
+test "a meaning with = in it is added so that it counts, or she's told why it can't be" {
+  tab = open_with("Le pusi.")
+  tab.click("Add it to the word lists")
+  tab.type("Lesson that teaches it", "Lesson 2: Home")
+  tab.type("Meaning", "cat = box = chest")
+  expect tab.is_disabled("Add") and tab.is_visible("A meaning can have only one “=”.")
+  tab.type("Meaning", "cat (= feline)")
+  tab.click("Add")
+  expect tab.texts(css(".gloss")) == ["1 the", "2 cat (= feline)"]
+}
