@@ -141,6 +141,13 @@ test "a line with more than one = is left out, and the lesson goes on" {
     == "This has more than one “=”, so it’s left out. Give each word a line of its own."
 }
 
+test "a list's bullets and numbers are no part of its entries" {
+  text = "Lesson 1\n1. tālofa = hello\n2) leai = no\n• fale = house\n5 = lima"
+  expect listing(text)
+    == ["1 word tālofa=hello", "1 word leai=no", "1 word fale=house", "1 word 5=lima"]
+  expect flagged(text) == [] and ready_from(text, "Leai.") == 1
+}
+
 expect listing("Lesson 1\nʻioe, ia (yes), leai (no),")
   == ["1 word ʻioe=(yes)", "1 word ia=(yes)", "1 word leai=(no)"]
 

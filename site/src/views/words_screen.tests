@@ -68,3 +68,10 @@ test "a word is found without its marks, and leads to the sentences that use it"
   tab.click("Show the whole queue")
   expect queued(tab).size == 2
 }
+
+test "volunteers aren't asked for examples of a list's bullets and numbers" {
+  lists = "Lesson 1\n1. tālofa = hello\n2) leai = no\n• fale = house\n5 = lima"
+  tab = open_with("Leai.", [:set_word_lists(lists)])
+  go_to(tab, "Words")
+  expect tab.texts(css("tbody .samoan")) == ["tālofa", "leai", "fale", "5"]
+}
