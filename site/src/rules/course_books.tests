@@ -58,9 +58,32 @@ table Bracket | text: Str                    | comma: Str {
   with_equals | "(= lē)"                     | ","
 }
 
+table ListMark | text: Str | is_number: Bool {
+  missing      | ""        | false
+  dash         | "-"       | false
+  star         | "*"       | false
+  bullet       | "  •"     | false
+  dot          | "1."      | true
+  bracket      | "12)"     | true
+}
+
+table Gap | text: Str {
+  space   | " "
+  tab     | "\t"
+  wide    | "\u{A0} \t"
+}
+
 // These come first on a line, each with its meaning in brackets and then a comma.
 type Bracketed = List<(Term, Bracket)> where it.size <= 2
-type Words { is_names: Bool, bracketed: Bracketed, terms: Terms, meaning: Meaning }
+
+type Words {
+  mark: ListMark,
+  gap: Gap,
+  is_names: Bool,
+  bracketed: Bracketed,
+  terms: Terms,
+  meaning: Meaning,
+}
 
 type Number = Int where 1 <= it <= 3
 type Row = heading(Label, Number, has_title: Bool) | unclear(Unclear) | blank | words(Words)
@@ -83,7 +106,7 @@ fn Words.entries(self, at: Int) -> List<(Text, Text)> {
 
 fn Words.text(self, at: Int) -> Text {
   written = @entries(at).map(entry => entry.0)
-  var text: Text = if @is_names { "Names: " } else { "" }
+  var text = "{@mark.text}{@gap.text}{if @is_names { "Names: " } else { "" }}"
   for place, (_, bracket) in @bracketed {
     text.add("{written[place]} {bracket.text}{bracket.comma}")
   }
@@ -97,7 +120,7 @@ fn Words.equals_signs(self) -> Int {
 
 fn Words.may_be_heading(self) -> Bool {
   is_samoan = @all_terms().all(term => term.all(ending => ending.is_vowel))
-  not is_samoan and not @is_names and @equals_signs() == 0
+  @equals_signs() == 0 and (@mark.is_number or not (is_samoan or @is_names))
 }
 
 fn Row.text(self, at: Int) -> Text {
