@@ -46,6 +46,8 @@ the lists, and reads them afresh each time, so these rules apply to saved course
   before a meaning share it, as in `ʻioe, ia (yes)`.
 - **More than one "="** gets a line flagged and left out. The lines after it count as usual, unless it's a numbered
   heading, which always ends the lesson above.
+- **List marks** are no part of an entry, when they begin a line and a space or tab follows. They are "-", "*" and
+  "•", and on a line with "=", a number with "." or ")" after it. So `2. Food` is flagged as a possible heading.
 
 ## What counts as taught
 

@@ -59,7 +59,7 @@ pub fn read_word_lists(text: Str) -> WordLists {
         problems.push(Problem { line, trouble: :several_meanings })
       (:entries, none) => problems.push(Problem { line, trouble: :no_lesson })
       (:entries, some(lesson)) => {
-        entries = entries_on(unicode.trim(lines[index]), lesson)
+        entries = entries_on(lines[index], lesson)
         if entries.is_empty() { problems.push(Problem { line, trouble: :no_word }) }
         for entry in entries { listed.push((line, entry)) }
       }
@@ -140,19 +140,30 @@ fn kinds_of(lines: [Str]) -> List<Line> {
 fn kind_of(line: Str) -> Line {
   if words_of(pieces_of(line)).is_empty() { return :blank }
 
-  (label, rest) = unicode.split_prefix_where(line.trim_start_chars(decoration), unicode.is_letter)
+  item = without_list_mark(line)
+  (label, rest) = unicode.split_prefix_where(item.trim_start_chars(decoration), unicode.is_letter)
   is_unit = unit_words.has(label.lower_ascii())
   is_labeled = is_unit or lesson_words.has(label.lower_ascii())
   if is_labeled and numbered(rest.trim()) is some(lesson) {
-    return if line.has('=') { :unclear } else if is_unit { :unit(lesson) } else { :heading(lesson) }
+    // Only decoration may come before a heading, so "- Lesson 3" is unclear.
+    if line.has('=') or not line.trim_start_chars(decoration).starts_with(label) { return :unclear }
+    return if is_unit { :unit(lesson) } else { :heading(lesson) }
   }
 
-  if line.has('=') or names_on(line) is not none { return :entries }
+  if item.has('=') or names_on(item) is not none { return :entries }
 
   // A course may teach the word "lesona" itself.
   has_label = is_labeled and label != "lesona" and not rest.is_empty()
-  is_samoan = split_meanings(line).all(((samoan, _)) => may_be_samoan(samoan))
-  if has_label or not is_samoan or line.starts_with("#") { :unclear } else { :entries }
+  is_samoan = split_meanings(item).all(((samoan, _)) => may_be_samoan(samoan))
+  if has_label or not is_samoan or item.starts_with("#") { :unclear } else { :entries }
+}
+
+// A number is a list mark only on a line with "=", since "2. Food" may be a heading.
+fn without_list_mark(line: Str) -> Str {
+  (mark, rest) = unicode.split_prefix_where(line, c => not c.is_space())
+  (digits, closing) = unicode.split_prefix_where(mark, c => c.is_digit())
+  is_number = not digits.is_empty() and closing is "." | ")" and line.has('=')
+  if is_number or mark is "-" | "*" | "•" { unicode.trim(rest) } else { line }
 }
 
 // Samoan words have no digits, and end in a vowel. A glottal stop is a letter, but a mark isn't.
@@ -180,9 +191,10 @@ fn names_on(line: Str) -> Str? {
 }
 
 fn entries_on(line: Str, lesson: Int) -> List<Entry> {
-  names = names_on(line)
+  item = without_list_mark(unicode.trim(line))
+  names = names_on(item)
   var entries = List<Entry>()
-  for (samoan, meaning) in split_meanings(names else line) {
+  for (samoan, meaning) in split_meanings(names else item) {
     for written in unicode.split_where(samoan, c => c is ',' | '/' or is_stop(c)) {
       spellings = words_of(pieces_of(written)).map(word => word.spelling)
       if spellings.is_empty() { continue }

@@ -55,6 +55,9 @@ test "words under a heading that can't be read don't join the lesson above" {
     "Lesson 1.2",
     "Part 2",
     "2. Food",
+    "- Lesson 2",
+    "•\tLesona Lua",
+    "1) Lesson 2 = Food",
     "# Food",
     "Lesson 99999999999999999999",
   )
@@ -147,6 +150,8 @@ test "a list's bullets and numbers are no part of its entries" {
     == ["1 word tālofa=hello", "1 word leai=no", "1 word fale=house", "1 word 5=lima"]
   expect flagged(text) == [] and ready_from(text, "Leai.") == 1
 }
+
+expect listing("Lesson 1\n-ga = ending\n2)leai = no") == ["1 word -ga=ending", "1 phrase 2)leai=no"]
 
 expect listing("Lesson 1\nʻioe, ia (yes), leai (no),")
   == ["1 word ʻioe=(yes)", "1 word ia=(yes)", "1 word leai=(no)"]
