@@ -55,6 +55,7 @@ test "words under a heading that can't be read don't join the lesson above" {
     "Lesson 1.2",
     "Part 2",
     "2. Food",
+    "== Lesson 2 ==",
     "- Lesson 2",
     "•\tLesona Lua",
     "1) Lesson 2 = Food",
