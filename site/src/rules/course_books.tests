@@ -199,3 +199,26 @@ test "a word that's added to a lesson is taught there, and nothing else changes"
     expect after.replace("\n{line}", "") == text
   }
 }
+
+// Each of these also sets off a meaning, or could be taken for a list mark.
+table Sign | text: Str {
+  equals   | "="
+  bar      | "|"
+  colon    | ":"
+  open     | "("
+  close    | ")"
+  dash     | "-"
+  bullet   | "•"
+  space    | " "
+  tab      | "\t"
+}
+
+test "whatever signs are round a heading, its words don't join the lesson above" (
+  before: List<Sign>,
+  label: Label,
+  after: List<Sign>,
+) {
+  heading =
+    "{before.map(it => "{it.text}").join("")}{label.text} 2{after.map(it => "{it.text}").join("")}"
+  expect taught_by("Lesson 1\nfale\n{heading}\ntalo").filter(it => it.0 == 1) == [(1, "fale", "")]
+}
