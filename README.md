@@ -36,6 +36,8 @@ the lists, and reads them afresh each time, so these rules apply to saved course
 - **Units.** If the lists have any heading such as `Lesson 3` or `Lesona 3`, a numbered Unit, Week or Chapter line
   is no lesson. It ends the lesson above, and words under it are flagged and left out until the next lesson
   heading. In other lists, those lines head the lessons.
+- **A heading that can't be read,** such as `Lesson 1b`, `Lesson 2 = Food` or `== Lesson 2 ==`, is flagged and ends the
+  lesson above, however many "=" it has.
 - **Labels.** Samoan words end in a vowel. So a line that has no "=" and isn't a `Names:` line is flagged as a
   possible heading if a word before its meaning has a digit, or ends in a letter other than a, e, i, o or u, long or
   short. A glottal stop counts as such a letter. That line ends the lesson too, so write `DVD = disc` to teach such a
@@ -44,8 +46,7 @@ the lists, and reads them afresh each time, so these rules apply to saved course
 - **Meanings.** If a meaning is in round brackets and a comma follows it, the line goes on with more entries, as in
   `tama (boy), teine (girl, daughter), fale`. Any other meaning runs to the end of the line. Words that come together
   before a meaning share it, as in `ʻioe, ia (yes)`.
-- **More than one "="** gets a line flagged and left out. The lines after it count as usual, unless it's a numbered
-  heading, which always ends the lesson above.
+- **More than one "="** gets a line flagged and left out. The lines after it count as usual.
 - **List marks** are no part of an entry, when they begin a line and a space or tab follows. They are "-", "*" and
   "•", and on a line with "=", a number with "." or ")" after it. So `2. Food` is flagged as a possible heading.
 

@@ -141,10 +141,13 @@ fn kind_of(line: Str) -> Line {
   if words_of(pieces_of(line)).is_empty() { return :blank }
 
   item = without_list_mark(line)
-  (label, rest) = unicode.split_prefix_where(item.trim_start_chars(decoration), unicode.is_letter)
+  (_, worded) = unicode.split_prefix_where(item, c => not unicode.is_word_char(c))
+  (label, rest) = unicode.split_prefix_where(worded, unicode.is_letter)
   is_unit = unit_words.has(label.lower_ascii())
   is_labeled = is_unit or lesson_words.has(label.lower_ascii())
-  if is_labeled and numbered(rest.trim()) is some(lesson) {
+  if is_labeled and rest.trim().get(0) is some('0'..='9') {
+    lesson = numbered(rest.trim()) else return :unclear
+
     // Only decoration may come before a heading, so "- Lesson 3" is unclear.
     if line.has('=') or not line.trim_start_chars(decoration).starts_with(label) { return :unclear }
     return if is_unit { :unit(lesson) } else { :heading(lesson) }
