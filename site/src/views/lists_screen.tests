@@ -81,3 +81,12 @@ test "a saved course whose lesson numbers start again is flagged, and loses what
     == "Line 7: The heading on line 2 already has this number. Number the lessons straight through."
   expect tab.texts(css(".entry")) == ["le", "fale"] and tab.value(editor) == lists
 }
+
+test "every flagged line can be listed, however many come before it" {
+  lists = "Lesson 1\n{"le\n".repeat(9)}sami = sea, vai = water\nFood"
+  tab = open_with("Le sami.", [:set_word_lists(lists)])
+  go_to(tab, "Word lists")
+  expect tab.count(css(".problems li")) == 9
+  tab.click("and 2 more")
+  expect tab.texts(css(".problems button")) == List.filled_by(10, at => "Line {at + 3}")
+}
