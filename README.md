@@ -28,8 +28,8 @@ It opens on a sample course, which no fluent speaker has checked. Choose **Start
 
 ## How the word lists are read
 
-A line that's *flagged* is listed with its number among the warnings beside the lists. The page never rewrites
-the lists, and reads them afresh each time, so these rules apply to saved courses and backups too.
+A line that's *flagged* is listed with its number among the warnings beside the lists, which show eight until
+you ask for more. The page never rewrites the lists, and reads them afresh each time, so these rules apply to saved courses and backups too.
 
 - **Lessons** may come in any order, but a number heads only one. A later heading with the same number is
   flagged, and its words are flagged and left out.

@@ -45,16 +45,25 @@ pub view ListsScreen() {
 }
 
 view Problems(problems: [Problem]) {
+  var shows_all = false
+  live shown = if @shows_all { problems.size } else { problems_shown }
+
   if not problems.is_empty() {
     <div class="alert warning">
-      <ul class="problems">
-        for index, problem in problems.first_items(problems_shown) key index {
+      <ul class="problems" tabindex="-1">
+        for index, problem in problems.first_items(@shown) key index {
           <li>
             <button class="link" on.click={go_to_line(problem.line)}>"Line {problem.line}"</button>
             ": {problem.message()}"
           </li>
         }
-        if problems.size > problems_shown { <li>"and {problems.size - problems_shown} more"</li> }
+        if problems.size > @shown {
+          <li>
+            <button class="link" on.click={@shows_all = true}>
+              "and {problems.size - @shown} more"
+            </button>
+          </li>
+        }
       </ul>
     </div>
   }
