@@ -88,6 +88,7 @@ type Words {
 type Number = Int where 1 <= it <= 3
 type Row = heading(Label, Number, has_title: Bool) | unclear(Unclear) | blank | words(Words)
 type Book = List<Row> where it.size <= 16
+type Headings = List<(Label, Number)> where it.size <= 8
 
 // A term is spelled from its place in the book, so that none is listed twice.
 fn spell(term: Term, at: Int, place: Int) -> Text {
@@ -181,6 +182,23 @@ fn expect_read_rightly(book: Book) {
 
 test "a lesson teaches just what's under its own heading, and all else is flagged" (book: Book) {
   expect_read_rightly(book)
+}
+
+// Many generated lines are flagged wherever they are, so this puts a good one under each heading.
+test "a word is taught only if the heading above it begins a lesson" (headings: Headings) {
+  word = Words {
+    mark: :missing,
+    gap: :space,
+    is_names: false,
+    bracketed: [],
+    terms: [[:a]],
+    meaning: :missing,
+  }
+
+  expect_read_rightly(headings.flat_map(((label, number)) => [
+    Row.heading(label, number, false),
+    :words(word),
+  ]))
 }
 
 test "a line in a lesson teaches just its own entries, or is flagged" (line: Words, next: Words) {
