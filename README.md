@@ -29,7 +29,8 @@ It opens on a sample course, which no fluent speaker has checked. Choose **Start
 ## How the word lists are read
 
 A line that's *flagged* is listed with its number among the warnings beside the lists, which show eight until
-you ask for more. The page never rewrites the lists, and reads them afresh each time, so these rules apply to saved courses and backups too.
+you ask for more. The page never rewrites the lists, and reads them afresh each time, so these rules apply to
+saved courses and backups too.
 
 - **Lessons** may come in any order, but a number heads only one. A later heading with the same number is
   flagged, and its words are flagged and left out.
@@ -68,10 +69,10 @@ you ask for more. The page never rewrites the lists, and reads them afresh each 
   are exactly those with no entry of their own that aren't in a set phrase.
   No lesson set has a sentence that's too early, even after the word lists
   change. (Such a sentence goes back to the top of the queue.)
-  A lesson has exactly the lines from the first heading with its number to the next heading, unit or possible heading.
-- Only tested: telling which lines those are, reading the entries on a line and gathering them into the course,
-  and finding a sentence's words. Generated courses are compared with a
-  plain model.
+- Proved: the lines that belong to a lesson are exactly those from the first heading with its number up to the next
+  heading, unit or possible heading.
+- Only tested: telling what sort each line is, reading its entries, gathering them into the course, and finding a
+  sentence's words. Generated word lists and courses are compared with plain models.
 
 **Words that differ by a long vowel mark or a glottal stop stay distinct, unless the reviewer says otherwise.**
 
@@ -83,7 +84,8 @@ you ask for more. The page never rewrites the lists, and reads them afresh each 
 - Proved: no change to a course alters a sentence's text except the reviewer's correction, and none alters the
   volunteer's original. The pieces that a sentence is drawn from add up to its text, byte for byte.
 - Only tested: splitting pasted lines, which drops the spaces at their ends, and what's drawn, copied and
-  downloaded. Undo, backups and starting over replace the whole course, and are also only tested.
+  downloaded. Undo, backups and starting over replace the whole course, and are also only tested. So is adding a
+  word from a sentence, which adds one line to the word lists and leaves the rest as they are.
 
 **The queue favors neglected words.** Each word or set phrase earns a sentence a point for every example that it
 still needs, and 2 more if this would be the first time that it came back in a later lesson. An example is a
@@ -99,6 +101,7 @@ The page tests check which change each button makes, and read back the figures a
 
 - A full lesson takes no more, and the next one with room is offered. Making lessons smaller removes nothing.
 - A spelling can be confirmed everywhere only if the course doesn't have it, and that lapses if the course adds it.
+- When a word is added from a sentence, its meaning can have only one "=", and is then written after a "|".
 - A line is left out of a paste if its Samoan and its English are both here already, letter for letter.
 - Undo goes back 100 steps, and starts over after a reload or when another tab saves.
 
