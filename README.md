@@ -101,7 +101,7 @@ The page tests check which change each button makes, and read back the figures a
 
 - A full lesson takes no more, and the next one with room is offered. Making lessons smaller removes nothing.
 - A spelling can be confirmed everywhere only if the course doesn't have it, and that lapses if the course adds it.
-- When a word is added from a sentence, its meaning can have only one "=", and is then written after a "|".
+- When a word is added from a sentence, a meaning with one "=" in it is written after a "|", and one with more is refused.
 - A line is left out of a paste if its Samoan and its English are both here already, letter for letter.
 - Undo goes back 100 steps, and starts over after a reload or when another tab saves.
 
