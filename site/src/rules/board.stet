@@ -26,7 +26,7 @@ pub type Board {
   pub readonly cards: List<Card>,
   pub readonly sentences_per_lesson: Target,
 }
-  claim every card in @cards { is_sound(@course, card) }
+  claim every card in @cards { is_sound(@course, card) and stands_as_decided(@course, card) }
 
 spec fn is_sound(course: Course, card: Card) -> Bool {
   shows_earliest = every lesson: Int {
@@ -36,19 +36,56 @@ spec fn is_sound(course: Course, card: Card) -> Bool {
   shows_earliest and if card.standing is :placed(lesson) { is_ready(course, card.words, lesson) }
 }
 
-// A word is read as another only where the reviewer has said so.
-spec fn is_read_fairly(everywhere: Map<Text, Text>, card: Card) -> Bool {
-  card.words.size == card.written.size and every at, word in card.written {
-    card.words[at] == word
-      or card.sentence.confirmed.get(at) == card.words[at].spelling
-      or everywhere.get(word.spelling) == card.words[at].spelling
+// A word is read as another exactly where the reviewer has said so, and only its spelling changes.
+// What she said about this sentence comes first. What she said about every sentence lapses if the
+// course comes to teach that spelling.
+spec fn is_read_fairly(
+  course: Course,
+  everywhere: Map<Text, Text>,
+  here: Map<Int, Text>,
+  written: [Word],
+  words: [Word],
+) -> Bool {
+  words.size == written.size and every at, word in written {
+    words[at].follows_stop == word.follows_stop
+      and if here.has(at) {
+        here.get(at) == words[at].spelling
+      } else if everywhere.has(word.spelling) and not course.spells(word.spelling) {
+        everywhere.get(word.spelling) == words[at].spelling
+      } else {
+        words[at].spelling == word.spelling
+      }
+  }
+}
+
+// The words that a sentence is placed by come from its own text.
+spec fn is_read_from_text(course: Course, everywhere: Map<Text, Text>, card: Card) -> Bool {
+  card.pieces == pieces_of(card.sentence.samoan)
+    and card.written == words_of(card.pieces)
+    and is_read_fairly(course, everywhere, card.sentence.confirmed, card.written, card.words)
+}
+
+// A sentence is where she put it, unless the course doesn't support it there.
+spec fn stands_as_decided(course: Course, card: Card) -> Bool {
+  card.standing == match card.sentence.decision {
+    :waiting => Standing.waiting
+    :returned(note) => Standing.returned(note)
+    :accepted(lesson) => if course.has_lesson(lesson) and is_ready(course, card.words, lesson) {
+      Standing.placed(lesson)
+    } else {
+      Standing.slipped(lesson)
+    }
   }
 }
 
 pub fn Board.new(course: Course, desk: Desk) -> Board {
+  claim identical(result.course, course)
+  claim result.sentences_per_lesson == desk.sentences_per_lesson
   claim result.cards.size == desk.sentences.size
   claim every at, card in result.cards {
-    card.sentence == desk.sentences.value_at(at) and is_read_fairly(desk.confirmed, card)
+    card.id == desk.sentences.key_at(at)
+      and card.sentence == desk.sentences.value_at(at)
+      and is_read_from_text(course, desk.confirmed, card)
   }
 
   cards = desk.sentences.map((id, sentence) => card_for(course, desk.confirmed, id, sentence))
@@ -56,10 +93,10 @@ pub fn Board.new(course: Course, desk: Desk) -> Board {
 }
 
 fn card_for(course: Course, everywhere: Map<Text, Text>, id: Int, sentence: Sentence) -> Card {
-  claim is_sound(course, result) and result.sentence == sentence
+  claim result.id == id and result.sentence == sentence
+  claim is_sound(course, result) and stands_as_decided(course, result)
+  claim is_read_from_text(course, everywhere, result)
   claim result.pieces.flat_map(piece => piece.text.bytes) == sentence.samoan.bytes
-
-  claim is_read_fairly(everywhere, result)
 
   // Until the reviewer confirms a spelling, every word is read as it's written.
   claim if everywhere.is_empty() and sentence.confirmed.is_empty() {
@@ -87,20 +124,13 @@ fn card_for(course: Course, everywhere: Map<Text, Text>, id: Int, sentence: Sent
   Card { id, sentence, pieces, written, words, reading, standing }
 }
 
-// What she said about this sentence comes first. What she said about every sentence lapses if the
-// course comes to teach that spelling as a word of its own.
 fn as_confirmed(
   course: Course,
   everywhere: Map<Text, Text>,
   here: Map<Int, Text>,
   written: [Word],
 ) -> List<Word> {
-  claim result.size == written.size
-  claim every at, word in written {
-    result[at] == word
-      or here.get(at) == result[at].spelling
-      or (everywhere.get(word.spelling) == result[at].spelling and not course.spells(word.spelling))
-  }
+  claim is_read_fairly(course, everywhere, here, written, result)
 
   var words = List<Word>()
   for at, word in written {
@@ -118,6 +148,10 @@ fn as_confirmed(
 
 pub fn Board.set_for(self, lesson: Int) -> List<Card> {
   claim every card in result { is_ready(@course, card.words, lesson) }
+  claim every card in result {
+    @cards.has(card) and card.sentence.decision == :accepted(lesson)
+  }
+
   claim every card in @cards {
     if card.standing == :placed(lesson) { result.has(card) }
   }

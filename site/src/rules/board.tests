@@ -28,6 +28,18 @@ test "a spelling confirmed everywhere lapses once the course teaches it" {
   expect earliest_lessons("Le tama mai.", changes) == [3]
 }
 
+test "what she says of one place comes before what she says of everywhere" {
+  changes: List<Change> = [:confirm_everywhere("tāmā", "tama"), :confirm_here(1, 0, "tamā")]
+  expect board_after("Tāmā, tāmā.", changes).cards[0].words.map(word => word.spelling)
+    == ["tamā", "tama"]
+}
+
+test "a confirmed word doesn't carry a set phrase past a full stop" {
+  confirm = each(Change.confirm_here(1, 1, "maʻi"), Change.confirm_everywhere("mai", "maʻi"))
+  expect earliest_lessons("Fale, mai.", [confirm]) == [3]
+  expect earliest_lessons("Fale. Mai.", [confirm]) == [2]
+}
+
 test "an accepted sentence slips when a word moves later, goes, or loses its lesson" {
   lists = each("Lesson 1\nle\nLesson 2\nLesson 3\nfale", "Lesson 2\nle", "Lesson 1\nle, fale")
   var changes: List<Change> = [:decide(1, :accepted(2)), :set_word_lists(lists)]

@@ -28,6 +28,11 @@ pub fn Course.has_lesson(self, number: Int) -> Bool {
 
 // Whether any entry has a word that's spelled this way, alone or in a set phrase.
 pub fn Course.spells(self, spelling: Str) -> Bool {
+  claim result
+    == (@words.has(spelling) or any phrase in @phrases {
+      any its in phrase.spellings { its == spelling }
+    })
+
   @words.has(spelling) or @phrases.any(phrase => phrase.spellings.has(spelling))
 }
 
