@@ -17,14 +17,32 @@ expect capitalized_like("Aiga", "ʻāiga") == "ʻĀiga"
 expect capitalized_like("'O", "o") == "O"
 expect capitalized_like("talofa", "tālofa") == "tālofa"
 
-type Sound = short_a | long_a | short_o | long_o | glottal | t
+type Sound =
+  | short_a
+  | long_a
+  | short_e
+  | long_e
+  | short_i
+  | long_i
+  | short_o
+  | long_o
+  | short_u
+  | long_u
+  | glottal
+  | t
 
 table ways_to_type(sound: Sound) -> List<Text> {
   :short_a => ["a", "A"]
   :long_a  => ["ā", "Ā", "a\u{304}", "A\u{304}"]
+  :short_e => ["e", "E"]
+  :long_e  => ["ē", "Ē", "e\u{304}"]
+  :short_i => ["i", "I"]
+  :long_i  => ["ī", "Ī", "I\u{304}"]
   :short_o => ["o", "O"]
   :long_o  => ["ō", "Ō", "o\u{304}"]
-  :glottal => ["ʻ", "'", "’", "‘", "ʼ"]
+  :short_u => ["u", "U"]
+  :long_u  => ["ū", "Ū", "u\u{AD}\u{304}"]
+  :glottal => ["ʻ", "'", "’", "‘", "ʼ", "ʽ", "`", "´"]
   :t       => ["t", "T"]
 }
 
@@ -42,4 +60,19 @@ test "changing one sound changes the spelling, and retyping it doesn't" (
   second = spelling_of(typed(before + [other] + after))
   expect (first == second) == (one.0 == other.0)
   expect first != spelling_of(typed(before + after))
+}
+
+// This tells apart words whose marks are only in different places, such as "tāma" and "tamā".
+test "every word of three sounds is spelled as those sounds, however it's typed" {
+  for first in Sound.all {
+    for second in Sound.all {
+      for third in Sound.all {
+        sounds = [first, second, third]
+        spelled = sounds.map(sound => ways_to_type(sound)[0]).join("")
+        for way in u8(0)..8 {
+          expect spelling_of(typed(sounds.map(sound => (sound, way)))) == spelled
+        }
+      }
+    }
+  }
 }
