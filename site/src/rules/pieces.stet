@@ -1,6 +1,6 @@
 // Cuts a sentence into its words and what lies between them, without losing a character.
 import unicode
-import ./spelling { is_glottal_stop, spelling_of }
+import ./spelling { Mark, is_glottal_stop, spelling_of }
 
 // A piece that's a word has a position, which counts the words before it.
 pub data Piece { text: Text, position: Size? }
@@ -8,13 +8,55 @@ pub data Piece { text: Text, position: Size? }
 // A word as it's compared with the word lists. A set phrase can't run on past a full stop.
 pub data Word { spelling: Text, follows_stop: Bool = false }
 
+// Whether all of a text's characters can be in a word, or none can.
+spec fn is_run(text: Str, in_word: Bool) -> Bool {
+  every c in text.chars.remaining() { can_be_in_word(c) == in_word }
+}
+
+spec fn begins_in_word(text: Str) -> Bool {
+  text.chars.remaining().first() is some(c) and can_be_in_word(c)
+}
+
+// The text is cut wherever a word's characters meet others, and nowhere else.
+spec fn are_whole_runs(pieces: [Piece]) -> Bool {
+  (every piece in pieces {
+    piece.text.size > 0 and is_run(piece.text, begins_in_word(piece.text))
+  })
+    and every at in 1..pieces.size {
+      begins_in_word(pieces[at].text) != begins_in_word(pieces[at - 1].text)
+    }
+}
+
+spec fn words_before(pieces: [Piece], at: Int) -> Int {
+  pieces[..at].count(piece => piece.position is not none)
+}
+
+// Every piece with a letter or a digit is a word, and the words are numbered in order.
+spec fn are_numbered(pieces: [Piece]) -> Bool {
+  every at, piece in pieces {
+    if (any c in piece.text.chars.remaining() { is_letter_or_digit(c) }) {
+      piece.position is some(position) and position == words_before(pieces, at)
+    } else {
+      piece.position is none
+    }
+  }
+}
+
 // Every sentence on the page is drawn from these pieces.
 pub fn pieces_of(text: Str) -> List<Piece> {
   claim result.flat_map(piece => piece.text.bytes) == text.bytes
+  claim are_whole_runs(result)
+  claim are_numbered(result)
 
   var pieces = List<Piece>(), word_count = 0
   var rest = text
   while not rest.is_empty() {
+    invariant are_whole_runs(pieces)
+    invariant are_numbered(pieces) and word_count == words_before(pieces, pieces.size)
+    invariant if rest.size > 0 and pieces.last() is some(last) {
+      begins_in_word(last.text) != begins_in_word(rest)
+    }
+
     (run, after) = first_run(rest)
     is_word = run.char_list().any(is_letter_or_digit)
     pieces.push(Piece { text: run, position: if is_word { word_count } else { none } })
@@ -26,12 +68,25 @@ pub fn pieces_of(text: Str) -> List<Piece> {
 }
 
 // Splits the text where it first changes from a word's characters to others, or the other way.
-fn first_run(text: Str) -> (Str, Str) {
+fn first_run(text: Str) -> (Text, Str) {
   claim result.0.bytes + result.1.bytes == text.bytes
+  claim if text.size > 0 { result.0.size > 0 }
+  claim begins_in_word(result.0) == begins_in_word(text) and is_run(result.0, begins_in_word(text))
+  claim if result.1.size > 0 { begins_in_word(result.1) != begins_in_word(text) }
 
-  var rest = text
-  first = rest.next_char() else return (text, "")
-  unicode.split_prefix_where(text, c => can_be_in_word(c) == can_be_in_word(first))
+  var run = "", rest = text, ahead = text
+  first = text.chars.first() else return ("", text)
+  in_word = can_be_in_word(first)
+  while ahead.next_char() is some(c) and can_be_in_word(c) == in_word {
+    invariant ahead == rest and run.bytes + rest.bytes == text.bytes
+    invariant run.chars.remaining() + rest.chars.remaining() == text.chars.remaining()
+    invariant is_run(run, in_word)
+
+    run.push_char(c)
+    rest = ahead
+  }
+
+  (run, rest)
 }
 
 // A single quotation mark can't be told from a glottal stop, so one that touches a word counts as
@@ -46,9 +101,33 @@ fn is_letter_or_digit(c: Char) -> Bool {
 
 pub fn is_stop(c: Char) -> Bool { c is '.' | '?' | '!' | ';' | '…' }
 
+// Whether a stop comes between a piece and the word before it.
+spec fn is_after_stop(pieces: [Piece], at: Int) -> Bool {
+  any gap in 0..at {
+    (any c in pieces[gap].text.chars.remaining() { is_stop(c) })
+      and every between in gap..at { pieces[between].position is none }
+  }
+}
+
+spec fn is_among(words: [Word], pieces: [Piece], at: Int) -> Bool {
+  if pieces[at].position is not none {
+    words.get(words_before(pieces, at)) is some(word)
+      and word.spelling == spelling_of(pieces[at].text)
+      and word.follows_stop == is_after_stop(pieces, at)
+  }
+}
+
 pub fn words_of(pieces: [Piece]) -> List<Word> {
+  // No word is skipped, added or moved.
+  claim result.size == words_before(pieces, pieces.size)
+  claim every at in 0..pieces.size { is_among(result, pieces, at) }
+
   var words = List<Word>(), follows_stop = false
-  for piece in pieces {
+  for done, piece in pieces {
+    invariant words.size == words_before(pieces, done)
+    invariant follows_stop == is_after_stop(pieces, done)
+    invariant every at in 0..done { is_among(words, pieces, at) }
+
     if piece.position is not none {
       words.push(Word { spelling: spelling_of(piece.text), follows_stop })
       follows_stop = false
@@ -58,4 +137,27 @@ pub fn words_of(pieces: [Piece]) -> List<Word> {
   }
 
   words
+}
+
+// The harm to rule out: a word that's passed over, so that nobody asks whether it has been taught.
+pub proof fn no_letter_is_skipped(text: Str, letter: Char) {
+  require letter is 'a'..='z' | 'A'..='Z' | '0'..='9'
+    or letter is 'ā' | 'ē' | 'ī' | 'ō' | 'ū' | 'Ā' | 'Ē' | 'Ī' | 'Ō' | 'Ū'
+  claim every piece in pieces_of(text) {
+    if piece.text.chars.remaining().has(letter) { piece.position is not none }
+  }
+
+  prove is_letter_or_digit(letter)
+}
+
+// Nor may "ʻai" or "tamā" lose its mark to the punctuation beside it.
+pub proof fn no_mark_is_cut_off(text: Str, mark: Mark) {
+  spec pieces = pieces_of(text)
+  claim every at in 1..pieces.size {
+    (before, after) = (pieces[at - 1], pieces[at])
+    (if before.position is not none { not after.text.chars.remaining().has(mark.marked) })
+      and if after.position is not none { not before.text.chars.remaining().has(mark.marked) }
+  }
+
+  prove can_be_in_word(mark.marked) by { cases mark }
 }
