@@ -57,6 +57,8 @@ saved courses and backups too.
   greeting is ready there, but *mai* by itself is untaught. A phrase can run past a comma, but not a full stop.
 - **An apostrophe that touches a word is a glottal stop,** so *lo'u* is *loʻu*. A single quotation
   mark looks the same, so a quoted *‘ai* is read as *ʻai*. The meaning under each word shows how it was read.
+- **A long mark that has come loose,** as in *tama¯* from a PDF, stays in its word, which is then neither *tama* nor
+  *tamā* until the reviewer says.
 - **One spelling with two meanings counts from the first lesson that lists it,** since the page can't tell them
   apart. The reviewer can choose a later lesson for the sentence.
 - **Names need teaching,** on a `Names:` line, but they need no examples. Numerals need teaching too.

@@ -57,6 +57,14 @@ test "a full lesson passes a sentence on to the next that has room" {
   expect board.cards[2..].map(card => first_open_lesson(board.shelves(), card)) == [2, none, none]
 }
 
+// Word processors, PDFs and other keyboards give these in place of the usual marks.
+test "an oddly typed mark isn't dropped as punctuation" {
+  lists: Change = :set_word_lists("Lesson 1\nai, tama\nLesson 2\nʻai, tamā")
+  expect earliest_lessons("‛Ai.\n′Ai.\n＇Ai.", [lists]) == [2, 2, 2]
+  expect earliest_lessons("Tama¯.", [lists]) == [none]
+  expect earliest_lessons("Ai.\nTama.", [:set_word_lists("Lesson 1\n‛ai, tama¯")]) == [none, none]
+}
+
 // These pairs differ only by a mark, and each word is typed another way in a sentence.
 table Token | listed: Str | typed: Str {
   tama      | "tama"      | "TAMA"

@@ -10,6 +10,7 @@ fn suggested(sentence: Str, position: Size) -> List<Text> {
 expect suggested("aiga", 0) == ["ʻāiga", "ʻaiga"]
 expect suggested("Ai", 0) == ["ʻai"]
 expect suggested("aia", 0) == []
+expect suggested("tama¯", 0) == ["tama", "tamā"]
 expect suggested("tama o a mai", 3) == ["ʻo ā mai", "maʻi"]
 expect suggested("tama o a mai", 0) == ["tamā"]
 expect suggested("o a mai", 1) == ["ʻo ā mai"]

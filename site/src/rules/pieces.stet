@@ -1,6 +1,6 @@
 // Cuts a sentence into its words and what lies between them, without losing a character.
 import unicode
-import ./spelling { Mark, is_glottal_stop, spelling_of }
+import ./spelling { Mark, is_glottal_stop, loose_long_mark, spelling_of }
 
 // A piece that's a word has a position, which counts the words before it.
 pub data Piece { text: Text, position: Size? }
@@ -92,7 +92,10 @@ fn first_run(text: Str) -> (Text, Str) {
 // A single quotation mark can't be told from a glottal stop, so one that touches a word counts as
 // part of it. At worst, the reviewer is asked about that word.
 fn can_be_in_word(c: Char) -> Bool {
-  unicode.is_word_char(c) or is_glottal_stop(c) or unicode.is_default_ignorable(c)
+  unicode.is_word_char(c)
+    or is_glottal_stop(c)
+    or c == loose_long_mark
+    or unicode.is_default_ignorable(c)
 }
 
 fn is_letter_or_digit(c: Char) -> Bool {

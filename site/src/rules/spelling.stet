@@ -5,9 +5,13 @@ import unicode/forms { normalize_spec }
 
 const glottal_stop = '\u{2BB}'
 
+// Text from a PDF may have "tama¯" or "tam¯a". It's for the reviewer to say which vowel is long.
+pub const loose_long_mark = '¯'
+
 // Few keyboards have the glottal stop, so people type whatever looks like it.
 pub fn is_glottal_stop(c: Char) -> Bool {
   c is '\u{2BB}' | '\u{2BC}' | '\u{2BD}' | '\'' | '\u{2018}' | '\u{2019}' | '`' | '\u{B4}'
+    | '\u{201B}' | '\u{2032}' | '\u{FF07}'
 }
 
 // What a spelling keeps of a character: all but its case, and which glottal stop was typed.
@@ -52,7 +56,8 @@ pub fn spelling_of(written: Str) -> Text {
 pub fn bare_letters(spelling: Str) -> Text {
   var letters = ""
   for c in unicode.nfd(spelling).chars {
-    if not is_glottal_stop(c) and unicode.mark_category(c) is none { letters.push_char(c) }
+    is_mark = is_glottal_stop(c) or c == loose_long_mark or unicode.mark_category(c) is not none
+    if not is_mark { letters.push_char(c) }
   }
 
   letters
@@ -113,6 +118,10 @@ pub table Mark        | plain: Char? | marked: Char {
   closing_quote       | none         | '’'
   grave               | none         | '`'
   acute               | none         | '´'
+  reversed_quote      | none         | '‛'
+  prime               | none         | '′'
+  wide_apostrophe     | none         | '＇'
+  loose_macron        | none         | '¯'
   combining_macron    | none         | '\u{304}'
   long_a              | 'a'          | 'ā'
   long_e              | 'e'          | 'ē'
@@ -158,14 +167,14 @@ proof fn a_mark_adds_length(mark: Mark) {
     prove kept_of(mark.marked) is [0x101 | 0x113 | 0x12B | 0x14D | 0x16B] by { cases mark }
     parts_of_letter(kept_of(vowel))
   } else {
-    prove kept_of(mark.marked) is [0x2BB | 0x304] by { cases mark }
+    prove kept_of(mark.marked) is [0x2BB | 0x304 | 0xAF] by { cases mark }
   }
 
   parts_of_letter(kept_of(mark.marked))
 }
 
 proof fn parts_of_letter(kept: [Int]) {
-  claim if kept is [0x61 | 0x65 | 0x69 | 0x6F | 0x75 | 0x2BB | 0x304] {
+  claim if kept is [0x61 | 0x65 | 0x69 | 0x6F | 0x75 | 0x2BB | 0x304 | 0xAF] {
     taken_apart(kept).size == 1
   }
 
@@ -177,6 +186,7 @@ proof fn parts_of_letter(kept: [Int]) {
   prove taken_apart([0x6F]).size == 1 and taken_apart([0x14D]).size == 2
   prove taken_apart([0x75]).size == 1 and taken_apart([0x16B]).size == 2
   prove taken_apart([0x2BB]).size == 1 and taken_apart([0x304]).size == 1
+  prove taken_apart([0xAF]).size == 1
 
   if kept.size == 1 { prove kept == [kept[0]] }
 }

@@ -42,7 +42,7 @@ table ways_to_type(sound: Sound) -> List<Text> {
   :long_o  => ["ō", "Ō", "o\u{304}"]
   :short_u => ["u", "U"]
   :long_u  => ["ū", "Ū", "u\u{AD}\u{304}"]
-  :glottal => ["ʻ", "'", "’", "‘", "ʼ", "ʽ", "`", "´"]
+  :glottal => ["ʻ", "'", "’", "‘", "ʼ", "ʽ", "`", "´", "‛", "′", "＇"]
   :t       => ["t", "T"]
 }
 
@@ -69,7 +69,7 @@ test "every word of three sounds is spelled as those sounds, however it's typed"
       for third in Sound.all {
         sounds = [first, second, third]
         spelled = sounds.map(sound => ways_to_type(sound)[0]).join("")
-        for way in u8(0)..8 {
+        for way in u8(0)..11 {
           expect spelling_of(typed(sounds.map(sound => (sound, way)))) == spelled
         }
       }
