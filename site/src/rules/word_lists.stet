@@ -41,11 +41,71 @@ const decoration = ascii_set("#* ")
 const meaning_marks: List<Text> = ["=", "\t", "|", ":", "(", " - ", " – ", " — "]
 
 pub fn read_word_lists(text: Str) -> WordLists {
+  spec all_lines = text.lines()
+  spec all_kinds = kinds_of(all_lines)
+
+  // Every entry of the course is on a line of the lesson that it counts from.
+  claim every spelling, word in result.course.words {
+    word.spellings == [spelling] and is_listed(all_lines, all_kinds, word)
+  }
+
+  claim every phrase in result.course.phrases { is_listed(all_lines, all_kinds, phrase) }
+
+  // No entry is lost, and one that's listed twice counts from the earlier lesson.
+  claim every entry: Entry {
+    if is_listed(all_lines, all_kinds, entry) {
+      teaches_by(result.course, entry.spellings, entry.lesson)
+    }
+  }
+
+  claim is_in_order(result.course.lessons)
+  claim every number: Int {
+    result.course.has_lesson(number) == any kind in all_kinds { heads(kind, number) }
+  }
+
   lines = text.lines()
-  kinds = kinds_of(lines)
+  var problems = List<Problem>()
+  (lessons, listed) = read_lines(lines, kinds_of(lines), edit problems)
+  course = gather(lessons, listed, edit problems)
+  WordLists { course, problems: problems.sorted_by(problem => problem.line) }
+}
+
+spec fn is_listed(lines: [Str], kinds: [Line], entry: Entry) -> Bool {
+  any at in 0..kinds.size { is_on_line(lines, kinds, at, entry) }
+}
+
+spec fn is_on_line(lines: [Str], kinds: [Line], at: Int, entry: Entry) -> Bool {
+  kinds[at] == :entries
+    and is_in_lesson(kinds, at, entry.lesson)
+    and lines[at].count("=") <= 1
+    and entries_on(lines[at], entry.lesson).has(entry)
+}
+
+// Returns the lessons, and each entry with the number of its line.
+fn read_lines(
+  lines: [Str],
+  kinds: [Line],
+  edit problems: List<Problem>,
+) -> (List<Lesson>, List<(Int, Entry)>) {
+  require lines.size == kinds.size
+  claim every entry: Entry { lists(result.1, entry) == is_listed(lines, kinds, entry) }
+  claim every number: Int {
+    (any lesson in result.0 { lesson.number == number })
+      == any kind in kinds { heads(kind, number) }
+  }
+
   owners = lessons_by_line(kinds)
-  var lessons = List<Lesson>(), listed = List<(Int, Entry)>(), problems = List<Problem>()
+  var lessons = List<Lesson>(), listed = List<(Int, Entry)>()
   for index, kind in kinds {
+    invariant every entry: Entry {
+      lists(listed, entry) == any at in 0..index { is_on_line(lines, kinds, at, entry) }
+    }
+
+    invariant every number: Int {
+      (any lesson in lessons { lesson.number == number })
+        == any at in 0..index { heads(kinds[at], number) }
+    }
+
     line = index + 1
     match (kind, owners[index]) {
       (:blank | :unit(_), _) => {}
@@ -61,13 +121,21 @@ pub fn read_word_lists(text: Str) -> WordLists {
       (:entries, some(lesson)) => {
         entries = entries_on(lines[index], lesson)
         if entries.is_empty() { problems.push(Problem { line, trouble: :no_word }) }
-        for entry in entries { listed.push((line, entry)) }
+        prove every entry: Entry { entries.has(entry) == is_on_line(lines, kinds, index, entry) }
+        add_entries(edit listed, line, entries)
       }
     }
   }
 
-  course = gather(lessons, listed, edit problems)
-  WordLists { course, problems: problems.sorted_by(problem => problem.line) }
+  (lessons, listed)
+}
+
+fn add_entries(edit listed: List<(Int, Entry)>, line: Int, entries: [Entry]) {
+  claim every entry: Entry {
+    lists(listed, entry) == (lists(old listed, entry) or entries.has(entry))
+  }
+
+  for entry in entries { listed.push((line, entry)) }
 }
 
 // A lesson runs from the first heading with its number to the next line that may be a heading.
@@ -112,26 +180,99 @@ fn lessons_by_line(kinds: [Line]) -> List<Int?> {
   owners
 }
 
-// An entry that's listed twice belongs to the earlier lesson, wherever that is in the text.
+// Whether the course has an entry with these spellings, and has none that's later than this lesson.
+spec fn teaches_by(course: Course, spellings: [Text], lesson: Int) -> Bool {
+  if spellings is [spelling] {
+    course.words.get(spelling) is some(word) and word.lesson <= lesson
+  } else {
+    (any phrase in course.phrases { phrase.spellings == spellings })
+      and every phrase in course.phrases {
+        if phrase.spellings == spellings { phrase.lesson <= lesson }
+      }
+  }
+}
+
 fn gather(lessons: [Lesson], listed: [(Int, Entry)], edit problems: List<Problem>) -> Course {
-  var firsts = Map<Text, Entry>()
-  for (line, entry) in listed.sorted_by(((_, entry)) => entry.lesson) {
-    if firsts.get(entry.key()) is some(first) {
+  claim is_permutation(result.lessons, lessons) and is_in_order(result.lessons)
+  claim every spelling, word in result.words {
+    word.spellings == [spelling] and lists(listed, word)
+  }
+
+  claim every phrase in result.phrases { phrase.spellings.size > 1 and lists(listed, phrase) }
+  claim every it in listed {
+    if it.1.spellings.size > 0 { teaches_by(result, it.1.spellings, it.1.lesson) }
+  }
+
+  firsts = earliest_entries(listed, edit problems)
+  var words = Map<Text, Entry>(), phrases = List<Entry>()
+  for spellings, entry in firsts {
+    invariant every spelling, word in words { firsts.get([spelling]) == word }
+    invariant every phrase in phrases {
+      phrase.spellings.size > 1 and firsts.get(phrase.spellings) == phrase
+    }
+
+    invariant every done, first in firsts {
+      _rest.has(done)
+        or ((if done.size == 1 { words.get(done[0]) == first })
+          and if done.size > 1 { phrases.has(first) })
+    }
+
+    if spellings.size == 1 { words[spellings[0]] = entry }
+    if spellings.size > 1 { phrases.push(entry) }
+  }
+
+  Course { lessons: lessons.sorted_by(lesson => lesson.number), words, phrases }
+}
+
+spec fn is_in_order(lessons: [Lesson]) -> Bool {
+  every at in 1..lessons.size { lessons[at - 1].number <= lessons[at].number }
+}
+
+spec fn lists(listed: [(Int, Entry)], entry: Entry) -> Bool {
+  any it in listed { it.1 == entry }
+}
+
+// An entry that's listed twice belongs to the earlier lesson, wherever that is in the text.
+fn earliest_entries(
+  listed: [(Int, Entry)],
+  edit problems: List<Problem>,
+) -> Map<List<Text>, Entry> {
+  claim every spellings, first in result { first.spellings == spellings and lists(listed, first) }
+  claim every it in listed {
+    result.get(it.1.spellings) is some(first) and first.lesson <= it.1.lesson
+  }
+
+  by_lesson = listed.sorted_by(((_, entry)) => entry.lesson)
+  var firsts = Map<List<Text>, Entry>()
+  for done, (line, entry) in by_lesson {
+    invariant every spellings, first in firsts {
+      first.spellings == spellings and lists(by_lesson[..done], first)
+    }
+
+    invariant every it in by_lesson[..done] {
+      firsts.get(it.1.spellings) is some(first) and first.lesson <= it.1.lesson
+    }
+
+    if firsts.get(entry.spellings) is some(first) {
       problems.push(Problem { line, trouble: :repeated(entry.written, first.lesson) })
     } else {
-      firsts[entry.key()] = entry
+      firsts[entry.spellings] = entry
     }
   }
 
-  Course {
-    lessons: lessons.sorted_by(lesson => lesson.number),
-    words: firsts.filter((_, entry) => entry.spellings.size == 1),
-    phrases: firsts.values().filter(entry => entry.spellings.size > 1),
-  }
+  firsts
 }
 
 // Units, weeks and chapters head the lessons only in lists that have no other headings.
 fn kinds_of(lines: [Str]) -> List<Line> {
+  spec has_lessons = any line in lines { kind_of(unicode.trim(line)) is :heading(_) }
+  claim result.size == lines.size
+  claim every at, line in lines {
+    kind = kind_of(unicode.trim(line))
+    result[at]
+      == if kind is :unit(lesson) and not has_lessons { Line.heading(lesson) } else { kind }
+  }
+
   kinds = lines.map(line => kind_of(unicode.trim(line)))
   if kinds.any(kind => kind is :heading(_)) { return kinds }
   kinds.map(kind => if kind is :unit(lesson) { :heading(lesson) } else { kind })
@@ -194,6 +335,8 @@ fn names_on(line: Str) -> Str? {
 }
 
 fn entries_on(line: Str, lesson: Int) -> List<Entry> {
+  claim every entry in result { entry.lesson == lesson and entry.spellings.size > 0 }
+
   item = without_list_mark(unicode.trim(line))
   names = names_on(item)
   var entries = List<Entry>()

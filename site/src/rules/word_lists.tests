@@ -45,6 +45,13 @@ test "lessons go by their numbers, and a repeated word belongs to the earlier on
   expect troubles(text) == [(2, :repeated("fale", 9))]
 }
 
+test "a set phrase that's listed twice counts from the earlier lesson too" {
+  text = "Lesson 3\nfale maʻi = clinic\nLesson 2\nFale  ma'i = hospital\nfalemaʻi"
+  expect listing(text) == ["2 word falemaʻi=", "2 phrase Fale  ma'i=hospital"]
+  expect troubles(text) == [(2, :repeated("fale maʻi", 2))]
+  expect ready_from(text, "Fale maʻi.") == 2
+}
+
 test "words under a heading that can't be read don't join the lesson above" {
   heading = each(
     "Lesson Two",
