@@ -102,6 +102,8 @@ The page tests check which change each button makes, and read back the figures a
 ## Smaller rules
 
 - A full lesson takes no more, and the next one with room is offered. Making lessons smaller removes nothing.
+- A sentence that no longer fits its lesson keeps its place there until the reviewer deals with it, since it goes
+  back by itself if the word lists are mended.
 - A spelling can be confirmed everywhere only if the course doesn't have it, and that lapses if the course adds it.
 - When a word is added from a sentence, a meaning with one "=" in it is written after a "|", and one with more is refused.
 - A line is left out of a paste if its Samoan and its English are both here already, letter for letter.

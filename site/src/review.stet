@@ -90,7 +90,11 @@ pub fn accept() {
   id = @current?.id else return
   number = @lesson else return
   settle(id, :decide(id, :accepted(number)))
-  toasts.show("Accepted for Lesson {number}.", kind: :success, duration: 2s)
+  if state.desk.sentences.get(id)?.decision == :accepted(number) {
+    toasts.show("Accepted for Lesson {number}.", kind: :success, duration: 2s)
+  } else {
+    toasts.show("It wasn’t accepted, since another tab has just changed the course.", kind: :error)
+  }
 }
 
 pub fn show_help() { @asked_dialog = :help }

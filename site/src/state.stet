@@ -46,6 +46,7 @@ task save_at_pause {
   restart on @unsaved_typing
 
   await sleep(typing_pause)
+  catch_up()
   save_typing()
 }
 
@@ -58,9 +59,13 @@ fn save_typing() {
 }
 
 pub fn stop_typing() {
+  catch_up()
   save_typing()
   @is_typing = false
 }
+
+// Another tab may have saved so lately that this one hasn't heard, and Undo mustn't erase that.
+fn catch_up() { @saved.read_again() }
 
 pub fn replace_desk(next: Desk) {
   stop_typing()

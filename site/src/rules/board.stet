@@ -81,6 +81,7 @@ spec fn stands_as_decided(course: Course, card: Card) -> Bool {
 pub fn Board.new(course: Course, desk: Desk) -> Board {
   claim identical(result.course, course)
   claim result.sentences_per_lesson == desk.sentences_per_lesson
+  claim every lesson: Int { result.places_taken(lesson) == desk.places_taken(lesson) }
   claim result.cards.size == desk.sentences.size
   claim every at, card in result.cards {
     card.id == desk.sentences.key_at(at)
@@ -147,6 +148,7 @@ fn as_confirmed(
 }
 
 pub fn Board.set_for(self, lesson: Int) -> List<Card> {
+  claim result.size <= @places_taken(lesson)
   claim every card in result { is_ready(@course, card.words, lesson) }
   claim every card in result {
     @cards.has(card) and card.sentence.decision == :accepted(lesson)
@@ -159,16 +161,34 @@ pub fn Board.set_for(self, lesson: Int) -> List<Card> {
   @cards.filter(card => card.standing == :placed(lesson))
 }
 
-pub data Shelf { key lesson: Int, filled: Int, has_room: Bool }
+// `kept` counts the places of the sentences that have slipped from this lesson.
+pub data Shelf { key lesson: Int, filled: Int, kept: Int, free: Int }
+
+pub spec fn Board.places_taken(self, lesson: Int) -> Int {
+  @cards.count(card => card.sentence.decision == :accepted(lesson))
+}
 
 pub fn Board.shelves(self) -> List<Shelf> {
+  claim result.size == @course.lessons.size
+  claim every at, shelf in result {
+    shelf.lesson == @course.lessons[at].number
+      and shelf.filled + shelf.kept == @places_taken(shelf.lesson)
+      and shelf.free == max(@sentences_per_lesson - @places_taken(shelf.lesson), 0)
+  }
+
   @course.lessons.map(lesson => {
     filled = @cards.count(card => card.standing == :placed(lesson.number))
-    Shelf { lesson: lesson.number, filled, has_room: filled < @sentences_per_lesson }
+    kept = @cards.count(card => card.standing == :slipped(lesson.number))
+    Shelf {
+      lesson: lesson.number,
+      filled,
+      kept,
+      free: max(@sentences_per_lesson - filled - kept, 0),
+    }
   })
 }
 
-pub fn Shelf.can_take(self, card: Card) -> Bool { @has_room and card.reading.allows(@lesson) }
+pub fn Shelf.can_take(self, card: Card) -> Bool { @free > 0 and card.reading.allows(@lesson) }
 
 // The lesson that a sentence is offered is the earliest that supports it and isn't full.
 pub fn first_open_lesson(shelves: [Shelf], card: Card) -> Int? {

@@ -57,6 +57,27 @@ test "a full lesson passes a sentence on to the next that has room" {
   expect board.cards[2..].map(card => first_open_lesson(board.shelves(), card)) == [2, none, none]
 }
 
+test "a full lesson takes no more, whoever asks" {
+  board = board_after("Le tama.\nLe teine.", [
+    :set_sentences_per_lesson(1), :decide(1, :accepted(1)), :decide(2, :accepted(1)),
+  ])
+  expect board.cards.map(card => card.standing) == [:placed(1), :waiting]
+}
+
+test "a sentence that has slipped keeps its place, so its lesson isn't overfull if it fits again" {
+  pasted = "Le tama.\nLe teine."
+  var changes: List<Change> = [
+    :set_sentences_per_lesson(1),
+    :decide(1, :accepted(1)),
+    :set_word_lists(small_course.replace("tama =", "tame =")),
+  ]
+  slipped = board_after(pasted, changes)
+  expect first_open_lesson(slipped.shelves(), slipped.cards[1]) == 2
+
+  changes += [:decide(2, :accepted(1)), :set_word_lists(small_course)]
+  expect board_after(pasted, changes).set_for(1).map(card => card.id) == [1]
+}
+
 // Word processors, PDFs and other keyboards give these in place of the usual marks.
 test "an oddly typed mark isn't dropped as punctuation" {
   lists: Change = :set_word_lists("Lesson 1\nai, tama\nLesson 2\nʻai, tamā")

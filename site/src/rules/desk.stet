@@ -34,6 +34,14 @@ pub Desk is Json
 
 pub fn Desk.new() -> Desk { Desk { word_lists: "", sentences: Map() } }
 
+// A sentence holds its place in a lesson even while the word lists don't support it there, since it
+// goes back as soon as they do.
+pub fn Desk.places_taken(self, lesson: Int) -> Int {
+  claim result == @sentences.values().count(sentence => sentence.decision == :accepted(lesson))
+
+  @sentences.count((_, sentence) => sentence.decision == :accepted(lesson))
+}
+
 // Each of these is something that the reviewer does. The page makes none of them by itself.
 pub type Change =
   | add(List<Submission>)
@@ -81,9 +89,28 @@ pub fn Desk.apply(edit self, change: Change) {
     }
   }
 
+  // A full lesson takes no more, whatever the change.
+  claim every lesson: Int {
+    @places_taken(lesson) <= max((old self).places_taken(lesson), @sentences_per_lesson)
+  }
+
+  // Her decision is taken unless its lesson is full, and then stands until she changes it.
+  claim every id, before in old @sentences {
+    if @sentences.get(id) is some(after) {
+      after.decision == match change {
+        :decide(_, :accepted(lesson)) if (old self).places_taken(lesson) >= @sentences_per_lesson =>
+          before.decision
+        :decide(decided, decision) if decided == id => decision
+        :correct(corrected, _, _) if corrected == id => Decision.waiting
+        else => before.decision
+      }
+    }
+  }
+
   match change {
     :add(pasted) => @add(pasted)
     :remove(id) => @sentences.retain((other, _) => other != id)
+    :decide(_, :accepted(lesson)) if @places_taken(lesson) >= @sentences_per_lesson => {}
     :decide(id, decision) => if edit @sentences.get(id) is some(sentence) {
       sentence.decision = decision
     }

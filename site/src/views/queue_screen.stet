@@ -78,7 +78,7 @@ view Tile(filter: Filter, name: Str, title: Str, children: view()) {
 view Fill(shelf: Shelf) {
   live capacity = state.board.sentences_per_lesson
 
-  <span class="fill" class.full={not shelf.has_room}>
+  <span class="fill" class.full={shelf.free == 0}>
     <span class="bar"><span style.width="{min(shelf.filled * 100 / @capacity, 100)}%"></span></span>
     <small>"{shelf.filled}/{@capacity}"</small>
   </span>

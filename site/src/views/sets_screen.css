@@ -2,5 +2,5 @@ h2 { flex: 1 }
 .spelling { color: var(--bark) }
 
 @media print {
-  .aside, .badge { display: none }
+  .aside, .badge, .kept { display: none }
 }

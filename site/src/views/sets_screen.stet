@@ -44,6 +44,7 @@ pub view SetsScreen() {
 view LessonSet(lesson: Lesson) {
   live cards = state.board.set_for(lesson.number)
   live capacity = state.board.sentences_per_lesson
+  live kept = state.shelves.first_where(shelf => shelf.lesson == lesson.number)?.kept else 0
 
   <section class="sheet">
     <header>
@@ -68,6 +69,11 @@ view LessonSet(lesson: Lesson) {
       for card in @cards { <Placed card={card}/> }
       if @cards.is_empty() { <li class="muted">"No sentences yet."</li> }
     </ol>
+    if @kept > 0 {
+      <p class="kept muted">
+        "{@kept.with_noun("place is", "places are")} kept for what’s back in the queue."
+      </p>
+    }
   </section>
 }
 

@@ -68,6 +68,20 @@ test "making lessons smaller loses nothing, and she chooses what to take out" {
   expect queued(tab).has("Le tama.")
 }
 
+test "a place that's kept for a sentence is shown, and is freed when she moves that sentence" {
+  tab = open_with("Le sami.\nLe fale.", [:set_sentences_per_lesson(1), :decide(1, :accepted(2))])
+  go_to(tab, "Lesson sets")
+  expect tab.texts(css(".kept")) == ["1 place is kept for what’s back in the queue."]
+  go_to(tab, "Queue")
+  tab.click(css(".offer", showing: "Le fale."))
+  expect tab.texts(css(".lessons button")) == ["1 too early", "2 full", "3 1 free"]
+  tab.click(css(".offer", showing: "Le sami."))
+  tab.click("Accept for Lesson 3")
+  expect tab.texts(css(".lessons button")) == ["1 too early", "2 1 free", "3 full"]
+  go_to(tab, "Lesson sets")
+  expect tab.texts(css(".kept")) == []
+}
+
 test "learners get the reviewer's correction" {
   tab = open_with("Le fāle.", [:correct(1, "Le fale.", ""), :decide(1, :accepted(2))])
   go_to(tab, "Lesson sets")

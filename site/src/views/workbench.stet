@@ -106,8 +106,8 @@ view LessonPicker(card: Card) {
         <small>
           if not is_ready {
             "too early"
-          } else if shelf.has_room {
-            "{state.board.sentences_per_lesson - shelf.filled} free"
+          } else if shelf.free > 0 {
+            "{shelf.free} free"
           } else {
             "full"
           }

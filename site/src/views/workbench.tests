@@ -1,5 +1,7 @@
+import json
 import test_tabs { css, open_tab }
 import ../page_helpers { lesson_sizes, open_with, queued, under_review }
+import ../rules/helpers { desk_after }
 
 with test_tabs
 
@@ -60,6 +62,17 @@ test "full lessons are passed over, until there's none left" {
   expect tab.is_disabled("Accept") and tab.is_visible("No room")
 }
 
+test "if two tabs go for a lesson's last place at once, the second is told that it's too late" {
+  pasted = "Le tama.\nLe teine."
+  tab = open_with(pasted, [:set_sentences_per_lesson(1)])
+  others_desk = desk_after(pasted, [:set_sentences_per_lesson(1), :decide(2, :accepted(1))])
+  tab.store(:unsent, "desk", json.encode(others_desk), is_heard: false)
+  tab.click("Accept for Lesson 1")
+  expect lesson_sizes(tab) == ["1/1", "0/1", "0/1"] and queued(tab) == ["Le tama."]
+  expect tab.is_visible("It wasn’t accepted, since another tab has just changed the course.")
+  expect tab.is_disabled("Undo")
+}
+
 test "a sentence with an untaught word, or with no words, can't be accepted" {
   tab = open_with("Le pusi.\n?!")
   expect tab.is_visible("There are no words in this sentence.") and tab.is_disabled("Accept")
@@ -80,6 +93,16 @@ test "Undo and Redo go back and forth, but never over another tab's work" {
   expect tab.is_disabled("Undo")
   tab.click("Accept for Lesson 1")
   expect lesson_sizes(other) == ["2/10", "1/10", "0/10"]
+}
+
+test "Undo doesn't erase a save that this tab hasn't heard of yet" {
+  pasted = "Le tama.\nLe teine."
+  tab = open_with(pasted)
+  tab.click("Accept for Lesson 1")
+  others_desk = desk_after(pasted, [:decide(1, :accepted(1)), :decide(2, :accepted(2))])
+  tab.store(:unsent, "desk", json.encode(others_desk), is_heard: false)
+  tab.click("Undo")
+  expect lesson_sizes(tab) == ["1/10", "1/10", "0/10"] and tab.is_disabled("Undo")
 }
 
 test "a picked lesson is dropped if a spelling then makes it too early" {
