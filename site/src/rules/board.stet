@@ -3,7 +3,7 @@
 import ./course { Course }
 import ./desk { Desk, Sentence, Target }
 import ./pieces { Piece, Word, pieces_of, words_of }
-import ./placement { Reading, is_ready, read_sentence }
+import ./placement { Reading, Use, is_ready, is_used, read_sentence }
 
 // A sentence has slipped if it was accepted for a lesson that can no longer support it.
 pub type Standing = waiting | placed(lesson: Int) | slipped(lesson: Int) | returned(note: Text)
@@ -19,7 +19,11 @@ pub data Card {
   standing: Standing,
 }
 
-pub fn Card.is_in_queue(self) -> Bool { @standing is :waiting | :slipped(_) }
+pub fn Card.is_in_queue(self) -> Bool {
+  claim result == (@standing is not :placed(_) and @standing is not :returned(_))
+
+  @standing is :waiting | :slipped(_)
+}
 
 pub type Board {
   pub readonly course: Course,
@@ -33,7 +37,13 @@ spec fn is_sound(course: Course, card: Card) -> Bool {
     is_ready(course, card.words, lesson) == card.reading.allows(lesson)
   }
 
-  shows_earliest and if card.standing is :placed(lesson) { is_ready(course, card.words, lesson) }
+  shows_uses = every use: Use {
+    card.reading.uses.has(use) == is_used(course, card.words, use)
+  }
+
+  shows_earliest
+    and shows_uses
+    and if card.standing is :placed(lesson) { is_ready(course, card.words, lesson) }
 }
 
 // A word is read as another exactly where the reviewer has said so, and only its spelling changes.

@@ -7,25 +7,64 @@ import ./desk { Target }
 pub const comeback_points = 2
 
 pub type Coverage {
-  // For each entry's key, this has the lesson of every placed sentence that uses it.
-  met_in: Map<Text, List<Int>>,
+  // For each entry, this has the lesson of every placed sentence that uses it.
+  met_in: Map<Entry, List<Int>>,
   pub readonly examples_per_word: Target,
 }
 
+// An example of an entry is a sentence in a lesson set that uses it. This gives each one's lesson.
+spec fn examples_of(cards: [Card], entry: Entry) -> [Int] {
+  cards.flat_map(card => example_in(card, entry))
+}
+
+spec fn example_in(card: Card, entry: Entry) -> [Int] {
+  :placed(lesson) = card.standing else return []
+  if card.reading.practices(entry) { [lesson] } else { [] }
+}
+
+spec fn lessons_in(met_in: Map<Entry, List<Int>>, entry: Entry) -> [Int] {
+  if met_in.get(entry) is some(lessons) { lessons } else { [] }
+}
+
+pub spec fn Coverage.counts(self, board: Board) -> Bool {
+  every entry: Entry {
+    lessons_in(@met_in, entry) == examples_of(board.cards, entry)
+  }
+}
+
 pub fn Coverage.new(board: Board, examples_per_word: Target) -> Coverage {
-  var met_in = Map<Text, List<Int>>()
-  for card in board.cards {
+  claim result.counts(board) and result.examples_per_word == examples_per_word
+
+  var met_in = Map<Entry, List<Int>>()
+  for done, card in board.cards {
+    invariant every entry: Entry {
+      lessons_in(met_in, entry) == examples_of(board.cards[..done], entry)
+    }
+
     :placed(lesson) = card.standing else continue
-    for entry in card.reading.practiced() { met_in.get_or_insert(entry.key(), []).push(lesson) }
+    add_example(edit met_in, card.reading.practiced(), lesson)
   }
 
   Coverage { met_in, examples_per_word }
 }
 
+fn add_example(edit met_in: Map<Entry, List<Int>>, entries: [Entry], lesson: Int) {
+  proved require every entry: Entry { entries.count_of(entry) <= 1 }
+  claim every entry: Entry {
+    lessons_in(met_in, entry)
+      == lessons_in(old met_in, entry) + if entries.has(entry) { [lesson] } else { [] }
+  }
+
+  for entry in entries { met_in.get_or_insert(entry, []).push(lesson) }
+}
+
 pub data Tally { entry: Entry, met_in: List<Int>, wanted: Target }
 
 pub fn Coverage.tally(self, entry: Entry) -> Tally {
-  Tally { entry, met_in: @met_in.get(entry.key()) else [], wanted: @examples_per_word }
+  claim result.entry == entry and result.wanted == @examples_per_word
+  claim result.met_in == lessons_in(@met_in, entry)
+
+  Tally { entry, met_in: @met_in.get(entry) else [], wanted: @examples_per_word }
 }
 
 // Lists every word and set phrase, with the most neglected first.
@@ -47,8 +86,20 @@ pub fn Tally.comes_back_in(self, lesson: Int) -> Bool {
   lesson > @entry.lesson and not @is_met_again()
 }
 
+// An entry is worth a point for every example that it still needs, and 2 more if this would be the
+// first time that it came back in a later lesson.
+spec fn worth_with(examples: [Int], wanted: Int, entry: Entry, lesson: Int) -> Int {
+  comes_back = lesson > entry.lesson and every met in examples { met <= entry.lesson }
+  max(wanted - examples.size, 0) + if comes_back { 2 } else { 0 }
+}
+
+pub spec fn Coverage.worth(self, entry: Entry, lesson: Int) -> Int {
+  worth_with(lessons_in(@met_in, entry), @examples_per_word, entry, lesson)
+}
+
 // What a sentence earns by using this entry in a lesson.
 pub fn Tally.points(self, lesson: Int) -> Int {
+  claim result == worth_with(@met_in, @wanted, @entry, lesson)
   claim result >= 0
   claim if @met_in.size < @wanted { result > 0 }
   claim if @met_in.size >= @wanted and @is_met_again() { result == 0 }

@@ -43,6 +43,14 @@ pub data Use { entry: Entry, start: Size }
 
 pub fn Use.covers(self, at: Int) -> Bool { @start <= at and at - @start < @entry.spellings.size }
 
+// A sentence uses each set phrase that's in it, and each listed word that's outside those.
+pub spec fn is_used(course: Course, words: [Word], use: Use) -> Bool {
+  use.start < words.size
+    and ((course.phrases.has(use.entry) and occurs(use.entry, words, use.start))
+      or (not is_in_phrase(course, words, use.start)
+        and course.words.get(words[use.start].spelling) == use.entry))
+}
+
 pub data Reading {
   uses: List<Use>,
   // These are the positions of the words that no lesson teaches.
@@ -54,8 +62,16 @@ pub fn Reading.allows(self, lesson: Int) -> Bool {
   @earliest is some(earliest) and earliest <= lesson
 }
 
+pub spec fn Reading.practices(self, entry: Entry) -> Bool {
+  entry.kind != :name and any use in @uses { use.entry == entry }
+}
+
 // The words and set phrases that a sentence gives practice in, each listed once.
 pub fn Reading.practiced(self) -> List<Entry> {
+  claim every entry: Entry {
+    result.count_of(entry) == if @practices(entry) { 1 } else { 0 }
+  }
+
   var entries = List<Entry>()
   for use in @uses.sorted_by(use => use.start) {
     if use.entry.kind != :name and not entries.has(use.entry) { entries.push(use.entry) }
@@ -72,6 +88,8 @@ pub fn read_sentence(course: Course, words: [Word]) -> Reading {
     result.untaught.has(at)
       == (not is_in_phrase(course, words, at) and not course.words.has(words[at].spelling))
   }
+
+  claim every use: Use { result.uses.has(use) == is_used(course, words, use) }
 
   phrases = phrases_in(course, words)
   loose = outside_phrases(phrases, words.size)

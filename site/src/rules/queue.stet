@@ -2,6 +2,7 @@
 import ./board { Board, Card, Shelf, first_open_lesson }
 import ./course { Entry }
 import ./coverage { Coverage, Tally }
+import ./placement { is_ready }
 import ./spelling { bare_letters, spelling_of }
 
 // The queue has these groups, in this order.
@@ -15,8 +16,56 @@ pub fn gains(coverage: Coverage, card: Card, lesson: Int) -> List<Tally> {
   tallies.filter(tally => tally.points(lesson) > 0).sorted_by(tally => -tally.points(lesson))
 }
 
+spec fn worth_of(coverage: Coverage, card: Card, lesson: Int) -> Int {
+  card.reading.practiced().sum(entry => coverage.worth(entry, lesson))
+}
+
 pub fn points_for(coverage: Coverage, card: Card, lesson: Int) -> Int {
+  claim result == worth_of(coverage, card, lesson)
+
   card.reading.practiced().sum(entry => coverage.tally(entry).points(lesson))
+}
+
+spec fn is_open(board: Board, card: Card, lesson: Int) -> Bool {
+  board.course.has_lesson(lesson)
+    and is_ready(board.course, card.words, lesson)
+    and board.places_taken(lesson) < board.sentences_per_lesson
+}
+
+// A sentence is offered the earliest lesson that supports it and has room, and is scored there.
+spec fn is_offered_rightly(board: Board, coverage: Coverage, offer: Offer) -> Bool {
+  card = offer.card
+  offer.id == card.id
+    and if offer.lesson is some(lesson) {
+      is_open(board, card, lesson)
+        and (every other: Int {
+          if is_open(board, card, other) { lesson <= other }
+        })
+        and offer.points == worth_of(coverage, card, lesson)
+    } else {
+      offer.points == 0 and every other: Int { not is_open(board, card, other) }
+    }
+}
+
+spec fn is_grouped_rightly(board: Board, offer: Offer) -> Bool {
+  has_slipped = offer.card.standing is :slipped(_)
+  is_taught = any lesson: Int { is_ready(board.course, offer.card.words, lesson) }
+  match offer.group {
+    :slipped => has_slipped
+    :ready => not has_slipped and offer.lesson is not none
+    :no_room => not has_slipped and offer.lesson is none and is_taught
+    :untaught => not has_slipped and not is_taught
+  }
+}
+
+// What has slipped comes first, then what's ready, then what has no room, and then the rest.
+spec fn may_precede(earlier: Offer, later: Offer) -> Bool {
+  match (earlier.group, later.group) {
+    (:slipped, :ready | :no_room | :untaught)
+      | (:ready, :no_room | :untaught)
+      | (:no_room, :untaught) => true
+    else => earlier.group == later.group and earlier.points >= later.points
+  }
 }
 
 fn offer_for(shelves: [Shelf], coverage: Coverage, card: Card) -> Offer {
@@ -43,21 +92,43 @@ pub fn rank(board: Board, coverage: Coverage) -> List<Offer> {
     result.map(offer => offer.card),
     board.cards.filter(card => card.is_in_queue()),
   )
+  claim every offer in result {
+    is_offered_rightly(board, coverage, offer) and is_grouped_rightly(board, offer)
+  }
+
   claim every later in 0..result.size {
-    every earlier in 0..later {
-      if result[earlier].group == result[later].group {
-        result[earlier].points >= result[later].points
-      }
-    }
+    every earlier in 0..later { may_precede(result[earlier], result[later]) }
   }
 
   shelves = board.shelves()
   waiting = board.cards.filter(card => card.is_in_queue())
   var offers = List<Offer>()
-  for card in waiting { offers.push(offer_for(shelves, coverage, card)) }
+  for card in waiting {
+    invariant every offer in offers {
+      is_offered_rightly(board, coverage, offer) and is_grouped_rightly(board, offer)
+    }
+
+    offer = offer_for(shelves, coverage, card)
+    proof shelves_show_what_is_open(board, shelves, card)
+    prove is_offered_rightly(board, coverage, offer)
+    prove if card.reading.earliest is some(earliest) {
+      is_ready(board.course, card.words, earliest)
+    }
+
+    prove is_grouped_rightly(board, offer)
+    offers.push(offer)
+  }
 
   offers.sort_by(offer => offer.order())
   offers
+}
+
+proof fn shelves_show_what_is_open(board: Board, shelves: [Shelf], card: Card) {
+  require shelves == board.shelves() and board.cards.has(card)
+  claim every lesson: Int {
+    is_open(board, card, lesson)
+      == any shelf in shelves { shelf.lesson == lesson and shelf.can_take(card) }
+  }
 }
 
 // Where points are equal, the sentence that's less work to review, and then to learn, goes first.
