@@ -38,5 +38,7 @@ pub fn Course.spells(self, spelling: Str) -> Bool {
 
 // Lists the entries lesson by lesson, with each lesson's words before its phrases.
 pub fn Course.entries(self) -> List<Entry> {
+  claim is_permutation(result, @words.values() + @phrases)
+
   (@words.values() + @phrases).sorted_by(entry => entry.lesson)
 }

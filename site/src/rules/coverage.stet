@@ -69,6 +69,14 @@ pub fn Coverage.tally(self, entry: Entry) -> Tally {
 
 // Lists every word and set phrase, with the most neglected first.
 pub fn Coverage.tallies(self, board: Board) -> List<Tally> {
+  claim is_permutation(
+    result.map(tally => tally.entry),
+    board.course.entries().filter(entry => entry.kind != :name),
+  )
+  claim every tally in result {
+    tally.met_in == lessons_in(@met_in, tally.entry) and tally.wanted == @examples_per_word
+  }
+
   entries = board.course.entries().filter(entry => entry.kind != :name)
   entries.map(entry => @tally(entry)).sorted_by(tally => (-tally.missing(), tally.is_met_again()))
 }
@@ -122,6 +130,13 @@ pub table Need  | label: Str {
 
 // Words from the last lesson have no later one to be met in.
 pub fn Tally.need(self, board: Board) -> Need {
+  claim (result == :short) == (@met_in.size < @wanted)
+
+  // An entry is wanted for just as long as some lesson would give points for it.
+  claim if not board.course.lessons.is_empty() {
+    (result == :covered) == every lesson in board.course.lessons { @points(lesson.number) == 0 }
+  }
+
   if @missing() > 0 { return :short }
   if board.course.lessons.any(lesson => @comes_back_in(lesson.number)) {
     :not_met_again

@@ -74,6 +74,16 @@ pub fn Desk.apply(edit self, change: Change) {
       or (change is :add(pasted) and any submission in pasted { sentence == fresh(submission) })
   }
 
+  // Her correction is made, and what she pastes is added unless it's here already.
+  claim if change is :correct(id, samoan, english) and @sentences.get(id) is some(after) {
+    after.samoan == samoan and after.english == english
+  }
+
+  claim if change is :add(pasted) {
+    every it in pasted { @has_text(it.samoan, it.english) }
+  }
+
+  claim if change is :remove(id) { not @sentences.has(id) }
   claim @word_lists == if change is :set_word_lists(text) { text } else { old @word_lists }
 
   // No two spellings are joined unless she says so.
@@ -85,6 +95,26 @@ pub fn Desk.apply(edit self, change: Change) {
     if @sentences.get(id) is some(after) {
       every position, taught in after.confirmed {
         before.confirmed.get(position) == taught or change == :confirm_here(id, position, taught)
+      }
+    }
+  }
+
+  // A confirmation is recorded or withdrawn as she says. Only a correction drops any other.
+  claim every written: Text {
+    @confirmed.get(written) == match change {
+      :confirm_everywhere(spelling, taught) if spelling == written => taught
+      else => (old @confirmed).get(written)
+    }
+  }
+
+  claim every id, before in old @sentences {
+    if @sentences.get(id) is some(after)
+        and not (change is :correct(corrected, _, _) and corrected == id) {
+      every position: Int {
+        after.confirmed.get(position) == match change {
+          :confirm_here(its_id, at, taught) if its_id == id and at == position => taught
+          else => before.confirmed.get(position)
+        }
       }
     }
   }
@@ -140,32 +170,60 @@ fn fresh(submission: Submission) -> Sentence {
 }
 
 fn Desk.add(edit self, pasted: [Submission]) {
-  for submission in @unseen(pasted) {
+  unseen = @unseen(pasted)
+  for done, submission in unseen {
+    invariant every it in unseen[..done] { @has_text(it.samoan, it.english) }
+
+    spec id = @next_id
     @sentences[@next_id] = fresh(submission)
     @next_id += 1
+    prove @sentences.get(id) == fresh(submission)
+  }
+}
+
+spec fn Desk.has_text(self, samoan: Text, english: Text) -> Bool {
+  any _, sentence in @sentences {
+    sentence.english == english and (sentence.original == samoan or sentence.samoan == samoan)
   }
 }
 
 // Leaves out what's already here, letter for letter, so that a growing list can be pasted again.
 pub fn Desk.unseen(self, pasted: [Submission]) -> List<Submission> {
   claim every submission in result { pasted.has(submission) }
+  claim every submission in pasted {
+    is_here_or_in(self, result, submission.samoan, submission.english)
+  }
 
   var seen = Set<(Text, Text)>(), unseen = List<Submission>()
   for _, sentence in @sentences {
+    invariant every text in seen { @has_text(text.0, text.1) }
+
     seen.add((sentence.original, sentence.english))
     seen.add((sentence.samoan, sentence.english))
   }
 
-  for submission in pasted {
+  for done, submission in pasted {
+    invariant every text in seen { is_here_or_in(self, unseen, text.0, text.1) }
+    invariant every it in pasted[..done] { seen.has((it.samoan, it.english)) }
+
     if seen.add((submission.samoan, submission.english)) { unseen.push(submission) }
   }
 
   unseen
 }
 
+spec fn is_here_or_in(desk: Desk, others: [Submission], samoan: Text, english: Text) -> Bool {
+  desk.has_text(samoan, english)
+    or any it in others { it.samoan == samoan and it.english == english }
+}
+
 // A corrected sentence has to be accepted afresh. A confirmation stays only if its word is where it
 // was, since it could otherwise pass to a word that the reviewer never looked at.
 fn Sentence.correct(edit self, samoan: Str, english: Str) {
+  spec was = words_of(pieces_of(old @samoan))
+  spec now = words_of(pieces_of(samoan))
+  claim every at, _ in @confirmed { was.size == now.size and was.get(at) == now.get(at) }
+
   before = words_of(pieces_of(@samoan))
   after = words_of(pieces_of(samoan))
   @confirmed.retain((at, _) => before.size == after.size and before.get(at) == after.get(at))
