@@ -51,29 +51,54 @@ pub fn spelling_of(written: Str) -> Text {
   unicode.nfc(spelling)
 }
 
+// A glottal stop, a long mark or any other accent.
+fn is_mark(c: Char) -> Bool {
+  claim never panics
+  claim if c is 'a'..='z' | 'A'..='Z' | '0'..='9' { not result }
+
+  is_glottal_stop(c) or c == loose_long_mark or unicode.mark_category(c) is not none
+}
+
+spec fn unmarked(text: Str) -> [Char] { text.chars.remaining().filter(c => not is_mark(c)) }
+
 // A spelling with no long vowel marks or glottal stops. It finds look-alikes to offer the reviewer,
 // and plays no part in placing a sentence.
 pub fn bare_letters(spelling: Str) -> Text {
+  claim result.chars.remaining() == unmarked(unicode.nfd(spelling))
+
   var letters = ""
-  for c in unicode.nfd(spelling).chars {
-    is_mark = is_glottal_stop(c) or c == loose_long_mark or unicode.mark_category(c) is not none
-    if not is_mark { letters.push_char(c) }
+  apart = unicode.nfd(spelling)
+  for c in apart.chars {
+    invariant letters.chars.remaining() + unmarked(_rest) == unmarked(apart)
+
+    if not is_mark(c) { letters.push_char(c) }
   }
 
   letters
 }
 
-// Gives a spelling the capital that a written word has, which may come after a glottal stop.
+// Gives a spelling the capitals that a written word has, letter for letter.
 pub fn capitalized_like(written: Str, spelling: Str) -> Text {
-  first = written.char_list().first_where(c => not is_glottal_stop(c)) else return spelling
-  if not unicode.is_upper(first) { return spelling }
+  claim is_recased(spelling.chars.remaining(), result.chars.remaining())
 
-  var letters = spelling.char_list()
-  if letters.find_where(c => not is_glottal_stop(c)) is some(at) {
-    letters[at] = unicode.upper_char(letters[at])
+  models = written.char_list().filter(c => not is_mark(c) and not unicode.is_default_ignorable(c))
+  letters = spelling.char_list()
+  var recased = "", place = 0
+  for done, letter in letters {
+    invariant is_recased(letters[..done], recased.chars.remaining())
+
+    is_capital =
+      not is_mark(letter) and models.get(place) is some(model) and unicode.is_upper(model)
+    recased.push_char(if is_capital { unicode.upper_char(letter) } else { letter })
+    if not is_mark(letter) { place += 1 }
   }
 
-  letters.map(c => "{c}").join("")
+  recased
+}
+
+spec fn is_recased(before: [Char], after: [Char]) -> Bool {
+  after.size == before.size
+    and every at, c in before { after[at] == c or after[at] == unicode.upper_char(c) }
 }
 
 // The letters with each accent set apart, so that "ā" is "a" and then a long mark.

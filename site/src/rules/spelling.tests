@@ -15,6 +15,7 @@ expect spelling_of("ta\u{AD}mā\u{200B}") == "tamā"
 expect bare_letters("ʻāiga") == "aiga"
 expect capitalized_like("Aiga", "ʻāiga") == "ʻĀiga"
 expect capitalized_like("'O", "o") == "O"
+expect capitalized_like("Fa'aSa\u{304}\u{AD}mOa", "faʻasāmoa") == "FaʻaSāmOa"
 expect capitalized_like("talofa", "tālofa") == "tālofa"
 
 type Sound =
