@@ -1,0 +1,150 @@
+// Plays generated sessions on the real rules and on a plain model, which knows each word by its
+// case of Word and nothing of spellings, readings or how the lists are read.
+import ./board { Board }
+import ./coverage { Coverage }
+import ./desk { Desk }
+import ./queue { rank }
+import ./submissions { read_submissions }
+import ./word_lists { read_word_lists }
+
+table Word | listed: Str | typed: Str {
+  boy      | "tama"      | "TAMA"
+  father   | "tamā"      | "tama\u{304}"
+  eat      | "ʻai"       | "’ai"
+}
+
+type Lesson = Int where 1 <= it <= 3
+type Small = Int where 1 <= it <= 2
+type Place = Int where 0 <= it <= 3
+
+type Step =
+  | accept(Place)
+  | force(Place, Lesson)
+  | reopen(Place)
+  | correct(Place, Word)
+  | confirm(Place, Word)
+  | move(Word, Lesson?)
+  | resize(Small)
+
+type Steps = List<Step> where it.size <= 12
+
+type Row { first: Word, second: Word, confirmed: Word? = none, accepted: Int? = none }
+type Model { taught: List<Int?>, rows: List<Row>, capacity: Int }
+
+const examples_wanted = 2
+
+fn Row.words(self) -> List<Word> { Set.of([@confirmed else @first, @second]).keys() }
+
+fn Row.text(self) -> Text { "{@first.typed}, {@second.typed}." }
+
+fn Model.supports(self, row: Row, lesson: Int) -> Bool {
+  row.words().all(word => @taught[Int(word)] is some(first) and first <= lesson)
+}
+
+fn Model.placed_in(self, row: Row) -> Int? {
+  if row.accepted is some(lesson) and @supports(row, lesson) { lesson } else { none }
+}
+
+fn Model.has_room(self, lesson: Int) -> Bool {
+  @rows.count(row => row.accepted == lesson) < @capacity
+}
+
+fn Model.offered(self, row: Row) -> Int? {
+  [1, 2, 3].first_where(lesson => @supports(row, lesson) and @has_room(lesson))
+}
+
+fn Model.points(self, row: Row) -> Int {
+  lesson = @offered(row) else return 0
+  row.words().sum(word => {
+    own = @taught[Int(word)] else panic("an offered sentence's words are taught")
+    met = @rows.filter(it => it.words().has(word)).filter_map(it => @placed_in(it))
+    max(examples_wanted - met.size, 0)
+      + if lesson > own and met.all(it => it == own) { 2 } else { 0 }
+  })
+}
+
+// Each waiting sentence's group, its points negated, its id and its lesson.
+fn Model.queue(self) -> List<(Int, Int, Int, Int)> {
+  var queue = List<(Int, Int, Int, Int)>()
+  for at, row in @rows {
+    if @placed_in(row) is not none { continue }
+    group =
+      [row.accepted is not none, @offered(row) is not none, @supports(row, 3)].find(true) else 3
+    queue.push((group, -@points(row), at + 1, @offered(row) else 0))
+  }
+
+  queue.sorted()
+}
+
+fn Model.word_lists(self) -> Text {
+  [3, 1, 2]
+    .map(lesson => {
+      words = Word.all.filter(word => @taught[Int(word)] == lesson).map(word => "{word.listed}")
+      "Lesson {lesson}\n{words.join(", ")}"
+    })
+    .join("\n")
+}
+
+fn accept(edit model: Model, edit desk: Desk, at: Int, lesson: Int) {
+  if model.has_room(lesson) { model.rows[at].accepted = lesson }
+  desk.apply(:decide(at + 1, :accepted(lesson)))
+}
+
+fn take_step(edit model: Model, edit desk: Desk, step: Step) {
+  match step {
+    :accept(at) => if model.offered(model.rows[at]) is some(lesson) {
+      accept(edit model, edit desk, at, lesson)
+    }
+    :force(at, lesson) => accept(edit model, edit desk, at, lesson)
+    :reopen(at) => {
+      model.rows[at].accepted = none
+      desk.apply(:decide(at + 1, :waiting))
+    }
+    :correct(at, word) => {
+      edit row = model.rows[at]
+      if row.first != word { row.confirmed = none }
+      row.first = word
+      row.accepted = none
+      desk.apply(:correct(at + 1, row.text(), ""))
+    }
+    :confirm(at, word) => {
+      model.rows[at].confirmed = word
+      desk.apply(:confirm_here(at + 1, 0, word.listed))
+    }
+    :move(word, lesson) => {
+      model.taught[Int(word)] = lesson
+      desk.apply(:set_word_lists(model.word_lists()))
+    }
+    :resize(capacity) => {
+      model.capacity = capacity
+      desk.apply(:set_sentences_per_lesson(capacity))
+    }
+  }
+}
+
+test "through any session, the lesson sets and the queue agree with a plain model" (steps: Steps) {
+  rows = [(Word.boy, Word.boy), (:boy, :father), (:father, :eat), (:eat, :boy)]
+  var model = Model {
+    taught: [1, 1, 2],
+    rows: rows.map(((first, second)) => Row { first, second }),
+    capacity: 1,
+  }
+
+  var desk = Desk()
+  desk.apply(:set_word_lists(model.word_lists()))
+  desk.apply(:set_sentences_per_lesson(1))
+  desk.apply(:add(read_submissions(model.rows.map(row => row.text()).join("\n"), "")))
+  for step in steps {
+    take_step(edit model, edit desk, step)
+    board = Board(read_word_lists(desk.word_lists).course, desk)
+    for lesson in 1..=3 {
+      expect board.set_for(lesson).map(card => card.sentence.samoan)
+        == model.rows.filter(row => model.placed_in(row) == lesson).map(row => row.text())
+    }
+
+    offers = rank(board, Coverage(board, examples_wanted))
+    expect offers.map(it => (Int(it.group), -it.points, it.id, it.lesson else 0)).sorted()
+      == model.queue()
+    expect offers.map(it => (Int(it.group), -it.points)) == model.queue().map(it => (it.0, it.1))
+  }
+}
