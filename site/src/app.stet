@@ -17,6 +17,9 @@ import ./views/sets_screen { SetsScreen }
 import ./views/toolbar { Toolbar }
 import ./views/words_screen { WordsScreen }
 
+// The whole course is replaced only when she has said yes to that.
+claim before state.replace_desk(_) { dialog.confirm returned true }
+
 view Page() {
   <div class="page" on.keydown={commands.press(event)}>
     <header class="masthead">
