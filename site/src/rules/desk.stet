@@ -202,9 +202,8 @@ pub fn Desk.unseen(self, pasted: [Submission]) -> List<Submission> {
     seen.add((sentence.samoan, sentence.english))
   }
 
-  for done, submission in pasted {
+  for submission in pasted {
     invariant every text in seen { is_here_or_in(self, unseen, text.0, text.1) }
-    invariant every it in pasted[..done] { seen.has((it.samoan, it.english)) }
 
     if seen.add((submission.samoan, submission.english)) { unseen.push(submission) }
   }

@@ -61,11 +61,7 @@ pub fn LookAlikes.suggest(self, card: Card, position: Size) -> List<Suggestion> 
   letters = card.written.map(word => bare_letters(word.spelling))
   var found = List<Suggestion>()
   for (phrase_letters, entry) in @phrases {
-    invariant every it in found { it.covers(position) and it.looks_like(card.written) }
-
     for start in max(position + 1 - phrase_letters.size, 0)..=position {
-      invariant every it in found { it.covers(position) and it.looks_like(card.written) }
-
       if could_start_at(phrase_letters, letters, card.written, start) {
         found.push(Suggestion { start, spellings: entry.spellings, entry })
       }

@@ -51,7 +51,6 @@ pub fn pieces_of(text: Str) -> List<Piece> {
   var pieces = List<Piece>(), word_count = 0
   var rest = text
   while not rest.is_empty() {
-    invariant are_whole_runs(pieces)
     invariant are_numbered(pieces) and word_count == words_before(pieces, pieces.size)
     invariant if rest.size > 0 and pieces.last() is some(last) {
       begins_in_word(last.text) != begins_in_word(rest)
@@ -127,9 +126,7 @@ pub fn words_of(pieces: [Piece]) -> List<Word> {
 
   var words = List<Word>(), follows_stop = false
   for done, piece in pieces {
-    invariant words.size == words_before(pieces, done)
     invariant follows_stop == is_after_stop(pieces, done)
-    invariant every at in 0..done { is_among(words, pieces, at) }
 
     if piece.position is not none {
       words.push(Word { spelling: spelling_of(piece.text), follows_stop })
@@ -149,8 +146,6 @@ pub proof fn no_letter_is_skipped(text: Str, letter: Char) {
   claim every piece in pieces_of(text) {
     if piece.text.chars.remaining().has(letter) { piece.position is not none }
   }
-
-  prove is_letter_or_digit(letter)
 }
 
 // Nor may "ʻai" or "tamā" lose its mark to the punctuation beside it.
@@ -162,5 +157,5 @@ pub proof fn no_mark_is_cut_off(text: Str, mark: Mark) {
       and if after.position is not none { not before.text.chars.remaining().has(mark.marked) }
   }
 
-  prove can_be_in_word(mark.marked) by { cases mark }
+  prove can_be_in_word(mark.marked)
 }

@@ -43,7 +43,6 @@ pub fn spelling_of(written: Str) -> Text {
     letter = if is_glottal_stop(c) { glottal_stop } else { unicode.lower_char(c) }
     proof utf8_one(Int(letter))
     prove kept_of(c) == [Int(letter)]
-    proof utf8_push(spelling, Int(letter))
     spelling.push_char(letter)
   }
 
@@ -84,9 +83,7 @@ pub fn capitalized_like(written: Str, spelling: Str) -> Text {
   models = written.char_list().filter(c => not is_mark(c) and not unicode.is_default_ignorable(c))
   letters = spelling.char_list()
   var recased = "", place = 0
-  for done, letter in letters {
-    invariant is_recased(letters[..done], recased.chars.remaining())
-
+  for letter in letters {
     is_capital =
       not is_mark(letter) and models.get(place) is some(model) and unicode.is_upper(model)
     recased.push_char(if is_capital { unicode.upper_char(letter) } else { letter })
@@ -109,6 +106,7 @@ pub proof fn same_spelling_is_same_letters(a: Str, b: Str) {
   claim (spelling_of(a) == spelling_of(b))
     == (taken_apart(letters_in(a)) == taken_apart(letters_in(b)))
 
+  // Unicode's lemma is about texts, so each word's letters are first written out as one.
   letters_are_text(a.chars.remaining())
   letters_are_text(b.chars.remaining())
   unicode.utf8_round_trips_chars(letters_in(a))
@@ -127,8 +125,6 @@ proof fn letters_are_text(written: [Char]) {
 
   prove every c in written {
     every letter in kept_of(c) { unicode.is_scalar_value(letter) }
-  } by {
-    utf8_one(Int(unicode.lower_char(c)))
   }
 }
 
@@ -212,8 +208,6 @@ proof fn parts_of_letter(kept: [Int]) {
   prove taken_apart([0x75]).size == 1 and taken_apart([0x16B]).size == 2
   prove taken_apart([0x2BB]).size == 1 and taken_apart([0x304]).size == 1
   prove taken_apart([0xAF]).size == 1
-
-  if kept.size == 1 { prove kept == [kept[0]] }
 }
 
 proof fn lengths_add_up(a: [Char], b: [Char]) {

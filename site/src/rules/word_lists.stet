@@ -101,11 +101,6 @@ fn read_lines(
       lists(listed, entry) == any at in 0..index { is_on_line(lines, kinds, at, entry) }
     }
 
-    invariant every number: Int {
-      (any lesson in lessons { lesson.number == number })
-        == any at in 0..index { heads(kinds[at], number) }
-    }
-
     line = index + 1
     match (kind, owners[index]) {
       (:blank | :unit(_), _) => {}
@@ -121,7 +116,6 @@ fn read_lines(
       (:entries, some(lesson)) => {
         entries = entries_on(lines[index], lesson)
         if entries.is_empty() { problems.push(Problem { line, trouble: :no_word }) }
-        prove every entry: Entry { entries.has(entry) == is_on_line(lines, kinds, index, entry) }
         add_entries(edit listed, line, entries)
       }
     }
