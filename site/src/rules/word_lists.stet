@@ -331,17 +331,23 @@ fn names_on(line: Str) -> Str? {
 fn entries_on(line: Str, lesson: Int) -> List<Entry> {
   claim every entry in result { entry.lesson == lesson and entry.spellings.size > 0 }
 
+  // An entry is spelled just as the same words would be in a sentence.
+  claim every entry in result {
+    entry.spellings == words_of(pieces_of(entry.written)).map(word => word.spelling)
+  }
+
   item = without_list_mark(unicode.trim(line))
   names = names_on(item)
   var entries = List<Entry>()
   for (samoan, meaning) in split_meanings(names else item) {
-    for written in unicode.split_where(samoan, c => c is ',' | '/' or is_stop(c)) {
+    for part in unicode.split_where(samoan, c => c is ',' | '/' or is_stop(c)) {
+      written = unicode.trim(part)
       spellings = words_of(pieces_of(written)).map(word => word.spelling)
       if spellings.is_empty() { continue }
       entries.push(Entry {
         kind: if names is not none { :name } else if spellings.size > 1 { :phrase } else { :word },
         spellings,
-        written: unicode.trim(written),
+        written,
         meaning,
         lesson,
       })

@@ -164,6 +164,8 @@ expect listing("Lesson 1\n-ga = ending\n2)leai = no") == ["1 word -ga=ending", "
 expect listing("Lesson 1\nʻioe, ia (yes), leai (no),")
   == ["1 word ʻioe=(yes)", "1 word ia=(yes)", "1 word leai=(no)"]
 
+expect listing("Lesson 1\nalu/ō = go") == ["1 word alu=go", "1 word ō=go"]
+
 expect troubles("fale\nLesson 1\n= house") == [(1, :no_lesson), (3, :no_word)]
 
 test "any text can be read, and every entry is in a lesson" (parts: List<Text>) {
@@ -177,4 +179,10 @@ test "a line is added at the end of its lesson" {
   expect with_line_added(text, 2, "new") == text.replace("Part", "new\nPart")
   expect with_line_added(text, 4, "new") == "{text}\nnew"
   expect with_line_added(text, 3, "new") == text
+}
+
+test "adding a line leaves the others as they were typed" {
+  top = "\u{FEFF}Lesson 1\r\n  LO’U \r\n"
+  bottom = "\r\nLesson 2\r\ntama\u{304}\t\r\n"
+  expect with_line_added(top + bottom, 1, "ai") == "{top}ai\n{bottom}"
 }

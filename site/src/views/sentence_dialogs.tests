@@ -49,6 +49,18 @@ test "a correction is placed afresh, and a mark goes in at the caret" {
   expect tab.texts(css(".english")) == ["The sick father"]
 }
 
+test "correcting only the English leaves the Samoan as it was, byte for byte" {
+  samoan = "LE  tama\u{304} ma’i."
+  tab = open_with("Le tama mai.", [:correct(1, samoan, "")])
+  tab.click("Correct")
+  tab.type("English", "The sick father.")
+  tab.click("Save")
+  tab.click("Accept for Lesson 2")
+  go_to(tab, "Lesson sets")
+  tab.click("Copy Lesson 2")
+  expect tab.copied() == "Lesson 2: Home\n1. {samoan}\n   The sick father."
+}
+
 test "deleting takes one sentence, and can be undone" {
   tab = open_with("Le tama.\nLe teine.")
   tab.double_click("Delete")

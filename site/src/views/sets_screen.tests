@@ -82,6 +82,19 @@ test "a place that's kept for a sentence is shown, and is freed when she moves t
   expect tab.texts(css(".kept")) == []
 }
 
+test "Undo goes back 100 steps" {
+  set_time_limit(240s)
+  tab = open_with("")
+  go_to(tab, "Lesson sets")
+  for capacity in 11..=111 {
+    tab.type("Each lesson holds", "{capacity}")
+    tab.press("enter")
+  }
+
+  for _ in 0..100 { tab.click("Undo") }
+  expect tab.texts(css(".sheet .badge")).first() == "0 of 11" and tab.is_disabled("Undo")
+}
+
 test "learners get the reviewer's correction" {
   tab = open_with("Le fāle.", [:correct(1, "Le fale.", ""), :decide(1, :accepted(2))])
   go_to(tab, "Lesson sets")

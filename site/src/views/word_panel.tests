@@ -70,6 +70,16 @@ test "a set phrase with no marks is confirmed in one step" {
   expect tab.texts(css(".offer mark")) == ["fāle", "mai"]
 }
 
+test "a set phrase, or a word that's confirmed here, can't be confirmed everywhere" {
+  tab = open_with("Fāle mai.\nTāmā.", [:confirm_here(2, 0, "tama")])
+  tab.click("Tāmā")
+  expect tab.texts(css(".candidate button")) == ["Yes, here", "Yes, and correct it"]
+
+  tab.click(css(".offer", showing: "mai"))
+  expect tab.texts(css("[aria-label='fale maʻi'] button")) == ["Yes, here", "Yes, and correct it"]
+  expect tab.texts(css("[aria-label='fale'] button")).has("Yes, everywhere")
+}
+
 test "a word that's open in one sentence isn't open in the next" {
   tab = open_with("Le tama.\nLe teine.")
   tab.click("tama")
