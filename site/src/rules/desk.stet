@@ -119,6 +119,11 @@ pub fn Desk.apply(edit self, change: Change) {
     }
   }
 
+  claim @sentences_per_lesson
+    == if change is :set_sentences_per_lesson(count) { count } else { old @sentences_per_lesson }
+  claim @examples_per_word
+    == if change is :set_examples_per_word(count) { count } else { old @examples_per_word }
+
   // A full lesson takes no more, whatever the change.
   claim every lesson: Int {
     @places_taken(lesson) <= max((old self).places_taken(lesson), @sentences_per_lesson)
