@@ -72,6 +72,7 @@ spec fn is_read_fairly(
 spec fn is_read_from_text(course: Course, everywhere: Map<Text, Text>, card: Card) -> Bool {
   card.pieces == pieces_of(card.sentence.samoan)
     and card.written == words_of(card.pieces)
+    and card.reading == read_sentence(course, card.words)
     and is_read_fairly(course, everywhere, card.sentence.confirmed, card.written, card.words)
 }
 

@@ -99,6 +99,13 @@ pub fn Desk.apply(edit self, change: Change) {
     }
   }
 
+  // A confirmation doesn't pass to another word when its sentence is corrected.
+  claim if change is :correct(id, samoan, _)
+      and (old @sentences).get(id) is some(before)
+      and @sentences.get(id) is some(after) {
+    every at, _ in after.confirmed { is_same_word(before.samoan, samoan, at) }
+  }
+
   // A confirmation is recorded or withdrawn as she says. Only a correction drops any other.
   claim every written: Text {
     @confirmed.get(written) == match change {
@@ -175,9 +182,21 @@ fn fresh(submission: Submission) -> Sentence {
 }
 
 fn Desk.add(edit self, pasted: [Submission]) {
+  claim identical(self, Desk { ..old self, sentences: @sentences, next_id: @next_id })
+  claim every id, before in old @sentences {
+    @sentences.get(id) is some(after) and identical(after, before)
+  }
+
+  claim every id, sentence in @sentences {
+    (old @sentences).has(id) or any submission in pasted { sentence == fresh(submission) }
+  }
+
+  claim every it in pasted { @has_text(it.samoan, it.english) }
+  claim every lesson: Int { @places_taken(lesson) == (old self).places_taken(lesson) }
+
   unseen = @unseen(pasted)
   for done, submission in unseen {
-    invariant every it in unseen[..done] { @has_text(it.samoan, it.english) }
+    invariant every it in pasted { is_here_or_in(self, unseen[done..], it.samoan, it.english) }
 
     spec id = @next_id
     @sentences[@next_id] = fresh(submission)
@@ -221,12 +240,15 @@ spec fn is_here_or_in(desk: Desk, others: [Submission], samoan: Text, english: T
     or any it in others { it.samoan == samoan and it.english == english }
 }
 
+spec fn is_same_word(before: Str, after: Str, at: Int) -> Bool {
+  (was, now) = (words_of(pieces_of(before)), words_of(pieces_of(after)))
+  was.size == now.size and was.get(at) == now.get(at)
+}
+
 // A corrected sentence has to be accepted afresh. A confirmation stays only if its word is where it
 // was, since it could otherwise pass to a word that the reviewer never looked at.
 fn Sentence.correct(edit self, samoan: Str, english: Str) {
-  spec was = words_of(pieces_of(old @samoan))
-  spec now = words_of(pieces_of(samoan))
-  claim every at, _ in @confirmed { was.size == now.size and was.get(at) == now.get(at) }
+  claim every at, _ in @confirmed { is_same_word(old @samoan, samoan, at) }
 
   before = words_of(pieces_of(@samoan))
   after = words_of(pieces_of(samoan))
