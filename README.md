@@ -65,43 +65,72 @@ saved courses and backups too.
 
 ## The rules that it keeps
 
+A proof here covers every input, for calls that finish without a panic. The proofs are about the rules in
+site/src/rules. That the page passes them the right values, and draws what they return, is only tested.
+
 **A sentence is never placed before all its words and set phrases have been taught.**
 
 - Proved: the earliest lesson is exactly the first in which they all have been, and the words marked untaught
   are exactly those with no entry of their own that aren't in a set phrase.
   No lesson set has a sentence that's too early, even after the word lists
   change. (Such a sentence goes back to the top of the queue.)
+- Proved: a sentence is placed by the words of its own text, in order. No word with a Samoan letter or a digit is
+  skipped, and each knows whether a stop comes before it.
 - Proved: the lines that belong to a lesson are exactly those from the first heading with its number up to the next
-  heading, unit or possible heading.
-- Only tested: telling what sort each line is, reading its entries, gathering them into the course, and finding a
-  sentence's words. Generated word lists and courses are compared with plain models.
+  heading, unit or possible heading. Every entry of the course was read from a line of the lesson that it counts
+  from. None that's read there is lost, and one that's listed twice counts from the earlier lesson.
+- Only tested: telling what sort each line is, splitting it into entries and meanings, and the warnings. So is which
+  signs end a word, and which are stops. Generated word lists and courses are compared with plain models.
 
 **Words that differ by a long vowel mark or a glottal stop stay distinct, unless the reviewer says otherwise.**
 
-- Proved: one spelling is read as another only where a confirmation says so, and no other change adds one.
-- Only tested: working out a word's spelling, which keeps those marks but ignores capitals and how a mark was typed.
+- Proved: two words get one spelling exactly if they have the same letters and marks, apart from capitals, invisible
+  characters and how a mark was typed. Adding a long mark or a glottal stop anywhere in a word makes another
+  spelling, and a mark that touches a word is never cut off as punctuation. Entries are spelled as sentences are.
+- Proved: a word is read as another exactly where a confirmation that hasn't lapsed says so, and only its spelling
+  changes. Only the reviewer adds a confirmation. Correcting a sentence drops those whose words have changed or moved.
+- Proved: an offered spelling differs from what's written only by glottal stops and accents, and a set phrase isn't
+  offered across a stop. Only tested: that every look-alike is offered.
+- Where the proofs stop: they know the ways to type a mark that `Mark` lists in spelling.stet, and take Unicode's
+  tables as given. "The same letters and marks" is Unicode's canonical equivalence. That this tells *tāma* from
+  *tamā* when the long marks are typed as separate characters is tested, on every word of three sounds.
 
 **The page never changes anyone's Samoan by itself.**
 
 - Proved: no change to a course alters a sentence's text except the reviewer's correction, and none alters the
   volunteer's original. The pieces that a sentence is drawn from add up to its text, byte for byte.
-- Only tested: splitting pasted lines, which drops the spaces at their ends, and what's drawn, copied and
-  downloaded. Undo, backups and starting over replace the whole course, and are also only tested. So is adding a
-  word from a sentence, which adds one line to the word lists and leaves the rest as they are.
+- Proved: **Yes, and correct it** changes only the chosen words that are spelled another way, and gives each its
+  offered spelling, apart from capitals. Only tested: that it keeps the capitals that were written.
+- Proved, on Stet's experimental model of a page: `replace_desk`, by which backups, the sample and starting over
+  replace the whole course, is called only after she says yes. What they put there is only tested, as is Undo.
+- Only tested: splitting pasted lines, which drops the spaces at their ends, the dialog for corrections, and what's
+  drawn, copied and downloaded. So is adding a word from a sentence, which adds one line to the word lists and leaves
+  the rest as they are.
 
 **The queue favors neglected words.** Each word or set phrase earns a sentence a point for every example that it
 still needs, and 2 more if this would be the first time that it came back in a later lesson. An example is a
 sentence in a lesson set.
 
-- Proved: the queue has every waiting sentence once, and those that are ready to accept are in order of points.
-  Another example of a word never raises its points.
-- Only tested: counting examples, adding up points, and the list of words wanted.
+- Proved: the queue has every waiting sentence once. First come those that no longer fit their lessons, then those
+  that are ready, those with no room and those with untaught words, and each group is in order of points.
+- Proved: a sentence is offered the earliest lesson that supports it and has room. Its points there, and the count of
+  examples, follow the rule above. Another example of a word never raises its points.
+- Proved: every word and set phrase is tallied, and is wanted for just as long as some lesson would give points for it.
+- Only tested: the order of sentences with equal points, the filters, and the order and text of the words wanted.
 
-The page tests check which change each button makes, and read back the figures and lists.
+**A full lesson takes no more.**
+
+- Proved: no change adds a sentence to a lesson that's full, and any other decision is taken. A set never has more
+  sentences than were accepted for it. So only making lessons smaller leaves one with too many, and that removes nothing.
+- Where the proof stops: Undo and backups bring back a course as it was, even if a lesson had too many.
+
+Generated sessions are played on the rules and on a plain model, and their sets and queues compared after each step.
+The page tests check which change each button makes, and read back the figures and lists. They include two tabs that
+go for a lesson's last place. A browser has no lock on its storage, so if two tabs save within a few milliseconds, one
+change may be lost.
 
 ## Smaller rules
 
-- A full lesson takes no more, and the next one with room is offered. Making lessons smaller removes nothing.
 - A sentence that no longer fits its lesson keeps its place there until the reviewer deals with it, since it goes
   back by itself if the word lists are mended.
 - A spelling can be confirmed everywhere only if the course doesn't have it, and that lapses if the course adds it.
