@@ -2,7 +2,7 @@
 import json
 import test_tabs { BrowserTab, css, open_tab, wait }
 import ./page_helpers { go_to, open_with, queued }
-import ./rules/desk { Desk }
+import ./rules/desk { Change, Desk }
 import ./rules/helpers { desk_after, small_course }
 
 with test_tabs
@@ -41,4 +41,110 @@ test "she's warned before a correction to the English puts back the old Samoan" 
   other.click("Save")
   expect tab.texts(css("dialog [role=alert] .samoan")) == ["Le tamā."]
   expect tab.value("English") == "The father."
+}
+
+// Each way to change the course from the page.
+type Deed =
+  | accept
+  | delete
+  | send_back
+  | correct
+  | confirm_here
+  | confirm_everywhere
+  | take_suggestion
+  | teach
+  | withdraw
+  | add
+  | take_out
+  | reopen
+  | resize
+  | want_more
+  | type_lists
+
+const pasted = "Le fāle.\nLe tama.\nLe teine.\nSina."
+
+const earlier_work: List<Change> = [
+  :decide(3, :accepted(1)), :decide(4, :returned("")), :confirm_everywhere("sāmi", "sami"),
+]
+
+// Does all but the last step, and what's typed here has to outlast a refusal.
+fn Deed.begin(self, tab: BrowserTab) {
+  if self is :confirm_here | :confirm_everywhere | :take_suggestion | :teach {
+    tab.click(css(".offer", showing: "fāle"))
+  }
+
+  match self {
+    :send_back => {
+      tab.click("Return")
+      tab.type("Note for the volunteer", "Too easy")
+    }
+    :correct => {
+      tab.click("Correct")
+      tab.type("English", "The boy.")
+    }
+    :teach => {
+      tab.click("Add it to the word lists")
+      tab.type("Lesson that teaches it", "Lesson 2: Home")
+    }
+    :add => {
+      tab.click("Add sentences")
+      tab.paste("Sentences", "Le sami.")
+    }
+    :take_out | :resize => go_to(tab, "Lesson sets")
+    :reopen => go_to(tab, "Returned")
+    :want_more => go_to(tab, "Words")
+    :withdraw | :type_lists => go_to(tab, "Word lists")
+    else => {}
+  }
+}
+
+fn Deed.finish(self, tab: BrowserTab) {
+  match self {
+    :accept => tab.click("Accept for Lesson 1")
+    :delete => tab.click("Delete")
+    :send_back => tab.click("Return it")
+    :correct => tab.click("Save")
+    :confirm_here => tab.click("Yes, here")
+    :confirm_everywhere => tab.click("Yes, everywhere")
+    :take_suggestion => tab.click("Yes, and correct it")
+    :teach => tab.click("Add")
+    :withdraw => tab.click("Withdraw sāmi")
+    :add => tab.click("Add 1 sentence")
+    :take_out => tab.click("Take out Le teine.")
+    :reopen => tab.click("Reopen Sina.")
+    :resize | :want_more => {
+      tab.type(css("input[type=number]"), "5")
+      tab.press("enter")
+    }
+    :type_lists => tab.type(editor, "Lesson 1\nvai")
+  }
+
+  wait(1s)
+}
+
+test "nothing is changed from a view that's out of date, and she can then do it afresh" {
+  deed = each(Deed.all)
+  tab = open_with(pasted, earlier_work)
+  deed.begin(tab)
+  others = desk_after(pasted, earlier_work + [:set_word_lists("{small_course}\nLesson 4\nlā")])
+  save_unheard(tab, others)
+  deed.finish(tab)
+  expect tab.stored(:unsent, "desk") == json.encode(others)
+  expect tab.texts(css(".toast")).map(text => text.contains("another tab")) == [true]
+
+  deed.finish(tab)
+  expect tab.stored(:unsent, "desk") != json.encode(others)
+}
+
+test "a dialog warns her exactly if another tab has changed its own sentence" {
+  tab = open_with(pasted, earlier_work)
+  each(Deed.correct, Deed.send_back).begin(tab)
+  id = each(1, 2)
+  change = each(
+    Change.correct(id, "Le tamā.", ""),
+    Change.decide(id, :accepted(3)),
+    Change.decide(id, :returned("Too hard")),
+  )
+  tab.store(:unsent, "desk", json.encode(desk_after(pasted, earlier_work + [change])))
+  expect tab.count(css("dialog [role=alert]")) == if id == 2 { 1 } else { 0 }
 }
