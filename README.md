@@ -126,7 +126,7 @@ sentence in a lesson set.
 
 Generated sessions are played on the rules and on a plain model, and their sets and queues compared after each step.
 The page tests check which change each button makes, and read back the figures and lists. They include two tabs that
-go for a lesson's last place. A browser has no lock on its storage, so if two tabs save within a few milliseconds, one
+go for a lesson's last place, and every control in a tab that has missed another's save. A browser has no lock on its storage, so if two tabs save within a few milliseconds, one
 change may be lost.
 
 ## Smaller rules
@@ -136,6 +136,9 @@ change may be lost.
 - A spelling can be confirmed everywhere only if the course doesn't have it, and that lapses if the course adds it.
 - When a word is added from a sentence, a meaning with one "=" in it is written after a "|", and one with more is refused.
 - A line is left out of a paste if its Samoan and its English are both here already, letter for letter.
+- If a tab has missed another's save, her next change there is refused, and she's told and shown the course as it is.
+  A dialog keeps what she typed, and warns her if its own sentence has changed. Typing in the word lists gives way to
+  the other tab's lists, back to her last pause.
 - Undo goes back 100 steps, and starts over after a reload or when another tab saves.
 
 ## The code

@@ -56,10 +56,11 @@ pub fn toggle_word(id: Int, position: Size) {
 }
 
 // Changes the open sentence, which stays open wherever that moves it to.
-pub fn amend(changes: [Change]) {
+pub fn amend(changes: [Change]) -> ignorable Bool {
   @chosen_id = @current?.id
+  if not state.apply(changes) { return false }
   @opened = none
-  state.apply(changes)
+  true
 }
 
 pub fn choose(id: Int) {
@@ -89,12 +90,8 @@ pub fn show(next: Filter, text: Str = "") {
 pub fn accept() {
   id = @current?.id else return
   number = @lesson else return
-  settle(id, :decide(id, :accepted(number)))
-  if state.desk.sentences.get(id)?.decision == :accepted(number) {
-    toasts.show("Accepted for Lesson {number}.", kind: :success, duration: 2s)
-  } else {
-    toasts.show("It wasn’t accepted, since another tab has just changed the course.", kind: :error)
-  }
+  if not settle(id, :decide(id, :accepted(number))) { return }
+  toasts.show("Accepted for Lesson {number}.", kind: :success, duration: 2s)
 }
 
 pub fn show_help() { @asked_dialog = :help }
@@ -111,34 +108,36 @@ pub fn start_editing() {
 
 pub fn close_dialog() { @asked_dialog = none }
 
-pub fn add(submissions: [Submission]) {
+pub fn add(submissions: [Submission]) -> Bool {
   count = submissions.size
-  state.apply([:add(submissions)])
+  if not state.apply([:add(submissions)]) { return false }
   close_dialog()
   show(:all)
   screens.go_to(:queue)
   toasts.show("Added {count.with_noun("sentence", "sentences")}.", kind: :success, duration: 3s)
+  true
 }
 
 pub fn send_back(id: Int, note: Str) {
-  settle(id, :decide(id, :returned(note)))
+  if not settle(id, :decide(id, :returned(note))) { return }
   close_dialog()
   toasts.show("Moved to Returned.", duration: 2s)
 }
 
 pub fn delete(id: Int) {
-  settle(id, :remove(id))
+  if not settle(id, :remove(id)) { return }
   toasts.show("Deleted. Undo brings it back.", duration: 3s)
 }
 
 pub fn reopen(id: Int) {
-  state.apply([:decide(id, :waiting)])
+  if not state.apply([:decide(id, :waiting)]) { return }
   toasts.show("It’s back in the queue.", duration: 2s)
 }
 
 // Takes a sentence out of the queue, and opens whichever one then has its place.
-fn settle(id: Int, change: Change) {
+fn settle(id: Int, change: Change) -> Bool {
   place = @shown.find_where(offer => offer.id == id) else 0
-  state.apply([change])
+  if not state.apply([change]) { return false }
   @chosen_id = if place == 0 { none } else { (@shown.get(place) else @shown.last())?.id }
+  true
 }

@@ -1,6 +1,7 @@
 // The saved desk, and all that's worked out from it.
 import storage
 import extra/undo
+import widgets/toasts
 import ./rules/board { Board }
 import ./rules/coverage { Coverage }
 import ./rules/desk { Change, Desk }
@@ -15,11 +16,14 @@ const typing_pause = 300ms
 live saved = storage.slot("desk", sample_desk(), area: :unsent, on.outside_change: @history.clear())
 pub var history = undo.History<Desk>.new(max_steps: 100)
 var is_typing = false
-var unsaved_typing: Text? = none
+
+// What she has typed in the word lists since they were saved, and what they were when she began.
+data Typing { text: Text, began_with: Text }
+var unsaved_typing: Typing? = none
 
 pub live desk = @saved.value
 pub live is_unreadable = @saved.is_unreadable
-pub live typed_lists = @unsaved_typing else @desk.word_lists
+pub live typed_lists = @unsaved_typing?.text else @desk.word_lists
 live lists_text = @desk.word_lists
 pub live lists = read_word_lists(@lists_text)
 pub live course = @lists.course
@@ -30,15 +34,26 @@ pub live coverage = Coverage(@board, @desk.examples_per_word)
 pub live tallies = @coverage.tallies(@board)
 pub live offers = rank(@board, @coverage)
 
-// The changes are one step for Undo.
-pub fn apply(changes: [Change]) {
+// The changes are one step for Undo. She chose them by what the page showed, so if that proves to
+// be out of date, she's told, and this returns false.
+pub fn apply(changes: [Change]) -> ignorable Bool {
+  shown = copy @desk
+  catch_up()
+  if @desk != shown {
+    toasts.show("That wasn’t done, since another tab has just changed the course.", kind: :error)
+    return false
+  }
+
   stop_typing()
   before = copy @desk
   @saved.change(it => for change in changes { it.apply(change) })
   if @desk != before { @history.record(before) }
+  true
 }
 
-pub fn type_word_lists(text: Str) { @unsaved_typing = text }
+pub fn type_word_lists(text: Str) {
+  @unsaved_typing = Typing { text, began_with: @unsaved_typing?.began_with else @desk.word_lists }
+}
 
 // Reading a large course again at every key would make typing lag, so that waits for a pause.
 task save_at_pause {
@@ -52,7 +67,12 @@ task save_at_pause {
 
 // A spell of typing is one step for Undo, however many pauses it has.
 fn save_typing() {
-  text = @unsaved_typing.take() else return
+  Typing { text, began_with } = @unsaved_typing.take() else return
+  if @desk.word_lists != began_with {
+    toasts.show("That wasn’t saved, since another tab has just changed the lists.", kind: :error)
+    return
+  }
+
   if not @is_typing or not @history.can_undo() { @history.record(copy @desk) }
   @is_typing = true
   @saved.change(it => it.apply(:set_word_lists(text)))
@@ -64,7 +84,7 @@ pub fn stop_typing() {
   @is_typing = false
 }
 
-// Another tab may have saved so lately that this one hasn't heard, and Undo mustn't erase that.
+// Another tab may have saved so lately that this one hasn't heard, and that mustn't be erased.
 fn catch_up() { @saved.read_again() }
 
 pub fn replace_desk(next: Desk) {

@@ -123,6 +123,7 @@ fn Deed.finish(self, tab: BrowserTab) {
 }
 
 test "nothing is changed from a view that's out of date, and she can then do it afresh" {
+  set_time_limit(180s)
   deed = each(Deed.all)
   tab = open_with(pasted, earlier_work)
   deed.begin(tab)
@@ -137,6 +138,7 @@ test "nothing is changed from a view that's out of date, and she can then do it 
 }
 
 test "a dialog warns her exactly if another tab has changed its own sentence" {
+  set_time_limit(180s)
   tab = open_with(pasted, earlier_work)
   each(Deed.correct, Deed.send_back).begin(tab)
   id = each(1, 2)

@@ -15,7 +15,7 @@ pub view AddDialog() {
   live unseen = state.desk.unseen(@submissions)
 
   fn add() {
-    review.add(@unseen)
+    if not review.add(@unseen) { return }
     @pasted = ""
     @volunteer = ""
   }

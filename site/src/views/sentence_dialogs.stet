@@ -2,7 +2,9 @@ import unicode
 import widgets/dialog
 import ../review
 import ../rules/board { Card }
+import ../rules/desk { Change }
 import ../rules/reports { suggested_note }
+import ../state
 import ./samoan { Samoan }
 import ./samoan_field { SamoanField }
 
@@ -13,6 +15,7 @@ pub view ReturnDialog(card: Card) {
     <form on.submit={review.send_back(card.id, unicode.trim(@note))}>
       <h2>"Return this sentence"</h2>
       <p><Samoan card={card}/></p>
+      <ChangedElsewhere card={card}/>
       <SamoanField
         id="note"
         label="Note for the volunteer"
@@ -33,13 +36,14 @@ pub view EditDialog(card: Card) {
   var english = card.sentence.english
 
   fn save() {
-    review.amend([:correct(card.id, unicode.trim(@samoan), unicode.trim(@english))])
-    review.close_dialog()
+    correction = Change.correct(card.id, unicode.trim(@samoan), unicode.trim(@english))
+    if review.amend([correction]) { review.close_dialog() }
   }
 
   <dialog.Dialog aria-label="Correct this sentence" on.close={review.close_dialog()}>
     <form on.submit={save()}>
       <h2>"Correct this sentence"</h2>
+      <ChangedElsewhere card={card}/>
       <SamoanField id="samoan" label="Samoan" text={@samoan} on.change={@samoan = value} autofocus/>
       <label>"English" <input value={edit @english}/></label>
       <p class="muted">
@@ -51,4 +55,17 @@ pub view EditDialog(card: Card) {
       </footer>
     </form>
   </dialog.Dialog>
+}
+
+view ChangedElsewhere(card: Card) {
+  if state.desk.sentences.get(card.id) is some(now) and now != card.sentence {
+    <div class="alert warning" role="alert">
+      <p>
+        "Another tab has changed this sentence or decided on it, and going on may undo that. It now reads: "
+        <span class="samoan" lang="sm">{now.samoan}</span>
+        " "
+        <i>{now.english}</i>
+      </p>
+    </div>
+  }
 }

@@ -69,7 +69,7 @@ test "if two tabs go for a lesson's last place at once, the second is told that 
   tab.store(:unsent, "desk", json.encode(others_desk), is_heard: false)
   tab.click("Accept for Lesson 1")
   expect lesson_sizes(tab) == ["1/1", "0/1", "0/1"] and queued(tab) == ["Le tama."]
-  expect tab.is_visible("It wasn’t accepted, since another tab has just changed the course.")
+  expect tab.is_visible("That wasn’t done, since another tab has just changed the course.")
   expect tab.is_disabled("Undo")
 }
 
