@@ -31,3 +31,56 @@ test "a click outside the dialog doesn't lose a note" {
   expect tab.is_visible("Return this sentence")
   expect tab.value("Note for the volunteer") == "Did you mean tamā?"
 }
+
+// Each field that she writes at length in, and the control that shows it.
+table Field | opener: Str     | label: Str {
+  lists     | "Word lists"    | "The course’s word lists"
+  note      | "Return"        | "Note for the volunteer"
+  samoan    | "Correct"       | "Samoan"
+  english   | "Correct"       | "English"
+  sentences | "Add sentences" | "Sentences"
+}
+
+fn Field.show(self, tab: BrowserTab) {
+  if tab.count(css("dialog[open]")) > 0 { return }
+  if self == :lists { go_to(tab, @opener) } else { tab.click(@opener) }
+}
+
+test "whatever she's typing, a reload keeps it or asks her first" {
+  set_time_limit(180s)
+  field = each(Field.all)
+  tab = open_with("Le tama.")
+  field.show(tab)
+  tab.type(field.label, "Tālofa")
+  tab.reload()
+  field.show(tab)
+  expect tab.value(field.label) == "Tālofa" or tab.browser_messages() == ["Leave site?"]
+}
+
+test "she isn't asked if she has typed nothing" {
+  set_time_limit(180s)
+  tab = open_with("Le pusi. | The cat.")
+  each(Field.all).show(tab)
+  tab.reload()
+  expect tab.browser_messages() == []
+}
+
+test "whatever she's typing in a dialog, a click outside it loses nothing" {
+  set_time_limit(180s)
+  field = each(Field.all.filter(it => it != :lists))
+  tab = open_with("Le tama.")
+  field.show(tab)
+  tab.type(field.label, "Tālofa")
+  click_outside_dialog(tab)
+  field.show(tab)
+  expect tab.value(field.label) == "Tālofa"
+}
+
+// A phone may discard a hidden tab without running anything more.
+test "the word lists are saved as soon as the tab is hidden" {
+  tab = open_with("Le tama.")
+  go_to(tab, "Word lists")
+  tab.type(editor, "Lesson 7\nle")
+  tab.hide()
+  expect tab.stored(:unsent, "desk")?.contains("Lesson 7") == true
+}
