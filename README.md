@@ -139,6 +139,8 @@ change may be lost.
 - If a tab has missed another's save, her next change there is refused, and she's told and shown the course as it is.
   A dialog keeps what she typed, and warns her if its own sentence has changed. Typing in the word lists gives way to
   the other tab's lists, back to her last pause.
+- The word lists are saved at each pause, and when the tab is hidden or closed. What's typed in a dialog isn't saved
+  until she says, so the browser asks before leaving it. Escape or Cancel discards a note or a correction.
 - Undo goes back 100 steps, and starts over after a reload or when another tab saves.
 
 ## The code

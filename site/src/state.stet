@@ -65,6 +65,14 @@ task save_at_pause {
   save_typing()
 }
 
+// The tab may be closed before there's a pause.
+task save_on_leaving {
+  loop {
+    await Window.wait_for(["visibilitychange", "pagehide"])
+    if @unsaved_typing is not none { stop_typing() }
+  }
+}
+
 // A spell of typing is one step for Undo, however many pauses it has.
 fn save_typing() {
   Typing { text, began_with } = @unsaved_typing.take() else return

@@ -3,6 +3,7 @@ import ../review
 import ../rules/submissions { Submission, read_submissions }
 import ../state
 import ./samoan_field { SamoanField }
+import ./unsaved { Unsaved }
 
 const preview_size = 3
 
@@ -37,6 +38,7 @@ pub view AddDialog() {
       />
       <label>"Volunteer, for lines that name nobody" <input value={edit @volunteer}/></label>
       <Preview unseen={@unseen} repeats={@submissions.size - @unseen.size}/>
+      if not @unseen.is_empty() { <Unsaved/> }
       <footer>
         <button type="button" on.click={review.close_dialog()}>"Close"</button>
         <button class="primary" disabled={@unseen.is_empty()}>

@@ -1,3 +1,4 @@
+// These are alert dialogs, so that a stray click outside doesn't lose what she has typed.
 import unicode
 import widgets/dialog
 import ../review
@@ -7,11 +8,12 @@ import ../rules/reports { suggested_note }
 import ../state
 import ./samoan { Samoan }
 import ./samoan_field { SamoanField }
+import ./unsaved { Unsaved }
 
 pub view ReturnDialog(card: Card) {
   var note = suggested_note(card)
 
-  <dialog.Dialog aria-label="Return this sentence" on.close={review.close_dialog()}>
+  <dialog.AlertDialog aria-label="Return this sentence" on.close={review.close_dialog()}>
     <form on.submit={review.send_back(card.id, unicode.trim(@note))}>
       <h2>"Return this sentence"</h2>
       <p><Samoan card={card}/></p>
@@ -23,12 +25,13 @@ pub view ReturnDialog(card: Card) {
         on.change={@note = value}
         autofocus
       />
+      if @note != suggested_note(card) { <Unsaved/> }
       <footer>
         <button type="button" on.click={review.close_dialog()}>"Cancel"</button>
         <button class="primary">"Return it"</button>
       </footer>
     </form>
-  </dialog.Dialog>
+  </dialog.AlertDialog>
 }
 
 pub view EditDialog(card: Card) {
@@ -40,12 +43,13 @@ pub view EditDialog(card: Card) {
     if review.amend([correction]) { review.close_dialog() }
   }
 
-  <dialog.Dialog aria-label="Correct this sentence" on.close={review.close_dialog()}>
+  <dialog.AlertDialog aria-label="Correct this sentence" on.close={review.close_dialog()}>
     <form on.submit={save()}>
       <h2>"Correct this sentence"</h2>
       <ChangedElsewhere card={card}/>
       <SamoanField id="samoan" label="Samoan" text={@samoan} on.change={@samoan = value} autofocus/>
       <label>"English" <input value={edit @english}/></label>
+      if @samoan != card.sentence.samoan or @english != card.sentence.english { <Unsaved/> }
       <p class="muted">
         "The original is kept: " <span class="samoan" lang="sm">{card.sentence.original}</span>
       </p>
@@ -54,7 +58,7 @@ pub view EditDialog(card: Card) {
         <button class="primary" disabled={unicode.trim(@samoan).is_empty()}>"Save"</button>
       </footer>
     </form>
-  </dialog.Dialog>
+  </dialog.AlertDialog>
 }
 
 view ChangedElsewhere(card: Card) {
