@@ -133,3 +133,15 @@ test "from pasted text to the earliest lesson, the page agrees with a plain mode
   expect earliest_lessons(pasted, [:set_word_lists(lists.join("\n"))])
     == [plain_earliest(listings, tokens)]
 }
+
+test "a mark that's out of place, a lost letter or a fraction keeps a sentence out of every lesson" {
+  lists = "Lesson 1\nle, tama, ai\nLesson 2\ntamā, ʻai"
+  pasted =
+    each("Le ʻ ai.", "Le tama ¯.", "Le tama‾.", "Le \u{1FBF}ai.", "Le \u{FFFD}ai.", "Le ½ tama.")
+  expect board_after(pasted, [:set_word_lists(lists)]).cards[0].reading.earliest is none
+}
+
+test "a fraction can be taught" {
+  lists = "Lesson 1\nle\nLesson 2\n½ = ʻafa"
+  expect board_after("Le ½.", [:set_word_lists(lists)]).cards[0].reading.earliest == 2
+}
