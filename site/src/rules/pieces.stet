@@ -159,3 +159,13 @@ pub proof fn no_mark_is_cut_off(text: Str, mark: Mark) {
 
   prove can_be_in_word(mark.marked)
 }
+
+// Nor may a mark that has drifted from its word be passed over, unless it could be a quotation
+// mark.
+pub proof fn no_stray_mark_is_skipped(text: Str, mark: Mark) {
+  require mark is :okina | :modifier_apostrophe | :reversed_comma | :loose_macron
+    | :combining_macron
+  claim every piece in pieces_of(text) {
+    if piece.text.chars.remaining().has(mark.marked) { piece.position is not none }
+  }
+}

@@ -32,3 +32,20 @@ test "an invisible character doesn't split a word, and isn't one" {
 test "the pieces put back together are the text" (text: Text) {
   expect pieces_of(text).map(piece => piece.text).join("") == text
 }
+
+// This goes by what Unicode says that each character is a form of, and not by any list of ours.
+test "no accent or fraction is passed over, in any of its forms" {
+  for code in 0x80..=0xFFFF {
+    sign = "{Char.of(code) else continue}"
+    plain = unicode.nfkd(sign).char_list()
+    is_accent = plain is [' ', second, ..] and unicode.mark_category(second) is not none
+    is_fraction = plain.has('\u{2044}') and plain.size > 1
+    if is_accent or is_fraction or plain is ['`'] {
+      expect written_words("{sign}ai tama{sign}") == ["{sign}ai", "tama{sign}"]
+    }
+
+    if is_fraction or (is_accent and not is_glottal_stop(sign.char_list()[0])) {
+      expect written_words("tama {sign}") == ["tama", sign]
+    }
+  }
+}
