@@ -58,10 +58,13 @@ saved courses and backups too.
 - **An apostrophe that touches a word is a glottal stop,** so *lo'u* is *loʻu*. A single quotation
   mark looks the same, so a quoted *‘ai* is read as *ʻai*. The meaning under each word shows how it was read.
 - **A long mark that has come loose,** as in *tama¯* from a PDF, stays in its word, which is then neither *tama* nor
-  *tamā* until the reviewer says.
+  *tamā* until the reviewer says. So does any other loose accent, or the � that a wrong encoding leaves.
+- **A mark with spaces round it,** as in *ʻ ai* or *tama ¯*, is an untaught word until the sentence is corrected. The limit
+  is that an apostrophe or a quotation mark by itself is punctuation, so *' ai* is read as *ai*.
 - **One spelling with two meanings counts from the first lesson that lists it,** since the page can't tell them
   apart. The reviewer can choose a later lesson for the sentence.
-- **Names need teaching,** on a `Names:` line, but they need no examples. Numerals need teaching too.
+- **Names need teaching,** on a `Names:` line, but they need no examples. Numerals need teaching too, as do
+  fractions such as ½. A raised or circled number is taken for a footnote or a list mark, and passed over.
 
 ## The rules that it keeps
 
@@ -86,14 +89,16 @@ site/src/rules. That the page passes them the right values, and draws what they 
 
 - Proved: two words get one spelling exactly if they have the same letters and marks, apart from capitals, invisible
   characters and how a mark was typed. Adding a long mark or a glottal stop anywhere in a word makes another
-  spelling, and a mark that touches a word is never cut off as punctuation. Entries are spelled as sentences are.
+  spelling. A mark that touches a word is never cut off as punctuation, and a ʻ or ¯ by itself is never skipped.
+  Entries are spelled as sentences are.
 - Proved: a word is read as another exactly where a confirmation that hasn't lapsed says so, and only its spelling
   changes. Only the reviewer adds a confirmation. Correcting a sentence drops those whose words have changed or moved.
 - Proved: an offered spelling differs from what's written only by glottal stops and accents, and a set phrase isn't
   offered across a stop. Only tested: that every look-alike is offered.
 - Where the proofs stop: they know the ways to type a mark that `Mark` lists in spelling.stet, and take Unicode's
   tables as given. "The same letters and marks" is Unicode's canonical equivalence. That this tells *tāma* from
-  *tamā* when the long marks are typed as separate characters is tested, on every word of three sounds.
+  *tamā* when the long marks are typed as separate characters is tested, on every word of three sounds. That other
+  loose accents aren't dropped is tested, on every character up to U+FFFF.
 
 **The page never changes anyone's Samoan by itself.**
 

@@ -1,6 +1,6 @@
 // Cuts a sentence into its words and what lies between them, without losing a character.
 import unicode
-import ./spelling { Mark, is_glottal_stop, loose_long_mark, spelling_of }
+import ./spelling { Mark, is_glottal_stop, is_loose_mark, spelling_of }
 
 // A piece that's a word has a position, which counts the words before it.
 pub data Piece { text: Text, position: Size? }
@@ -31,10 +31,10 @@ spec fn words_before(pieces: [Piece], at: Int) -> Int {
   pieces[..at].count(piece => piece.position is not none)
 }
 
-// Every piece with a letter or a digit is a word, and the words are numbered in order.
+// Every piece with a character that makes a word is one, and the words are numbered in order.
 spec fn are_numbered(pieces: [Piece]) -> Bool {
   every at, piece in pieces {
-    if (any c in piece.text.chars.remaining() { is_letter_or_digit(c) }) {
+    if (any c in piece.text.chars.remaining() { makes_a_word(c) }) {
       piece.position is some(position) and position == words_before(pieces, at)
     } else {
       piece.position is none
@@ -57,7 +57,7 @@ pub fn pieces_of(text: Str) -> List<Piece> {
     }
 
     (run, after) = first_run(rest)
-    is_word = run.char_list().any(is_letter_or_digit)
+    is_word = run.char_list().any(makes_a_word)
     pieces.push(Piece { text: run, position: if is_word { word_count } else { none } })
     if is_word { word_count += 1 }
     rest = after
@@ -88,17 +88,25 @@ fn first_run(text: Str) -> (Text, Str) {
   (run, rest)
 }
 
+// A wrong encoding leaves this where a glottal stop or a long vowel was.
+const lost_character = '\u{FFFD}'
+
 // A single quotation mark can't be told from a glottal stop, so one that touches a word counts as
 // part of it. At worst, the reviewer is asked about that word.
 fn can_be_in_word(c: Char) -> Bool {
   unicode.is_word_char(c)
     or is_glottal_stop(c)
-    or c == loose_long_mark
+    or is_loose_mark(c)
+    or c is '¼'..='¾' | '⅐'..='⅟' | '↉'
+    or c == lost_character
     or unicode.is_default_ignorable(c)
 }
 
-fn is_letter_or_digit(c: Char) -> Bool {
-  unicode.is_word_char(c) and not is_glottal_stop(c) and not unicode.is_default_ignorable(c)
+// A mark that has drifted from its word is a word by itself, so that the reviewer is asked about
+// it. One that may only be closing a quotation isn't.
+fn makes_a_word(c: Char) -> Bool {
+  may_be_quote = is_glottal_stop(c) and not unicode.is_letter(c)
+  can_be_in_word(c) and not may_be_quote and not unicode.is_default_ignorable(c)
 }
 
 pub fn is_stop(c: Char) -> Bool { c is '.' | '?' | '!' | ';' | '…' }
@@ -168,4 +176,6 @@ pub proof fn no_stray_mark_is_skipped(text: Str, mark: Mark) {
   claim every piece in pieces_of(text) {
     if piece.text.chars.remaining().has(mark.marked) { piece.position is not none }
   }
+
+  prove makes_a_word(mark.marked) by { cases mark }
 }

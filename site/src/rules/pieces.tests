@@ -5,7 +5,7 @@ fn written_words(text: Str) -> List<Text> {
 expect written_words("ʻO ā mai ʻoe, Sina?") == ["ʻO", "ā", "mai", "ʻoe", "Sina"]
 expect written_words("“'O lo’u tama\u{304}.”") == ["'O", "lo’u", "tama\u{304}"]
 expect written_words("‘Tālofa,’ 5 faʻa-Sāmoa") == ["‘Tālofa", "5", "faʻa", "Sāmoa"]
-expect written_words(" ʻ … ?") == []
+expect written_words(" ’ … ? 👍🏽") == []
 
 test "a word knows whether a stop comes before it" {
   words = words_of(pieces_of("Le aso. ’ Sā alu, sau"))

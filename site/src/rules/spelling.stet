@@ -5,8 +5,14 @@ import unicode/forms { normalize_spec }
 
 const glottal_stop = '\u{2BB}'
 
-// Text from a PDF may have "tama¯" or "tam¯a". It's for the reviewer to say which vowel is long.
-pub const loose_long_mark = '¯'
+// An accent that takes up a space of its own. Text from a PDF may have "tama¯" or "tam¯a", and it's
+// for the reviewer to say which vowel is long.
+pub fn is_loose_mark(c: Char) -> Bool {
+  if c is '¯' | '‾' | '‗' | '\u{2035}' | '\u{FE49}'..='\u{FE4C}' { return true }
+
+  // Unicode puts "^" and the skin tones of emoji in this category too.
+  c is '\u{80}'..='\u{FFFF}' and unicode.category(c) == :modifier_symbol
+}
 
 // Few keyboards have the glottal stop, so people type whatever looks like it.
 pub fn is_glottal_stop(c: Char) -> Bool {
@@ -55,7 +61,7 @@ fn is_mark(c: Char) -> Bool {
   claim never panics
   claim if c is 'a'..='z' | 'A'..='Z' | '0'..='9' { not result }
 
-  is_glottal_stop(c) or c == loose_long_mark or unicode.mark_category(c) is not none
+  is_glottal_stop(c) or is_loose_mark(c) or unicode.mark_category(c) is not none
 }
 
 spec fn unmarked(text: Str) -> [Char] { text.chars.remaining().filter(c => not is_mark(c)) }
