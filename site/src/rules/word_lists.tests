@@ -59,6 +59,13 @@ test "words under a heading that can't be read don't join the lesson above" {
     "Lesson 1b",
     "Lesson 2 = Food",
     "Lesson 2 = Food = Meaʻai",
+    "Lesson Two = Food",
+    "Lesona Lua = Lesson Two",
+    "== Lesson Two ==",
+    "Lesson #2 = Food",
+    "Lesson\u{A0}2 = Food",
+    "Lesson 2–3",
+    "le: the\u{2028}Lesson 2",
     "Lesson 1.2",
     "Part 2",
     "2. Food",
