@@ -240,3 +240,48 @@ test "whatever signs are round a heading, its words don't join the lesson above"
     "{before.map(it => "{it.text}").join("")}{label.text} 2{after.map(it => "{it.text}").join("")}"
   expect taught_by("Lesson 1\nfale\n{heading}\ntalo").filter(it => it.0 == 1) == [(1, "fale", "")]
 }
+
+table Joint | text: Str | is_space: Bool {
+  space     | " "       | true
+  no_break  | "\u{A0}"  | true
+  hash      | " #"      | false
+  dot       | ". "      | false
+}
+
+table Numeral | text: Str {
+  digit       | "2"
+  english     | "Two"
+  samoan      | "Lua"
+  roman       | "II"
+  wide        | "２"
+  hyphen      | "2-3"
+  en_dash     | "2–3"
+  em_dash     | "2—3"
+  colon       | "2:1"
+}
+
+table Title | before: Str | after: Str     | has_equals: Bool {
+  missing   | ""          | ""             | false
+  colon     | ""          | ": Food"       | false
+  equals    | ""          | " = Meaʻai"    | true
+  both      | ""          | ": Food = Mea" | true
+  framed    | "== "       | " =="          | true
+}
+
+// Word processors end a line with these, and a text field doesn't.
+const soft_breaks: List<Text> = ["\u{B}", "\u{C}", "\u{85}", "\u{2028}", "\u{2029}"]
+
+test "however a heading is numbered, its words are in its own lesson or are flagged" (
+  label: Label,
+  joint: Joint,
+  numeral: Numeral,
+  title: Title,
+) {
+  line_break = each(["\n"].list() + soft_breaks)
+  heading = "{title.before}{label.text}{joint.text}{numeral.text}{title.after}"
+  text = "{label.text} 1\nle\nfale: house{line_break}{heading}\ntalo"
+  is_clear = line_break == "\n" and joint.is_space and numeral == :digit and not title.has_equals
+  lists = read_word_lists(text)
+  expect lists.course.words.get("talo")?.lesson == if is_clear { some(2) } else { none }
+  expect lists.problems.is_empty() == is_clear and lists.course.phrases.is_empty()
+}
