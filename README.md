@@ -37,8 +37,8 @@ saved courses and backups too.
 - **Units.** If the lists have any heading such as `Lesson 3` or `Lesona 3`, a numbered Unit, Week or Chapter line
   is no lesson. It ends the lesson above, and words under it are flagged and left out until the next lesson
   heading. In other lists, those lines head the lessons.
-- **A heading that can't be read,** such as `Lesson 1b`, `Lesson 2 = Food` or `== Lesson 2 ==`, is flagged and ends the
-  lesson above, however many "=" it has.
+- **A heading that can't be read,** such as `Lesson 1b`, `Lesson 2–3`, `Lesson Two = Food` or `== Lesson 2 ==`, is
+  flagged and ends the lesson above, however many "=" it has. So does a line with a word processor's soft line break in it.
 - **Labels.** Samoan words end in a vowel. So a line that has no "=" and isn't a `Names:` line is flagged as a
   possible heading if a word before its meaning has a digit, or ends in a letter other than a, e, i, o or u, long or
   short. A glottal stop counts as such a letter. That line ends the lesson too, so write `DVD = disc` to teach such a

@@ -10,6 +10,7 @@ import ./pieces { is_stop, pieces_of, words_of }
 
 pub type Trouble =
   | unclear_heading
+  | soft_break
   | repeated_number(first_line: Int)
   | no_lesson
   | no_word
@@ -22,6 +23,7 @@ pub fn Problem.message(self) -> Text {
   match @trouble {
     :unclear_heading =>
       "This may be a heading. Write one as “Lesson 3”, or a word as “word = meaning”."
+    :soft_break => "This has a hidden line break, so it’s left out. Type a new line in its place."
     :repeated_number(first_line) => "The heading on line {first_line} already has this number. Number the lessons straight through."
     :no_lesson => "These words are left out until a heading such as “Lesson 3” is above them."
     :no_word => "No word comes before the meaning, so this is left out."
@@ -109,6 +111,8 @@ fn read_lines(
         first = owners.find(lesson.number) else panic("an earlier heading has this number")
         problems.push(Problem { line, trouble: :repeated_number(first + 1) })
       }
+      (:unclear, _) if has_soft_break(lines[index]) =>
+        problems.push(Problem { line, trouble: :soft_break })
       (:unclear, _) => problems.push(Problem { line, trouble: :unclear_heading })
       (:entries, _) if lines[index].count("=") > 1 =>
         problems.push(Problem { line, trouble: :several_meanings })
@@ -273,27 +277,43 @@ fn kinds_of(lines: [Str]) -> List<Line> {
 }
 
 fn kind_of(line: Str) -> Line {
-  if words_of(pieces_of(line)).is_empty() { return :blank }
+  if not has_words(line) { return :blank }
+  if has_soft_break(line) { return :unclear }
 
   item = without_list_mark(line)
   (_, worded) = unicode.split_prefix_where(item, c => not unicode.is_word_char(c))
   (label, rest) = unicode.split_prefix_where(worded, unicode.is_letter)
   is_unit = unit_words.has(label.lower_ascii())
   is_labeled = is_unit or lesson_words.has(label.lower_ascii())
-  if is_labeled and rest.trim().get(0) is some('0'..='9') {
-    lesson = numbered(rest.trim()) else return :unclear
+  if is_labeled and unicode.trim(rest).get(0) is some('0'..='9') {
+    lesson = numbered(unicode.trim(rest)) else return :unclear
 
     // Only decoration may come before a heading, so "- Lesson 3" is unclear.
     if line.has('=') or not line.trim_start_chars(decoration).starts_with(label) { return :unclear }
     return if is_unit { :unit(lesson) } else { :heading(lesson) }
   }
 
-  if item.has('=') or names_on(item) is not none { return :entries }
+  if names_on(item) is not none { return :entries }
 
   // A course may teach the word "lesona" itself.
   has_label = is_labeled and label != "lesona" and not rest.is_empty()
+  if item.has('=') {
+    // "Lesson Two = Food" is a heading, but "Lesona = lesson" isn't.
+    return if has_label and has_words(split_meaning(rest).0) { :unclear } else { :entries }
+  }
+
   is_samoan = split_meanings(item).all(((samoan, _)) => may_be_samoan(samoan))
   if has_label or not is_samoan or item.starts_with("#") { :unclear } else { :entries }
+}
+
+fn has_words(text: Str) -> Bool { not words_of(pieces_of(text)).is_empty() }
+
+// Word processors end a line with these, and a text field doesn't. So a heading may be hidden after
+// one.
+fn has_soft_break(line: Str) -> Bool {
+  unicode.trim(line)
+    .char_list()
+    .any(c => c is '\u{B}' | '\u{C}' | '\u{85}' | '\u{2028}' | '\u{2029}')
 }
 
 // A number is a list mark only on a line with "=", since "2. Food" may be a heading.
@@ -312,12 +332,14 @@ fn may_be_samoan(text: Str) -> Bool {
   })
 }
 
-// Reads "3: Family". Neither "3a" nor "3.1" will do, since either would be merged with Lesson 3.
+// Reads "3: Family". None of "3a", "3.1" and "3–4" will do, since each would be merged with
+// Lesson 3.
 fn numbered(text: Str) -> Lesson? {
   (digits, rest) = unicode.split_prefix_where(text, c => c.is_digit())
   number = try digits.to_int()
   (joint, title) = unicode.split_prefix_where(rest, c => c.is_space() or ":.-–—*".contains("{c}"))
-  runs_on = joint.is_empty() or (joint is "." | "-" and title.get(0) is some('0'..='9'))
+  runs_on =
+    joint.is_empty() or (joint is "." | ":" | "-" | "–" | "—" and title.get(0) is some('0'..='9'))
   if runs_on and not title.is_empty() { return none }
 
   Lesson { number, title: title.trim_end_chars(decoration) }

@@ -65,7 +65,6 @@ test "words under a heading that can't be read don't join the lesson above" {
     "Lesson #2 = Food",
     "Lesson\u{A0}2 = Food",
     "Lesson 2–3",
-    "le: the\u{2028}Lesson 2",
     "Lesson 1.2",
     "Part 2",
     "2. Food",
@@ -80,6 +79,15 @@ test "words under a heading that can't be read don't join the lesson above" {
   expect listing(text) == ["1 word fale="]
   expect troubles(text) == [(3, :unclear_heading), (4, :no_lesson)]
 }
+
+test "a line with a soft break in it is flagged, and ends the lesson" {
+  text = "Lesson 1\nfale\u{2028}\nle: the\u{2028}Lesson 2\ntalo"
+  expect listing(text) == ["1 word fale="]
+  expect troubles(text) == [(3, :soft_break), (4, :no_lesson)]
+}
+
+expect listing("Lesson 1\nLesona (n.) = lesson\nlesona muamua = first lesson")
+  == ["1 word Lesona=(n.) = lesson", "1 phrase lesona muamua=first lesson"]
 
 test "lesson numbers that start again in each unit are flagged, with their words" {
   text = "Unit 1\nLesson 1\nle\nLesson 2\nfale\nUnit 2\nLesson 1\ntalo\nLesson 2\nfaʻi"
