@@ -174,6 +174,12 @@ test "a list's bullets and numbers are no part of its entries" {
   expect flagged(text) == [] and ready_from(text, "Leai.") == 1
 }
 
+test "the letters of a lettered list aren't taught, nor is a second list mark" {
+  text = "Lesson 1\ne. fale = house\no) tama = boy\n- 1. le = the\nLesson 2\ne = by"
+  expect listing(text) == ["1 word fale=house", "1 word tama=boy", "1 word le=the", "2 word e=by"]
+  expect flagged(text) == [] and ready_from(text, "E le tama.") == 2
+}
+
 expect listing("Lesson 1\n-ga = ending\n2)leai = no") == ["1 word -ga=ending", "1 phrase 2)leai=no"]
 
 expect listing("Lesson 1\nʻioe, ia (yes), leai (no),")
