@@ -59,13 +59,17 @@ table Bracket | text: Str                    | comma: Str {
 }
 
 table ListMark | text: Str | is_number: Bool {
-  missing      | ""        | false
   dash         | "-"       | false
   star         | "*"       | false
   bullet       | "  •"     | false
   dot          | "1."      | true
   bracket      | "12)"     | true
+  vowel        | "e."      | true
+  consonant    | "B)"      | true
+  roman        | "iii."    | true
 }
+
+type ListMarks = List<ListMark> where it.size <= 2
 
 table Gap | text: Str {
   space   | " "
@@ -77,7 +81,7 @@ table Gap | text: Str {
 type Bracketed = List<(Term, Bracket)> where it.size <= 2
 
 type Words {
-  mark: ListMark,
+  marks: ListMarks,
   gap: Gap,
   is_names: Bool,
   bracketed: Bracketed,
@@ -107,7 +111,8 @@ fn Words.entries(self, at: Int) -> List<(Text, Text)> {
 
 fn Words.text(self, at: Int) -> Text {
   written = @entries(at).map(entry => entry.0)
-  var text = "{@mark.text}{@gap.text}{if @is_names { "Names: " } else { "" }}"
+  marks = @marks.map(mark => "{mark.text}{@gap.text}").join("")
+  var text = "{@gap.text}{marks}{if @is_names { "Names: " } else { "" }}"
   for place, (_, bracket) in @bracketed {
     text.add("{written[place]} {bracket.text}{bracket.comma}")
   }
@@ -121,7 +126,7 @@ fn Words.equals_signs(self) -> Int {
 
 fn Words.may_be_heading(self) -> Bool {
   is_samoan = @all_terms().all(term => term.all(ending => ending.is_vowel))
-  @equals_signs() == 0 and (@mark.is_number or not (is_samoan or @is_names))
+  @equals_signs() == 0 and (@marks.any(mark => mark.is_number) or not (is_samoan or @is_names))
 }
 
 fn Row.text(self, at: Int) -> Text {
@@ -187,7 +192,7 @@ test "a lesson teaches just what's under its own heading, and all else is flagge
 // Many generated lines are flagged wherever they are, so this puts a good one under each heading.
 test "a word is taught only if the heading above it begins a lesson" (headings: Headings) {
   word = Words {
-    mark: :missing,
+    marks: [],
     gap: :space,
     is_names: false,
     bracketed: [],
