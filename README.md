@@ -48,8 +48,9 @@ saved courses and backups too.
   `tama (boy), teine (girl, daughter), fale`. Any other meaning runs to the end of the line. Words that come together
   before a meaning share it, as in `ʻioe, ia (yes)`.
 - **More than one "="** gets a line flagged and left out. The lines after it count as usual.
-- **List marks** are no part of an entry, when they begin a line and a space or tab follows. They are "-", "*" and
-  "•", and on a line with "=", a number with "." or ")" after it. So `2. Food` is flagged as a possible heading.
+- **List marks** are no part of an entry, when they begin a line and a space or tab follows. There may be several. They
+  are "-", "*" and "•", and on a line with "=", a number, a letter or a Roman numeral with "." or ")" after it. So
+  `2. Food` and `A. Home` are flagged as possible headings.
 
 ## What counts as taught
 

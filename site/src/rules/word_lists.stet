@@ -280,7 +280,7 @@ fn kind_of(line: Str) -> Line {
   if not has_words(line) { return :blank }
   if has_soft_break(line) { return :unclear }
 
-  item = without_list_mark(line)
+  item = without_list_marks(line)
   (_, worded) = unicode.split_prefix_where(item, c => not unicode.is_word_char(c))
   (label, rest) = unicode.split_prefix_where(worded, unicode.is_letter)
   is_unit = unit_words.has(label.lower_ascii())
@@ -303,7 +303,8 @@ fn kind_of(line: Str) -> Line {
   }
 
   is_samoan = split_meanings(item).all(((samoan, _)) => may_be_samoan(samoan))
-  if has_label or not is_samoan or item.starts_with("#") { :unclear } else { :entries }
+  has_mark = item.starts_with("#") or is_numbered(item)
+  if has_label or has_mark or not is_samoan { :unclear } else { :entries }
 }
 
 fn has_words(text: Str) -> Bool { not words_of(pieces_of(text)).is_empty() }
@@ -316,12 +317,25 @@ fn has_soft_break(line: Str) -> Bool {
     .any(c => c is '\u{B}' | '\u{C}' | '\u{85}' | '\u{2028}' | '\u{2029}')
 }
 
-// A number is a list mark only on a line with "=", since "2. Food" may be a heading.
-fn without_list_mark(line: Str) -> Str {
+// Numbering is a list mark only on a line with "=", since "2. Food" may be a heading.
+fn without_list_marks(line: Str) -> Str {
+  is_entry = line.has('=')
+  var item = line
+  loop {
+    (mark, rest) = unicode.split_prefix_where(item, c => not c.is_space())
+    if not (mark is "-" | "*" | "•" or (is_entry and is_numbered(item))) { return item }
+    item = unicode.trim(rest)
+  }
+}
+
+// Whether a line begins as in "12. fale", "e) fale" or "iii. fale".
+fn is_numbered(line: Str) -> Bool {
   (mark, rest) = unicode.split_prefix_where(line, c => not c.is_space())
-  (digits, closing) = unicode.split_prefix_where(mark, c => c.is_digit())
-  is_number = not digits.is_empty() and closing is "." | ")" and line.has('=')
-  if is_number or mark is "-" | "*" | "•" { unicode.trim(rest) } else { line }
+  (counter, closing) = unicode.split_prefix_where(mark, unicode.is_word_char)
+  signs = counter.lower_ascii().char_list()
+  is_counter =
+    signs is ['a'..='z'] or signs.all(c => c.is_digit()) or signs.all(c => c is 'i' | 'v' | 'x')
+  not signs.is_empty() and is_counter and closing is "." | ")" and not rest.is_empty()
 }
 
 // Samoan words have no digits, and end in a vowel. A glottal stop is a letter, but a mark isn't.
@@ -358,7 +372,7 @@ fn entries_on(line: Str, lesson: Int) -> List<Entry> {
     entry.spellings == words_of(pieces_of(entry.written)).map(word => word.spelling)
   }
 
-  item = without_list_mark(unicode.trim(line))
+  item = without_list_marks(unicode.trim(line))
   names = names_on(item)
   var entries = List<Entry>()
   for (samoan, meaning) in split_meanings(names else item) {
