@@ -160,6 +160,12 @@ test "a line goes on after a meaning in brackets and a comma" {
   ]
 }
 
+test "a set phrase isn't swallowed by the meaning of what's before it" {
+  top = "Lesson 1\nle, fale, maʻi\nLesson 2\n"
+  expect ready_from("{top}tama (boy); fale maʻi (hospital)", "Le fale maʻi.") == 2
+  expect troubles("{top}Phrases: fale maʻi = hospital") == [(4, :unclear_heading)]
+}
+
 test "a line with more than one = is left out, and the lesson goes on" {
   text = "Lesson 1\nsami = sea, vai = water\nle = the"
   expect flagged(text) == [2] and listing(text) == ["1 word le=the"]
