@@ -51,11 +51,12 @@ table Meaning   | typed: Str             | kept: Str {
 type Term = List<Ending> where 1 <= it.size <= 2
 type Terms = List<Term> where 1 <= it.size <= 2
 
-table Bracket | text: Str                    | comma: Str {
+table Bracket | text: Str                    | separator: Str {
   plain       | "(boy)"                      | ", "
   with_marks  | "(pl. ō: girl, daughter)"    | ",\t"
   nested      | "(a (big) house, (or) hall)" | " ,"
   with_equals | "(= lē)"                     | ","
+  semicolon   | "(is; by)"                   | "; "
 }
 
 table ListMark | text: Str | is_number: Bool {
@@ -77,7 +78,7 @@ table Gap | text: Str {
   wide    | "\u{A0} \t"
 }
 
-// These come first on a line, each with its meaning in brackets and then a comma.
+// These come first on a line, each with its meaning in brackets and then a comma or a semicolon.
 type Bracketed = List<(Term, Bracket)> where it.size <= 2
 
 type Words {
@@ -114,7 +115,7 @@ fn Words.text(self, at: Int) -> Text {
   marks = @marks.map(mark => "{mark.text}{@gap.text}").join("")
   var text = "{@gap.text}{marks}{if @is_names { "Names: " } else { "" }}"
   for place, (_, bracket) in @bracketed {
-    text.add("{written[place]} {bracket.text}{bracket.comma}")
+    text.add("{written[place]} {bracket.text}{bracket.separator}")
   }
 
   text + written[@bracketed.size..].join(", ") + @meaning.typed
@@ -208,6 +209,12 @@ test "a word is taught only if the heading above it begins a lesson" (headings: 
 
 test "a line in a lesson teaches just its own entries, or is flagged" (line: Words, next: Words) {
   expect_read_rightly([:heading(:lesson, 1, false), :words(line), :words(next)])
+}
+
+test "a label before any line is flagged, and never takes that line for its meaning" (line: Words) {
+  label = each("Phrases: ", "New words - ", "7\t")
+  lists = read_word_lists("Lesson 1\n{label}{line.text(0)}\ntalo")
+  expect lists.course.entries() == [] and lists.problems.map(problem => problem.line) == [2, 3]
 }
 
 test "a word that's added to a lesson is taught there, and nothing else changes" (
