@@ -42,11 +42,11 @@ saved courses and backups too.
 - **Labels.** Samoan words end in a vowel. So a line that has no "=" and isn't a `Names:` line is flagged as a
   possible heading if a word before its meaning has a digit, or ends in a letter other than a, e, i, o or u, long or
   short. A glottal stop counts as such a letter. That line ends the lesson too, so write `DVD = disc` to teach such a
-  word. The limit is that a bare `Home` still passes for a word, as does a label on a line with "=", so look over the
-  lessons that are shown beside the lists.
-- **Meanings.** If a meaning is in round brackets and a comma follows it, the line goes on with more entries, as in
-  `tama (boy), teine (girl, daughter), fale`. Any other meaning runs to the end of the line. Words that come together
-  before a meaning share it, as in `ʻioe, ia (yes)`.
+  word. A label before an entry, as in `Phrases: fale maʻi = hospital`, is flagged in the same way. The limit is that
+  `Home` and `Food = Meaʻai` still pass for words, so look over the lessons that are shown beside the lists.
+- **Meanings.** If a meaning is in round brackets and a comma or a semicolon follows it, the line goes on with more
+  entries, as in `tama (boy), teine (girl, daughter), fale`. Any other meaning runs to the end of the line. Words that
+  come together before a meaning share it, as in `ʻioe, ia (yes)`.
 - **More than one "="** gets a line flagged and left out. The lines after it count as usual.
 - **List marks** are no part of an entry, when they begin a line and a space or tab follows. There may be several. They
   are "-", "*" and "•", and on a line with "=", a number, a letter or a Roman numeral with "." or ")" after it. So

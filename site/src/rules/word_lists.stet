@@ -299,12 +299,21 @@ fn kind_of(line: Str) -> Line {
   has_label = is_labeled and label != "lesona" and not rest.is_empty()
   if item.has('=') {
     // "Lesson Two = Food" is a heading, but "Lesona = lesson" isn't.
-    return if has_label and has_words(split_meaning(rest).0) { :unclear } else { :entries }
+    is_heading = has_label and has_words(split_meaning(rest).0)
+    return if is_heading or labels_an_entry(item) { :unclear } else { :entries }
   }
 
   is_samoan = split_meanings(item).all(((samoan, _)) => may_be_samoan(samoan))
   has_mark = item.starts_with("#") or is_numbered(item)
   if has_label or has_mark or not is_samoan { :unclear } else { :entries }
+}
+
+// In "Phrases: fale maʻi = hospital", the "=" doesn't make a word of "Phrases". It does in
+// "DVD (n.) = disc", and in the lines that line_teaching writes with a "|".
+fn labels_an_entry(item: Str) -> Bool {
+  (start, _) = unicode.split_prefix_where(item, c => c is not '=' | '(' | '|')
+  (label, entry) = split_meaning(start)
+  has_words(entry) and not may_be_samoan(label)
 }
 
 fn has_words(text: Str) -> Bool { not words_of(pieces_of(text)).is_empty() }
@@ -405,7 +414,8 @@ fn split_meanings(line: Str) -> List<(Str, Str)> {
   pairs
 }
 
-// Splits "tama (boy), teine" into its Samoan, its meaning and what follows the comma.
+// Splits "tama (boy), teine" into its Samoan, its meaning and what follows the comma or
+// semicolon.
 fn split_bracketed(line: Str) -> (Str, Str, Str)? {
   samoan = line.cut('(').0
   if meaning_marks.any(mark => samoan.contains(mark)) { return none }
@@ -414,7 +424,8 @@ fn split_bracketed(line: Str) -> (Str, Str, Str)? {
   for at in samoan.size..line.size {
     if line[at] == '(' { depth += 1 } else if line[at] == ')' { depth -= 1 }
     if depth == 0 {
-      after = try unicode.trim(line[at + 1..]).strip_prefix(",")
+      rest = unicode.trim(line[at + 1..])
+      after = try (rest.strip_prefix(",") else rest.strip_prefix(";"))
       return (samoan, line[samoan.size..at + 1], unicode.trim(after))
     }
   }
