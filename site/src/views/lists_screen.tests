@@ -90,3 +90,12 @@ test "every flagged line can be listed, however many come before it" {
   tab.click("and 2 more")
   expect tab.texts(css(".problems button")) == List.filled_by(10, at => "Line {at + 3}")
 }
+
+test "a course of weeks isn't told to write a lesson's heading, which would undo every week" {
+  tab = open_with("Le tama.", [:set_word_lists("Week 1\nle, tama\nWeek Two\nfale")])
+  go_to(tab, "Word lists")
+  expect tab.texts(css(".problems li")) == [
+    "Line 3: This may be a heading. Write one as “Week 3”, or a word as “word = meaning”.",
+    "Line 4: These words are left out until a heading such as “Week 3” is above them.",
+  ]
+}
