@@ -1,6 +1,7 @@
 import test_tabs { css, open_tab, wait }
 import ../page_helpers { go_to, lesson_sizes, open_with, queued }
 import ../rules/helpers { small_course }
+import ../rules/word_lists { read_word_lists }
 
 with test_tabs
 
@@ -98,4 +99,17 @@ test "a course of weeks isn't told to write a lesson's heading, which would undo
     "Line 3: This may be a heading. Write one as “Week 3”, or a word as “word = meaning”.",
     "Line 4: These words are left out until a heading such as “Week 3” is above them.",
   ]
+}
+
+test "every heading that the screen suggests adds a lesson, and leaves the others" {
+  top = each("Lesson 1", "Lesona 1", "Unit 1", "## WEEK 1", "Chapter 1", "Unit 1\nLesson 1")
+  tab = open_with("", [:set_word_lists("{top}\nle\nFood\nfale")])
+  go_to(tab, "Word lists")
+  advice = tab.texts(css(".lead, .problems li"))
+  expect advice.size == 3
+  for text in advice {
+    heading = text.split_text("“")[1].cut_text("”").0
+    course = read_word_lists("{top}\nle\n{heading}\nfale").course
+    expect course.entries().map(it => (it.lesson, it.written)) == [(1, "le"), (3, "fale")]
+  }
 }
