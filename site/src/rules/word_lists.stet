@@ -19,13 +19,14 @@ pub type Trouble =
 
 pub data Problem { line: Int, trouble: Trouble }
 
-pub fn Problem.message(self) -> Text {
+pub fn Problem.message(self, heading_word: Str) -> Text {
   match @trouble {
     :unclear_heading =>
-      "This may be a heading. Write one as “Lesson 3”, or a word as “word = meaning”."
+      "This may be a heading. Write one as “{heading_word} 3”, or a word as “word = meaning”."
     :soft_break => "This has a hidden line break, so it’s left out. Type a new line in its place."
     :repeated_number(first_line) => "The heading on line {first_line} already has this number. Number the lessons straight through."
-    :no_lesson => "These words are left out until a heading such as “Lesson 3” is above them."
+    :no_lesson =>
+      "These words are left out until a heading such as “{heading_word} 3” is above them."
     :no_word => "No word comes before the meaning, so this is left out."
     :several_meanings =>
       "This has more than one “=”, so it’s left out. Give each word a line of its own."
@@ -33,7 +34,8 @@ pub fn Problem.message(self) -> Text {
   }
 }
 
-pub data WordLists { course: Course, problems: List<Problem> }
+// `heading_word` is the one to suggest for a new heading.
+pub data WordLists { course: Course, problems: List<Problem>, heading_word: Text }
 
 type Line = blank | heading(Lesson) | unit(Lesson) | unclear | entries
 
@@ -67,9 +69,22 @@ pub fn read_word_lists(text: Str) -> WordLists {
 
   lines = text.lines()
   var problems = List<Problem>()
-  (lessons, listed) = read_lines(lines, kinds_of(lines), edit problems)
+  kinds = kinds_of(lines)
+  (lessons, listed) = read_lines(lines, kinds, edit problems)
   course = gather(lessons, listed, edit problems)
-  WordLists { course, problems: problems.sorted_by(problem => problem.line) }
+  WordLists {
+    course,
+    problems: problems.sorted_by(problem => problem.line),
+    heading_word: heading_word(lines, kinds),
+  }
+}
+
+// Where weeks or the like head the lessons, a heading such as "Lesson 3" would put an end to that.
+fn heading_word(lines: [Str], kinds: [Line]) -> Text {
+  first = kinds.find_where(kind => kind is :heading(_)) else return "Lesson"
+  heading = unicode.trim(lines[first]).trim_start_chars(decoration).lower_ascii()
+  word = unit_words.first_where(it => heading.starts_with(it)) else "lesson"
+  word[..1].upper_ascii() + word[1..]
 }
 
 spec fn is_listed(lines: [Str], kinds: [Line], entry: Entry) -> Bool {

@@ -93,7 +93,7 @@ test "lesson numbers that start again in each unit are flagged, with their words
   text = "Unit 1\nLesson 1\nle\nLesson 2\nfale\nUnit 2\nLesson 1\ntalo\nLesson 2\nfaʻi"
   expect listing(text) == ["1 word le=", "2 word fale="]
   expect flagged(text) == [7, 8, 9, 10]
-  expect read_word_lists(text).problems[0].message()
+  expect read_word_lists(text).problems[0].message("Lesson")
     == "The heading on line 2 already has this number. Number the lessons straight through."
   expect ready_from(text, "Le fale.") == 2 and ready_from(text, "Le talo.") is none
 }
@@ -169,7 +169,7 @@ test "a set phrase isn't swallowed by the meaning of what's before it" {
 test "a line with more than one = is left out, and the lesson goes on" {
   text = "Lesson 1\nsami = sea, vai = water\nle = the"
   expect flagged(text) == [2] and listing(text) == ["1 word le=the"]
-  expect read_word_lists(text).problems[0].message()
+  expect read_word_lists(text).problems[0].message("Lesson")
     == "This has more than one “=”, so it’s left out. Give each word a line of its own."
 }
 

@@ -18,7 +18,7 @@ pub view ListsScreen() {
   live entries = state.course.entries().group_by(entry => entry.lesson)
 
   <p class="lead">
-    "Begin each lesson with a line such as “Lesson 3: At home”. Below it, write “word = meaning”, or several words with commas between. Words with only spaces between are a set phrase. Changes are saved as you type."
+    "Begin each lesson with a line such as “{state.lists.heading_word} 3: At home”. Below it, write “word = meaning”, or several words with commas between. Words with only spaces between are a set phrase. Changes are saved as you type."
   </p>
   <div class="sides">
     <SamoanField
@@ -54,7 +54,7 @@ view Problems(problems: [Problem]) {
         for index, problem in problems.first_items(@shown) key index {
           <li>
             <button class="link" on.click={go_to_line(problem.line)}>"Line {problem.line}"</button>
-            ": {problem.message()}"
+            ": {problem.message(state.lists.heading_word)}"
           </li>
         }
         if problems.size > @shown {
