@@ -111,3 +111,10 @@ test "a meaning with = in it is added so that it counts, or she's told why it ca
   tab.click("Add")
   expect tab.texts(css(".gloss")) == ["1 the", "2 cat (= feline)"]
 }
+
+test "a set phrase that she corrects to is read as that phrase, whatever she confirmed before" {
+  lists = "Lesson 1\nfale, maʻi, mai\nLesson 2\nfale maʻi"
+  tab = open_with("Fāle maʻi.", [:set_word_lists(lists), :confirm_here(1, 1, "mai")])
+  tab.click(css("[aria-label='fale maʻi'] button", text: "Yes, and correct it"))
+  expect queued(tab) == ["Fale maʻi."] and tab.is_visible("Accept for Lesson 2")
+}
