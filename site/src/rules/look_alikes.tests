@@ -54,6 +54,7 @@ table Gap | text: Str | is_stop: Bool {
 }
 
 type Tokens = List<(Gap, Token)> where it.size <= 2
+type Position = Int where 0 <= it <= 6
 
 fn text_of(tokens: [(Gap, Token)]) -> Text {
   tokens.map(((gap, token)) => "{gap.text}{token.typed}").join("")
@@ -64,6 +65,7 @@ test "a phrase is offered wherever it could be, and confirming it reads as corre
   middle: (Gap, Gap, Gap),
   is_marked: (Bool, Bool),
   after: Tokens,
+  confirmed_before: List<Position>,
 ) {
   phrase = [
     (middle.0, if is_marked.0 { Token.marked_o } else { Token.o }),
@@ -71,7 +73,9 @@ test "a phrase is offered wherever it could be, and confirming it reads as corre
     (middle.2, Token.mai),
   ]
   pasted = "({text_of(before)}{text_of(phrase)}{text_of(after)})"
-  board = board_after(pasted, [:set_word_lists(lists)])
+  earlier =
+    [Change.set_word_lists(lists)] + confirmed_before.map(at => Change.confirm_here(1, at, "tamā"))
+  board = board_after(pasted, earlier)
   card = board.cards[0]
   offered =
     LookAlikes(board.course).suggest(card, before.size + 1).filter(it => it.spellings.size == 3)
@@ -79,11 +83,10 @@ test "a phrase is offered wherever it could be, and confirming it reads as corre
 
   for suggestion in offered {
     mended = phrase.map(((gap, token)) => "{gap.text}{token.in_phrase}").join("")
-    corrected = board_after(pasted, [:set_word_lists(lists), suggestion.correction(card)]).cards[0]
+    corrected = board_after(pasted, earlier + [suggestion.correction(card)]).cards[0]
     expect corrected.sentence.samoan == "({text_of(before)}{mended}{text_of(after)})"
 
-    confirmed =
-      board_after(pasted, [Change.set_word_lists(lists)] + suggestion.confirmations(card)).cards[0]
+    confirmed = board_after(pasted, earlier + suggestion.confirmations(card)).cards[0]
     expect confirmed.sentence.samoan == pasted and confirmed.words == corrected.words
   }
 }
