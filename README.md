@@ -106,7 +106,8 @@ site/src/rules. That the page passes them the right values, and draws what they 
 - Proved: no change to a course alters a sentence's text except the reviewer's correction, and none alters the
   volunteer's original. The pieces that a sentence is drawn from add up to its text, byte for byte.
 - Proved: **Yes, and correct it** changes only the chosen words that are spelled another way, and gives each its
-  offered spelling, apart from capitals. Only tested: that it keeps the capitals that were written.
+  offered spelling, apart from capitals. It withdraws what she had confirmed about those words in that sentence.
+  Only tested: that it keeps the capitals that were written.
 - Proved, on Stet's experimental model of a page: `replace_desk`, by which backups, the sample and starting over
   replace the whole course, is called only after she says yes. What they put there is only tested, as is Undo.
 - Only tested: splitting pasted lines, which drops the spaces at their ends, the dialog for corrections, and what's

@@ -121,7 +121,19 @@ pub fn Suggestion.confirmations(self, card: Card) -> List<Change> {
   })
 }
 
-pub fn Suggestion.correction(self, card: Card) -> Change {
+// Corrects the text, and has the chosen words read as they're then written, whatever she had
+// confirmed about them.
+pub fn Suggestion.corrections(self, card: Card) -> List<Change> {
+  claim result.size == @spellings.size + 1 and result[0] == @correction(card)
+  claim every k in 0..@spellings.size {
+    result[k + 1] is :confirm_here(id, position, none) and id == card.id and position == @start + k
+  }
+
+  withdrawals = List.filled_by(@spellings.size, k => Change.confirm_here(card.id, @start + k, none))
+  [@correction(card)] + withdrawals
+}
+
+fn Suggestion.correction(self, card: Card) -> Change {
   claim result is :correct(id, samoan, english)
     and id == card.id
     and english == card.sentence.english

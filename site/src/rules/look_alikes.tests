@@ -83,7 +83,7 @@ test "a phrase is offered wherever it could be, and confirming it reads as corre
 
   for suggestion in offered {
     mended = phrase.map(((gap, token)) => "{gap.text}{token.in_phrase}").join("")
-    corrected = board_after(pasted, earlier + [suggestion.correction(card)]).cards[0]
+    corrected = board_after(pasted, earlier + suggestion.corrections(card)).cards[0]
     expect corrected.sentence.samoan == "({text_of(before)}{mended}{text_of(after)})"
 
     confirmed = board_after(pasted, earlier + suggestion.confirmations(card)).cards[0]

@@ -102,7 +102,7 @@ view Candidate(card: Card, suggestion: Suggestion) {
       <button
         class="small"
         data-tip="Change the text. The volunteer’s original is kept."
-        on.click={review.amend([suggestion.correction(card)])}
+        on.click={review.amend(suggestion.corrections(card))}
       >
         "Yes, and correct it"
       </button>
