@@ -104,7 +104,8 @@ site/src/rules. That the page passes them the right values, and draws what they 
 **The page never changes anyone's Samoan by itself.**
 
 - Proved: no change to a course alters a sentence's text except the reviewer's correction, and none alters the
-  volunteer's original. The pieces that a sentence is drawn from add up to its text, byte for byte.
+  volunteer's original or name. Only her correction alters its English. The pieces that a sentence is drawn from add up
+  to its text, byte for byte.
 - Proved: **Yes, and correct it** changes only the chosen words that are spelled another way, and gives each its
   offered spelling, apart from capitals. It withdraws what she had confirmed about those words in that sentence.
   Only tested: that it keeps the capitals that were written.

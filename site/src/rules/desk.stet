@@ -68,6 +68,15 @@ pub fn Desk.apply(edit self, change: Change) {
     }
   }
 
+  // Nothing gives a sentence to another volunteer, and only her correction changes its English.
+  claim every id, before in old @sentences {
+    if @sentences.get(id) is some(after) {
+      after.volunteer == before.volunteer
+        and (after.english == before.english
+          or (change is :correct(corrected, _, _) and corrected == id))
+    }
+  }
+
   // A new sentence is just as it was pasted, and has nothing decided or confirmed.
   claim every id, sentence in @sentences {
     (old @sentences).has(id)
@@ -175,6 +184,7 @@ fn set_or_remove<K: Key + Copy + Owned>(edit confirmed: Map<K, Text>, key: K, ta
 
 fn fresh(submission: Submission) -> Sentence {
   claim result.samoan == submission.samoan and result.original == submission.samoan
+  claim result.english == submission.english and result.volunteer == submission.volunteer
   claim result.decision == :waiting and result.confirmed.is_empty()
 
   Submission { samoan, english, volunteer } = submission
@@ -214,6 +224,7 @@ spec fn Desk.has_text(self, samoan: Text, english: Text) -> Bool {
 // Leaves out what's already here, letter for letter, so that a growing list can be pasted again.
 pub fn Desk.unseen(self, pasted: [Submission]) -> List<Submission> {
   claim every submission in result { pasted.has(submission) }
+  claim every submission in result { not @has_text(submission.samoan, submission.english) }
   claim every submission in pasted {
     is_here_or_in(self, result, submission.samoan, submission.english)
   }
@@ -221,6 +232,9 @@ pub fn Desk.unseen(self, pasted: [Submission]) -> List<Submission> {
   var seen = Set<(Text, Text)>(), unseen = List<Submission>()
   for _, sentence in @sentences {
     invariant every text in seen { @has_text(text.0, text.1) }
+    invariant every id, it in @sentences {
+      _rest.has(id) or (seen.has((it.original, it.english)) and seen.has((it.samoan, it.english)))
+    }
 
     seen.add((sentence.original, sentence.english))
     seen.add((sentence.samoan, sentence.english))
@@ -228,6 +242,10 @@ pub fn Desk.unseen(self, pasted: [Submission]) -> List<Submission> {
 
   for submission in pasted {
     invariant every text in seen { is_here_or_in(self, unseen, text.0, text.1) }
+    invariant every it in unseen { not @has_text(it.samoan, it.english) }
+    invariant every _, it in @sentences {
+      seen.has((it.original, it.english)) and seen.has((it.samoan, it.english))
+    }
 
     if seen.add((submission.samoan, submission.english)) { unseen.push(submission) }
   }
