@@ -177,5 +177,5 @@ pub proof fn no_stray_mark_is_skipped(text: Str, mark: Mark) {
     if piece.text.chars.remaining().has(mark.marked) { piece.position is not none }
   }
 
-  prove makes_a_word(mark.marked) by { cases mark }
+  prove makes_a_word(mark.marked)
 }
