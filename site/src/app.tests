@@ -1,5 +1,7 @@
-import test_tabs { css, open_tab, role }
+import json
+import test_tabs { css, open_tab, role, wait }
 import ./page_helpers { go_to, lesson_sizes, open_with, queued, under_review }
+import ./rules/desk { Desk }
 
 with test_tabs
 
@@ -83,6 +85,23 @@ test "she's told if the browser has no room to save" {
   tab.set_storage_full(true)
   tab.click("Accept for Lesson 1")
   expect tab.has_text(role(:alert), "save")
+}
+
+test "a save that failed isn't taken for another tab's, so she can go on and make a backup" {
+  tab = open_with("Le tama.\nLe teine.")
+  tab.set_storage_full(true)
+  tab.press("a")
+  tab.press("a")
+  go_to(tab, "Word lists")
+  for lists in ["Lesson 1\nle", "Lesson 1\nle, tama, teine"] {
+    tab.type("The course’s word lists", lists)
+    wait(1s)
+  }
+
+  tab.click("Course")
+  tab.click("Save a backup")
+  backup = json.decode<Desk>(tab.downloads()[0].text())
+  expect backup.word_lists == "Lesson 1\nle, tama, teine" and backup.places_taken(1) == 2
 }
 
 test "a lesson that she picked doesn't carry over to another course" {
