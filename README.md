@@ -8,6 +8,24 @@ and have mostly been tried in Chromium.
     stet run        # serves it at http://127.0.0.1:8080
     stet release    # writes the site to site/dist
 
+## Open questions for the owner
+
+The first three can put a sentence in a lesson too early.
+
+1. **Should a flagged line hold up Accept?** A set phrase on a line that's left out is unknown to the page, so a sentence
+   with it is offered as soon as its single words are taught. The queue shows only a count on the Word lists tab.
+2. **Should a line that may hide a heading or more entries be flagged?** `Home`, `Mataupu Lua` and `Part 2 = Food` are
+   taught as entries, and the words under them join the lesson above. `tama (boy) teine (girl)` teaches only *tama*,
+   and `1.fale = house` teaches "1" too. Flagging such lines would also flag some good ones.
+3. **Should an apostrophe by itself, or a raised number, hold a sentence back?** *' ai* is read as *ai*, and *tama²* as
+   *tama*. Otherwise closing quotation marks and footnotes would be untaught words.
+4. **Should the same Samoan count as one example?** Two copies whose English differs can both go in a lesson, and count
+   as two. Pasting a list again brings back any sentence whose English she has corrected.
+5. **Should a spreadsheet's cell be able to have several lines?** Each line is now a sentence, and keeps the quotation
+   mark that the spreadsheet added. In a row with no Samoan, the English is taken for it.
+6. **Should a sentence that no longer fits keep its place?** It does, so a lesson can show "3 of 4" and be full. The
+   other way is to drop her acceptance.
+
 ## Using it
 
 It opens on a sample course, which no fluent speaker has checked. Choose **Start your own**, and then:
@@ -38,7 +56,8 @@ saved courses and backups too.
   is no lesson. It ends the lesson above, and words under it are flagged and left out until the next lesson
   heading. In other lists, those lines head the lessons.
 - **A heading that can't be read,** such as `Lesson 1b`, `Lesson 2–3`, `Lesson Two = Food` or `== Lesson 2 ==`, is
-  flagged and ends the lesson above, however many "=" it has. So does a line with a word processor's soft line break in it.
+  flagged and ends the lesson above, however many "=" it has. So does a line with a word processor's soft line
+  break in it.
 - **Labels.** Samoan words end in a vowel. So a line that has no "=" and isn't a `Names:` line is flagged as a
   possible heading if a word before its meaning has a digit, or ends in a letter other than a, e, i, o or u, long or
   short. A glottal stop counts as such a letter. That line ends the lesson too, so write `DVD = disc` to teach such a
@@ -60,8 +79,8 @@ saved courses and backups too.
   mark looks the same, so a quoted *‘ai* is read as *ʻai*. The meaning under each word shows how it was read.
 - **A long mark that has come loose,** as in *tama¯* from a PDF, stays in its word, which is then neither *tama* nor
   *tamā* until the reviewer says. So does any other loose accent, or the � that a wrong encoding leaves.
-- **A mark with spaces round it,** as in *ʻ ai* or *tama ¯*, is an untaught word until the sentence is corrected. The limit
-  is that an apostrophe or a quotation mark by itself is punctuation, so *' ai* is read as *ai*.
+- **A mark with spaces round it,** as in *ʻ ai* or *tama ¯*, is an untaught word until the sentence is corrected. The
+  limit is that an apostrophe or a quotation mark by itself is punctuation, so *' ai* is read as *ai*.
 - **One spelling with two meanings counts from the first lesson that lists it,** since the page can't tell them
   apart. The reviewer can choose a later lesson for the sentence.
 - **Names need teaching,** on a `Names:` line, but they need no examples. Numerals need teaching too, as do
@@ -134,8 +153,8 @@ sentence in a lesson set.
 
 Generated sessions are played on the rules and on a plain model, and their sets and queues compared after each step.
 The page tests check which change each button makes, and read back the figures and lists. They include two tabs that
-go for a lesson's last place, and every control in a tab that has missed another's save. A browser has no lock on its storage, so if two tabs save within a few milliseconds, one
-change may be lost.
+go for a lesson's last place, and each sort of change from a tab that has missed another's save. A browser has no lock
+on its storage, so if two tabs save within a few milliseconds, one change may be lost.
 
 ## Smaller rules
 
