@@ -113,3 +113,11 @@ test "a picked lesson is dropped if a spelling then makes it too early" {
   tab.click("Yes, here")
   expect tab.is_visible("Accept for Lesson 2")
 }
+
+test "a sentence isn't accepted, by button or key, while its set phrase is on a left-out line" {
+  lists = "Lesson 1\nle, fale, maʻi\nLesson 2\nsami = sea, fale maʻi = hospital"
+  tab = open_with("Le fale maʻi.", [:set_word_lists(lists)])
+  tab.press("a")
+  expect lesson_sizes(tab) == ["0/10", "0/10"] and tab.count(css(".toast")) == 0
+  expect tab.is_disabled("Accept for Lesson 1")
+}
