@@ -1,5 +1,6 @@
 // Lays out generated word lists as course books do. What each row should teach is worked out from
 // the values that it was made of, and never from its text.
+import ./helpers { desk_after }
 import ./word_lists { line_teaching, read_word_lists, with_line_added }
 
 table Label | text: Str   | is_lesson: Bool {
@@ -184,6 +185,9 @@ fn expect_read_rightly(book: Book) {
   expect taught_by(text_of(book)) == taught.sorted()
   expect lists.course.lessons.map(lesson => lesson.number) == lessons.sorted()
   expect lists.problems.map(problem => problem.line) == flagged
+
+  desk = desk_after("Le.", [:set_word_lists(text_of(book)), :decide(1, :accepted(1))])
+  expect (desk.sentences[1].decision == :accepted(1)) == flagged.is_empty()
 }
 
 test "a lesson teaches just what's under its own heading, and all else is flagged" (book: Book) {

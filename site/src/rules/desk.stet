@@ -3,6 +3,7 @@
 import json { Json }
 import ./pieces { pieces_of, words_of }
 import ./submissions { Submission }
+import ./word_lists { leaves_out_a_line }
 
 pub type Decision is Json = waiting | accepted(lesson: Int) | returned(note: Text)
 
@@ -143,6 +144,13 @@ pub fn Desk.apply(edit self, change: Change) {
   // A full lesson takes no more, whatever the change.
   claim every lesson: Int {
     @places_taken(lesson) <= max((old self).places_taken(lesson), @sentences_per_lesson)
+  }
+
+  // Nothing is accepted while a line of the word lists is left out, whatever the change.
+  claim if leaves_out_a_line(old @word_lists) {
+    every id, after in @sentences {
+      if after.decision is :accepted(_) { (old @sentences).get(id)?.decision == after.decision }
+    }
   }
 
   // Her decision is taken unless its lesson is full, and then stands until she changes it.

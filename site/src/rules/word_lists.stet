@@ -98,6 +98,21 @@ spec fn is_on_line(lines: [Str], kinds: [Line], at: Int, entry: Entry) -> Bool {
     and entries_on(lines[at], entry.lesson).has(entry)
 }
 
+// A line is left out if it should begin a lesson or teach something, and doesn't.
+spec fn is_left_out(lines: [Str], kinds: [Line], at: Int) -> Bool {
+  match kinds[at] {
+    :blank | :unit(_) => false
+    :unclear => true
+    :heading(lesson) => not is_in_lesson(kinds, at, lesson.number)
+    :entries => not any entry: Entry { is_on_line(lines, kinds, at, entry) }
+  }
+}
+
+pub spec fn leaves_out_a_line(text: Str) -> Bool {
+  lines = text.lines()
+  any at in 0..lines.size { is_left_out(lines, kinds_of(lines), at) }
+}
+
 // Returns the lessons, and each entry with the number of its line.
 fn read_lines(
   lines: [Str],
