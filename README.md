@@ -12,8 +12,6 @@ and have mostly been tried in Chromium.
 
 The first three can put a sentence in a lesson too early.
 
-1. **Should a flagged line hold up Accept?** A set phrase on a line that's left out is unknown to the page, so a sentence
-   with it is offered as soon as its single words are taught. The queue shows only a count on the Word lists tab.
 2. **Should a line that may hide a heading or more entries be flagged?** `Home`, `Mataupu Lua` and `Part 2 = Food` are
    taught as entries, and the words under them join the lesson above. `tama (boy) teine (girl)` teaches only *tama*,
    and `1.fale = house` teaches "1" too. Flagging such lines would also flag some good ones.
@@ -49,6 +47,10 @@ It opens on a sample course, which no fluent speaker has checked. Choose **Start
 A line that's *flagged* is listed with its number among the warnings beside the lists, which show eight until
 you ask for more. The page never rewrites the lists, and reads them afresh each time, so these rules apply to
 saved courses and backups too.
+
+**While any line is flagged, no sentence can be accepted,** since a line that's left out may have a set phrase. Only
+"listed twice" holds nothing up. Queue and Lesson sets say how many lines need mending, and lead to the first.
+Meanwhile, the sets and the queue go by the lines that could be read, and all else works as usual.
 
 - **Lessons** may come in any order, but a number heads only one. A later heading with the same number is
   flagged, and its words are flagged and left out.

@@ -44,6 +44,8 @@ fn lesson_for(offer: Offer) -> Int? {
   shelf?.lesson else offer.lesson
 }
 
+pub live is_held_up = not state.lists.left_out.is_empty()
+
 // Until she opens a word, the first one that's untaught is open.
 pub live open_word: Size? = if @opened is some((id, position)) and id == @current?.id {
   position
@@ -88,6 +90,7 @@ pub fn show(next: Filter, text: Str = "") {
 }
 
 pub fn accept() {
+  if @is_held_up { return }
   id = @current?.id else return
   number = @lesson else return
   if not settle(id, :decide(id, :accepted(number))) { return }

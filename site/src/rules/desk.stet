@@ -3,7 +3,7 @@
 import json { Json }
 import ./pieces { pieces_of, words_of }
 import ./submissions { Submission }
-import ./word_lists { leaves_out_a_line }
+import ./word_lists { leaves_out_a_line, read_word_lists }
 
 pub type Decision is Json = waiting | accepted(lesson: Int) | returned(note: Text)
 
@@ -153,12 +153,14 @@ pub fn Desk.apply(edit self, change: Change) {
     }
   }
 
-  // Her decision is taken unless its lesson is full, and then stands until she changes it.
+  // Her decision is taken unless its lesson is full or a line is left out, and then stands until
+  // she changes it.
   claim every id, before in old @sentences {
     if @sentences.get(id) is some(after) {
       after.decision == match change {
         :decide(_, :accepted(lesson)) if (old self).places_taken(lesson) >= @sentences_per_lesson =>
           before.decision
+        :decide(_, :accepted(_)) if leaves_out_a_line(old @word_lists) => before.decision
         :decide(decided, decision) if decided == id => decision
         :correct(corrected, _, _) if corrected == id => Decision.waiting
         else => before.decision
@@ -170,6 +172,8 @@ pub fn Desk.apply(edit self, change: Change) {
     :add(pasted) => @add(pasted)
     :remove(id) => @sentences.retain((other, _) => other != id)
     :decide(_, :accepted(lesson)) if @places_taken(lesson) >= @sentences_per_lesson => {}
+    // A line that's left out may have a set phrase that the sentence would come before.
+    :decide(_, :accepted(_)) if not read_word_lists(@word_lists).left_out.is_empty() => {}
     :decide(id, decision) => if edit @sentences.get(id) is some(sentence) {
       sentence.decision = decision
     }

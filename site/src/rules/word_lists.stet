@@ -34,8 +34,14 @@ pub fn Problem.message(self, heading_word: Str) -> Text {
   }
 }
 
-// `heading_word` is the one to suggest for a new heading.
-pub data WordLists { course: Course, problems: List<Problem>, heading_word: Text }
+pub data WordLists {
+  course: Course,
+  problems: List<Problem>,
+  // These are the numbers of the lines that have any problem but an entry that's listed twice.
+  left_out: List<Int>,
+  // This is the one to suggest for a new heading.
+  heading_word: Text,
+}
 
 type Line = blank | heading(Lesson) | unit(Lesson) | unclear | entries
 
@@ -67,14 +73,20 @@ pub fn read_word_lists(text: Str) -> WordLists {
     result.course.has_lesson(number) == any kind in all_kinds { heads(kind, number) }
   }
 
+  // Every line that's left out is reported, once and in order, and no other is.
+  claim result.left_out == left_out_before(all_lines, all_kinds, all_lines.size)
+  claim result.left_out.is_empty() == not leaves_out_a_line(text)
+
   lines = text.lines()
   var problems = List<Problem>()
   kinds = kinds_of(lines)
   (lessons, listed) = read_lines(lines, kinds, edit problems)
+  left_out = problems.map(problem => problem.line)
   course = gather(lessons, listed, edit problems)
   WordLists {
     course,
     problems: problems.sorted_by(problem => problem.line),
+    left_out,
     heading_word: heading_word(lines, kinds),
   }
 }
@@ -108,6 +120,10 @@ spec fn is_left_out(lines: [Str], kinds: [Line], at: Int) -> Bool {
   }
 }
 
+spec fn left_out_before(lines: [Str], kinds: [Line], end: Int) -> [Int] {
+  range_list(1, end + 1).filter(line => is_left_out(lines, kinds, line - 1))
+}
+
 pub spec fn leaves_out_a_line(text: Str) -> Bool {
   lines = text.lines()
   any at in 0..lines.size { is_left_out(lines, kinds_of(lines), at) }
@@ -119,7 +135,8 @@ fn read_lines(
   kinds: [Line],
   edit problems: List<Problem>,
 ) -> (List<Lesson>, List<(Int, Entry)>) {
-  require lines.size == kinds.size
+  require lines.size == kinds.size and problems.is_empty()
+  claim problems.map(problem => problem.line) == left_out_before(lines, kinds, lines.size)
   claim every entry: Entry { lists(result.1, entry) == is_listed(lines, kinds, entry) }
   claim every number: Int {
     (any lesson in result.0 { lesson.number == number })
@@ -132,6 +149,8 @@ fn read_lines(
     invariant every entry: Entry {
       lists(listed, entry) == any at in 0..index { is_on_line(lines, kinds, at, entry) }
     }
+
+    invariant problems.map(problem => problem.line) == left_out_before(lines, kinds, index)
 
     line = index + 1
     match (kind, owners[index]) {

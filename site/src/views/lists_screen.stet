@@ -1,6 +1,7 @@
 // The word lists as the reviewer types them, beside what the page makes of them.
 import ../rules/course { Entry, Lesson }
 import ../rules/word_lists { Problem }
+import ../screens
 import ../state
 import ./samoan_field { SamoanField }
 import ./slipped_notice { SlippedNotice }
@@ -69,7 +70,8 @@ view Problems(problems: [Problem]) {
   }
 }
 
-fn go_to_line(line: Int) {
+pub fn go_to_line(line: Int) {
+  screens.go_to(:lists)
   lines = state.desk.word_lists.split_text("\n").first_items(line).map(it => "{it}")
   Window.place_caret("word-lists", lines.join("\n"))
   Window.focus("word-lists")

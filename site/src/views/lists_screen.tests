@@ -72,9 +72,9 @@ test "typing is saved at each pause and on leaving, and is one step for Undo" {
 
 test "a saved course whose lesson numbers start again is flagged, and loses what was too early" {
   lists = "Unit 1\nLesson 1\nle\nLesson 2\nfale\nUnit 2\nLesson 1\ntalo\nLesson 2\nfaʻi"
-  tab = open_with("Le talo.\nLe fale.", [:set_word_lists(lists), :decide(1, :accepted(1))])
+  tab = open_with("Le talo.\nLe fale.", [:decide(1, :accepted(1)), :set_word_lists(lists)])
   expect lesson_sizes(tab) == ["0/10", "0/10"]
-  expect tab.texts(css(".offer mark")) == ["talo"]
+  expect tab.texts(css(".offer mark")) == ["talo"] and tab.is_visible("No longer fits")
 
   go_to(tab, "Word lists")
   expect tab.texts(css(".problems button")) == ["Line 7", "Line 8", "Line 9", "Line 10"]

@@ -3,10 +3,12 @@ import ../rules/board { Shelf }
 import ../rules/queue { Filter, Offer }
 import ../state
 import ./getting_started { NoWordLists, NothingWaiting }
+import ./mending_notice { MendingNotice }
 import ./samoan { Samoan }
 import ./workbench { Workbench }
 
 pub view QueueScreen() {
+  <MendingNotice/>
   if state.course.lessons.is_empty() { <NoWordLists/> } else { <LessonStrip/> }
   if not state.offers.is_empty() {
     <Review/>

@@ -8,11 +8,13 @@ import ../rules/reports { all_lessons_text, lesson_text }
 import ../state
 import ./copy_button { CopyButton }
 import ./getting_started { NoWordLists }
+import ./mending_notice { MendingNotice }
 import ./samoan { Samoan }
 import ./slipped_notice { SlippedNotice }
 import ./target_field { TargetField }
 
 pub view SetsScreen() {
+  <MendingNotice/>
   if state.course.lessons.is_empty() {
     <NoWordLists/>
     return

@@ -47,12 +47,18 @@ pub view Workbench(offer: Offer) {
     <section class="placing">
       <Verdict card={@card}/>
       if @card.reading.earliest is not none { <LessonPicker card={@card}/> }
+      if review.is_held_up {
+        <p id="held-up" class="warning">
+          "You can’t accept this until the word lists are mended, since a line that’s left out may have a set phrase."
+        </p>
+      }
       <footer class="row">
         // The next sentence appears under the pointer at once, so a double click mustn't take it
         // too.
         <button
           class="primary"
-          disabled={review.lesson is none}
+          disabled={review.lesson is none or review.is_held_up}
+          aria-describedby={if review.is_held_up { "held-up" } else { none }}
           on.click={if event.click_count < 2 { review.accept() }}
         >
           <Icon name={icons.check}/>

@@ -1,0 +1,6 @@
+.mending { margin-block-end: 1rem }
+p { margin: 0 }
+
+@media print {
+  .mending { display: none }
+}

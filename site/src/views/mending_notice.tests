@@ -1,0 +1,70 @@
+import test_tabs { BrowserTab, css, wait }
+import ../page_helpers { go_to, lesson_sizes, open_with, queued }
+
+with test_tabs
+
+const editor = "The course’s word lists"
+const ending = "Until then, no sentence can be accepted. Go to the word lists"
+
+fn notices(tab: BrowserTab) -> List<Text> {
+  ["Lesson sets", "Queue"].flat_map(screen => {
+    go_to(tab, screen)
+    tab.texts(css(".mending"))
+  })
+}
+
+test "she's led to the line that holds up Accept, and can accept once it's mended" {
+  top = "Lesson 1\nle, fale, maʻi\nLesson 2\n"
+  tab = open_with("Le fale maʻi.\nLe fale.", [
+    :set_word_lists("{top}sami = sea, fale maʻi = hospital"),
+  ])
+  notice = "1 line of the word lists needs mending, line 4. {ending}"
+  expect notices(tab) == [notice, notice]
+  for _ in 0..2 {
+    expect tab.is_disabled("Accept for Lesson 1")
+    expect tab.has_text(css("#held-up"), "until the word lists are mended")
+    tab.press("j")
+  }
+
+  tab.click("Go to the word lists")
+  expect tab.is_focused(editor)
+  tab.type(editor, "{top}sami = sea\nfale maʻi = hospital")
+  expect notices(tab) == [] and tab.count(css("#held-up")) == 0
+  tab.click(css(".offer", showing: "maʻi"))
+  expect tab.is_visible("Ready from Lesson 2, which teaches the set phrase fale maʻi.")
+  tab.click("Accept for Lesson 2")
+  tab.press("a")
+  expect lesson_sizes(tab) == ["1/10", "1/10"]
+}
+
+test "a word that's listed twice holds nothing up, and a left-out line holds up only Accept" {
+  lists = "Lesson 1\nle, fale, sami\nLesson 2\nfale\ntalo"
+  tab = open_with("Le fale.\nLe sami.", [:set_word_lists(lists)])
+  expect notices(tab) == []
+  tab.click("Accept for Lesson 1")
+  go_to(tab, "Word lists")
+  tab.type(editor, "{lists}\nFood")
+  wait(1s)
+
+  go_to(tab, "Lesson sets")
+  expect tab.texts(css(".sheet .samoan")) == ["Le fale."]
+  tab.click("Download all")
+  expect tab.downloads()[0].text() == "Lesson 1\n1. Le fale.\n\nLesson 2\n(No sentences yet)\n"
+
+  go_to(tab, "Queue")
+  expect tab.texts(css(".offer .verdict > *")) == ["Lesson 1", "3 points"]
+  expect tab.is_disabled("Accept for Lesson 1")
+  tab.click("Return")
+  tab.click("Return it")
+  expect queued(tab) == [] and lesson_sizes(tab) == ["1/10", "0/10"]
+}
+
+test "the lines to mend are counted without those listed twice, even if there's no lesson" {
+  lists = each("Lesson 1\nle, le\nFood\nfale", "\n\nle, le\nfale")
+  tab = open_with("", [:set_word_lists(lists)])
+  notice = "2 lines of the word lists need mending, starting with line 3. {ending}"
+  expect notices(tab) == [notice, notice]
+  tab.click("Go to the word lists")
+  tab.press("!")
+  expect tab.value(editor).lines()[2].ends_with("!")
+}
