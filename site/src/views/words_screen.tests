@@ -75,3 +75,21 @@ test "volunteers aren't asked for examples of a list's bullets and numbers" {
   go_to(tab, "Words")
   expect tab.texts(css("tbody .samoan")) == ["tālofa", "leai", "fale", "5"]
 }
+
+test "a sentence that's accepted twice is one example, which has been met again" {
+  tab = open_with("Le fale. | The house.\nle fale! | A house.", [
+    :set_word_lists("Lesson 1\nle, fale, sami\nLesson 2\ntalo"),
+    :decide(1, :accepted(1)),
+    :decide(2, :accepted(2)),
+  ])
+  go_to(tab, "Words")
+  expect tab.texts(css("tbody .samoan")) == ["sami", "talo", "le", "fale"]
+  expect column_of(tab, 4) == ["0 of 2", "0 of 2", "1 of 2", "1 of 2"]
+  expect tab.texts(css(".met")) == ["1", "2", "1", "2"]
+  tab.click("Copy for volunteers")
+  expect tab.copied()?.contains("\nfale (1 more)\n") == true
+
+  go_to(tab, "Lesson sets")
+  expect tab.texts(css(".sheet .badge")) == ["1 of 10", "1 of 10"]
+  expect tab.texts(css(".aside")) == ["Only example of le, fale", "Only example of le, fale"]
+}
