@@ -15,7 +15,7 @@ table Word | listed: Str | typed: Str {
 
 type Lesson = Int where 1 <= it <= 3
 type Small = Int where 1 <= it <= 2
-type Place = Int where 0 <= it <= 3
+type Place = Int where 0 <= it <= 4
 
 type Step =
   | accept(Place)
@@ -33,7 +33,9 @@ type Model { taught: List<Int?>, rows: List<Row>, capacity: Int }
 
 const examples_wanted = 2
 
-fn Row.words(self) -> List<Word> { Set.of([@confirmed else @first, @second]).keys() }
+fn Row.read_as(self) -> (Word, Word) { (@confirmed else @first, @second) }
+
+fn Row.words(self) -> List<Word> { Set.of([@read_as().0, @second]).keys() }
 
 fn Row.text(self) -> Text { "{@first.typed}, {@second.typed}." }
 
@@ -55,11 +57,13 @@ fn Model.offered(self, row: Row) -> Int? {
 
 fn Model.points(self, row: Row) -> Int {
   lesson = @offered(row) else return 0
+  placed = @rows.filter(it => @placed_in(it) is not none)
+  if placed.any(it => it.read_as() == row.read_as()) { return 0 }
   row.words().sum(word => {
     own = @taught[Int(word)] else panic("an offered sentence's words are taught")
-    met = @rows.filter(it => it.words().has(word)).filter_map(it => @placed_in(it))
-    max(examples_wanted - met.size, 0)
-      + if lesson > own and met.all(it => it == own) { 2 } else { 0 }
+    met = placed.filter(it => it.words().has(word))
+    max(examples_wanted - Set.of(met.map(it => it.read_as())).size, 0)
+      + if lesson > own and met.all(it => it.accepted == own) { 2 } else { 0 }
   })
 }
 
@@ -123,7 +127,7 @@ fn take_step(edit model: Model, edit desk: Desk, step: Step) {
 }
 
 test "through any session, the lesson sets and the queue agree with a plain model" (steps: Steps) {
-  rows = [(Word.boy, Word.boy), (:boy, :father), (:father, :eat), (:eat, :boy)]
+  rows = [(Word.boy, Word.boy), (:boy, :father), (:father, :eat), (:eat, :boy), (:boy, :father)]
   var model = Model {
     taught: [1, 1, 2],
     rows: rows.map(((first, second)) => Row { first, second }),
@@ -133,7 +137,10 @@ test "through any session, the lesson sets and the queue agree with a plain mode
   var desk = Desk()
   desk.apply(:set_word_lists(model.word_lists()))
   desk.apply(:set_sentences_per_lesson(1))
-  desk.apply(:add(read_submissions(model.rows.map(row => row.text()).join("\n"), "")))
+  for at, row in model.rows {
+    desk.apply(:add(read_submissions("{row.text()} | {at}", "")))
+  }
+
   for step in steps {
     take_step(edit model, edit desk, step)
     board = Board(read_word_lists(desk.word_lists).course, desk)
