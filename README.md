@@ -17,8 +17,7 @@ The first three can put a sentence in a lesson too early.
    and `1.fale = house` teaches "1" too. Flagging such lines would also flag some good ones.
 3. **Should an apostrophe by itself, or a raised number, hold a sentence back?** *' ai* is read as *ai*, and *tama²* as
    *tama*. Otherwise closing quotation marks and footnotes would be untaught words.
-4. **Should the same Samoan count as one example?** Two copies whose English differs can both go in a lesson, and count
-   as two. Pasting a list again brings back any sentence whose English she has corrected.
+4. Pasting a list again brings back any sentence whose English she has corrected.
 5. **Should a spreadsheet's cell be able to have several lines?** Each line is now a sentence, and keeps the quotation
    mark that the spreadsheet added. In a row with no Samoan, the English is taken for it.
 6. **Should a sentence that no longer fits keep its place?** It does, so a lesson can show "3 of 4" and be full. The
@@ -139,6 +138,11 @@ site/src/rules. That the page passes them the right values, and draws what they 
 **The queue favors neglected words.** Each word or set phrase earns a sentence a point for every example that it
 still needs, and 2 more if this would be the first time that it came back in a later lesson. An example is a
 sentence in a lesson set.
+
+Two sentences are *copies* if they're read as the same words and set phrases in the same order, with any confirmed
+spellings. Capitals, punctuation, English and volunteer make no difference, unless a stop breaks up a set phrase.
+Copies in the sets are one example. Each takes a place, and one in a later lesson counts as meeting its words again.
+A waiting copy of a sentence in a set earns no points, and its row names the earliest lesson that has it.
 
 - Proved: the queue has every waiting sentence once. First come those that no longer fit their lessons, then those
   that are ready, those with no room and those with untaught words, and each group is in order of points.

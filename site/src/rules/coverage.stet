@@ -1,5 +1,6 @@
 // Counts how often learners meet each word and set phrase, and says what one more example is worth.
 import ./board { Board, Card }
+import ./copies { Wording, are_copies, wording_of }
 import ./course { Entry }
 import ./desk { Target }
 
@@ -9,15 +10,33 @@ pub const comeback_points = 2
 pub type Coverage {
   // For each entry, this has the lesson of every placed sentence that uses it.
   met_in: Map<Entry, List<Int>>,
+  examples: Map<Entry, Int>,
+  // For each placed sentence, this has the earliest lesson that has it or a copy.
+  first_placed: Map<Wording, Int>,
   pub readonly examples_per_word: Target,
 }
 
-// An example of an entry is a sentence in a lesson set that uses it. This gives each one's lesson.
-spec fn examples_of(cards: [Card], entry: Entry) -> [Int] {
-  cards.flat_map(card => example_in(card, entry))
+// An example of an entry is a sentence in a lesson set that uses it. Of several copies there, only
+// the first counts.
+spec fn is_example(cards: [Card], at: Int, entry: Entry) -> Bool {
+  cards[at].standing is :placed(_)
+    and cards[at].reading.practices(entry)
+    and not any other in 0..at {
+      cards[other].standing is :placed(_) and are_copies(cards[other], cards[at])
+    }
 }
 
-spec fn example_in(card: Card, entry: Entry) -> [Int] {
+spec fn examples_before(cards: [Card], end: Int, entry: Entry) -> Int {
+  range_list(0, end).count(at => is_example(cards, at, entry))
+}
+
+// Learners meet an entry in every placed sentence that uses it, even a copy. This gives each one's
+// lesson.
+spec fn meetings_of(cards: [Card], entry: Entry) -> [Int] {
+  cards.flat_map(card => meeting_in(card, entry))
+}
+
+spec fn meeting_in(card: Card, entry: Entry) -> [Int] {
   :placed(lesson) = card.standing else return []
   if card.reading.practices(entry) { [lesson] } else { [] }
 }
@@ -28,27 +47,52 @@ spec fn lessons_in(met_in: Map<Entry, List<Int>>, entry: Entry) -> [Int] {
 
 pub spec fn Coverage.counts(self, board: Board) -> Bool {
   every entry: Entry {
-    lessons_in(@met_in, entry) == examples_of(board.cards, entry)
+    lessons_in(@met_in, entry) == meetings_of(board.cards, entry)
+      and (@examples.get(entry) else 0) == examples_before(board.cards, board.cards.size, entry)
   }
+}
+
+// Whether this is the earliest lesson whose set has a copy of a sentence, or none if no set does.
+spec fn is_first_with_copy(cards: [Card], card: Card, found: Int?) -> Bool {
+  (every other in cards {
+    if other.standing is :placed(lesson) and are_copies(other, card) {
+      found is some(first) and first <= lesson
+    }
+  })
+    and if found is some(first) {
+      any other in cards { other.standing == :placed(first) and are_copies(other, card) }
+    }
 }
 
 pub fn Coverage.new(board: Board, examples_per_word: Target) -> Coverage {
   claim result.counts(board) and result.examples_per_word == examples_per_word
+  claim every card in board.cards {
+    is_first_with_copy(board.cards, card, result.lesson_with_copy(card))
+  }
 
-  var met_in = Map<Entry, List<Int>>()
+  var met_in = Map<Entry, List<Int>>(), examples = Map<Entry, Int>()
+  var first_placed = Map<Wording, Int>()
   for done, card in board.cards {
     invariant every entry: Entry {
-      lessons_in(met_in, entry) == examples_of(board.cards[..done], entry)
+      lessons_in(met_in, entry) == meetings_of(board.cards[..done], entry)
     }
 
     :placed(lesson) = card.standing else continue
-    add_example(edit met_in, card.reading.practiced(), lesson)
+    entries = card.reading.practiced()
+    add_meeting(edit met_in, entries, lesson)
+    wording = wording_of(card)
+    if first_placed.get(wording) is some(first) {
+      first_placed[wording] = min(first, lesson)
+    } else {
+      first_placed[wording] = lesson
+      for entry in entries { examples.increment(entry) }
+    }
   }
 
-  Coverage { met_in, examples_per_word }
+  Coverage { met_in, examples, first_placed, examples_per_word }
 }
 
-fn add_example(edit met_in: Map<Entry, List<Int>>, entries: [Entry], lesson: Int) {
+fn add_meeting(edit met_in: Map<Entry, List<Int>>, entries: [Entry], lesson: Int) {
   proved require every entry: Entry { entries.count_of(entry) <= 1 }
   claim every entry: Entry {
     lessons_in(met_in, entry)
@@ -58,13 +102,21 @@ fn add_example(edit met_in: Map<Entry, List<Int>>, entries: [Entry], lesson: Int
   for entry in entries { met_in.get_or_insert(entry, []).push(lesson) }
 }
 
-pub data Tally { entry: Entry, met_in: List<Int>, wanted: Target }
+pub fn Coverage.lesson_with_copy(self, card: Card) -> Int? { @first_placed.get(wording_of(card)) }
+
+pub data Tally { entry: Entry, met_in: List<Int>, examples: Int, wanted: Target }
 
 pub fn Coverage.tally(self, entry: Entry) -> Tally {
   claim result.entry == entry and result.wanted == @examples_per_word
   claim result.met_in == lessons_in(@met_in, entry)
+  claim result.examples == (@examples.get(entry) else 0)
 
-  Tally { entry, met_in: @met_in.get(entry) else [], wanted: @examples_per_word }
+  Tally {
+    entry,
+    met_in: @met_in.get(entry) else [],
+    examples: @examples.get(entry) else 0,
+    wanted: @examples_per_word,
+  }
 }
 
 // Lists every word and set phrase, with the most neglected first.
@@ -74,19 +126,21 @@ pub fn Coverage.tallies(self, board: Board) -> List<Tally> {
     board.course.entries().filter(entry => entry.kind != :name),
   )
   claim every tally in result {
-    tally.met_in == lessons_in(@met_in, tally.entry) and tally.wanted == @examples_per_word
+    tally.met_in == lessons_in(@met_in, tally.entry)
+      and tally.examples == (@examples.get(tally.entry) else 0)
+      and tally.wanted == @examples_per_word
   }
 
   entries = board.course.entries().filter(entry => entry.kind != :name)
   entries.map(entry => @tally(entry)).sorted_by(tally => (-tally.missing(), tally.is_met_again()))
 }
 
-// The entries that would have no example if a placed sentence were taken out.
+// The entries that would have no example if a placed sentence and its copies were taken out.
 pub fn Coverage.resting_on(self, card: Card) -> List<Entry> {
-  card.reading.practiced().filter(entry => @tally(entry).met_in.size == 1)
+  card.reading.practiced().filter(entry => @tally(entry).examples == 1)
 }
 
-pub fn Tally.missing(self) -> Int { max(@wanted - @met_in.size, 0) }
+pub fn Tally.missing(self) -> Int { max(@wanted - @examples, 0) }
 
 pub fn Tally.is_met_again(self) -> Bool { @met_in.any(lesson => lesson > @entry.lesson) }
 
@@ -96,21 +150,27 @@ pub fn Tally.comes_back_in(self, lesson: Int) -> Bool {
 
 // An entry is worth a point for every example that it still needs, and 2 more if this would be the
 // first time that it came back in a later lesson.
-spec fn worth_with(examples: [Int], wanted: Int, entry: Entry, lesson: Int) -> Int {
-  comes_back = lesson > entry.lesson and every met in examples { met <= entry.lesson }
-  max(wanted - examples.size, 0) + if comes_back { 2 } else { 0 }
+spec fn worth_with(met_in: [Int], examples: Int, wanted: Int, entry: Entry, lesson: Int) -> Int {
+  comes_back = lesson > entry.lesson and every met in met_in { met <= entry.lesson }
+  max(wanted - examples, 0) + if comes_back { 2 } else { 0 }
 }
 
 pub spec fn Coverage.worth(self, entry: Entry, lesson: Int) -> Int {
-  worth_with(lessons_in(@met_in, entry), @examples_per_word, entry, lesson)
+  worth_with(
+    lessons_in(@met_in, entry),
+    @examples.get(entry) else 0,
+    @examples_per_word,
+    entry,
+    lesson,
+  )
 }
 
 // What a sentence earns by using this entry in a lesson.
 pub fn Tally.points(self, lesson: Int) -> Int {
-  claim result == worth_with(@met_in, @wanted, @entry, lesson)
+  claim result == worth_with(@met_in, @examples, @wanted, @entry, lesson)
   claim result >= 0
-  claim if @met_in.size < @wanted { result > 0 }
-  claim if @met_in.size >= @wanted and @is_met_again() { result == 0 }
+  claim if @examples < @wanted { result > 0 }
+  claim if @examples >= @wanted and @is_met_again() { result == 0 }
 
   @missing() + if @comes_back_in(lesson) { comeback_points } else { 0 }
 }
@@ -118,7 +178,7 @@ pub fn Tally.points(self, lesson: Int) -> Int {
 // Another example of a word never makes the queue favor it more.
 pub proof fn examples_lower_points(before: Tally, after: Tally, added: Int, lesson: Int) {
   require after.entry == before.entry and after.wanted == before.wanted
-  require after.met_in == before.met_in + [added]
+  require after.met_in == before.met_in + [added] and after.examples >= before.examples
   claim after.points(lesson) <= before.points(lesson)
 }
 
@@ -130,7 +190,7 @@ pub table Need  | label: Str {
 
 // Words from the last lesson have no later one to be met in.
 pub fn Tally.need(self, board: Board) -> Need {
-  claim (result == :short) == (@met_in.size < @wanted)
+  claim (result == :short) == (@examples < @wanted)
 
   // An entry is wanted for just as long as some lesson would give points for it.
   claim if not board.course.lessons.is_empty() {

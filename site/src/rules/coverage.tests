@@ -6,12 +6,12 @@ fn needs(pasted: Str, changes: [Change]) -> List<Text> {
   board = board_after(pasted, changes)
   Coverage(board, 2)
     .tallies(board)
-    .map(it => "{it.entry.written} {it.met_in.size} {it.need(board).name}")
+    .map(it => "{it.entry.written} {it.examples} {it.need(board).name}")
 }
 
 test "a placed sentence counts once for each entry, and a phrase doesn't count for its words" {
   pasted =
-    "Le tama, le tama, Sina.\nLe tama.\nLe fale maʻi.\nLe fale maʻi!\nLe sami.\nLe teine.\nLe tamā."
+    "Le tama, le tama, Sina.\nLe tama.\nLe fale maʻi.\nFale maʻi le!\nLe sami.\nLe teine.\nLe tamā."
   changes: List<Change> = [
     :decide(1, :accepted(1)),
     :decide(2, :accepted(1)),
@@ -110,5 +110,6 @@ test "however they're typed, copies are one example, and a waiting copy earns no
   for offer in rank(board, coverage) {
     copies = placed.filter(draft => draft.entries() == drafts[offer.id - 1].entries())
     expect (offer.points == 0) == not copies.is_empty()
+    expect coverage.lesson_with_copy(offer.card) == copies.filter_map(it => it.accepted).min()
   }
 }

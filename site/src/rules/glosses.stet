@@ -10,7 +10,7 @@ pub fn stretches_of(card: Card) -> List<Stretch> {
   var stretches = List<Stretch>(), current = Stretch {}
   for piece in card.pieces {
     if piece.position is some(at) {
-      if at > 0 and not card.reading.uses.any(use => use.covers(at - 1) and use.covers(at)) {
+      if at > 0 and not card.reading.joins(at) {
         opening = current.take_opening_marks()
         stretches.push(replace(edit current, Stretch { pieces: opening }))
       }

@@ -62,6 +62,11 @@ pub fn Reading.allows(self, lesson: Int) -> Bool {
   @earliest is some(earliest) and earliest <= lesson
 }
 
+// Whether a word is in one set phrase with the word before it.
+pub fn Reading.joins(self, at: Size) -> Bool {
+  @uses.any(use => use.covers(at - 1) and use.covers(at))
+}
+
 pub spec fn Reading.practices(self, entry: Entry) -> Bool {
   entry.kind != :name and any use in @uses { use.entry == entry }
 }

@@ -12,17 +12,21 @@ pub data Offer { key id: Int, card: Card, group: Group, lesson: Int?, points: In
 
 // The entries that a sentence would earn points for in a lesson, with the most valuable first.
 pub fn gains(coverage: Coverage, card: Card, lesson: Int) -> List<Tally> {
+  if coverage.lesson_with_copy(card) is not none { return [] }
   tallies = card.reading.practiced().map(entry => coverage.tally(entry))
   tallies.filter(tally => tally.points(lesson) > 0).sorted_by(tally => -tally.points(lesson))
 }
 
+// A copy of a sentence that's in a set earns nothing.
 spec fn worth_of(coverage: Coverage, card: Card, lesson: Int) -> Int {
+  if coverage.lesson_with_copy(card) is not none { return 0 }
   card.reading.practiced().sum(entry => coverage.worth(entry, lesson))
 }
 
 pub fn points_for(coverage: Coverage, card: Card, lesson: Int) -> Int {
   claim result == worth_of(coverage, card, lesson)
 
+  if coverage.lesson_with_copy(card) is not none { return 0 }
   card.reading.practiced().sum(entry => coverage.tally(entry).points(lesson))
 }
 

@@ -18,7 +18,7 @@ pub view HelpDialog() {
       </p>
       <p>
         <strong>"Points. "</strong>
-        "Each word earns a point for every example that it still needs, and {comeback_points} more the first time that it comes back in a later lesson. The queue is ranked again after each sentence you accept."
+        "Each word earns a point for every example that it still needs, and {comeback_points} more the first time that it comes back in a later lesson. Copies of a sentence are one example, so once a lesson has it, the rest earn nothing. The queue is ranked again after each sentence you accept."
       </p>
       <p>
         <strong>"Saving. "</strong>

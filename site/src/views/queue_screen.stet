@@ -112,6 +112,9 @@ view Row(offer: Offer) {
         :no_room => <small class="muted">"No room"</small>
         :untaught => {}
       }
+      if state.coverage.lesson_with_copy(@card) is some(lesson) {
+        <small class="muted">"Lesson {lesson} has it"</small>
+      }
     </span>
   </button>
 }

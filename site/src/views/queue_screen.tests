@@ -59,3 +59,42 @@ test "a sentence is listed under its earliest lesson even if that's full" {
   expect queued(tab) == ["Le teine."] and tab.texts(css(".offer .badge")) == ["Lesson 1"]
   expect tab.is_visible("Accept for Lesson 2")
 }
+
+const short_course = "Lesson 1\nle, fale, sami\nLesson 2\ntalo"
+
+test "a copy of a sentence in a set earns nothing and says where that is, but can be accepted" {
+  tab = open_with("Le fale. | The house.\nle fale! | A house.\nLe sami.", [
+    :set_word_lists(short_course),
+  ])
+  expect tab.texts(css(".verdict small")) == ["4 points", "4 points", "4 points"]
+  tab.click("Accept for Lesson 1")
+  expect queued(tab) == ["Le sami.", "le fale!"]
+  expect tab.texts(css(".verdict small")) == ["3 points", "0 points", "Lesson 1 has it"]
+
+  tab.click(css(".offer", showing: "le fale!"))
+  tab.click("Choose Lesson 2")
+  expect tab.texts(css(".gains :is(h2, p, li)")) == [
+    "Worth 0 points in Lesson 2",
+    "Lesson 1 already has this sentence, and a copy is no new example.",
+  ]
+  tab.click("Accept for Lesson 2")
+  expect tab.texts(css(".tile .fill")) == ["1/10", "1/10"]
+  expect tab.texts(css(".gains li")) == ["+2 sami no examples yet", "+1 le 1 of 2 examples"]
+}
+
+test "the same words in another order are no copy" {
+  tab = open_with("Le fale.\nFale le.", [:set_word_lists(short_course), :decide(1, :accepted(1))])
+  expect queued(tab) == ["Fale le."] and tab.texts(css(".verdict small")) == ["2 points"]
+}
+
+test "a copy names the earliest lesson that has it, even if it has slipped or has no room" {
+  tab = open_with("Le fale.\nLe fale!\nLe fāle.\nLe, fale.", [
+    :set_sentences_per_lesson(1),
+    :confirm_here(3, 1, "fale"),
+    :decide(1, :accepted(3)),
+    :decide(2, :accepted(2)),
+    :decide(4, :accepted(1)),
+  ])
+  expect tab.texts(css(".verdict small"))
+    == ["No longer fits", "Lesson 2 has it", "No room", "Lesson 2 has it"]
+}

@@ -38,7 +38,7 @@ fn word_rows() -> List<WordRow> {
       letters: bare_letters(tally.entry.key()),
       meaning: tally.entry.meaning,
       lesson: tally.entry.lesson,
-      examples: tally.met_in.size,
+      examples: tally.examples,
       need: tally.need(state.board),
       waiting: waiting.get(tally.entry.key()) else 0,
     }

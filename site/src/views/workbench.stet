@@ -135,7 +135,9 @@ view Gains(card: Card, lesson: Int) {
     <h2>
       "Worth {points_for(state.coverage, card, lesson).with_noun("point", "points")} in Lesson {lesson}"
     </h2>
-    if @tallies.is_empty() {
+    if state.coverage.lesson_with_copy(card) is some(first) {
+      <p class="muted">"Lesson {first} already has this sentence, and a copy is no new example."</p>
+    } else if @tallies.is_empty() {
       <p class="muted">"Its words already have the examples that they need."</p>
     }
     <ul>
@@ -153,7 +155,7 @@ view Gains(card: Card, lesson: Int) {
 }
 
 fn reason(tally: Tally, lesson: Int) -> Text {
-  count = tally.met_in.size
+  count = tally.examples
   if count == 0 and tally.comes_back_in(lesson) {
     return "unused since Lesson {tally.entry.lesson}"
   }
