@@ -31,3 +31,19 @@ test "a paste outlasts closing the dialog, until it's added" {
   tab.click("Add sentences")
   expect tab.value("Sentences") == ""
 }
+
+test "a line isn't added again after its English is corrected, even after a reload" {
+  tab = open_with("Le fale. | The hose. | Mele")
+  tab.click("Correct")
+  tab.type("English", "The house.")
+  tab.click("Save")
+  tab.reload()
+  tab.click("Add sentences")
+  tab.paste("Sentences", "Le fale. | The hose. | Mele")
+  expect tab.texts(css("dialog .alert")) == ["Leaving out 1 line that you already have."]
+  expect tab.is_disabled("Add 0 sentences")
+
+  tab.paste("Sentences", "Le fale. | A house. | Pita")
+  tab.click("Add 1 sentence")
+  expect tab.texts(css(".offer .text small")) == ["The house.", "A house."]
+}
