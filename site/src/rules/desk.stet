@@ -93,6 +93,19 @@ pub fn Desk.apply(edit self, change: Change) {
     every it in pasted { @has_text(it.samoan, it.english) }
   }
 
+  // A line stays here until its sentence is deleted, and pasting what's here adds nothing.
+  claim every id, before in old @sentences {
+    if @sentences.get(id) is some(after) {
+      every line: Submission {
+        if before.has_text(line.samoan, line.english) { after.has_text(line.samoan, line.english) }
+      }
+    }
+  }
+
+  claim if change is :add(pasted) and pasted.all(it => (old self).has_text(it.samoan, it.english)) {
+    identical(self, old self)
+  }
+
   claim if change is :remove(id) { not @sentences.has(id) }
   claim @word_lists == if change is :set_word_lists(text) { text } else { old @word_lists }
 
@@ -228,9 +241,11 @@ fn Desk.add(edit self, pasted: [Submission]) {
 }
 
 spec fn Desk.has_text(self, samoan: Text, english: Text) -> Bool {
-  any _, sentence in @sentences {
-    sentence.english == english and (sentence.original == samoan or sentence.samoan == samoan)
-  }
+  any _, sentence in @sentences { sentence.has_text(samoan, english) }
+}
+
+spec fn Sentence.has_text(self, samoan: Text, english: Text) -> Bool {
+  @english == english and (@original == samoan or @samoan == samoan)
 }
 
 // Leaves out what's already here, letter for letter, so that a growing list can be pasted again.

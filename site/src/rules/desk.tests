@@ -38,3 +38,27 @@ test "whatever she does can be saved and read back" (changes: List<Change>) {
   for change in changes { desk.apply(change) }
   expect json.try_decode<Desk>(json.encode(desk)) == desk
 }
+
+// There are few texts, so that pasted lines often match corrections as well as each other.
+type Small = Int where 1 <= it <= 3
+type Step = paste(Small, Small) | correct(id: Small, samoan: Small, english: Small) | reload
+
+test "whatever she has corrected since, pasting the same lines again adds nothing" (
+  steps: List<Step>,
+) {
+  var lines = "Samoan 1 | English 1"
+  var desk = desk_with(lines)
+  for step in steps {
+    match step {
+      :paste(samoan, english) => {
+        lines.add("\nSamoan {samoan} | English {english}")
+        desk.apply(:add(read_submissions(lines, "")))
+      }
+      :correct(id, samoan, english) =>
+        desk.apply(:correct(id, "Samoan {samoan}", "English {english}"))
+      :reload => desk = json.decode<Desk>(json.encode(desk))
+    }
+
+    expect desk.unseen(read_submissions(lines, "")) == []
+  }
+}
