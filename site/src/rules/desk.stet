@@ -16,6 +16,8 @@ pub data Sentence is Json {
   decision: Decision = :waiting,
   // The reviewer has said that the word at each of these positions is the course's word given here.
   confirmed: Map<Int, Text> = Map(),
+  // The Samoan and the English before each correction. A pasted line may have matched any of them.
+  earlier: List<(Text, Text)> = [],
 }
 
 pub type Target = Int where 1 <= it <= 999, "Choose a number from 1 to 999."
@@ -104,6 +106,13 @@ pub fn Desk.apply(edit self, change: Change) {
 
   claim if change is :add(pasted) and pasted.all(it => (old self).has_text(it.samoan, it.english)) {
     identical(self, old self)
+  }
+
+  // Nothing is remembered of a sentence but how it has read.
+  claim every id, before in old @sentences {
+    if @sentences.get(id) is some(after) {
+      every version in after.earlier { before.versions().has(version) }
+    }
   }
 
   claim if change is :remove(id) { not @sentences.has(id) }
@@ -210,7 +219,7 @@ fn set_or_remove<K: Key + Copy + Owned>(edit confirmed: Map<K, Text>, key: K, ta
 fn fresh(submission: Submission) -> Sentence {
   claim result.samoan == submission.samoan and result.original == submission.samoan
   claim result.english == submission.english and result.volunteer == submission.volunteer
-  claim result.decision == :waiting and result.confirmed.is_empty()
+  claim result.decision == :waiting and result.confirmed.is_empty() and result.earlier.is_empty()
 
   Submission { samoan, english, volunteer } = submission
   Sentence { original: samoan, samoan, english, volunteer }
@@ -245,8 +254,12 @@ spec fn Desk.has_text(self, samoan: Text, english: Text) -> Bool {
 }
 
 spec fn Sentence.has_text(self, samoan: Text, english: Text) -> Bool {
-  @english == english and (@original == samoan or @samoan == samoan)
+  any version in @versions() {
+    version.1 == english and (version.0 == samoan or @original == samoan)
+  }
 }
+
+fn Sentence.versions(self) -> List<(Text, Text)> { @earlier + [(@samoan, @english)] }
 
 // Leaves out what's already here, letter for letter, so that a growing list can be pasted again.
 pub fn Desk.unseen(self, pasted: [Submission]) -> List<Submission> {
@@ -259,25 +272,29 @@ pub fn Desk.unseen(self, pasted: [Submission]) -> List<Submission> {
   var seen = Set<(Text, Text)>(), unseen = List<Submission>()
   for _, sentence in @sentences {
     invariant every text in seen { @has_text(text.0, text.1) }
-    invariant every id, it in @sentences {
-      _rest.has(id) or (seen.has((it.original, it.english)) and seen.has((it.samoan, it.english)))
-    }
+    invariant every id, it in @sentences { _rest.has(id) or is_seen(seen, it) }
 
-    seen.add((sentence.original, sentence.english))
-    seen.add((sentence.samoan, sentence.english))
+    for (samoan, english) in sentence.versions() {
+      seen.add((sentence.original, english))
+      seen.add((samoan, english))
+    }
   }
 
   for submission in pasted {
     invariant every text in seen { is_here_or_in(self, unseen, text.0, text.1) }
     invariant every it in unseen { not @has_text(it.samoan, it.english) }
-    invariant every _, it in @sentences {
-      seen.has((it.original, it.english)) and seen.has((it.samoan, it.english))
-    }
+    invariant every _, it in @sentences { is_seen(seen, it) }
 
     if seen.add((submission.samoan, submission.english)) { unseen.push(submission) }
   }
 
   unseen
+}
+
+spec fn is_seen(seen: Set<(Text, Text)>, sentence: Sentence) -> Bool {
+  every version in sentence.versions() {
+    seen.has(version) and seen.has((sentence.original, version.1))
+  }
 }
 
 spec fn is_here_or_in(desk: Desk, others: [Submission], samoan: Text, english: Text) -> Bool {
@@ -298,6 +315,7 @@ fn Sentence.correct(edit self, samoan: Str, english: Str) {
   before = words_of(pieces_of(@samoan))
   after = words_of(pieces_of(samoan))
   @confirmed.retain((at, _) => before.size == after.size and before.get(at) == after.get(at))
+  if samoan != @samoan or english != @english { @earlier.push((@samoan, @english)) }
   @samoan = samoan
   @english = english
   @decision = :waiting

@@ -20,7 +20,8 @@ test "a correction keeps the original, which isn't added again" {
   desk.apply(:decide(1, :accepted(1)))
   desk.apply(:correct(1, "Tālofa.", ""))
   desk.apply(:add(read_submissions("Talofa.", "")))
-  expect desk.sentences.values() == [Sentence { original: "Talofa.", samoan: "Tālofa." }]
+  expect desk.sentences.values()
+    == [Sentence { original: "Talofa.", samoan: "Tālofa.", earlier: [("Talofa.", "")] }]
 }
 
 test "a confirmation doesn't pass to another word when the sentence is corrected" {
@@ -61,4 +62,28 @@ test "whatever she has corrected since, pasting the same lines again adds nothin
 
     expect desk.unseen(read_submissions(lines, "")) == []
   }
+}
+
+test "a line that was left out for matching a correction stays out after another" {
+  var desk = desk_with("Le fale. | The hose.")
+  desk.apply(:correct(1, "Le fale.", "The house."))
+  pasted = read_submissions("Le fale. | The hose.\nLe fale. | The house.", "")
+  expect desk.unseen(pasted) == []
+  desk.apply(:correct(1, "Le fale!", "A house."))
+  expect desk.unseen(pasted) == []
+  desk.apply(:remove(1))
+  expect desk.unseen(pasted) == pasted
+}
+
+test "in a backup that kept no earlier English, its English counts as what was pasted" {
+  backup = """
+    \{"word_lists":"","sentences":[[1,\{"original":"Le fāle.","samoan":"Le fale.","english":"The hose.",
+    "volunteer":"Mele","decision":\{"accepted":1},"confirmed":[]}]],"confirmed":\{},
+    "sentences_per_lesson":10,"examples_per_word":2,"next_id":2}
+    """
+  var desk = json.decode<Desk>(backup)
+  pasted = read_submissions("Le fāle. | The hose.\nLe fāle. | A house.", "")
+  expect desk.unseen(pasted) == pasted[1..]
+  desk.apply(:correct(1, "Le fale.", "The house."))
+  expect desk.unseen(pasted) == pasted[1..]
 }

@@ -43,7 +43,7 @@ test "a line isn't added again after its English is corrected, even after a relo
   expect tab.texts(css("dialog .alert")) == ["Leaving out 1 line that you already have."]
   expect tab.is_disabled("Add 0 sentences")
 
-  tab.paste("Sentences", "Le fale. | A house. | Pita")
+  tab.type("Sentences", "Le fale. | A house. | Pita")
   tab.click("Add 1 sentence")
   expect tab.texts(css(".offer .text small")) == ["The house.", "A house."]
 }
