@@ -47,3 +47,18 @@ test "a line isn't added again after its English is corrected, even after a relo
   tab.click("Add 1 sentence")
   expect tab.texts(css(".offer .text small")) == ["The house.", "A house."]
 }
+
+test "a spreadsheet's cell of two lines is one sentence, and a row with no Samoan is left out" {
+  tab = open_with("")
+  tab.click("Add sentences")
+  tab.paste(
+    "Sentences",
+    "\"Tālofa.\nFai mai Sina, \"\"Tōfā.\"\"\"\tHello\tPita\n\tHi\tMele\n\"Le fale.\"\tThe house",
+  )
+  expect tab.texts(css(".preview li"))
+    == ["Tālofa. Fai mai Sina, \"Tōfā.\" Hello from Pita", "\"Le fale.\" The house"]
+  expect tab.texts(css("dialog .alert"))
+    == ["Leaving out line 3, which has no Samoan in its first cell."]
+  tab.click("Add 2 sentences")
+  expect queued(tab) == ["\"Le fale.\"", "Tālofa. Fai mai Sina, \"Tōfā.\""]
+}
