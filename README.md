@@ -17,8 +17,6 @@ The first three can put a sentence in a lesson too early.
    and `1.fale = house` teaches "1" too. Flagging such lines would also flag some good ones.
 3. **Should an apostrophe by itself, or a raised number, hold a sentence back?** *' ai* is read as *ai*, and *tama²* as
    *tama*. Otherwise closing quotation marks and footnotes would be untaught words.
-5. **Should a spreadsheet's cell be able to have several lines?** Each line is now a sentence, and keeps the quotation
-   mark that the spreadsheet added. In a row with no Samoan, the English is taken for it.
 6. **Should a sentence that no longer fits keep its place?** It does, so a lesson can show "3 of 4" and be full. The
    other way is to drop her acceptance.
 
@@ -70,6 +68,17 @@ Meanwhile, the sets and the queue go by the lines that could be read, and all el
 - **List marks** are no part of an entry, when they begin a line and a space or tab follows. There may be several. They
   are "-", "*" and "•", and on a line with "=", a number, a letter or a Roman numeral with "." or ")" after it. So
   `2. Food` and `A. Home` are flagged as possible headings.
+
+## How a paste is read
+
+- **A cell of several lines.** In a paste that has a tab, a cell that opens with `"` and closes on a later line is one
+  cell. It closes at a `"` before a tab or a line's end, and each `"` inside it is doubled. It's read without the
+  spreadsheet's added quotation marks, and with a space for each line break. All other quotation marks stay as written.
+- **A line with text but an empty first cell** is left out, and the dialog gives its number. That goes for "|" as well
+  as tabs. A column that's empty on every line is skipped first, if it comes before the Samoan.
+- **A line that's here already** is left out: one that a sentence here came from, or whose Samoan and English a sentence
+  has ever had, letter for letter. So corrections don't bring a line back, and deleting its sentence does. In a course
+  that was saved before the page kept earlier English, the English that was saved counts as what was pasted.
 
 ## What counts as taught
 
@@ -167,9 +176,6 @@ on its storage, so if two tabs save within a few milliseconds, one change may be
   back by itself if the word lists are mended.
 - A spelling can be confirmed everywhere only if the course doesn't have it, and that lapses if the course adds it.
 - When a word is added from a sentence, a meaning with one "=" in it is written after a "|", and one with more is refused.
-- A line is left out of a paste if a sentence here came from it, or has ever had its Samoan and English, letter for
-  letter. So corrections don't bring a line back, and deleting its sentence does. In a course that was saved before the
-  page kept earlier English, the English that was saved counts as what was pasted.
 - If a tab has missed another's save, her next change there is refused, and she's told and shown the course as it is.
   A dialog keeps what she typed, and warns her if its own sentence has changed. Typing in the word lists gives way to
   the other tab's lists, back to her last pause.

@@ -1,15 +1,15 @@
-import ./submissions { read_submissions }
+import ./submissions { read_paste }
 
 fn desk_with(pasted: Str) -> Desk {
   var desk = Desk()
-  desk.apply(:add(read_submissions(pasted, "")))
+  desk.apply(:add(read_paste(pasted, "").submissions))
   desk
 }
 
 test "a sentence that's pasted again is left out, unless a mark or its English differs" {
   var desk = desk_with("Le tama. | The boy.\nLe tama. | The boy.")
   desk.apply(
-    :add(read_submissions("Le tama. | The boy.\nLe tamā. | The boy.\nLe tama. | A boy.", ""))
+    :add(read_paste("Le tama. | The boy.\nLe tamā. | The boy.\nLe tama. | A boy.", "").submissions)
   )
   expect desk.sentences.values().map(it => "{it.samoan} {it.english}")
     == ["Le tama. The boy.", "Le tamā. The boy.", "Le tama. A boy."]
@@ -19,7 +19,7 @@ test "a correction keeps the original, which isn't added again" {
   var desk = desk_with("Talofa.")
   desk.apply(:decide(1, :accepted(1)))
   desk.apply(:correct(1, "Tālofa.", ""))
-  desk.apply(:add(read_submissions("Talofa.", "")))
+  desk.apply(:add(read_paste("Talofa.", "").submissions))
   expect desk.sentences.values()
     == [Sentence { original: "Talofa.", samoan: "Tālofa.", earlier: [("Talofa.", "")] }]
 }
@@ -53,21 +53,21 @@ test "whatever she has corrected since, pasting the same lines again adds nothin
     match step {
       :paste(samoan, english) => {
         lines.add("\nSamoan {samoan} | English {english}")
-        desk.apply(:add(read_submissions(lines, "")))
+        desk.apply(:add(read_paste(lines, "").submissions))
       }
       :correct(id, samoan, english) =>
         desk.apply(:correct(id, "Samoan {samoan}", "English {english}"))
       :reload => desk = json.decode<Desk>(json.encode(desk))
     }
 
-    expect desk.unseen(read_submissions(lines, "")) == []
+    expect desk.unseen(read_paste(lines, "").submissions) == []
   }
 }
 
 test "a line that was left out for matching a correction stays out after another" {
   var desk = desk_with("Le fale. | The hose.")
   desk.apply(:correct(1, "Le fale.", "The house."))
-  pasted = read_submissions("Le fale. | The hose.\nLe fale. | The house.", "")
+  pasted = read_paste("Le fale. | The hose.\nLe fale. | The house.", "").submissions
   expect desk.unseen(pasted) == []
   desk.apply(:correct(1, "Le fale!", "A house."))
   expect desk.unseen(pasted) == []
@@ -82,7 +82,7 @@ test "in a backup that kept no earlier English, its English counts as what was p
     "sentences_per_lesson":10,"examples_per_word":2,"next_id":2}
     """
   var desk = json.decode<Desk>(backup)
-  pasted = read_submissions("Le fāle. | The hose.\nLe fāle. | A house.", "")
+  pasted = read_paste("Le fāle. | The hose.\nLe fāle. | A house.", "").submissions
   expect desk.unseen(pasted) == pasted[1..]
   desk.apply(:correct(1, "Le fale.", "The house."))
   expect desk.unseen(pasted) == pasted[1..]

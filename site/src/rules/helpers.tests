@@ -1,6 +1,6 @@
 import ./board { Board }
 import ./desk { Change, Desk }
-import ./submissions { read_submissions }
+import ./submissions { read_paste }
 import ./word_lists { read_word_lists }
 
 pub const small_course = """
@@ -22,7 +22,7 @@ pub const small_course = """
 pub fn desk_after(pasted: Str, changes: [Change]) -> Desk {
   var desk = Desk()
   desk.apply(:set_word_lists(small_course))
-  desk.apply(:add(read_submissions(pasted, "")))
+  desk.apply(:add(read_paste(pasted, "").submissions))
   for change in changes { desk.apply(change) }
   desk
 }

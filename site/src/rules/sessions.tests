@@ -4,7 +4,7 @@ import ./board { Board }
 import ./coverage { Coverage }
 import ./desk { Desk }
 import ./queue { rank }
-import ./submissions { read_submissions }
+import ./submissions { read_paste }
 import ./word_lists { read_word_lists }
 
 table Word | listed: Str | typed: Str {
@@ -138,7 +138,7 @@ test "through any session, the lesson sets and the queue agree with a plain mode
   desk.apply(:set_word_lists(model.word_lists()))
   desk.apply(:set_sentences_per_lesson(1))
   for at, row in model.rows {
-    desk.apply(:add(read_submissions("{row.text()} | {at}", "")))
+    desk.apply(:add(read_paste("{row.text()} | {at}", "").submissions))
   }
 
   for step in steps {

@@ -1,15 +1,41 @@
 test "bars and a spreadsheet's tabs both set off the English and the volunteer" {
   text = "Tālofa. | Hello. | Mele\r\n\n \t \n\"Leai\" | no\t\tPita\n| Tōfā. |\n'O  le TAMA\u{304} "
-  expect read_submissions(text, " Sina ") == [
+  expect read_paste(text, " Sina ").submissions == [
     Submission { samoan: "Tālofa.", english: "Hello.", volunteer: "Mele" },
     Submission { samoan: "\"Leai\" | no", volunteer: "Pita" },
-    Submission { samoan: "Tōfā.", volunteer: "Sina" },
     Submission { samoan: "'O  le TAMA\u{304}", volunteer: "Sina" },
   ]
+  expect read_paste(text, "").without_samoan == [5]
 }
 
-test "the Samoan is always a stretch of what was pasted" (text: Text) {
-  expect read_submissions(text, "").all(it => not it.samoan.is_empty() and text.contains(it.samoan))
+fn samoan_in(text: Str) -> List<Text> { read_paste(text, "").submissions.map(it => it.samoan) }
+
+test "if every line begins with an empty cell, that's skipped" {
+  text = each("\tLe sami.\tThe sea\n\n\tLe vai.", "| Le sami. | The sea |\n| Le vai. |")
+  expect read_paste(text, "") == Paste {
+    submissions: [
+      Submission { samoan: "Le sami.", english: "The sea" },
+      Submission { samoan: "Le vai." },
+    ],
+  }
+}
+
+expect read_paste("\tLe sami.\n\t\tHello\tMele", "").without_samoan == [2]
+
+test "quotation marks stay as written, unless they close a spreadsheet's cell of several lines" {
+  expect samoan_in("\"Tālofa.\nLe fale.\"") == [`"Tālofa.`, `Le fale."`]
+  expect samoan_in("\"Tālofa.\tHello\nLe fale.") == [`"Tālofa.`, "Le fale."]
+  expect samoan_in("\"Tālofa.\tHello\n\"Le fale.\"\tHouse") == [`"Tālofa.`, `"Le fale."`]
+  expect samoan_in("\"Tālofa.\nLe fale,\" o ia\tHouse") == [`"Tālofa.`, `Le fale," o ia`]
+  expect samoan_in("\"Tālofa.\nLe \"\"fale\"\"\tHouse") == [`"Tālofa.`, `Le ""fale""`]
+  expect samoan_in("\u{FEFF}\"Ioe |\nleai\"\nLe vai.\tWater") == ["Ioe | leai", "Le vai."]
+}
+
+test "the Samoan is always a stretch of what was pasted, or of a spreadsheet's cell" (text: Text) {
+  for samoan in samoan_in(text) {
+    is_cell = text.has('\t') and text.lines().join(" ").contains(samoan.replace(`"`, `""`))
+    expect not samoan.is_empty() and (text.contains(samoan) or is_cell)
+  }
 }
 
 table Line | text: Str {
@@ -42,15 +68,21 @@ test "what's copied from any spreadsheet is read back row for row" (sheet: Sheet
     sheet.any(row => row.get(column) is some(cell) and shown(cell) != "")
   })
 
-  var text = "", expected = List<Submission>()
+  var text = "", expected = Paste {}
   for row in sheet {
     cells = (row.map(shown) + List.filled(5, Text("")))[(first_column else 0)..]
     if cells[0] != "" {
-      expected.push(Submission { samoan: cells[0], english: cells[1], volunteer: cells[2] })
+      expected.submissions.push(Submission {
+        samoan: cells[0],
+        english: cells[1],
+        volunteer: cells[2],
+      })
+    } else if cells.any(cell => cell != "") {
+      expected.without_samoan.push(text.count("\n") + 1)
     }
 
     text.add("\t".repeat(margin) + row.map(cell => copied(cell, line_end)).join("\t") + line_end)
   }
 
-  expect read_submissions(text, "") == expected
+  expect read_paste(text, "") == expected
 }

@@ -1,6 +1,6 @@
 import widgets/dialog
 import ../review
-import ../rules/submissions { Submission, read_submissions }
+import ../rules/submissions { Submission, read_paste }
 import ../state
 import ./samoan_field { SamoanField }
 import ./unsaved { Unsaved }
@@ -12,8 +12,8 @@ var pasted = ""
 var volunteer = ""
 
 pub view AddDialog() {
-  live submissions = read_submissions(@pasted, @volunteer)
-  live unseen = state.desk.unseen(@submissions)
+  live paste = read_paste(@pasted, @volunteer)
+  live unseen = state.desk.unseen(@paste.submissions)
 
   fn add() {
     if not review.add(@unseen) { return }
@@ -37,7 +37,8 @@ pub view AddDialog() {
         autofocus
       />
       <label>"Volunteer, for lines that name nobody" <input value={edit @volunteer}/></label>
-      <Preview unseen={@unseen} repeats={@submissions.size - @unseen.size}/>
+      <Preview unseen={@unseen} repeats={@paste.submissions.size - @unseen.size}/>
+      <WithoutSamoan lines={@paste.without_samoan}/>
       if not @unseen.is_empty() { <Unsaved/> }
       <footer>
         <button type="button" on.click={review.close_dialog()}>"Close"</button>
@@ -69,6 +70,18 @@ view Preview(unseen: [Submission], repeats: Int) {
   if repeats > 0 {
     <p class="alert" role="status">
       "Leaving out {repeats.with_noun("line", "lines")} that you already have."
+    </p>
+  }
+}
+
+view WithoutSamoan(lines: [Int]) {
+  if not lines.is_empty() {
+    <p class="alert warning" role="status">
+      if lines is [line] {
+        "Leaving out line {line}, which has no Samoan in its first cell."
+      } else {
+        "Leaving out these lines, which have no Samoan in their first cell: {lines.map(line => "{line}").join(", ")}."
+      }
     </p>
   }
 }

@@ -62,3 +62,11 @@ test "a spreadsheet's cell of two lines is one sentence, and a row with no Samoa
   tab.click("Add 2 sentences")
   expect queued(tab) == ["\"Le fale.\"", "Tālofa. Fai mai Sina, \"Tōfā.\""]
 }
+
+test "every line that has no Samoan is named" {
+  tab = open_with("")
+  tab.click("Add sentences")
+  tab.paste("Sentences", "| Hello\nLe fale.\n\n\t\tMele")
+  expect tab.texts(css("dialog .alert"))
+    == ["Leaving out these lines, which have no Samoan in their first cell: 1, 4."]
+}
