@@ -186,7 +186,13 @@ test "the letters of a lettered list aren't taught, nor is a second list mark" {
   expect flagged(text) == [] and ready_from(text, "E le tama.") == 2
 }
 
-expect listing("Lesson 1\n-ga = ending\n2)leai = no") == ["1 word -ga=ending", "1 phrase 2)leai=no"]
+test "a list's number needs no space before its word" {
+  text = "Lesson 1\n1.fale = house\n2)ʻai = eat\n5 = lima"
+  expect listing(text) == ["1 word fale=house", "1 word ʻai=eat", "1 word 5=lima"]
+  expect flagged(text) == [] and ready_from(text, "ʻAi.") == 1
+}
+
+expect listing("Lesson 1\n-ga = ending\n2)leai = no") == ["1 word -ga=ending", "1 word leai=no"]
 
 expect listing("Lesson 1\nʻioe, ia (yes), leai (no),")
   == ["1 word ʻioe=(yes)", "1 word ia=(yes)", "1 word leai=(no)"]
