@@ -85,6 +85,8 @@ type Bracketed = List<(Term, Bracket)> where it.size <= 2
 type Words {
   marks: ListMarks,
   gap: Gap,
+  // Whether the last list mark has no gap after it, if it's in digits.
+  is_tight: Bool,
   is_names: Bool,
   bracketed: Bracketed,
   terms: Terms,
@@ -113,7 +115,11 @@ fn Words.entries(self, at: Int) -> List<(Text, Text)> {
 
 fn Words.text(self, at: Int) -> Text {
   written = @entries(at).map(entry => entry.0)
-  marks = @marks.map(mark => "{mark.text}{@gap.text}").join("")
+  var marks = @marks.map(mark => mark.text).join(@gap.text)
+  if @marks.last() is some(last) and not (@is_tight and last is :dot | :bracket) {
+    marks.add(@gap.text)
+  }
+
   var text = "{@gap.text}{marks}{if @is_names { "Names: " } else { "" }}"
   for place, (_, bracket) in @bracketed {
     text.add("{written[place]} {bracket.text}{bracket.separator}")
@@ -199,6 +205,7 @@ test "a word is taught only if the heading above it begins a lesson" (headings: 
   word = Words {
     marks: [],
     gap: :space,
+    is_tight: false,
     is_names: false,
     bracketed: [],
     terms: [[:a]],
@@ -300,4 +307,14 @@ test "however a heading is numbered, its words are in its own lesson or are flag
   lists = read_word_lists(text)
   expect lists.course.words.get("talo")?.lesson == if is_clear { some(2) } else { none }
   expect lists.problems.is_empty() == is_clear and lists.course.phrases.is_empty()
+}
+
+test "a number that touches a word is a list mark, unless that word is a numeral" {
+  mark = each("1.", "12)")
+  word = each("fale", "Āiga", "ʻai", "'ai", "‘ai", "e", "DVD", "3D")
+  expect taught_by("Lesson 1\n{mark}{word} = meaning") == [(1, word, "meaning")]
+  for numeral in ["5", "50", "５", "½", "Ⅷ"] {
+    taught = taught_by("Lesson 1\n{mark}{numeral} = meaning")
+    expect taught.any(it => it.1.starts_with("1"))
+  }
 }
