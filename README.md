@@ -13,8 +13,8 @@ and have mostly been tried in Chromium.
 The first three can put a sentence in a lesson too early.
 
 2. **Should a line that may hide a heading or more entries be flagged?** `Home`, `Mataupu Lua` and `Part 2 = Food` are
-   taught as entries, and the words under them join the lesson above. `tama (boy) teine (girl)` teaches only *tama*,
-   and `1.fale = house` teaches "1" too. Flagging such lines would also flag some good ones.
+   taught as entries, and the words under them join the lesson above. `tama (boy) teine (girl)` teaches only *tama*.
+   Flagging such lines would also flag some good ones.
 3. **Should an apostrophe by itself, or a raised number, hold a sentence back?** *' ai* is read as *ai*, and *tama²* as
    *tama*. Otherwise closing quotation marks and footnotes would be untaught words.
 6. **Should a sentence that no longer fits keep its place?** It does, so a lesson can show "3 of 4" and be full. The
@@ -67,7 +67,8 @@ Meanwhile, the sets and the queue go by the lines that could be read, and all el
 - **More than one "="** gets a line flagged and left out. The lines after it count as usual.
 - **List marks** are no part of an entry, when they begin a line and a space or tab follows. There may be several. They
   are "-", "*" and "•", and on a line with "=", a number, a letter or a Roman numeral with "." or ")" after it. So
-  `2. Food` and `A. Home` are flagged as possible headings.
+  `2. Food` and `A. Home` are flagged as possible headings. On a line with "=", digits with "." or ")" need no space
+  if a word that isn't a numeral follows at once. So `1.fale = house` teaches only *fale*, but the 1 in `1.5` is no mark.
 
 ## How a paste is read
 

@@ -7,6 +7,7 @@
 import unicode
 import ./course { Course, Entry, Lesson }
 import ./pieces { is_stop, pieces_of, words_of }
+import ./spelling { spelling_of }
 
 pub type Trouble =
   | unclear_heading
@@ -381,9 +382,30 @@ fn without_list_marks(line: Str) -> Str {
   var item = line
   loop {
     (mark, rest) = unicode.split_prefix_where(item, c => not c.is_space())
-    if not (mark is "-" | "*" | "•" or (is_entry and is_numbered(item))) { return item }
-    item = unicode.trim(rest)
+    if mark is "-" | "*" | "•" or (is_entry and is_numbered(item)) {
+      item = unicode.trim(rest)
+    } else if is_entry and after_touching_number(item) is some(after) {
+      item = after
+    } else {
+      return item
+    }
   }
+}
+
+// What follows the number in "1.fale" or "2)ʻai". In "1.5", the number is part of the entry.
+fn after_touching_number(line: Str) -> Str? {
+  (digits, rest) = unicode.split_prefix_where(line, c => c.is_digit())
+  if digits.is_empty() { return none }
+  after = try (rest.strip_prefix(".") else rest.strip_prefix(")"))
+  pieces = pieces_of(after)
+  first = try pieces.first()
+  if first.position is none or is_numeral(first.text) { none } else { after }
+}
+
+fn is_numeral(word: Str) -> Bool {
+  spelling_of(word)
+    .char_list()
+    .all(c => unicode.category(c) is :decimal_number | :letter_number | :other_number)
 }
 
 // Whether a line begins as in "12. fale", "e) fale" or "iii. fale".
