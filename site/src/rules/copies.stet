@@ -1,6 +1,6 @@
 // Tells when two sentences are the same one to a learner.
 import ./board { Board, Card }
-import ./placement { Use }
+import ./placement { Use, joined_words_are_used_alike }
 
 // Copies are read as the same words and set phrases, in the same order.
 pub spec fn are_copies(a: Card, b: Card) -> Bool {
@@ -20,4 +20,14 @@ pub fn wording_of(card: Card) -> Wording {
 pub proof fn copies_share_a_wording(board: Board, a: Card, b: Card) {
   require board.cards.has(a) and board.cards.has(b)
   claim (wording_of(a) == wording_of(b)) == are_copies(a, b)
+
+  if wording_of(a) == wording_of(b) {
+    prove every at in 0..a.words.size {
+      wording_of(a)[at] == wording_of(b)[at]
+        and a.words[at].spelling == b.words[at].spelling
+        and a.reading.joins(at) == b.reading.joins(at)
+    }
+
+    joined_words_are_used_alike(board.course, a.words, a.reading, b.words, b.reading)
+  }
 }

@@ -20,7 +20,7 @@ pub data Course {
   // Single words and names are found by their spelling.
   words: Map<Text, Entry> = Map(),
   phrases: List<Entry> = [],
-}
+} where words.all((_, word) => word.spellings.size == 1)
 
 pub fn Course.has_lesson(self, number: Int) -> Bool {
   @lessons.any(lesson => lesson.number == number)

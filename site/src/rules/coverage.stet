@@ -1,6 +1,6 @@
 // Counts how often learners meet each word and set phrase, and says what one more example is worth.
 import ./board { Board, Card }
-import ./copies { Wording, are_copies, wording_of }
+import ./copies { Wording, are_copies, copies_share_a_wording, wording_of }
 import ./course { Entry }
 import ./desk { Target }
 
@@ -10,7 +10,7 @@ pub const comeback_points = 2
 pub type Coverage {
   // For each entry, this has the lesson of every placed sentence that uses it.
   met_in: Map<Entry, List<Int>>,
-  examples: Map<Entry, Int>,
+  examples: Map<Entry, Size>,
   // For each placed sentence, this has the earliest lesson that has it or a copy.
   first_placed: Map<Wording, Int>,
   pub readonly examples_per_word: Target,
@@ -70,14 +70,32 @@ pub fn Coverage.new(board: Board, examples_per_word: Target) -> Coverage {
     is_first_with_copy(board.cards, card, result.lesson_with_copy(card))
   }
 
-  var met_in = Map<Entry, List<Int>>(), examples = Map<Entry, Int>()
+  var met_in = Map<Entry, List<Int>>(), examples = Map<Entry, Size>()
   var first_placed = Map<Wording, Int>()
   for done, card in board.cards {
     invariant every entry: Entry {
       lessons_in(met_in, entry) == meetings_of(board.cards[..done], entry)
     }
 
+    invariant every entry: Entry {
+      (examples.get(entry) else 0) == examples_before(board.cards, done, entry)
+    }
+
+    invariant every other in board.cards {
+      is_first_with_copy(board.cards[..done], other, first_placed.get(wording_of(other)))
+    }
+
     :placed(lesson) = card.standing else continue
+    prove every other in board.cards {
+      (wording_of(card) == wording_of(other)) == are_copies(card, other)
+    } by {
+      copies_share_a_wording(board, card, other)
+    }
+
+    prove first_placed.has(wording_of(card)) == any other in 0..done {
+      board.cards[other].standing is :placed(_) and are_copies(board.cards[other], card)
+    }
+
     entries = card.reading.practiced()
     add_meeting(edit met_in, entries, lesson)
     wording = wording_of(card)
@@ -85,7 +103,7 @@ pub fn Coverage.new(board: Board, examples_per_word: Target) -> Coverage {
       first_placed[wording] = min(first, lesson)
     } else {
       first_placed[wording] = lesson
-      for entry in entries { examples.increment(entry) }
+      add_example(edit examples, entries)
     }
   }
 
@@ -102,9 +120,17 @@ fn add_meeting(edit met_in: Map<Entry, List<Int>>, entries: [Entry], lesson: Int
   for entry in entries { met_in.get_or_insert(entry, []).push(lesson) }
 }
 
+fn add_example(edit examples: Map<Entry, Size>, entries: [Entry]) {
+  claim every entry: Entry {
+    (examples.get(entry) else 0) == ((old examples).get(entry) else 0) + entries.count_of(entry)
+  }
+
+  for entry in entries { examples.get_or_insert(entry, 0) += 1 }
+}
+
 pub fn Coverage.lesson_with_copy(self, card: Card) -> Int? { @first_placed.get(wording_of(card)) }
 
-pub data Tally { entry: Entry, met_in: List<Int>, examples: Int, wanted: Target }
+pub data Tally { entry: Entry, met_in: List<Int>, examples: Size, wanted: Target }
 
 pub fn Coverage.tally(self, entry: Entry) -> Tally {
   claim result.entry == entry and result.wanted == @examples_per_word

@@ -111,7 +111,8 @@ pub fn Desk.apply(edit self, change: Change) {
   // Nothing is remembered of a sentence but how it has read.
   claim every id, before in old @sentences {
     if @sentences.get(id) is some(after) {
-      every version in after.earlier { before.versions().has(version) }
+      after.earlier == before.earlier
+        or after.earlier == before.earlier + [(before.samoan, before.english)]
     }
   }
 
@@ -254,12 +255,21 @@ spec fn Desk.has_text(self, samoan: Text, english: Text) -> Bool {
 }
 
 spec fn Sentence.has_text(self, samoan: Text, english: Text) -> Bool {
-  any version in @versions() {
-    version.1 == english and (version.0 == samoan or @original == samoan)
+  (@english == english and (@original == samoan or @samoan == samoan)) or any version in @earlier {
+    version.1 == english and (@original == samoan or version.0 == samoan)
   }
 }
 
-fn Sentence.versions(self) -> List<(Text, Text)> { @earlier + [(@samoan, @english)] }
+fn Sentence.add_texts(self, edit seen: Set<(Text, Text)>) {
+  claim every text: (Text, Text) {
+    seen.has(text) == ((old seen).has(text) or @has_text(text.0, text.1))
+  }
+
+  for (samoan, english) in @earlier + [(@samoan, @english)] {
+    seen.add((@original, english))
+    seen.add((samoan, english))
+  }
+}
 
 // Leaves out what's already here, letter for letter, so that a growing list can be pasted again.
 pub fn Desk.unseen(self, pasted: [Submission]) -> List<Submission> {
@@ -274,10 +284,7 @@ pub fn Desk.unseen(self, pasted: [Submission]) -> List<Submission> {
     invariant every text in seen { @has_text(text.0, text.1) }
     invariant every id, it in @sentences { _rest.has(id) or is_seen(seen, it) }
 
-    for (samoan, english) in sentence.versions() {
-      seen.add((sentence.original, english))
-      seen.add((samoan, english))
-    }
+    sentence.add_texts(edit seen)
   }
 
   for submission in pasted {
@@ -292,8 +299,8 @@ pub fn Desk.unseen(self, pasted: [Submission]) -> List<Submission> {
 }
 
 spec fn is_seen(seen: Set<(Text, Text)>, sentence: Sentence) -> Bool {
-  every version in sentence.versions() {
-    seen.has(version) and seen.has((sentence.original, version.1))
+  every text: (Text, Text) {
+    if sentence.has_text(text.0, text.1) { seen.has(text) }
   }
 }
 

@@ -193,3 +193,32 @@ pub proof fn no_word_is_new(course: Course, words: [Word], lesson: Int) {
       }
   }
 }
+
+// Stops change what a sentence uses only by breaking up its set phrases.
+pub proof fn joined_words_are_used_alike(
+  course: Course,
+  a: [Word],
+  of_a: Reading,
+  b: [Word],
+  of_b: Reading,
+) {
+  require every use: Use { of_a.uses.has(use) == is_used(course, a, use) }
+  require every use: Use { of_b.uses.has(use) == is_used(course, b, use) }
+  require a.size == b.size and every at in 0..a.size {
+    a[at].spelling == b[at].spelling and of_a.joins(at) == of_b.joins(at)
+  }
+
+  claim every use: Use { of_a.uses.has(use) == of_b.uses.has(use) }
+
+  prove every at in 0..a.size {
+    if of_a.joins(at) { not a[at].follows_stop }
+  }
+
+  prove every at in 0..b.size {
+    if of_b.joins(at) { not b[at].follows_stop }
+  }
+
+  prove every phrase in course.phrases {
+    every start in 0..a.size { occurs(phrase, a, start) == occurs(phrase, b, start) }
+  }
+}

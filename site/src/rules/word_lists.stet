@@ -74,8 +74,8 @@ pub fn read_word_lists(text: Str) -> WordLists {
     result.course.has_lesson(number) == any kind in all_kinds { heads(kind, number) }
   }
 
-  // Every line that's left out is reported, once and in order, and no other is.
-  claim result.left_out == left_out_before(all_lines, all_kinds, all_lines.size)
+  // Every line that's left out is reported, and no other is.
+  claim are_left_out(all_lines, all_kinds, all_lines.size, result.left_out)
   claim result.left_out.is_empty() == not leaves_out_a_line(text)
 
   lines = text.lines()
@@ -83,6 +83,10 @@ pub fn read_word_lists(text: Str) -> WordLists {
   kinds = kinds_of(lines)
   (lessons, listed) = read_lines(lines, kinds, edit problems)
   left_out = problems.map(problem => problem.line)
+  prove if left_out.size > 0 {
+    left_out.has(left_out[0]) and is_left_out(lines, kinds, left_out[0] - 1)
+  }
+
   course = gather(lessons, listed, edit problems)
   WordLists {
     course,
@@ -121,8 +125,11 @@ spec fn is_left_out(lines: [Str], kinds: [Line], at: Int) -> Bool {
   }
 }
 
-spec fn left_out_before(lines: [Str], kinds: [Line], end: Int) -> [Int] {
-  range_list(1, end + 1).filter(line => is_left_out(lines, kinds, line - 1))
+// Whether these are the numbers of the lines that are left out above `end`, once each and in order.
+spec fn are_left_out(lines: [Str], kinds: [Line], end: Int, numbers: [Int]) -> Bool {
+  (every number in numbers { 1 <= number <= end })
+    and (every at in 0..end { numbers.has(at + 1) == is_left_out(lines, kinds, at) })
+    and every at in 1..numbers.size { numbers[at - 1] < numbers[at] }
 }
 
 pub spec fn leaves_out_a_line(text: Str) -> Bool {
@@ -137,7 +144,7 @@ fn read_lines(
   edit problems: List<Problem>,
 ) -> (List<Lesson>, List<(Int, Entry)>) {
   require lines.size == kinds.size and problems.is_empty()
-  claim problems.map(problem => problem.line) == left_out_before(lines, kinds, lines.size)
+  claim are_left_out(lines, kinds, lines.size, problems.map(problem => problem.line))
   claim every entry: Entry { lists(result.1, entry) == is_listed(lines, kinds, entry) }
   claim every number: Int {
     (any lesson in result.0 { lesson.number == number })
@@ -151,9 +158,15 @@ fn read_lines(
       lists(listed, entry) == any at in 0..index { is_on_line(lines, kinds, at, entry) }
     }
 
-    invariant problems.map(problem => problem.line) == left_out_before(lines, kinds, index)
+    invariant are_left_out(lines, kinds, index, problems.map(problem => problem.line))
 
     line = index + 1
+    spec before = problems.map(problem => problem.line)
+    prove if kind is :heading(lesson) and owners[index] is some(owner) {
+      is_in_lesson(kinds, index, owner) and owner == lesson.number
+    }
+
+    prove if kind is :heading(_) { is_left_out(lines, kinds, index) == (owners[index] is none) }
     match (kind, owners[index]) {
       (:blank | :unit(_), _) => {}
       (:heading(lesson), some(_)) => lessons.push(lesson)
@@ -171,8 +184,12 @@ fn read_lines(
         entries = entries_on(lines[index], lesson)
         if entries.is_empty() { problems.push(Problem { line, trouble: :no_word }) }
         add_entries(edit listed, line, entries)
+        prove if entries.size > 0 { is_on_line(lines, kinds, index, entries[0]) }
       }
     }
+
+    prove problems.map(problem => problem.line)
+      == if is_left_out(lines, kinds, index) { before + [line] } else { before }
   }
 
   (lessons, listed)
