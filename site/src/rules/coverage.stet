@@ -201,6 +201,41 @@ pub fn Tally.points(self, lesson: Int) -> Int {
   @missing() + if @comes_back_in(lesson) { comeback_points } else { 0 }
 }
 
+// The harm to rule out: a word passing for covered, when learners get just one sentence with it.
+pub proof fn one_sentence_is_one_example(
+  board: Board,
+  coverage: Coverage,
+  card: Card,
+  entry: Entry,
+) {
+  require coverage.counts(board)
+  require is_only_sentence_with(board.cards, card, entry) and board.cards.has(card)
+  require card.standing is :placed(_) and card.reading.practices(entry)
+  claim coverage.tally(entry).missing() == coverage.examples_per_word - 1
+
+  copies_count_once(board.cards, board.cards.size, card, entry)
+}
+
+spec fn is_only_sentence_with(cards: [Card], card: Card, entry: Entry) -> Bool {
+  every other in cards {
+    if other.standing is :placed(_) and other.reading.practices(entry) { are_copies(other, card) }
+  }
+}
+
+proof fn copies_count_once(cards: [Card], end: Int, card: Card, entry: Entry) {
+  require 0 <= end <= cards.size and is_only_sentence_with(cards, card, entry)
+  claim examples_before(cards, end, entry)
+    == if (any at in 0..end {
+      cards[at].standing is :placed(_) and cards[at].reading.practices(entry)
+    }) {
+      1
+    } else {
+      0
+    }
+
+  if end > 0 { copies_count_once(cards, end - 1, card, entry) }
+}
+
 // Another example of a word never makes the queue favor it more.
 pub proof fn examples_lower_points(before: Tally, after: Tally, added: Int, lesson: Int) {
   require after.entry == before.entry and after.wanted == before.wanted
