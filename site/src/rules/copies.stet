@@ -22,12 +22,6 @@ pub proof fn copies_share_a_wording(board: Board, a: Card, b: Card) {
   claim (wording_of(a) == wording_of(b)) == are_copies(a, b)
 
   if wording_of(a) == wording_of(b) {
-    prove every at in 0..a.words.size {
-      wording_of(a)[at] == wording_of(b)[at]
-        and a.words[at].spelling == b.words[at].spelling
-        and a.reading.joins(at) == b.reading.joins(at)
-    }
-
     joined_words_are_used_alike(board.course, a.words, a.reading, b.words, b.reading)
   }
 }

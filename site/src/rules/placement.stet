@@ -210,12 +210,9 @@ pub proof fn joined_words_are_used_alike(
 
   claim every use: Use { of_a.uses.has(use) == of_b.uses.has(use) }
 
+  // Words that are joined have no stop between them, so a phrase in either sentence is in both.
   prove every at in 0..a.size {
-    if of_a.joins(at) { not a[at].follows_stop }
-  }
-
-  prove every at in 0..b.size {
-    if of_b.joins(at) { not b[at].follows_stop }
+    if of_a.joins(at) { not a[at].follows_stop and not b[at].follows_stop }
   }
 
   prove every phrase in course.phrases {

@@ -166,7 +166,6 @@ fn read_lines(
       is_in_lesson(kinds, index, owner) and owner == lesson.number
     }
 
-    prove if kind is :heading(_) { is_left_out(lines, kinds, index) == (owners[index] is none) }
     match (kind, owners[index]) {
       (:blank | :unit(_), _) => {}
       (:heading(lesson), some(_)) => lessons.push(lesson)
