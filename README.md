@@ -10,15 +10,9 @@ and have mostly been tried in Chromium.
 
 ## Open questions for the owner
 
-The first three can put a sentence in a lesson too early.
-
-2. **Should a line that may hide a heading or more entries be flagged?** `Home`, `Mataupu Lua` and `Part 2 = Food` are
-   taught as entries, and the words under them join the lesson above. `tama (boy) teine (girl)` teaches only *tama*.
-   Flagging such lines would also flag some good ones.
-3. **Should an apostrophe by itself, or a raised number, hold a sentence back?** *' ai* is read as *ai*, and *tama²* as
-   *tama*. Otherwise closing quotation marks and footnotes would be untaught words.
-6. **Should a sentence that no longer fits keep its place?** It does, so a lesson can show "3 of 4" and be full. The
-   other way is to drop her acceptance.
+1. **Should a row with no Samoan be left out even when every line begins with an empty cell?** It is. Only the columns
+   that are empty on every line are skipped, so a sheet that starts in its second column still can't have its English
+   taken for Samoan. The cost is that a line with more tabs before it than the others is left out, and named.
 
 ## Using it
 
@@ -46,7 +40,8 @@ saved courses and backups too.
 
 **While any line is flagged, no sentence can be accepted,** since a line that's left out may have a set phrase. Only
 "listed twice" holds nothing up. Queue and Lesson sets say how many lines need mending, and lead to the first.
-Meanwhile, the sets and the queue go by the lines that could be read, and all else works as usual.
+Meanwhile, the sets and the queue go by the lines that could be read, and all else works as usual. So a sentence that
+was accepted before stays in its set, unless those lines don't support it there.
 
 - **Lessons** may come in any order, but a number heads only one. A later heading with the same number is
   flagged, and its words are flagged and left out.
@@ -60,10 +55,13 @@ Meanwhile, the sets and the queue go by the lines that could be read, and all el
   possible heading if a word before its meaning has a digit, or ends in a letter other than a, e, i, o or u, long or
   short. A glottal stop counts as such a letter. That line ends the lesson too, so write `DVD = disc` to teach such a
   word. A label before an entry, as in `Phrases: fale maʻi = hospital`, is flagged in the same way. The limit is that
-  `Home` and `Food = Meaʻai` still pass for words, so look over the lessons that are shown beside the lists.
+  `Home`, `Mataupu Lua`, `Food = Meaʻai` and `Part 2 = Food` aren't flagged. They're taught as entries, and the words
+  under them join the lesson above, so look over the lessons that are shown beside the lists.
 - **Meanings.** If a meaning is in round brackets and a comma or a semicolon follows it, the line goes on with more
   entries, as in `tama (boy), teine (girl, daughter), fale`. Any other meaning runs to the end of the line. Words that
-  come together before a meaning share it, as in `ʻioe, ia (yes)`.
+  come together before a meaning share it, as in `ʻioe, ia (yes)`. So `tama (boy) teine (girl)` teaches only *tama*,
+  and isn't flagged.
+- **A set phrase has to be listed without its commas,** since those separate entries.
 - **More than one "="** gets a line flagged and left out. The lines after it count as usual.
 - **List marks** are no part of an entry, when they begin a line and a space or tab follows. There may be several. They
   are "-", "*" and "•", and on a line with "=", a number, a letter or a Roman numeral with "." or ")" after it. So
@@ -76,7 +74,7 @@ Meanwhile, the sets and the queue go by the lines that could be read, and all el
   cell. It closes at a `"` before a tab or a line's end, and each `"` inside it is doubled. It's read without the
   spreadsheet's added quotation marks, and with a space for each line break. All other quotation marks stay as written.
 - **A line with text but an empty first cell** is left out, and the dialog gives its number. That goes for "|" as well
-  as tabs. A column that's empty on every line is skipped first, if it comes before the Samoan.
+  as tabs. If every line begins with an empty cell, that's skipped first.
 - **A line that's here already** is left out: one that a sentence here came from, or whose Samoan and English a sentence
   has ever had, letter for letter. So corrections don't bring a line back, and deleting its sentence does. In a course
   that was saved before the page kept earlier English, the English that was saved counts as what was pasted.
@@ -94,7 +92,8 @@ Meanwhile, the sets and the queue go by the lines that could be read, and all el
 - **One spelling with two meanings counts from the first lesson that lists it,** since the page can't tell them
   apart. The reviewer can choose a later lesson for the sentence.
 - **Names need teaching,** on a `Names:` line, but they need no examples. Numerals need teaching too, as do
-  fractions such as ½. A raised or circled number is taken for a footnote or a list mark, and passed over.
+  fractions such as ½. A raised or circled number is taken for a footnote or a list mark, and passed over, so *tama²*
+  is read as *tama*.
 
 ## The rules that it keeps
 
@@ -112,6 +111,9 @@ site/src/rules. That the page passes them the right values, and draws what they 
 - Proved: the lines that belong to a lesson are exactly those from the first heading with its number up to the next
   heading, unit or possible heading. Every entry of the course was read from a line of the lesson that it counts
   from. None that's read there is lost, and one that's listed twice counts from the earlier lesson.
+- Proved: no change accepts a sentence while a line is left out. That's a possible heading, a heading whose number is
+  taken, or a line of words from which no entry is read. The lines to mend are exactly those, in order. Undo and backups
+  bring back a course as it was, with its acceptances, whatever its lists.
 - Only tested: telling what sort each line is, splitting it into entries and meanings, and the warnings. So is which
   signs end a word, and which are stops. Generated word lists and courses are compared with plain models.
 
@@ -140,9 +142,15 @@ site/src/rules. That the page passes them the right values, and draws what they 
   Only tested: that it keeps the capitals that were written.
 - Proved, on Stet's experimental model of a page: `replace_desk`, by which backups, the sample and starting over
   replace the whole course, is called only after she says yes. What they put there is only tested, as is Undo.
-- Only tested: splitting pasted lines, which drops the spaces at their ends, the dialog for corrections, and what's
-  drawn, copied and downloaded. So is adding a word from a sentence, which adds one line to the word lists and leaves
-  the rest as they are.
+- Only tested: splitting a paste, which drops the spaces at the ends of cells and joins a cell's lines, the dialog for
+  corrections, and what's drawn, copied and downloaded. So is adding a word from a sentence, which adds one line to the
+  word lists and leaves the rest as they are.
+
+**Pasting the same list again adds nothing, unless one of its sentences has been deleted.**
+
+- Proved: after a paste, each line that was read from it is here. It stays here through every change but deleting its
+  sentence, and pasting only what's here changes nothing. Only tested: that this lasts through a reload, and that older
+  backups open.
 
 **The queue favors neglected words.** Each word or set phrase earns a sentence a point for every example that it
 still needs, and 2 more if this would be the first time that it came back in a later lesson. An example is a
@@ -155,15 +163,17 @@ A waiting copy of a sentence in a set earns no points, and its row names the ear
 
 - Proved: the queue has every waiting sentence once. First come those that no longer fit their lessons, then those
   that are ready, those with no room and those with untaught words, and each group is in order of points.
-- Proved: a sentence is offered the earliest lesson that supports it and has room. Its points there, and the count of
-  examples, follow the rule above. Another example of a word never raises its points.
+- Proved: a sentence is offered the earliest lesson that supports it and has room. Its points there, the count of
+  examples, and the earliest lesson with a copy follow the rules above. Another example of a word never raises its points.
+- Proved: if the sets have a word in just one sentence and its copies, that word has one example.
 - Proved: every word and set phrase is tallied, and is wanted for just as long as some lesson would give points for it.
 - Only tested: the order of sentences with equal points, the filters, and the order and text of the words wanted.
 
 **A full lesson takes no more.**
 
-- Proved: no change adds a sentence to a lesson that's full, and any other decision is taken. A set never has more
-  sentences than were accepted for it. So only making lessons smaller leaves one with too many, and that removes nothing.
+- Proved: no change adds a sentence to a lesson that's full, and any other decision is taken, apart from accepting
+  while a line is left out. A set never has more sentences than were accepted for it. So only making lessons smaller
+  leaves one with too many, and that removes nothing.
 - Where the proof stops: Undo and backups bring back a course as it was, even if a lesson had too many.
 
 Generated sessions are played on the rules and on a plain model, and their sets and queues compared after each step.
@@ -174,7 +184,7 @@ on its storage, so if two tabs save within a few milliseconds, one change may be
 ## Smaller rules
 
 - A sentence that no longer fits its lesson keeps its place there until the reviewer deals with it, since it goes
-  back by itself if the word lists are mended.
+  back by itself as soon as the word lists support it. So a lesson can show "3 of 4" and be full.
 - A spelling can be confirmed everywhere only if the course doesn't have it, and that lapses if the course adds it.
 - When a word is added from a sentence, a meaning with one "=" in it is written after a "|", and one with more is refused.
 - If a tab has missed another's save, her next change there is refused, and she's told and shown the course as it is.

@@ -197,6 +197,17 @@ expect listing("Lesson 1\n-ga = ending\n2)leai = no") == ["1 word -ga=ending", "
 expect listing("Lesson 1\nʻioe, ia (yes), leai (no),")
   == ["1 word ʻioe=(yes)", "1 word ia=(yes)", "1 word leai=(no)"]
 
+test "lines that only may hide a heading or more entries aren't flagged" {
+  text = "Lesson 1\nHome\nMataupu Lua\nPart 2 = Food\ntama (boy) teine (girl)"
+  expect flagged(text) == []
+    and listing(text) == [
+      "1 word Home=",
+      "1 word tama=(boy) teine (girl)",
+      "1 phrase Mataupu Lua=",
+      "1 phrase Part 2=Food",
+    ]
+}
+
 expect listing("Lesson 1\nalu/ō = go") == ["1 word alu=go", "1 word ō=go"]
 
 expect troubles("fale\nLesson 1\n= house") == [(1, :no_lesson), (3, :no_word)]
