@@ -8,12 +8,6 @@ and have mostly been tried in Chromium.
     stet run        # serves it at http://127.0.0.1:8080
     stet release    # writes the site to site/dist
 
-## Open questions for the owner
-
-1. **Should a row with no Samoan be left out even when every line begins with an empty cell?** It is. Only the columns
-   that are empty on every line are skipped, so a sheet that starts in its second column still can't have its English
-   taken for Samoan. The cost is that a line with more tabs before it than the others is left out, and named.
-
 ## Using it
 
 It opens on a sample course, which no fluent speaker has checked. Choose **Start your own**, and then:
@@ -28,7 +22,8 @@ It opens on a sample course, which no fluent speaker has checked. Choose **Start
 
 2. **Add sentences**, one to a line, as `Samoan | English | volunteer` or from a spreadsheet. Only the Samoan is needed.
 3. Work down the **Queue**. Accept a sentence, return it with a note, or select a word to confirm its
-   spelling, correct it or add it to a lesson. There's Undo, and `?` lists the keys.
+   spelling, correct it or add it to a lesson. Once the lessons fill, swap better sentences in. There's Undo, and `?`
+   lists the keys.
 4. Take away the **Lesson sets**, the **Words wanted**, and the **Returned** notes for each volunteer.
    **Course** saves and opens backups.
 
@@ -74,7 +69,8 @@ was accepted before stays in its set, unless those lines don't support it there.
   cell. It closes at a `"` before a tab or a line's end, and each `"` inside it is doubled. It's read without the
   spreadsheet's added quotation marks, and with a space for each line break. All other quotation marks stay as written.
 - **A line with text but an empty first cell** is left out, and the dialog gives its number. That goes for "|" as well
-  as tabs. If every line begins with an empty cell, that's skipped first.
+  as tabs. Only the columns that are empty on every line are skipped first, so a sheet that starts in its second column
+  can't have its English taken for Samoan. A line with more tabs before it than the others is left out, and named.
 - **A line that's here already** is left out: one that a sentence here came from, or whose Samoan and English a sentence
   has ever had, letter for letter. So corrections don't bring a line back, and deleting its sentence does. In a course
   that was saved before the page kept earlier English, the English that was saved counts as what was pasted.
@@ -94,6 +90,27 @@ was accepted before stays in its set, unless those lines don't support it there.
 - **Names need teaching,** on a `Names:` line, but they need no examples. Numerals need teaching too, as do
   fractions such as ½. A raised or circled number is taken for a footnote or a list mark, and passed over, so *tama²*
   is read as *tama*.
+
+## Swaps and pins
+
+Each word or set phrase, but no name, has a *need*. That's 1 if it lacks one example, 1+2 if it lacks two, and so on,
+and 2 more if the course has a later lesson but no later set uses it. A *swap* puts a waiting sentence in the place of
+one in a full lesson, which is then waiting again, with its corrections and confirmed spellings. The swap's *gain* is
+how far it lowers the total need.
+
+- **Offers.** A sentence that has no room is offered its best swap, if that gains 1 or more and it's no copy of a
+  sentence in a set. Ties go to the earliest lesson, and then to the sentence that's listed last in that set. These
+  rows come after the ready ones, greatest gain first.
+- **Choosing another.** For any waiting sentence, choose a full lesson that supports it, and then a sentence to take out,
+  whatever the gain. The best one in that lesson is chosen to begin with. Accept is off while a full lesson is chosen.
+- **Swap,** or the key `s`, makes the swap that's shown, as one step of Undo. While a line of the word lists is flagged,
+  offers still show, but no swap can be made.
+- **A sentence that no longer fits** takes no part in a swap, and keeps its place. A lesson with too many sentences can
+  have swaps.
+- **Pins.** Under Lesson sets, pin a sentence or a whole set, and no swap takes it out. A pin ends when its sentence is
+  taken out, corrected, returned or accepted elsewhere. It lasts while the sentence no longer fits, and **Pin all** and
+  **Unpin all** pass over such a sentence, since it isn't in the set. Pins are saved, in backups too, and learners
+  never see them.
 
 ## The rules that it keeps
 
