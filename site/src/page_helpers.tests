@@ -18,4 +18,9 @@ pub fn under_review(tab: BrowserTab) -> Text { tab.texts(css(".written")).join("
 
 pub fn lesson_sizes(tab: BrowserTab) -> List<Text> { tab.texts(css(".tile .fill")) }
 
+// The pinned sentences, on the screen of lesson sets.
+pub fn pinned(tab: BrowserTab) -> List<Text> {
+  tab.texts(css(".sheet li:has(.pin[aria-pressed=true]) .samoan"))
+}
+
 pub fn go_to(tab: BrowserTab, screen: Str) { tab.click(css("[role=tab]", showing: screen)) }

@@ -56,6 +56,8 @@ type Deed =
   | withdraw
   | add
   | take_out
+  | pin
+  | pin_all
   | reopen
   | resize
   | want_more
@@ -90,7 +92,7 @@ fn Deed.begin(self, tab: BrowserTab) {
       tab.click("Add sentences")
       tab.paste("Sentences", "Le sami.")
     }
-    :take_out | :resize => go_to(tab, "Lesson sets")
+    :take_out | :pin | :pin_all | :resize => go_to(tab, "Lesson sets")
     :reopen => go_to(tab, "Returned")
     :want_more => go_to(tab, "Words")
     :withdraw | :type_lists => go_to(tab, "Word lists")
@@ -111,6 +113,8 @@ fn Deed.finish(self, tab: BrowserTab) {
     :withdraw => tab.click("Withdraw sāmi")
     :add => tab.click("Add 1 sentence")
     :take_out => tab.click("Take out Le teine.")
+    :pin => tab.click("Pin Le teine.")
+    :pin_all => tab.click("Pin all of Lesson 1")
     :reopen => tab.click("Reopen Sina.")
     :resize | :want_more => {
       tab.type(css("input[type=number]"), "5")

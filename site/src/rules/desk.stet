@@ -18,6 +18,8 @@ pub data Sentence is Json {
   confirmed: Map<Int, Text> = Map(),
   // The Samoan and the English before each correction. A pasted line may have matched any of them.
   earlier: List<(Text, Text)> = [],
+  // It's already printed or recorded, so no swap may take it out.
+  is_pinned: Bool = false,
 }
 
 pub type Target = Int where 1 <= it <= 999, "Choose a number from 1 to 999."
@@ -32,6 +34,7 @@ pub type Desk {
   next_id: Int = 1,
 }
   claim every id, _ in @sentences { id < @next_id }
+  claim every _, it in @sentences { not it.is_pinned or it.decision is :accepted(_) }
 
 pub Desk is Json
 
@@ -50,6 +53,7 @@ pub type Change =
   | add(List<Submission>)
   | remove(id: Int)
   | decide(id: Int, decision: Decision)
+  | pin(id: Int, is_pinned: Bool)
   | correct(id: Int, samoan: Text, english: Text)
   | confirm_here(id: Int, position: Int, taught: Text?)
   | confirm_everywhere(written: Text, taught: Text?)
@@ -191,6 +195,16 @@ pub fn Desk.apply(edit self, change: Change) {
     }
   }
 
+  // Only she pins or unpins an accepted sentence, and its pin lasts as long as that acceptance.
+  claim every id, before in old @sentences {
+    if @sentences.get(id) is some(after) {
+      after.is_pinned == match change {
+        :pin(pinned, is_pinned) if pinned == id => is_pinned and before.decision is :accepted(_)
+        else => before.is_pinned and after.decision == before.decision
+      }
+    }
+  }
+
   match change {
     :add(pasted) => @add(pasted)
     :remove(id) => @sentences.retain((other, _) => other != id)
@@ -198,7 +212,10 @@ pub fn Desk.apply(edit self, change: Change) {
     // A line that's left out may have a set phrase that the sentence would come before.
     :decide(_, :accepted(_)) if not read_word_lists(@word_lists).left_out.is_empty() => {}
     :decide(id, decision) => if edit @sentences.get(id) is some(sentence) {
-      sentence.decision = decision
+      sentence.decide(decision)
+    }
+    :pin(id, is_pinned) => if edit @sentences.get(id) is some(sentence) {
+      sentence.is_pinned = is_pinned and sentence.decision is :accepted(_)
     }
     :correct(id, samoan, english) => if edit @sentences.get(id) is some(sentence) {
       sentence.correct(samoan, english)
@@ -221,6 +238,7 @@ fn fresh(submission: Submission) -> Sentence {
   claim result.samoan == submission.samoan and result.original == submission.samoan
   claim result.english == submission.english and result.volunteer == submission.volunteer
   claim result.decision == :waiting and result.confirmed.is_empty() and result.earlier.is_empty()
+  claim not result.is_pinned
 
   Submission { samoan, english, volunteer } = submission
   Sentence { original: samoan, samoan, english, volunteer }
@@ -314,6 +332,11 @@ spec fn is_same_word(before: Str, after: Str, at: Int) -> Bool {
   was.size == now.size and was.get(at) == now.get(at)
 }
 
+fn Sentence.decide(edit self, decision: Decision) {
+  if decision != @decision { @is_pinned = false }
+  @decision = decision
+}
+
 // A corrected sentence has to be accepted afresh. A confirmation stays only if its word is where it
 // was, since it could otherwise pass to a word that the reviewer never looked at.
 fn Sentence.correct(edit self, samoan: Str, english: Str) {
@@ -325,5 +348,5 @@ fn Sentence.correct(edit self, samoan: Str, english: Str) {
   if samoan != @samoan or english != @english { @earlier.push((@samoan, @english)) }
   @samoan = samoan
   @english = english
-  @decision = :waiting
+  @decide(:waiting)
 }

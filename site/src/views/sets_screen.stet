@@ -3,6 +3,7 @@ import icons { Icon }
 import ../review
 import ../rules/board { Card }
 import ../rules/course { Lesson }
+import ../rules/desk { Change }
 import ../rules/glosses { confirmed_spellings }
 import ../rules/reports { all_lessons_text, lesson_text }
 import ../state
@@ -67,6 +68,7 @@ view LessonSet(lesson: Lesson) {
         "Copy"
       </CopyButton>
     </header>
+    if not @cards.is_empty() { <SetPins lesson={lesson.number} cards={@cards}/> }
     <ol tabindex="-1">
       for card in @cards { <Placed card={card}/> }
       if @cards.is_empty() { <li class="muted">"No sentences yet."</li> }
@@ -77,6 +79,34 @@ view LessonSet(lesson: Lesson) {
       </p>
     }
   </section>
+}
+
+view SetPins(lesson: Int, cards: [Card]) {
+  live pinned = cards.count(card => card.sentence.is_pinned)
+
+  fn pin_all(is_pinned: Bool) {
+    state.apply(cards.map(card => Change.pin(card.id, is_pinned)))
+  }
+
+  <div class="pins">
+    <small class="muted">"{@pinned} pinned"</small>
+    <button
+      class="ghost small"
+      aria-label="Pin all of Lesson {lesson}"
+      disabled={@pinned == cards.size}
+      on.click={pin_all(true)}
+    >
+      "Pin all"
+    </button>
+    <button
+      class="ghost small"
+      aria-label="Unpin all of Lesson {lesson}"
+      disabled={@pinned == 0}
+      on.click={pin_all(false)}
+    >
+      "Unpin all"
+    </button>
+  </div>
 }
 
 view Placed(card: Card) {
@@ -93,6 +123,17 @@ view Placed(card: Card) {
         <small class="aside muted">"Only example of {@only_here.join(", ")}"</small>
       }
     </div>
+    <button
+      class="ghost small icon pin"
+      aria-label="Pin {card.sentence.samoan}"
+      aria-pressed={card.sentence.is_pinned}
+      data-tip={
+        if card.sentence.is_pinned { "Unpin it" } else { "Pin it, so that no swap takes it out" }
+      }
+      on.click={state.apply([:pin(card.id, not card.sentence.is_pinned)])}
+    >
+      <Icon name={icons.pin}/>
+    </button>
     <button
       class="ghost small"
       aria-label="Take out {card.sentence.samoan}"

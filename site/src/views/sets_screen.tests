@@ -1,5 +1,5 @@
-import test_tabs { css }
-import ../page_helpers { go_to, open_with, queued }
+import test_tabs { css, open_tab, wait }
+import ../page_helpers { go_to, open_with, pinned, queued }
 import ../rules/desk { Change }
 
 with test_tabs
@@ -100,4 +100,55 @@ test "learners get the reviewer's correction" {
   go_to(tab, "Lesson sets")
   tab.click("Copy Lesson 2")
   expect tab.copied() == "Lesson 2: Home\n1. Le fale."
+}
+
+test "she pins and unpins a sentence or a whole set, each as one step of Undo" {
+  tab = open_with(pasted, changes)
+  go_to(tab, "Lesson sets")
+  expect pinned(tab) == [] and tab.is_disabled("Unpin all of Lesson 1")
+  tab.click("Pin all of Lesson 1")
+  expect pinned(tab) == ["Le tama.", "Le teine, le tama."]
+  expect tab.texts(css(".pins small")) == ["2 pinned", "0 pinned"]
+  tab.click("Undo")
+  expect pinned(tab) == [] and tab.is_disabled("Undo")
+
+  tab.click("Redo")
+  tab.click("Pin Le tama.")
+  tab.click(css("[aria-label*='Pin Le  Fāle']"))
+  expect pinned(tab) == ["Le teine, le tama.", "Le Fāle ma'i!"]
+  tab.click("Unpin all of Lesson 1")
+  expect pinned(tab) == ["Le Fāle ma'i!"]
+}
+
+test "pins are saved, in backups too, and aren't printed, copied or downloaded" {
+  tab = open_with(pasted, changes)
+  go_to(tab, "Lesson sets")
+  tab.click("Download all")
+  tab.set_printing(true)
+  printed = tab.screen()
+  tab.set_printing(false)
+
+  tab.click("Pin Le tama.")
+  tab.reload()
+  go_to(tab, "Lesson sets")
+  expect pinned(tab) == ["Le tama."]
+  tab.click("Copy Lesson 1")
+  expect tab.copied()
+    == "Lesson 1: People\n1. Le tama.\n   The boy.\n2. Le teine, le tama.\n   The girl, the boy."
+  tab.click("Download all")
+  expect tab.downloads()[1].text() == tab.downloads()[0].text()
+  wait(10s)
+  tab.set_printing(true)
+  expect tab.screen() == printed and not tab.is_visible("Pin Le tama.")
+  tab.set_printing(false)
+
+  tab.click("Course")
+  tab.click("Save a backup")
+  other = open_tab("/", browser: "laptop")
+  other.add_file("backup.json", "application/json", tab.downloads()[2].body)
+  other.click("Course")
+  other.type(css("input[type=file]"), "backup.json")
+  other.click("Replace them")
+  go_to(other, "Lesson sets")
+  expect pinned(other) == ["Le tama."]
 }

@@ -42,6 +42,7 @@ pub view Workbench(offer: Offer) {
     if @card.standing is :slipped(lesson) {
       <p class="alert warning">
         "You accepted this for Lesson {lesson}, but it no longer fits there."
+        if @sentence.is_pinned { " It’s pinned, and still will be if it goes back by itself." }
       </p>
     }
     <section class="placing">
