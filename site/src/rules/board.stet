@@ -136,6 +136,12 @@ fn card_for(course: Course, everywhere: Map<Text, Text>, id: Int, sentence: Sent
   Card { id, sentence, pieces, written, words, reading, standing }
 }
 
+// Whether a lesson supports one of the desk's sentences, without reading all the others.
+pub fn fits(course: Course, desk: Desk, sentence: Sentence, lesson: Int) -> Bool {
+  words = as_confirmed(course, desk.confirmed, sentence.confirmed, words_of(pieces_of(sentence.samoan)))
+  course.has_lesson(lesson) and read_sentence(course, words).allows(lesson)
+}
+
 fn as_confirmed(
   course: Course,
   everywhere: Map<Text, Text>,

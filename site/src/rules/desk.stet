@@ -1,6 +1,7 @@
 // All that the reviewer has pasted and decided. This is what's saved, and the rest is worked out
 // from it.
 import json { Json }
+import ./board { fits }
 import ./pieces { pieces_of, words_of }
 import ./submissions { Submission }
 import ./word_lists { leaves_out_a_line, read_word_lists }
@@ -48,11 +49,26 @@ pub fn Desk.places_taken(self, lesson: Int) -> Int {
   @sentences.count((_, sentence) => sentence.decision == :accepted(lesson))
 }
 
+// Whether a waiting sentence may take the place of an unpinned one in a full lesson. The lesson has
+// to support them both.
+fn Desk.allows_swap(self, incoming: Int, outgoing: Int) -> Bool {
+  coming = @sentences.get(incoming) else return false
+  going = @sentences.get(outgoing) else return false
+  :accepted(lesson) = going.decision else return false
+  if coming.decision != :waiting or going.is_pinned { return false }
+  if @places_taken(lesson) < @sentences_per_lesson { return false }
+  lists = read_word_lists(@word_lists)
+  lists.left_out.is_empty()
+    and fits(lists.course, self, coming, lesson)
+    and fits(lists.course, self, going, lesson)
+}
+
 // Each of these is something that the reviewer does. The page makes none of them by itself.
 pub type Change =
   | add(List<Submission>)
   | remove(id: Int)
   | decide(id: Int, decision: Decision)
+  | swap(incoming: Int, outgoing: Int)
   | pin(id: Int, is_pinned: Bool)
   | correct(id: Int, samoan: Text, english: Text)
   | confirm_here(id: Int, position: Int, taught: Text?)
@@ -190,9 +206,37 @@ pub fn Desk.apply(edit self, change: Change) {
         :decide(_, :accepted(_)) if leaves_out_a_line(old @word_lists) => before.decision
         :decide(decided, decision) if decided == id => decision
         :correct(corrected, _, _) if corrected == id => Decision.waiting
+        :swap(incoming, outgoing) if (old self).allows_swap(incoming, outgoing) => if id
+            == incoming {
+          (old @sentences)[outgoing].decision
+        } else if id == outgoing {
+          Decision.waiting
+        } else {
+          before.decision
+        }
         else => before.decision
       }
     }
+  }
+
+  // A swap happens whole or not at all, and changes nothing but its two sentences' decisions.
+  claim if change is :swap(incoming, outgoing) {
+    if (old self).allows_swap(incoming, outgoing) {
+      is_swapped(old self, self, incoming, outgoing)
+    } else {
+      identical(self, old self)
+    }
+  }
+
+  // A swap never takes out a pinned sentence, and never changes how many places are taken.
+  claim if change is :swap(_, _) {
+    every id, before in old @sentences {
+      if before.is_pinned { @sentences.get(id) == before }
+    }
+  }
+
+  claim if change is :swap(_, _) {
+    every lesson: Int { @places_taken(lesson) == (old self).places_taken(lesson) }
   }
 
   // Only she pins or unpins an accepted sentence, and its pin lasts as long as that acceptance.
@@ -214,6 +258,7 @@ pub fn Desk.apply(edit self, change: Change) {
     :decide(id, decision) => if edit @sentences.get(id) is some(sentence) {
       sentence.decide(decision)
     }
+    :swap(incoming, outgoing) => if @allows_swap(incoming, outgoing) { @swap(incoming, outgoing) }
     :pin(id, is_pinned) => if edit @sentences.get(id) is some(sentence) {
       sentence.is_pinned = is_pinned and sentence.decision is :accepted(_)
     }
@@ -228,6 +273,27 @@ pub fn Desk.apply(edit self, change: Change) {
     :set_sentences_per_lesson(count) => @sentences_per_lesson = count
     :set_examples_per_word(count) => @examples_per_word = count
   }
+}
+
+spec fn is_swapped(before: Desk, after: Desk, incoming: Int, outgoing: Int) -> Bool {
+  identical(after, Desk { ..before, sentences: after.sentences })
+    and after.sentences.keys() == before.sentences.keys()
+    and every id, sentence in before.sentences {
+      decision = if id == incoming {
+        before.sentences[outgoing].decision
+      } else if id == outgoing {
+        Decision.waiting
+      } else {
+        sentence.decision
+      }
+
+      identical(after.sentences[id], Sentence { ..sentence, decision })
+    }
+}
+
+fn Desk.swap(edit self, incoming: Int, outgoing: Int) {
+  @sentences[incoming].decision = @sentences[outgoing].decision
+  @sentences[outgoing].decision = :waiting
 }
 
 fn set_or_remove<K: Key + Copy + Owned>(edit confirmed: Map<K, Text>, key: K, taught: Text?) {

@@ -21,6 +21,8 @@ type Step =
   | accept(Place)
   | force(Place, Lesson)
   | reopen(Place)
+  | swap(Place, Place)
+  | pin(Place, Bool)
   | correct(Place, Word)
   | confirm(Place, Word)
   | move(Word, Lesson?)
@@ -28,7 +30,14 @@ type Step =
 
 type Steps = List<Step> where it.size <= 12
 
-type Row { first: Word, second: Word, confirmed: Word? = none, accepted: Int? = none }
+type Row {
+  first: Word,
+  second: Word,
+  confirmed: Word? = none,
+  accepted: Int? = none,
+  is_pinned: Bool = false,
+}
+
 type Model { taught: List<Int?>, rows: List<Row>, capacity: Int }
 
 const examples_wanted = 2
@@ -53,6 +62,17 @@ fn Model.has_room(self, lesson: Int) -> Bool {
 
 fn Model.offered(self, row: Row) -> Int? {
   [1, 2, 3].first_where(lesson => @supports(row, lesson) and @has_room(lesson))
+}
+
+// The model after a swap, if that can be made.
+fn Model.swapped(self, incoming: Int, outgoing: Int) -> Model? {
+  lesson = try @placed_in(@rows[outgoing])
+  if @has_room(lesson) or @rows[outgoing].is_pinned { return none }
+  if @rows[incoming].accepted is not none or not @supports(@rows[incoming], lesson) { return none }
+  var after = copy self
+  after.rows[incoming].accepted = lesson
+  after.rows[outgoing].accepted = none
+  after
 }
 
 fn Model.points(self, row: Row) -> Int {
@@ -90,7 +110,11 @@ fn Model.word_lists(self) -> Text {
 }
 
 fn accept(edit model: Model, edit desk: Desk, at: Int, lesson: Int) {
-  if model.has_room(lesson) { model.rows[at].accepted = lesson }
+  if model.has_room(lesson) and model.rows[at].accepted != lesson {
+    model.rows[at].accepted = lesson
+    model.rows[at].is_pinned = false
+  }
+
   desk.apply(:decide(at + 1, :accepted(lesson)))
 }
 
@@ -102,13 +126,23 @@ fn take_step(edit model: Model, edit desk: Desk, step: Step) {
     :force(at, lesson) => accept(edit model, edit desk, at, lesson)
     :reopen(at) => {
       model.rows[at].accepted = none
+      model.rows[at].is_pinned = false
       desk.apply(:decide(at + 1, :waiting))
+    }
+    :swap(incoming, outgoing) => {
+      if model.swapped(incoming, outgoing) is some(after) { model = after }
+      desk.apply(:swap(incoming + 1, outgoing + 1))
+    }
+    :pin(at, is_pinned) => {
+      model.rows[at].is_pinned = is_pinned and model.rows[at].accepted is not none
+      desk.apply(:pin(at + 1, is_pinned))
     }
     :correct(at, word) => {
       edit row = model.rows[at]
       if row.first != word { row.confirmed = none }
       row.first = word
       row.accepted = none
+      row.is_pinned = false
       desk.apply(:correct(at + 1, row.text(), ""))
     }
     :confirm(at, word) => {
@@ -143,6 +177,7 @@ test "through any session, the lesson sets and the queue agree with a plain mode
 
   for step in steps {
     take_step(edit model, edit desk, step)
+    expect desk.sentences.values().map(it => it.is_pinned) == model.rows.map(row => row.is_pinned)
     board = Board(read_word_lists(desk.word_lists).course, desk)
     for lesson in 1..=3 {
       expect board.set_for(lesson).map(card => card.sentence.samoan)
