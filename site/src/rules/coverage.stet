@@ -13,6 +13,7 @@ pub type Coverage {
   examples: Map<Entry, Size>,
   // For each placed sentence, this has the earliest lesson that has it or a copy.
   first_placed: Map<Wording, Int>,
+  copies: Map<Wording, Size>,
   pub readonly examples_per_word: Target,
 }
 
@@ -71,7 +72,7 @@ pub fn Coverage.new(board: Board, examples_per_word: Target) -> Coverage {
   }
 
   var met_in = Map<Entry, List<Int>>(), examples = Map<Entry, Size>()
-  var first_placed = Map<Wording, Int>()
+  var first_placed = Map<Wording, Int>(), copies = Map<Wording, Size>()
   for done, card in board.cards {
     invariant every entry: Entry {
       lessons_in(met_in, entry) == meetings_of(board.cards[..done], entry)
@@ -99,6 +100,7 @@ pub fn Coverage.new(board: Board, examples_per_word: Target) -> Coverage {
     entries = card.reading.practiced()
     add_meeting(edit met_in, entries, lesson)
     wording = wording_of(card)
+    copies.get_or_insert(wording, 0) += 1
     if first_placed.get(wording) is some(first) {
       first_placed[wording] = min(first, lesson)
     } else {
@@ -107,7 +109,7 @@ pub fn Coverage.new(board: Board, examples_per_word: Target) -> Coverage {
     }
   }
 
-  Coverage { met_in, examples, first_placed, examples_per_word }
+  Coverage { met_in, examples, first_placed, copies, examples_per_word }
 }
 
 fn add_meeting(edit met_in: Map<Entry, List<Int>>, entries: [Entry], lesson: Int) {
@@ -129,6 +131,9 @@ fn add_example(edit examples: Map<Entry, Size>, entries: [Entry]) {
 }
 
 pub fn Coverage.lesson_with_copy(self, card: Card) -> Int? { @first_placed.get(wording_of(card)) }
+
+// How many times the sets have a sentence, counting the sentence itself if it's in one.
+pub fn Coverage.copies_of(self, card: Card) -> Size { @copies.get(wording_of(card)) else 0 }
 
 pub data Tally { entry: Entry, met_in: List<Int>, examples: Size, wanted: Target }
 
@@ -169,6 +174,9 @@ pub fn Coverage.resting_on(self, card: Card) -> List<Entry> {
 pub fn Tally.missing(self) -> Int { max(@wanted - @examples, 0) }
 
 pub fn Tally.is_met_again(self) -> Bool { @met_in.any(lesson => lesson > @entry.lesson) }
+
+// How many sentences use the entry in lessons after its own.
+pub fn Tally.comebacks(self) -> Int { @met_in.count(lesson => lesson > @entry.lesson) }
 
 pub fn Tally.comes_back_in(self, lesson: Int) -> Bool {
   lesson > @entry.lesson and not @is_met_again()

@@ -1,0 +1,68 @@
+// Works out what it would gain to put a waiting sentence in the place of one in a full lesson.
+import ./board { Board, Card }
+import ./copies { wording_of }
+import ./course { Entry }
+import ./coverage { Coverage, Tally, comeback_points }
+
+// A place in a lesson set, and the sentence that has it now. `position` is that sentence's among
+// the board's cards, which is the order that a set lists them in.
+pub data Place { key position: Size, card: Card, lesson: Int, has_copy: Bool }
+
+// The places that a swap could take, which are those of unpinned sentences in full lessons.
+pub fn places_to_swap(board: Board, coverage: Coverage) -> List<Place> {
+  full = board.shelves().filter(shelf => shelf.free == 0).map(shelf => shelf.lesson)
+  var places = List<Place>()
+  for position, card in board.cards {
+    :placed(lesson) = card.standing else continue
+    if card.sentence.is_pinned or not full.has(lesson) { continue }
+    places.push(Place { position, card, lesson, has_copy: coverage.copies_of(card) > 1 })
+  }
+
+  places
+}
+
+// How far an entry's need would fall if this place were empty, and a sentence with that entry then
+// took it. A copy of a sentence elsewhere in the sets is no new example, but does bring words back.
+fn Place.relief(self, tally: Tally, is_copy: Bool) -> Int {
+  is_here = @card.reading.practiced().has(tally.entry)
+  other_examples = tally.examples - if is_here and not @has_copy { 1 } else { 0 }
+  is_comeback = @lesson > tally.entry.lesson and tally.comebacks() == if is_here { 1 } else { 0 }
+  missing = if is_copy { 0 } else { max(tally.wanted - other_examples, 0) }
+  missing + if is_comeback { comeback_points } else { 0 }
+}
+
+fn Place.is_copied_elsewhere(self, coverage: Coverage, card: Card) -> Bool {
+  coverage.copies_of(card) > if wording_of(card) == wording_of(@card) { 1 } else { 0 }
+}
+
+// How far the total need would fall if this place were empty, and a sentence then took it.
+fn Place.worth(self, coverage: Coverage, card: Card) -> Int {
+  is_copy = @is_copied_elsewhere(coverage, card)
+  card.reading.practiced().sum(entry => @relief(coverage.tally(entry), is_copy))
+}
+
+// How far the total need would fall if a waiting sentence were swapped in here.
+pub fn Place.gain(self, coverage: Coverage, incoming: Card) -> Int {
+  @worth(coverage, incoming) - @worth(coverage, @card)
+}
+
+// `rise` is negative if the entry's need would fall.
+pub data Effect { entry: Entry, rise: Int, loses_last_example: Bool }
+
+fn Place.effect(self, coverage: Coverage, incoming: Card, entry: Entry) -> Effect {
+  tally = coverage.tally(entry)
+  is_going = @card.reading.practiced().has(entry)
+  is_coming = incoming.reading.practiced().has(entry)
+  lost = if is_going { @relief(tally, @has_copy) } else { 0 }
+  won = if is_coming { @relief(tally, @is_copied_elsewhere(coverage, incoming)) } else { 0 }
+  loses_last_example = is_going and not is_coming and not @has_copy and tally.examples == 1
+  Effect { entry, rise: lost - won, loses_last_example }
+}
+
+// Each entry whose need a swap would change, from the greatest fall to the greatest rise.
+pub fn Place.effects(self, coverage: Coverage, incoming: Card) -> List<Effect> {
+  coming = incoming.reading.practiced()
+  entries = coming + @card.reading.practiced().filter(entry => not coming.has(entry))
+  effects = entries.map(entry => @effect(coverage, incoming, entry))
+  effects.filter(effect => effect.rise != 0).sorted_by(effect => effect.rise)
+}
