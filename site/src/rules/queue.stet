@@ -4,11 +4,12 @@ import ./course { Entry }
 import ./coverage { Coverage, Tally }
 import ./placement { is_ready }
 import ./spelling { bare_letters, spelling_of }
+import ./swap_finder { Swap, SwapFinder }
 
 // The queue has these groups, in this order.
-pub type Group = slipped | ready | no_room | untaught
+pub type Group = slipped | ready | swap | no_room | untaught
 
-pub data Offer { key id: Int, card: Card, group: Group, lesson: Int?, points: Int }
+pub data Offer { key id: Int, card: Card, group: Group, lesson: Int?, points: Int, swap: Swap? }
 
 // The entries that a sentence would earn points for in a lesson, with the most valuable first.
 pub fn gains(coverage: Coverage, card: Card, lesson: Int) -> List<Tally> {
@@ -57,29 +58,38 @@ spec fn is_grouped_rightly(board: Board, offer: Offer) -> Bool {
   match offer.group {
     :slipped => has_slipped
     :ready => not has_slipped and offer.lesson is not none
-    :no_room => not has_slipped and offer.lesson is none and is_taught
+    :swap => not has_slipped and offer.lesson is none and is_taught and offer.swap is not none
+    :no_room => not has_slipped and offer.lesson is none and is_taught and offer.swap is none
     :untaught => not has_slipped and not is_taught
   }
 }
 
-// What has slipped comes first, then what's ready, then what has no room, and then the rest.
+// What has slipped comes first, then what's ready, then what's offered a swap, then what has no
+// room, and then the rest.
 spec fn may_precede(earlier: Offer, later: Offer) -> Bool {
   match (earlier.group, later.group) {
-    (:slipped, :ready | :no_room | :untaught)
-      | (:ready, :no_room | :untaught)
+    (:slipped, :ready | :swap | :no_room | :untaught)
+      | (:ready, :swap | :no_room | :untaught)
+      | (:swap, :no_room | :untaught)
       | (:no_room, :untaught) => true
+    (:swap, :swap) =>
+      earlier.swap is some(first) and later.swap is some(second) and first.gain >= second.gain
     else => earlier.group == later.group and earlier.points >= later.points
   }
 }
 
-fn offer_for(shelves: [Shelf], coverage: Coverage, card: Card) -> Offer {
+fn offer_for(shelves: [Shelf], finder: SwapFinder, coverage: Coverage, card: Card) -> Offer {
   claim identical(result.card, card)
 
   lesson = first_open_lesson(shelves, card)
+  has_no_room = card.standing == :waiting and lesson is none and card.reading.earliest is not none
+  swap = if has_no_room { finder.offer_for(coverage, card) } else { none }
   group: Group = if card.standing is :slipped(_) {
     :slipped
   } else if lesson is not none {
     :ready
+  } else if swap is not none {
+    :swap
   } else if card.reading.earliest is not none {
     :no_room
   } else {
@@ -87,7 +97,7 @@ fn offer_for(shelves: [Shelf], coverage: Coverage, card: Card) -> Offer {
   }
 
   points = if lesson is some(number) { points_for(coverage, card, number) } else { 0 }
-  Offer { id: card.id, card, group, lesson, points }
+  Offer { id: card.id, card, group, lesson, points, swap }
 }
 
 pub fn rank(board: Board, coverage: Coverage) -> List<Offer> {
@@ -105,6 +115,7 @@ pub fn rank(board: Board, coverage: Coverage) -> List<Offer> {
   }
 
   shelves = board.shelves()
+  finder = SwapFinder(board, coverage)
   waiting = board.cards.filter(card => card.is_in_queue())
   var offers = List<Offer>()
   for card in waiting {
@@ -112,7 +123,7 @@ pub fn rank(board: Board, coverage: Coverage) -> List<Offer> {
       is_offered_rightly(board, coverage, offer) and is_grouped_rightly(board, offer)
     }
 
-    offer = offer_for(shelves, coverage, card)
+    offer = offer_for(shelves, finder, coverage, card)
     proof shelves_show_what_is_open(board, shelves, card)
     prove is_offered_rightly(board, coverage, offer)
     prove if card.reading.earliest is some(earliest) {
@@ -135,9 +146,10 @@ proof fn shelves_show_what_is_open(board: Board, shelves: [Shelf], card: Card) {
   }
 }
 
-// Where points are equal, the sentence that's less work to review, and then to learn, goes first.
+// Where points or gains are equal, the sentence that's less work to review, and then to learn, goes
+// first.
 fn Offer.order(self) -> (Int, Int, Int, Int) {
-  (Int(@group), -@points, @card.reading.untaught.size, @card.words.size)
+  (Int(@group), -(@swap?.gain else @points), @card.reading.untaught.size, @card.words.size)
 }
 
 pub type Filter = all | untaught | lesson(Int) | using(Entry)

@@ -5,6 +5,7 @@ import ./coverage { Coverage }
 import ./desk { Desk }
 import ./queue { rank }
 import ./submissions { read_paste }
+import ./swaps { places_to_swap }
 import ./word_lists { read_word_lists }
 
 table Word | listed: Str | typed: Str {
@@ -19,6 +20,7 @@ type Place = Int where 0 <= it <= 4
 
 type Step =
   | accept(Place)
+  | follow(Place)
   | force(Place, Lesson)
   | reopen(Place)
   | swap(Place, Place)
@@ -87,14 +89,50 @@ fn Model.points(self, row: Row) -> Int {
   })
 }
 
-// Each waiting sentence's group, its points negated, its id and its lesson.
+fn Model.need(self) -> Int {
+  placed = @rows.filter(it => @placed_in(it) is not none)
+  Word.all.sum(word => {
+    own = @taught[Int(word)] else return 0
+    met = placed.filter(it => it.words().has(word))
+    lacking = max(examples_wanted - Set.of(met.map(it => it.read_as())).size, 0)
+    [0, 1, 1 + 2][lacking] + if own < 3 and met.all(it => it.accepted == own) { 2 } else { 0 }
+  })
+}
+
+// Makes every swap that it can, and gives the best one's gain, its lesson and the row that goes.
+fn Model.offered_swap(self, at: Int) -> (Int, Int, Int)? {
+  row = @rows[at]
+  is_copy = @rows.any(it => @placed_in(it) is not none and it.read_as() == row.read_as())
+  if is_copy or @offered(row) is not none { return none }
+  var best: (Int, Int, Int)? = none
+  for lesson in 1..=3 {
+    for outgoing in reverse 0..@rows.size {
+      after = @swapped(at, outgoing) else continue
+      gain = @need() - after.need()
+      if @rows[outgoing].accepted == lesson and gain > (best?.0 else 0) {
+        best = (gain, lesson, outgoing)
+      }
+    }
+  }
+
+  best
+}
+
+// Each waiting sentence's group, its points or gain negated, its id and its lesson.
 fn Model.queue(self) -> List<(Int, Int, Int, Int)> {
   var queue = List<(Int, Int, Int, Int)>()
   for at, row in @rows {
     if @placed_in(row) is not none { continue }
-    group =
-      [row.accepted is not none, @offered(row) is not none, @supports(row, 3)].find(true) else 3
-    queue.push((group, -@points(row), at + 1, @offered(row) else 0))
+    best = @offered_swap(at)
+    signs = [
+      row.accepted is not none,
+      @offered(row) is not none,
+      best is not none,
+      @supports(row, 3),
+    ]
+    queue.push(
+      (signs.find(true) else 4, -(best?.0 else @points(row)), at + 1, @offered(row) else 0)
+    )
   }
 
   queue.sorted()
@@ -118,10 +156,18 @@ fn accept(edit model: Model, edit desk: Desk, at: Int, lesson: Int) {
   desk.apply(:decide(at + 1, :accepted(lesson)))
 }
 
+fn swap(edit model: Model, edit desk: Desk, incoming: Int, outgoing: Int) {
+  if model.swapped(incoming, outgoing) is some(after) { model = after }
+  desk.apply(:swap(incoming + 1, outgoing + 1))
+}
+
 fn take_step(edit model: Model, edit desk: Desk, step: Step) {
   match step {
     :accept(at) => if model.offered(model.rows[at]) is some(lesson) {
       accept(edit model, edit desk, at, lesson)
+    }
+    :follow(at) => if model.offered_swap(at) is some((_, _, outgoing)) {
+      swap(edit model, edit desk, at, outgoing)
     }
     :force(at, lesson) => accept(edit model, edit desk, at, lesson)
     :reopen(at) => {
@@ -129,10 +175,7 @@ fn take_step(edit model: Model, edit desk: Desk, step: Step) {
       model.rows[at].is_pinned = false
       desk.apply(:decide(at + 1, :waiting))
     }
-    :swap(incoming, outgoing) => {
-      if model.swapped(incoming, outgoing) is some(after) { model = after }
-      desk.apply(:swap(incoming + 1, outgoing + 1))
-    }
+    :swap(incoming, outgoing) => swap(edit model, edit desk, incoming, outgoing)
     :pin(at, is_pinned) => {
       model.rows[at].is_pinned = is_pinned and model.rows[at].accepted is not none
       desk.apply(:pin(at + 1, is_pinned))
@@ -160,9 +203,9 @@ fn take_step(edit model: Model, edit desk: Desk, step: Step) {
   }
 }
 
-test "through any session, the lesson sets and the queue agree with a plain model" (steps: Steps) {
-  rows = [(Word.boy, Word.boy), (:boy, :father), (:father, :eat), (:eat, :boy), (:boy, :father)]
-  var model = Model {
+// The model and the desk both start with these rows waiting, and lessons that hold one.
+fn start(rows: [(Word, Word)]) -> (Model, Desk) {
+  model = Model {
     taught: [1, 1, 2],
     rows: rows.map(((first, second)) => Row { first, second }),
     capacity: 1,
@@ -175,18 +218,59 @@ test "through any session, the lesson sets and the queue agree with a plain mode
     desk.apply(:add(read_paste("{row.text()} | {at}", "").submissions))
   }
 
+  (model, desk)
+}
+
+fn compare(model: Model, desk: Desk) {
+  expect desk.sentences.values().map(it => it.is_pinned) == model.rows.map(row => row.is_pinned)
+  board = Board(read_word_lists(desk.word_lists).course, desk)
+  for lesson in 1..=3 {
+    expect board.set_for(lesson).map(card => card.sentence.samoan)
+      == model.rows.filter(row => model.placed_in(row) == lesson).map(row => row.text())
+  }
+
+  coverage = Coverage(board, examples_wanted)
+  offers = rank(board, coverage)
+  queue =
+    offers.map(it => (Int(it.group), -(it.swap?.gain else it.points), it.id, it.lesson else 0))
+  expect queue.sorted() == model.queue()
+  expect queue.map(it => (it.0, it.1)) == model.queue().map(it => (it.0, it.1))
+  for offer in offers {
+    expect offer.swap.map(it => (it.gain, it.lesson, Int(it.position)))
+      == model.offered_swap(offer.id - 1)
+    for place in places_to_swap(board, coverage) {
+      after = model.swapped(offer.id - 1, place.position) else continue
+      expect place.gain(coverage, offer.card) == model.need() - after.need()
+      expect place.effects(coverage, offer.card).sum(it => it.rise) == after.need() - model.need()
+    }
+  }
+}
+
+test "through any session, the lesson sets and the queue agree with a plain model" (steps: Steps) {
+  rows = [(Word.boy, Word.boy), (:boy, :father), (:father, :eat), (:eat, :boy), (:boy, :father)]
+  var (model, desk) = start(rows)
   for step in steps {
     take_step(edit model, edit desk, step)
-    expect desk.sentences.values().map(it => it.is_pinned) == model.rows.map(row => row.is_pinned)
-    board = Board(read_word_lists(desk.word_lists).course, desk)
-    for lesson in 1..=3 {
-      expect board.set_for(lesson).map(card => card.sentence.samoan)
-        == model.rows.filter(row => model.placed_in(row) == lesson).map(row => row.text())
-    }
+    compare(model, desk)
+  }
+}
 
-    offers = rank(board, Coverage(board, examples_wanted))
-    expect offers.map(it => (Int(it.group), -it.points, it.id, it.lesson else 0)).sorted()
-      == model.queue()
-    expect offers.map(it => (Int(it.group), -it.points)) == model.queue().map(it => (it.0, it.1))
+type Rows = List<(Word, Word)> where 5 <= it.size <= 10
+
+test "once the lessons are full, the swaps and their gains agree with the plain model" (
+  rows: Rows,
+  capacity: Small,
+  steps: Steps,
+) {
+  var (model, desk) = start(rows)
+  take_step(edit model, edit desk, :resize(capacity))
+  for at in reverse 0..rows.size {
+    if model.offered(model.rows[at]) is some(lesson) { accept(edit model, edit desk, at, lesson) }
+  }
+
+  compare(model, desk)
+  for step in steps {
+    take_step(edit model, edit desk, step)
+    compare(model, desk)
   }
 }

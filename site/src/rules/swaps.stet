@@ -23,7 +23,7 @@ pub fn places_to_swap(board: Board, coverage: Coverage) -> List<Place> {
 
 // How far an entry's need would fall if this place were empty, and a sentence with that entry then
 // took it. A copy of a sentence elsewhere in the sets is no new example, but does bring words back.
-fn Place.relief(self, tally: Tally, is_copy: Bool) -> Int {
+pub fn Place.relief(self, tally: Tally, is_copy: Bool) -> Int {
   is_here = @card.reading.practiced().has(tally.entry)
   other_examples = tally.examples - if is_here and not @has_copy { 1 } else { 0 }
   is_comeback = @lesson > tally.entry.lesson and tally.comebacks() == if is_here { 1 } else { 0 }
@@ -36,7 +36,7 @@ fn Place.is_copied_elsewhere(self, coverage: Coverage, card: Card) -> Bool {
 }
 
 // How far the total need would fall if this place were empty, and a sentence then took it.
-fn Place.worth(self, coverage: Coverage, card: Card) -> Int {
+pub fn Place.worth(self, coverage: Coverage, card: Card) -> Int {
   is_copy = @is_copied_elsewhere(coverage, card)
   card.reading.practiced().sum(entry => @relief(coverage.tally(entry), is_copy))
 }

@@ -109,6 +109,9 @@ view Row(offer: Offer) {
       match offer.group {
         :slipped => <small class="warning">"No longer fits"</small>
         :ready => <small class="muted">{offer.points.with_noun("point", "points")}</small>
+        :swap => if offer.swap is some(swap) {
+          <small class="muted">"Swap into Lesson {swap.lesson}, gain {swap.gain}"</small>
+        }
         :no_room => <small class="muted">"No room"</small>
         :untaught => {}
       }
