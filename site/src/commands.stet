@@ -3,10 +3,11 @@ import ./review
 import ./screens
 import ./state
 
-pub type Action = accept | send_back | correct | next | previous | add | undo | redo | help
+pub type Action = accept | swap | send_back | correct | next | previous | add | undo | redo | help
 
 const in_queue: List<Command<Action>> = [
   Command { id: :accept, label: "Accept the sentence", keys: "a" },
+  Command { id: :swap, label: "Swap it in", keys: "s" },
   Command { id: :send_back, label: "Return it", keys: "r" },
   Command { id: :correct, label: "Correct it", keys: "c" },
   Command { id: :next, label: "Next sentence", keys: "j" },
@@ -28,8 +29,9 @@ pub fn press(key: KeyEvent) {
   available = if screens.current == :queue { all_commands } else { anywhere }
   chosen = @listener.press(key, available) else return
   match chosen {
-    // A key that's held down mustn't accept sentences that nobody has read.
+    // A key that's held down mustn't accept or swap sentences that nobody has read.
     :accept => if not key.repeat { review.accept() }
+    :swap => if not key.repeat { review.swap() }
     :send_back => review.start_returning()
     :correct => review.start_editing()
     :next => review.step(1)

@@ -44,6 +44,9 @@ fn lesson_for(offer: Offer) -> Int? {
   shelf?.lesson else offer.lesson
 }
 
+// The place that Swap would give the current sentence.
+pub live swap_place = state.places.first_where(it => it.position == @current?.swap?.position)
+
 pub live is_held_up = not state.lists.left_out.is_empty()
 
 // Until she opens a word, the first one that's untaught is open.
@@ -95,6 +98,18 @@ pub fn accept() {
   number = @lesson else return
   if not settle(id, :decide(id, :accepted(number))) { return }
   toasts.show("Accepted for Lesson {number}.", kind: :success, duration: 2s)
+}
+
+pub fn swap() {
+  if @is_held_up { return }
+  id = @current?.id else return
+  place = copy @swap_place else return
+  if not settle(id, :swap(id, place.card.id)) { return }
+  toasts.show(
+    "Swapped into Lesson {place.lesson}. The other is back in the queue.",
+    kind: :success,
+    duration: 2s,
+  )
 }
 
 pub fn show_help() { @asked_dialog = :help }

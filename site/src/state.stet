@@ -7,6 +7,7 @@ import ./rules/coverage { Coverage }
 import ./rules/desk { Change, Desk }
 import ./rules/look_alikes { LookAlikes }
 import ./rules/queue { rank }
+import ./rules/swaps { places_to_swap }
 import ./rules/word_lists { read_word_lists }
 import ./sample/sample { sample_desk }
 
@@ -32,6 +33,7 @@ pub live board = Board(@course, @desk)
 pub live shelves = @board.shelves()
 pub live coverage = Coverage(@board, @desk.examples_per_word)
 pub live tallies = @coverage.tallies(@board)
+pub live places = places_to_swap(@board, @coverage)
 pub live offers = rank(@board, @coverage)
 
 // The changes are one step for Undo. She chose them by what the page showed, so if that proves to

@@ -21,6 +21,10 @@ pub view HelpDialog() {
         "Each word earns a point for every example that it still needs, and {comeback_points} more the first time that it comes back in a later lesson. Copies of a sentence are one example, so once a lesson has it, the rest earn nothing. The queue is ranked again after each sentence you accept."
       </p>
       <p>
+        <strong>"Swaps. "</strong>
+        "A word’s need is all the points that it has left to give. A sentence can take the place of one in a full lesson, and that swap’s gain is how far it lowers the total need. Under Lesson sets, pin the sentences that have to stay."
+      </p>
+      <p>
         <strong>"Saving. "</strong>
         "Your work is kept in this browser only, so save a backup now and then."
       </p>

@@ -7,6 +7,7 @@ import ../rules/glosses { deciding_entries, untaught_words }
 import ../rules/queue { Offer, gains, points_for }
 import ../state
 import ./interlinear { Interlinear }
+import ./swap_panel { SwapPanel }
 import ./word_panel { WordPanel }
 
 pub view Workbench(offer: Offer) {
@@ -50,14 +51,15 @@ pub view Workbench(offer: Offer) {
       if @card.reading.earliest is not none { <LessonPicker card={@card}/> }
       if review.is_held_up {
         <p id="held-up" class="warning">
-          "You can’t accept this until the word lists are mended, since a line that’s left out may have a set phrase."
+          if review.swap_place is none { "You can’t accept this" } else { "You can’t swap this in" }
+          " until the word lists are mended, since a line that’s left out may have a set phrase."
         </p>
       }
       <footer class="row">
         // The next sentence appears under the pointer at once, so a double click mustn't take it
         // too.
         <button
-          class="primary"
+          class.primary={review.swap_place is none}
           disabled={review.lesson is none or review.is_held_up}
           aria-describedby={if review.is_held_up { "held-up" } else { none }}
           on.click={if event.click_count < 2 { review.accept() }}
@@ -65,12 +67,22 @@ pub view Workbench(offer: Offer) {
           <Icon name={icons.check}/>
           if review.lesson is some(lesson) { "Accept for Lesson {lesson}" } else { "Accept" }
         </button>
+        <button
+          class.primary={review.swap_place is not none}
+          disabled={review.swap_place is none or review.is_held_up}
+          aria-describedby={if review.is_held_up { "held-up" } else { none }}
+          on.click={if event.click_count < 2 { review.swap() }}
+        >
+          <Icon name={icons.arrow_left_right}/>
+          if review.swap_place is some(place) { "Swap into Lesson {place.lesson}" } else { "Swap" }
+        </button>
         <button on.click={review.start_returning()}>
           <Icon name={icons.corner_up_left}/>"Return"
         </button>
       </footer>
     </section>
     if review.lesson is some(lesson) { <Gains card={@card} lesson={lesson}/> }
+    if review.swap_place is some(place) { <SwapPanel card={@card} place={place}/> }
   </article>
 }
 
@@ -122,7 +134,7 @@ view LessonPicker(card: Card) {
       </button>
     }
   </div>
-  if review.lesson is none {
+  if review.lesson is none and review.swap_place is none {
     <p class="muted">
       "Every lesson that could take it is full. You can make room under Lesson sets."
     </p>

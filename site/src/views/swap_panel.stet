@@ -1,0 +1,40 @@
+// What a swap would take out, and what it would do to each word's need.
+import icons { Icon }
+import ../rules/board { Card }
+import ../rules/swaps { Effect, Place }
+import ../state
+import ./samoan { Samoan }
+
+pub view SwapPanel(card: Card, place: Place) {
+  live effects = place.effects(state.coverage, card)
+
+  <section class="swap" aria-label="Swap">
+    <h2>"Gain of {signed(place.gain(state.coverage, card))} in Lesson {place.lesson}"</h2>
+    <p class="outgoing">
+      <small class="muted">"Takes out"</small>
+      <Samoan card={place.card}/>
+      <i>{place.card.sentence.english}</i>
+    </p>
+    if @effects.is_empty() { <p class="muted">"No word’s need would change."</p> }
+    <ul class="effects">
+      for effect in @effects key effect.entry.key() { <EffectRow effect={effect}/> }
+    </ul>
+  </section>
+}
+
+view EffectRow(effect: Effect) {
+  <li class.last={effect.loses_last_example}>
+    <span class="samoan" lang="sm">{effect.entry.written}</span>
+    " "
+    <small class.success={effect.rise < 0}>
+      if effect.rise < 0 { "need falls by {-effect.rise}" } else { "need rises by {effect.rise}" }
+    </small>
+    if effect.loses_last_example {
+      " " <strong><Icon name={icons.triangle_alert}/>"would lose its last example"</strong>
+    }
+  </li>
+}
+
+fn signed(gain: Int) -> Text {
+  if gain < 0 { "−{-gain}" } else { "{gain}" }
+}

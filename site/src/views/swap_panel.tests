@@ -1,0 +1,168 @@
+import test_tabs { BrowserTab, css, wait }
+import ../page_helpers { go_to, lesson_sizes, open_with, pinned, queued, under_review }
+import ../rules/desk { Change, Target }
+
+with test_tabs
+
+const one_lesson = "Lesson 1\nle, fale, sami, vai"
+
+// The first sentences have been accepted for these lessons, each of which holds `capacity`.
+fn open_full(lists: Str, capacity: Target, pasted: Str, lessons: [Int]) -> BrowserTab {
+  var changes: List<Change> = [:set_word_lists(lists)]
+  for at, lesson in lessons { changes.push(:decide(at + 1, :accepted(lesson))) }
+  open_with(pasted, changes + [:set_sentences_per_lesson(capacity)])
+}
+
+fn open_first_case(capacity: Target = 2) -> BrowserTab {
+  pasted = "Le fale.\nFale. | A house.\nLe vai.\nLe sami, le vai.\nLe."
+  open_full(one_lesson, capacity, pasted, [1, 1])
+}
+
+const first_queue: List<Text> = [
+  "Le sami, le vai. Swap into Lesson 1, gain 4",
+  "Le vai. Swap into Lesson 1, gain 2",
+  "Le. No room",
+]
+
+fn rows(tab: BrowserTab) -> List<Text> {
+  verdicts = tab.texts(css(".offer .verdict small:first-of-type"))
+  sentences = queued(tab)
+  List.filled_by(sentences.size, at => "{sentences[at]} {verdicts[at]}")
+}
+
+fn details(tab: BrowserTab) -> List<Text> {
+  tab.texts(css(".swap h2, .outgoing .samoan, .effects li"))
+}
+
+fn open_sentence(tab: BrowserTab, sentence: Str) {
+  tab.click(css(".offer .samoan", text: sentence))
+}
+
+fn in_sets(tab: BrowserTab) -> List<Text> {
+  go_to(tab, "Lesson sets")
+  sentences = tab.texts(css(".sheet .samoan"))
+  go_to(tab, "Queue")
+  sentences
+}
+
+fn click_in_sets(tab: BrowserTab, button: Str) {
+  go_to(tab, "Lesson sets")
+  tab.click(button)
+  go_to(tab, "Queue")
+}
+
+fn retype_lists(tab: BrowserTab, lists: Str) {
+  go_to(tab, "Word lists")
+  tab.type("The course’s word lists", lists)
+  wait(1s)
+  go_to(tab, "Queue")
+}
+
+test "an offer shows what would go and each need, Accept's key leaves it, and Undo takes it back" {
+  tab = open_first_case()
+  expect rows(tab) == first_queue
+  expect details(tab) == [
+    "Gain of 4 in Lesson 1",
+    "Fale.",
+    "sami need falls by 2",
+    "vai need falls by 2",
+    "le need falls by 1",
+    "fale need rises by 1",
+  ]
+  expect tab.texts(css(".outgoing i")) == ["A house."] and tab.is_disabled("Accept")
+  tab.press("j")
+  expect details(tab).first_items(2) == ["Gain of 2 in Lesson 1", "Fale."]
+  tab.press("k")
+  tab.press("a")
+  expect rows(tab) == first_queue and tab.is_disabled("Undo")
+
+  tab.click("Swap into Lesson 1")
+  expect in_sets(tab) == ["Le fale.", "Le sami, le vai."]
+  expect rows(tab) == ["Fale. No room", "Le. No room", "Le vai. No room"]
+  expect details(tab) == [] and tab.is_disabled("Swap")
+  tab.click("Undo")
+  expect in_sets(tab) == ["Le fale.", "Fale."] and rows(tab) == first_queue
+  expect tab.is_disabled("Undo")
+}
+
+test "a double click or a held key swaps once" {
+  tab = open_full(one_lesson, 2, "Le.\nLe!\nFale sami.\nVai fale sami le.", [1, 1])
+  if each(true, false) {
+    tab.double_click("Swap into Lesson 1")
+  } else {
+    tab.key_down("s")
+    tab.key_repeat("s")
+    tab.key_up("s")
+  }
+
+  expect in_sets(tab) == ["Le.", "Vai fale sami le."]
+  expect under_review(tab) == "Fale sami." and tab.is_enabled("Swap into Lesson 1")
+}
+
+test "the key for Swap doesn't accept, and does nothing in a field or on another screen" {
+  tab = open_first_case()
+  tab.press_in("Search the queue", "s")
+  go_to(tab, "Lesson sets")
+  tab.press("s")
+  expect tab.is_disabled("Undo")
+
+  tab.click("Take out Fale.")
+  go_to(tab, "Queue")
+  tab.press("s")
+  expect lesson_sizes(tab) == ["1/2"]
+}
+
+test "no offer takes out a pinned sentence, and taking it out ends the pin" {
+  tab = open_first_case()
+  click_in_sets(tab, "Pin Fale.")
+  tab.reload()
+  expect details(tab).first_items(2) == ["Gain of 3 in Lesson 1", "Le fale."]
+  open_sentence(tab, "Le vai.")
+  expect details(tab).first_items(2) == ["Gain of 1 in Lesson 1", "Le fale."]
+
+  click_in_sets(tab, "Pin all of Lesson 1")
+  expect rows(tab) == ["Le. No room", "Le vai. No room", "Le sami, le vai. No room"]
+  click_in_sets(tab, "Take out Fale.")
+  open_sentence(tab, "Fale.")
+  tab.click("Accept for Lesson 1")
+  expect rows(tab) == first_queue
+  go_to(tab, "Lesson sets")
+  expect pinned(tab) == ["Le fale."]
+}
+
+test "a tie goes to the earliest lesson, a last example stands out, and room ends the offers" {
+  lists = "Lesson 1\nle, fale, sami\nLesson 2\ntalo\nLesson 3\nvai"
+  pasted = "Le fale.\nLe talo.\nLe vai.\nLe sami, le fale.\nLe talo, le vai."
+  tab = open_full(lists, 1, pasted, [1, 2, 3])
+  expect rows(tab) == [
+    "Le sami, le fale. Swap into Lesson 2, gain 5",
+    "Le talo, le vai. Swap into Lesson 3, gain 3",
+  ]
+  expect tab.texts(css(".last")) == ["talo need rises by 2 would lose its last example"]
+  click_in_sets(tab, "Take out Le vai.")
+  expect rows(tab)
+    == ["Le sami, le fale. 7 points", "Le talo, le vai. 5 points", "Le vai. 2 points"]
+  for _ in 0..2 {
+    expect details(tab) == [] and tab.is_enabled("Accept for Lesson 3")
+    tab.press("j")
+  }
+}
+
+test "a tie within a lesson goes to the sentence that's listed last" {
+  tab = open_full(one_lesson, 2, "Fale.\nSami.\nLe vai.", [1, 1])
+  expect details(tab).first_items(2) == ["Gain of 2 in Lesson 1", "Sami."]
+}
+
+test "a lesson with too many has swaps, and offers wait while the word lists need mending" {
+  tab = open_first_case(capacity: 1)
+  expect rows(tab) == first_queue
+  retype_lists(tab, "{one_lesson}\nFood")
+  expect rows(tab) == first_queue and tab.is_disabled("Swap into Lesson 1")
+  expect tab.has_text(css("#held-up"), "You can’t swap this in until the word lists are mended")
+  tab.press("s")
+  expect in_sets(tab) == ["Le fale.", "Fale."] and tab.count(css(".toast")) == 0
+
+  retype_lists(tab, one_lesson)
+  tab.press("s")
+  expect in_sets(tab) == ["Le fale.", "Le sami, le vai."] and lesson_sizes(tab) == ["2/1"]
+}
