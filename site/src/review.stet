@@ -4,6 +4,7 @@ import ./rules/board { Card }
 import ./rules/desk { Change }
 import ./rules/queue { Filter, Offer }
 import ./rules/submissions { Submission }
+import ./rules/swaps { Place }
 import ./screens
 import ./state
 
@@ -15,6 +16,10 @@ var chosen_id: Int? = none
 // id, so that neither carries over to the next.
 var picked: (Int, Int)? = none
 var opened: (Int, Size)? = none
+
+// `offered` is the lesson with room that the sentence had then, and the pick lapses if that changes.
+data PickedSwap { id: Int, offered: Int?, lesson: Int, outgoing: Int? }
+var picked_swap: PickedSwap? = none
 
 // A dialog keeps the card that it was opened for, whatever another tab does to the queue.
 pub type Dialog = help | adding | returning(Card) | editing(Card)
@@ -36,7 +41,7 @@ pub live shown = state.offers.filter(offer => offer.passes(@filter) and offer.me
 pub live current = state.offers.first_where(offer => offer.id == @chosen_id) else @shown.first()
 
 // The lesson that Accept would put the current sentence in.
-pub live lesson = if @current is some(offer) { lesson_for(offer) } else { none }
+pub live lesson = if @current is some(offer) and @swap_lesson is none { lesson_for(offer) } else { none }
 
 fn lesson_for(offer: Offer) -> Int? {
   shelf =
@@ -44,8 +49,26 @@ fn lesson_for(offer: Offer) -> Int? {
   shelf?.lesson else offer.lesson
 }
 
+live swap_pick = if @current is some(offer) { swap_picked_for(offer) } else { none }
+
+fn swap_picked_for(offer: Offer) -> PickedSwap? {
+  pick = try @picked_swap
+  is_open = state.shelves.any(it => it.lesson == pick.lesson and it.can_swap_in(offer.card))
+  if pick.id == offer.id and pick.offered == offer.lesson and is_open { pick } else { none }
+}
+
+// The full lesson that she has picked or is offered, and the places there that she can choose from.
+pub live swap_lesson = @swap_pick?.lesson else @current?.swap?.lesson
+pub live swap_choices = state.places.filter(place => place.lesson == @swap_lesson)
+
 // The place that Swap would give the current sentence.
-pub live swap_place = state.places.first_where(it => it.position == @current?.swap?.position)
+pub live swap_place = if @current is some(offer) { place_for(offer) } else { none }
+
+fn place_for(offer: Offer) -> Place? {
+  pick = @swap_pick else return @swap_choices.first_where(it => it.position == offer.swap?.position)
+  @swap_choices.first_where(it => it.card.id == pick.outgoing)
+    else @swap_choices.max_by(it => (it.gain(state.coverage, offer.card), it.position))
+}
 
 pub live is_held_up = not state.lists.left_out.is_empty()
 
@@ -81,13 +104,21 @@ pub fn step(distance: Int) {
   Window.reveal_row("queue", "{id}")
 }
 
-pub fn pick_lesson(id: Int, number: Int) { @picked = (id, number) }
+pub fn pick_lesson(id: Int, number: Int) {
+  @picked = (id, number)
+  @picked_swap = none
+}
+
+pub fn pick_swap(id: Int, number: Int, outgoing: Int? = none) {
+  @picked_swap = PickedSwap { id, offered: @current?.lesson, lesson: number, outgoing }
+}
 
 pub fn show(next: Filter, text: Str = "") {
   @filter = next
   @search = text
   @chosen_id = none
   @picked = none
+  @picked_swap = none
   @opened = none
   Window.scroll("queue", 0, 0)
 }
@@ -105,6 +136,7 @@ pub fn swap() {
   id = @current?.id else return
   place = copy @swap_place else return
   if not settle(id, :swap(id, place.card.id)) { return }
+  @picked_swap = none
   toasts.show(
     "Swapped into Lesson {place.lesson}. The other is back in the queue.",
     kind: :success,

@@ -154,3 +154,14 @@ test "a dialog warns her exactly if another tab has changed its own sentence" {
   tab.store(:unsent, "desk", json.encode(desk_after(pasted, earlier_work + [change])))
   expect tab.count(css("dialog [role=alert]")) == if id == 2 { 1 } else { 0 }
 }
+
+test "a swap isn't made if another tab has just pinned its sentence, or swapped it out" {
+  full: List<Change> = [:set_sentences_per_lesson(1), :decide(1, :accepted(3))]
+  waiting = "Sami.\nLe sami.\nTama sami."
+  tab = open_with(waiting, full)
+  others = desk_after(waiting, full + [each(Change.pin(1, true), Change.swap(3, 1))])
+  save_unheard(tab, others)
+  tab.click("Swap into Lesson 3")
+  expect tab.stored(:unsent, "desk") == json.encode(others)
+  expect tab.texts(css(".toast")).map(text => text.contains("another tab")) == [true]
+}

@@ -207,6 +207,10 @@ pub fn Board.shelves(self) -> List<Shelf> {
 
 pub fn Shelf.can_take(self, card: Card) -> Bool { @free > 0 and card.reading.allows(@lesson) }
 
+pub fn Shelf.can_swap_in(self, card: Card) -> Bool {
+  @free == 0 and card.standing == :waiting and card.reading.allows(@lesson)
+}
+
 // The lesson that a sentence is offered is the earliest that supports it and isn't full.
 pub fn first_open_lesson(shelves: [Shelf], card: Card) -> Int? {
   claim every shelf in shelves {

@@ -1,5 +1,5 @@
 .swap { display: grid; gap: 0.65rem; padding-block-start: 0.85rem; border-block-start: 1px solid var(--border) }
-h2 { margin: 0; font-family: var(--font-sans); font-size: 0.875rem; letter-spacing: 0 }
+h2, h3 { margin: 0; font-family: var(--font-sans); font-size: 0.875rem; letter-spacing: 0 }
 p { margin: 0; overflow-wrap: anywhere }
 .outgoing { display: flex; flex-wrap: wrap; align-items: baseline; gap: 0 0.6rem }
 
@@ -8,3 +8,10 @@ p { margin: 0; overflow-wrap: anywhere }
 .effects .samoan { margin-inline-end: 0.2rem; font-size: 1.1rem }
 .last { grid-column: 1 / -1; padding: 0.15rem 0.5rem; border-radius: 6px; background: var(--untaught-tint); color: var(--untaught) }
 .last strong { display: inline-flex; align-items: center; gap: 0.3rem; margin-inline-start: 0.4rem; font-size: 0.875rem }
+
+.choices { display: grid; gap: 0.15rem }
+.choices h3 { margin-block: 0.25rem }
+.choices button { display: flex; align-items: baseline; justify-content: space-between; gap: 0.75rem; padding: 0.2rem 0.6rem; border-radius: 6px; text-align: start }
+.choices button:hover { background: var(--muted) }
+.choices button[aria-pressed="true"] { background: var(--tint); box-shadow: inset 3px 0 var(--primary) }
+.choices small { flex: none; font-variant-numeric: tabular-nums }

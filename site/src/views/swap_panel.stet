@@ -1,5 +1,6 @@
 // What a swap would take out, and what it would do to each word's need.
 import icons { Icon }
+import ../review
 import ../rules/board { Card }
 import ../rules/swaps { Effect, Place }
 import ../state
@@ -19,6 +20,22 @@ pub view SwapPanel(card: Card, place: Place) {
     <ul class="effects">
       for effect in @effects key effect.entry.key() { <EffectRow effect={effect}/> }
     </ul>
+    if review.swap_choices.size > 1 {
+      <div class="choices" role="group" aria-label="Sentence to take out">
+        <h3>"Choose which to take out"</h3>
+        for choice in review.swap_choices {
+          <button
+            class="plain"
+            aria-pressed={choice.position == place.position}
+            on.click={review.pick_swap(card.id, choice.lesson, outgoing: choice.card.id)}
+          >
+            <Samoan card={choice.card}/>
+            " "
+            <small class="muted">"gain {signed(choice.gain(state.coverage, card))}"</small>
+          </button>
+        }
+      </div>
+    }
   </section>
 }
 

@@ -34,6 +34,8 @@ fn details(tab: BrowserTab) -> List<Text> {
   tab.texts(css(".swap h2, .outgoing .samoan, .effects li"))
 }
 
+fn choices(tab: BrowserTab) -> List<Text> { tab.texts(css(".choices button")) }
+
 fn open_sentence(tab: BrowserTab, sentence: Str) {
   tab.click(css(".offer .samoan", text: sentence))
 }
@@ -139,6 +141,11 @@ test "a tie goes to the earliest lesson, a last example stands out, and room end
     "Le talo, le vai. Swap into Lesson 3, gain 3",
   ]
   expect tab.texts(css(".last")) == ["talo need rises by 2 would lose its last example"]
+  for (lesson, gain) in [(3, 5), (1, 2)] {
+    tab.click("Choose Lesson {lesson}")
+    expect details(tab).first() == "Gain of {gain} in Lesson {lesson}"
+  }
+
   click_in_sets(tab, "Take out Le vai.")
   expect rows(tab)
     == ["Le sami, le fale. 7 points", "Le talo, le vai. 5 points", "Le vai. 2 points"]
@@ -151,6 +158,9 @@ test "a tie goes to the earliest lesson, a last example stands out, and room end
 test "a tie within a lesson goes to the sentence that's listed last" {
   tab = open_full(one_lesson, 2, "Fale.\nSami.\nLe vai.", [1, 1])
   expect details(tab).first_items(2) == ["Gain of 2 in Lesson 1", "Sami."]
+  tab.click("Choose Lesson 1")
+  expect details(tab).first_items(2) == ["Gain of 2 in Lesson 1", "Sami."]
+  expect choices(tab) == ["Fale. gain 2", "Sami. gain 2"]
 }
 
 test "a lesson with too many has swaps, and offers wait while the word lists need mending" {
@@ -165,4 +175,101 @@ test "a lesson with too many has swaps, and offers wait while the word lists nee
   retype_lists(tab, one_lesson)
   tab.press("s")
   expect in_sets(tab) == ["Le fale.", "Le sami, le vai."] and lesson_sizes(tab) == ["2/1"]
+}
+
+test "she can take out another sentence, and that choice is for one sentence and one swap" {
+  tab = open_first_case()
+  expect choices(tab) == ["Le fale. gain 3", "Fale. gain 4"]
+  tab.click(css(".choices button", showing: "Le fale."))
+  expect details(tab).first_items(2) == ["Gain of 3 in Lesson 1", "Le fale."]
+  tab.press("j")
+  expect details(tab).first_items(2) == ["Gain of 2 in Lesson 1", "Fale."]
+  tab.press("k")
+  tab.press("s")
+  expect in_sets(tab) == ["Fale.", "Le sami, le vai."]
+  tab.click("Undo")
+  open_sentence(tab, "Le sami, le vai.")
+  expect details(tab).first_items(2) == ["Gain of 4 in Lesson 1", "Fale."]
+}
+
+test "a copy that goes takes no last example, and a waiting copy is swapped only by choice" {
+  lists = "Lesson 1\nle, fale, sami\nLesson 2\ntalo"
+  tab = open_full(lists, 1, "Le fale.\nLe fale!\nSami.\nle fale", [1, 2])
+  expect rows(tab) == ["Sami. Swap into Lesson 1, gain 2", "le fale No room"]
+  expect details(tab) == ["Gain of 2 in Lesson 1", "Le fale.", "sami need falls by 2"]
+  tab.click("Choose Lesson 2")
+  expect details(tab) == [
+    "Gain of 0 in Lesson 2",
+    "Le fale!",
+    "sami need falls by 4",
+    "le need rises by 2",
+    "fale need rises by 2",
+  ]
+
+  open_sentence(tab, "le fale")
+  expect details(tab) == [] and tab.is_disabled("Swap")
+  (lesson, going, after) = each((1, "Le fale.", "Le fale!"), (2, "Le fale!", "Le fale."))
+  tab.click("Choose Lesson {lesson}")
+  expect details(tab) == ["Gain of 0 in Lesson {lesson}", going]
+  expect tab.is_visible("No word’s need would change.")
+  tab.click("Swap into Lesson {lesson}")
+  expect in_sets(tab).sorted() == [after, "le fale"]
+}
+
+test "she can swap at a loss, but not into a lesson that comes before a set phrase" {
+  lists = "Lesson 1\nle, fale, maʻi, sami\nLesson 2\nfale maʻi"
+  tab = open_full(lists, 1, "Le.\nLe sami.\nLe fale maʻi.", [1, 2])
+  expect rows(tab) == ["Le fale maʻi. No room"] and tab.is_disabled("Choose Lesson 1")
+  tab.click("Choose Lesson 2")
+  expect details(tab) == [
+    "Gain of −2 in Lesson 2",
+    "Le sami.",
+    "fale maʻi need falls by 2",
+    "sami need rises by 4 would lose its last example",
+  ]
+  tab.click("Swap into Lesson 2")
+  expect rows(tab) == ["Le sami. Swap into Lesson 1, gain 2"]
+  tab.click("Choose Lesson 2")
+  expect details(tab).first() == "Gain of 2 in Lesson 2"
+}
+
+test "a sentence that has room can be swapped into a full lesson, and Accept is off meanwhile" {
+  tab = open_full("{one_lesson}\nLesson 2", 1, "Fale.\nLe sami.", [1])
+  tab.click("Choose Lesson 1")
+  tab.press("a")
+  expect tab.is_disabled("Accept") and tab.is_disabled("Undo")
+  tab.click("Choose Lesson 2")
+  expect tab.is_enabled("Accept for Lesson 2") and tab.is_disabled("Swap")
+  tab.click("Choose Lesson 1")
+  tab.press("s")
+  expect lesson_sizes(tab) == ["1/1", "0/1"] and queued(tab) == ["Fale."]
+}
+
+test "she's told if a lesson has nothing that can be swapped out" {
+  tab = open_first_case()
+  click_in_sets(tab, "Pin all of Lesson 1")
+  tab.click("Choose Lesson 1")
+  expect tab.has_text(css(".placing"), "Nothing can be swapped out of Lesson 1")
+  expect details(tab) == [] and tab.is_disabled("Swap")
+}
+
+test "a sentence that no longer fits takes no part in a swap, and goes back still pinned" {
+  tab = open_full(one_lesson, 2, "Le fale.\nLe.\nLe sami, le vai.", [1, 1])
+  click_in_sets(tab, "Pin Le fale.")
+  retype_lists(tab, "Lesson 1\nle, sami, vai")
+  expect rows(tab) == ["Le fale. No longer fits", "Le sami, le vai. Swap into Lesson 1, gain 4"]
+  expect tab.has_text(css(".workbench .alert"), "It’s pinned") and tab.is_disabled("Swap")
+  open_sentence(tab, "Le sami, le vai.")
+  expect details(tab).first_items(2) == ["Gain of 4 in Lesson 1", "Le."] and choices(tab) == []
+  tab.click("Swap into Lesson 1")
+
+  retype_lists(tab, one_lesson)
+  go_to(tab, "Lesson sets")
+  expect tab.texts(css(".sheet .samoan")) == ["Le fale.", "Le sami, le vai."]
+  expect pinned(tab) == ["Le fale."]
+}
+
+test "a sentence that no longer fits can't be swapped into a later lesson that supports it" {
+  tab = open_full("Lesson 1\nle\nLesson 2\nfale", 1, "Le fale.\nLe.", [1, 2])
+  expect rows(tab) == ["Le fale. No longer fits"] and tab.is_disabled("Choose Lesson 2")
 }

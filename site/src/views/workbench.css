@@ -30,6 +30,7 @@ p { margin: 0; overflow-wrap: anywhere }
 }
 
 .lessons small { color: inherit; font-size: 0.72rem; white-space: nowrap }
+.lessons button.full:enabled { border-style: dashed }
 .lessons button:enabled:hover { background: var(--tint) }
 .lessons button:disabled { border-color: var(--border); background: var(--muted); color: var(--muted-foreground); opacity: 1 }
 .lessons button.early { background: repeating-linear-gradient(135deg, transparent 0 5px, var(--muted) 5px 10px) }

@@ -109,16 +109,23 @@ view Verdict(card: Card) {
 }
 
 view LessonPicker(card: Card) {
-  <div class="lessons" role="group" aria-label="Lesson to accept it for">
+  <div class="lessons" role="group" aria-label="Lesson to put it in">
     for shelf in state.shelves {
       is_ready = card.reading.allows(shelf.lesson)
       <button
         class="plain"
         class.early={not is_ready}
+        class.full={shelf.free == 0}
         aria-label="Choose Lesson {shelf.lesson}"
-        aria-pressed={review.lesson == shelf.lesson}
-        disabled={not shelf.can_take(card)}
-        on.click={review.pick_lesson(card.id, shelf.lesson)}
+        aria-pressed={(review.lesson else review.swap_lesson) == shelf.lesson}
+        disabled={not shelf.can_take(card) and not shelf.can_swap_in(card)}
+        on.click={
+          if shelf.free > 0 {
+            review.pick_lesson(card.id, shelf.lesson)
+          } else {
+            review.pick_swap(card.id, shelf.lesson)
+          }
+        }
       >
         <b>"{shelf.lesson}"</b>
         " "
@@ -134,9 +141,16 @@ view LessonPicker(card: Card) {
       </button>
     }
   </div>
-  if review.lesson is none and review.swap_place is none {
+  if review.swap_lesson is some(lesson) {
+    if review.swap_place is none {
+      <p class="muted">
+        "Nothing can be swapped out of Lesson {lesson}, since each of its sentences is pinned or no longer fits."
+      </p>
+    }
+  } else if review.lesson is none {
     <p class="muted">
       "Every lesson that could take it is full. You can make room under Lesson sets."
+      if card.standing == :waiting { " Or choose a lesson to swap it into." }
     </p>
   }
 }
