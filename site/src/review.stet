@@ -2,7 +2,7 @@
 import widgets/toasts
 import ./rules/board { Card }
 import ./rules/desk { Change }
-import ./rules/queue { Filter, Offer }
+import ./rules/queue { Filter, Offer, searchable }
 import ./rules/submissions { Submission }
 import ./rules/swaps { Place }
 import ./screens
@@ -17,7 +17,8 @@ var chosen_id: Int? = none
 var picked: (Int, Int)? = none
 var opened: (Int, Size)? = none
 
-// `offered` is the lesson with room that the sentence had then, and the pick lapses if that changes.
+// `offered` is the lesson with room that the sentence had then, and the pick lapses if that
+// changes.
 data PickedSwap { id: Int, offered: Int?, lesson: Int, outgoing: Int? }
 var picked_swap: PickedSwap? = none
 
@@ -35,13 +36,23 @@ fn is_still_here(card: Card) -> Bool {
   state.desk.sentences.get(card.id)?.original == card.sentence.original
 }
 
-pub live shown = state.offers.filter(offer => offer.passes(@filter) and offer.mentions(@search))
+// These are worked out at the first key of a search, and not again at each one.
+live searched_texts = Map.of(state.offers, offer => (offer.id, offer.searched_text()))
+live sought = searchable(@search.trim())
+
+pub live shown = state.offers.filter(offer => {
+  offer.passes(@filter) and (@sought.is_empty() or @searched_texts[offer.id].contains(@sought))
+})
 
 // A chosen sentence stays open even if a change moves it down the queue or out of the filter.
 pub live current = state.offers.first_where(offer => offer.id == @chosen_id) else @shown.first()
 
 // The lesson that Accept would put the current sentence in.
-pub live lesson = if @current is some(offer) and @swap_lesson is none { lesson_for(offer) } else { none }
+pub live lesson = if @current is some(offer) and @swap_lesson is none {
+  lesson_for(offer)
+} else {
+  none
+}
 
 fn lesson_for(offer: Offer) -> Int? {
   shelf =
@@ -50,6 +61,8 @@ fn lesson_for(offer: Offer) -> Int? {
 }
 
 live swap_pick = if @current is some(offer) { swap_picked_for(offer) } else { none }
+
+pub live has_picked_swap = @swap_pick is not none
 
 fn swap_picked_for(offer: Offer) -> PickedSwap? {
   pick = try @picked_swap

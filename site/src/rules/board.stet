@@ -138,7 +138,8 @@ fn card_for(course: Course, everywhere: Map<Text, Text>, id: Int, sentence: Sent
 
 // Whether a lesson supports one of the desk's sentences, without reading all the others.
 pub fn fits(course: Course, desk: Desk, sentence: Sentence, lesson: Int) -> Bool {
-  words = as_confirmed(course, desk.confirmed, sentence.confirmed, words_of(pieces_of(sentence.samoan)))
+  words =
+    as_confirmed(course, desk.confirmed, sentence.confirmed, words_of(pieces_of(sentence.samoan)))
   course.has_lesson(lesson) and read_sentence(course, words).allows(lesson)
 }
 

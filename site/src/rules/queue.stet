@@ -164,11 +164,11 @@ pub fn Offer.passes(self, filter: Filter) -> Bool {
 }
 
 // A search is forgiving about marks, since it only chooses what's listed.
-pub fn Offer.mentions(self, search: Str) -> Bool {
-  if search.is_blank() { return true }
+pub fn searchable(text: Str) -> Text { bare_letters(spelling_of(text)) }
+
+pub fn Offer.searched_text(self) -> Text {
   sentence = @card.sentence
-  text = "{sentence.samoan}\n{sentence.english}\n{sentence.volunteer}"
-  bare_letters(spelling_of(text)).contains(bare_letters(spelling_of(search.trim())))
+  searchable("{sentence.samoan}\n{sentence.english}\n{sentence.volunteer}")
 }
 
 // How many sentences in the queue use each entry, by its key.

@@ -98,3 +98,14 @@ test "a copy names the earliest lesson that has it, even if it has slipped or ha
   expect tab.texts(css(".verdict small"))
     == ["No longer fits", "Lesson 2 has it", "No room", "Lesson 2 has it"]
 }
+
+test "a search goes by a sentence's text as it is after a correction" {
+  tab = open_with(pasted)
+  tab.type("Search the queue", " boy ")
+  tab.click("Correct")
+  tab.type("English", "The child.")
+  tab.click("Save")
+  expect queued(tab) == []
+  tab.type("Search the queue", "child")
+  expect queued(tab) == ["Le tama."]
+}

@@ -9,7 +9,7 @@ import ./samoan { Samoan }
 pub view SwapPanel(card: Card, place: Place) {
   live effects = place.effects(state.coverage, card)
 
-  <section class="swap" aria-label="Swap">
+  <section class="swap" aria-label="Swap" tabindex="-1">
     <h2>"Gain of {signed(place.gain(state.coverage, card))} in Lesson {place.lesson}"</h2>
     <p class="outgoing">
       <small class="muted">"Takes out"</small>
@@ -20,23 +20,33 @@ pub view SwapPanel(card: Card, place: Place) {
     <ul class="effects">
       for effect in @effects key effect.entry.key() { <EffectRow effect={effect}/> }
     </ul>
-    if review.swap_choices.size > 1 {
-      <div class="choices" role="group" aria-label="Sentence to take out">
-        <h3>"Choose which to take out"</h3>
-        for choice in review.swap_choices {
-          <button
-            class="plain"
-            aria-pressed={choice.position == place.position}
-            on.click={review.pick_swap(card.id, choice.lesson, outgoing: choice.card.id)}
-          >
-            <Samoan card={choice.card}/>
-            " "
-            <small class="muted">"gain {signed(choice.gain(state.coverage, card))}"</small>
-          </button>
-        }
-      </div>
-    }
+    if review.swap_choices.size > 1 { <Choices card={card} place={place}/> }
   </section>
+}
+
+// The whole set is drawn only when she asks, so that a large one doesn't slow a search.
+view Choices(card: Card, place: Place) {
+  if not review.has_picked_swap {
+    <button class="link" on.click={review.pick_swap(card.id, place.lesson)}>
+      "Take out another instead"
+    </button>
+    return
+  }
+
+  <div class="choices" role="group" aria-label="Sentence to take out">
+    <h3>"Choose which to take out"</h3>
+    for choice in review.swap_choices {
+      <button
+        class="plain"
+        aria-pressed={choice.position == place.position}
+        on.click={review.pick_swap(card.id, choice.lesson, outgoing: choice.card.id)}
+      >
+        <Samoan card={choice.card}/>
+        " "
+        <small class="muted">"gain {signed(choice.gain(state.coverage, card))}"</small>
+      </button>
+    }
+  </div>
 }
 
 view EffectRow(effect: Effect) {

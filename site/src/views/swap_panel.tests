@@ -179,6 +179,7 @@ test "a lesson with too many has swaps, and offers wait while the word lists nee
 
 test "she can take out another sentence, and that choice is for one sentence and one swap" {
   tab = open_first_case()
+  tab.click("Take out another instead")
   expect choices(tab) == ["Le fale. gain 3", "Fale. gain 4"]
   tab.click(css(".choices button", showing: "Le fale."))
   expect details(tab).first_items(2) == ["Gain of 3 in Lesson 1", "Le fale."]
@@ -260,7 +261,9 @@ test "a sentence that no longer fits takes no part in a swap, and goes back stil
   expect rows(tab) == ["Le fale. No longer fits", "Le sami, le vai. Swap into Lesson 1, gain 4"]
   expect tab.has_text(css(".workbench .alert"), "It’s pinned") and tab.is_disabled("Swap")
   open_sentence(tab, "Le sami, le vai.")
-  expect details(tab).first_items(2) == ["Gain of 4 in Lesson 1", "Le."] and choices(tab) == []
+  expect details(tab).first_items(2) == ["Gain of 4 in Lesson 1", "Le."]
+  tab.click("Choose Lesson 1")
+  expect choices(tab) == [] and not tab.is_visible("Take out another instead")
   tab.click("Swap into Lesson 1")
 
   retype_lists(tab, one_lesson)
