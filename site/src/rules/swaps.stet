@@ -59,10 +59,13 @@ fn Place.effect(self, coverage: Coverage, incoming: Card, entry: Entry) -> Effec
   Effect { entry, rise: lost - won, loses_last_example }
 }
 
-// Each entry whose need a swap would change, from the greatest fall to the greatest rise.
+// Each entry whose need a swap would change. Those that would lose their last example come first,
+// and the rest go from the greatest fall to the greatest rise.
 pub fn Place.effects(self, coverage: Coverage, incoming: Card) -> List<Effect> {
   coming = incoming.reading.practiced()
   entries = coming + @card.reading.practiced().filter(entry => not coming.has(entry))
   effects = entries.map(entry => @effect(coverage, incoming, entry))
-  effects.filter(effect => effect.rise != 0).sorted_by(effect => effect.rise)
+  effects
+    .filter(effect => effect.rise != 0)
+    .sorted_by(effect => (not effect.loses_last_example, effect.rise))
 }

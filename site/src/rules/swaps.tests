@@ -31,8 +31,8 @@ test "a later lesson brings words back, and a word can lose its last example" {
   lists = "{two_lessons}\nLesson 3\nvai"
   expect outcomes(lists, "Le fale.\nLe talo.\nLe vai.\nLe sami, le fale.", [1, 2, 3]) == [
     "Le fale. gains 2, sami -2",
-    "Le talo. gains 5, sami -4, fale -3, talo 2 last",
-    "Le vai. gains 5, sami -4, fale -3, vai 2 last",
+    "Le talo. gains 5, talo 2 last, sami -4, fale -3",
+    "Le vai. gains 5, vai 2 last, sami -4, fale -3",
   ]
 }
 
@@ -45,14 +45,14 @@ test "a copy that comes is no new example, unless it replaces the only one, but 
   expect outcomes(two_lessons, "Le fale.\nLe fale!\nle fale", [1, 2])
     == ["Le fale. gains 0", "Le fale! gains 0"]
   expect outcomes(two_lessons, "Le fale.\nTalo.\nle fale", [1, 2])
-    == ["Le fale. gains 0", "Talo. gains 2, le -2, fale -2, talo 2 last"]
+    == ["Le fale. gains 0", "Talo. gains 2, talo 2 last, le -2, fale -2"]
 }
 
 test "a need grows by one more for each example that's lacking" {
   board = board_after("Tama.\nTeine.", [:set_sentences_per_lesson(1), :decide(1, :accepted(1))])
   coverage = Coverage(board, 999)
   effects = places_to_swap(board, coverage)[0].effects(coverage, board.cards[1])
-  expect effects.map(effect => effect.rise) == [-999, 999]
+  expect effects.map(effect => effect.rise) == [999, -999]
 }
 
 test "no place is open to a swap if it's pinned, kept for what no longer fits, or in a lesson with room" {

@@ -64,6 +64,8 @@ ol {
 .offer[aria-current="true"] { background: var(--tint); box-shadow: inset 3px 0 var(--primary) }
 .text { display: grid; min-width: 0; align-content: start }
 .verdict { display: grid; flex: none; align-content: start; justify-items: end; gap: 0.25rem }
+.swap-offer { text-align: end }
+.swap-offer b { display: block; color: var(--bark) }
 
 @media (width < 52rem) {
   .review { grid-template-columns: minmax(0, 1fr) }

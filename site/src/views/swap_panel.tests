@@ -225,8 +225,8 @@ test "she can swap at a loss, but not into a lesson that comes before a set phra
   expect details(tab) == [
     "Gain of −2 in Lesson 2",
     "Le sami.",
-    "fale maʻi need falls by 2",
     "sami need rises by 4 would lose its last example",
+    "fale maʻi need falls by 2",
   ]
   tab.click("Swap into Lesson 2")
   expect rows(tab) == ["Le sami. Swap into Lesson 1, gain 2"]
@@ -275,4 +275,11 @@ test "a sentence that no longer fits takes no part in a swap, and goes back stil
 test "a sentence that no longer fits can't be swapped into a later lesson that supports it" {
   tab = open_full("Lesson 1\nle\nLesson 2\nfale", 1, "Le fale.\nLe.", [1, 2])
   expect rows(tab) == ["Le fale. No longer fits"] and tab.is_disabled("Choose Lesson 2")
+}
+
+test "an offer and its choices fit a phone" {
+  tab = open_first_case()
+  tab.resize(360, 740)
+  tab.click("Take out another instead")
+  expect not tab.overflows_horizontally(css("html"))
 }
