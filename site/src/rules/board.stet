@@ -104,7 +104,7 @@ pub fn Board.new(course: Course, desk: Desk) -> Board {
   Board { course, cards, sentences_per_lesson: desk.sentences_per_lesson }
 }
 
-fn card_for(course: Course, everywhere: Map<Text, Text>, id: Int, sentence: Sentence) -> Card {
+pub fn card_for(course: Course, everywhere: Map<Text, Text>, id: Int, sentence: Sentence) -> Card {
   claim result.id == id and result.sentence == sentence
   claim is_sound(course, result) and stands_as_decided(course, result)
   claim is_read_from_text(course, everywhere, result)
@@ -134,13 +134,6 @@ fn card_for(course: Course, everywhere: Map<Text, Text>, id: Int, sentence: Sent
   }
 
   Card { id, sentence, pieces, written, words, reading, standing }
-}
-
-// Whether a lesson supports one of the desk's sentences, without reading all the others.
-pub fn fits(course: Course, desk: Desk, sentence: Sentence, lesson: Int) -> Bool {
-  words =
-    as_confirmed(course, desk.confirmed, sentence.confirmed, words_of(pieces_of(sentence.samoan)))
-  course.has_lesson(lesson) and read_sentence(course, words).allows(lesson)
 }
 
 fn as_confirmed(

@@ -1,7 +1,7 @@
 // All that the reviewer has pasted and decided. This is what's saved, and the rest is worked out
 // from it.
 import json { Json }
-import ./board { fits }
+import ./board { card_for }
 import ./pieces { pieces_of, words_of }
 import ./submissions { Submission }
 import ./word_lists { leaves_out_a_line, read_word_lists }
@@ -51,16 +51,16 @@ pub fn Desk.places_taken(self, lesson: Int) -> Int {
 
 // Whether a waiting sentence may take the place of an unpinned one in a full lesson. The lesson has
 // to support them both.
-fn Desk.allows_swap(self, incoming: Int, outgoing: Int) -> Bool {
-  coming = @sentences.get(incoming) else return false
-  going = @sentences.get(outgoing) else return false
-  :accepted(lesson) = going.decision else return false
-  if coming.decision != :waiting or going.is_pinned { return false }
-  if @places_taken(lesson) < @sentences_per_lesson { return false }
+pub fn Desk.allows_swap(self, incoming: Int, outgoing: Int) -> Bool {
   lists = read_word_lists(@word_lists)
+  coming = card_for(lists.course, @confirmed, incoming, @sentences.get(incoming) else return false)
+  going = card_for(lists.course, @confirmed, outgoing, @sentences.get(outgoing) else return false)
+  :placed(lesson) = going.standing else return false
   lists.left_out.is_empty()
-    and fits(lists.course, self, coming, lesson)
-    and fits(lists.course, self, going, lesson)
+    and coming.standing == :waiting
+    and coming.reading.allows(lesson)
+    and not going.sentence.is_pinned
+    and @places_taken(lesson) >= @sentences_per_lesson
 }
 
 // Each of these is something that the reviewer does. The page makes none of them by itself.
@@ -275,7 +275,7 @@ pub fn Desk.apply(edit self, change: Change) {
   }
 }
 
-spec fn is_swapped(before: Desk, after: Desk, incoming: Int, outgoing: Int) -> Bool {
+pub spec fn is_swapped(before: Desk, after: Desk, incoming: Int, outgoing: Int) -> Bool {
   identical(after, Desk { ..before, sentences: after.sentences })
     and after.sentences.keys() == before.sentences.keys()
     and every id, sentence in before.sentences {
@@ -292,6 +292,8 @@ spec fn is_swapped(before: Desk, after: Desk, incoming: Int, outgoing: Int) -> B
 }
 
 fn Desk.swap(edit self, incoming: Int, outgoing: Int) {
+  proved require @allows_swap(incoming, outgoing)
+
   @sentences[incoming].decision = @sentences[outgoing].decision
   @sentences[outgoing].decision = :waiting
 }

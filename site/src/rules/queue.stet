@@ -55,11 +55,10 @@ spec fn is_offered_rightly(board: Board, coverage: Coverage, offer: Offer) -> Bo
 spec fn is_grouped_rightly(board: Board, offer: Offer) -> Bool {
   has_slipped = offer.card.standing is :slipped(_)
   is_taught = any lesson: Int { is_ready(board.course, offer.card.words, lesson) }
-  match offer.group {
+  (offer.swap is not none) == (offer.group == :swap) and match offer.group {
     :slipped => has_slipped
     :ready => not has_slipped and offer.lesson is not none
-    :swap => not has_slipped and offer.lesson is none and is_taught and offer.swap is not none
-    :no_room => not has_slipped and offer.lesson is none and is_taught and offer.swap is none
+    :swap | :no_room => not has_slipped and offer.lesson is none and is_taught
     :untaught => not has_slipped and not is_taught
   }
 }

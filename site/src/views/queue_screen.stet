@@ -110,7 +110,9 @@ view Row(offer: Offer) {
         :slipped => <small class="warning">"No longer fits"</small>
         :ready => <small class="muted">{offer.points.with_noun("point", "points")}</small>
         :swap => if offer.swap is some(swap) {
-          <small class="muted swap-offer">"Swap into Lesson {swap.lesson}, " <b>"gain {swap.gain}"</b></small>
+          <small class="muted swap-offer">
+            "Swap into Lesson {swap.lesson}, " <b>"gain {swap.gain}"</b>
+          </small>
         }
         :no_room => <small class="muted">"No room"</small>
         :untaught => {}

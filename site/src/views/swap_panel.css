@@ -8,7 +8,7 @@ p { margin: 0; overflow-wrap: anywhere }
 .effects li { margin: 0 }
 .effects .samoan { margin-inline-end: 0.2rem; font-size: 1.1rem }
 .last { grid-column: 1 / -1; padding: 0.15rem 0.5rem; border-radius: 6px; background: var(--untaught-tint); color: var(--untaught) }
-.last strong { display: inline-flex; align-items: center; gap: 0.3rem; margin-inline-start: 0.4rem; font-size: 0.875rem }
+.last strong { display: inline-flex; align-items: center; gap: 0.3rem; margin-inline-start: 0.4rem; font-size: 0.875rem; vertical-align: middle }
 
 .link { justify-self: start }
 .choices { display: grid; gap: 0.15rem }
