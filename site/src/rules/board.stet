@@ -100,6 +100,11 @@ pub fn Board.new(course: Course, desk: Desk) -> Board {
       and is_read_from_text(course, desk.confirmed, card)
   }
 
+  claim every at, card in result.cards {
+    card_for(course, desk.confirmed, card.id, desk.sentences.value_at(at)) returns _
+      and identical(card, card_for(course, desk.confirmed, card.id, desk.sentences.value_at(at)))
+  }
+
   cards = desk.sentences.map((id, sentence) => card_for(course, desk.confirmed, id, sentence))
   Board { course, cards, sentences_per_lesson: desk.sentences_per_lesson }
 }

@@ -27,7 +27,7 @@ spec fn is_example(cards: [Card], at: Int, entry: Entry) -> Bool {
     }
 }
 
-spec fn examples_before(cards: [Card], end: Int, entry: Entry) -> Int {
+pub spec fn examples_before(cards: [Card], end: Int, entry: Entry) -> Int {
   range_list(0, end).count(at => is_example(cards, at, entry))
 }
 
@@ -42,15 +42,27 @@ spec fn meeting_in(card: Card, entry: Entry) -> [Int] {
   if card.reading.practices(entry) { [lesson] } else { [] }
 }
 
+pub spec fn comebacks_in(cards: [Card], entry: Entry) -> Int {
+  cards.count(card => {
+    card.standing is :placed(lesson) and lesson > entry.lesson and card.reading.practices(entry)
+  })
+}
+
+pub spec fn copies_in(cards: [Card], card: Card) -> Int {
+  cards.count(other => other.standing is :placed(_) and are_copies(other, card))
+}
+
 spec fn lessons_in(met_in: Map<Entry, List<Int>>, entry: Entry) -> [Int] {
   if met_in.get(entry) is some(lessons) { lessons } else { [] }
 }
 
 pub spec fn Coverage.counts(self, board: Board) -> Bool {
-  every entry: Entry {
+  counts_entries = every entry: Entry {
     lessons_in(@met_in, entry) == meetings_of(board.cards, entry)
       and (@examples.get(entry) else 0) == examples_before(board.cards, board.cards.size, entry)
   }
+
+  counts_entries and every card in board.cards { @copies_of(card) == copies_in(board.cards, card) }
 }
 
 // Whether this is the earliest lesson whose set has a copy of a sentence, or none if no set does.
@@ -84,6 +96,10 @@ pub fn Coverage.new(board: Board, examples_per_word: Target) -> Coverage {
 
     invariant every other in board.cards {
       is_first_with_copy(board.cards[..done], other, first_placed.get(wording_of(other)))
+    }
+
+    invariant every other in board.cards {
+      (copies.get(wording_of(other)) else 0) == copies_in(board.cards[..done], other)
     }
 
     :placed(lesson) = card.standing else continue
@@ -207,6 +223,21 @@ pub fn Tally.points(self, lesson: Int) -> Int {
   claim if @examples >= @wanted and @is_met_again() { result == 0 }
 
   @missing() + if @comes_back_in(lesson) { comeback_points } else { 0 }
+}
+
+pub proof fn tally_is_true(board: Board, coverage: Coverage, entry: Entry) {
+  require coverage.counts(board)
+  claim coverage.tally(entry).examples == examples_before(board.cards, board.cards.size, entry)
+  claim coverage.tally(entry).comebacks() == comebacks_in(board.cards, entry)
+
+  later_meetings_are_comebacks(board.cards, entry)
+}
+
+proof fn later_meetings_are_comebacks(cards: [Card], entry: Entry) {
+  claim meetings_of(cards, entry).count(lesson => lesson > entry.lesson)
+    == comebacks_in(cards, entry)
+
+  if cards.size > 0 { later_meetings_are_comebacks(cards[..cards.size - 1], entry) }
 }
 
 // The harm to rule out: a word passing for covered, when learners get just one sentence with it.

@@ -277,17 +277,21 @@ pub fn Desk.apply(edit self, change: Change) {
 
 pub spec fn is_swapped(before: Desk, after: Desk, incoming: Int, outgoing: Int) -> Bool {
   identical(after, Desk { ..before, sentences: after.sentences })
-    and after.sentences.keys() == before.sentences.keys()
-    and every id, sentence in before.sentences {
+    and after.sentences.size == before.sentences.size
+    and before.sentences.get(outgoing) is some(going)
+    and every at in 0..before.sentences.size {
+      id = before.sentences.key_at(at)
+      sentence = before.sentences.value_at(at)
       decision = if id == incoming {
-        before.sentences[outgoing].decision
+        going.decision
       } else if id == outgoing {
         Decision.waiting
       } else {
         sentence.decision
       }
 
-      identical(after.sentences[id], Sentence { ..sentence, decision })
+      after.sentences.key_at(at) == id
+        and identical(after.sentences.value_at(at), Sentence { ..sentence, decision })
     }
 }
 

@@ -8,11 +8,38 @@ import ./coverage { Coverage, Tally, comeback_points }
 // the board's cards, which is the order that a set lists them in.
 pub data Place { key position: Size, card: Card, lesson: Int, has_copy: Bool }
 
-// The places that a swap could take, which are those of unpinned sentences in full lessons.
+// A swap can take the place of an unpinned sentence that's in the set of a full lesson.
+pub spec fn is_open_to_swaps(board: Board, card: Card) -> Bool {
+  card.standing is :placed(lesson)
+    and not card.sentence.is_pinned
+    and board.places_taken(lesson) >= board.sentences_per_lesson
+}
+
+pub spec fn is_place_in(board: Board, coverage: Coverage, place: Place) -> Bool {
+  place.position < board.cards.size
+    and identical(place.card, board.cards[place.position])
+    and place.card.standing == :placed(place.lesson)
+    and is_open_to_swaps(board, place.card)
+    and place.has_copy == (coverage.copies_of(place.card) > 1)
+}
+
 pub fn places_to_swap(board: Board, coverage: Coverage) -> List<Place> {
+  claim every place in result { is_place_in(board, coverage, place) }
+  claim every position, card in board.cards {
+    if is_open_to_swaps(board, card) {
+      any place in result { place.position == position }
+    }
+  }
+
   full = board.shelves().filter(shelf => shelf.free == 0).map(shelf => shelf.lesson)
   var places = List<Place>()
   for position, card in board.cards {
+    invariant every done in 0..position {
+      if is_open_to_swaps(board, board.cards[done]) {
+        any place in places { place.position == done }
+      }
+    }
+
     :placed(lesson) = card.standing else continue
     if card.sentence.is_pinned or not full.has(lesson) { continue }
     places.push(Place { position, card, lesson, has_copy: coverage.copies_of(card) > 1 })
@@ -31,7 +58,7 @@ pub fn Place.relief(self, tally: Tally, is_copy: Bool) -> Int {
   missing + if is_comeback { comeback_points } else { 0 }
 }
 
-fn Place.is_copied_elsewhere(self, coverage: Coverage, card: Card) -> Bool {
+pub fn Place.is_copied_elsewhere(self, coverage: Coverage, card: Card) -> Bool {
   coverage.copies_of(card) > if wording_of(card) == wording_of(@card) { 1 } else { 0 }
 }
 
@@ -49,7 +76,10 @@ pub fn Place.gain(self, coverage: Coverage, incoming: Card) -> Int {
 // `rise` is negative if the entry's need would fall.
 pub data Effect { entry: Entry, rise: Int, loses_last_example: Bool }
 
-fn Place.effect(self, coverage: Coverage, incoming: Card, entry: Entry) -> Effect {
+pub fn Place.effect(self, coverage: Coverage, incoming: Card, entry: Entry) -> Effect {
+  claim result.entry == entry
+  claim result.rise == 0 or incoming.reading.practices(entry) or @card.reading.practices(entry)
+
   tally = coverage.tally(entry)
   is_going = @card.reading.practiced().has(entry)
   is_coming = incoming.reading.practiced().has(entry)
@@ -62,10 +92,31 @@ fn Place.effect(self, coverage: Coverage, incoming: Card, entry: Entry) -> Effec
 // Each entry whose need a swap would change. Those that would lose their last example come first,
 // and the rest go from the greatest fall to the greatest rise.
 pub fn Place.effects(self, coverage: Coverage, incoming: Card) -> List<Effect> {
+  claim every effect in result {
+    effect.rise != 0 and effect == @effect(coverage, incoming, effect.entry)
+  }
+
+  claim every entry: Entry {
+    result.count(effect => effect.entry == entry)
+      == if @effect(coverage, incoming, entry).rise != 0 { 1 } else { 0 }
+  }
+
   coming = incoming.reading.practiced()
   entries = coming + @card.reading.practiced().filter(entry => not coming.has(entry))
-  effects = entries.map(entry => @effect(coverage, incoming, entry))
-  effects
-    .filter(effect => effect.rise != 0)
-    .sorted_by(effect => (not effect.loses_last_example, effect.rise))
+  var effects = List<Effect>()
+  for done, changed in entries {
+    invariant every entry: Entry {
+      effects.count(effect => effect.entry == entry)
+        == if @effect(coverage, incoming, entry).rise != 0 {
+          entries[..done].count_of(entry)
+        } else {
+          0
+        }
+    }
+
+    effect = @effect(coverage, incoming, changed)
+    if effect.rise != 0 { effects.push(effect) }
+  }
+
+  effects.sorted_by(effect => (not effect.loses_last_example, effect.rise))
 }
