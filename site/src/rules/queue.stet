@@ -4,7 +4,8 @@ import ./course { Entry }
 import ./coverage { Coverage, Tally }
 import ./placement { is_ready }
 import ./spelling { bare_letters, spelling_of }
-import ./swap_finder { Swap, SwapFinder }
+import ./swap_finder { Swap, SwapFinder, is_best_swap }
+import ./swaps { Place, are_places_of }
 
 // The queue has these groups, in this order.
 pub type Group = slipped | ready | swap | no_room | untaught
@@ -63,6 +64,15 @@ spec fn is_grouped_rightly(board: Board, offer: Offer) -> Bool {
   }
 }
 
+// A sentence that has no room is offered its best swap, unless it's a copy of one in a set.
+spec fn has_right_swap(places: [Place], coverage: Coverage, offer: Offer) -> Bool {
+  if offer.group is :swap | :no_room and coverage.copies_of(offer.card) == 0 {
+    is_best_swap(offer.swap, places, coverage, offer.card)
+  } else {
+    offer.swap is none
+  }
+}
+
 // What has slipped comes first, then what's ready, then what's offered a swap, then what has no
 // room, and then the rest.
 spec fn may_precede(earlier: Offer, later: Offer) -> Bool {
@@ -78,7 +88,9 @@ spec fn may_precede(earlier: Offer, later: Offer) -> Bool {
 }
 
 fn offer_for(shelves: [Shelf], finder: SwapFinder, coverage: Coverage, card: Card) -> Offer {
+  proved require finder.is_for(coverage) and card.is_in_queue()
   claim identical(result.card, card)
+  claim has_right_swap(finder.places, coverage, result)
 
   lesson = first_open_lesson(shelves, card)
   has_no_room = card.standing == :waiting and lesson is none and card.reading.earliest is not none
@@ -109,6 +121,10 @@ pub fn rank(board: Board, coverage: Coverage) -> List<Offer> {
     is_offered_rightly(board, coverage, offer) and is_grouped_rightly(board, offer)
   }
 
+  spec places = SwapFinder(board, coverage).places
+  claim are_places_of(board, coverage, places)
+  claim every offer in result { has_right_swap(places, coverage, offer) }
+
   claim every later in 0..result.size {
     every earlier in 0..later { may_precede(result[earlier], result[later]) }
   }
@@ -121,6 +137,8 @@ pub fn rank(board: Board, coverage: Coverage) -> List<Offer> {
     invariant every offer in offers {
       is_offered_rightly(board, coverage, offer) and is_grouped_rightly(board, offer)
     }
+
+    invariant every offer in offers { has_right_swap(finder.places, coverage, offer) }
 
     offer = offer_for(shelves, finder, coverage, card)
     proof shelves_show_what_is_open(board, shelves, card)

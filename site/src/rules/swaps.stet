@@ -23,13 +23,17 @@ pub spec fn is_place_in(board: Board, coverage: Coverage, place: Place) -> Bool 
     and place.has_copy == (coverage.copies_of(place.card) > 1)
 }
 
-pub fn places_to_swap(board: Board, coverage: Coverage) -> List<Place> {
-  claim every place in result { is_place_in(board, coverage, place) }
-  claim every position, card in board.cards {
-    if is_open_to_swaps(board, card) {
-      any place in result { place.position == position }
+pub spec fn are_places_of(board: Board, coverage: Coverage, places: [Place]) -> Bool {
+  (every place in places { is_place_in(board, coverage, place) })
+    and every position, card in board.cards {
+      if is_open_to_swaps(board, card) {
+        any place in places { place.position == position }
+      }
     }
-  }
+}
+
+pub fn places_to_swap(board: Board, coverage: Coverage) -> List<Place> {
+  claim are_places_of(board, coverage, result)
 
   full = board.shelves().filter(shelf => shelf.free == 0).map(shelf => shelf.lesson)
   var places = List<Place>()
@@ -64,13 +68,28 @@ pub fn Place.is_copied_elsewhere(self, coverage: Coverage, card: Card) -> Bool {
 
 // How far the total need would fall if this place were empty, and a sentence then took it.
 pub fn Place.worth(self, coverage: Coverage, card: Card) -> Int {
+  claim result == @exact_worth(coverage, card)
+
   is_copy = @is_copied_elsewhere(coverage, card)
   card.reading.practiced().sum(entry => @relief(coverage.tally(entry), is_copy))
 }
 
 // How far the total need would fall if a waiting sentence were swapped in here.
 pub fn Place.gain(self, coverage: Coverage, incoming: Card) -> Int {
+  claim result == @exact_gain(coverage, incoming)
+
   @worth(coverage, incoming) - @worth(coverage, @card)
+}
+
+// These two can't overflow, so a claim can compare every place by them. need.stet proves them
+// right.
+pub spec fn Place.exact_worth(self, coverage: Coverage, card: Card) -> Int {
+  is_copy = @is_copied_elsewhere(coverage, card)
+  card.reading.practiced().sum(entry => @relief(coverage.tally(entry), is_copy))
+}
+
+pub spec fn Place.exact_gain(self, coverage: Coverage, incoming: Card) -> Int {
+  @exact_worth(coverage, incoming) - @exact_worth(coverage, @card)
 }
 
 // `rise` is negative if the entry's need would fall.
