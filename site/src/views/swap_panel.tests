@@ -283,3 +283,27 @@ test "an offer and its choices fit a phone" {
   tab.click("Take out another instead")
   expect not tab.overflows_horizontally(css("html"))
 }
+
+// The nth of 600 made-up words. A lesson teaches 20 of them.
+fn made_up(n: Int) -> Text {
+  "{n}".bytes
+    .map(digit => ["fa", "le", "mi", "no", "pu", "sa", "te", "vi", "go", "lu"][digit - '0'])
+    .join("")
+}
+
+test "30 full lessons of ten, with 2,000 sentences waiting, take swaps" {
+  set_time_limit(180s)
+  lists = List.filled_by(30, at => {
+    "Lesson {at + 1}\n{List.filled_by(20, n => made_up(at * 20 + n)).join(", ")}"
+  })
+
+  // The sets use only the first lesson's words, so two others gain 8 in any lesson after their own.
+  placed = List.filled_by(300, n => "{made_up(n % 20)} {made_up(n / 20)}.")
+  waiting = List.filled_by(2000, n => "{made_up(20 + n % 500)} {made_up(520 + n / 500)}.")
+  lessons = List.filled_by(300, n => n / 10 + 1)
+  tab = open_full(lists.join("\n"), 10, (placed + waiting).join("\n"), lessons)
+  expect rows(tab).first() == "mifa samifa. Swap into Lesson 28, gain 8"
+  tab.press("s")
+  expect rows(tab).first() == "mile samile. Swap into Lesson 28, gain 8"
+  expect lesson_sizes(tab) == List.filled(30, "10/10")
+}
