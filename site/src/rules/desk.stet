@@ -297,6 +297,7 @@ pub spec fn is_swapped(before: Desk, after: Desk, incoming: Int, outgoing: Int) 
 
 fn Desk.swap(edit self, incoming: Int, outgoing: Int) {
   proved require @allows_swap(incoming, outgoing)
+  claim every lesson: Int { @places_taken(lesson) == (old self).places_taken(lesson) }
 
   @sentences[incoming].decision = @sentences[outgoing].decision
   @sentences[outgoing].decision = :waiting

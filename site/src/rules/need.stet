@@ -1,6 +1,6 @@
 // Says what a course's need is, and proves that a swap lowers it by exactly its gain. The page
 // never works out the need itself, but only how it would change.
-import ./board { Board, Card, card_for }
+import ./board { Board, Card }
 import ./copies { are_copies, copies_share_a_wording }
 import ./course { Course, Entry }
 import ./coverage { Coverage, comebacks_in, copies_in, examples_before, tally_is_true }
@@ -89,8 +89,6 @@ proof fn placing_adds_a_copy(fuller: [Card], cards: [Card], at: Int, lesson: Int
   require has_one_more(fuller, cards, at, lesson)
   claim copies_in(fuller, card)
     == copies_in(cards, card) + if are_copies(cards[at], card) { 1 } else { 0 }
-
-  prove identical(fuller, cards.with_item_at(at, fuller[at]))
 }
 
 proof fn a_placed_entry_has_an_example(cards: [Card], entry: Entry, end: Int) {
@@ -118,8 +116,7 @@ spec fn is_swap_of(after: [Card], board: Board, at: Int, place: Place) -> Bool {
     }
 }
 
-// A swap empties a place and then fills it, so both boards have one more sentence than the cards
-// in between.
+// A swap changes an entry's need as its effect says, which also tells if its last example goes.
 pub proof fn need_changes_as_shown(
   board: Board,
   coverage: Coverage,
@@ -142,13 +139,14 @@ pub proof fn need_changes_as_shown(
 
   between = board.cards.with_item_at(place.position, after[place.position])
   incoming = board.cards[at]
+
+  // A swap empties a place and then fills it, so both sides have one more sentence than in between.
   prove has_one_more(board.cards, between, place.position, place.lesson)
   prove has_one_more(after, between, at, place.lesson)
   tally_is_true(board, coverage, entry)
   placing_is_counted(board.cards, between, place.position, place.lesson, entry)
   placing_is_counted(after, between, at, place.lesson, entry)
   placing_adds_a_copy(board.cards, between, place.position, place.lesson, place.card)
-  placing_adds_a_copy(board.cards, between, place.position, place.lesson, incoming)
   copies_share_a_wording(board, incoming, place.card)
   prove place.has_copy == (copies_in(between, between[place.position]) > 0)
   prove place.is_copied_elsewhere(coverage, incoming) == (copies_in(between, between[at]) > 0)
@@ -255,15 +253,10 @@ pub proof fn swaps_are_allowed_as_shown(desk: Desk, board: Board, at: Int, posit
       and is_open_to_swaps(board, outgoing)
       and outgoing.standing is :placed(lesson)
       and is_ready(board.course, incoming.words, lesson))
-
-  prove desk.sentences.get(incoming.id) is some(sentence)
-    and identical(incoming, card_for(board.course, desk.confirmed, incoming.id, sentence))
-  prove desk.sentences.get(outgoing.id) is some(sentence)
-    and identical(outgoing, card_for(board.course, desk.confirmed, outgoing.id, sentence))
-  prove leaves_out_a_line(desk.word_lists)
-    == not read_word_lists(desk.word_lists).left_out.is_empty()
 }
 
+// The need is never below 0, and an offer gains at least 1, so following the offers comes to an
+// end.
 pub proof fn a_swap_lowers_the_need_by_its_gain(
   desk: Desk,
   swapped: Desk,

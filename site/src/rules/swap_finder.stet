@@ -97,12 +97,7 @@ fn SwapFinder.refunds_for(self, entries: [Entry]) -> List<Int> {
   }
 
   var totals = List.filled(@places.size, 0)
-  for done, entry in entries {
-    invariant totals.size == @places.size
-    invariant every index, total in totals {
-      total == entries[..done].sum(it => refund_in(@refunds, it, index))
-    }
-
+  for entry in entries {
     if @refunds.get(entry) is some(by_place) { add_each(edit totals, by_place) }
   }
 
