@@ -103,6 +103,7 @@ how far it lowers the total need.
   rows come after the ready ones, greatest gain first.
 - **Choosing another.** For any waiting sentence, choose a full lesson that supports it, and then a sentence to take out,
   whatever the gain. The best one in that lesson is chosen to begin with. Accept is off while a full lesson is chosen.
+  The choice lapses if the sentence is then offered another lesson with room.
 - **Swap,** or the key `s`, makes the swap that's shown, as one step of Undo. While a line of the word lists is flagged,
   offers still show, but no swap can be made.
 - **A sentence that no longer fits** takes no part in a swap, and keeps its place. A lesson with too many sentences can
@@ -179,21 +180,42 @@ Copies in the sets are one example. Each takes a place, and one in a later lesso
 A waiting copy of a sentence in a set earns no points, and its row names the earliest lesson that has it.
 
 - Proved: the queue has every waiting sentence once. First come those that no longer fit their lessons, then those
-  that are ready, those with no room and those with untaught words, and each group is in order of points.
+  that are ready, those offered a swap, those with no room and those with untaught words. Each group is in order of
+  points, or of gain for swaps.
 - Proved: a sentence is offered the earliest lesson that supports it and has room. Its points there, the count of
   examples, and the earliest lesson with a copy follow the rules above. Another example of a word never raises its points.
 - Proved: if the sets have a word in just one sentence and its copies, that word has one example.
 - Proved: every word and set phrase is tallied, and is wanted for just as long as some lesson would give points for it.
-- Only tested: the order of sentences with equal points, the filters, and the order and text of the words wanted.
+- Only tested: the order of sentences with equal points or gains, the filters, and the order and text of the words wanted.
 
 **A full lesson takes no more.**
 
-- Proved: no change adds a sentence to a lesson that's full, and any other decision is taken, apart from accepting
+- Proved: no change takes one more place in a lesson that's full, and any other decision is taken, apart from accepting
   while a line is left out. A set never has more sentences than were accepted for it. So only making lessons smaller
   leaves one with too many, and that removes nothing.
 - Where the proof stops: Undo and backups bring back a course as it was, even if a lesson had too many.
 
-Generated sessions are played on the rules and on a plain model, and their sets and queues compared after each step.
+**A swap changes the need by exactly the gain shown, so following the offers comes to an end.**
+
+- Proved: the total need after a swap is the need before it, less the gain. The need is never below 0, and an offer
+  gains at least 1. The words and set phrases that are listed are exactly those whose need changes, each once and with
+  its true change, and one is marked exactly if it loses its last example.
+- Proved: a sentence with no room is offered the best swap there is, with ties as above, exactly if that gains 1 or
+  more and it's no copy of a sentence in a set. No other sentence is offered one.
+- Only tested: which sentence is chosen to begin with when she picks a lesson, and the order of the listed words.
+
+**A swap happens whole or not at all, never takes out a pinned sentence, and never changes how many places are taken.**
+
+- Proved: all three. A swap changes nothing but where its two sentences stand.
+- Proved: a swap is made exactly if one sentence is waiting, the other is unpinned and in a full lesson's set, that
+  lesson supports them both, and no line is left out. So what bars accepting bars swapping in, apart from lack of room.
+- Proved: only an accepted sentence is pinned, only the reviewer pins it, and the pin lasts until she unpins it or that
+  acceptance ends.
+- Only tested: the button and the keys, Undo, refusing a swap from a tab that's behind, and that pins are saved and
+  kept from learners.
+
+Generated sessions are played on the rules and on a plain model, and their sets, queues, pins and gains compared after
+each step.
 The page tests check which change each button makes, and read back the figures and lists. They include two tabs that
 go for a lesson's last place, and each sort of change from a tab that has missed another's save. A browser has no lock
 on its storage, so if two tabs save within a few milliseconds, one change may be lost.
@@ -213,8 +235,8 @@ on its storage, so if two tabs save within a few milliseconds, one change may be
 
 ## The code
 
-site/src/rules has the rules and their claims, with no page in them. Start at placement.stet. site/src/views
-draws them, and state.stet and review.stet have the page's state.
+site/src/rules has the rules and their claims, with no page in them. Start at placement.stet, and for swaps at
+swaps.stet. site/src/views draws them, and state.stet and review.stet have the page's state.
 
 It uses Stet's look, icons, data table, dialogs, toasts, tabs, popover, tooltips, shortcuts, undo and file button.
 It leaves out these parts:
@@ -222,4 +244,5 @@ It leaves out these parts:
 - extra/sortable, since the points decide the queue's order.
 - extra/panes, since the queue and the open sentence have to stack on a phone.
 - extra/diff_view, since it compares documents and files, and a correction is one line shown beside its original.
-- widgets/combobox, since a word has only a few look-alikes, and each needs buttons of its own.
+- widgets/combobox, since a word has only a few look-alikes, and each needs buttons of its own. A set has few
+  sentences to swap out too, and their gains are compared side by side.
