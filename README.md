@@ -24,7 +24,8 @@ It opens on a sample course, which no fluent speaker has checked. Choose **Start
 3. Work down the **Queue**. Accept a sentence, return it with a note, or select a word to confirm its
    spelling, correct it or add it to a lesson. Once the lessons fill, swap better sentences in. There's Undo, and `?`
    lists the keys.
-4. Take away the **Lesson sets**, the **Words wanted**, and the **Returned** notes for each volunteer.
+4. Under **Lesson sets**, move a sentence to a lesson that suits its topic.
+5. Take away the **Lesson sets**, the **Words wanted**, and the **Returned** notes for each volunteer.
    **Course** saves and opens backups.
 
 ## How the word lists are read
@@ -105,13 +106,27 @@ how far it lowers the total need.
   whatever the gain. The best one in that lesson is chosen to begin with. Accept is off while a full lesson is chosen.
   The choice lapses if the sentence is then offered another lesson with room.
 - **Swap,** or the key `s`, makes the swap that's shown, as one step of Undo. While a line of the word lists is flagged,
-  offers still show, but no swap can be made.
+  offers still show, but no swap can be made. The sentence that would go is just above the button, with a warning that
+  names any word or set phrase that would lose its last example.
 - **A sentence that no longer fits** takes no part in a swap, and keeps its place. A lesson with too many sentences can
   have swaps.
-- **Pins.** Under Lesson sets, pin a sentence or a whole set, and no swap takes it out. A pin ends when its sentence is
+- **Pins.** Under Lesson sets, pin a sentence or a whole set, and no swap or move shifts it. A pin ends when its sentence is
   taken out, corrected, returned or accepted elsewhere. It lasts while the sentence no longer fits, and **Pin all** and
   **Unpin all** pass over such a sentence, since it isn't in the set. Pins are saved, in backups too, and learners
   never see them.
+
+## Moves
+
+Under Lesson sets, **Move** asks for another lesson. If that has room, the sentence goes there. If it's full, or has too
+many, she also chooses a sentence in its set, and the two trade lessons. A move is one step of Undo, and changes nothing
+about a sentence but its lesson. In these cases nothing moves, and the page says why:
+
+- **A lesson is too early** for the sentence that would go there, even if it has room. In a trade, that goes for both.
+- **Either sentence is pinned.**
+- **A line of the word lists is flagged,** so that no sentence can be accepted. That bars moving to a later lesson too,
+  since the line that's left out may have a set phrase from a later one still.
+- **A sentence no longer fits,** so it isn't in a set. It keeps its place, which may leave a full lesson with nothing to
+  trade.
 
 ## The rules that it keeps
 
