@@ -2,6 +2,7 @@
 // from it.
 import json { Json }
 import ./board { card_for }
+import ./moves { Move }
 import ./pieces { pieces_of, words_of }
 import ./submissions { Submission }
 import ./word_lists { leaves_out_a_line, read_word_lists }
@@ -19,7 +20,7 @@ pub data Sentence is Json {
   confirmed: Map<Int, Text> = Map(),
   // The Samoan and the English before each correction. A pasted line may have matched any of them.
   earlier: List<(Text, Text)> = [],
-  // It's already printed or recorded, so no swap may take it out.
+  // It's already printed or recorded, so no swap or move may shift it.
   is_pinned: Bool = false,
 }
 
@@ -69,6 +70,7 @@ pub type Change =
   | remove(id: Int)
   | decide(id: Int, decision: Decision)
   | swap(incoming: Int, outgoing: Int)
+  | move(Move)
   | pin(id: Int, is_pinned: Bool)
   | correct(id: Int, samoan: Text, english: Text)
   | confirm_here(id: Int, position: Int, taught: Text?)
@@ -259,6 +261,7 @@ pub fn Desk.apply(edit self, change: Change) {
       sentence.decide(decision)
     }
     :swap(incoming, outgoing) => if @allows_swap(incoming, outgoing) { @swap(incoming, outgoing) }
+    :move(move) => if move.obstacle(read_word_lists(@word_lists), self) is none { @move(move) }
     :pin(id, is_pinned) => if edit @sentences.get(id) is some(sentence) {
       sentence.is_pinned = is_pinned and sentence.decision is :accepted(_)
     }
@@ -301,6 +304,11 @@ fn Desk.swap(edit self, incoming: Int, outgoing: Int) {
 
   @sentences[incoming].decision = @sentences[outgoing].decision
   @sentences[outgoing].decision = :waiting
+}
+
+fn Desk.move(edit self, move: Move) {
+  if move.partner is some(partner) { @sentences[partner].decision = @sentences[move.id].decision }
+  @sentences[move.id].decision = :accepted(move.lesson)
 }
 
 fn set_or_remove<K: Key + Copy + Owned>(edit confirmed: Map<K, Text>, key: K, taught: Text?) {

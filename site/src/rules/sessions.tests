@@ -3,6 +3,7 @@
 import ./board { Board }
 import ./coverage { Coverage }
 import ./desk { Desk }
+import ./moves { Move }
 import ./queue { rank }
 import ./submissions { read_paste }
 import ./swaps { places_to_swap }
@@ -24,6 +25,7 @@ type Step =
   | force(Place, Lesson)
   | reopen(Place)
   | swap(Place, Place)
+  | move_sentence(Place, Lesson, partner: Place?)
   | pin(Place, Bool)
   | correct(Place, Word)
   | confirm(Place, Word)
@@ -74,6 +76,25 @@ fn Model.swapped(self, incoming: Int, outgoing: Int) -> Model? {
   var after = copy self
   after.rows[incoming].accepted = lesson
   after.rows[outgoing].accepted = none
+  after
+}
+
+// The model after a move, if that can be made.
+fn Model.moved(self, at: Int, lesson: Int, partner: Int?) -> Model? {
+  from = try @placed_in(@rows[at])
+  if lesson == from or @has_room(lesson) != (partner is none) { return none }
+  var after = copy self
+  after.rows[at].accepted = lesson
+  if partner is some(other) {
+    if @placed_in(@rows[other]) != lesson { return none }
+    after.rows[other].accepted = from
+  }
+
+  for index, row in after.rows {
+    has_moved = row != @rows[index]
+    if has_moved and (row.is_pinned or after.placed_in(row) is none) { return none }
+  }
+
   after
 }
 
@@ -161,6 +182,11 @@ fn swap(edit model: Model, edit desk: Desk, incoming: Int, outgoing: Int) {
   desk.apply(:swap(incoming + 1, outgoing + 1))
 }
 
+fn move_sentence(edit model: Model, edit desk: Desk, at: Int, lesson: Int, partner: Int?) {
+  if model.moved(at, lesson, partner) is some(after) { model = after }
+  desk.apply(:move(Move { id: at + 1, lesson, partner: partner.map(other => other + 1) }))
+}
+
 fn take_step(edit model: Model, edit desk: Desk, step: Step) {
   match step {
     :accept(at) => if model.offered(model.rows[at]) is some(lesson) {
@@ -176,6 +202,7 @@ fn take_step(edit model: Model, edit desk: Desk, step: Step) {
       desk.apply(:decide(at + 1, :waiting))
     }
     :swap(incoming, outgoing) => swap(edit model, edit desk, incoming, outgoing)
+    :move_sentence(at, lesson, partner) => move_sentence(edit model, edit desk, at, lesson, partner)
     :pin(at, is_pinned) => {
       model.rows[at].is_pinned = is_pinned and model.rows[at].accepted is not none
       desk.apply(:pin(at + 1, is_pinned))
@@ -272,5 +299,26 @@ test "once the lessons are full, the swaps and their gains agree with the plain 
   for step in steps {
     take_step(edit model, edit desk, step)
     compare(model, desk)
+  }
+}
+
+// Few of the moves in a generated session can be made, so this tries them all.
+test "after any session, every move and trade agrees with the plain model" (
+  capacity: Small,
+  steps: Steps,
+) {
+  rows = [(Word.boy, Word.boy), (:boy, :father), (:father, :eat), (:eat, :boy), (:boy, :father)]
+  var (model, desk) = start(rows)
+  take_step(edit model, edit desk, :resize(capacity))
+  for at in 0..rows.size { take_step(edit model, edit desk, :accept(at)) }
+  for step in steps { take_step(edit model, edit desk, step) }
+  for at in 0..rows.size {
+    for lesson in 1..=3 {
+      for partner in [none, some(0), some(1), some(2), some(3), some(4)] {
+        var moved = copy model, after = copy desk
+        move_sentence(edit moved, edit after, at, lesson, partner)
+        if moved == model { expect after == desk } else { compare(moved, after) }
+      }
+    }
   }
 }
