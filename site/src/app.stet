@@ -10,6 +10,7 @@ import ./views/add_dialog { AddDialog }
 import ./views/getting_started { SampleNotice }
 import ./views/help_dialog { HelpDialog }
 import ./views/lists_screen { ListsScreen }
+import ./views/move_dialog { MoveDialog }
 import ./views/queue_screen { QueueScreen }
 import ./views/returned_screen { ReturnedScreen }
 import ./views/sentence_dialogs { EditDialog, ReturnDialog }
@@ -58,6 +59,7 @@ view Page() {
       some(:adding) => <AddDialog/>
       some(:returning(card)) => <ReturnDialog key={card.id} card={card}/>
       some(:editing(card)) => <EditDialog key={card.id} card={card}/>
+      some(:moving(card)) => <MoveDialog key={card.id} id={card.id}/>
       none => {}
     }
     <dialog.ConfirmDialog/>

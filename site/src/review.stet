@@ -2,6 +2,7 @@
 import widgets/toasts
 import ./rules/board { Card }
 import ./rules/desk { Change }
+import ./rules/moves { Move }
 import ./rules/queue { Filter, Offer, searchable }
 import ./rules/submissions { Submission }
 import ./rules/swaps { Place }
@@ -23,12 +24,12 @@ data PickedSwap { id: Int, offered: Int?, lesson: Int, outgoing: Int? }
 var picked_swap: PickedSwap? = none
 
 // A dialog keeps the card that it was opened for, whatever another tab does to the queue.
-pub type Dialog = help | adding | returning(Card) | editing(Card)
+pub type Dialog = help | adding | returning(Card) | editing(Card) | moving(Card)
 var asked_dialog: Dialog? = none
 
 // If another tab has deleted or replaced that sentence, saving could change someone else's.
 pub live open_dialog: Dialog? = match @asked_dialog {
-  some(:returning(card)) | some(:editing(card)) if not is_still_here(card) => none
+  some(:returning(card)) | some(:editing(card)) | some(:moving(card)) if not is_still_here(card) => none
   else => @asked_dialog
 }
 
@@ -169,6 +170,8 @@ pub fn start_editing() {
   if @current is some(offer) { @asked_dialog = :editing(offer.card) }
 }
 
+pub fn start_moving(card: Card) { @asked_dialog = :moving(card) }
+
 pub fn close_dialog() { @asked_dialog = none }
 
 pub fn add(submissions: [Submission]) -> Bool {
@@ -195,6 +198,12 @@ pub fn delete(id: Int) {
 pub fn reopen(id: Int) {
   if not state.apply([:decide(id, :waiting)]) { return }
   toasts.show("It’s back in the queue.", duration: 2s)
+}
+
+pub fn move(chosen: Move) {
+  if not state.apply([:move(chosen)]) { return }
+  close_dialog()
+  toasts.show("Moved to Lesson {chosen.lesson}.", kind: :success, duration: 2s)
 }
 
 // Takes a sentence out of the queue, and opens whichever one then has its place.

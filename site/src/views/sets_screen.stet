@@ -128,11 +128,22 @@ view Placed(card: Card) {
       aria-label="Pin {card.sentence.samoan}"
       aria-pressed={card.sentence.is_pinned}
       data-tip={
-        if card.sentence.is_pinned { "Unpin it" } else { "Pin it, so that no swap takes it out" }
+        if card.sentence.is_pinned {
+          "Unpin it"
+        } else {
+          "Pin it, so that no swap or move shifts it"
+        }
       }
       on.click={state.apply([:pin(card.id, not card.sentence.is_pinned)])}
     >
       <Icon name={icons.pin}/>
+    </button>
+    <button
+      class="ghost small"
+      aria-label="Move {card.sentence.samoan}"
+      on.click={review.start_moving(card)}
+    >
+      "Move"
     </button>
     <button
       class="ghost small"

@@ -1,0 +1,101 @@
+import test_tabs { BrowserTab, css, wait }
+import ../page_helpers { go_to, open_with, pinned, queued }
+import ../rules/desk { Change, Target }
+
+with test_tabs
+
+const lists = "Lesson 1\nle, fale, sami, tamā\nLesson 2\ntalo\nLesson 3\nvai"
+const picker = "Lesson to move it to"
+
+// The first sentences have been accepted for these lessons, each of which holds `capacity`.
+fn open_sets(capacity: Target, pasted: Str, lessons: [Int], changes: [Change] = []) -> BrowserTab {
+  var setting_up: List<Change> = [:set_word_lists(lists)]
+  for at, lesson in lessons { setting_up.push(:decide(at + 1, :accepted(lesson))) }
+  tab = open_with(pasted, setting_up + [:set_sentences_per_lesson(capacity)] + changes)
+  go_to(tab, "Lesson sets")
+  tab
+}
+
+fn sets(tab: BrowserTab) -> List<Text> {
+  [
+    tab.texts(css(".sheet:nth-child(1) .samoan")).join(" "),
+    tab.texts(css(".sheet:nth-child(2) .samoan")).join(" "),
+    tab.texts(css(".sheet:nth-child(3) .samoan")).join(" "),
+  ]
+}
+
+fn start_move(tab: BrowserTab, sentence: Str, option: Str) {
+  tab.click("Move {sentence}")
+  tab.type(picker, option)
+}
+
+fn why(tab: BrowserTab) -> List<Text> { tab.texts(css(".why p")) }
+
+fn worth(tab: BrowserTab) -> List<Text> {
+  go_to(tab, "Queue")
+  shown = tab.texts(css(".gains h2"))
+  go_to(tab, "Lesson sets")
+  shown
+}
+
+test "a sentence moves to a lesson with room, the queue follows, and one Undo takes it back" {
+  tab = open_sets(2, "Le fale.\nLe sami.\nLe talo.\nSami.", [1, 1, 2])
+  expect worth(tab) == ["Worth 3 points in Lesson 2"]
+  start_move(tab, "Le sami.", "Lesson 2 (has room)")
+  tab.click("Move it")
+  expect sets(tab) == ["Le fale.", "Le sami. Le talo.", ""]
+  expect tab.is_visible("Moved to Lesson 2.")
+  expect worth(tab) == ["Worth 1 point in Lesson 1"]
+  tab.click("Undo")
+  expect sets(tab) == ["Le fale. Le sami.", "Le talo.", ""] and tab.is_disabled("Undo")
+  expect worth(tab) == ["Worth 3 points in Lesson 2"]
+}
+
+fn wanted(tab: BrowserTab) -> Text {
+  go_to(tab, "Words")
+  tab.click("Copy for volunteers")
+  go_to(tab, "Lesson sets")
+  tab.copied() else panic("the list was just copied")
+}
+
+test "a word is wanted again once its sentence moves back to the word's own lesson" {
+  tab = open_sets(10, "Le talo.", [3], [:set_examples_per_word(1)])
+  expect not wanted(tab).contains("talo")
+  start_move(tab, "Le talo.", "Lesson 2 (has room)")
+  tab.click("Move it")
+  expect wanted(tab).lines().has("talo (1 in a later lesson)")
+}
+
+test "a moved sentence keeps its text, English, volunteer and confirmed spelling" {
+  tab = open_with("Le tama. | The father. | Mele", [:set_word_lists(lists)])
+  tab.click("Yes, here")
+  tab.click("Accept for Lesson 1")
+  go_to(tab, "Lesson sets")
+  start_move(tab, "Le tama.", "Lesson 3 (has room)")
+  tab.click("Move it")
+  expect sets(tab) == ["", "", "Le tama."] and tab.texts(css(".sheet i")) == ["The father."]
+  expect tab.texts(css(".spelling")) == ["Written tama, where the course has tamā"]
+  tab.click("Take out Le tama.")
+  go_to(tab, "Queue")
+  expect tab.is_visible("From Mele")
+}
+
+test "a lesson that's too early is refused, and she's told what it lacks" {
+  tab = open_sets(1, "Le talo.\nLe vai.", [2, 3])
+  start_move(tab, "Le talo.", "Lesson 1 (too early)")
+  expect tab.texts(css("option"))[1..]
+    == ["Lesson 1 (too early)", "Lesson 2 (where it is)", "Lesson 3 (full)"]
+  expect why(tab) == ["That lesson is too early. It’s ready from Lesson 2, which teaches talo."]
+  expect tab.is_disabled("Move it")
+  tab.type(picker, "Lesson 2 (where it is)")
+  expect why(tab) == ["Choose another lesson."] and tab.is_disabled("Move it")
+  tab.click("Cancel")
+  expect sets(tab) == ["", "Le talo.", "Le vai."] and tab.is_disabled("Undo")
+}
+
+test "nothing moves while the word lists need mending" {
+  tab = open_sets(1, "Le fale.", [1], [:set_word_lists("{lists}\nFood")])
+  tab.click("Move Le fale.")
+  expect tab.has_text(css(".why"), "Nothing can move until the word lists are mended")
+  expect tab.is_disabled("Move it") and not tab.is_visible(picker)
+}
