@@ -203,7 +203,8 @@ pub fn reopen(id: Int) {
 pub fn move(chosen: Move) {
   if not state.apply([:move(chosen)]) { return }
   close_dialog()
-  toasts.show("Moved to Lesson {chosen.lesson}.", kind: :success, duration: 2s)
+  done = if chosen.partner is none { "Moved to" } else { "Traded into" }
+  toasts.show("{done} Lesson {chosen.lesson}.", kind: :success, duration: 2s)
 }
 
 // Takes a sentence out of the queue, and opens whichever one then has its place.

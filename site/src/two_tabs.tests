@@ -4,6 +4,7 @@ import test_tabs { BrowserTab, css, open_tab, wait }
 import ./page_helpers { go_to, open_with, queued }
 import ./rules/desk { Change, Desk }
 import ./rules/helpers { desk_after, small_course }
+import ./rules/moves { Move }
 
 with test_tabs
 
@@ -56,6 +57,7 @@ type Deed =
   | withdraw
   | add
   | take_out
+  | move
   | pin
   | pin_all
   | reopen
@@ -92,6 +94,11 @@ fn Deed.begin(self, tab: BrowserTab) {
       tab.click("Add sentences")
       tab.paste("Sentences", "Le sami.")
     }
+    :move => {
+      go_to(tab, "Lesson sets")
+      tab.click("Move Le teine.")
+      tab.type("Lesson to move it to", "Lesson 2: Home (has room)")
+    }
     :take_out | :pin | :pin_all | :resize => go_to(tab, "Lesson sets")
     :reopen => go_to(tab, "Returned")
     :want_more => go_to(tab, "Words")
@@ -113,6 +120,7 @@ fn Deed.finish(self, tab: BrowserTab) {
     :withdraw => tab.click("Withdraw sāmi")
     :add => tab.click("Add 1 sentence")
     :take_out => tab.click("Take out Le teine.")
+    :move => tab.click("Move it")
     :pin => tab.click("Pin Le teine.")
     :pin_all => tab.click("Pin all of Lesson 1")
     :reopen => tab.click("Reopen Sina.")
@@ -164,4 +172,35 @@ test "a swap isn't made if another tab has just pinned its sentence, or swapped 
   tab.click("Swap into Lesson 3")
   expect tab.stored(:unsent, "desk") == json.encode(others)
   expect tab.texts(css(".toast")).map(text => text.contains("another tab")) == [true]
+}
+
+test "a trade isn't made once another tab has pinned, moved or taken out either sentence" {
+  set_time_limit(120s)
+  full: List<Change> = [
+    :set_sentences_per_lesson(1), :decide(1, :accepted(1)), :decide(2, :accepted(2)),
+  ]
+  tab = open_with("Tama.\nTeine.", full)
+  go_to(tab, "Lesson sets")
+  tab.click("Move Tama.")
+  tab.type("Lesson to move it to", "Lesson 2: Home (full)")
+  tab.click(css(".partner input"))
+  id = each(1, 2)
+  change =
+    each(Change.pin(id, true), Change.move(Move { id, lesson: 3 }), Change.decide(id, :waiting))
+  others = desk_after("Tama.\nTeine.", full + [change])
+  save_unheard(tab, others)
+  tab.click("Trade them")
+  expect tab.stored(:unsent, "desk") == json.encode(others)
+  expect tab.texts(css(".toast")).map(text => text.contains("another tab")) == [true]
+
+  // The dialog stays, and shows what can be done now.
+  (reason, can_go_on) = match (id, change) {
+    (1, :pin(_, _)) => ("It’s pinned. Unpin it to move it.", false)
+    (1, :move(_)) => ("Sentence to trade with", true)
+    (1, _) => ("It’s no longer in a lesson set.", false)
+    (_, :pin(_, _)) => ("It’s pinned. Unpin it to trade it.", false)
+    else => ("Move it", true)
+  }
+
+  expect tab.is_visible(reason) and tab.is_enabled(css("dialog button.primary")) == can_go_on
 }

@@ -18,12 +18,18 @@ pub view MoveDialog(id: Int) {
 
 view MoveForm(card: Card) {
   var lesson: Int? = none
+  var partner: Int? = none
 
   live held_by = obstacle_to_leaving(state.lists, card)
-  live move = @lesson.map(number => Move { id: card.id, lesson: number })
-  live obstacle = if @move is some(move) { obstacle_to(move) } else { @held_by }
+  live alone = @lesson.map(number => Move { id: card.id, lesson: number })
+  live obstacle = if @alone is some(alone) { obstacle_to(alone) } else { @held_by }
 
-  <form on.submit={if @move is some(move) and @obstacle is none { review.move(move) }}>
+  // This is what the button would do. A partner counts only while the chosen lesson needs one.
+  live move =
+    @alone.map(it => if @obstacle == :full { Move { ..it, partner: @partner } } else { it })
+  live can_move = @move is some(move) and obstacle_to(move) is none
+
+  <form on.submit={if @can_move and @move is some(move) { review.move(move) }}>
     <h2>"Move this sentence"</h2>
     <p><Samoan card={card}/> " " <i>{card.sentence.english}</i></p>
     if @held_by is none {
@@ -40,13 +46,52 @@ view MoveForm(card: Card) {
       </label>
     }
     <div class="why" role="status">
-      if @obstacle is some(obstacle) { <p class="alert warning">{explain(obstacle, card)}</p> }
+      if @obstacle is some(obstacle) {
+        <p class={if obstacle == :full { "muted" } else { "alert warning" }}>
+          {explain(obstacle, card)}
+        </p>
+      }
     </div>
+    if @obstacle == :full and @alone is some(alone) {
+      <Partners move={alone} chosen={@partner} on.choose={@partner = value}/>
+    }
     <footer>
       <button type="button" on.click={review.close_dialog()}>"Cancel"</button>
-      <button class="primary" disabled={@move is none or @obstacle is not none}>"Move it"</button>
+      <button class="primary" disabled={not @can_move}>
+        if @obstacle == :full { "Trade them" } else { "Move it" }
+      </button>
     </footer>
   </form>
+}
+
+view Partners(move: Move, chosen: Int?, on.choose: Int) {
+  live cards = state.board.set_for(move.lesson)
+  live kept = state.shelves.first_where(shelf => shelf.lesson == move.lesson)?.kept else 0
+
+  <fieldset>
+    <legend>"Sentence to trade with"</legend>
+    for card in @cards {
+      obstacle = obstacle_to(Move { ..move, partner: card.id })
+      <label class="partner">
+        <input
+          type="radio"
+          name="partner"
+          checked={chosen == card.id and obstacle is none}
+          disabled={obstacle is not none}
+          on.change={on.choose(card.id)}
+        />
+        <span>
+          <Samoan card={card}/> " " <i>{card.sentence.english}</i>
+          if obstacle is some(reason) { " " <small>{explain(reason, card)}</small> }
+        </span>
+      </label>
+    }
+    if @kept > 0 {
+      <p class="muted">
+        "{@kept.with_noun("place is", "places are")} kept for what’s back in the queue, and can’t be traded."
+      </p>
+    }
+  </fieldset>
 }
 
 fn obstacle_to(move: Move) -> Obstacle? { move.obstacle(state.lists, state.desk) }
@@ -60,6 +105,7 @@ fn prospect(card: Card, lesson: Int) -> Str {
   }
 }
 
+// `card` is the sentence that the obstacle is about, which may be the partner.
 fn explain(obstacle: Obstacle, card: Card) -> Text {
   match obstacle {
     :line_left_out => "Nothing can move until the word lists are mended, since a line that’s left out may have a set phrase."
@@ -67,7 +113,11 @@ fn explain(obstacle: Obstacle, card: Card) -> Text {
     :pinned => "It’s pinned. Unpin it to move it."
     :not_another_lesson => "Choose another lesson."
     :too_early => "That lesson is too early. {readiness(card)}"
-    else => "That lesson is full."
+    :full => "That lesson is full, so one of its sentences has to trade lessons with this one."
+    :has_room => "That lesson has room, so there’s no need to trade."
+    :partner_not_there => "It’s no longer in that lesson’s set."
+    :partner_pinned => "It’s pinned. Unpin it to trade it."
+    :partner_too_early => "It would come too early. {readiness(card)}"
   }
 }
 

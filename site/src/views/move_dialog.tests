@@ -29,6 +29,10 @@ fn start_move(tab: BrowserTab, sentence: Str, option: Str) {
   tab.type(picker, option)
 }
 
+fn choose(tab: BrowserTab, partner: Str) { tab.click(css(".partner .samoan", text: partner)) }
+
+fn partners(tab: BrowserTab) -> List<Text> { tab.texts(css(".partner")) }
+
 fn why(tab: BrowserTab) -> List<Text> { tab.texts(css(".why p")) }
 
 fn worth(tab: BrowserTab) -> List<Text> {
@@ -98,4 +102,90 @@ test "nothing moves while the word lists need mending" {
   tab.click("Move Le fale.")
   expect tab.has_text(css(".why"), "Nothing can move until the word lists are mended")
   expect tab.is_disabled("Move it") and not tab.is_visible(picker)
+}
+
+const one_each: List<Text> = ["Le fale.", "Le sami.", "Le vai."]
+const traded: List<Text> = ["Le sami.", "Le fale.", "Le vai."]
+
+fn open_one_each() -> BrowserTab { open_sets(1, one_each.join("\n"), [1, 2, 3]) }
+
+test "backing out changes nothing, a double click trades once, and that's one step of Undo" {
+  tab = open_one_each()
+  start_move(tab, "Le sami.", "Lesson 1 (full)")
+  choose(tab, "Le fale.")
+  if each(true, false) { tab.click("Cancel") } else { tab.press("escape") }
+  expect sets(tab) == one_each and tab.is_disabled("Undo")
+
+  start_move(tab, "Le sami.", "Lesson 1 (full)")
+  expect tab.is_disabled("Trade them")
+  choose(tab, "Le fale.")
+  tab.double_click("Trade them")
+  expect sets(tab) == traded and tab.is_visible("Traded into Lesson 1.")
+  go_to(tab, "Queue")
+  expect queued(tab) == []
+  go_to(tab, "Lesson sets")
+  tab.click("Undo")
+  expect sets(tab) == one_each and tab.is_disabled("Undo")
+  tab.click("Redo")
+  tab.reload()
+  go_to(tab, "Lesson sets")
+  expect sets(tab) == traded
+}
+
+test "a pinned sentence can't move or be traded until it's unpinned" {
+  tab = open_one_each()
+  tab.click("Pin Le fale.")
+  tab.click("Move Le fale.")
+  expect why(tab) == ["It’s pinned. Unpin it to move it."] and tab.is_disabled("Move it")
+  tab.click("Cancel")
+  start_move(tab, "Le sami.", "Lesson 1 (full)")
+  expect partners(tab) == ["Le fale. It’s pinned. Unpin it to trade it."]
+  expect tab.is_disabled(css(".partner input")) and tab.is_disabled("Trade them")
+  tab.click("Cancel")
+  expect sets(tab) == one_each and pinned(tab) == ["Le fale."]
+
+  tab.click("Pin Le fale.")
+  start_move(tab, "Le sami.", "Lesson 1 (full)")
+  choose(tab, "Le fale.")
+  tab.click("Trade them")
+  expect sets(tab) == traded and pinned(tab) == []
+}
+
+test "a lesson with too many sentences can trade, and can give one up" {
+  tab = open_sets(1, "Le fale.\nLe sami.\nLe.", [1, 1, 2])
+  start_move(tab, "Le.", "Lesson 1 (full)")
+  expect partners(tab) == ["Le fale.", "Le sami."]
+  choose(tab, "Le sami.")
+  tab.click("Trade them")
+  expect sets(tab) == ["Le fale. Le.", "Le sami.", ""]
+  expect tab.texts(css(".sheet .badge")).first() == "2 of 1, 1 too many"
+  start_move(tab, "Le fale.", "Lesson 3 (has room)")
+  tab.click("Move it")
+  expect sets(tab) == ["Le.", "Le sami.", "Le fale."]
+}
+
+test "a trade can't bring the other sentence before its words are taught" {
+  tab = open_one_each()
+  start_move(tab, "Le fale.", "Lesson 3 (full)")
+  expect partners(tab)
+    == ["Le vai. It would come too early. It’s ready from Lesson 3, which teaches vai."]
+  expect tab.is_disabled(css(".partner input")) and tab.is_disabled("Trade them")
+}
+
+test "a place that's kept for what no longer fits makes a lesson full, and can't be traded" {
+  tab = open_sets(1, "Le fale.\nLe pusi.", [1, 2])
+  start_move(tab, "Le fale.", "Lesson 2 (full)")
+  expect partners(tab) == [] and tab.is_disabled("Trade them")
+  expect tab.is_visible("1 place is kept for what’s back in the queue, and can’t be traded.")
+}
+
+test "a partner that she chose doesn't carry over to another lesson" {
+  tab = open_sets(1, "Le fale.\nLe sami.\nLe.", [1, 2, 3], [:set_word_lists("{lists}\nLesson 4")])
+  start_move(tab, "Le fale.", "Lesson 2 (full)")
+  choose(tab, "Le sami.")
+  tab.type(picker, "Lesson 3 (full)")
+  expect not tab.is_checked(css(".partner input")) and tab.is_disabled("Trade them")
+  tab.type(picker, "Lesson 4 (has room)")
+  tab.click("Move it")
+  expect tab.texts(css(".sheet .badge")) == ["0 of 1", "1 of 1", "1 of 1", "1 of 1"]
 }
