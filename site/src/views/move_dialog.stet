@@ -9,6 +9,12 @@ import ./samoan { Samoan }
 
 // This follows the sentence as it is now, since another tab may pin or move it meanwhile.
 pub view MoveDialog(id: Int) {
+  // An open dialog would be printed in place of the sets.
+  task close_for_printing {
+    await Window.wait_for(["beforeprint"])
+    review.close_dialog()
+  }
+
   <dialog.Dialog aria-label="Move this sentence" on.close={review.close_dialog()}>
     if state.board.cards.first_where(card => card.id == id) is some(card) {
       <MoveForm card={card}/>

@@ -189,3 +189,68 @@ test "a partner that she chose doesn't carry over to another lesson" {
   tab.click("Move it")
   expect tab.texts(css(".sheet .badge")) == ["0 of 1", "1 of 1", "1 of 1", "1 of 1"]
 }
+
+test "a double click on Move leaves it open, and one on its button presses nothing beneath" {
+  tab = open_sets(3, "Le fale.\nLe sami.\nLe.\nFale.\nSami.", [1, 2, 2, 2, 3])
+  tab.double_click("Move Le fale.")
+  tab.type(picker, "Lesson 3 (has room)")
+  tab.double_click("Move it")
+  expect sets(tab) == ["", "Le sami. Le. Fale.", "Le fale. Sami."]
+  expect pinned(tab) == [] and tab.count(css("dialog")) == 0
+  tab.click("Undo")
+  expect tab.is_disabled("Undo")
+}
+
+test "she can trade by keyboard, and the focus stays in the set that she was working on" {
+  tab = open_one_each()
+  tab.press_in("Move Le sami.", "enter")
+  tab.press("escape")
+  expect tab.is_focused("Move Le sami.")
+  wait(1s)
+  tab.press("enter")
+  expect tab.is_focused(picker)
+  wait(1s)
+  for key in ["down", "tab", "space", "tab", "tab", "enter"] { tab.press(key) }
+  expect sets(tab) == traded and tab.is_focused(css(".sheet:nth-child(2) ol"))
+  tab.press("ctrl+z")
+  expect sets(tab) == one_each
+}
+
+test "she can trade on a phone" {
+  title = "Lesson 1: Family, and all the other people who live in the village"
+  tab = open_sets(
+    1,
+    one_each.join("\n"),
+    [1, 2, 3],
+    [:set_word_lists(lists.replace("Lesson 1", title))],
+  )
+  tab.resize(360, 740)
+  expect not tab.overflows_horizontally(css("html"))
+  tab.tap("Move Le sami.")
+  tab.type(picker, "{title} (full)")
+  tab.tap(css(".partner"))
+  box = tab.bounding_box(css("dialog"))
+  expect box.x >= 0.0
+    and box.x + box.width <= 360.0
+    and not tab.overflows_horizontally(css("dialog"))
+  tab.tap("Trade them")
+  expect sets(tab) == traded
+}
+
+test "the sets print without Move, even if she was in the middle of one" {
+  tab = open_one_each()
+  tab.set_printing(true)
+  printed = tab.screen()
+  expect printed.contains("Le sami.") and not printed.contains("Move")
+  tab.set_printing(false)
+  start_move(tab, "Le sami.", "Lesson 1 (full)")
+  tab.set_printing(true)
+  expect tab.screen() == printed
+  tab.set_printing(false)
+
+  start_move(tab, "Le sami.", "Lesson 1 (full)")
+  choose(tab, "Le fale.")
+  tab.click("Trade them")
+  tab.set_printing(true)
+  expect sets(tab) == traded and not tab.screen().contains("Traded")
+}
