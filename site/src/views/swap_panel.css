@@ -6,9 +6,10 @@ p { margin: 0; overflow-wrap: anywhere }
 
 .effects { display: grid; grid-template-columns: repeat(auto-fill, minmax(min(15rem, 100%), 1fr)); gap: 0.1rem 1rem; margin: 0; padding: 0; list-style: none }
 .effects li { margin: 0 }
-.effects .samoan { margin-inline-end: 0.2rem; font-size: 1.1rem }
-.last { grid-column: 1 / -1; padding: 0.15rem 0.5rem; border-radius: 6px; background: var(--untaught-tint); color: var(--untaught) }
-.last strong { display: inline-flex; align-items: center; gap: 0.3rem; margin-inline-start: 0.4rem; font-size: 0.875rem; vertical-align: middle }
+:is(.effects, .losing) .samoan { margin-inline-end: 0.2rem; font-size: 1.1rem }
+.last { grid-column: 1 / -1 }
+.last, .losing { padding: 0.15rem 0.5rem; border-radius: 6px; background: var(--untaught-tint); color: var(--untaught) }
+:is(.last, .losing) strong { display: inline-flex; align-items: center; gap: 0.3rem; margin-inline-start: 0.4rem; font-size: 0.875rem; vertical-align: middle }
 
 .link { justify-self: start }
 .choices { display: grid; gap: 0.15rem }

@@ -6,16 +6,36 @@ import ../rules/swaps { Effect, Place }
 import ../state
 import ./samoan { Samoan }
 
+// This goes just above the Swap button, so that she can't reach that without seeing it.
+pub view Outgoing(card: Card, place: Place) {
+  live losing = place.effects(state.coverage, card).filter(effect => effect.loses_last_example)
+
+  <p class="outgoing">
+    <small class="muted">"Swap takes out"</small>
+    <Samoan card={place.card}/>
+    <i>{place.card.sentence.english}</i>
+  </p>
+  if not @losing.is_empty() {
+    <p class="losing">
+      <span class="samoan" lang="sm">{@losing.map(effect => effect.entry.written).join(", ")}</span>
+      " "
+      <strong>
+        <Icon name={icons.triangle_alert}/>
+        if @losing.size == 1 {
+          "would lose its last example"
+        } else {
+          "would lose their last examples"
+        }
+      </strong>
+    </p>
+  }
+}
+
 pub view SwapPanel(card: Card, place: Place) {
   live effects = place.effects(state.coverage, card)
 
   <section class="swap" aria-label="Swap" tabindex="-1">
     <h2>"Gain of {signed(place.gain(state.coverage, card))} in Lesson {place.lesson}"</h2>
-    <p class="outgoing">
-      <small class="muted">"Takes out"</small>
-      <Samoan card={place.card}/>
-      <i>{place.card.sentence.english}</i>
-    </p>
     if @effects.is_empty() { <p class="muted">"No word’s need would change."</p> }
     <ul class="effects">
       for effect in @effects key effect.entry.key() { <EffectRow effect={effect}/> }

@@ -31,7 +31,7 @@ fn rows(tab: BrowserTab) -> List<Text> {
 }
 
 fn details(tab: BrowserTab) -> List<Text> {
-  tab.texts(css(".swap h2, .outgoing .samoan, .effects li"))
+  tab.texts(css(".swap h2")) + tab.texts(css(".outgoing .samoan, .effects li"))
 }
 
 fn choices(tab: BrowserTab) -> List<Text> { tab.texts(css(".choices button")) }
@@ -306,4 +306,34 @@ test "30 full lessons of ten, with 2,000 sentences waiting, take swaps" {
   tab.press("s")
   expect rows(tab).first() == "mile samile. Swap into Lesson 28, gain 8"
   expect lesson_sizes(tab) == List.filled(30, "10/10")
+}
+
+test "the warning by the button names each word that would lose its last example, and no other" {
+  tab = open_full(one_lesson, 3, "Le fale.\nLe sami, le vai.\nLe.\nFale.", [1, 1, 1])
+  tab.click("Choose Lesson 1")
+  tab.click(css(".choices .samoan", text: "Le sami, le vai."))
+  expect tab.texts(css(".outgoing .samoan, .losing"))
+    == ["Le sami, le vai.", "sami, vai would lose their last examples"]
+  tab.click(css(".choices .samoan", text: "Le fale."))
+  expect tab.texts(css(".outgoing .samoan, .losing")) == ["Le fale."]
+}
+
+test "with 30 full lessons, what would go and the warning are in view with the Swap button" {
+  lists = List.filled_by(30, at => "Lesson {at + 1}\n{made_up(at)}")
+  placed = List.filled_by(30, at => "{made_up(at)}. | The only example of its word.")
+  pasted = (placed + ["fa le mi. | {"A long translation. ".repeat(20)}"]).join("\n")
+  tab = open_full(lists.join("\n"), 1, pasted, List.filled_by(30, at => at + 1))
+  tab.resize(1280, 800)
+  expect tab.texts(css(".outgoing .samoan")) == ["no."]
+  expect tab.texts(css(".losing")) == ["no would lose its last example"]
+
+  button = "Swap into Lesson 4"
+  below = tab.bounding_box(button).y + tab.bounding_box(button).height - 800.0
+  tab.scroll_by(css(".interlinear"), 0.0, below)
+  swap = tab.bounding_box(button)
+  expect below > 0.0 and (swap.y + swap.height - 800.0).abs() <= 1.0
+  for shown in [css(".outgoing"), css(".losing")] {
+    box = tab.bounding_box(shown)
+    expect box.y >= 0.0 and box.y + box.height <= swap.y
+  }
 }

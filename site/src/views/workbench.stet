@@ -7,7 +7,7 @@ import ../rules/glosses { deciding_entries, untaught_words }
 import ../rules/queue { Offer, gains, points_for }
 import ../state
 import ./interlinear { Interlinear }
-import ./swap_panel { SwapPanel }
+import ./swap_panel { Outgoing, SwapPanel }
 import ./word_panel { WordPanel }
 
 pub view Workbench(offer: Offer) {
@@ -55,6 +55,7 @@ pub view Workbench(offer: Offer) {
           " until the word lists are mended, since a line that’s left out may have a set phrase."
         </p>
       }
+      if review.swap_place is some(place) { <Outgoing card={@card} place={place}/> }
       <footer class="row">
         // The next sentence appears under the pointer at once, so a double click mustn't take it
         // too.
