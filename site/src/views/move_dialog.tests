@@ -110,6 +110,7 @@ const traded: List<Text> = ["Le sami.", "Le fale.", "Le vai."]
 fn open_one_each() -> BrowserTab { open_sets(1, one_each.join("\n"), [1, 2, 3]) }
 
 test "backing out changes nothing, a double click trades once, and that's one step of Undo" {
+  set_time_limit(120s)
   tab = open_one_each()
   start_move(tab, "Le sami.", "Lesson 1 (full)")
   choose(tab, "Le fale.")
@@ -253,4 +254,19 @@ test "the sets print without Move, even if she was in the middle of one" {
   tab.click("Trade them")
   tab.set_printing(true)
   expect sets(tab) == traded and not tab.screen().contains("Traded")
+}
+
+test "30 full lessons of ten, with 2,000 sentences waiting, take a trade" {
+  set_time_limit(180s)
+  headings = List.filled_by(27, at => "Lesson {at + 4}").join("\n")
+  pasted = List.filled_by(2300, n => if n == 299 { "Le sami." } else { "Le fale. | {n}" })
+  accepting = List.filled_by(300, n => Change.decide(n + 1, :accepted(n / 10 + 1)))
+  tab = open_with(pasted.join("\n"), [Change.set_word_lists("{lists}\n{headings}")] + accepting)
+  go_to(tab, "Lesson sets")
+  start_move(tab, "Le sami.", "Lesson 1 (full)")
+  tab.click(css(".partner i", text: "3"))
+  tab.click("Trade them")
+  expect tab.texts(css(".sheet:first-child .samoan")).last() == "Le sami."
+  expect tab.texts(css(".sheet:last-child i")).first() == "3"
+  expect tab.texts(css(".sheet .badge")) == List.filled(30, "10 of 10")
 }
