@@ -29,7 +29,8 @@ var asked_dialog: Dialog? = none
 
 // If another tab has deleted or replaced that sentence, saving could change someone else's.
 pub live open_dialog: Dialog? = match @asked_dialog {
-  some(:returning(card)) | some(:editing(card)) | some(:moving(card)) if not is_still_here(card) => none
+  some(:returning(card)) | some(:editing(card)) | some(:moving(card)) if not is_still_here(card) =>
+    none
   else => @asked_dialog
 }
 

@@ -64,6 +64,10 @@ pub fn Desk.allows_swap(self, incoming: Int, outgoing: Int) -> Bool {
     and @places_taken(lesson) >= @sentences_per_lesson
 }
 
+pub fn Desk.allows_move(self, move: Move) -> Bool {
+  move.obstacle(read_word_lists(@word_lists), self) is none
+}
+
 // Each of these is something that the reviewer does. The page makes none of them by itself.
 pub type Change =
   | add(List<Submission>)
@@ -216,6 +220,7 @@ pub fn Desk.apply(edit self, change: Change) {
         } else {
           before.decision
         }
+        :move(move) if (old self).allows_move(move) => decision_after(old self, move, id)
         else => before.decision
       }
     }
@@ -230,8 +235,17 @@ pub fn Desk.apply(edit self, change: Change) {
     }
   }
 
-  // A swap never takes out a pinned sentence, and never changes how many places are taken.
-  claim if change is :swap(_, _) {
+  // So does a move.
+  claim if change is :move(move) {
+    if (old self).allows_move(move) {
+      is_moved(old self, self, move)
+    } else {
+      identical(self, old self)
+    }
+  }
+
+  // Neither shifts a pinned sentence, and a swap never changes how many places are taken.
+  claim if change is :swap(_, _) | :move(_) {
     every id, before in old @sentences {
       if before.is_pinned { @sentences.get(id) == before }
     }
@@ -261,7 +275,7 @@ pub fn Desk.apply(edit self, change: Change) {
       sentence.decide(decision)
     }
     :swap(incoming, outgoing) => if @allows_swap(incoming, outgoing) { @swap(incoming, outgoing) }
-    :move(move) => if move.obstacle(read_word_lists(@word_lists), self) is none { @move(move) }
+    :move(move) => if @allows_move(move) { @move(move) }
     :pin(id, is_pinned) => if edit @sentences.get(id) is some(sentence) {
       sentence.is_pinned = is_pinned and sentence.decision is :accepted(_)
     }
@@ -306,7 +320,44 @@ fn Desk.swap(edit self, incoming: Int, outgoing: Int) {
   @sentences[outgoing].decision = :waiting
 }
 
+spec fn decision_after(before: Desk, move: Move, id: Int) -> Decision {
+  if id == move.id {
+    :accepted(move.lesson)
+  } else if move.partner == id {
+    before.sentences[move.id].decision
+  } else {
+    before.sentences[id].decision
+  }
+}
+
+pub spec fn is_moved(before: Desk, after: Desk, move: Move) -> Bool {
+  identical(after, Desk { ..before, sentences: after.sentences })
+    and after.sentences.size == before.sentences.size
+    and before.sentences.has(move.id)
+    and every at in 0..before.sentences.size {
+      id = before.sentences.key_at(at)
+      sentence = Sentence {
+        ..before.sentences.value_at(at),
+        decision: decision_after(before, move, id),
+      }
+
+      after.sentences.key_at(at) == id and identical(after.sentences.value_at(at), sentence)
+    }
+}
+
 fn Desk.move(edit self, move: Move) {
+  proved require @sentences.get(move.id) is some(moving) and moving.decision is :accepted(_)
+  proved require if move.partner is some(partner) {
+    @sentences.get(partner)?.decision == :accepted(move.lesson)
+  } else {
+    @places_taken(move.lesson) < @sentences_per_lesson
+  }
+
+  claim is_moved(old self, self, move)
+  claim every lesson: Int {
+    @places_taken(lesson) <= max((old self).places_taken(lesson), @sentences_per_lesson)
+  }
+
   if move.partner is some(partner) { @sentences[partner].decision = @sentences[move.id].decision }
   @sentences[move.id].decision = :accepted(move.lesson)
 }

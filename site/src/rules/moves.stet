@@ -1,7 +1,9 @@
 // Says whether a sentence in a lesson set can move to another lesson, and if it can't, why.
-import ./board { Card, card_for }
-import ./desk { Desk }
-import ./word_lists { WordLists }
+import ./board { Board, Card, card_for }
+import ./desk { Desk, is_moved }
+import ./need { is_board_of }
+import ./placement { is_ready }
+import ./word_lists { WordLists, leaves_out_a_line }
 
 // In a trade, `partner` is the sentence of that lesson that goes the other way.
 pub data Move { id: Int, lesson: Int, partner: Int? = none }
@@ -48,4 +50,58 @@ pub fn Move.obstacle(self, lists: WordLists, desk: Desk) -> Obstacle? {
 
 fn card_in(lists: WordLists, desk: Desk, id: Int) -> Card? {
   card_for(lists.course, desk.confirmed, id, try desk.sentences.get(id))
+}
+
+// Whether a sentence may leave its set for this lesson, if there's a place for it.
+spec fn may_go(board: Board, card: Card, lesson: Int) -> Bool {
+  card.standing is :placed(from)
+    and from != lesson
+    and not card.sentence.is_pinned
+    and board.course.has_lesson(lesson)
+    and is_ready(board.course, card.words, lesson)
+}
+
+// A sentence goes alone to a lesson with room, and trades with one in the set of a full lesson.
+pub proof fn moves_are_allowed_as_shown(
+  desk: Desk,
+  board: Board,
+  at: Int,
+  other: Int,
+  lesson: Int,
+) {
+  require is_board_of(desk, board) and 0 <= at < board.cards.size and 0 <= other < board.cards.size
+
+  spec card = board.cards[at]
+  spec partner = board.cards[other]
+  spec can_go = not leaves_out_a_line(desk.word_lists) and may_go(board, card, lesson)
+  spec is_full = board.places_taken(lesson) >= board.sentences_per_lesson
+  claim desk.allows_move(Move { id: card.id, lesson }) == (can_go and not is_full)
+  claim desk.allows_move(Move { id: card.id, lesson, partner: partner.id })
+    == (can_go
+      and is_full
+      and partner.standing == :placed(lesson)
+      and card.standing is :placed(from)
+      and may_go(board, partner, from))
+}
+
+// No sentence drops out of the sets, as one would if it came too early, and none comes into them.
+pub proof fn a_move_keeps_the_sets_sentences(
+  desk: Desk,
+  moved: Desk,
+  board: Board,
+  after: Board,
+  move: Move,
+) {
+  require is_board_of(desk, board) and is_board_of(moved, after)
+  require desk.allows_move(move) and is_moved(desk, moved, move)
+
+  claim after.cards.size == board.cards.size
+  claim every at, card in board.cards {
+    after.cards[at].id == card.id
+      and (after.cards[at].standing is :placed(_)) == (card.standing is :placed(_))
+  }
+
+  claim every card in after.cards {
+    if card.id == move.id { card.standing == :placed(move.lesson) }
+  }
 }

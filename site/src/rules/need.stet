@@ -233,7 +233,7 @@ proof fn total_falls_by_the_gain(
   worth_is_over_all_entries(board, coverage, place, place.card, entries)
 }
 
-spec fn is_board_of(desk: Desk, board: Board) -> Bool {
+pub spec fn is_board_of(desk: Desk, board: Board) -> Bool {
   read_word_lists(desk.word_lists) returns _
     and Board(read_word_lists(desk.word_lists).course, desk) returns _
     and identical(board, Board(read_word_lists(desk.word_lists).course, desk))
