@@ -34,7 +34,7 @@ A line that's *flagged* is listed with its number among the warnings beside the 
 you ask for more. The page never rewrites the lists, and reads them afresh each time, so these rules apply to
 saved courses and backups too.
 
-**While any line is flagged, no sentence can be accepted,** since a line that's left out may have a set phrase. Only
+**While any line is flagged, no sentence can be accepted or moved,** since a line that's left out may have a set phrase. Only
 "listed twice" holds nothing up. Queue and Lesson sets say how many lines need mending, and lead to the first.
 Meanwhile, the sets and the queue go by the lines that could be read, and all else works as usual. So a sentence that
 was accepted before stays in its set, unless those lines don't support it there.
@@ -127,6 +127,8 @@ about a sentence but its lesson. In these cases nothing moves, and the page says
   since the line that's left out may have a set phrase from a later one still.
 - **A sentence no longer fits,** so it isn't in a set. It keeps its place, which may leave a full lesson with nothing to
   trade.
+
+Printing backs out of a move that's being chosen, so that the sets are printed.
 
 ## The rules that it keeps
 
@@ -226,11 +228,21 @@ A waiting copy of a sentence in a set earns no points, and its row names the ear
   lesson supports them both, and no line is left out. So what bars accepting bars swapping in, apart from lack of room.
 - Proved: only an accepted sentence is pinned, only the reviewer pins it, and the pin lasts until she unpins it or that
   acceptance ends.
-- Only tested: the button and the keys, Undo, refusing a swap from a tab that's behind, and that pins are saved and
-  kept from learners.
+- Only tested: the button and the keys, what's shown above the button, Undo, refusing a swap from a tab that's behind,
+  and that pins are saved and kept from learners.
+
+**A move happens whole or not at all, and the sets together have the same sentences after it as before. It never shifts
+a pinned sentence, and never takes one more place in a full lesson.**
+
+- Proved: all four. A move changes nothing but the lesson of its sentence, and of the one that it trades with.
+- Proved: a sentence can move exactly if it's unpinned and in a set, the other lesson supports it, no line is left out,
+  and that lesson has room. It can trade exactly if that lesson is full instead, and the other sentence is unpinned, in
+  that lesson's set, and supported by the lesson that it would go to.
+- Only tested: which reason is given, the dialog, a double click, Undo, the keyboard, a phone, printing, and refusing a
+  move from a tab that's behind.
 
 Generated sessions are played on the rules and on a plain model, and their sets, queues, pins and gains compared after
-each step.
+each step. After a session, every move and trade is tried on both.
 The page tests check which change each button makes, and read back the figures and lists. They include two tabs that
 go for a lesson's last place, and each sort of change from a tab that has missed another's save. A browser has no lock
 on its storage, so if two tabs save within a few milliseconds, one change may be lost.
@@ -250,14 +262,15 @@ on its storage, so if two tabs save within a few milliseconds, one change may be
 
 ## The code
 
-site/src/rules has the rules and their claims, with no page in them. Start at placement.stet, and for swaps at
-swaps.stet. site/src/views draws them, and state.stet and review.stet have the page's state.
+site/src/rules has the rules and their claims, with no page in them. Start at placement.stet, for swaps at
+swaps.stet, and for moves at moves.stet. site/src/views draws them, and state.stet and review.stet have the page's state.
 
 It uses Stet's look, icons, data table, dialogs, toasts, tabs, popover, tooltips, shortcuts, undo and file button.
 It leaves out these parts:
 
-- extra/sortable, since the points decide the queue's order.
+- extra/sortable, since the points decide the queue's order, and a set is in the order that it was pasted.
 - extra/panes, since the queue and the open sentence have to stack on a phone.
 - extra/diff_view, since it compares documents and files, and a correction is one line shown beside its original.
 - widgets/combobox, since a word has only a few look-alikes, and each needs buttons of its own. A set has few
-  sentences to swap out too, and their gains are compared side by side.
+  sentences to swap out too, and their gains are compared side by side. The lesson for a move is a plain select, which a
+  phone shows in its own picker.

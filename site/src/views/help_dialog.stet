@@ -25,6 +25,10 @@ pub view HelpDialog() {
         "A word’s need is all the points that it has left to give. A sentence can take the place of one in a full lesson, and that swap’s gain is how far it lowers the total need. Under Lesson sets, pin the sentences that have to stay."
       </p>
       <p>
+        <strong>"Moves. "</strong>
+        "Under Lesson sets, move an unpinned sentence to any other lesson that supports it. If that lesson is full, it trades with a sentence there."
+      </p>
+      <p>
         <strong>"Saving. "</strong>
         "Your work is kept in this browser only, so save a backup now and then."
       </p>
