@@ -133,24 +133,30 @@ Printing backs out of a move that's being chosen, so that the sets are printed.
 ## The rules that it keeps
 
 A proof here covers every input, for calls that finish without a panic. The proofs are about the rules in
-site/src/rules. That the page passes them the right values, and draws what they return, is only tested.
+site/src/rules, and they all share these gaps:
+
+- **The page is only tested:** that it passes the rules the right values, draws what they return, and saves the course.
+- **They go by the word lists as the page reads them,** and reading a line is only tested. A heading or a set phrase
+  that's misread without a flag can let a sentence in too early, so look over the lessons that are shown beside the
+  lists. REVIEWS.md has examples.
+- **Undo, Redo and backups are only tested.** They bring back a whole course as it was, with its acceptances and pins,
+  even if a line was flagged or a lesson had too many.
 
 **A sentence is never placed before all its words and set phrases have been taught.**
 
-- Proved: the earliest lesson is exactly the first in which they all have been, and the words marked untaught
-  are exactly those with no entry of their own that aren't in a set phrase.
-  No lesson set has a sentence that's too early, even after the word lists
-  change. (Such a sentence goes back to the top of the queue.)
+- Proved: a sentence's earliest lesson is the first by which they have all been taught. A word is marked untaught
+  exactly if it has no entry of its own and isn't part of a set phrase in that sentence.
+- Proved: no lesson set has a sentence that's too early, even after the word lists change. Such a sentence goes back to
+  the top of the queue.
 - Proved: a sentence is placed by the words of its own text, in order. No word with a Samoan letter or a digit is
-  skipped, and each knows whether a stop comes before it.
-- Proved: the lines that belong to a lesson are exactly those from the first heading with its number up to the next
-  heading, unit or possible heading. Every entry of the course was read from a line of the lesson that it counts
-  from. None that's read there is lost, and one that's listed twice counts from the earlier lesson.
-- Proved: no change accepts a sentence while a line is left out. That's a possible heading, a heading whose number is
-  taken, or a line of words from which no entry is read. The lines to mend are exactly those, in order. Undo and backups
-  bring back a course as it was, with its acceptances, whatever its lists.
-- Only tested: telling what sort each line is, splitting it into entries and meanings, and the warnings. So is which
-  signs end a word, and which are stops. Generated word lists and courses are compared with plain models.
+  skipped, and no set phrase runs past a full stop.
+- Proved: a lesson runs from the first heading with its number to the next heading, unit or possible heading. It teaches
+  the spellings that are read from those lines, and no others. One that's listed twice counts from the earlier lesson.
+- Proved: no sentence is accepted while a line is *left out*, and the lines to mend are exactly those. A line is left out
+  if it's a possible heading, a heading whose number is taken, or a line of words from which no entry is read. One that's
+  only partly read doesn't count.
+- Only tested: the warnings, which signs end a word, and which count as full stops. Generated word lists and courses are
+  compared with plain models.
 
 **Words that differ by a long vowel mark or a glottal stop stay distinct, unless the reviewer says otherwise.**
 
@@ -158,14 +164,16 @@ site/src/rules. That the page passes them the right values, and draws what they 
   characters and how a mark was typed. Adding a long mark or a glottal stop anywhere in a word makes another
   spelling. A mark that touches a word is never cut off as punctuation, and a ʻ or ¯ by itself is never skipped.
   Entries are spelled as sentences are.
-- Proved: a word is read as another exactly where a confirmation that hasn't lapsed says so, and only its spelling
-  changes. Only the reviewer adds a confirmation. Correcting a sentence drops those whose words have changed or moved.
+- Proved: a word is read as another only where the reviewer has confirmed it, and always there, until that confirmation
+  lapses or is withdrawn.
+- Proved: correcting a sentence drops its confirmations for words that have changed or moved. That it keeps the others
+  isn't proved, and today a correction that changes the number of words drops them all (REVIEWS.md, bug 2).
 - Proved: an offered spelling differs from what's written only by glottal stops and accents, and a set phrase isn't
-  offered across a stop. Only tested: that every look-alike is offered.
-- Where the proofs stop: they know the ways to type a mark that `Mark` lists in spelling.stet, and take Unicode's
-  tables as given. "The same letters and marks" is Unicode's canonical equivalence. That this tells *tāma* from
-  *tamā* when the long marks are typed as separate characters is tested, on every word of three sounds. That other
-  loose accents aren't dropped is tested, on every character up to U+FFFF.
+  offered across a full stop. Only tested: that every look-alike is offered.
+- Where the proofs stop: they cover the ways to type a mark that `Mark` lists in spelling.stet, and trust Unicode to say
+  which letters and marks are the same.
+- Only tested: that *tāma* and *tamā* differ when the long marks are typed as separate characters, on every word of three
+  sounds. So is that no other loose accent is dropped, on every character up to U+FFFF.
 
 **The page never changes anyone's Samoan by itself.**
 
@@ -175,17 +183,17 @@ site/src/rules. That the page passes them the right values, and draws what they 
 - Proved: **Yes, and correct it** changes only the chosen words that are spelled another way, and gives each its
   offered spelling, apart from capitals. It withdraws what she had confirmed about those words in that sentence.
   Only tested: that it keeps the capitals that were written.
-- Proved, on Stet's experimental model of a page: `replace_desk`, by which backups, the sample and starting over
-  replace the whole course, is called only after she says yes. What they put there is only tested, as is Undo.
+- Proved, on Stet's experimental model of a page: the step that replaces the whole course is taken only after she says
+  yes. Only tested: that backups, the sample and starting over use that step, and what they put there.
 - Only tested: splitting a paste, which drops the spaces at the ends of cells and joins a cell's lines, the dialog for
   corrections, and what's drawn, copied and downloaded. So is adding a word from a sentence, which adds one line to the
   word lists and leaves the rest as they are.
 
 **Pasting the same list again adds nothing, unless one of its sentences has been deleted.**
 
-- Proved: after a paste, each line that was read from it is here. It stays here through every change but deleting its
-  sentence, and pasting only what's here changes nothing. Only tested: that this lasts through a reload, and that older
-  backups open.
+- Proved: after a paste, the course has the Samoan and English of each line that was read from it. It remembers them
+  until that sentence is deleted, and pasting only what it remembers changes nothing, even from another volunteer.
+- Only tested: that this lasts through a reload, and that older backups open.
 
 **The queue favors neglected words.** Each word or set phrase earns a sentence a point for every example that it
 still needs, and 2 more if this would be the first time that it came back in a later lesson. An example is a
@@ -203,20 +211,22 @@ A waiting copy of a sentence in a set earns no points, and its row names the ear
   examples, and the earliest lesson with a copy follow the rules above. Another example of a word never raises its points.
 - Proved: if the sets have a word in just one sentence and its copies, that word has one example.
 - Proved: every word and set phrase is tallied, and is wanted for just as long as some lesson would give points for it.
+  That leaves out whatever is read as a name. Today a word is taken for a name if it's spelled like one that's listed
+  before it, so it's never wanted and earns no points (REVIEWS.md, bug 1).
 - Only tested: the order of sentences with equal points or gains, the filters, and the order and text of the words wanted.
 
 **A full lesson takes no more.**
 
-- Proved: no change takes one more place in a lesson that's full, and any other decision is taken, apart from accepting
-  while a line is left out. A set never has more sentences than were accepted for it. So only making lessons smaller
-  leaves one with too many, and that removes nothing.
-- Where the proof stops: Undo and backups bring back a course as it was, even if a lesson had too many.
+- Proved: no change takes one more place in a lesson that's full, and a set has only the sentences that were accepted for
+  it. So only making lessons smaller leaves one with too many, and that removes nothing.
+- Proved: a lesson with room takes any sentence that it supports, unless a line is left out.
 
 **A swap changes the need by exactly the gain shown, so following the offers comes to an end.**
 
 - Proved: the total need after a swap is the need before it, less the gain. The need is never below 0, and an offer
-  gains at least 1. The words and set phrases that are listed are exactly those whose need changes, each once and with
-  its true change, and one is marked exactly if it loses its last example.
+  gains at least 1.
+- Proved: a swap lists exactly the words and set phrases whose need would change, each once and with its true change. It
+  marks exactly those that would lose their last example.
 - Proved: a sentence with no room is offered the best swap there is, with ties as above, exactly if that gains 1 or
   more and it's no copy of a sentence in a set. No other sentence is offered one.
 - Only tested: which sentence is chosen to begin with when she picks a lesson, and the order of the listed words.
@@ -228,7 +238,7 @@ A waiting copy of a sentence in a set earns no points, and its row names the ear
   lesson supports them both, and no line is left out. So what bars accepting bars swapping in, apart from lack of room.
 - Proved: only an accepted sentence is pinned, only the reviewer pins it, and the pin lasts until she unpins it or that
   acceptance ends.
-- Only tested: the button and the keys, what's shown above the button, Undo, refusing a swap from a tab that's behind,
+- Only tested: the button and the keys, what's shown above the button, refusing a swap from a tab that's behind,
   and that pins are saved and kept from learners.
 
 **A move happens whole or not at all, and the sets together have the same sentences after it as before. It never shifts
@@ -238,7 +248,7 @@ a pinned sentence, and never takes one more place in a full lesson.**
 - Proved: a sentence can move exactly if it's unpinned and in a set, the other lesson supports it, no line is left out,
   and that lesson has room. It can trade exactly if that lesson is full instead, and the other sentence is unpinned, in
   that lesson's set, and supported by the lesson that it would go to.
-- Only tested: which reason is given, the dialog, a double click, Undo, the keyboard, a phone, printing, and refusing a
+- Only tested: which reason is given, the dialog, a double click, the keyboard, a phone, printing, and refusing a
   move from a tab that's behind.
 
 Generated sessions are played on the rules and on a plain model, and their sets, queues, pins and gains compared after
