@@ -1,4 +1,4 @@
-import test_tabs { css }
+import test_tabs { BrowserTab, css }
 import ../page_helpers { go_to, open_with, queued }
 
 with test_tabs
@@ -75,4 +75,53 @@ test "a dialog closes if another tab puts a different sentence in its sentence's
   expect tab.is_visible("Correct this sentence")
   _ = open_with("Le teine.")
   expect not tab.is_visible("Correct this sentence") and queued(tab) == ["Le teine."]
+}
+
+const boy_and_father = "Lesson 1\nle, ma, sau, lenei, tama, teine\nLesson 2\ntamā"
+
+fn correct_to(tab: BrowserTab, samoan: Str) {
+  tab.click("Correct")
+  tab.type("Samoan", samoan)
+  tab.click("Save")
+}
+
+// The open sentence's words that are read as another, counted from 1.
+fn read_as_father(tab: BrowserTab) -> List<Int> {
+  [1, 2, 3, 4, 5, 6].filter(number => {
+    tab.texts(css(".stretch:nth-child({number}) .read-as")) == ["read as tamā"]
+  })
+}
+
+fn messages(tab: BrowserTab) -> List<Text> { tab.texts(css(".toast")) }
+
+test "a confirmed spelling stays with its word when the rest of the sentence is corrected" {
+  tab = open_with("Le tama lenei.", [:set_word_lists(boy_and_father)])
+  tab.click("tama")
+  tab.click("Yes, here")
+  for samoan in ["Le tama.", "Sau, tama.", "Sau! Tama."] {
+    correct_to(tab, samoan)
+    expect queued(tab) == [samoan] and messages(tab) == []
+    expect read_as_father(tab) == [2] and tab.is_visible("Ready from Lesson 2")
+    tab.reload()
+    expect read_as_father(tab) == [2] and tab.is_visible("Ready from Lesson 2")
+  }
+}
+
+test "she's told when a correction drops a confirmation, and one Undo brings both back" {
+  tab = open_with("Le tama ma le tama.", [
+    :set_word_lists(boy_and_father),
+    :confirm_here(1, 4, "tamā"),
+  ])
+  for samoan in ["Sau, le tama ma le tama.", "Sau, le teine ma le tama."] {
+    correct_to(tab, samoan)
+    expect read_as_father(tab) == [6] and tab.is_visible("Ready from Lesson 2")
+    expect messages(tab) == []
+  }
+
+  correct_to(tab, "Le tama ma le tama.")
+  expect read_as_father(tab) == [] and tab.is_visible("Ready from Lesson 1")
+  expect messages(tab)
+    == ["Your confirmation of “tama” was dropped. Select the word to confirm it again."]
+  tab.click("Undo")
+  expect queued(tab) == ["Sau, le teine ma le tama."] and read_as_father(tab) == [6]
 }
