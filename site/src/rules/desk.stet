@@ -2,6 +2,7 @@
 // from it.
 import json { Json }
 import ./board { card_for }
+import ./confirmations { are_carried_over, spellings_in }
 import ./moves { Move }
 import ./pieces { pieces_of, words_of }
 import ./submissions { Submission }
@@ -163,6 +164,14 @@ pub fn Desk.apply(edit self, change: Change) {
       and (old @sentences).get(id) is some(before)
       and @sentences.get(id) is some(after) {
     every at, _ in after.confirmed { is_same_word(before.samoan, samoan, at) }
+  }
+
+  // When a sentence is corrected, each confirmation stays with its own word.
+  claim if change is :correct(id, samoan, _)
+      and (old @sentences).get(id) is some(before)
+      and @sentences.get(id) is some(after) {
+    (was, now) = (spellings_in(before.samoan), spellings_in(samoan))
+    are_carried_over(was, before.confirmed, now, after.confirmed)
   }
 
   // A confirmation is recorded or withdrawn as she says. Only a correction drops any other.

@@ -1,0 +1,56 @@
+import ./desk { Change }
+import ./helpers { board_after }
+
+table Term | typed: Str | retyped: Str {
+  the      | "le"       | "LE"
+  boy      | "tama"     | "Ta\u{200B}ma"
+  sick     | "maʻi"     | "Ma’i"
+}
+
+table Gap | text: Str {
+  space   | " "
+  comma   | ", “"
+  stop    | "! "
+}
+
+type Token { term: Term, is_retyped: Bool, gap: Gap }
+type Tokens = List<Token> where 1 <= it.size <= 5
+type Place = Int where 0 <= it <= 4
+
+fn text_of(tokens: [Token]) -> Text {
+  tokens
+    .map(it => "{if it.is_retyped { it.term.retyped } else { it.term.typed }}{it.gap.text}")
+    .join("")
+}
+
+fn places_of(tokens: [Token], term: Term) -> List<Int> {
+  List.filled_by(tokens.size, at => Int(at)).filter(at => tokens[at].term == term)
+}
+
+// Pairs the old and new places of each word that's still there.
+fn pairs(was: [Token], now: [Token]) -> List<(Int, Int)> {
+  Term.all.flat_map(term => {
+    (before, after) = (places_of(was, term), places_of(now, term))
+    if before.size == after.size {
+      List.filled_by(before.size, k => (before[k], after[k]))
+    } else {
+      before.filter(at => was.size == now.size and after.has(at)).map(at => (at, at))
+    }
+  })
+}
+
+// Each place is confirmed as a word of its own, so that none can pass for another.
+test "after any correction, each confirmation is with its own word or gone" (
+  was: Tokens,
+  now: Tokens,
+  confirmed: List<Place>,
+) {
+  var expected = now.map(token => Text(token.term.typed))
+  for (from, to) in pairs(was, now) {
+    if confirmed.has(from) { expected[to] = "word {from}" }
+  }
+
+  confirming = confirmed.map(at => Change.confirm_here(1, at, "word {at}"))
+  card = board_after(text_of(was), confirming + [:correct(1, text_of(now), "")]).cards[0]
+  expect card.words.map(word => word.spelling) == expected
+}
