@@ -92,6 +92,16 @@ was accepted before stays in its set, unless those lines don't support it there.
   fractions such as ½. A raised or circled number is taken for a footnote or a list mark, and passed over, so *tama²*
   is read as *tama*.
 
+## Corrections
+
+No correction changes how a word that she confirmed is read, unless she changed that word or is told.
+
+- **If a word occurs as often after a correction as before,** its confirmations stay with it, the first with the first,
+  and so on. Capitals and punctuation make no difference.
+- **Otherwise** they stay only where the word is in its old place, among as many words as before. If one is dropped and
+  its word is still in the sentence, a message names the word.
+- **Yes, and correct it** withdraws what she confirmed about the words that it's for, with no message, and keeps the rest.
+
 ## Swaps and pins
 
 Each word or set phrase, but no name, has a *need*. That's 1 if it lacks one example, 1+2 if it lacks two, and so on,
@@ -166,8 +176,8 @@ site/src/rules, and they all share these gaps:
   Entries are spelled as sentences are.
 - Proved: a word is read as another only where the reviewer has confirmed it, and always there, until that confirmation
   lapses or is withdrawn.
-- Proved: correcting a sentence drops its confirmations for words that have changed or moved. That it keeps the others
-  isn't proved, and today a correction that changes the number of words drops them all (REVIEWS.md, bug 2).
+- Proved: a correction keeps exactly the confirmations that "Corrections" says, and passes none to another word. The
+  words to tell her about are exactly those that lose one and are still in the sentence. Showing that message is only tested.
 - Proved: an offered spelling differs from what's written only by glottal stops and accents, and a set phrase isn't
   offered across a full stop. Only tested: that every look-alike is offered.
 - Where the proofs stop: they cover the ways to type a mark that `Mark` lists in spelling.stet, and trust Unicode to say

@@ -1,6 +1,7 @@
 // Where the reviewer is in the queue.
 import widgets/toasts
 import ./rules/board { Card }
+import ./rules/confirmations { spellings_in, unconfirmed_words }
 import ./rules/desk { Change }
 import ./rules/moves { Move }
 import ./rules/queue { Filter, Offer, searchable }
@@ -183,6 +184,24 @@ pub fn add(submissions: [Submission]) -> Bool {
   screens.go_to(:queue)
   toasts.show("Added {count.with_noun("sentence", "sentences")}.", kind: :success, duration: 3s)
   true
+}
+
+pub fn correct(id: Int, samoan: Str, english: Str) {
+  // Another tab may have changed the sentence since the dialog opened.
+  before = copy state.desk.sentences.get(id) else return
+  if not amend([:correct(id, samoan, english)]) { return }
+  close_dialog()
+
+  words = unconfirmed_words(spellings_in(before.samoan), before.confirmed, spellings_in(samoan))
+  if words.is_empty() { return }
+  named = words.map(word => "“{word}”").join(", ")
+  message = if words.size == 1 {
+    "Your confirmation of {named} was dropped. Select the word to confirm it again."
+  } else {
+    "Your confirmations of {named} were dropped. Select each word to confirm it again."
+  }
+
+  toasts.show(message, kind: :warning, duration: 15s)
 }
 
 pub fn send_back(id: Int, note: Str) {

@@ -2,9 +2,8 @@
 // from it.
 import json { Json }
 import ./board { card_for }
-import ./confirmations { are_carried_over, spellings_in }
+import ./confirmations { are_carried_over, carried_over, spellings_in }
 import ./moves { Move }
-import ./pieces { pieces_of, words_of }
 import ./submissions { Submission }
 import ./word_lists { leaves_out_a_line, read_word_lists }
 
@@ -152,21 +151,16 @@ pub fn Desk.apply(edit self, change: Change) {
   }
 
   claim every id, before in old @sentences {
-    if @sentences.get(id) is some(after) {
+    if @sentences.get(id) is some(after)
+        and not (change is :correct(corrected, _, _) and corrected == id) {
       every position, taught in after.confirmed {
         before.confirmed.get(position) == taught or change == :confirm_here(id, position, taught)
       }
     }
   }
 
-  // A confirmation doesn't pass to another word when its sentence is corrected.
-  claim if change is :correct(id, samoan, _)
-      and (old @sentences).get(id) is some(before)
-      and @sentences.get(id) is some(after) {
-    every at, _ in after.confirmed { is_same_word(before.samoan, samoan, at) }
-  }
-
-  // When a sentence is corrected, each confirmation stays with its own word.
+  // When a sentence is corrected, each confirmation stays with its own word, and passes to no
+  // other.
   claim if change is :correct(id, samoan, _)
       and (old @sentences).get(id) is some(before)
       and @sentences.get(id) is some(after) {
@@ -174,7 +168,8 @@ pub fn Desk.apply(edit self, change: Change) {
     are_carried_over(was, before.confirmed, now, after.confirmed)
   }
 
-  // A confirmation is recorded or withdrawn as she says. Only a correction drops any other.
+  // A confirmation is recorded or withdrawn as she says. Only a correction moves or drops any
+  // other.
   claim every written: Text {
     @confirmed.get(written) == match change {
       :confirm_everywhere(spelling, taught) if spelling == written => taught
@@ -468,24 +463,14 @@ spec fn is_here_or_in(desk: Desk, others: [Submission], samoan: Text, english: T
     or any it in others { it.samoan == samoan and it.english == english }
 }
 
-spec fn is_same_word(before: Str, after: Str, at: Int) -> Bool {
-  (was, now) = (words_of(pieces_of(before)), words_of(pieces_of(after)))
-  was.size == now.size and was.get(at) == now.get(at)
-}
-
 fn Sentence.decide(edit self, decision: Decision) {
   if decision != @decision { @is_pinned = false }
   @decision = decision
 }
 
-// A corrected sentence has to be accepted afresh. A confirmation stays only if its word is where it
-// was, since it could otherwise pass to a word that the reviewer never looked at.
+// A corrected sentence has to be accepted afresh.
 fn Sentence.correct(edit self, samoan: Str, english: Str) {
-  claim every at, _ in @confirmed { is_same_word(old @samoan, samoan, at) }
-
-  before = words_of(pieces_of(@samoan))
-  after = words_of(pieces_of(samoan))
-  @confirmed.retain((at, _) => before.size == after.size and before.get(at) == after.get(at))
+  @confirmed = carried_over(spellings_in(@samoan), @confirmed, spellings_in(samoan))
   if samoan != @samoan or english != @english { @earlier.push((@samoan, @english)) }
   @samoan = samoan
   @english = english

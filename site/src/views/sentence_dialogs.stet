@@ -3,7 +3,6 @@ import unicode
 import widgets/dialog
 import ../review
 import ../rules/board { Card }
-import ../rules/desk { Change }
 import ../rules/reports { suggested_note }
 import ../state
 import ./samoan { Samoan }
@@ -38,13 +37,8 @@ pub view EditDialog(card: Card) {
   var samoan = card.sentence.samoan
   var english = card.sentence.english
 
-  fn save() {
-    correction = Change.correct(card.id, unicode.trim(@samoan), unicode.trim(@english))
-    if review.amend([correction]) { review.close_dialog() }
-  }
-
   <dialog.AlertDialog aria-label="Correct this sentence" on.close={review.close_dialog()}>
-    <form on.submit={save()}>
+    <form on.submit={review.correct(card.id, unicode.trim(@samoan), unicode.trim(@english))}>
       <h2>"Correct this sentence"</h2>
       <ChangedElsewhere card={card}/>
       <SamoanField id="samoan" label="Samoan" text={@samoan} on.change={@samoan = value} autofocus/>

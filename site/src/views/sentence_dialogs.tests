@@ -92,7 +92,9 @@ fn read_as_father(tab: BrowserTab) -> List<Int> {
   })
 }
 
-fn messages(tab: BrowserTab) -> List<Text> { tab.texts(css(".toast")) }
+fn messages(tab: BrowserTab) -> List<Text> {
+  tab.texts(css(".toast")).map(it => it.replace(" ×", ""))
+}
 
 test "a confirmed spelling stays with its word when the rest of the sentence is corrected" {
   tab = open_with("Le tama lenei.", [:set_word_lists(boy_and_father)])
@@ -124,4 +126,28 @@ test "she's told when a correction drops a confirmation, and one Undo brings bot
     == ["Your confirmation of “tama” was dropped. Select the word to confirm it again."]
   tab.click("Undo")
   expect queued(tab) == ["Sau, le teine ma le tama."] and read_as_father(tab) == [6]
+}
+
+test "one message names each word that loses a confirmation, but none that she took out" {
+  tab = open_with("Tama, tama, le teine ma sau.", [
+    :set_word_lists(boy_and_father),
+    :confirm_here(1, 0, "tamā"),
+    :confirm_here(1, 1, "tamā"),
+    :confirm_here(1, 2, "lē"),
+    :confirm_here(1, 5, "saū"),
+  ])
+  correct_to(tab, "Le tama, le teine.")
+  expect messages(tab)
+    == ["Your confirmations of “tama”, “le” were dropped. Select each word to confirm it again."]
+}
+
+test "correcting a word to a look-alike withdraws only its own confirmation, with no message" {
+  tab = open_with("Tama, le tama.", [
+    :set_word_lists("{boy_and_father}, tāma"),
+    :confirm_here(1, 0, "tamā"),
+    :confirm_here(1, 2, "tamā"),
+  ])
+  tab.click("Tama")
+  tab.click("Yes, and correct it")
+  expect queued(tab) == ["Tāma, le tama."] and read_as_father(tab) == [3] and messages(tab) == []
 }
