@@ -70,3 +70,39 @@ test "every line that has no Samoan is named" {
   expect tab.texts(css("dialog .alert"))
     == ["Leaving out these lines, which have no Samoan in their first cell: 1, 4."]
 }
+
+test "sentences after a soft line break are added, and are the same lines with any other break" {
+  lines = [
+    "Le fale. | The house. | Mele",
+    "Le sami. | The sea. | Mele",
+    "Le vai. | The water. | Pita",
+  ]
+  tab = open_with("")
+  tab.click("Add sentences")
+  tab.paste("Sentences", lines.join("\u{2028}"))
+  expect tab.texts(css(".preview li")) == [
+    "Le fale. The house. from Mele",
+    "Le sami. The sea. from Mele",
+    "Le vai. The water. from Pita",
+  ]
+  tab.click("Add 3 sentences")
+  expect queued(tab) == ["Le fale.", "Le sami.", "Le vai."]
+
+  tab.click("Add sentences")
+  for line_break in ["\u{B}", "\n"] {
+    tab.type("Sentences", "")
+    tab.paste("Sentences", lines.join(line_break))
+    expect tab.texts(css("dialog .alert")) == ["Leaving out 3 lines that you already have."]
+    expect tab.is_disabled("Add 0 sentences")
+  }
+}
+
+test "a soft line break counts in a spreadsheet's cell, and in the numbers of lines" {
+  tab = open_with("")
+  tab.click("Add sentences")
+  tab.paste("Sentences", "\"Le talo.\u{2028}Le iʻa.\"\tFood\tMele\u{2028}\tHi")
+  expect tab.texts(css("dialog .alert"))
+    == ["Leaving out line 3, which has no Samoan in its first cell."]
+  tab.click("Add 1 sentence")
+  expect queued(tab) == ["Le talo. Le iʻa."] and tab.is_visible("From Mele")
+}
