@@ -1,6 +1,6 @@
 // Lays out generated word lists as course books do. What each row should teach is worked out from
 // the values that it was made of, and never from its text.
-import ./helpers { desk_after }
+import ./helpers { desk_after, soft_breaks }
 import ./word_lists { line_teaching, read_word_lists, with_line_added }
 
 table Label | text: Str   | is_lesson: Bool {
@@ -290,9 +290,6 @@ table Title | before: Str | after: Str     | has_equals: Bool {
   both      | ""          | ": Food = Mea" | true
   framed    | "== "       | " =="          | true
 }
-
-// Word processors end a line with these, and a text field doesn't.
-const soft_breaks: List<Text> = ["\u{B}", "\u{C}", "\u{85}", "\u{2028}", "\u{2029}"]
 
 test "however a heading is numbered, its words are in its own lesson or are flagged" (
   label: Label,

@@ -18,6 +18,9 @@ pub const small_course = """
   sami = sea
   """
 
+// Word processors end a line with these, and a text field doesn't.
+pub const soft_breaks: List<Text> = ["\u{B}", "\u{C}", "\u{85}", "\u{2028}", "\u{2029}"]
+
 // The sentences get the ids 1, 2, 3 and so on.
 pub fn desk_after(pasted: Str, changes: [Change]) -> Desk {
   var desk = Desk()

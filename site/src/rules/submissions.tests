@@ -1,3 +1,6 @@
+import ./helpers { soft_breaks }
+import ./word_lists { read_word_lists }
+
 test "bars and a spreadsheet's tabs both set off the English and the volunteer" {
   text = "Tālofa. | Hello. | Mele\r\n\n \t \n\"Leai\" | no\t\tPita\n| Tōfā. |\n'O  le TAMA\u{304} "
   expect read_paste(text, " Sina ").submissions == [
@@ -63,7 +66,7 @@ fn copied(cell: Cell, line_end: Str) -> Text {
 fn shown(cell: Cell) -> Text { cell.map(line => line.text).join(" ").trim() }
 
 test "what's copied from any spreadsheet is read back row for row" (sheet: Sheet, margin: Margin) {
-  line_end = each("\n", "\r\n")
+  line_end = each(["\n", "\r\n"].list() + soft_breaks)
   first_column = [0, 1, 2, 3].first_where(column => {
     sheet.any(row => row.get(column) is some(cell) and shown(cell) != "")
   })
@@ -78,11 +81,21 @@ test "what's copied from any spreadsheet is read back row for row" (sheet: Sheet
         volunteer: cells[2],
       })
     } else if cells.any(cell => cell != "") {
-      expected.without_samoan.push(text.count("\n") + 1)
+      expected.without_samoan.push(text.count(line_end) + 1)
     }
 
     text.add("\t".repeat(margin) + row.map(cell => copied(cell, line_end)).join("\t") + line_end)
   }
 
   expect read_paste(text, "") == expected
+}
+
+// This asks the word lists which characters they flag, so that the two can't drift apart.
+test "a paste breaks its lines at just the characters that the word lists take for a break" {
+  for code in List.filled_by(0x100, at => Int(at)) + List.filled_by(0x70, at => 0x2000 + at) {
+    sign = "{Char.of(code) else continue}"
+    problems = read_word_lists("Lesson 1\nle{sign}fale").problems
+    is_break = sign == "\n" or problems.any(problem => problem.trouble == :soft_break)
+    expect (samoan_in("Le fale.{sign}Le sami.") == ["Le fale.", "Le sami."]) == is_break
+  }
 }
