@@ -66,6 +66,8 @@ was accepted before stays in its set, unless those lines don't support it there.
 
 ## How a paste is read
 
+- **A word processor's soft line break** (U+000B, U+000C, U+0085, U+2028 or U+2029) is an ordinary line break, also in
+  a quoted cell and in the numbers of lines. Sentences that were saved with one stay as they are.
 - **A cell of several lines.** In a paste that has a tab, a cell that opens with `"` and closes on a later line is one
   cell. It closes at a `"` before a tab or a line's end, and each `"` inside it is doubled. It's read without the
   spreadsheet's added quotation marks, and with a space for each line break. All other quotation marks stay as written.

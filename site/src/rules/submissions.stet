@@ -2,6 +2,7 @@
 // volunteer's name, after a tab or a "|". A row is one line, unless a spreadsheet's cell has
 // several.
 import unicode
+import ./pieces { is_soft_break }
 
 pub data Submission { samoan: Text, english: Text = "", volunteer: Text = "" }
 
@@ -38,7 +39,7 @@ pub fn read_paste(text: Str, usual_volunteer: Str) -> Paste {
 // Returns the rows that have any text.
 fn rows_of(text: Str) -> List<Row> {
   is_spreadsheet = text.has('\t')
-  joined = text.lines().join("\n")
+  joined = unicode.split_where(text, is_soft_break).join("\n").lines().join("\n")
   var rows = List<Row>(), rest = joined[..], line = 1
   while not rest.is_empty() {
     (written, after) = first_row(rest, is_spreadsheet)

@@ -35,8 +35,10 @@ test "quotation marks stay as written, unless they close a spreadsheet's cell of
 }
 
 test "the Samoan is always a stretch of what was pasted, or of a spreadsheet's cell" (text: Text) {
+  var broken = copy text
+  for soft_break in soft_breaks { broken = broken.replace(soft_break, "\n") }
   for samoan in samoan_in(text) {
-    is_cell = text.has('\t') and text.lines().join(" ").contains(samoan.replace(`"`, `""`))
+    is_cell = text.has('\t') and broken.lines().join(" ").contains(samoan.replace(`"`, `""`))
     expect not samoan.is_empty() and (text.contains(samoan) or is_cell)
   }
 }

@@ -6,7 +6,7 @@
 //     Names: Sina, Pita
 import unicode
 import ./course { Course, Entry, Lesson }
-import ./pieces { is_stop, pieces_of, words_of }
+import ./pieces { is_soft_break, is_stop, pieces_of, words_of }
 import ./spelling { spelling_of }
 
 pub type Trouble =
@@ -384,13 +384,8 @@ fn labels_an_entry(item: Str) -> Bool {
 
 fn has_words(text: Str) -> Bool { not words_of(pieces_of(text)).is_empty() }
 
-// Word processors end a line with these, and a text field doesn't. So a heading may be hidden after
-// one.
-fn has_soft_break(line: Str) -> Bool {
-  unicode.trim(line)
-    .char_list()
-    .any(c => c is '\u{B}' | '\u{C}' | '\u{85}' | '\u{2028}' | '\u{2029}')
-}
+// A heading may be hidden after a soft break.
+fn has_soft_break(line: Str) -> Bool { unicode.trim(line).char_list().any(is_soft_break) }
 
 // Numbering is a list mark only on a line with "=", since "2. Food" may be a heading.
 fn without_list_marks(line: Str) -> Str {
