@@ -93,3 +93,13 @@ test "a sentence that's accepted twice is one example, which has been met again"
   expect tab.texts(css(".sheet .badge")) == ["1 of 10", "1 of 10"]
   expect tab.texts(css(".aside")) == ["Only example of le, fale", "Only example of le, fale"]
 }
+
+test "a set phrase gets no example from inside a longer one" {
+  tab = open_with("ʻO ai lou igoa?", [:set_word_lists("Lesson 1\nʻo ai\nLesson 2\nʻo ai lou igoa")])
+  expect tab.texts(css(".offer .verdict > *")) == ["Lesson 2", "2 points"]
+  tab.click("Accept for Lesson 2")
+  go_to(tab, "Words")
+  tab.click("Copy for volunteers")
+  expect tab.copied()
+    == "Words still needing examples\n\nLesson 1\nʻo ai (2 more)\n\nLesson 2\nʻo ai lou igoa (1 more)\n"
+}

@@ -121,3 +121,13 @@ test "a sentence isn't accepted, by button or key, while its set phrase is on a 
   expect lesson_sizes(tab) == ["0/10", "0/10"] and tab.count(css(".toast")) == 0
   expect tab.is_disabled("Accept for Lesson 1")
 }
+
+test "a set phrase inside a longer one holds nothing back, but one that only overlaps it does" {
+  lists = "Lesson 1\nʻo ai lou igoa\nLesson 2\nʻo ai\nLesson 3\nlou igoa muamua"
+  tab = open_with("ʻO ai lou igoa?\nʻO ai lou igoa? ʻO ai?\nʻO ai lou igoa muamua?", [
+    :set_word_lists(lists),
+  ])
+  expect queued(tab) == ["ʻO ai lou igoa muamua?", "ʻO ai lou igoa? ʻO ai?", "ʻO ai lou igoa?"]
+  expect tab.texts(css(".offer .verdict > *"))
+    == ["Lesson 3", "6 points", "Lesson 2", "6 points", "Lesson 1", "2 points"]
+}
