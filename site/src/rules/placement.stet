@@ -194,6 +194,18 @@ pub proof fn no_word_is_new(course: Course, words: [Word], lesson: Int) {
   }
 }
 
+// The opposite harm: a lesson that can't have an example of its own set phrase, whatever else the
+// course teaches.
+pub proof fn a_phrase_is_ready_in_its_own_lesson(course: Course, words: [Word], phrase: Entry) {
+  require course.phrases.has(phrase) and occurs(phrase, words, 0)
+  require words.size > 0 and words.size == phrase.spellings.size
+  require every other in course.phrases {
+    if other.spellings == phrase.spellings { other.lesson <= phrase.lesson }
+  }
+
+  claim is_ready(course, words, phrase.lesson)
+}
+
 // Stops change what a sentence uses only by breaking up its set phrases.
 pub proof fn joined_words_are_used_alike(
   course: Course,

@@ -50,3 +50,56 @@ test "a missing mark leaves a word untaught" {
 }
 
 expect reading("?").earliest is none
+
+type Term = le | fale | tele
+type Token { term: Term, follows_stop: Bool }
+type Tokens = List<Token> where 1 <= it.size <= 6
+type Small = Int where 1 <= it <= 4
+
+// What's listed is cut from the sentence itself, so that entries often overlap or hold each other.
+type Listing { start: Small, size: Small, lesson: Small }
+type Listings = List<Listing> where it.size <= 8
+
+fn Listing.terms(self, tokens: [Token]) -> List<Term> {
+  tokens[(@start - 1) % tokens.size..].first_items(@size).map(token => token.term)
+}
+
+data Span { start: Int, end: Int, lesson: Int }
+
+// Every stretch of the sentence that's listed, whether it's one word or several.
+fn listed_spans(tokens: [Token], listings: [Listing]) -> List<Span> {
+  var spans = List<Span>()
+  for start in 0..tokens.size {
+    for end in start + 1..=tokens.size {
+      if tokens[start + 1..end].any(token => token.follows_stop) { continue }
+      alike = listings.filter(it => it.terms(tokens) == tokens[start..end].map(token => token.term))
+      spans.push(Span { start, end, lesson: alike.map(it => Int(it.lesson)).min() else continue })
+    }
+  }
+
+  spans
+}
+
+test "a sentence uses just the listed stretches that no other holds, and waits for those alone" (
+  tokens: Tokens,
+  listings: Listings,
+) {
+  spans = listed_spans(tokens, listings)
+  used = spans.filter(span => spans.count(it => it.start <= span.start and span.end <= it.end) == 1)
+  var is_taught = true
+  for at in 0..tokens.size {
+    if not spans.any(span => span.start <= at < span.end) { is_taught = false }
+  }
+
+  lessons = listings.group_by(it => it.lesson).map((lesson, listed) => {
+    lines = listed.map(it => it.terms(tokens).map(term => term.name).join(" "))
+    "Lesson {lesson}\n{lines.join("\n")}"
+  })
+
+  text = tokens.map(it => "{if it.follows_stop { "." } else { "" }} {it.term.name}").join("")
+  read = read_sentence(read_word_lists(lessons.join("\n")).course, words_of(pieces_of(text)))
+  expect read.earliest == if is_taught { used.map(span => span.lesson).max() } else { none }
+  expect read.uses.sorted_by(use => use.start).map(use => {
+    Span { start: use.start, end: use.start + use.entry.spellings.size, lesson: use.entry.lesson }
+  }) == used
+}
