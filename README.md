@@ -82,6 +82,8 @@ was accepted before stays in its set, unless those lines don't support it there.
 
 - **A set phrase teaches its words only inside that phrase.** If Lesson 1 has *ʻo ā mai ʻoe*, the
   greeting is ready there, but *mai* by itself is untaught. A phrase can run past a comma, but not a full stop.
+- **A set phrase that lies wholly inside a longer one** is treated there as a single word is. It needn't have been
+  taught yet, and gets no example from that place. Phrases that only overlap both count.
 - **An apostrophe that touches a word is a glottal stop,** so *lo'u* is *loʻu*. A single quotation
   mark looks the same, so a quoted *‘ai* is read as *ʻai*. The meaning under each word shows how it was read.
 - **A long mark that has come loose,** as in *tama¯* from a PDF, stays in its word, which is then neither *tama* nor
@@ -156,8 +158,9 @@ site/src/rules, and they all share these gaps:
 
 **A sentence is never placed before all its words and set phrases have been taught.**
 
-- Proved: a sentence's earliest lesson is the first by which they have all been taught. A word is marked untaught
-  exactly if it has no entry of its own and isn't part of a set phrase in that sentence.
+- Proved: a sentence's earliest lesson is the first by which they have all been taught, leaving out those that lie inside
+  a longer set phrase. So a set phrase by itself is ready in its own lesson. A word is marked untaught exactly if it has
+  no entry of its own and isn't part of a set phrase in that sentence.
 - Proved: no lesson set has a sentence that's too early, even after the word lists change. Such a sentence goes back to
   the top of the queue.
 - Proved: a sentence is placed by the words of its own text, in order. No word with a Samoan letter or a digit is

@@ -112,7 +112,9 @@ fn makes_a_word(c: Char) -> Bool {
 pub fn is_stop(c: Char) -> Bool { c is '.' | '?' | '!' | ';' | '…' }
 
 // Word processors end a line with these, and a text field doesn't.
-pub fn is_soft_break(c: Char) -> Bool { c is '\u{B}' | '\u{C}' | '\u{85}' | '\u{2028}' | '\u{2029}' }
+pub fn is_soft_break(c: Char) -> Bool {
+  c is '\u{B}' | '\u{C}' | '\u{85}' | '\u{2028}' | '\u{2029}'
+}
 
 // Whether a stop comes between a piece and the word before it.
 spec fn is_after_stop(pieces: [Piece], at: Int) -> Bool {

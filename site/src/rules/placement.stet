@@ -3,13 +3,13 @@
 import ./course { Course, Entry }
 import ./pieces { Word }
 
-// The rule itself, which the code below is proved against. A word that's part of a set phrase is
-// taught with that phrase. A set phrase has to be taught even if each of its words already has
-// been.
+// The rule itself, which the code below is proved against. A word or a shorter phrase that's part
+// of a set phrase is taught with that phrase. A set phrase has to be taught even if each of its
+// words already has been.
 pub spec fn is_ready(course: Course, words: [Word], lesson: Int) -> Bool {
   phrases_are_taught = every phrase in course.phrases {
     every start in 0..words.size {
-      if occurs(phrase, words, start) { phrase.lesson <= lesson }
+      if stands_alone(course, phrase, words, start) { phrase.lesson <= lesson }
     }
   }
 
@@ -29,6 +29,21 @@ spec fn is_in_phrase(course: Course, words: [Word], at: Int) -> Bool {
   }
 }
 
+// Whether a set phrase is here, and isn't wholly inside a longer one.
+spec fn stands_alone(course: Course, phrase: Entry, words: [Word], start: Int) -> Bool {
+  occurs(phrase, words, start) and not any outer in course.phrases {
+    any from in 0..words.size {
+      occurs(outer, words, from)
+        and outer.spellings.size > phrase.spellings.size
+        and lies_within(phrase, start, outer, from)
+    }
+  }
+}
+
+spec fn lies_within(phrase: Entry, start: Int, outer: Entry, from: Int) -> Bool {
+  from <= start and start + phrase.spellings.size <= from + outer.spellings.size
+}
+
 spec fn occurs(phrase: Entry, words: [Word], start: Int) -> Bool {
   0 <= start
     and start + phrase.spellings.size <= words.size
@@ -43,10 +58,16 @@ pub data Use { entry: Entry, start: Size }
 
 pub fn Use.covers(self, at: Int) -> Bool { @start <= at and at - @start < @entry.spellings.size }
 
-// A sentence uses each set phrase that's in it, and each listed word that's outside those.
+fn Use.is_inside(self, outer: Use) -> Bool {
+  spare = outer.entry.spellings.size - @entry.spellings.size
+  spare > 0 and 0 <= @start - outer.start <= spare
+}
+
+// A sentence uses each set phrase that stands alone in it, and each listed word that's outside
+// those.
 pub spec fn is_used(course: Course, words: [Word], use: Use) -> Bool {
   use.start < words.size
-    and ((course.phrases.has(use.entry) and occurs(use.entry, words, use.start))
+    and ((course.phrases.has(use.entry) and stands_alone(course, use.entry, words, use.start))
       or (not is_in_phrase(course, words, use.start)
         and course.words.get(words[use.start].spelling) == use.entry))
 }
@@ -96,8 +117,9 @@ pub fn read_sentence(course: Course, words: [Word]) -> Reading {
 
   claim every use: Use { result.uses.has(use) == is_used(course, words, use) }
 
-  phrases = phrases_in(course, words)
+  phrases = outermost_phrases(course, words)
   loose = outside_phrases(phrases, words.size)
+  proof outermost_phrases_cover_the_rest(course, words)
   prove every at in 0..words.size { loose.has(at) == not is_in_phrase(course, words, at) }
 
   untaught = loose.filter(at => not course.words.has(words[at].spelling))
@@ -148,7 +170,24 @@ fn listed_words(course: Course, words: [Word], positions: [Size]) -> List<Use> {
   found
 }
 
-// Finds every set phrase in a sentence, including those that overlap.
+fn outermost_phrases(course: Course, words: [Word]) -> List<Use> {
+  claim every use in result {
+    course.phrases.has(use.entry)
+      and use.start < words.size
+      and stands_alone(course, use.entry, words, use.start)
+  }
+
+  claim every start in 0..words.size {
+    every entry in course.phrases {
+      if stands_alone(course, entry, words, start) { result.has(Use { entry, start }) }
+    }
+  }
+
+  phrases = phrases_in(course, words)
+  phrases.filter(use => not phrases.any(outer => use.is_inside(outer)))
+}
+
+// Finds every set phrase in a sentence, including those that overlap or lie inside another.
 fn phrases_in(course: Course, words: [Word]) -> List<Use> {
   claim every use in result {
     course.phrases.has(use.entry) and use.start < words.size and occurs(use.entry, words, use.start)
@@ -182,6 +221,49 @@ fn starts_at(phrase: Entry, words: [Word], start: Size) -> Bool {
   true
 }
 
+// Passing over the inner phrases leaves none of their words unaccounted for.
+proof fn outermost_phrases_cover_the_rest(course: Course, words: [Word]) {
+  claim every phrase in course.phrases {
+    every start in 0..words.size {
+      if occurs(phrase, words, start) { is_in_outermost(course, phrase, words, start) }
+    }
+  }
+
+  prove every phrase in course.phrases {
+    every start in 0..words.size {
+      if occurs(phrase, words, start) { is_in_outermost(course, phrase, words, start) }
+    }
+  } by {
+    go_outward(course, phrase, words, start)
+  }
+}
+
+spec fn is_in_outermost(course: Course, phrase: Entry, words: [Word], start: Int) -> Bool {
+  any outer in course.phrases {
+    any from in 0..words.size {
+      stands_alone(course, outer, words, from) and lies_within(phrase, start, outer, from)
+    }
+  }
+}
+
+proof fn go_outward(course: Course, phrase: Entry, words: [Word], start: Int) {
+  decreases max(words.size - phrase.spellings.size, 0)
+  require course.phrases.has(phrase) and 0 <= start < words.size
+  claim if occurs(phrase, words, start) { is_in_outermost(course, phrase, words, start) }
+
+  prove every outer in course.phrases {
+    every from in 0..words.size {
+      if occurs(outer, words, from) and outer.spellings.size > phrase.spellings.size {
+        is_in_outermost(course, outer, words, from)
+      }
+    }
+  } by {
+    if occurs(outer, words, from) and outer.spellings.size > phrase.spellings.size {
+      go_outward(course, outer, words, from)
+    }
+  }
+}
+
 // The harm to rule out, from a learner's side: opening a lesson and finding a word that's on none
 // of the lists so far, either alone or in a phrase.
 pub proof fn no_word_is_new(course: Course, words: [Word], lesson: Int) {
@@ -192,6 +274,8 @@ pub proof fn no_word_is_new(course: Course, words: [Word], lesson: Int) {
         phrase.lesson <= lesson and phrase.spellings.has(word.spelling)
       }
   }
+
+  outermost_phrases_cover_the_rest(course, words)
 }
 
 // The opposite harm: a lesson that can't have an example of its own set phrase, whatever else the
@@ -221,6 +305,9 @@ pub proof fn joined_words_are_used_alike(
   }
 
   claim every use: Use { of_a.uses.has(use) == of_b.uses.has(use) }
+
+  outermost_phrases_cover_the_rest(course, a)
+  outermost_phrases_cover_the_rest(course, b)
 
   // Words that are joined have no stop between them, so a phrase in either sentence is in both.
   prove every at in 0..a.size {
