@@ -103,3 +103,49 @@ test "a set phrase gets no example from inside a longer one" {
   expect tab.copied()
     == "Words still needing examples\n\nLesson 1\nʻo ai (2 more)\n\nLesson 2\nʻo ai lou igoa (1 more)\n"
 }
+
+fn wanted(tab: BrowserTab) -> Text? {
+  go_to(tab, "Words")
+  tab.click("Copy for volunteers")
+  go_to(tab, "Queue")
+  tab.copied()?.replace("Words still needing examples\n\n", "")
+}
+
+test "a word that's spelled like a name is wanted until it has an example of its own" {
+  tab = open_with("Tālofa, Manu!\nLe manu.", [
+    :set_word_lists("Lesson 1\nle, tālofa\nNames: Manu\nLesson 2\nmanu = bird"),
+    :set_examples_per_word(1),
+  ])
+  expect queued(tab) == ["Le manu.", "Tālofa, Manu!"]
+  expect tab.texts(css(".offer .verdict > *")) == ["Lesson 2", "4 points", "Lesson 1", "1 point"]
+  expect tab.texts(css(".gloss")) == ["1", "2 bird"]
+
+  go_to(tab, "Words")
+  tab.click("Review sentences with manu")
+  expect queued(tab) == ["Le manu."]
+  tab.click("Show the whole queue")
+
+  tab.click(css(".offer", showing: "Tālofa"))
+  expect tab.texts(css(".gloss")) == ["1", "1 name"]
+  tab.click("Accept for Lesson 1")
+  expect wanted(tab)
+    == "Lesson 1\nle (1 more)\ntālofa (1 in a later lesson)\n\nLesson 2\nmanu = bird (1 more)\n"
+  tab.click("Accept for Lesson 2")
+  expect wanted(tab) == "Lesson 1\ntālofa (1 in a later lesson)\n"
+}
+
+test "a name counts from its word's lesson, and its sentence is no copy of the word's" {
+  lists = each(
+    "Lesson 1\nle\nmoana = ocean\nLesson 2\nNames: Moana",
+    "Lesson 1\nle\nmoana = ocean\nNames: Moana\nLesson 2",
+    "Lesson 1\nle\nNames: Moana\nmoana = ocean\nLesson 2",
+  )
+  tab = open_with("Le moana.\nLe Moana.", [:set_word_lists(lists)])
+  expect queued(tab) == ["Le moana.", "Le Moana."]
+  expect tab.texts(css(".offer .verdict > *")) == ["Lesson 1", "4 points", "Lesson 1", "2 points"]
+  tab.click("Accept for Lesson 1")
+  expect tab.texts(css(".offer .verdict > *")) == ["Lesson 1", "1 point"]
+
+  go_to(tab, "Word lists")
+  expect tab.texts(css(".entry")) == ["le", "moana", "Moana name"]
+}
