@@ -1,3 +1,6 @@
+import ./copies { wording_of }
+import ./coverage { Coverage }
+import ./helpers { board_after }
 import ./pieces { pieces_of, words_of }
 import ./word_lists { read_word_lists }
 
@@ -51,20 +54,46 @@ test "a missing mark leaves a word untaught" {
 
 expect reading("?").earliest is none
 
-type Term = le | fale | tele
-type Token { term: Term, follows_stop: Bool }
+table Term | lower: Str | capital: Str {
+  le       | "le"       | "LE"
+  fale     | "fale"     | "\u{200B}Fale"
+  eat      | "ʻaI"      | "‘Ai"
+}
+
+type Token { term: Term, follows_stop: Bool, is_capital: Bool }
 type Tokens = List<Token> where 1 <= it.size <= 6
 type Small = Int where 1 <= it <= 4
 
 // What's listed is cut from the sentence itself, so that entries often overlap or hold each other.
-type Listing { start: Small, size: Small, lesson: Small }
+type Listing { start: Small, size: Small, lesson: Small, is_name: Bool }
 type Listings = List<Listing> where it.size <= 8
 
 fn Listing.terms(self, tokens: [Token]) -> List<Term> {
   tokens[(@start - 1) % tokens.size..].first_items(@size).map(token => token.term)
 }
 
-data Span { start: Int, end: Int, lesson: Int }
+fn Listing.written(self, tokens: [Token]) -> Text {
+  @terms(tokens).map(term => term.lower).join(" ")
+}
+
+fn lists_of(tokens: [Token], listings: [Listing]) -> Text {
+  lessons = listings.group_by(it => it.lesson).map((lesson, listed) => {
+    lines = listed.map(it => "{if it.is_name { "Names: " } else { "" }}{it.written(tokens)}")
+    "Lesson {lesson}\n{lines.join("\n")}"
+  })
+
+  lessons.join("\n")
+}
+
+fn text_of(tokens: [Token]) -> Text {
+  words = tokens.map(it => {
+    "{if it.follows_stop { "." } else { "" }} {if it.is_capital { it.term.capital } else { it.term.lower }}"
+  })
+
+  words.join("")
+}
+
+data Span { start: Int, end: Int, lesson: Int, is_name: Bool }
 
 // Every stretch of the sentence that's listed, whether it's one word or several.
 fn listed_spans(tokens: [Token], listings: [Listing]) -> List<Span> {
@@ -73,33 +102,67 @@ fn listed_spans(tokens: [Token], listings: [Listing]) -> List<Span> {
     for end in start + 1..=tokens.size {
       if tokens[start + 1..end].any(token => token.follows_stop) { continue }
       alike = listings.filter(it => it.terms(tokens) == tokens[start..end].map(token => token.term))
-      spans.push(Span { start, end, lesson: alike.map(it => Int(it.lesson)).min() else continue })
+      is_name =
+        alike.all(it => it.is_name) or (tokens[start].is_capital and alike.any(it => it.is_name))
+      lessons = alike.filter(it => is_name or not it.is_name).map(it => Int(it.lesson))
+      spans.push(Span { start, end, lesson: lessons.min() else continue, is_name })
     }
   }
 
   spans
 }
 
+fn used_spans(tokens: [Token], listings: [Listing]) -> List<Span> {
+  spans = listed_spans(tokens, listings)
+  spans.filter(span => spans.count(it => it.start <= span.start and span.end <= it.end) == 1)
+}
+
 test "a sentence uses just the listed stretches that no other holds, and waits for those alone" (
   tokens: Tokens,
   listings: Listings,
 ) {
-  spans = listed_spans(tokens, listings)
-  used = spans.filter(span => spans.count(it => it.start <= span.start and span.end <= it.end) == 1)
+  used = used_spans(tokens, listings)
   var is_taught = true
   for at in 0..tokens.size {
-    if not spans.any(span => span.start <= at < span.end) { is_taught = false }
+    if not used.any(span => span.start <= at < span.end) { is_taught = false }
   }
 
-  lessons = listings.group_by(it => it.lesson).map((lesson, listed) => {
-    lines = listed.map(it => it.terms(tokens).map(term => term.name).join(" "))
-    "Lesson {lesson}\n{lines.join("\n")}"
+  course = read_word_lists(lists_of(tokens, listings)).course
+  read = read_sentence(course, words_of(pieces_of(text_of(tokens))))
+  expect read.earliest == if is_taught { used.map(span => span.lesson).max() } else { none }
+  spans = read.uses.sorted_by(use => use.start).map(use => {
+    Span {
+      start: use.start,
+      end: use.start + use.entry.spellings.size,
+      lesson: use.entry.lesson,
+      is_name: use.entry.kind == :name,
+    }
   })
 
-  text = tokens.map(it => "{if it.follows_stop { "." } else { "" }} {it.term.name}").join("")
-  read = read_sentence(read_word_lists(lessons.join("\n")).course, words_of(pieces_of(text)))
-  expect read.earliest == if is_taught { used.map(span => span.lesson).max() } else { none }
-  expect read.uses.sorted_by(use => use.start).map(use => {
-    Span { start: use.start, end: use.start + use.entry.spellings.size, lesson: use.entry.lesson }
-  }) == used
+  expect spans == used
+}
+
+test "whatever names are listed, each word is wanted, from its own first lesson" (
+  tokens: Tokens,
+  listings: Listings,
+) {
+  board = board_after("", [:set_word_lists(lists_of(tokens, listings))])
+  words = listings.filter(it => not it.is_name).group_by(it => it.written(tokens))
+  wanted = Coverage(board, 1).tallies(board).filter(tally => tally.need(board) == :short)
+  expect wanted.map(tally => (tally.entry.written, tally.entry.lesson)).sorted()
+    == words
+      .map((written, listed) => (written, Int(listed.sorted_by(it => it.lesson)[0].lesson)))
+      .sorted()
+}
+
+test "a capital makes another sentence only where it makes a name of a word" (
+  tokens: Tokens,
+  listings: Listings,
+) {
+  retyped = tokens.map(token => Token { ..token, is_capital: not token.is_capital })
+  board = board_after("{text_of(tokens)}\n{text_of(retyped)}", [
+    :set_word_lists(lists_of(tokens, listings)),
+  ])
+  expect (wording_of(board.cards[0]) == wording_of(board.cards[1]))
+    == (used_spans(tokens, listings) == used_spans(retyped, listings))
 }

@@ -69,6 +69,13 @@ pub fn read_word_lists(text: Str) -> WordLists {
     }
   }
 
+  // The harm to rule out: a listed word that's never wanted, because it's taken for a name.
+  claim every entry: Entry {
+    if is_listed(all_lines, all_kinds, entry) and entry.kind != :name {
+      any it in result.course.entries() { it.spellings == entry.spellings and it.kind != :name }
+    }
+  }
+
   claim is_in_order(result.course.lessons)
   claim every number: Int {
     result.course.has_lesson(number) == any kind in all_kinds { heads(kind, number) }
