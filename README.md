@@ -35,7 +35,7 @@ you ask for more. The page never rewrites the lists, and reads them afresh each 
 saved courses and backups too.
 
 **While any line is flagged, no sentence can be accepted or moved,** since a line that's left out may have a set phrase. Only
-"listed twice" holds nothing up. Queue and Lesson sets say how many lines need mending, and lead to the first.
+a spelling that's listed twice, or as both a name and a word, holds nothing up. Queue and Lesson sets say how many lines need mending, and lead to the first.
 Meanwhile, the sets and the queue go by the lines that could be read, and all else works as usual. So a sentence that
 was accepted before stays in its set, unless those lines don't support it there.
 
@@ -95,6 +95,10 @@ was accepted before stays in its set, unless those lines don't support it there.
 - **Names need teaching,** on a `Names:` line, but they need no examples. Numerals need teaching too, as do
   fractions such as ½. A raised or circled number is taken for a footnote or a list mark, and passed over, so *tama²*
   is read as *tama*.
+- **A spelling that's listed both as a name and as a word or set phrase,** in either order, goes by its capital in the
+  sentence, after any glottal stop. With one it's the name, which counts from the first lesson that lists either, and is
+  no example. Otherwise it's the word, with the word's own lesson, meaning, points and need. The limit is that a
+  sentence's opening capital makes such a word the name, so "Manu lelei." is no example of *manu*.
 
 ## Corrections
 
@@ -167,10 +171,11 @@ site/src/rules, and they all share these gaps:
   skipped, and no set phrase runs past a full stop.
 - Proved: a lesson runs from the first heading with its number to the next heading, unit or possible heading. It teaches
   the spellings that are read from those lines, and no others. One that's listed twice counts from the earlier lesson.
+  If it's both a name and a word, the word keeps its own lesson, and the name has the first of either.
 - Proved: no sentence is accepted while a line is *left out*, and the lines to mend are exactly those. A line is left out
   if it's a possible heading, a heading whose number is taken, or a line of words from which no entry is read. One that's
   only partly read doesn't count.
-- Only tested: the warnings, which signs end a word, and which count as full stops. Generated word lists and courses are
+- Only tested: the warnings, which signs end a word, which count as full stops, and which words begin with a capital. Generated word lists and courses are
   compared with plain models.
 
 **Words that differ by a long vowel mark or a glottal stop stay distinct, unless the reviewer says otherwise.**
@@ -215,7 +220,8 @@ still needs, and 2 more if this would be the first time that it came back in a l
 sentence in a lesson set.
 
 Two sentences are *copies* if they're read as the same words and set phrases in the same order, with any confirmed
-spellings. Capitals, punctuation, English and volunteer make no difference, unless a stop breaks up a set phrase.
+spellings. Capitals, punctuation, English and volunteer make no difference, unless a stop breaks up a set phrase or a
+capital makes a word a name.
 Copies in the sets are one example. Each takes a place, and one in a later lesson counts as meeting its words again.
 A waiting copy of a sentence in a set earns no points, and its row names the earliest lesson that has it.
 
@@ -225,9 +231,8 @@ A waiting copy of a sentence in a set earns no points, and its row names the ear
 - Proved: a sentence is offered the earliest lesson that supports it and has room. Its points there, the count of
   examples, and the earliest lesson with a copy follow the rules above. Another example of a word never raises its points.
 - Proved: if the sets have a word in just one sentence and its copies, that word has one example.
-- Proved: every word and set phrase is tallied, and is wanted for just as long as some lesson would give points for it.
-  That leaves out whatever is read as a name. Today a word is taken for a name if it's spelled like one that's listed
-  before it, so it's never wanted and earns no points (REVIEWS.md, bug 1).
+- Proved: every listed word and set phrase is tallied, whatever names are listed, and is wanted for just as long as some
+  lesson would give points for it.
 - Only tested: the order of sentences with equal points or gains, the filters, and the order and text of the words wanted.
 
 **A full lesson takes no more.**

@@ -58,6 +58,7 @@ spec fn is_read_fairly(
 ) -> Bool {
   words.size == written.size and every at, word in written {
     words[at].follows_stop == word.follows_stop
+      and words[at].has_capital == word.has_capital
       and if here.has(at) {
         here.get(at) == words[at].spelling
       } else if everywhere.has(word.spelling) and not course.spells(word.spelling) {

@@ -100,6 +100,11 @@ fn Suggestion.differs_from(self, words: [Word]) -> Bool {
   not words[@start..].map(word => word.spelling).starts_with(@spellings)
 }
 
+// The entry that she'd be confirming, which a capital in the sentence may make a name.
+pub fn Suggestion.meant_in(self, course: Course, card: Card) -> Entry {
+  if @spellings == @entry.spellings { course.read_as(@entry, card.written[@start]) } else { @entry }
+}
+
 // The suggested spelling of a word, if that isn't how it's written.
 fn Suggestion.spelling_at(self, card: Card, position: Int) -> Text? {
   spelling = try @spellings.get(position - @start)

@@ -1,12 +1,13 @@
 // Cuts a sentence into its words and what lies between them, without losing a character.
 import unicode
-import ./spelling { Mark, is_glottal_stop, is_loose_mark, spelling_of }
+import ./spelling { Mark, begins_with_capital, is_glottal_stop, is_loose_mark, spelling_of }
 
 // A piece that's a word has a position, which counts the words before it.
 pub data Piece { text: Text, position: Size? }
 
-// A word as it's compared with the word lists. A set phrase can't run on past a full stop.
-pub data Word { spelling: Text, follows_stop: Bool = false }
+// A word as it's compared with the word lists. A set phrase can't run on past a full stop, and a
+// capital tells a name from a word that's spelled like it.
+pub data Word { spelling: Text, follows_stop: Bool = false, has_capital: Bool = false }
 
 // Whether all of a text's characters can be in a word, or none can.
 spec fn is_run(text: Str, in_word: Bool) -> Bool {
@@ -129,6 +130,7 @@ spec fn is_among(words: [Word], pieces: [Piece], at: Int) -> Bool {
     words.get(words_before(pieces, at)) is some(word)
       and word.spelling == spelling_of(pieces[at].text)
       and word.follows_stop == is_after_stop(pieces, at)
+      and word.has_capital == begins_with_capital(pieces[at].text)
   }
 }
 
@@ -142,7 +144,8 @@ pub fn words_of(pieces: [Piece]) -> List<Word> {
     invariant follows_stop == is_after_stop(pieces, done)
 
     if piece.position is not none {
-      words.push(Word { spelling: spelling_of(piece.text), follows_stop })
+      has_capital = begins_with_capital(piece.text)
+      words.push(Word { spelling: spelling_of(piece.text), follows_stop, has_capital })
       follows_stop = false
     } else if piece.text.char_list().any(is_stop) {
       follows_stop = true

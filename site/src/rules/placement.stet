@@ -9,13 +9,16 @@ import ./pieces { Word }
 pub spec fn is_ready(course: Course, words: [Word], lesson: Int) -> Bool {
   phrases_are_taught = every phrase in course.phrases {
     every start in 0..words.size {
-      if stands_alone(course, phrase, words, start) { phrase.lesson <= lesson }
+      if stands_alone(course, phrase, words, start) {
+        course.read_as(phrase, words[start]).lesson <= lesson
+      }
     }
   }
 
   words_are_taught = every at in 0..words.size {
     is_in_phrase(course, words, at)
-      or (course.words.get(words[at].spelling) is some(entry) and entry.lesson <= lesson)
+      or (course.words.get(words[at].spelling) is some(entry)
+        and course.read_as(entry, words[at]).lesson <= lesson)
   }
 
   words.size > 0 and phrases_are_taught and words_are_taught
@@ -63,13 +66,21 @@ fn Use.is_inside(self, outer: Use) -> Bool {
   spare > 0 and 0 <= @start - outer.start <= spare
 }
 
-// A sentence uses each set phrase that stands alone in it, and each listed word that's outside
+// A sentence spells each set phrase that stands alone in it, and each listed word that's outside
 // those.
-pub spec fn is_used(course: Course, words: [Word], use: Use) -> Bool {
+spec fn is_spelled(course: Course, words: [Word], use: Use) -> Bool {
   use.start < words.size
     and ((course.phrases.has(use.entry) and stands_alone(course, use.entry, words, use.start))
       or (not is_in_phrase(course, words, use.start)
         and course.words.get(words[use.start].spelling) == use.entry))
+}
+
+// It uses each of those, unless a capital makes a name of it.
+pub spec fn is_used(course: Course, words: [Word], use: Use) -> Bool {
+  any entry: Entry {
+    is_spelled(course, words, Use { entry, start: use.start })
+      and use.entry == course.read_as(entry, words[use.start])
+  }
 }
 
 pub data Reading {
@@ -86,6 +97,10 @@ pub fn Reading.allows(self, lesson: Int) -> Bool {
 // Whether a word is in one set phrase with the word before it.
 pub fn Reading.joins(self, at: Size) -> Bool {
   @uses.any(use => use.covers(at - 1) and use.covers(at))
+}
+
+pub fn Reading.begins_name(self, at: Size) -> Bool {
+  @uses.any(use => use.start == at and use.entry.is_name())
 }
 
 pub spec fn Reading.practices(self, entry: Entry) -> Bool {
@@ -123,9 +138,33 @@ pub fn read_sentence(course: Course, words: [Word]) -> Reading {
   prove every at in 0..words.size { loose.has(at) == not is_in_phrase(course, words, at) }
 
   untaught = loose.filter(at => not course.words.has(words[at].spelling))
-  uses = phrases + listed_words(course, words, loose)
+  spelled = phrases + listed_words(course, words, loose)
+  prove every use: Use { spelled.has(use) == is_spelled(course, words, use) }
+  prove every lesson: Int {
+    is_ready(course, words, lesson)
+      == (untaught.is_empty()
+        and not spelled.is_empty()
+        and every use in spelled { course.read_as(use.entry, words[use.start]).lesson <= lesson })
+  }
+
+  uses = with_names(course, words, spelled)
   earliest = if untaught.is_empty() { last_lesson(uses) } else { none }
   Reading { uses, untaught, earliest }
+}
+
+fn with_names(course: Course, words: [Word], spelled: [Use]) -> List<Use> {
+  require spelled.all(use => use.start < words.size)
+  claim every use in spelled {
+    result.has(Use { ..use, entry: course.read_as(use.entry, words[use.start]) })
+  }
+
+  claim every named in result {
+    any use in spelled {
+      named.start == use.start and named.entry == course.read_as(use.entry, words[use.start])
+    }
+  }
+
+  spelled.map(use => Use { ..use, entry: course.read_as(use.entry, words[use.start]) })
 }
 
 fn last_lesson(uses: [Use]) -> Int? {
@@ -270,8 +309,11 @@ pub proof fn no_word_is_new(course: Course, words: [Word], lesson: Int) {
   require is_ready(course, words, lesson)
   claim every word in words {
     (course.words.get(word.spelling) is some(entry) and entry.lesson <= lesson)
-      or any phrase in course.phrases {
+      or (any phrase in course.phrases {
         phrase.lesson <= lesson and phrase.spellings.has(word.spelling)
+      })
+      or any _, name in course.namesakes {
+        name.lesson <= lesson and name.spellings.has(word.spelling)
       }
   }
 
@@ -287,10 +329,12 @@ pub proof fn a_phrase_is_ready_in_its_own_lesson(course: Course, words: [Word], 
     if other.spellings == phrase.spellings { other.lesson <= phrase.lesson }
   }
 
+  require if course.namesakes.get(phrase.spellings) is some(name) { name.lesson <= phrase.lesson }
   claim is_ready(course, words, phrase.lesson)
 }
 
-// Stops change what a sentence uses only by breaking up its set phrases.
+// Stops change what a sentence uses only by breaking up its set phrases, and capitals only by
+// making names.
 pub proof fn joined_words_are_used_alike(
   course: Course,
   a: [Word],
@@ -301,20 +345,68 @@ pub proof fn joined_words_are_used_alike(
   require every use: Use { of_a.uses.has(use) == is_used(course, a, use) }
   require every use: Use { of_b.uses.has(use) == is_used(course, b, use) }
   require a.size == b.size and every at in 0..a.size {
-    a[at].spelling == b[at].spelling and of_a.joins(at) == of_b.joins(at)
+    a[at].spelling == b[at].spelling
+      and of_a.joins(at) == of_b.joins(at)
+      and of_a.begins_name(at) == of_b.begins_name(at)
   }
 
   claim every use: Use { of_a.uses.has(use) == of_b.uses.has(use) }
 
-  outermost_phrases_cover_the_rest(course, a)
-  outermost_phrases_cover_the_rest(course, b)
+  joins_are_in_phrases(course, a, of_a)
+  joins_are_in_phrases(course, b, of_b)
 
   // Words that are joined have no stop between them, so a phrase in either sentence is in both.
-  prove every at in 0..a.size {
-    if of_a.joins(at) { not a[at].follows_stop and not b[at].follows_stop }
-  }
-
   prove every phrase in course.phrases {
     every start in 0..a.size { occurs(phrase, a, start) == occurs(phrase, b, start) }
+  }
+
+  prove every use: Use { is_spelled(course, a, use) == is_spelled(course, b, use) }
+  prove every use: Use {
+    if is_spelled(course, a, use) {
+      course.read_as(use.entry, a[use.start]) == course.read_as(use.entry, b[use.start])
+    }
+  } by {
+    a_capital_begins_a_name(course, a, of_a, use)
+    a_capital_begins_a_name(course, b, of_b, use)
+  }
+}
+
+proof fn joins_are_in_phrases(course: Course, words: [Word], reading: Reading) {
+  require every use: Use { reading.uses.has(use) == is_used(course, words, use) }
+  claim every at in 0..words.size {
+    if reading.joins(at) { not words[at].follows_stop }
+  }
+
+  claim every phrase in course.phrases {
+    every start in 0..words.size {
+      if occurs(phrase, words, start) {
+        every at in start + 1..start + phrase.spellings.size { reading.joins(at) }
+      }
+    }
+  }
+
+  outermost_phrases_cover_the_rest(course, words)
+  prove every phrase in course.phrases {
+    every start in 0..words.size {
+      if stands_alone(course, phrase, words, start) {
+        reading.uses.has(Use { entry: course.read_as(phrase, words[start]), start })
+      }
+    }
+  }
+}
+
+proof fn a_capital_begins_a_name(course: Course, words: [Word], reading: Reading, use: Use) {
+  require every it: Use { reading.uses.has(it) == is_used(course, words, it) }
+  claim if is_spelled(course, words, use) and course.namesakes.has(use.entry.spellings) {
+    reading.begins_name(use.start) == words[use.start].has_capital
+  }
+
+  if is_spelled(course, words, use) {
+    prove reading.uses.has(Use { ..use, entry: course.read_as(use.entry, words[use.start]) })
+    prove every other: Use {
+      if is_spelled(course, words, other) and other.start == use.start {
+        other.entry.spellings == use.entry.spellings
+      }
+    }
   }
 }

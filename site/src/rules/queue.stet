@@ -176,7 +176,9 @@ pub fn Offer.passes(self, filter: Filter) -> Bool {
     :all => true
     :untaught => not @card.reading.untaught.is_empty()
     :lesson(number) => @card.reading.earliest == number
-    :using(entry) => @card.reading.uses.any(use => use.entry.spellings == entry.spellings)
+    :using(entry) => @card.reading.uses.any(
+      use => use.entry.spellings == entry.spellings and not use.entry.is_name()
+    )
   }
 }
 

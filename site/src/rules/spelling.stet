@@ -82,6 +82,15 @@ pub fn bare_letters(spelling: Str) -> Text {
   letters
 }
 
+// A glottal stop has no capital, so "ʻAna" begins with one.
+pub fn begins_with_capital(written: Str) -> Bool {
+  for c in written.chars {
+    if not is_mark(c) and not unicode.is_default_ignorable(c) { return unicode.is_upper(c) }
+  }
+
+  false
+}
+
 // Gives a spelling the capitals that a written word has, letter for letter.
 pub fn capitalized_like(written: Str, spelling: Str) -> Text {
   claim is_recased(spelling.chars.remaining(), result.chars.remaining())

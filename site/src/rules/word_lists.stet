@@ -17,6 +17,7 @@ pub type Trouble =
   | no_word
   | several_meanings
   | repeated(written: Text, lesson: Int)
+  | name_and_word(word: Entry, name_lesson: Int)
 
 pub data Problem { line: Int, trouble: Trouble }
 
@@ -32,13 +33,19 @@ pub fn Problem.message(self, heading_word: Str) -> Text {
     :several_meanings =>
       "This has more than one “=”, so it’s left out. Give each word a line of its own."
     :repeated(written, lesson) => "“{written}” is listed twice. It counts from Lesson {lesson}."
+    :name_and_word(word, name_lesson) => {
+      what = if word.kind == :phrase { "set phrase" } else { "word" }
+      "“{word.written}” is listed both as a name and as a {what}. "
+        + "Where it begins with a capital, it’s the name, which counts from Lesson {name_lesson} and is no example. "
+        + "Otherwise it’s the {what}, from Lesson {word.lesson}. Sentences that differ in this way aren’t copies."
+    }
   }
 }
 
 pub data WordLists {
   course: Course,
   problems: List<Problem>,
-  // These are the numbers of the lines that have any problem but an entry that's listed twice.
+  // These are the numbers of the lines that have any problem but a spelling that's listed twice.
   left_out: List<Int>,
   // This is the one to suggest for a new heading.
   heading_word: Text,
@@ -62,17 +69,27 @@ pub fn read_word_lists(text: Str) -> WordLists {
 
   claim every phrase in result.course.phrases { is_listed(all_lines, all_kinds, phrase) }
 
+  // A name that's spelled like a word or a set phrase counts from the first lesson that lists
+  // either.
+  claim every _, name in result.course.namesakes {
+    any listed_name: Entry {
+      any word: Entry {
+        is_listed(all_lines, all_kinds, listed_name)
+          and is_listed(all_lines, all_kinds, word)
+          and is_namesake(name, listed_name, word)
+      }
+    }
+  }
+
   // No entry is lost, and one that's listed twice counts from the earlier lesson.
   claim every entry: Entry {
-    if is_listed(all_lines, all_kinds, entry) {
-      teaches_by(result.course, entry.spellings, entry.lesson)
-    }
+    if is_listed(all_lines, all_kinds, entry) { teaches(result.course, entry) }
   }
 
   // The harm to rule out: a listed word that's never wanted, because it's taken for a name.
   claim every entry: Entry {
-    if is_listed(all_lines, all_kinds, entry) and entry.kind != :name {
-      any it in result.course.entries() { it.spellings == entry.spellings and it.kind != :name }
+    if is_listed(all_lines, all_kinds, entry) and not entry.is_name() {
+      any it in result.course.entries() { it.spellings == entry.spellings and not it.is_name() }
     }
   }
 
@@ -251,16 +268,32 @@ fn lessons_by_line(kinds: [Line]) -> List<Int?> {
   owners
 }
 
-// Whether the course has an entry with these spellings, and has none that's later than this lesson.
-spec fn teaches_by(course: Course, spellings: [Text], lesson: Int) -> Bool {
-  if spellings is [spelling] {
-    course.words.get(spelling) is some(word) and word.lesson <= lesson
-  } else {
-    (any phrase in course.phrases { phrase.spellings == spellings })
-      and every phrase in course.phrases {
-        if phrase.spellings == spellings { phrase.lesson <= lesson }
-      }
-  }
+// Whether the course has an entry like this one, and has none that's later. A name with its
+// spellings is no later either.
+spec fn teaches(course: Course, entry: Entry) -> Bool {
+  name = course.namesakes.get(entry.spellings)
+  (if name is some(it) { it.lesson <= entry.lesson })
+    and if entry.is_name() and name is not none {
+      true
+    } else if entry.spellings is [spelling] {
+      course.words.get(spelling) is some(word) and stands_for(word, entry)
+    } else {
+      (any phrase in course.phrases { phrase.spellings == entry.spellings })
+        and every phrase in course.phrases {
+          if phrase.spellings == entry.spellings { stands_for(phrase, entry) }
+        }
+    }
+}
+
+spec fn stands_for(first: Entry, entry: Entry) -> Bool {
+  first.is_name() == entry.is_name() and first.lesson <= entry.lesson
+}
+
+spec fn is_namesake(namesake: Entry, name: Entry, word: Entry) -> Bool {
+  name.is_name()
+    and not word.is_name()
+    and name.spellings == word.spellings
+    and namesake == Entry { ..name, lesson: min(name.lesson, word.lesson) }
 }
 
 fn gather(lessons: [Lesson], listed: [(Int, Entry)], edit problems: List<Problem>) -> Course {
@@ -270,29 +303,61 @@ fn gather(lessons: [Lesson], listed: [(Int, Entry)], edit problems: List<Problem
   }
 
   claim every phrase in result.phrases { phrase.spellings.size > 1 and lists(listed, phrase) }
+  claim every _, namesake in result.namesakes {
+    any name in listed {
+      any word in listed { is_namesake(namesake, name.1, word.1) }
+    }
+  }
+
   claim every it in listed {
-    if it.1.spellings.size > 0 { teaches_by(result, it.1.spellings, it.1.lesson) }
+    if it.1.spellings.size > 0 { teaches(result, it.1) }
   }
 
   firsts = earliest_entries(listed, edit problems)
   var words = Map<Text, Entry>(), phrases = List<Entry>()
-  for spellings, entry in firsts {
-    invariant every spelling, word in words { firsts.get([spelling]) == word }
-    invariant every phrase in phrases {
-      phrase.spellings.size > 1 and firsts.get(phrase.spellings) == phrase
+  var namesakes = Map<List<Text>, Entry>()
+  for _, entry in firsts {
+    invariant every spelling, word in words {
+      word.spellings == [spelling] and is_plain(firsts, word)
+    }
+
+    invariant every phrase in phrases { phrase.spellings.size > 1 and is_plain(firsts, phrase) }
+    invariant every spellings, namesake in namesakes {
+      firsts.get((spellings, true)) is some(name)
+        and firsts.get((spellings, false)) is some(word)
+        and is_namesake(namesake, name, word)
     }
 
     invariant every done, first in firsts {
       _rest.has(done)
-        or ((if done.size == 1 { words.get(done[0]) == first })
-          and if done.size > 1 { phrases.has(first) })
+        or if is_plain(firsts, first) {
+          (if done.0.size == 1 { words.get(done.0[0]) == first })
+            and if done.0.size > 1 { phrases.has(first) }
+        } else {
+          namesakes.has(done.0)
+        }
     }
 
-    if spellings.size == 1 { words[spellings[0]] = entry }
-    if spellings.size > 1 { phrases.push(entry) }
+    if entry.is_name() and firsts.get((copy entry.spellings, false)) is some(word) {
+      namesakes[entry.spellings] = Entry { ..entry, lesson: min(entry.lesson, word.lesson) }
+    } else if entry.spellings.size == 1 {
+      words[entry.spellings[0]] = entry
+    } else if entry.spellings.size > 1 {
+      phrases.push(entry)
+    }
   }
 
-  Course { lessons: lessons.sorted_by(lesson => lesson.number), words, phrases }
+  Course { lessons: lessons.sorted_by(lesson => lesson.number), words, phrases, namesakes }
+}
+
+// The first entry with each list of spellings, among the names if the Bool is true, and otherwise
+// among the words and set phrases.
+type Firsts = Map<(List<Text>, Bool), Entry>
+
+// Whether an entry is the first of its sort, and isn't a name that's spelled like a word.
+spec fn is_plain(firsts: Firsts, entry: Entry) -> Bool {
+  firsts.get((entry.spellings, entry.is_name())) == entry
+    and not (entry.is_name() and firsts.has((entry.spellings, false)))
 }
 
 spec fn is_in_order(lessons: [Lesson]) -> Bool {
@@ -304,34 +369,44 @@ spec fn lists(listed: [(Int, Entry)], entry: Entry) -> Bool {
 }
 
 // An entry that's listed twice belongs to the earlier lesson, wherever that is in the text.
-fn earliest_entries(
-  listed: [(Int, Entry)],
-  edit problems: List<Problem>,
-) -> Map<List<Text>, Entry> {
-  claim every spellings, first in result { first.spellings == spellings and lists(listed, first) }
+fn earliest_entries(listed: [(Int, Entry)], edit problems: List<Problem>) -> Firsts {
+  claim every key, first in result {
+    key == (first.spellings, first.is_name()) and lists(listed, first)
+  }
+
   claim every it in listed {
-    result.get(it.1.spellings) is some(first) and first.lesson <= it.1.lesson
+    result.get((it.1.spellings, it.1.is_name())) is some(first) and first.lesson <= it.1.lesson
   }
 
   by_lesson = listed.sorted_by(((_, entry)) => entry.lesson)
-  var firsts = Map<List<Text>, Entry>()
+  var firsts: Firsts = Map()
   for done, (line, entry) in by_lesson {
-    invariant every spellings, first in firsts {
-      first.spellings == spellings and lists(by_lesson[..done], first)
+    invariant every key, first in firsts {
+      key == (first.spellings, first.is_name()) and lists(by_lesson[..done], first)
     }
 
     invariant every it in by_lesson[..done] {
-      firsts.get(it.1.spellings) is some(first) and first.lesson <= it.1.lesson
+      firsts.get((it.1.spellings, it.1.is_name())) is some(first) and first.lesson <= it.1.lesson
     }
 
-    if firsts.get(entry.spellings) is some(first) {
-      problems.push(Problem { line, trouble: :repeated(entry.written, first.lesson) })
-    } else {
-      firsts[entry.spellings] = entry
-    }
+    if clash_with(firsts, entry) is some(trouble) { problems.push(Problem { line, trouble }) }
+    _ = firsts.get_or_insert((entry.spellings, entry.is_name()), entry)
   }
 
   firsts
+}
+
+// What to warn of if an entry's spellings are listed already, in its own lesson or an earlier one.
+fn clash_with(firsts: Firsts, entry: Entry) -> Trouble? {
+  name: read Entry? = firsts.get((copy entry.spellings, true))
+  word: read Entry? = firsts.get((copy entry.spellings, false))
+  match (entry.is_name(), name, word) {
+    (_, none, none) => none
+    (true, none, some(it)) => :name_and_word(it, it.lesson)
+    (false, some(it), none) => :name_and_word(entry, it.lesson)
+    (true, some(it), _) => :repeated(entry.written, min(it.lesson, word?.lesson else it.lesson))
+    (false, _, some(it)) => :repeated(entry.written, it.lesson)
+  }
 }
 
 // Units, weeks and chapters head the lessons only in lists that have no other headings.

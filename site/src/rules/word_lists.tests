@@ -230,3 +230,14 @@ test "adding a line leaves the others as they were typed" {
   bottom = "\r\nLesson 2\r\ntama\u{304}\t\r\n"
   expect with_line_added(top + bottom, 1, "ai") == "{top}ai\n{bottom}"
 }
+
+test "a name and a word with one spelling are warned of once, and leave no line out" {
+  text = "Lesson 1\nmanu\nNames: Aso Sā\nLesson 2\nNames: Manu\naso sā\nLesson 3\nNames: Manu\nmanu"
+  expect listing(text) == ["1 word manu=", "1 name Aso Sā=", "1 name Manu=", "2 phrase aso sā="]
+  expect flagged(text) == [5, 6, 8, 9] and read_word_lists(text).left_out == []
+  expect troubles(text)[2..] == [(8, :repeated("Manu", 1)), (9, :repeated("manu", 1))]
+  expect read_word_lists(text).problems[1].message("Lesson")
+    == "“aso sā” is listed both as a name and as a set phrase. "
+      + "Where it begins with a capital, it’s the name, which counts from Lesson 1 and is no example. "
+      + "Otherwise it’s the set phrase, from Lesson 2. Sentences that differ in this way aren’t copies."
+}

@@ -14,7 +14,7 @@ pub view HelpDialog() {
       </p>
       <p>
         <strong>"Spelling. "</strong>
-        "A long vowel mark or a glottal stop makes a different word, unless you confirm that it’s the same. Capitals don’t matter, and an apostrophe counts as a glottal stop. Only your own corrections change the text."
+        "A long vowel mark or a glottal stop makes a different word, unless you confirm that it’s the same. Capitals matter only where a name is spelled like a word, and an apostrophe counts as a glottal stop. Only your own corrections change the text."
       </p>
       <p>
         <strong>"Points. "</strong>

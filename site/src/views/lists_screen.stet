@@ -114,7 +114,7 @@ view LessonWords(lesson: Lesson, entries: [Entry]) {
       <small class="muted">{entries.size.with_noun("entry", "entries")}</small>
     </header>
     <p class="entries">
-      for entry in entries key entry.key() {
+      for entry in entries key (entry.key(), entry.is_name()) {
         <span class="entry kind-{entry.kind.name}" title={entry.meaning}>
           <span lang="sm" translate="no">{entry.written}</span>
           if entry.kind != :word { " " <small>{entry.kind.name}</small> }

@@ -79,7 +79,7 @@ view Candidate(card: Card, suggestion: Suggestion) {
     <p>
       "Was " <span class="samoan" lang="sm">{@meant}</span> " meant? "
       <small class="muted">
-        {describe(suggestion.entry, word_count: suggestion.spellings.size)}
+        {describe(suggestion.meant_in(state.course, card), word_count: suggestion.spellings.size)}
       </small>
     </p>
     <div class="row">

@@ -118,3 +118,12 @@ test "a set phrase that she corrects to is read as that phrase, whatever she con
   tab.click(css("[aria-label='fale maʻi'] button", text: "Yes, and correct it"))
   expect queued(tab) == ["Fale maʻi."] and tab.is_visible("Accept for Lesson 2")
 }
+
+test "a look-alike that's both a name and a word is offered and read by the sentence's capital" {
+  tab = open_with("Mānu, mānu.", [:set_word_lists("Lesson 1\nNames: Manu\nLesson 2\nmanu = bird")])
+  expect tab.texts(css(".candidate p")) == ["Was manu meant? a name, from Lesson 1"]
+  tab.click("Yes, here")
+  expect tab.texts(css(".candidate p")) == ["Was manu meant? “bird”, from Lesson 2"]
+  tab.click("Yes, everywhere")
+  expect tab.texts(css(".gloss")) == ["1 name", "2 bird"]
+}

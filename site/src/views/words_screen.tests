@@ -148,4 +148,5 @@ test "a name counts from its word's lesson, and its sentence is no copy of the w
 
   go_to(tab, "Word lists")
   expect tab.texts(css(".entry")) == ["le", "moana", "Moana name"]
+  expect tab.has_text(css(".problems li"), "“moana” is listed both as a name and as a word.")
 }
