@@ -68,3 +68,24 @@ test "the lines to mend are counted without those listed twice, even if there's 
   tab.press("!")
   expect tab.value(editor).lines()[2].ends_with("!")
 }
+
+test "a line whose note or number would join a set phrase is flagged, until it's mended" {
+  top = "Lesson 1\nle, fale, maʻi\nLesson 2"
+  bottom = "DVD = disc\n5 = lima\nNames: John Smith"
+  tab = open_with("Le fale maʻi.", [
+    :set_word_lists("{top}\nfale maʻi n. = hospital\nmoe [v.] = sleep\n3 sami = sea\n{bottom}"),
+  ])
+  expect tab.is_disabled("Accept for Lesson 1")
+  tab.click("Go to the word lists")
+  expect tab.texts(css(".problems button")) == ["Line 4", "Line 5", "Line 6"]
+  expect tab.texts(css(".problems li"))[0]
+    == "Line 4: This is left out, since “fale maʻi n” would be a set phrase, and Samoan words have no digits and end in a vowel. "
+      + "Put a note in round brackets and a full stop after a list’s number, as in “3. moe (v.) = sleep”, or list the words apart."
+  expect tab.texts(css(".sheet:last-child .entry")) == ["DVD", "5", "John Smith name"]
+
+  tab.type(editor, "{top}\nfale maʻi (n.) = hospital\nmoe = sleep\n3. sami = sea\n{bottom}")
+  wait(1s)
+  expect tab.count(css(".problems li")) == 0 and notices(tab) == []
+  tab.click("Accept for Lesson 2")
+  expect lesson_sizes(tab) == ["0/10", "1/10"]
+}
