@@ -17,7 +17,7 @@ table Unclear | text: Str {
   numbered    | "2. Food"
 }
 
-table Ending   | text: Str   | is_vowel: Bool {
+table Ending   | text: Str   | is_samoan: Bool {
   a            | "a"         | true
   e            | "e"         | true
   i            | "ʻi"        | true
@@ -31,6 +31,7 @@ table Ending   | text: Str   | is_vowel: Bool {
   s            | "as"        | false
   y            | "Y"         | false
   glottal_stop | "a’"        | false
+  digit        | "3a"        | false
 }
 
 // A meaning as it's typed after its words, and as the page should keep it.
@@ -133,8 +134,14 @@ fn Words.equals_signs(self) -> Int {
 }
 
 fn Words.may_be_heading(self) -> Bool {
-  is_samoan = @all_terms().all(term => term.all(ending => ending.is_vowel))
+  is_samoan = @all_terms().all(term => term.all(ending => ending.is_samoan))
   @equals_signs() == 0 and (@marks.any(mark => mark.is_number) or not (is_samoan or @is_names))
+}
+
+fn Words.is_left_out(self) -> Bool {
+  has_stray_word =
+    @all_terms().any(term => term.size > 1 and term.any(ending => not ending.is_samoan))
+  @equals_signs() > 1 or (@equals_signs() == 1 and has_stray_word and not @is_names)
 }
 
 fn Row.text(self, at: Int) -> Text {
@@ -180,7 +187,7 @@ fn expect_read_rightly(book: Book) {
       (:blank, _) => {}
       (:heading(_, _, _), some(lesson)) => lessons.push(lesson)
       (:heading(_, _, _), none) => if number_of(book, row) is not none { flagged.push(at + 1) }
-      (:words(words), some(lesson)) if words.equals_signs() <= 1 => {
+      (:words(words), some(lesson)) if not words.is_left_out() => {
         for (written, meaning) in words.entries(at) { taught.push((lesson, written, meaning)) }
       }
       else => flagged.push(at + 1)
@@ -314,4 +321,33 @@ test "a number that touches a word is a list mark, unless that word is a numeral
     taught = taught_by("Lesson 1\n{mark}{numeral} = meaning")
     expect taught.any(it => it.1.starts_with("1"))
   }
+}
+
+table Note   | text: Str {
+  noun       | "n"
+  plural     | "PL."
+  transitive | "v.t."
+  number     | "12"
+  wide       | "２"
+  fraction   | "½"
+}
+
+table Frame | open: Str | close: Str {
+  bare      | ""        | ""
+  square    | "["       | "]"
+  curly     | "\{"      | "}"
+  angled    | "<"       | ">"
+  starred   | "*"       | "*"
+  round     | "("       | ")"
+}
+
+test "however a note is set off, its set phrase is taught whole or its line is flagged" (
+  note: Note,
+  frame: Frame,
+) {
+  text = "Lesson 1\nfale maʻi {frame.open}{note.text}{frame.close} = hospital\ntalo"
+  is_read = frame == :round
+  expect taught_by(text).map(it => it.1).join(", ")
+    == if is_read { "fale maʻi, talo" } else { "talo" }
+  expect read_word_lists(text).left_out == if is_read { List<Int>() } else { [2].list() }
 }

@@ -137,6 +137,7 @@ spec fn is_on_line(lines: [Str], kinds: [Line], at: Int, entry: Entry) -> Bool {
     and is_in_lesson(kinds, at, entry.lesson)
     and lines[at].count("=") <= 1
     and entries_on(lines[at], entry.lesson).has(entry)
+    and not (lines[at].has('=') and any it in entries_on(lines[at], entry.lesson) { is_unlike_samoan(it) })
 }
 
 // A line is left out if it should begin a lesson or teach something, and doesn't.
@@ -514,10 +515,18 @@ fn is_numbered(line: Str) -> Bool {
 // Samoan words have no digits, and end in a vowel. A glottal stop is a letter, but a mark isn't.
 fn may_be_samoan(text: Str) -> Bool {
   not text.bytes.any(byte => byte.is_digit()) and words_of(pieces_of(text)).all(word => {
-    last = unicode.nfd(word.spelling).char_list().last_where(unicode.is_letter)
-    last is none | some('a' | 'e' | 'i' | 'o' | 'u')
+    last_letter(word.spelling) is none | some('a' | 'e' | 'i' | 'o' | 'u')
   })
 }
+
+// Whether a set phrase has a word that can't be Samoan, as when it has taken in a note or a number.
+fn is_unlike_samoan(entry: Entry) -> Bool {
+  entry.kind == :phrase and entry.spellings.any(spelling => {
+    spelling.char_list().any(unicode.is_digit) or last_letter(spelling) is not some('a' | 'e' | 'i' | 'o' | 'u')
+  })
+}
+
+fn last_letter(spelling: Str) -> Char? { unicode.nfd(spelling).char_list().last_where(unicode.is_letter) }
 
 // Reads "3: Family". None of "3a", "3.1" and "3–4" will do, since each would be merged with
 // Lesson 3.
