@@ -51,7 +51,7 @@ was accepted before stays in its set, unless those lines don't support it there.
   possible heading if a word before its meaning has a digit, or ends in a letter other than a, e, i, o or u, long or
   short. A glottal stop counts as such a letter. That line ends the lesson too, so write `DVD = disc` to teach such a
   word. A label before an entry, as in `Phrases: fale maʻi = hospital`, is flagged in the same way. The limit is that
-  `Home`, `Mataupu Lua`, `Food = Meaʻai` and `Part 2 = Food` aren't flagged. They're taught as entries, and the words
+  `Home`, `Mataupu Lua` and `Food = Meaʻai` aren't flagged. They're taught as entries, and the words
   under them join the lesson above, so look over the lessons that are shown beside the lists.
 - **Meanings.** If a meaning is in round brackets and a comma or a semicolon follows it, the line goes on with more
   entries, as in `tama (boy), teine (girl, daughter), fale`. Any other meaning runs to the end of the line. Words that
@@ -59,6 +59,10 @@ was accepted before stays in its set, unless those lines don't support it there.
   and isn't flagged.
 - **A set phrase has to be listed without its commas,** since those separate entries.
 - **More than one "="** gets a line flagged and left out. The lines after it count as usual.
+- **A set phrase that can't be Samoan** gets a line with "=" flagged and left out, if one of its words has a digit or
+  doesn't end in a vowel. The lines after it count as usual. So `fale maʻi n. = hospital` has to be
+  `fale maʻi (n.) = hospital`, and `3 sami = sea` has to be `3. sami = sea`. Single words and names aren't held to this.
+  The limit is that `le DVD` or `T-shirt` can only be taught as separate words.
 - **List marks** are no part of an entry, when they begin a line and a space or tab follows. There may be several. They
   are "-", "*" and "•", and on a line with "=", a number, a letter or a Roman numeral with "." or ")" after it. So
   `2. Food` and `A. Home` are flagged as possible headings. On a line with "=", digits with "." or ")" need no space
@@ -173,9 +177,9 @@ site/src/rules, and they all share these gaps:
   the spellings that are read from those lines, and no others. One that's listed twice counts from the earlier lesson.
   If it's both a name and a word, the word keeps its own lesson, and the name has the first of either.
 - Proved: no sentence is accepted while a line is *left out*, and the lines to mend are exactly those. A line is left out
-  if it's a possible heading, a heading whose number is taken, or a line of words from which no entry is read. One that's
-  only partly read doesn't count.
-- Only tested: the warnings, which signs end a word, which count as full stops, and which words begin with a capital. Generated word lists and courses are
+  if it's a possible heading, a heading whose number is taken, or a line of words from which no entry is taken, such as
+  one whose set phrase can't be Samoan. One that's only partly read doesn't count.
+- Only tested: the warnings, which signs end a word, which count as full stops, which words begin with a capital, and which can't be Samoan. Generated word lists and courses are
   compared with plain models.
 
 **Words that differ by a long vowel mark or a glottal stop stay distinct, unless the reviewer says otherwise.**

@@ -318,8 +318,10 @@ test "a number that touches a word is a list mark, unless that word is a numeral
   word = each("fale", "Āiga", "ʻai", "'ai", "‘ai", "e", "DVD", "3D")
   expect taught_by("Lesson 1\n{mark}{word} = meaning") == [(1, word, "meaning")]
   for numeral in ["5", "50", "５", "½", "Ⅷ"] {
-    taught = taught_by("Lesson 1\n{mark}{numeral} = meaning")
-    expect taught.any(it => it.1.starts_with("1"))
+    // A full stop parts two entries, but "12)5" would be one set phrase.
+    text = "Lesson 1\n{mark}{numeral} = meaning"
+    expect taught_by(text).any(it => it.1.starts_with("1")) == (mark == "1.")
+    expect read_word_lists(text).left_out.has(2) == (mark == "12)")
   }
 }
 

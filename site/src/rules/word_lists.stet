@@ -16,6 +16,7 @@ pub type Trouble =
   | no_lesson
   | no_word
   | several_meanings
+  | odd_phrase(written: Text)
   | repeated(written: Text, lesson: Int)
   | name_and_word(word: Entry, name_lesson: Int)
 
@@ -32,6 +33,8 @@ pub fn Problem.message(self, heading_word: Str) -> Text {
     :no_word => "No word comes before the meaning, so this is left out."
     :several_meanings =>
       "This has more than one “=”, so it’s left out. Give each word a line of its own."
+    :odd_phrase(written) => "This is left out, since “{written}” would be a set phrase, and Samoan words have no digits and end in a vowel. "
+      + "Put a note in round brackets and a full stop after a list’s number, as in “3. moe (v.) = sleep”, or list the words apart."
     :repeated(written, lesson) => "“{written}” is listed twice. It counts from Lesson {lesson}."
     :name_and_word(word, name_lesson) => {
       what = if word.kind == :phrase { "set phrase" } else { "word" }
@@ -137,7 +140,7 @@ spec fn is_on_line(lines: [Str], kinds: [Line], at: Int, entry: Entry) -> Bool {
     and is_in_lesson(kinds, at, entry.lesson)
     and lines[at].count("=") <= 1
     and entries_on(lines[at], entry.lesson).has(entry)
-    and not (lines[at].has('=') and any it in entries_on(lines[at], entry.lesson) { is_unlike_samoan(it) })
+    and odd_phrase_on(lines[at], entries_on(lines[at], entry.lesson)) is none
 }
 
 // A line is left out if it should begin a lesson or teach something, and doesn't.
@@ -206,9 +209,14 @@ fn read_lines(
       (:entries, none) => problems.push(Problem { line, trouble: :no_lesson })
       (:entries, some(lesson)) => {
         entries = entries_on(lines[index], lesson)
-        if entries.is_empty() { problems.push(Problem { line, trouble: :no_word }) }
-        add_entries(edit listed, line, entries)
-        prove if entries.size > 0 { is_on_line(lines, kinds, index, entries[0]) }
+        if odd_phrase_on(lines[index], entries) is some(written) {
+          problems.push(Problem { line, trouble: :odd_phrase(written) })
+        } else if entries.is_empty() {
+          problems.push(Problem { line, trouble: :no_word })
+        } else {
+          add_entries(edit listed, line, entries)
+          prove is_on_line(lines, kinds, index, entries[0])
+        }
       }
     }
 
@@ -519,14 +527,23 @@ fn may_be_samoan(text: Str) -> Bool {
   })
 }
 
-// Whether a set phrase has a word that can't be Samoan, as when it has taken in a note or a number.
-fn is_unlike_samoan(entry: Entry) -> Bool {
-  entry.kind == :phrase and entry.spellings.any(spelling => {
-    spelling.char_list().any(unicode.is_digit) or last_letter(spelling) is not some('a' | 'e' | 'i' | 'o' | 'u')
-  })
+// An "=" vouches for a single word or a name. It doesn't for a set phrase with a word that can't be
+// Samoan, which has likely taken in a note or a number.
+fn odd_phrase_on(line: Str, entries: [Entry]) -> Text? {
+  if not line.has('=') { return none }
+  entries.first_where(
+    entry => entry.kind == :phrase and not entry.spellings.all(it => is_like_samoan(it))
+  )?.written
 }
 
-fn last_letter(spelling: Str) -> Char? { unicode.nfd(spelling).char_list().last_where(unicode.is_letter) }
+fn is_like_samoan(spelling: Str) -> Bool {
+  not spelling.char_list().any(unicode.is_digit)
+    and last_letter(spelling) is some('a' | 'e' | 'i' | 'o' | 'u')
+}
+
+fn last_letter(spelling: Str) -> Char? {
+  unicode.nfd(spelling).char_list().last_where(unicode.is_letter)
+}
 
 // Reads "3: Family". None of "3a", "3.1" and "3–4" will do, since each would be merged with
 // Lesson 3.

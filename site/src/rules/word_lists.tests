@@ -173,6 +173,12 @@ test "a line with more than one = is left out, and the lesson goes on" {
     == "This has more than one “=”, so it’s left out. Give each word a line of its own."
 }
 
+test "a line with = whose set phrase can't be Samoan is left out whole, and the lesson goes on" {
+  text = "Lesson 1\nPart 2 = Food\nsami, le DVD = disc\nNames: John Smith = a man\nle = the"
+  expect troubles(text) == [(2, :odd_phrase("Part 2")), (3, :odd_phrase("le DVD"))]
+  expect listing(text) == ["1 word le=the", "1 name John Smith=a man"]
+}
+
 test "a list's bullets and numbers are no part of its entries" {
   text = "Lesson 1\n1. tālofa = hello\n2) leai = no\n• fale = house\n5 = lima"
   expect listing(text)
@@ -198,13 +204,13 @@ expect listing("Lesson 1\nʻioe, ia (yes), leai (no),")
   == ["1 word ʻioe=(yes)", "1 word ia=(yes)", "1 word leai=(no)"]
 
 test "lines that only may hide a heading or more entries aren't flagged" {
-  text = "Lesson 1\nHome\nMataupu Lua\nPart 2 = Food\ntama (boy) teine (girl)"
+  text = "Lesson 1\nHome\nMataupu Lua\nMataupu Tolu = Food\ntama (boy) teine (girl)"
   expect flagged(text) == []
     and listing(text) == [
       "1 word Home=",
       "1 word tama=(boy) teine (girl)",
       "1 phrase Mataupu Lua=",
-      "1 phrase Part 2=Food",
+      "1 phrase Mataupu Tolu=Food",
     ]
 }
 
