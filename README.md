@@ -76,7 +76,7 @@ was accepted before stays in its set, unless those lines don't support it there.
   cell. It closes at a `"` before a tab or a line's end, and each `"` inside it is doubled. It's read without the
   spreadsheet's added quotation marks, and with a space for each line break. All other quotation marks stay as written.
 - **A line with text but an empty first cell** is left out, and the dialog gives its number. That goes for "|" as well
-  as tabs. Only the columns that are empty on every line are skipped first, so a sheet that starts in its second column
+  as tabs. Only the first columns, if they're empty on every line, are skipped, so a sheet that starts in its second column
   can't have its English taken for Samoan. A line with more tabs before it than the others is left out, and named.
 - **A line that's here already** is left out: one that a sentence here came from, or whose Samoan and English a sentence
   has ever had, letter for letter. So corrections don't bring a line back, and deleting its sentence does. In a course
@@ -160,7 +160,7 @@ site/src/rules, and they all share these gaps:
 - **The page is only tested:** that it passes the rules the right values, draws what they return, and saves the course.
 - **They go by the word lists as the page reads them,** and reading a line is only tested. A heading or a set phrase
   that's misread without a flag can let a sentence in too early, so look over the lessons that are shown beside the
-  lists. REVIEWS.md has examples.
+  lists. "Limits" has examples.
 - **Undo, Redo and backups are only tested.** They bring back a whole course as it was, with its acceptances and pins,
   even if a line was flagged or a lesson had too many.
 
@@ -293,6 +293,35 @@ on its storage, so if two tabs save within a few milliseconds, one change may be
 - The word lists are saved at each pause, and when the tab is hidden or closed. What's typed in a dialog isn't saved
   until she says, so the browser asks before leaving it. Escape or Cancel discards a note or a correction.
 - Undo goes back 100 steps, and starts over after a reload or when another tab saves.
+
+## Limits
+
+These are besides the ones given above, and the page doesn't warn of them. REVIEWS.md has the inputs. Here "⇥" is a tab.
+
+**Some lines of the word lists lose a set phrase,** so its sentences may be offered too early.
+
+- Whatever follows a lesson's number is its title, so `Lesson 2⇥fale maʻi⇥hospital` teaches nothing.
+- A hollow bullet or a label that ends in a vowel is taught in place of its entry, as in `o⇥fale maʻi = hospital`,
+  `Phrase: fale maʻi = hospital` or `Upu fou: …`. The bullets "●" and "–" lose nothing, but stay in the entry.
+- `sami - sea, fale maʻi - hospital` teaches only *sami*, as it does with tabs. `faʻafetai (tele) lava` teaches only
+  *faʻafetai*, and `manuia le aso/pō` teaches *manuia le aso* and *pō*.
+
+**Pasting**
+
+- A ditto mark, or a quotation that closes in a later row, can make one cell of several rows.
+- A fourth cell is dropped. An empty column after the Samoan is taken for the English, and the English for the
+  volunteer, whose name can't be corrected afterwards.
+- If two volunteers send the same Samoan and English, only the first is credited.
+- A "?" that a wrong encoding left for a glottal stop is punctuation, so *?Ai* is read as *ai*.
+
+**Reviewing**
+
+- When **Yes, everywhere** lapses, an accepted sentence that still fits stays in its set, read as it's written. Only a
+  line beside the word lists says so.
+- Sets go by their lessons' numbers, so they don't follow lessons that are renumbered, even if they're pinned.
+- **Yes, and correct it** takes a single quotation mark that touches the word for a glottal stop, and may remove it.
+- A returned sentence goes back as the volunteer wrote it, though its note may name a word as she corrected it.
+- A set can be printed while a line is flagged, and the notice isn't printed.
 
 ## The code
 
