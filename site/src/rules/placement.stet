@@ -366,6 +366,7 @@ pub proof fn joined_words_are_used_alike(
       course.read_as(use.entry, a[use.start]) == course.read_as(use.entry, b[use.start])
     }
   } by {
+    // Names begin in the same places, so each capital that matters is in both.
     a_capital_begins_a_name(course, a, of_a, use)
     a_capital_begins_a_name(course, b, of_b, use)
   }
@@ -401,8 +402,8 @@ proof fn a_capital_begins_a_name(course: Course, words: [Word], reading: Reading
     reading.begins_name(use.start) == words[use.start].has_capital
   }
 
+  // Of two phrases that start together, one would lie inside the other.
   if is_spelled(course, words, use) {
-    prove reading.uses.has(Use { ..use, entry: course.read_as(use.entry, words[use.start]) })
     prove every other: Use {
       if is_spelled(course, words, other) and other.start == use.start {
         other.entry.spellings == use.entry.spellings
