@@ -35,9 +35,10 @@ you ask for more. The page never rewrites the lists, and reads them afresh each 
 saved courses and backups too.
 
 **While any line is flagged, no sentence can be accepted or moved,** since a line that's left out may have a set phrase. Only
-a spelling that's listed twice, or as both a name and a word, holds nothing up. Queue and Lesson sets say how many lines need mending, and lead to the first.
-Meanwhile, the sets and the queue go by the lines that could be read, and all else works as usual. So a sentence that
-was accepted before stays in its set, unless those lines don't support it there.
+a spelling that's listed twice, or as both a name and a word, holds nothing up. Queue and Lesson sets say how many
+lines need mending, and lead to the first. Meanwhile, the sets and the queue go by the lines that could be read, and all
+else works as usual. So a sentence that was accepted before stays in its set, unless those lines don't support it
+there.
 
 - **Lessons** may come in any order, but a number heads only one. A later heading with the same number is
   flagged, and its words are flagged and left out.
@@ -76,8 +77,9 @@ was accepted before stays in its set, unless those lines don't support it there.
   cell. It closes at a `"` before a tab or a line's end, and each `"` inside it is doubled. It's read without the
   spreadsheet's added quotation marks, and with a space for each line break. All other quotation marks stay as written.
 - **A line with text but an empty first cell** is left out, and the dialog gives its number. That goes for "|" as well
-  as tabs. Only the first columns, if they're empty on every line, are skipped, so a sheet that starts in its second column
-  can't have its English taken for Samoan. A line with more tabs before it than the others is left out, and named.
+  as tabs. Columns before the Samoan are skipped only if they're empty on every line, so a sheet that starts in its
+  second column can't have its English taken for Samoan. A line with more tabs before it than the others is left out,
+  and named.
 - **A line that's here already** is left out: one that a sentence here came from, or whose Samoan and English a sentence
   has ever had, letter for letter. So corrections don't bring a line back, and deleting its sentence does. In a course
   that was saved before the page kept earlier English, the English that was saved counts as what was pasted.
@@ -109,7 +111,7 @@ was accepted before stays in its set, unless those lines don't support it there.
 No correction changes how a word that she confirmed is read, unless she changed that word or is told.
 
 - **If a word occurs as often after a correction as before,** its confirmations stay with it, the first with the first,
-  and so on. Capitals and punctuation make no difference.
+  and so on. Capitals and punctuation make no difference to that, though a capital still tells a name from a word.
 - **Otherwise** they stay only where the word is in its old place, among as many words as before. If one is dropped and
   its word is still in the sentence, a message names the word.
 - **Yes, and correct it** withdraws what she confirmed about the words that it's for, with no message, and keeps the rest.
@@ -179,8 +181,8 @@ site/src/rules, and they all share these gaps:
 - Proved: no sentence is accepted while a line is *left out*, and the lines to mend are exactly those. A line is left out
   if it's a possible heading, a heading whose number is taken, or a line of words from which no entry is taken, such as
   one whose set phrase can't be Samoan. One that's only partly read doesn't count.
-- Only tested: the warnings, which signs end a word, which count as full stops, which words begin with a capital, and which can't be Samoan. Generated word lists and courses are
-  compared with plain models.
+- Only tested: the warnings, which signs end a word, which count as full stops, which words begin with a capital, and
+  which can't be Samoan. Generated word lists and courses are compared with plain models.
 
 **Words that differ by a long vowel mark or a glottal stop stay distinct, unless the reviewer says otherwise.**
 
@@ -191,7 +193,8 @@ site/src/rules, and they all share these gaps:
 - Proved: a word is read as another only where the reviewer has confirmed it, and always there, until that confirmation
   lapses or is withdrawn.
 - Proved: a correction keeps exactly the confirmations that "Corrections" says, and passes none to another word. The
-  words to tell her about are exactly those that lose one and are still in the sentence. Showing that message is only tested.
+  words to tell her about are exactly those that lose one and are still in the sentence. Only tested: showing that
+  message, and that **Yes, and correct it** needs none.
 - Proved: an offered spelling differs from what's written only by glottal stops and accents, and a set phrase isn't
   offered across a full stop. Only tested: that every look-alike is offered.
 - Where the proofs stop: they cover the ways to type a mark that `Mark` lists in spelling.stet, and trust Unicode to say
