@@ -1,6 +1,6 @@
 import json
 import test_tabs { css, open_tab, role, wait }
-import ./page_helpers { go_to, lesson_sizes, open_with, queued, under_review }
+import ./page_helpers { editor, go_to, lesson_sizes, open_with, queued, under_review }
 import ./rules/desk { Desk }
 
 with test_tabs
@@ -94,7 +94,7 @@ test "a save that failed isn't taken for another tab's, so she can go on and mak
   tab.press("a")
   go_to(tab, "Word lists")
   for lists in ["Lesson 1\nle", "Lesson 1\nle, tama, teine"] {
-    tab.type("The course’s word lists", lists)
+    tab.type(editor, lists)
     wait(1s)
   }
 

@@ -1,19 +1,12 @@
 // The reviewer may have the course open twice. Neither tab may undo the other's work unseen.
 import json
 import test_tabs { BrowserTab, css, open_tab, wait }
-import ./page_helpers { go_to, open_with, queued }
+import ./page_helpers { editor, go_to, open_with, queued, save_unheard }
 import ./rules/desk { Change, Desk }
 import ./rules/helpers { desk_after, small_course }
 import ./rules/moves { Move }
 
 with test_tabs
-
-const editor = "The course’s word lists"
-
-// A tab that the browser has frozen misses what the others save.
-fn save_unheard(tab: BrowserTab, desk: Desk) {
-  tab.store(:unsent, "desk", json.encode(desk), is_heard: false)
-}
 
 test "typing in a tab that's behind doesn't erase a lesson that another has added" {
   tab = open_with("Le tama.")

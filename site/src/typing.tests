@@ -1,10 +1,8 @@
 // What the reviewer has typed mustn't be lost by accident.
 import test_tabs { BrowserTab, css, open_tab }
-import ./page_helpers { go_to, open_with }
+import ./page_helpers { editor, go_to, open_with }
 
 with test_tabs
-
-const editor = "The course’s word lists"
 
 fn click_outside_dialog(tab: BrowserTab) {
   tab.point_at(css("dialog"), -20.0, -20.0)
@@ -34,7 +32,7 @@ test "a click outside the dialog doesn't lose a note" {
 
 // Each field that she writes at length in, and the control that shows it.
 table Field | opener: Str     | label: Str {
-  lists     | "Word lists"    | "The course’s word lists"
+  lists     | "Word lists"    | editor
   note      | "Return"        | "Note for the volunteer"
   samoan    | "Correct"       | "Samoan"
   english   | "Correct"       | "English"

@@ -1,26 +1,12 @@
 import ./desk { Change }
-import ./helpers { board_after }
-
-table Term | typed: Str | retyped: Str {
-  the      | "le"       | "LE"
-  boy      | "tama"     | "Ta\u{200B}ma"
-  sick     | "maʻi"     | "Ma’i"
-}
-
-table Gap | text: Str {
-  space   | " "
-  comma   | ", “"
-  stop    | "! "
-}
+import ./helpers { Gap, Term, board_after }
 
 type Token { term: Term, is_retyped: Bool, gap: Gap }
 type Tokens = List<Token> where 1 <= it.size <= 5
 type Place = Int where 0 <= it <= 4
 
 fn text_of(tokens: [Token]) -> Text {
-  tokens
-    .map(it => "{if it.is_retyped { it.term.retyped } else { it.term.typed }}{it.gap.text}")
-    .join("")
+  tokens.map(it => "{it.term.text(it.is_retyped)}{it.gap.text}").join("")
 }
 
 fn places_with(tokens: [Token], term: Term) -> List<Int> {

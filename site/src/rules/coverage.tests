@@ -1,5 +1,5 @@
 import ./desk { Change }
-import ./helpers { board_after }
+import ./helpers { Gap, Term, board_after }
 import ./queue { rank }
 
 fn needs(pasted: Str, changes: [Change]) -> List<Text> {
@@ -36,18 +36,6 @@ test "a placed sentence counts once for each entry, and a phrase doesn't count f
 // The set phrases overlap, and a stop keeps their words apart.
 const copying_course = "Lesson 1\nle, fale, maʻi\nfale maʻi\nmaʻi le\nLesson 2\nLesson 3"
 
-table Term | typed: Str | retyped: Str {
-  the      | "le"       | "LE"
-  house    | "fale"     | "Fa\u{200B}le"
-  sick     | "maʻi"     | "Ma’i"
-}
-
-table Gap | text: Str | is_stop: Bool {
-  space   | " "       | false
-  comma   | ", “"     | false
-  stop    | "! "      | true
-}
-
 // Drafts take their words from the same few lists, so that many are copies or nearly so.
 const term_lists: List<List<Term>> = [
   [:house, :sick, :the],
@@ -68,9 +56,7 @@ fn Draft.gap_after(self, at: Int) -> Gap {
 
 fn Draft.text(self) -> Text {
   var text = ""
-  for at, term in term_lists[@choice] {
-    text.add("{if @is_retyped { term.retyped } else { term.typed }}{@gap_after(at).text}")
-  }
+  for at, term in term_lists[@choice] { text.add("{term.text(@is_retyped)}{@gap_after(at).text}") }
 
   text
 }

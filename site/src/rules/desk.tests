@@ -97,7 +97,7 @@ fn pinned_desk() -> Desk {
   desk
 }
 
-test "a pin ends when its sentence is unpinned, taken out, corrected, returned or moved" {
+test "a pin ends when its sentence is unpinned, taken out, corrected, returned or accepted elsewhere" {
   var desk = pinned_desk()
   desk.apply(
     each(
@@ -112,7 +112,7 @@ test "a pin ends when its sentence is unpinned, taken out, corrected, returned o
   expect not desk.sentences[1].is_pinned
 }
 
-test "a pin outlasts new word lists, a confirmed spelling and a move that's refused" {
+test "a pin outlasts new word lists, a confirmed spelling and an acceptance that's refused" {
   var desk = pinned_desk()
   desk.apply(
     each(

@@ -25,11 +25,11 @@ type Step =
   | force(Place, Lesson)
   | reopen(Place)
   | swap(Place, Place)
-  | move_sentence(Place, Lesson, partner: Place?)
+  | move(Place, Lesson, partner: Place?)
   | pin(Place, Bool)
   | correct(Place, Word)
   | confirm(Place, Word)
-  | move(Word, Lesson?)
+  | teach_in(Word, Lesson?)
   | resize(Small)
 
 type Steps = List<Step> where it.size <= 12
@@ -182,7 +182,7 @@ fn swap(edit model: Model, edit desk: Desk, incoming: Int, outgoing: Int) {
   desk.apply(:swap(incoming + 1, outgoing + 1))
 }
 
-fn move_sentence(edit model: Model, edit desk: Desk, at: Int, lesson: Int, partner: Int?) {
+fn move(edit model: Model, edit desk: Desk, at: Int, lesson: Int, partner: Int?) {
   if model.moved(at, lesson, partner) is some(after) { model = after }
   desk.apply(:move(Move { id: at + 1, lesson, partner: partner.map(other => other + 1) }))
 }
@@ -202,7 +202,7 @@ fn take_step(edit model: Model, edit desk: Desk, step: Step) {
       desk.apply(:decide(at + 1, :waiting))
     }
     :swap(incoming, outgoing) => swap(edit model, edit desk, incoming, outgoing)
-    :move_sentence(at, lesson, partner) => move_sentence(edit model, edit desk, at, lesson, partner)
+    :move(at, lesson, partner) => move(edit model, edit desk, at, lesson, partner)
     :pin(at, is_pinned) => {
       model.rows[at].is_pinned = is_pinned and model.rows[at].accepted is not none
       desk.apply(:pin(at + 1, is_pinned))
@@ -219,7 +219,7 @@ fn take_step(edit model: Model, edit desk: Desk, step: Step) {
       model.rows[at].confirmed = word
       desk.apply(:confirm_here(at + 1, 0, word.listed))
     }
-    :move(word, lesson) => {
+    :teach_in(word, lesson) => {
       model.taught[Int(word)] = lesson
       desk.apply(:set_word_lists(model.word_lists()))
     }
@@ -316,7 +316,7 @@ test "after any session, every move and trade agrees with the plain model" (
     for lesson in 1..=3 {
       for partner in [none, some(0), some(1), some(2), some(3), some(4)] {
         var moved = copy model, after = copy desk
-        move_sentence(edit moved, edit after, at, lesson, partner)
+        move(edit moved, edit after, at, lesson, partner)
         if moved == model { expect after == desk } else { compare(moved, after) }
       }
     }

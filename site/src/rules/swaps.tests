@@ -1,11 +1,9 @@
 import ./desk { Change }
-import ./helpers { board_after }
+import ./helpers { board_after, filling }
 
 // Each place that the last sentence could take, with the gain and how each need would change.
 fn outcomes(lists: Str, pasted: Str, lessons: [Int], changes: [Change] = []) -> List<Text> {
-  var setting_up: List<Change> = [:set_word_lists(lists)]
-  for at, lesson in lessons { setting_up.push(:decide(at + 1, :accepted(lesson))) }
-  board = board_after(pasted, setting_up + [:set_sentences_per_lesson(1)] + changes)
+  board = board_after(pasted, filling(lists, 1, lessons) + changes)
   coverage = Coverage(board, 2)
   incoming = board.cards[board.cards.size - 1]
   places_to_swap(board, coverage).map(place => {

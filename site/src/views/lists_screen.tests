@@ -1,11 +1,9 @@
 import test_tabs { css, open_tab, wait }
-import ../page_helpers { go_to, lesson_sizes, open_with, queued }
+import ../page_helpers { editor, go_to, lesson_sizes, open_with, queued }
 import ../rules/helpers { small_course }
 import ../rules/word_lists { read_word_lists }
 
 with test_tabs
-
-const editor = "The course’s word lists"
 
 test "she clears the sample and types her own lists, which one Undo takes back" {
   tab = open_tab("/")

@@ -1,9 +1,8 @@
 import test_tabs { BrowserTab, css, wait }
-import ../page_helpers { go_to, lesson_sizes, open_with, queued }
+import ../page_helpers { editor, go_to, lesson_sizes, open_with, queued }
 
 with test_tabs
 
-const editor = "The course’s word lists"
 const ending = "Until then, no sentence can be accepted. Go to the word lists"
 
 fn notices(tab: BrowserTab) -> List<Text> {

@@ -1,5 +1,5 @@
 import test_tabs { BrowserTab, css, wait }
-import ../page_helpers { go_to, open_with, pinned, queued }
+import ../page_helpers { go_to, open_filled, open_with, pinned, queued, wanted }
 import ../rules/desk { Change, Target }
 
 with test_tabs
@@ -7,11 +7,8 @@ with test_tabs
 const lists = "Lesson 1\nle, fale, sami, tamā\nLesson 2\ntalo\nLesson 3\nvai"
 const picker = "Lesson to move it to"
 
-// The first sentences have been accepted for these lessons, each of which holds `capacity`.
 fn open_sets(capacity: Target, pasted: Str, lessons: [Int], changes: [Change] = []) -> BrowserTab {
-  var setting_up: List<Change> = [:set_word_lists(lists)]
-  for at, lesson in lessons { setting_up.push(:decide(at + 1, :accepted(lesson))) }
-  tab = open_with(pasted, setting_up + [:set_sentences_per_lesson(capacity)] + changes)
+  tab = open_filled(lists, capacity, pasted, lessons, changes)
   go_to(tab, "Lesson sets")
   tab
 }
@@ -55,16 +52,10 @@ test "a sentence moves to a lesson with room, the queue follows, and one Undo ta
   expect worth(tab) == ["Worth 3 points in Lesson 2"]
 }
 
-fn wanted(tab: BrowserTab) -> Text {
-  go_to(tab, "Words")
-  tab.click("Copy for volunteers")
-  go_to(tab, "Lesson sets")
-  tab.copied() else panic("the list was just copied")
-}
-
 test "a word is wanted again once its sentence moves back to the word's own lesson" {
   tab = open_sets(10, "Le talo.", [3], [:set_examples_per_word(1)])
   expect not wanted(tab).contains("talo")
+  go_to(tab, "Lesson sets")
   start_move(tab, "Le talo.", "Lesson 2 (has room)")
   tab.click("Move it")
   expect wanted(tab).lines().has("talo (1 in a later lesson)")

@@ -1,24 +1,20 @@
 import test_tabs { BrowserTab, css, wait }
-import ../page_helpers { go_to, lesson_sizes, open_with, pinned, queued, under_review }
+import ../page_helpers {
+  go_to, lesson_sizes, open_filled, open_with, pinned, queued, retype_lists, under_review,
+}
 import ../rules/desk { Change, Target }
 
 with test_tabs
 
 const one_lesson = "Lesson 1\nle, fale, sami, vai"
 
-// The first sentences have been accepted for these lessons, each of which holds `capacity`.
-fn open_full(lists: Str, capacity: Target, pasted: Str, lessons: [Int]) -> BrowserTab {
-  var changes: List<Change> = [:set_word_lists(lists)]
-  for at, lesson in lessons { changes.push(:decide(at + 1, :accepted(lesson))) }
-  open_with(pasted, changes + [:set_sentences_per_lesson(capacity)])
-}
-
-fn open_first_case(capacity: Target = 2) -> BrowserTab {
+// Lesson 1 is full, and two of the three waiting sentences are offered a swap into it.
+fn open_two_offers(capacity: Target = 2) -> BrowserTab {
   pasted = "Le fale.\nFale. | A house.\nLe vai.\nLe sami, le vai.\nLe."
-  open_full(one_lesson, capacity, pasted, [1, 1])
+  open_filled(one_lesson, capacity, pasted, [1, 1])
 }
 
-const first_queue: List<Text> = [
+const two_offers: List<Text> = [
   "Le sami, le vai. Swap into Lesson 1, gain 4",
   "Le vai. Swap into Lesson 1, gain 2",
   "Le. No room",
@@ -53,16 +49,9 @@ fn click_in_sets(tab: BrowserTab, button: Str) {
   go_to(tab, "Queue")
 }
 
-fn retype_lists(tab: BrowserTab, lists: Str) {
-  go_to(tab, "Word lists")
-  tab.type("The course’s word lists", lists)
-  wait(1s)
-  go_to(tab, "Queue")
-}
-
 test "an offer shows what would go and each need, Accept's key leaves it, and Undo takes it back" {
-  tab = open_first_case()
-  expect rows(tab) == first_queue
+  tab = open_two_offers()
+  expect rows(tab) == two_offers
   expect details(tab) == [
     "Gain of 4 in Lesson 1",
     "Fale.",
@@ -76,19 +65,19 @@ test "an offer shows what would go and each need, Accept's key leaves it, and Un
   expect details(tab).first_items(2) == ["Gain of 2 in Lesson 1", "Fale."]
   tab.press("k")
   tab.press("a")
-  expect rows(tab) == first_queue and tab.is_disabled("Undo")
+  expect rows(tab) == two_offers and tab.is_disabled("Undo")
 
   tab.click("Swap into Lesson 1")
   expect in_sets(tab) == ["Le fale.", "Le sami, le vai."]
   expect rows(tab) == ["Fale. No room", "Le. No room", "Le vai. No room"]
   expect details(tab) == [] and tab.is_disabled("Swap")
   tab.click("Undo")
-  expect in_sets(tab) == ["Le fale.", "Fale."] and rows(tab) == first_queue
+  expect in_sets(tab) == ["Le fale.", "Fale."] and rows(tab) == two_offers
   expect tab.is_disabled("Undo")
 }
 
 test "a double click or a held key swaps once" {
-  tab = open_full(one_lesson, 2, "Le.\nLe!\nFale sami.\nVai fale sami le.", [1, 1])
+  tab = open_filled(one_lesson, 2, "Le.\nLe!\nFale sami.\nVai fale sami le.", [1, 1])
   if each(true, false) {
     tab.double_click("Swap into Lesson 1")
   } else {
@@ -102,7 +91,7 @@ test "a double click or a held key swaps once" {
 }
 
 test "the key for Swap doesn't accept, and does nothing in a field or on another screen" {
-  tab = open_first_case()
+  tab = open_two_offers()
   tab.press_in("Search the queue", "s")
   go_to(tab, "Lesson sets")
   tab.press("s")
@@ -115,7 +104,7 @@ test "the key for Swap doesn't accept, and does nothing in a field or on another
 }
 
 test "no offer takes out a pinned sentence, and taking it out ends the pin" {
-  tab = open_first_case()
+  tab = open_two_offers()
   click_in_sets(tab, "Pin Fale.")
   tab.reload()
   expect details(tab).first_items(2) == ["Gain of 3 in Lesson 1", "Le fale."]
@@ -127,7 +116,7 @@ test "no offer takes out a pinned sentence, and taking it out ends the pin" {
   click_in_sets(tab, "Take out Fale.")
   open_sentence(tab, "Fale.")
   tab.click("Accept for Lesson 1")
-  expect rows(tab) == first_queue
+  expect rows(tab) == two_offers
   go_to(tab, "Lesson sets")
   expect pinned(tab) == ["Le fale."]
 }
@@ -135,7 +124,7 @@ test "no offer takes out a pinned sentence, and taking it out ends the pin" {
 test "a tie goes to the earliest lesson, a last example stands out, and room ends the offers" {
   lists = "Lesson 1\nle, fale, sami\nLesson 2\ntalo\nLesson 3\nvai"
   pasted = "Le fale.\nLe talo.\nLe vai.\nLe sami, le fale.\nLe talo, le vai."
-  tab = open_full(lists, 1, pasted, [1, 2, 3])
+  tab = open_filled(lists, 1, pasted, [1, 2, 3])
   expect rows(tab) == [
     "Le sami, le fale. Swap into Lesson 2, gain 5",
     "Le talo, le vai. Swap into Lesson 3, gain 3",
@@ -156,7 +145,7 @@ test "a tie goes to the earliest lesson, a last example stands out, and room end
 }
 
 test "a tie within a lesson goes to the sentence that's listed last" {
-  tab = open_full(one_lesson, 2, "Fale.\nSami.\nLe vai.", [1, 1])
+  tab = open_filled(one_lesson, 2, "Fale.\nSami.\nLe vai.", [1, 1])
   expect details(tab).first_items(2) == ["Gain of 2 in Lesson 1", "Sami."]
   tab.click("Choose Lesson 1")
   expect details(tab).first_items(2) == ["Gain of 2 in Lesson 1", "Sami."]
@@ -164,10 +153,10 @@ test "a tie within a lesson goes to the sentence that's listed last" {
 }
 
 test "a lesson with too many has swaps, and offers wait while the word lists need mending" {
-  tab = open_first_case(capacity: 1)
-  expect rows(tab) == first_queue
+  tab = open_two_offers(capacity: 1)
+  expect rows(tab) == two_offers
   retype_lists(tab, "{one_lesson}\nFood")
-  expect rows(tab) == first_queue and tab.is_disabled("Swap into Lesson 1")
+  expect rows(tab) == two_offers and tab.is_disabled("Swap into Lesson 1")
   expect tab.has_text(css("#held-up"), "You can’t swap this in until the word lists are mended")
   tab.press("s")
   expect in_sets(tab) == ["Le fale.", "Fale."] and tab.count(css(".toast")) == 0
@@ -178,7 +167,7 @@ test "a lesson with too many has swaps, and offers wait while the word lists nee
 }
 
 test "she can take out another sentence, and that choice is for one sentence and one swap" {
-  tab = open_first_case()
+  tab = open_two_offers()
   tab.click("Take out another instead")
   expect choices(tab) == ["Le fale. gain 3", "Fale. gain 4"]
   tab.click(css(".choices button", showing: "Le fale."))
@@ -195,7 +184,7 @@ test "she can take out another sentence, and that choice is for one sentence and
 
 test "a copy that goes takes no last example, and a waiting copy is swapped only by choice" {
   lists = "Lesson 1\nle, fale, sami\nLesson 2\ntalo"
-  tab = open_full(lists, 1, "Le fale.\nLe fale!\nSami.\nle fale", [1, 2])
+  tab = open_filled(lists, 1, "Le fale.\nLe fale!\nSami.\nle fale", [1, 2])
   expect rows(tab) == ["Sami. Swap into Lesson 1, gain 2", "le fale No room"]
   expect details(tab) == ["Gain of 2 in Lesson 1", "Le fale.", "sami need falls by 2"]
   tab.click("Choose Lesson 2")
@@ -219,7 +208,7 @@ test "a copy that goes takes no last example, and a waiting copy is swapped only
 
 test "she can swap at a loss, but not into a lesson that comes before a set phrase" {
   lists = "Lesson 1\nle, fale, maʻi, sami\nLesson 2\nfale maʻi"
-  tab = open_full(lists, 1, "Le.\nLe sami.\nLe fale maʻi.", [1, 2])
+  tab = open_filled(lists, 1, "Le.\nLe sami.\nLe fale maʻi.", [1, 2])
   expect rows(tab) == ["Le fale maʻi. No room"] and tab.is_disabled("Choose Lesson 1")
   tab.click("Choose Lesson 2")
   expect details(tab) == [
@@ -235,7 +224,7 @@ test "she can swap at a loss, but not into a lesson that comes before a set phra
 }
 
 test "a sentence that has room can be swapped into a full lesson, and Accept is off meanwhile" {
-  tab = open_full("{one_lesson}\nLesson 2", 1, "Fale.\nLe sami.", [1])
+  tab = open_filled("{one_lesson}\nLesson 2", 1, "Fale.\nLe sami.", [1])
   tab.click("Choose Lesson 1")
   tab.press("a")
   expect tab.is_disabled("Accept") and tab.is_disabled("Undo")
@@ -247,7 +236,7 @@ test "a sentence that has room can be swapped into a full lesson, and Accept is 
 }
 
 test "she's told if a lesson has nothing that can be swapped out" {
-  tab = open_first_case()
+  tab = open_two_offers()
   click_in_sets(tab, "Pin all of Lesson 1")
   tab.click("Choose Lesson 1")
   expect tab.has_text(css(".placing"), "Nothing can be swapped out of Lesson 1")
@@ -255,7 +244,7 @@ test "she's told if a lesson has nothing that can be swapped out" {
 }
 
 test "a sentence that no longer fits takes no part in a swap, and goes back still pinned" {
-  tab = open_full(one_lesson, 2, "Le fale.\nLe.\nLe sami, le vai.", [1, 1])
+  tab = open_filled(one_lesson, 2, "Le fale.\nLe.\nLe sami, le vai.", [1, 1])
   click_in_sets(tab, "Pin Le fale.")
   retype_lists(tab, "Lesson 1\nle, sami, vai")
   expect rows(tab) == ["Le fale. No longer fits", "Le sami, le vai. Swap into Lesson 1, gain 4"]
@@ -273,12 +262,12 @@ test "a sentence that no longer fits takes no part in a swap, and goes back stil
 }
 
 test "a sentence that no longer fits can't be swapped into a later lesson that supports it" {
-  tab = open_full("Lesson 1\nle\nLesson 2\nfale", 1, "Le fale.\nLe.", [1, 2])
+  tab = open_filled("Lesson 1\nle\nLesson 2\nfale", 1, "Le fale.\nLe.", [1, 2])
   expect rows(tab) == ["Le fale. No longer fits"] and tab.is_disabled("Choose Lesson 2")
 }
 
 test "an offer and its choices fit a phone" {
-  tab = open_first_case()
+  tab = open_two_offers()
   tab.resize(360, 740)
   tab.click("Take out another instead")
   expect not tab.overflows_horizontally(css("html"))
@@ -301,7 +290,7 @@ test "30 full lessons of ten, with 2,000 sentences waiting, take swaps" {
   placed = List.filled_by(300, n => "{made_up(n % 20)} {made_up(n / 20)}.")
   waiting = List.filled_by(2000, n => "{made_up(20 + n % 500)} {made_up(520 + n / 500)}.")
   lessons = List.filled_by(300, n => n / 10 + 1)
-  tab = open_full(lists.join("\n"), 10, (placed + waiting).join("\n"), lessons)
+  tab = open_filled(lists.join("\n"), 10, (placed + waiting).join("\n"), lessons)
   expect rows(tab).first() == "mifa samifa. Swap into Lesson 28, gain 8"
   tab.press("s")
   expect rows(tab).first() == "mile samile. Swap into Lesson 28, gain 8"
@@ -309,7 +298,7 @@ test "30 full lessons of ten, with 2,000 sentences waiting, take swaps" {
 }
 
 test "the warning by the button names each word that would lose its last example, and no other" {
-  tab = open_full(one_lesson, 3, "Le fale.\nLe sami, le vai.\nLe.\nFale.", [1, 1, 1])
+  tab = open_filled(one_lesson, 3, "Le fale.\nLe sami, le vai.\nLe.\nFale.", [1, 1, 1])
   tab.click("Choose Lesson 1")
   tab.click(css(".choices .samoan", text: "Le sami, le vai."))
   expect tab.texts(css(".outgoing .samoan, .losing"))
@@ -322,7 +311,7 @@ test "with 30 full lessons, what would go and the warning are in view with the S
   lists = List.filled_by(30, at => "Lesson {at + 1}\n{made_up(at)}")
   placed = List.filled_by(30, at => "{made_up(at)}. | The only example of its word.")
   pasted = (placed + ["fa le mi. | {"A long translation. ".repeat(20)}"]).join("\n")
-  tab = open_full(lists.join("\n"), 1, pasted, List.filled_by(30, at => at + 1))
+  tab = open_filled(lists.join("\n"), 1, pasted, List.filled_by(30, at => at + 1))
   tab.resize(1280, 800)
   expect tab.texts(css(".outgoing .samoan")) == ["no."]
   expect tab.texts(css(".losing")) == ["no would lose its last example"]

@@ -1,5 +1,5 @@
 import test_tabs { css }
-import ../page_helpers { go_to, open_with, queued, under_review }
+import ../page_helpers { editor, go_to, open_with, queued, under_review }
 
 with test_tabs
 
@@ -98,7 +98,7 @@ test "a word that's left out under a unit can be added to the lesson with that u
   tab.click("Add")
   expect tab.is_visible("Accept for Lesson 2")
   go_to(tab, "Word lists")
-  expect tab.value("The course’s word lists") == lists.replace("fale\n", "fale\ntalo = taro\n")
+  expect tab.value(editor) == lists.replace("fale\n", "fale\ntalo = taro\n")
 }
 
 test "a meaning with = in it is added so that it counts, or she's told why it can't be" {

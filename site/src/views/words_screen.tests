@@ -1,5 +1,5 @@
 import test_tabs { BrowserTab, css }
-import ../page_helpers { go_to, open_with, queued }
+import ../page_helpers { go_to, open_with, queued, wanted }
 
 with test_tabs
 
@@ -104,13 +104,6 @@ test "a set phrase gets no example from inside a longer one" {
     == "Words still needing examples\n\nLesson 1\nʻo ai (2 more)\n\nLesson 2\nʻo ai lou igoa (1 more)\n"
 }
 
-fn wanted(tab: BrowserTab) -> Text? {
-  go_to(tab, "Words")
-  tab.click("Copy for volunteers")
-  go_to(tab, "Queue")
-  tab.copied()?.replace("Words still needing examples\n\n", "")
-}
-
 test "a word that's spelled like a name is wanted until it has an example of its own" {
   tab = open_with("Tālofa, Manu!\nLe manu.", [
     :set_word_lists("Lesson 1\nle, tālofa\nNames: Manu\nLesson 2\nmanu = bird"),
@@ -130,6 +123,7 @@ test "a word that's spelled like a name is wanted until it has an example of its
   tab.click("Accept for Lesson 1")
   expect wanted(tab)
     == "Lesson 1\nle (1 more)\ntālofa (1 in a later lesson)\n\nLesson 2\nmanu = bird (1 more)\n"
+  go_to(tab, "Queue")
   tab.click("Accept for Lesson 2")
   expect wanted(tab) == "Lesson 1\ntālofa (1 in a later lesson)\n"
 }

@@ -1,6 +1,5 @@
-import json
 import test_tabs { css, open_tab }
-import ../page_helpers { lesson_sizes, open_with, queued, under_review }
+import ../page_helpers { lesson_sizes, open_with, queued, save_unheard, under_review }
 import ../rules/helpers { desk_after }
 
 with test_tabs
@@ -66,7 +65,7 @@ test "if two tabs go for a lesson's last place at once, the second is told that 
   pasted = "Le tama.\nLe teine."
   tab = open_with(pasted, [:set_sentences_per_lesson(1)])
   others_desk = desk_after(pasted, [:set_sentences_per_lesson(1), :decide(2, :accepted(1))])
-  tab.store(:unsent, "desk", json.encode(others_desk), is_heard: false)
+  save_unheard(tab, others_desk)
   tab.click("Accept for Lesson 1")
   expect lesson_sizes(tab) == ["1/1", "0/1", "0/1"] and queued(tab) == ["Le tama."]
   expect tab.is_visible("That wasn’t done, since another tab has just changed the course.")
@@ -100,7 +99,7 @@ test "Undo doesn't erase a save that this tab hasn't heard of yet" {
   tab = open_with(pasted)
   tab.click("Accept for Lesson 1")
   others_desk = desk_after(pasted, [:decide(1, :accepted(1)), :decide(2, :accepted(2))])
-  tab.store(:unsent, "desk", json.encode(others_desk), is_heard: false)
+  save_unheard(tab, others_desk)
   tab.click("Undo")
   expect lesson_sizes(tab) == ["1/10", "1/10", "0/10"] and tab.is_disabled("Undo")
 }
