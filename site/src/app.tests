@@ -20,6 +20,25 @@ test "the keys review the queue, and a held key accepts only one sentence" {
   expect queued(tab).size == 4
 }
 
+test "keys open the dialogs, undo and redo, and a new change leaves nothing to redo" {
+  tab = open_with("Le.", [:set_word_lists("Lesson 1\nle")])
+  for (key, title) in [("c", "Correct this sentence"), ("n", "Add sentences")] {
+    tab.press(key)
+    expect tab.texts(css("dialog h2")) == [title]
+    tab.press("escape")
+  }
+
+  tab.click("Accept for Lesson 1")
+  tab.press("ctrl+z")
+  expect queued(tab) == ["Le."]
+  tab.press("ctrl+shift+z")
+  expect queued(tab) == [] and lesson_sizes(tab) == ["1/10"]
+  tab.click("Undo")
+  expect tab.is_enabled("Redo")
+  tab.click("Delete")
+  expect tab.is_disabled("Redo")
+}
+
 test "the key for Accept does nothing in a field, a dialog or another screen" {
   tab = open_with("Le tama.")
   tab.type("Search the queue", "a")

@@ -22,6 +22,13 @@ test "a set phrase isn't offered across a full stop, where it couldn't be read" 
   expect suggested("O a. Mai", 2) == ["maʻi"]
 }
 
+test "names are offered in the order of the lists, and once if they're spelled like a word" {
+  named = "Lesson 1\nNames: Māna, Manā\nmānā, māna"
+  board = board_after("mana", [:set_word_lists(named)])
+  expect LookAlikes(board.course).suggest(board.cards[0], 0).map(it => it.entry.written)
+    == ["Manā", "mānā", "māna"]
+}
+
 test "a correction keeps the capitals that were written" {
   board = board_after("AIGA!", [:set_word_lists(lists)])
   card = board.cards[0]

@@ -247,3 +247,47 @@ test "a name and a word with one spelling are warned of once, and leave no line 
       + "Where it begins with a capital, it’s the name, which counts from Lesson 1 and is no example. "
       + "Otherwise it’s the set phrase, from Lesson 2. Sentences that differ in this way aren’t copies."
 }
+
+test "a fraction or a wide digit is no sign of a heading, but an = doesn't vouch for its phrase" {
+  phrase = each("le ½", "le ２")
+  bare = "Lesson 1\n{phrase}\nfale"
+  expect flagged(bare) == [] and listing(bare) == ["1 word fale=", "1 phrase {phrase}="]
+  with_meaning = "Lesson 1\n{phrase} = some\nfale"
+  expect flagged(with_meaning) == [2] and listing(with_meaning) == ["1 word fale="]
+}
+
+test "a plain digit is a sign of a heading" {
+  text = "Lesson 1\nle 2\nfale"
+  expect flagged(text) == [2, 3] and listing(text) == []
+}
+
+test "a dash, a bracket, a slash or a heading's title can hide a set phrase, with no flag" {
+  text = """
+    Lesson 1
+    sami - sea, fale maʻi - hospital
+    faʻafetai (tele) lava
+    manuia le aso/pō
+    Lesson 2\ttalo\ttaro
+    """
+  expect flagged(text) == [] and headings(text) == ["Lesson 1", "Lesson 2: talo\ttaro"]
+  expect listing(text) == [
+    "1 word sami=sea, fale maʻi - hospital",
+    "1 word faʻafetai=(tele) lava",
+    "1 word pō=",
+    "1 phrase manuia le aso=",
+  ]
+}
+
+test "a lesson lists what's one word, then names that are spelled like words, and then the rest" {
+  text = "Lesson 1\nNames: Aso Sā, Mata Afa, Manu, Sina\naso sā, manu, le, fale maʻi"
+  expect listing(text) == [
+    "1 name Sina=",
+    "1 word manu=",
+    "1 word le=",
+    "1 name Aso Sā=",
+    "1 name Manu=",
+    "1 name Mata Afa=",
+    "1 phrase aso sā=",
+    "1 phrase fale maʻi=",
+  ]
+}

@@ -88,3 +88,16 @@ test "a line whose note or number would join a set phrase is flagged, until it's
   tab.click("Accept for Lesson 2")
   expect lesson_sizes(tab) == ["0/10", "1/10"]
 }
+
+test "each warning gives its reason, and the tab counts them all" {
+  tab = open_with("", [:set_word_lists("Lesson 1\nle, Le\n= house\nfale\u{2028}sami")])
+  expect tab.texts(css(".mending"))
+    == ["2 lines of the word lists need mending, starting with line 3. {ending}"]
+  go_to(tab, "Word lists")
+  expect tab.texts(css("[role=tab]")).last() == "Word lists 3"
+  expect tab.texts(css(".problems li")) == [
+    "Line 2: “Le” is listed twice. It counts from Lesson 1.",
+    "Line 3: No word comes before the meaning, so this is left out.",
+    "Line 4: This has a hidden line break, so it’s left out. Type a new line in its place.",
+  ]
+}

@@ -151,3 +151,18 @@ test "correcting a word to a look-alike withdraws only its own confirmation, wit
   tab.click("Yes, and correct it")
   expect queued(tab) == ["Tāma, le tama."] and read_as_father(tab) == [3] and messages(tab) == []
 }
+
+test "a correction's new capital makes a confirmed word a name, with no message" {
+  lists = "Lesson 1\nsau, tama\nNames: Tamā\nLesson 2\ntamā = father"
+  tab = open_with("Sau, tama.", [:set_word_lists(lists)])
+  tab.click("tama")
+  tab.click("Yes, here")
+  expect tab.texts(css(".offer .verdict > *")) == ["Lesson 2", "6 points"]
+
+  correct_to(tab, "Sau! Tama.")
+  expect read_as_father(tab) == [2] and tab.texts(css(".gloss")) == ["1", "1 name"]
+  expect tab.texts(css(".offer .verdict > *")) == ["Lesson 1", "2 points"] and messages(tab) == []
+
+  correct_to(tab, "Sau, tama.")
+  expect tab.texts(css(".offer .verdict > *")) == ["Lesson 2", "6 points"] and messages(tab) == []
+}

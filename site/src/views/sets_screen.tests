@@ -1,5 +1,5 @@
 import test_tabs { css, open_tab, wait }
-import ../page_helpers { go_to, open_with, pinned, queued }
+import ../page_helpers { go_to, open_with, pinned, queued, retype_lists }
 import ../rules/desk { Change }
 
 with test_tabs
@@ -151,4 +151,25 @@ test "pins are saved, in backups too, and aren't printed, copied or downloaded" 
   other.click("Replace them")
   go_to(other, "Lesson sets")
   expect pinned(other) == ["Le tama."]
+}
+
+test "once no word is wanted a sentence earns nothing, and two that no longer fit are counted" {
+  tab = open_with("Le fale.\nFale le.", [
+    :set_word_lists("Lesson 1\nle, fale"), :set_examples_per_word(1),
+  ])
+  tab.click("Accept for Lesson 1")
+  expect tab.is_visible("Worth 0 points in Lesson 1")
+  expect tab.is_visible("Its words already have the examples that they need.")
+  go_to(tab, "Words")
+  expect tab.is_disabled("Copy for volunteers") and tab.is_disabled("Download what’s needed")
+
+  go_to(tab, "Queue")
+  tab.click("Accept for Lesson 1")
+  retype_lists(tab, "Lesson 1\nle")
+  go_to(tab, "Lesson sets")
+  expect tab.texts(css(".slipped, .sheet .badge, .kept")) == [
+    "2 accepted sentences no longer fit their lessons, and are back at the top of the queue.",
+    "0 of 10",
+    "2 places are kept for what’s back in the queue.",
+  ]
 }

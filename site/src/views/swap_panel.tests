@@ -326,3 +326,47 @@ test "with 30 full lessons, what would go and the warning are in view with the S
     expect box.y >= 0.0 and box.y + box.height <= swap.y
   }
 }
+
+test "a word and a name with one spelling are swapped and moved as different sentences" {
+  lists = "Lesson 1\nle\nNames: Manu\nLesson 2\nmanu = bird"
+  tab = open_filled(lists, 1, "Le Manu.\nLe manu.", [2])
+  expect rows(tab) == ["Le manu. Swap into Lesson 2, gain 2"]
+  expect details(tab) == ["Gain of 2 in Lesson 2", "Le Manu.", "manu need falls by 2"]
+  tab.click("Swap into Lesson 2")
+
+  go_to(tab, "Lesson sets")
+  tab.click("Move Le manu.")
+  tab.type("Lesson to move it to", "Lesson 1 (too early)")
+  expect tab.is_visible("That lesson is too early. It’s ready from Lesson 2, which teaches manu.")
+  expect tab.is_disabled("Move it")
+  tab.click("Cancel")
+
+  tab.click("Undo")
+  tab.click("Move Le Manu.")
+  tab.type("Lesson to move it to", "Lesson 1 (has room)")
+  tab.click("Move it")
+  go_to(tab, "Queue")
+  expect tab.texts(css(".offer .verdict > *")) == ["Lesson 2", "5 points"]
+}
+
+test "a lesson with room that she chose comes back if her choice of a full lesson lapses" {
+  tab = open_filled("{one_lesson}\nLesson 2\nLesson 3", 1, "Fale.\nLe sami.", [1])
+  tab.click("Choose Lesson 3")
+  tab.click("Choose Lesson 1")
+  expect tab.is_disabled("Accept")
+  click_in_sets(tab, "Take out Fale.")
+  expect under_review(tab) == "Le sami." and tab.is_enabled("Accept for Lesson 3")
+}
+
+test "choosing a full lesson leaves another sentence's choice, but one with room ends any swap's" {
+  tab = open_filled("{one_lesson}\nLesson 2\nLesson 3", 1, "Fale.\nLe sami.\nVai.", [1])
+  tab.click("Choose Lesson 3")
+  open_sentence(tab, "Vai.")
+  tab.click("Choose Lesson 1")
+  expect tab.is_enabled("Swap into Lesson 1")
+  open_sentence(tab, "Le sami.")
+  expect tab.is_enabled("Accept for Lesson 3")
+  tab.click("Choose Lesson 2")
+  open_sentence(tab, "Vai.")
+  expect tab.is_enabled("Accept for Lesson 2") and tab.is_disabled("Swap")
+}

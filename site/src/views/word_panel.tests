@@ -127,3 +127,19 @@ test "a look-alike that's both a name and a word is offered and read by the sent
   tab.click("Yes, everywhere")
   expect tab.texts(css(".gloss")) == ["1 name", "2 bird"]
 }
+
+test "she's told why each word is untaught, and the note for an unnamed volunteer names them" {
+  tab = open_with("Le mai pusi.", [:set_word_lists("Lesson 1\nʻo ā mai ʻoe, le")])
+  none_alike = "The course has no other spelling like it."
+  expect tab.texts(css(".status-line"))
+    == ["mai is only taught as part of a set phrase, which isn’t here. {none_alike}"]
+  tab.click("pusi")
+  expect tab.texts(css(".status-line")) == ["pusi isn’t in the word lists. {none_alike}"]
+
+  tab.click("Return")
+  tab.click("Return it")
+  expect tab.is_visible("Mālō! Every sentence has been reviewed")
+  go_to(tab, "Returned")
+  expect tab.texts(css(".sheet :is(h2, .note)"))
+    == ["Unnamed volunteers", "The course doesn’t teach: mai, pusi"]
+}
