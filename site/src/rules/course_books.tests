@@ -1,7 +1,8 @@
 // Lays out generated word lists as course books do. What each row should teach is worked out from
 // the values that it was made of, and never from its text.
 import ./helpers { desk_after, soft_breaks }
-import ./word_lists { line_teaching, read_word_lists, with_line_added }
+import ./word_lists { read_word_lists }
+import ./word_lists/editing { line_teaching, with_line_added }
 
 table Label | text: Str   | is_lesson: Bool {
   lesson    | "Lesson"    | true

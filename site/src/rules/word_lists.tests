@@ -1,4 +1,5 @@
 import ./helpers { board_after }
+import ./word_lists/problems { Trouble }
 
 fn listing(text: Str) -> List<Text> {
   read_word_lists(text).course
@@ -221,20 +222,6 @@ expect troubles("fale\nLesson 1\n= house") == [(1, :no_lesson), (3, :no_word)]
 test "any text can be read, and every entry is in a lesson" (parts: List<Text>) {
   course = read_word_lists("Lesson 1\n" + parts.join("\nLesson ")).course
   expect course.entries().all(entry => course.has_lesson(entry.lesson))
-}
-
-test "a line is added at the end of its lesson" {
-  text = "Lesson 1\nle\n\nLesson 2\nPart 3\nsami\nLesson 4"
-  expect with_line_added(text, 1, "new") == text.replace("le\n", "le\nnew\n")
-  expect with_line_added(text, 2, "new") == text.replace("Part", "new\nPart")
-  expect with_line_added(text, 4, "new") == "{text}\nnew"
-  expect with_line_added(text, 3, "new") == text
-}
-
-test "adding a line leaves the others as they were typed" {
-  top = "\u{FEFF}Lesson 1\r\n  LO’U \r\n"
-  bottom = "\r\nLesson 2\r\ntama\u{304}\t\r\n"
-  expect with_line_added(top + bottom, 1, "ai") == "{top}ai\n{bottom}"
 }
 
 test "a name and a word with one spelling are warned of once, and leave no line out" {

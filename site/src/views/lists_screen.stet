@@ -1,6 +1,6 @@
 // The word lists as the reviewer types them, beside what the page makes of them.
 import ../rules/course { Entry, Lesson }
-import ../rules/word_lists { Problem }
+import ../rules/word_lists/problems { Problem }
 import ../screens
 import ../state
 import ./samoan_field { SamoanField }

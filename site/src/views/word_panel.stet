@@ -4,7 +4,7 @@ import ../rules/board { Card }
 import ../rules/course { Entry }
 import ../rules/desk { Change }
 import ../rules/look_alikes { Suggestion }
-import ../rules/word_lists { line_teaching, with_line_added }
+import ../rules/word_lists/editing { line_teaching, with_line_added }
 import ../state
 
 pub view WordPanel(card: Card, position: Size) {
