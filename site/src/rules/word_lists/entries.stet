@@ -4,7 +4,7 @@ import unicode
 import ../course { Entry }
 import ../pieces { is_stop, pieces_of, words_of }
 import ../spelling { spelling_of }
-import ./endings { is_like_samoan }
+import ./endings { is_fit_for_a_phrase }
 
 const meaning_marks: List<Text> = ["=", "\t", "|", ":", "(", " - ", " – ", " — "]
 
@@ -85,7 +85,7 @@ pub fn split_meaning(line: Str) -> (Str, Str) {
 pub fn odd_phrase_on(line: Str, entries: [Entry]) -> Text? {
   if not line.has('=') { return none }
   entries.first_where(
-    entry => entry.kind == :phrase and not entry.spellings.all(it => is_like_samoan(it))
+    entry => entry.kind == :phrase and not entry.spellings.all(it => is_fit_for_a_phrase(it))
   )?.written
 }
 

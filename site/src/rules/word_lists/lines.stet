@@ -3,7 +3,7 @@
 import unicode
 import ../course { Lesson }
 import ../pieces { is_soft_break, pieces_of, words_of }
-import ./endings { may_be_samoan }
+import ./endings { suggests_a_heading }
 import ./entries { is_numbered, names_on, split_meaning, split_meanings, without_list_marks }
 
 pub type Line = blank | heading(Lesson) | unit(Lesson) | unclear | entries
@@ -32,45 +32,33 @@ fn kind_of(line: Str) -> Line {
   if has_soft_break(line) { return :unclear }
 
   item = without_list_marks(line)
+  match label_on(item) {
+    some(label) if label.has_number() => heading_on(line, label) else :unclear
+    label => if may_be_heading(item, label) { :unclear } else { :entries }
+  }
+}
+
+// A word such as "Lesson" or "Week" that a line begins with, and the rest of that line.
+data Label { word: Str, rest: Str, is_unit: Bool }
+
+fn label_on(item: Str) -> Label? {
   (_, worded) = unicode.split_prefix_where(item, c => not unicode.is_word_char(c))
-  (label, rest) = unicode.split_prefix_where(worded, unicode.is_letter)
-  is_unit = unit_words.has(label.lower_ascii())
-  is_labeled = is_unit or lesson_words.has(label.lower_ascii())
-  if is_labeled and unicode.trim(rest).get(0) is some('0'..='9') {
-    lesson = numbered(unicode.trim(rest)) else return :unclear
-
-    // Only decoration may come before a heading, so "- Lesson 3" is unclear.
-    if line.has('=') or not line.trim_start_chars(decoration).starts_with(label) { return :unclear }
-    return if is_unit { :unit(lesson) } else { :heading(lesson) }
-  }
-
-  if names_on(item) is not none { return :entries }
-
-  // A course may teach the word "lesona" itself.
-  has_label = is_labeled and label != "lesona" and not rest.is_empty()
-  if item.has('=') {
-    // "Lesson Two = Food" is a heading, but "Lesona = lesson" isn't.
-    is_heading = has_label and has_words(split_meaning(rest).0)
-    return if is_heading or labels_an_entry(item) { :unclear } else { :entries }
-  }
-
-  is_samoan = split_meanings(item).all(((samoan, _)) => may_be_samoan(samoan))
-  has_mark = item.starts_with("#") or is_numbered(item)
-  if has_label or has_mark or not is_samoan { :unclear } else { :entries }
+  (word, rest) = unicode.split_prefix_where(worded, unicode.is_letter)
+  is_unit = unit_words.has(word.lower_ascii())
+  if is_unit or lesson_words.has(word.lower_ascii()) { Label { word, rest, is_unit } } else { none }
 }
 
-// In "Phrases: fale maʻi = hospital", the "=" doesn't make a word of "Phrases". It does in
-// "DVD (n.) = disc", and in the lines that line_teaching writes with a "|".
-fn labels_an_entry(item: Str) -> Bool {
-  (start, _) = unicode.split_prefix_where(item, c => c is not '=' | '(' | '|')
-  (label, entry) = split_meaning(start)
-  has_words(entry) and not may_be_samoan(label)
+fn Label.has_number(self) -> Bool { unicode.trim(@rest).get(0) is some('0'..='9') }
+
+// A course may teach the word "lesona" itself, and a label with nothing after it is just a word.
+fn Label.may_be_taught(self) -> Bool { @word == "lesona" or @rest.is_empty() }
+
+// A heading has no "=", and only decoration before its label, so "- Lesson 3" is none.
+fn heading_on(line: Str, label: Label) -> Line? {
+  if line.has('=') or not line.trim_start_chars(decoration).starts_with(label.word) { return none }
+  lesson = try numbered(unicode.trim(label.rest))
+  if label.is_unit { :unit(lesson) } else { :heading(lesson) }
 }
-
-fn has_words(text: Str) -> Bool { not words_of(pieces_of(text)).is_empty() }
-
-// A heading may be hidden after a soft break.
-pub fn has_soft_break(line: Str) -> Bool { unicode.trim(line).char_list().any(is_soft_break) }
 
 // Reads "3: Family". None of "3a", "3.1" and "3–4" will do, since each would be merged with
 // Lesson 3.
@@ -84,6 +72,39 @@ fn numbered(text: Str) -> Lesson? {
 
   Lesson { number, title: title.trim_end_chars(decoration) }
 }
+
+// Whether a line that isn't written as a heading may still have been meant as one. An "=" says that
+// a line is an entry, so it takes more to doubt one that has it.
+fn may_be_heading(item: Str, label: Label?) -> Bool {
+  if names_on(item) is not none { return false }
+
+  if item.has('=') {
+    (label is some(it) and it.begins_a_title()) or labels_an_entry(item)
+  } else {
+    (label is some(it) and not it.may_be_taught())
+      or has_heading_mark(item)
+      or split_meanings(item).any(((samoan, _)) => suggests_a_heading(samoan))
+  }
+}
+
+// "Lesson Two = Food" has a title, but "Lesona = lesson" hasn't.
+fn Label.begins_a_title(self) -> Bool { not @may_be_taught() and has_words(split_meaning(@rest).0) }
+
+// In "Phrases: fale maʻi = hospital", the "=" doesn't make a word of "Phrases". It does in
+// "DVD (n.) = disc", and in the lines that line_teaching writes with a "|".
+fn labels_an_entry(item: Str) -> Bool {
+  (start, _) = unicode.split_prefix_where(item, c => c is not '=' | '(' | '|')
+  (label, entry) = split_meaning(start)
+  has_words(entry) and suggests_a_heading(label)
+}
+
+// Whether a line begins as in "# Food" or "2. Food".
+fn has_heading_mark(item: Str) -> Bool { item.starts_with("#") or is_numbered(item) }
+
+fn has_words(text: Str) -> Bool { not words_of(pieces_of(text)).is_empty() }
+
+// A heading may be hidden after a soft break.
+pub fn has_soft_break(line: Str) -> Bool { unicode.trim(line).char_list().any(is_soft_break) }
 
 // Where weeks or the like head the lessons, a heading such as "Lesson 3" would put an end to that.
 pub fn heading_word(lines: [Str], kinds: [Line]) -> Text {
