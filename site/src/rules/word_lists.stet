@@ -8,7 +8,7 @@
 // The work is done in word_lists/. lines.stet says what sort each line is, and entries.stet what it
 // teaches. lessons.stet gives the lines to lessons, and gathering.stet makes a course of those.
 import ./course { Course, Entry }
-import ./word_lists/gathering { gather, is_in_order, is_namesake, teaches }
+import ./word_lists/gathering { Gathered, gather, is_in_order, is_namesake, teaches }
 import ./word_lists/lessons { are_left_out, heads, is_left_out, is_listed, read_lines }
 import ./word_lists/lines { heading_word, kinds_of }
 import ./word_lists/problems { Problem }
@@ -16,7 +16,7 @@ import ./word_lists/problems { Problem }
 pub data WordLists {
   course: Course,
   problems: List<Problem>,
-  // These are the numbers of the lines that have any problem but a spelling that's listed twice.
+  // These are the numbers of the lines that couldn't be read. Each has one of the problems above.
   left_out: List<Int>,
   // This is the one to suggest for a new heading.
   heading_word: Text,
@@ -67,18 +67,17 @@ pub fn read_word_lists(text: Str) -> WordLists {
   claim result.left_out.is_empty() == not leaves_out_a_line(text)
 
   lines = text.lines()
-  var problems = List<Problem>()
   kinds = kinds_of(lines)
-  (lessons, listed) = read_lines(lines, kinds, edit problems)
-  left_out = problems.map(problem => problem.line)
+  contents = read_lines(lines, kinds)
+  left_out = contents.left_out.map(problem => problem.line)
   prove if left_out.size > 0 {
     left_out.has(left_out[0]) and is_left_out(lines, kinds, left_out[0] - 1)
   }
 
-  course = gather(lessons, listed, edit problems)
+  Gathered { course, clashes } = take gather(contents.lessons, contents.listings)
   WordLists {
     course,
-    problems: problems.sorted_by(problem => problem.line),
+    problems: (contents.left_out + clashes).sorted_by(problem => problem.line),
     left_out,
     heading_word: heading_word(lines, kinds),
   }

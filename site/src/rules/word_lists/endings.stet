@@ -1,6 +1,6 @@
 // Samoan words have no digits, and end in a vowel. The two checks of that below differ over a
-// numeral such as "½" or "２", which has neither a plain digit nor a last letter. It doesn't suggest
-// a heading, but nor is it fit for a set phrase.
+// numeral such as "½" or "２", which has neither a plain digit nor a last letter. It doesn't
+// suggest a heading, but nor is it fit for a set phrase.
 import unicode
 import ../pieces { pieces_of, words_of }
 

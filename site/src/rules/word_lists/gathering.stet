@@ -1,6 +1,6 @@
 // Gathers the listed entries into a course, where one that's listed twice counts once.
 import ../course { Course, Entry, Lesson }
-import ./lessons { lists }
+import ./lessons { Listing, lists }
 import ./problems { Problem, Trouble }
 
 // Whether the course has an entry like this one, and has none that's later. A name with its
@@ -31,24 +31,31 @@ pub spec fn is_namesake(namesake: Entry, name: Entry, word: Entry) -> Bool {
     and namesake == Entry { ..name, lesson: min(name.lesson, word.lesson) }
 }
 
-pub fn gather(lessons: [Lesson], listed: [(Int, Entry)], edit problems: List<Problem>) -> Course {
-  claim is_permutation(result.lessons, lessons) and is_in_order(result.lessons)
-  claim every spelling, word in result.words {
-    word.spellings == [spelling] and lists(listed, word)
+// `clashes` warns of each listing whose spellings are listed elsewhere too.
+pub data Gathered { course: Course, clashes: List<Problem> }
+
+pub fn gather(lessons: [Lesson], listings: [Listing]) -> Gathered {
+  claim is_permutation(result.course.lessons, lessons) and is_in_order(result.course.lessons)
+  claim every spelling, word in result.course.words {
+    word.spellings == [spelling] and lists(listings, word)
   }
 
-  claim every phrase in result.phrases { phrase.spellings.size > 1 and lists(listed, phrase) }
-  claim every _, namesake in result.namesakes {
-    any name in listed {
-      any word in listed { is_namesake(namesake, name.1, word.1) }
+  claim every phrase in result.course.phrases {
+    phrase.spellings.size > 1 and lists(listings, phrase)
+  }
+
+  claim every _, namesake in result.course.namesakes {
+    any name in listings {
+      any word in listings { is_namesake(namesake, name.entry, word.entry) }
     }
   }
 
-  claim every it in listed {
-    if it.1.spellings.size > 0 { teaches(result, it.1) }
+  claim every it in listings {
+    if it.entry.spellings.size > 0 { teaches(result.course, it.entry) }
   }
 
-  firsts = earliest_entries(listed, edit problems)
+  var clashes = List<Problem>()
+  firsts = earliest_entries(listings, edit clashes)
   var words = Map<Text, Entry>(), phrases = List<Entry>()
   var namesakes = Map<List<Text>, Entry>()
   for _, entry in firsts {
@@ -82,7 +89,8 @@ pub fn gather(lessons: [Lesson], listed: [(Int, Entry)], edit problems: List<Pro
     }
   }
 
-  Course { lessons: lessons.sorted_by(lesson => lesson.number), words, phrases, namesakes }
+  course = Course { lessons: lessons.sorted_by(lesson => lesson.number), words, phrases, namesakes }
+  Gathered { course, clashes }
 }
 
 // The first entry with each list of spellings, among the names if the Bool is true, and otherwise
@@ -100,27 +108,33 @@ pub spec fn is_in_order(lessons: [Lesson]) -> Bool {
 }
 
 // An entry that's listed twice belongs to the earlier lesson, wherever that is in the text.
-fn earliest_entries(listed: [(Int, Entry)], edit problems: List<Problem>) -> Firsts {
+fn earliest_entries(listings: [Listing], edit clashes: List<Problem>) -> Firsts {
   claim every key, first in result {
-    key == (first.spellings, first.is_name()) and lists(listed, first)
+    key == (first.spellings, first.is_name()) and lists(listings, first)
   }
 
-  claim every it in listed {
-    result.get((it.1.spellings, it.1.is_name())) is some(first) and first.lesson <= it.1.lesson
+  claim every it in listings {
+    result.get((it.entry.spellings, it.entry.is_name())) is some(first)
+      and first.lesson <= it.entry.lesson
   }
 
-  by_lesson = listed.sorted_by(((_, entry)) => entry.lesson)
+  by_lesson = listings.sorted_by(it => it.entry.lesson)
   var firsts: Firsts = Map()
-  for done, (line, entry) in by_lesson {
+  for done, listing in by_lesson {
     invariant every key, first in firsts {
       key == (first.spellings, first.is_name()) and lists(by_lesson[..done], first)
     }
 
     invariant every it in by_lesson[..done] {
-      firsts.get((it.1.spellings, it.1.is_name())) is some(first) and first.lesson <= it.1.lesson
+      firsts.get((it.entry.spellings, it.entry.is_name())) is some(first)
+        and first.lesson <= it.entry.lesson
     }
 
-    if clash_with(firsts, entry) is some(trouble) { problems.push(Problem { line, trouble }) }
+    entry = listing.entry
+    if clash_with(firsts, entry) is some(trouble) {
+      clashes.push(Problem { line: listing.line, trouble })
+    }
+
     _ = firsts.get_or_insert((entry.spellings, entry.is_name()), entry)
   }
 

@@ -4,6 +4,16 @@ import ./entries { entries_on, odd_phrase_on }
 import ./lines { Line, has_soft_break }
 import ./problems { Problem }
 
+// An entry, and the number of the line that it's on.
+pub data Listing { line: Int, entry: Entry }
+
+// `left_out` has the reason for each line that gives neither a lesson nor a listing.
+pub data Contents { lessons: List<Lesson>, listings: List<Listing>, left_out: List<Problem> }
+
+pub spec fn lists(listings: [Listing], entry: Entry) -> Bool {
+  any it in listings { it.entry == entry }
+}
+
 pub spec fn is_listed(lines: [Str], kinds: [Line], entry: Entry) -> Bool {
   any at in 0..kinds.size { is_on_line(lines, kinds, at, entry) }
 }
@@ -33,35 +43,29 @@ pub spec fn are_left_out(lines: [Str], kinds: [Line], end: Int, numbers: [Int]) 
     and every at in 1..numbers.size { numbers[at - 1] < numbers[at] }
 }
 
-pub spec fn lists(listed: [(Int, Entry)], entry: Entry) -> Bool {
-  any it in listed { it.1 == entry }
-}
+pub fn read_lines(lines: [Str], kinds: [Line]) -> Contents {
+  require lines.size == kinds.size
+  claim are_left_out(lines, kinds, lines.size, result.left_out.map(problem => problem.line))
+  claim every entry: Entry {
+    lists(result.listings, entry) == is_listed(lines, kinds, entry)
+  }
 
-// Returns the lessons, and each entry with the number of its line.
-pub fn read_lines(
-  lines: [Str],
-  kinds: [Line],
-  edit problems: List<Problem>,
-) -> (List<Lesson>, List<(Int, Entry)>) {
-  require lines.size == kinds.size and problems.is_empty()
-  claim are_left_out(lines, kinds, lines.size, problems.map(problem => problem.line))
-  claim every entry: Entry { lists(result.1, entry) == is_listed(lines, kinds, entry) }
   claim every number: Int {
-    (any lesson in result.0 { lesson.number == number })
+    (any lesson in result.lessons { lesson.number == number })
       == any kind in kinds { heads(kind, number) }
   }
 
   owners = lessons_by_line(kinds)
-  var lessons = List<Lesson>(), listed = List<(Int, Entry)>()
+  var lessons = List<Lesson>(), listings = List<Listing>(), left_out = List<Problem>()
   for index, kind in kinds {
     invariant every entry: Entry {
-      lists(listed, entry) == any at in 0..index { is_on_line(lines, kinds, at, entry) }
+      lists(listings, entry) == any at in 0..index { is_on_line(lines, kinds, at, entry) }
     }
 
-    invariant are_left_out(lines, kinds, index, problems.map(problem => problem.line))
+    invariant are_left_out(lines, kinds, index, left_out.map(problem => problem.line))
 
     line = index + 1
-    spec before = problems.map(problem => problem.line)
+    spec before = left_out.map(problem => problem.line)
     prove if kind is :heading(lesson) and owners[index] is some(owner) {
       is_in_lesson(kinds, index, owner) and owner == lesson.number
     }
@@ -71,40 +75,40 @@ pub fn read_lines(
       (:heading(lesson), some(_)) => lessons.push(lesson)
       (:heading(lesson), none) => {
         first = owners.find(lesson.number) else panic("an earlier heading has this number")
-        problems.push(Problem { line, trouble: :repeated_number(first + 1) })
+        left_out.push(Problem { line, trouble: :repeated_number(first + 1) })
       }
       (:unclear, _) if has_soft_break(lines[index]) =>
-        problems.push(Problem { line, trouble: :soft_break })
-      (:unclear, _) => problems.push(Problem { line, trouble: :unclear_heading })
+        left_out.push(Problem { line, trouble: :soft_break })
+      (:unclear, _) => left_out.push(Problem { line, trouble: :unclear_heading })
       (:entries, _) if lines[index].count("=") > 1 =>
-        problems.push(Problem { line, trouble: :several_meanings })
-      (:entries, none) => problems.push(Problem { line, trouble: :no_lesson })
+        left_out.push(Problem { line, trouble: :several_meanings })
+      (:entries, none) => left_out.push(Problem { line, trouble: :no_lesson })
       (:entries, some(lesson)) => {
         entries = entries_on(lines[index], lesson)
         if odd_phrase_on(lines[index], entries) is some(written) {
-          problems.push(Problem { line, trouble: :odd_phrase(written) })
+          left_out.push(Problem { line, trouble: :odd_phrase(written) })
         } else if entries.is_empty() {
-          problems.push(Problem { line, trouble: :no_word })
+          left_out.push(Problem { line, trouble: :no_word })
         } else {
-          add_entries(edit listed, line, entries)
+          add_entries(edit listings, line, entries)
           prove is_on_line(lines, kinds, index, entries[0])
         }
       }
     }
 
-    prove problems.map(problem => problem.line)
+    prove left_out.map(problem => problem.line)
       == if is_left_out(lines, kinds, index) { before + [line] } else { before }
   }
 
-  (lessons, listed)
+  Contents { lessons, listings, left_out }
 }
 
-fn add_entries(edit listed: List<(Int, Entry)>, line: Int, entries: [Entry]) {
+fn add_entries(edit listings: List<Listing>, line: Int, entries: [Entry]) {
   claim every entry: Entry {
-    lists(listed, entry) == (lists(old listed, entry) or entries.has(entry))
+    lists(listings, entry) == (lists(old listings, entry) or entries.has(entry))
   }
 
-  for entry in entries { listed.push((line, entry)) }
+  for entry in entries { listings.push(Listing { line, entry }) }
 }
 
 // A lesson runs from the first heading with its number to the next line that may be a heading.
