@@ -4,6 +4,7 @@ import json { Json }
 import ./board { card_for }
 import ./confirmations { are_carried_over, carried_over, spellings_in }
 import ./moves { Move }
+import ./repeats { has_text, is_here, is_here_or_in, without_repeats }
 import ./submissions { Submission }
 import ./word_lists { leaves_out_a_line, read_word_lists }
 
@@ -118,19 +119,21 @@ pub fn Desk.apply(edit self, change: Change) {
   }
 
   claim if change is :add(pasted) {
-    every it in pasted { @has_text(it.samoan, it.english) }
+    every it in pasted { is_here(self, it.samoan, it.english) }
   }
 
   // A line stays here until its sentence is deleted, and pasting what's here adds nothing.
   claim every id, before in old @sentences {
     if @sentences.get(id) is some(after) {
       every line: Submission {
-        if before.has_text(line.samoan, line.english) { after.has_text(line.samoan, line.english) }
+        if has_text(before, line.samoan, line.english) {
+          has_text(after, line.samoan, line.english)
+        }
       }
     }
   }
 
-  claim if change is :add(pasted) and pasted.all(it => (old self).has_text(it.samoan, it.english)) {
+  claim if change is :add(pasted) and pasted.all(it => is_here(old self, it.samoan, it.english)) {
     identical(self, old self)
   }
 
@@ -390,10 +393,10 @@ fn Desk.add(edit self, pasted: [Submission]) {
     (old @sentences).has(id) or any submission in pasted { sentence == fresh(submission) }
   }
 
-  claim every it in pasted { @has_text(it.samoan, it.english) }
+  claim every it in pasted { is_here(self, it.samoan, it.english) }
   claim every lesson: Int { @places_taken(lesson) == (old self).places_taken(lesson) }
 
-  unseen = @unseen(pasted)
+  unseen = without_repeats(self, pasted)
   for done, submission in unseen {
     invariant every it in pasted { is_here_or_in(self, unseen[done..], it.samoan, it.english) }
 
@@ -402,65 +405,6 @@ fn Desk.add(edit self, pasted: [Submission]) {
     @next_id += 1
     prove @sentences.get(id) == fresh(submission)
   }
-}
-
-spec fn Desk.has_text(self, samoan: Text, english: Text) -> Bool {
-  any _, sentence in @sentences { sentence.has_text(samoan, english) }
-}
-
-spec fn Sentence.has_text(self, samoan: Text, english: Text) -> Bool {
-  (@english == english and (@original == samoan or @samoan == samoan)) or any version in @earlier {
-    version.1 == english and (@original == samoan or version.0 == samoan)
-  }
-}
-
-fn Sentence.add_texts(self, edit seen: Set<(Text, Text)>) {
-  claim every text: (Text, Text) {
-    seen.has(text) == ((old seen).has(text) or @has_text(text.0, text.1))
-  }
-
-  for (samoan, english) in @earlier + [(@samoan, @english)] {
-    seen.add((@original, english))
-    seen.add((samoan, english))
-  }
-}
-
-// Leaves out what's already here, letter for letter, so that a growing list can be pasted again.
-pub fn Desk.unseen(self, pasted: [Submission]) -> List<Submission> {
-  claim every submission in result { pasted.has(submission) }
-  claim every submission in result { not @has_text(submission.samoan, submission.english) }
-  claim every submission in pasted {
-    is_here_or_in(self, result, submission.samoan, submission.english)
-  }
-
-  var seen = Set<(Text, Text)>(), unseen = List<Submission>()
-  for _, sentence in @sentences {
-    invariant every text in seen { @has_text(text.0, text.1) }
-    invariant every id, it in @sentences { _rest.has(id) or is_seen(seen, it) }
-
-    sentence.add_texts(edit seen)
-  }
-
-  for submission in pasted {
-    invariant every text in seen { is_here_or_in(self, unseen, text.0, text.1) }
-    invariant every it in unseen { not @has_text(it.samoan, it.english) }
-    invariant every _, it in @sentences { is_seen(seen, it) }
-
-    if seen.add((submission.samoan, submission.english)) { unseen.push(submission) }
-  }
-
-  unseen
-}
-
-spec fn is_seen(seen: Set<(Text, Text)>, sentence: Sentence) -> Bool {
-  every text: (Text, Text) {
-    if sentence.has_text(text.0, text.1) { seen.has(text) }
-  }
-}
-
-spec fn is_here_or_in(desk: Desk, others: [Submission], samoan: Text, english: Text) -> Bool {
-  desk.has_text(samoan, english)
-    or any it in others { it.samoan == samoan and it.english == english }
 }
 
 fn Sentence.decide(edit self, decision: Decision) {

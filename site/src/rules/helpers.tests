@@ -48,6 +48,13 @@ pub fn desk_after(pasted: Str, changes: [Change]) -> Desk {
   desk
 }
 
+// These sentences, with no word lists.
+pub fn desk_with(pasted: Str) -> Desk {
+  var desk = Desk()
+  desk.apply(:add(read_paste(pasted, "").submissions))
+  desk
+}
+
 pub fn board_after(pasted: Str, changes: [Change]) -> Board {
   desk = desk_after(pasted, changes)
   Board(read_word_lists(desk.word_lists).course, desk)

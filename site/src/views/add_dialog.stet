@@ -1,5 +1,6 @@
 import widgets/dialog
 import ../review
+import ../rules/repeats { without_repeats }
 import ../rules/submissions { Submission, read_paste }
 import ../state
 import ./samoan_field { SamoanField }
@@ -13,7 +14,7 @@ var volunteer = ""
 
 pub view AddDialog() {
   live paste = read_paste(@pasted, @volunteer)
-  live unseen = state.desk.unseen(@paste.submissions)
+  live unseen = without_repeats(state.desk, @paste.submissions)
 
   fn add() {
     if not review.add(@unseen) { return }
