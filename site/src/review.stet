@@ -6,7 +6,7 @@ import ./rules/desk { Change }
 import ./rules/moves { Move }
 import ./rules/queue { Filter, Offer, searchable }
 import ./rules/submissions { Submission }
-import ./rules/swaps { Place }
+import ./rules/swap_gains { Place }
 import ./screens
 import ./state
 

@@ -7,7 +7,7 @@ import ./rules/coverage { Coverage }
 import ./rules/desk { Change, Desk }
 import ./rules/look_alikes { LookAlikes }
 import ./rules/queue { rank }
-import ./rules/swaps { places_to_swap }
+import ./rules/swap_gains { places_to_swap }
 import ./rules/word_lists { read_word_lists }
 import ./sample/sample { sample_desk }
 

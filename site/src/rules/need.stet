@@ -5,7 +5,7 @@ import ./copies { are_copies, copies_share_a_wording }
 import ./course { Course, Entry }
 import ./coverage { Coverage, comebacks_in, copies_in, examples_before, tally_is_true }
 import ./desk { Desk, is_swapped }
-import ./swaps { Place, is_open_to_swaps, is_place_in }
+import ./swap_gains { Place, is_open_to_swaps, is_place_in }
 import ./word_lists { leaves_out_a_line, read_word_lists }
 import ./placement { is_ready }
 

@@ -4,13 +4,20 @@ import ./course { Entry }
 import ./coverage { Coverage, Tally }
 import ./placement { is_ready }
 import ./spelling { bare_letters, spelling_of }
-import ./swap_finder { Swap, SwapFinder, is_best_swap }
-import ./swaps { Place, are_places_of }
+import ./swap_finder { OfferedSwap, SwapFinder, is_best_swap }
+import ./swap_gains { Place, are_places_of }
 
 // The queue has these groups, in this order.
 pub type Group = slipped | ready | swap | no_room | untaught
 
-pub data Offer { key id: Int, card: Card, group: Group, lesson: Int?, points: Int, swap: Swap? }
+pub data Offer {
+  key id: Int,
+  card: Card,
+  group: Group,
+  lesson: Int?,
+  points: Int,
+  swap: OfferedSwap?,
+}
 
 // The entries that a sentence would earn points for in a lesson, with the most valuable first.
 pub fn gains(coverage: Coverage, card: Card, lesson: Int) -> List<Tally> {

@@ -6,7 +6,7 @@ import ./desk { Desk }
 import ./moves { Move }
 import ./queue { rank }
 import ./submissions { read_paste }
-import ./swaps { places_to_swap }
+import ./swap_gains { places_to_swap }
 import ./word_lists { read_word_lists }
 
 table Word | listed: Str | typed: Str {

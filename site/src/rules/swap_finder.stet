@@ -3,13 +3,13 @@
 import ./board { Board, Card }
 import ./course { Entry }
 import ./coverage { Coverage }
-import ./swaps { Place, are_places_of, places_to_swap }
+import ./swap_gains { Place, are_places_of, places_to_swap }
 
 // `position` is that of the place that the swap would take.
-pub data Swap { lesson: Int, position: Size, gain: Int }
+pub data OfferedSwap { lesson: Int, position: Size, gain: Int }
 
 // Ties go to the earliest lesson, and then to the sentence that's listed last in its set.
-fn Swap.beats(self, other: Swap) -> Bool {
+fn OfferedSwap.beats(self, other: OfferedSwap) -> Bool {
   if @gain != other.gain { return @gain > other.gain }
   if @lesson != other.lesson { @lesson < other.lesson } else { @position > other.position }
 }
@@ -117,7 +117,7 @@ fn add_each(edit totals: List<Int>, amounts: Map<Int, Int>) {
   }
 }
 
-spec fn is_swap_at(swap: Swap, place: Place, coverage: Coverage, card: Card) -> Bool {
+spec fn is_swap_at(swap: OfferedSwap, place: Place, coverage: Coverage, card: Card) -> Bool {
   card.reading.allows(place.lesson)
     and swap.lesson == place.lesson
     and swap.position == place.position
@@ -125,7 +125,12 @@ spec fn is_swap_at(swap: Swap, place: Place, coverage: Coverage, card: Card) -> 
 }
 
 // Whether this is the best of a sentence's swaps in these places, or none if that gains nothing.
-pub spec fn is_best_swap(found: Swap?, places: [Place], coverage: Coverage, card: Card) -> Bool {
+pub spec fn is_best_swap(
+  found: OfferedSwap?,
+  places: [Place],
+  coverage: Coverage,
+  card: Card,
+) -> Bool {
   is_real = if found is some(swap) {
     swap.gain >= 1 and any place in places { is_swap_at(swap, place, coverage, card) }
   }
@@ -143,7 +148,7 @@ pub spec fn is_best_swap(found: Swap?, places: [Place], coverage: Coverage, card
 }
 
 // A sentence is offered its best swap if that gains anything, unless it's a copy of one in a set.
-pub fn SwapFinder.offer_for(self, coverage: Coverage, card: Card) -> Swap? {
+pub fn SwapFinder.offer_for(self, coverage: Coverage, card: Card) -> OfferedSwap? {
   proved require @is_for(coverage)
   claim if coverage.copies_of(card) > 0 { result is none }
   claim if coverage.copies_of(card) == 0 { is_best_swap(result, @places, coverage, card) }
@@ -152,7 +157,7 @@ pub fn SwapFinder.offer_for(self, coverage: Coverage, card: Card) -> Swap? {
   entries = card.reading.practiced()
   tallies = entries.map(entry => coverage.tally(entry))
   refunds = @refunds_for(entries)
-  var best: Swap? = none, scored_in: Int? = none, points = 0
+  var best: OfferedSwap? = none, scored_in: Int? = none, points = 0
   for index, place in @places {
     invariant if scored_in is some(lesson) { points == tallies.sum(tally => tally.points(lesson)) }
     invariant is_best_swap(best, @places[..index], coverage, card)
@@ -165,7 +170,7 @@ pub fn SwapFinder.offer_for(self, coverage: Coverage, card: Card) -> Swap? {
 
     gain = points - @losses[index] + refunds[index]
     prove gain == place.exact_gain(coverage, card)
-    swap = Swap { lesson: place.lesson, position: place.position, gain }
+    swap = OfferedSwap { lesson: place.lesson, position: place.position, gain }
     if gain >= 1 and not (best is some(other) and other.beats(swap)) { best = swap }
   }
 

@@ -2,7 +2,7 @@
 import icons { Icon }
 import ../review
 import ../rules/board { Card }
-import ../rules/swaps { Effect, Place }
+import ../rules/swap_gains { Effect, Place }
 import ../state
 import ./samoan { Samoan }
 
