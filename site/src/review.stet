@@ -7,6 +7,7 @@ import ./rules/moves { Move }
 import ./rules/queue { Filter, Offer, searchable }
 import ./rules/submissions { Submission }
 import ./rules/swap_gains { Place }
+import ./rules/swaps { Swap }
 import ./screens
 import ./state
 
@@ -151,7 +152,7 @@ pub fn swap() {
   if @is_held_up { return }
   id = @current?.id else return
   place = copy @swap_place else return
-  if not settle(id, :swap(id, place.card.id)) { return }
+  if not settle(id, :swap(Swap { incoming: id, outgoing: place.card.id })) { return }
   @picked_swap = none
   toasts.show(
     "Swapped into Lesson {place.lesson}. The other is back in the queue.",

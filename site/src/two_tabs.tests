@@ -5,6 +5,7 @@ import ./page_helpers { editor, go_to, open_with, queued, save_unheard }
 import ./rules/desk { Change, Desk }
 import ./rules/helpers { desk_after, small_course }
 import ./rules/moves { Move }
+import ./rules/swaps { Swap }
 
 with test_tabs
 
@@ -160,7 +161,10 @@ test "a swap isn't made if another tab has just pinned its sentence, or swapped 
   full: List<Change> = [:set_sentences_per_lesson(1), :decide(1, :accepted(3))]
   waiting = "Sami.\nLe sami.\nTama sami."
   tab = open_with(waiting, full)
-  others = desk_after(waiting, full + [each(Change.pin(1, true), Change.swap(3, 1))])
+  others = desk_after(
+    waiting,
+    full + [each(Change.pin(1, true), Change.swap(Swap { incoming: 3, outgoing: 1 }))],
+  )
   save_unheard(tab, others)
   tab.click("Swap into Lesson 3")
   expect tab.stored(:unsent, "desk") == json.encode(others)

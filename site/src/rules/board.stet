@@ -4,6 +4,7 @@ import ./course { Course }
 import ./desk { Desk, Sentence, Target }
 import ./pieces { Piece, Word, pieces_of, words_of }
 import ./placement { Reading, Use, is_ready, is_used, read_sentence }
+import ./word_lists { read_word_lists }
 
 // A sentence has slipped if it was accepted for a lesson that can no longer support it.
 pub type Standing = waiting | placed(lesson: Int) | slipped(lesson: Int) | returned(note: Text)
@@ -110,7 +111,19 @@ pub fn Board.new(course: Course, desk: Desk) -> Board {
   Board { course, cards, sentences_per_lesson: desk.sentences_per_lesson }
 }
 
-pub fn card_for(course: Course, everywhere: Map<Text, Text>, id: Int, sentence: Sentence) -> Card {
+// Whether this is the board that the page works out from a desk.
+pub spec fn is_board_of(desk: Desk, board: Board) -> Bool {
+  read_word_lists(desk.word_lists) returns _
+    and Board(read_word_lists(desk.word_lists).course, desk) returns _
+    and identical(board, Board(read_word_lists(desk.word_lists).course, desk))
+}
+
+// Reads one sentence, without the rest of the board.
+pub fn card_in(course: Course, desk: Desk, id: Int) -> Card? {
+  card_for(course, desk.confirmed, id, try desk.sentences.get(id))
+}
+
+fn card_for(course: Course, everywhere: Map<Text, Text>, id: Int, sentence: Sentence) -> Card {
   claim result.id == id and result.sentence == sentence
   claim is_sound(course, result) and stands_as_decided(course, result)
   claim is_read_from_text(course, everywhere, result)

@@ -1,11 +1,11 @@
 // All that the reviewer has pasted and decided. This is what's saved, and the rest is worked out
 // from it.
 import json { Json }
-import ./board { card_for }
 import ./confirmations { are_carried_over, carried_over, spellings_in }
-import ./moves { Move }
+import ./moves { Move, is_moved }
 import ./repeats { has_text, is_here, is_here_or_in, without_repeats }
 import ./submissions { Submission }
+import ./swaps { Swap, is_swapped }
 import ./word_lists { leaves_out_a_line, read_word_lists }
 
 pub type Decision is Json = waiting | accepted(lesson: Int) | returned(note: Text)
@@ -51,30 +51,12 @@ pub fn Desk.places_taken(self, lesson: Int) -> Int {
   @sentences.count((_, sentence) => sentence.decision == :accepted(lesson))
 }
 
-// Whether a waiting sentence may take the place of an unpinned one in a full lesson. The lesson has
-// to support them both.
-pub fn Desk.allows_swap(self, incoming: Int, outgoing: Int) -> Bool {
-  lists = read_word_lists(@word_lists)
-  coming = card_for(lists.course, @confirmed, incoming, @sentences.get(incoming) else return false)
-  going = card_for(lists.course, @confirmed, outgoing, @sentences.get(outgoing) else return false)
-  :placed(lesson) = going.standing else return false
-  lists.left_out.is_empty()
-    and coming.standing == :waiting
-    and coming.reading.allows(lesson)
-    and not going.sentence.is_pinned
-    and @places_taken(lesson) >= @sentences_per_lesson
-}
-
-pub fn Desk.allows_move(self, move: Move) -> Bool {
-  move.obstacle(read_word_lists(@word_lists), self) is none
-}
-
 // Each of these is something that the reviewer does. The page makes none of them by itself.
 pub type Change =
   | add(List<Submission>)
   | remove(id: Int)
   | decide(id: Int, decision: Decision)
-  | swap(incoming: Int, outgoing: Int)
+  | swap(Swap)
   | move(Move)
   | pin(id: Int, is_pinned: Bool)
   | correct(id: Int, samoan: Text, english: Text)
@@ -219,24 +201,17 @@ pub fn Desk.apply(edit self, change: Change) {
         :decide(_, :accepted(_)) if leaves_out_a_line(old @word_lists) => before.decision
         :decide(decided, decision) if decided == id => decision
         :correct(corrected, _, _) if corrected == id => Decision.waiting
-        :swap(incoming, outgoing) if (old self).allows_swap(incoming, outgoing) => if id
-            == incoming {
-          (old @sentences)[outgoing].decision
-        } else if id == outgoing {
-          Decision.waiting
-        } else {
-          before.decision
-        }
-        :move(move) if (old self).allows_move(move) => decision_after(old self, move, id)
+        :swap(swap) if swap.is_allowed(old self) => swap.decision_after(old self, id)
+        :move(move) if move.is_allowed(old self) => move.decision_after(old self, id)
         else => before.decision
       }
     }
   }
 
   // A swap happens whole or not at all, and changes nothing but its two sentences' decisions.
-  claim if change is :swap(incoming, outgoing) {
-    if (old self).allows_swap(incoming, outgoing) {
-      is_swapped(old self, self, incoming, outgoing)
+  claim if change is :swap(swap) {
+    if swap.is_allowed(old self) {
+      is_swapped(old self, self, swap)
     } else {
       identical(self, old self)
     }
@@ -244,7 +219,7 @@ pub fn Desk.apply(edit self, change: Change) {
 
   // So does a move.
   claim if change is :move(move) {
-    if (old self).allows_move(move) {
+    if move.is_allowed(old self) {
       is_moved(old self, self, move)
     } else {
       identical(self, old self)
@@ -252,13 +227,13 @@ pub fn Desk.apply(edit self, change: Change) {
   }
 
   // Neither shifts a pinned sentence, and a swap never changes how many places are taken.
-  claim if change is :swap(_, _) | :move(_) {
+  claim if change is :swap(_) | :move(_) {
     every id, before in old @sentences {
       if before.is_pinned { @sentences.get(id) == before }
     }
   }
 
-  claim if change is :swap(_, _) {
+  claim if change is :swap(_) {
     every lesson: Int { @places_taken(lesson) == (old self).places_taken(lesson) }
   }
 
@@ -281,8 +256,8 @@ pub fn Desk.apply(edit self, change: Change) {
     :decide(id, decision) => if edit @sentences.get(id) is some(sentence) {
       sentence.decide(decision)
     }
-    :swap(incoming, outgoing) => if @allows_swap(incoming, outgoing) { @swap(incoming, outgoing) }
-    :move(move) => if @allows_move(move) { @move(move) }
+    :swap(swap) => if swap.is_allowed(self) { @swap(swap) }
+    :move(move) => if move.is_allowed(self) { @move(move) }
     :pin(id, is_pinned) => if edit @sentences.get(id) is some(sentence) {
       sentence.is_pinned = is_pinned and sentence.decision is :accepted(_)
     }
@@ -299,57 +274,26 @@ pub fn Desk.apply(edit self, change: Change) {
   }
 }
 
-pub spec fn is_swapped(before: Desk, after: Desk, incoming: Int, outgoing: Int) -> Bool {
+// Whether nothing differs but where the sentences stand, as after a swap or a move.
+pub spec fn differ_only_in_decisions(before: Desk, after: Desk) -> Bool {
   identical(after, Desk { ..before, sentences: after.sentences })
     and after.sentences.size == before.sentences.size
-    and before.sentences.get(outgoing) is some(going)
     and every at in 0..before.sentences.size {
-      id = before.sentences.key_at(at)
-      sentence = before.sentences.value_at(at)
-      decision = if id == incoming {
-        going.decision
-      } else if id == outgoing {
-        Decision.waiting
-      } else {
-        sentence.decision
-      }
-
-      after.sentences.key_at(at) == id
-        and identical(after.sentences.value_at(at), Sentence { ..sentence, decision })
+      sentence = after.sentences.value_at(at)
+      after.sentences.key_at(at) == before.sentences.key_at(at) and identical(sentence, Sentence {
+        ..before.sentences.value_at(at),
+        decision: sentence.decision,
+      })
     }
 }
 
-fn Desk.swap(edit self, incoming: Int, outgoing: Int) {
-  proved require @allows_swap(incoming, outgoing)
+fn Desk.swap(edit self, swap: Swap) {
+  proved require swap.is_allowed(self)
+  claim is_swapped(old self, self, swap)
   claim every lesson: Int { @places_taken(lesson) == (old self).places_taken(lesson) }
 
-  @sentences[incoming].decision = @sentences[outgoing].decision
-  @sentences[outgoing].decision = :waiting
-}
-
-spec fn decision_after(before: Desk, move: Move, id: Int) -> Decision {
-  if id == move.id {
-    :accepted(move.lesson)
-  } else if move.partner == id {
-    before.sentences[move.id].decision
-  } else {
-    before.sentences[id].decision
-  }
-}
-
-pub spec fn is_moved(before: Desk, after: Desk, move: Move) -> Bool {
-  identical(after, Desk { ..before, sentences: after.sentences })
-    and after.sentences.size == before.sentences.size
-    and before.sentences.has(move.id)
-    and every at in 0..before.sentences.size {
-      id = before.sentences.key_at(at)
-      sentence = Sentence {
-        ..before.sentences.value_at(at),
-        decision: decision_after(before, move, id),
-      }
-
-      after.sentences.key_at(at) == id and identical(after.sentences.value_at(at), sentence)
-    }
+  @sentences[swap.incoming].decision = @sentences[swap.outgoing].decision
+  @sentences[swap.outgoing].decision = :waiting
 }
 
 fn Desk.move(edit self, move: Move) {

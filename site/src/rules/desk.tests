@@ -1,5 +1,4 @@
 import ./helpers { desk_after, desk_with, small_course }
-import ./submissions { read_paste }
 
 test "a confirmation doesn't pass to another word when the sentence is corrected" {
   var desk = desk_with("le tama ma le tama")
@@ -66,42 +65,4 @@ test "a course that was saved before there were pins opens with none" {
     """
   expect json.decode<Desk>(backup).sentences.values()
     == [Sentence { original: "Le fale.", samoan: "Le fale.", decision: :accepted(1) }]
-}
-
-// Lesson 2 is full with "Le fāle.", which is confirmed and corrected, and "Le tama." is waiting.
-fn desk_for_swaps(changes: [Change]) -> Desk {
-  setting_up: List<Change> = [
-    :set_sentences_per_lesson(1),
-    :correct(1, "Le fāle.", "The house."),
-    :confirm_here(1, 1, "fale"),
-    :decide(1, :accepted(2)),
-  ]
-  desk_after("Le fālē.\nLe tama.", setting_up + changes)
-}
-
-test "the sentence that's swapped out is waiting again, with its corrections and spellings" {
-  before = desk_for_swaps([])
-  expect desk_for_swaps([:swap(2, 1)]).sentences.values() == [
-    Sentence { ..before.sentences[1], decision: :waiting },
-    Sentence { ..before.sentences[2], decision: :accepted(2) },
-  ]
-  expect desk_for_swaps([:swap(2, 1), :swap(1, 2)]) == before
-}
-
-test "a swap that's barred changes nothing" {
-  bar = each(
-    Change.pin(1, true),
-    Change.set_sentences_per_lesson(2),
-    Change.set_word_lists("{small_course}\nFood"),
-    Change.set_word_lists("Lesson 1\nle, tama, fale"),
-    Change.confirm_here(1, 1, none),
-    Change.correct(2, "Le fale maʻi.", ""),
-    Change.correct(2, "Le pusi.", ""),
-    Change.decide(2, :accepted(1)),
-    Change.decide(2, :returned("")),
-    Change.decide(1, :waiting),
-    Change.remove(1),
-    Change.remove(2),
-  )
-  expect desk_for_swaps([bar, :swap(2, 1)]) == desk_for_swaps([bar])
 }

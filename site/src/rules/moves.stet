@@ -1,12 +1,16 @@
-// Says whether a sentence in a lesson set can move to another lesson, and if it can't, why.
-import ./board { Board, Card, card_for }
-import ./desk { Desk, is_moved }
-import ./need { is_board_of }
+// Says whether a sentence in a lesson set can move to another lesson, and what that does.
+// swaps.stet is laid out in the same way, but only a move has to say why it's refused.
+import ./board { Board, Card, card_in, is_board_of }
+import ./desk { Decision, Desk, differ_only_in_decisions }
 import ./placement { is_ready }
-import ./word_lists { WordLists, leaves_out_a_line }
+import ./word_lists { WordLists, leaves_out_a_line, read_word_lists }
 
 // In a trade, `partner` is the sentence of that lesson that goes the other way.
 pub data Move { id: Int, lesson: Int, partner: Int? = none }
+
+pub fn Move.is_allowed(self, desk: Desk) -> Bool {
+  @obstacle(read_word_lists(desk.word_lists), desk) is none
+}
 
 pub type Obstacle =
   | line_left_out
@@ -32,7 +36,7 @@ pub fn obstacle_to_leaving(lists: WordLists, card: Card) -> Obstacle? {
 
 // `lists` are the desk's own, which the page has read already.
 pub fn Move.obstacle(self, lists: WordLists, desk: Desk) -> Obstacle? {
-  card = card_in(lists, desk, @id) else return :not_in_a_set
+  card = card_in(lists.course, desk, @id) else return :not_in_a_set
   if obstacle_to_leaving(lists, card) is some(obstacle) { return obstacle }
   :placed(from) = card.standing else return :not_in_a_set
   if @lesson == from or not lists.course.has_lesson(@lesson) { return :not_another_lesson }
@@ -41,15 +45,30 @@ pub fn Move.obstacle(self, lists: WordLists, desk: Desk) -> Obstacle? {
   has_room = desk.places_taken(@lesson) < desk.sentences_per_lesson
   partner_id = @partner else return if has_room { none } else { :full }
   if has_room { return :has_room }
-  partner = card_in(lists, desk, partner_id) else return :partner_not_there
+  partner = card_in(lists.course, desk, partner_id) else return :partner_not_there
   if partner.standing != :placed(@lesson) { return :partner_not_there }
   if not partner.reading.allows(from) { return :partner_too_early }
   if partner.sentence.is_pinned { return :partner_pinned }
   none
 }
 
-fn card_in(lists: WordLists, desk: Desk, id: Int) -> Card? {
-  card_for(lists.course, desk.confirmed, id, try desk.sentences.get(id))
+pub spec fn Move.decision_after(self, before: Desk, id: Int) -> Decision {
+  if id == @id {
+    :accepted(@lesson)
+  } else if @partner == id {
+    before.sentences[@id].decision
+  } else {
+    before.sentences[id].decision
+  }
+}
+
+pub spec fn is_moved(before: Desk, after: Desk, move: Move) -> Bool {
+  differ_only_in_decisions(before, after)
+    and before.sentences.has(move.id)
+    and every at in 0..before.sentences.size {
+      after.sentences.value_at(at).decision
+        == move.decision_after(before, before.sentences.key_at(at))
+    }
 }
 
 // Whether a sentence may leave its set for this lesson, if there's a place for it.
@@ -75,8 +94,8 @@ pub proof fn moves_are_allowed_as_shown(
   spec partner = board.cards[other]
   spec can_go = not leaves_out_a_line(desk.word_lists) and may_go(board, card, lesson)
   spec is_full = board.places_taken(lesson) >= board.sentences_per_lesson
-  claim desk.allows_move(Move { id: card.id, lesson }) == (can_go and not is_full)
-  claim desk.allows_move(Move { id: card.id, lesson, partner: partner.id })
+  claim Move { id: card.id, lesson }.is_allowed(desk) == (can_go and not is_full)
+  claim Move { id: card.id, lesson, partner: partner.id }.is_allowed(desk)
     == (can_go
       and is_full
       and partner.standing == :placed(lesson)
@@ -93,7 +112,7 @@ pub proof fn a_move_keeps_the_sets_sentences(
   move: Move,
 ) {
   require is_board_of(desk, board) and is_board_of(moved, after)
-  require desk.allows_move(move) and is_moved(desk, moved, move)
+  require move.is_allowed(desk) and is_moved(desk, moved, move)
 
   claim after.cards.size == board.cards.size
   claim every at, card in board.cards {

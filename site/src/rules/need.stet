@@ -1,13 +1,12 @@
 // Says what a course's need is, and proves that a swap lowers it by exactly its gain. The page
 // never works out the need itself, but only how it would change.
-import ./board { Board, Card }
+import ./board { Board, Card, is_board_of }
 import ./copies { are_copies, copies_share_a_wording }
 import ./course { Course, Entry }
 import ./coverage { Coverage, comebacks_in, copies_in, examples_before, tally_is_true }
-import ./desk { Desk, is_swapped }
-import ./swap_gains { Place, is_open_to_swaps, is_place_in }
-import ./word_lists { leaves_out_a_line, read_word_lists }
-import ./placement { is_ready }
+import ./desk { Desk }
+import ./swap_gains { Place, is_place_in }
+import ./swaps { Swap, is_swapped, swaps_are_allowed_as_shown }
 
 // This is 1 for one example that's lacking, 1+2 for two, and so on.
 spec fn need_for(lacking: Int) -> Int {
@@ -233,32 +232,11 @@ proof fn total_falls_by_the_gain(
   worth_is_over_all_entries(board, coverage, place, place.card, entries)
 }
 
-pub spec fn is_board_of(desk: Desk, board: Board) -> Bool {
-  read_word_lists(desk.word_lists) returns _
-    and Board(read_word_lists(desk.word_lists).course, desk) returns _
-    and identical(board, Board(read_word_lists(desk.word_lists).course, desk))
-}
-
-// Only a waiting sentence is swapped in, and whatever bars accepting it, but for room, bars that.
-pub proof fn swaps_are_allowed_as_shown(desk: Desk, board: Board, at: Int, position: Int) {
-  require is_board_of(desk, board)
-    and 0 <= at < board.cards.size
-    and 0 <= position < board.cards.size
-
-  spec incoming = board.cards[at]
-  spec outgoing = board.cards[position]
-  claim desk.allows_swap(incoming.id, outgoing.id)
-    == (not leaves_out_a_line(desk.word_lists)
-      and incoming.sentence.decision == :waiting
-      and is_open_to_swaps(board, outgoing)
-      and outgoing.standing is :placed(lesson)
-      and is_ready(board.course, incoming.words, lesson))
-}
-
 // The need is never below 0, and an offer gains at least 1, so following the offers comes to an
 // end.
 pub proof fn a_swap_lowers_the_need_by_its_gain(
   desk: Desk,
+  swap: Swap,
   swapped: Desk,
   board: Board,
   after: Board,
@@ -269,8 +247,8 @@ pub proof fn a_swap_lowers_the_need_by_its_gain(
 ) {
   require is_board_of(desk, board) and is_board_of(swapped, after) and 0 <= at < board.cards.size
   require coverage.counts(board) and is_place_in(board, coverage, place)
-  require desk.allows_swap(board.cards[at].id, place.card.id)
-  require is_swapped(desk, swapped, board.cards[at].id, place.card.id)
+  require swap == Swap { incoming: board.cards[at].id, outgoing: place.card.id }
+  require swap.is_allowed(desk) and is_swapped(desk, swapped, swap)
   require are_entries_of(board.course, entries)
 
   spec wanted = coverage.examples_per_word

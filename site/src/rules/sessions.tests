@@ -7,6 +7,7 @@ import ./moves { Move }
 import ./queue { rank }
 import ./submissions { read_paste }
 import ./swap_gains { places_to_swap }
+import ./swaps { Swap }
 import ./word_lists { read_word_lists }
 
 table Word | listed: Str | typed: Str {
@@ -179,7 +180,7 @@ fn accept(edit model: Model, edit desk: Desk, at: Int, lesson: Int) {
 
 fn swap(edit model: Model, edit desk: Desk, incoming: Int, outgoing: Int) {
   if model.swapped(incoming, outgoing) is some(after) { model = after }
-  desk.apply(:swap(incoming + 1, outgoing + 1))
+  desk.apply(:swap(Swap { incoming: incoming + 1, outgoing: outgoing + 1 }))
 }
 
 fn move(edit model: Model, edit desk: Desk, at: Int, lesson: Int, partner: Int?) {

@@ -3,17 +3,11 @@ import ./board { Board, Card }
 import ./copies { wording_of }
 import ./course { Entry }
 import ./coverage { Coverage, Tally, comeback_points }
+import ./swaps { is_open_to_swaps }
 
 // A place in a lesson set, and the sentence that has it now. `position` is that sentence's among
 // the board's cards, which is the order that a set lists them in.
 pub data Place { key position: Size, card: Card, lesson: Int, has_copy: Bool }
-
-// A swap can take the place of an unpinned sentence that's in the set of a full lesson.
-pub spec fn is_open_to_swaps(board: Board, card: Card) -> Bool {
-  card.standing is :placed(lesson)
-    and not card.sentence.is_pinned
-    and board.places_taken(lesson) >= board.sentences_per_lesson
-}
 
 pub spec fn is_place_in(board: Board, coverage: Coverage, place: Place) -> Bool {
   place.position < board.cards.size
