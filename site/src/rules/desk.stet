@@ -1,12 +1,13 @@
 // All that the reviewer has pasted and decided. This is what's saved, and the rest is worked out
 // from it.
 import json { Json }
-import ./confirmations { are_carried_over, carried_over, spellings_in }
+import ./confirmations { carried_over, spellings_in }
 import ./moves { Move, is_moved }
-import ./repeats { has_text, is_here, is_here_or_in, without_repeats }
+import ./promises
+import ./repeats { is_here, is_here_or_in, without_repeats }
 import ./submissions { Submission }
 import ./swaps { Swap, is_swapped }
-import ./word_lists { leaves_out_a_line, read_word_lists }
+import ./word_lists { read_word_lists }
 
 pub type Decision is Json = waiting | accepted(lesson: Int) | returned(note: Text)
 
@@ -67,185 +68,20 @@ pub type Change =
   | set_examples_per_word(Target)
 
 pub fn Desk.apply(edit self, change: Change) {
-  // Only her own correction changes a sentence's Samoan, and nothing changes the original.
-  claim every id, before in old @sentences {
-    if @sentences.get(id) is some(after) {
-      after.original == before.original
-        and (after.samoan == before.samoan
-          or (change is :correct(corrected, samoan, _)
-            and corrected == id
-            and after.samoan == samoan))
-    } else {
-      change == :remove(id)
-    }
-  }
+  claim promises.keeps_what_was_written(old self, self, change)
+  claim promises.adds_and_removes_as_asked(old self, self, change)
+  claim promises.remembers_pasted_lines(old self, self, change)
+  claim promises.sets_as_asked(old self, self, change)
+  claim promises.confirms_as_asked(old self, self, change)
+  claim promises.carries_confirmations_over(old self, self, change)
+  claim promises.decides_as_asked(old self, self, change)
+  claim promises.pins_as_asked(old self, self, change)
+  claim promises.swaps_and_moves_whole(old self, self, change)
 
-  // Nothing gives a sentence to another volunteer, and only her correction changes its English.
-  claim every id, before in old @sentences {
-    if @sentences.get(id) is some(after) {
-      after.volunteer == before.volunteer
-        and (after.english == before.english
-          or (change is :correct(corrected, _, _) and corrected == id))
-    }
-  }
-
-  // A new sentence is just as it was pasted, and has nothing decided or confirmed.
-  claim every id, sentence in @sentences {
-    (old @sentences).has(id)
-      or (change is :add(pasted) and any submission in pasted { sentence == fresh(submission) })
-  }
-
-  // Her correction is made, and what she pastes is added unless it's here already.
-  claim if change is :correct(id, samoan, english) and @sentences.get(id) is some(after) {
-    after.samoan == samoan and after.english == english
-  }
-
-  claim if change is :add(pasted) {
-    every it in pasted { is_here(self, it.samoan, it.english) }
-  }
-
-  // A line stays here until its sentence is deleted, and pasting what's here adds nothing.
-  claim every id, before in old @sentences {
-    if @sentences.get(id) is some(after) {
-      every line: Submission {
-        if has_text(before, line.samoan, line.english) {
-          has_text(after, line.samoan, line.english)
-        }
-      }
-    }
-  }
-
-  claim if change is :add(pasted) and pasted.all(it => is_here(old self, it.samoan, it.english)) {
-    identical(self, old self)
-  }
-
-  // Nothing is remembered of a sentence but how it has read.
-  claim every id, before in old @sentences {
-    if @sentences.get(id) is some(after) {
-      after.earlier == before.earlier
-        or after.earlier == before.earlier + [(before.samoan, before.english)]
-    }
-  }
-
-  claim if change is :remove(id) { not @sentences.has(id) }
-  claim @word_lists == if change is :set_word_lists(text) { text } else { old @word_lists }
-
-  // No two spellings are joined unless she says so.
-  claim every written, taught in @confirmed {
-    (old @confirmed).get(written) == taught or change == :confirm_everywhere(written, taught)
-  }
-
-  claim every id, before in old @sentences {
-    if @sentences.get(id) is some(after)
-        and not (change is :correct(corrected, _, _) and corrected == id) {
-      every position, taught in after.confirmed {
-        before.confirmed.get(position) == taught or change == :confirm_here(id, position, taught)
-      }
-    }
-  }
-
-  // When a sentence is corrected, each confirmation stays with its own word, and passes to no
-  // other.
-  claim if change is :correct(id, samoan, _)
-      and (old @sentences).get(id) is some(before)
-      and @sentences.get(id) is some(after) {
-    (was, now) = (spellings_in(before.samoan), spellings_in(samoan))
-    are_carried_over(was, before.confirmed, now, after.confirmed)
-  }
-
-  // A confirmation is recorded or withdrawn as she says. Only a correction moves or drops any
-  // other.
-  claim every written: Text {
-    @confirmed.get(written) == match change {
-      :confirm_everywhere(spelling, taught) if spelling == written => taught
-      else => (old @confirmed).get(written)
-    }
-  }
-
-  claim every id, before in old @sentences {
-    if @sentences.get(id) is some(after)
-        and not (change is :correct(corrected, _, _) and corrected == id) {
-      every position: Int {
-        after.confirmed.get(position) == match change {
-          :confirm_here(its_id, at, taught) if its_id == id and at == position => taught
-          else => before.confirmed.get(position)
-        }
-      }
-    }
-  }
-
-  claim @sentences_per_lesson
-    == if change is :set_sentences_per_lesson(count) { count } else { old @sentences_per_lesson }
-  claim @examples_per_word
-    == if change is :set_examples_per_word(count) { count } else { old @examples_per_word }
-
-  // A full lesson takes no more, whatever the change.
-  claim every lesson: Int {
-    @places_taken(lesson) <= max((old self).places_taken(lesson), @sentences_per_lesson)
-  }
-
-  // Nothing is accepted while a line of the word lists is left out, whatever the change.
-  claim if leaves_out_a_line(old @word_lists) {
-    every id, after in @sentences {
-      if after.decision is :accepted(_) { (old @sentences).get(id)?.decision == after.decision }
-    }
-  }
-
-  // Her decision is taken unless its lesson is full or a line is left out, and then stands until
-  // she changes it.
-  claim every id, before in old @sentences {
-    if @sentences.get(id) is some(after) {
-      after.decision == match change {
-        :decide(_, :accepted(lesson)) if (old self).places_taken(lesson) >= @sentences_per_lesson =>
-          before.decision
-        :decide(_, :accepted(_)) if leaves_out_a_line(old @word_lists) => before.decision
-        :decide(decided, decision) if decided == id => decision
-        :correct(corrected, _, _) if corrected == id => Decision.waiting
-        :swap(swap) if swap.is_allowed(old self) => swap.decision_after(old self, id)
-        :move(move) if move.is_allowed(old self) => move.decision_after(old self, id)
-        else => before.decision
-      }
-    }
-  }
-
-  // A swap happens whole or not at all, and changes nothing but its two sentences' decisions.
-  claim if change is :swap(swap) {
-    if swap.is_allowed(old self) {
-      is_swapped(old self, self, swap)
-    } else {
-      identical(self, old self)
-    }
-  }
-
-  // So does a move.
-  claim if change is :move(move) {
-    if move.is_allowed(old self) {
-      is_moved(old self, self, move)
-    } else {
-      identical(self, old self)
-    }
-  }
-
-  // Neither shifts a pinned sentence, and a swap never changes how many places are taken.
-  claim if change is :swap(_) | :move(_) {
-    every id, before in old @sentences {
-      if before.is_pinned { @sentences.get(id) == before }
-    }
-  }
-
-  claim if change is :swap(_) {
-    every lesson: Int { @places_taken(lesson) == (old self).places_taken(lesson) }
-  }
-
-  // Only she pins or unpins an accepted sentence, and its pin lasts as long as that acceptance.
-  claim every id, before in old @sentences {
-    if @sentences.get(id) is some(after) {
-      after.is_pinned == match change {
-        :pin(pinned, is_pinned) if pinned == id => is_pinned and before.decision is :accepted(_)
-        else => before.is_pinned and after.decision == before.decision
-      }
-    }
-  }
+  // These overlap the rules above on purpose. Each rules out a harm, in case a rule is wrong.
+  claim promises.overfills_no_lesson(old self, self, change)
+  claim promises.accepts_nothing_past_a_left_out_line(old self, self)
+  claim promises.shifts_no_pinned_sentence(old self, self, change)
 
   match change {
     :add(pasted) => @add(pasted)
@@ -274,16 +110,14 @@ pub fn Desk.apply(edit self, change: Change) {
   }
 }
 
-// Whether nothing differs but where the sentences stand, as after a swap or a move.
-pub spec fn differ_only_in_decisions(before: Desk, after: Desk) -> Bool {
+// Whether each sentence has the decision that's given for its id, and nothing else has changed.
+pub spec fn is_redecided(before: Desk, after: Desk, decision_of: fn(Int) -> Decision) -> Bool {
   identical(after, Desk { ..before, sentences: after.sentences })
     and after.sentences.size == before.sentences.size
     and every at in 0..before.sentences.size {
-      sentence = after.sentences.value_at(at)
-      after.sentences.key_at(at) == before.sentences.key_at(at) and identical(sentence, Sentence {
-        ..before.sentences.value_at(at),
-        decision: sentence.decision,
-      })
+      id = before.sentences.key_at(at)
+      sentence = Sentence { ..before.sentences.value_at(at), decision: decision_of(id) }
+      after.sentences.key_at(at) == id and identical(after.sentences.value_at(at), sentence)
     }
 }
 
@@ -317,7 +151,7 @@ fn set_or_remove<K: Key + Copy + Owned>(edit confirmed: Map<K, Text>, key: K, ta
   if taught is some(spelling) { confirmed[key] = spelling } else { confirmed.swap_remove(key) }
 }
 
-fn fresh(submission: Submission) -> Sentence {
+pub fn fresh(submission: Submission) -> Sentence {
   claim result.samoan == submission.samoan and result.original == submission.samoan
   claim result.english == submission.english and result.volunteer == submission.volunteer
   claim result.decision == :waiting and result.confirmed.is_empty() and result.earlier.is_empty()

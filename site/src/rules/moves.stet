@@ -1,7 +1,7 @@
 // Says whether a sentence in a lesson set can move to another lesson, and what that does.
 // swaps.stet is laid out in the same way, but only a move has to say why it's refused.
 import ./board { Board, Card, card_in, is_board_of }
-import ./desk { Decision, Desk, differ_only_in_decisions }
+import ./desk { Decision, Desk, is_redecided }
 import ./placement { is_ready }
 import ./word_lists { WordLists, leaves_out_a_line, read_word_lists }
 
@@ -63,12 +63,8 @@ pub spec fn Move.decision_after(self, before: Desk, id: Int) -> Decision {
 }
 
 pub spec fn is_moved(before: Desk, after: Desk, move: Move) -> Bool {
-  differ_only_in_decisions(before, after)
-    and before.sentences.has(move.id)
-    and every at in 0..before.sentences.size {
-      after.sentences.value_at(at).decision
-        == move.decision_after(before, before.sentences.key_at(at))
-    }
+  before.sentences.has(move.id)
+    and is_redecided(before, after, id => move.decision_after(before, id))
 }
 
 // Whether a sentence may leave its set for this lesson, if there's a place for it.

@@ -1,7 +1,7 @@
 // Says whether a waiting sentence can take the place of one in a full lesson, and what that does.
 // moves.stet is laid out in the same way. What a swap gains is in swap_gains.stet.
 import ./board { Board, Card, card_in, is_board_of }
-import ./desk { Decision, Desk, differ_only_in_decisions }
+import ./desk { Decision, Desk, is_redecided }
 import ./placement { is_ready }
 import ./word_lists { leaves_out_a_line, read_word_lists }
 
@@ -31,12 +31,8 @@ pub spec fn Swap.decision_after(self, before: Desk, id: Int) -> Decision {
 }
 
 pub spec fn is_swapped(before: Desk, after: Desk, swap: Swap) -> Bool {
-  differ_only_in_decisions(before, after)
-    and before.sentences.has(swap.outgoing)
-    and every at in 0..before.sentences.size {
-      after.sentences.value_at(at).decision
-        == swap.decision_after(before, before.sentences.key_at(at))
-    }
+  before.sentences.has(swap.outgoing)
+    and is_redecided(before, after, id => swap.decision_after(before, id))
 }
 
 // A swap can take the place of an unpinned sentence that's in the set of a full lesson.
