@@ -121,6 +121,7 @@ pub spec fn is_redecided(before: Desk, after: Desk, decision_of: fn(Int) -> Deci
     }
 }
 
+// The claims of the next two only seem to repeat those of `apply`, whose proof is built on them.
 fn Desk.swap(edit self, swap: Swap) {
   proved require swap.is_allowed(self)
   claim is_swapped(old self, self, swap)
