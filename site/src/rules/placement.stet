@@ -33,7 +33,7 @@ spec fn is_in_phrase(course: Course, words: [Word], at: Int) -> Bool {
 }
 
 // Whether a set phrase is here, and isn't wholly inside a longer one.
-spec fn stands_alone(course: Course, phrase: Entry, words: [Word], start: Int) -> Bool {
+pub spec fn stands_alone(course: Course, phrase: Entry, words: [Word], start: Int) -> Bool {
   occurs(phrase, words, start) and not any outer in course.phrases {
     any from in 0..words.size {
       occurs(outer, words, from)
@@ -47,7 +47,7 @@ spec fn lies_within(phrase: Entry, start: Int, outer: Entry, from: Int) -> Bool 
   from <= start and start + phrase.spellings.size <= from + outer.spellings.size
 }
 
-spec fn occurs(phrase: Entry, words: [Word], start: Int) -> Bool {
+pub spec fn occurs(phrase: Entry, words: [Word], start: Int) -> Bool {
   0 <= start
     and start + phrase.spellings.size <= words.size
     and every k in 0..phrase.spellings.size {
@@ -68,7 +68,7 @@ fn Use.is_inside(self, outer: Use) -> Bool {
 
 // A sentence spells each set phrase that stands alone in it, and each listed word that's outside
 // those.
-spec fn is_spelled(course: Course, words: [Word], use: Use) -> Bool {
+pub spec fn is_spelled(course: Course, words: [Word], use: Use) -> Bool {
   use.start < words.size
     and ((course.phrases.has(use.entry) and stands_alone(course, use.entry, words, use.start))
       or (not is_in_phrase(course, words, use.start)
@@ -261,7 +261,7 @@ fn starts_at(phrase: Entry, words: [Word], start: Size) -> Bool {
 }
 
 // Passing over the inner phrases leaves none of their words unaccounted for.
-proof fn outermost_phrases_cover_the_rest(course: Course, words: [Word]) {
+pub proof fn outermost_phrases_cover_the_rest(course: Course, words: [Word]) {
   claim every phrase in course.phrases {
     every start in 0..words.size {
       if occurs(phrase, words, start) { is_in_outermost(course, phrase, words, start) }
@@ -331,83 +331,4 @@ pub proof fn a_phrase_is_ready_in_its_own_lesson(course: Course, words: [Word], 
 
   require if course.namesakes.get(phrase.spellings) is some(name) { name.lesson <= phrase.lesson }
   claim is_ready(course, words, phrase.lesson)
-}
-
-// Stops change what a sentence uses only by breaking up its set phrases, and capitals only by
-// making names.
-pub proof fn joined_words_are_used_alike(
-  course: Course,
-  a: [Word],
-  of_a: Reading,
-  b: [Word],
-  of_b: Reading,
-) {
-  require every use: Use { of_a.uses.has(use) == is_used(course, a, use) }
-  require every use: Use { of_b.uses.has(use) == is_used(course, b, use) }
-  require a.size == b.size and every at in 0..a.size {
-    a[at].spelling == b[at].spelling
-      and of_a.joins(at) == of_b.joins(at)
-      and of_a.begins_name(at) == of_b.begins_name(at)
-  }
-
-  claim every use: Use { of_a.uses.has(use) == of_b.uses.has(use) }
-
-  joins_are_in_phrases(course, a, of_a)
-  joins_are_in_phrases(course, b, of_b)
-
-  // Words that are joined have no stop between them, so a phrase in either sentence is in both.
-  prove every phrase in course.phrases {
-    every start in 0..a.size { occurs(phrase, a, start) == occurs(phrase, b, start) }
-  }
-
-  prove every use: Use { is_spelled(course, a, use) == is_spelled(course, b, use) }
-  prove every use: Use {
-    if is_spelled(course, a, use) {
-      course.read_as(use.entry, a[use.start]) == course.read_as(use.entry, b[use.start])
-    }
-  } by {
-    // Names begin in the same places, so each capital that matters is in both.
-    a_capital_begins_a_name(course, a, of_a, use)
-    a_capital_begins_a_name(course, b, of_b, use)
-  }
-}
-
-proof fn joins_are_in_phrases(course: Course, words: [Word], reading: Reading) {
-  require every use: Use { reading.uses.has(use) == is_used(course, words, use) }
-  claim every at in 0..words.size {
-    if reading.joins(at) { not words[at].follows_stop }
-  }
-
-  claim every phrase in course.phrases {
-    every start in 0..words.size {
-      if occurs(phrase, words, start) {
-        every at in start + 1..start + phrase.spellings.size { reading.joins(at) }
-      }
-    }
-  }
-
-  outermost_phrases_cover_the_rest(course, words)
-  prove every phrase in course.phrases {
-    every start in 0..words.size {
-      if stands_alone(course, phrase, words, start) {
-        reading.uses.has(Use { entry: course.read_as(phrase, words[start]), start })
-      }
-    }
-  }
-}
-
-proof fn a_capital_begins_a_name(course: Course, words: [Word], reading: Reading, use: Use) {
-  require every it: Use { reading.uses.has(it) == is_used(course, words, it) }
-  claim if is_spelled(course, words, use) and course.namesakes.has(use.entry.spellings) {
-    reading.begins_name(use.start) == words[use.start].has_capital
-  }
-
-  // Of two phrases that start together, one would lie inside the other.
-  if is_spelled(course, words, use) {
-    prove every other: Use {
-      if is_spelled(course, words, other) and other.start == use.start {
-        other.entry.spellings == use.entry.spellings
-      }
-    }
-  }
 }
