@@ -65,15 +65,17 @@ proof fn joined_words_are_used_alike(
     every start in 0..a.size { occurs(phrase, a, start) == occurs(phrase, b, start) }
   }
 
-  prove every use: Use { is_spelled(course, a, use) == is_spelled(course, b, use) }
   prove every use: Use {
-    if is_spelled(course, a, use) {
-      course.read_as(use.entry, a[use.start]) == course.read_as(use.entry, b[use.start])
+    if use.start < a.size {
+      is_spelled(course, use.entry.spellings, a, use.start)
+        == is_spelled(course, use.entry.spellings, b, use.start)
     }
-  } by {
+  }
+
+  prove every use: Use { is_used(course, a, use) == is_used(course, b, use) } by {
     // Names begin in the same places, so each capital that matters is in both.
-    a_capital_begins_a_name(course, a, of_a, use)
-    a_capital_begins_a_name(course, b, of_b, use)
+    a_capital_begins_a_name(course, a, of_a, use.entry.spellings, use.start)
+    a_capital_begins_a_name(course, b, of_b, use.entry.spellings, use.start)
   }
 }
 
@@ -86,7 +88,7 @@ proof fn joins_are_in_phrases(course: Course, words: [Word], reading: Reading) {
   claim every phrase in course.phrases {
     every start in 0..words.size {
       if occurs(phrase, words, start) {
-        every at in start + 1..start + phrase.spellings.size { reading.joins(at) }
+        every at in start + 1..start + phrase.size { reading.joins(at) }
       }
     }
   }
@@ -95,24 +97,35 @@ proof fn joins_are_in_phrases(course: Course, words: [Word], reading: Reading) {
   prove every phrase in course.phrases {
     every start in 0..words.size {
       if stands_alone(course, phrase, words, start) {
-        reading.uses.has(Use { entry: course.read_as(phrase, words[start]), start })
+        course.entry_for(phrase, words[start]) is some(entry)
+          and reading.uses.has(Use { entry, start })
       }
     }
   }
 }
 
-proof fn a_capital_begins_a_name(course: Course, words: [Word], reading: Reading, use: Use) {
+proof fn a_capital_begins_a_name(
+  course: Course,
+  words: [Word],
+  reading: Reading,
+  spellings: List<Text>,
+  start: Size,
+) {
   require every it: Use { reading.uses.has(it) == is_used(course, words, it) }
-  claim if is_spelled(course, words, use) and course.namesakes.has(use.entry.spellings) {
-    reading.begins_name(use.start) == words[use.start].has_capital
+  claim if start < words.size
+      and is_spelled(course, spellings, words, start)
+      and course.entry_for(spellings, words[start]) is some(entry) {
+    reading.begins_name(start) == entry.is_name()
   }
 
   // Of two phrases that start together, one would lie inside the other.
-  if is_spelled(course, words, use) {
-    prove every other: Use {
-      if is_spelled(course, words, other) and other.start == use.start {
-        other.entry.spellings == use.entry.spellings
-      }
+  if start < words.size and is_spelled(course, spellings, words, start) {
+    prove every other: List<Text> {
+      if is_spelled(course, other, words, start) { other == spellings }
+    }
+
+    prove if course.entry_for(spellings, words[start]) is some(entry) {
+      reading.uses.has(Use { entry, start })
     }
   }
 }

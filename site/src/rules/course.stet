@@ -8,8 +8,10 @@ pub data Entry { spellings: List<Text>, written: Text, meaning: Text = "", kind:
 
 pub fn Entry.is_name(self) -> Bool { @kind == :name }
 
-// This tells one word or set phrase from another, since a course lists each only once.
-pub fn Entry.key(self) -> Text { @spellings.join(" ") }
+// This tells one entry from another. A name may be spelled like a word or a set phrase.
+pub data EntryKey { spellings: List<Text>, is_name: Bool }
+
+pub fn Entry.key(self) -> EntryKey { EntryKey { spellings: @spellings, is_name: @is_name() } }
 
 pub data Lesson { key number: Int, title: Text }
 
@@ -17,49 +19,83 @@ pub fn Lesson.heading(self) -> Text {
   if @title.is_empty() { "Lesson {@number}" } else { "Lesson {@number}: {@title}" }
 }
 
-pub data Course {
+pub type Entries = Map<EntryKey, Entry>
+
+pub type Course {
   // These are in the order of their numbers, which is the order that they're taught in.
-  lessons: List<Lesson> = [],
-  // Single words and names are found by their spelling.
-  words: Map<Text, Entry> = Map(),
-  phrases: List<Entry> = [],
-  // A name is here instead if it's spelled like one of the words or set phrases above. It counts
-  // from the first lesson that lists either.
-  namesakes: Map<List<Text>, Entry> = Map(),
+  pub readonly lessons: List<Lesson>,
+  // Every word, name and set phrase is here once.
+  pub readonly entries: Entries,
+  // These are the runs of spellings to look for in a sentence. A name of several words is one too.
+  pub readonly phrases: List<List<Text>>,
 }
-  where words.all((spelling, word) => word.spellings.size == 1 and word.spellings[0] == spelling)
-    and phrases.all(phrase => phrase.spellings.size > 1)
-    and namesakes.all((spellings, name) => name.is_name() and name.spellings == spellings)
-    and not words.any((_, word) => word.is_name() and namesakes.has(word.spellings))
-    and not phrases.any(phrase => phrase.is_name() and namesakes.has(phrase.spellings))
+  claim every key, entry in @entries { key == entry.key() }
+  claim every spellings: List<Text> {
+    @phrases.has(spellings) == (spellings.size > 1 and is_listed_in(@entries, spellings))
+  }
 
-// What a word or set phrase is where it begins with this word of a sentence: its namesake if it has
-// one and a capital, and otherwise itself.
-pub fn Course.read_as(self, entry: Entry, first: Word) -> Entry {
-  claim result.spellings == entry.spellings
+spec fn is_listed_in(entries: Entries, spellings: List<Text>) -> Bool {
+  entries.has(EntryKey { spellings, is_name: false })
+    or entries.has(EntryKey { spellings, is_name: true })
+}
 
-  if first.has_capital and @namesakes.get(entry.spellings) is some(name) { name } else { entry }
+pub fn Course.new(take lessons: List<Lesson>, take entries: Entries) -> Course {
+  proved require every key, entry in entries { key == entry.key() }
+  claim result.lessons == lessons and identical(result.entries, entries)
+
+  var phrases = Set<List<Text>>()
+  for key, _ in entries {
+    invariant every spellings in phrases { spellings.size > 1 and is_listed_in(entries, spellings) }
+    invariant every done, _ in entries {
+      _rest.has(done) or done.spellings.size <= 1 or phrases.has(done.spellings)
+    }
+
+    if key.spellings.size > 1 { phrases.add(key.spellings) }
+  }
+
+  Course { lessons, entries, phrases: phrases.keys() }
 }
 
 pub fn Course.has_lesson(self, number: Int) -> Bool {
   @lessons.any(lesson => lesson.number == number)
 }
 
-// Whether any entry has a word that's spelled this way, alone or in a set phrase.
-pub fn Course.spells(self, spelling: Str) -> Bool {
-  claim result
-    == (@words.has(spelling) or any phrase in @phrases {
-      any its in phrase.spellings { its == spelling }
-    })
+pub spec fn Course.lists(self, spellings: List<Text>) -> Bool { is_listed_in(@entries, spellings) }
 
-  @words.has(spelling) or @phrases.any(phrase => phrase.spellings.has(spelling))
+// The entry that these spellings stand for, where they begin at this word of a sentence.
+pub fn Course.entry_for(self, spellings: [Text], first: Word) -> Entry? {
+  spec name = @entries.get(EntryKey { spellings, is_name: true })
+  spec word = @entries.get(EntryKey { spellings, is_name: false })
+
+  // A capital matters only if they're listed both as a name and as a word or set phrase.
+  claim result == if word is none or (name is not none and first.has_capital) { name } else { word }
+  claim if result is some(entry) { entry.spellings == spellings }
+
+  @entries.get(EntryKey { spellings, is_name: first.has_capital })
+    else @entries.get(EntryKey { spellings, is_name: not first.has_capital })
 }
 
-// Lists the entries lesson by lesson, with each lesson's words before its phrases.
-pub fn Course.entries(self) -> List<Entry> {
-  claim is_permutation(result, @words.values() + @namesakes.values() + @phrases)
-  claim every _, word in @words { result.has(word) }
-  claim every phrase in @phrases { result.has(phrase) }
+// Whether an entry is a name that's spelled like one of the words or set phrases.
+pub fn Course.is_namesake(self, entry: Entry) -> Bool {
+  entry.is_name() and @entries.has(EntryKey { spellings: entry.spellings, is_name: false })
+}
 
-  (@words.values() + @namesakes.values() + @phrases).sorted_by(entry => entry.lesson)
+// Whether any entry has a word that's spelled this way, alone or in a set phrase.
+pub fn Course.spells(self, spelling: Str) -> Bool {
+  claim result == any _, entry in @entries { entry.spellings.has(spelling) }
+
+  @entries.has(EntryKey { spellings: [spelling], is_name: false })
+    or @entries.has(EntryKey { spellings: [spelling], is_name: true })
+    or @phrases.any(phrase => phrase.has(spelling))
+}
+
+// Lists the entries lesson by lesson. Each lesson has its single words, then its namesakes, and
+// then its phrases.
+pub fn Course.entries_in_order(self) -> List<Entry> {
+  claim is_permutation(result, @entries.values())
+  claim every _, entry in @entries { result.has(entry) }
+
+  @entries.values().sorted_by(entry => {
+    (entry.lesson, if @is_namesake(entry) { 1 } else if entry.spellings.size > 1 { 2 } else { 0 })
+  })
 }

@@ -1,6 +1,7 @@
 // Lays out generated word lists as course books do. What each row should teach is worked out from
 // the values that it was made of, and never from its text.
 import ./helpers { desk_after, soft_breaks }
+import ./pieces { Word }
 import ./word_lists { read_word_lists }
 import ./word_lists/editing { line_teaching, with_line_added }
 
@@ -178,7 +179,10 @@ fn lesson_of(book: Book, at: Int) -> Int? {
 }
 
 fn taught_by(text: Str) -> List<(Int, Text, Text)> {
-  read_word_lists(text).course.entries().map(it => (it.lesson, it.written, it.meaning)).sorted()
+  read_word_lists(text).course
+    .entries_in_order()
+    .map(it => (it.lesson, it.written, it.meaning))
+    .sorted()
 }
 
 fn expect_read_rightly(book: Book) {
@@ -233,7 +237,8 @@ test "a line in a lesson teaches just its own entries, or is flagged" (line: Wor
 test "a label before any line is flagged, and never takes that line for its meaning" (line: Words) {
   label = each("Phrases: ", "New words - ", "7\t")
   lists = read_word_lists("Lesson 1\n{label}{line.text(0)}\ntalo")
-  expect lists.course.entries() == [] and lists.problems.map(problem => problem.line) == [2, 3]
+  expect lists.course.entries_in_order() == []
+    and lists.problems.map(problem => problem.line) == [2, 3]
 }
 
 test "a word that's added to a lesson is taught there, and nothing else changes" (
@@ -310,7 +315,8 @@ test "however a heading is numbered, its words are in its own lesson or are flag
   text = "{label.text} 1\nle\nfale: house{line_break}{heading}\ntalo"
   is_clear = line_break == "\n" and joint.is_space and numeral == :digit and not title.has_equals
   lists = read_word_lists(text)
-  expect lists.course.words.get("talo")?.lesson == if is_clear { some(2) } else { none }
+  expect lists.course.entry_for(["talo"], Word { spelling: "talo" })?.lesson
+    == if is_clear { some(2) } else { none }
   expect lists.problems.is_empty() == is_clear and lists.course.phrases.is_empty()
 }
 

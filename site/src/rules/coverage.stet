@@ -170,7 +170,7 @@ pub fn Coverage.tally(self, entry: Entry) -> Tally {
 pub fn Coverage.tallies(self, board: Board) -> List<Tally> {
   claim is_permutation(
     result.map(tally => tally.entry),
-    board.course.entries().filter(entry => entry.kind != :name),
+    board.course.entries_in_order().filter(entry => not entry.is_name()),
   )
   claim every tally in result {
     tally.met_in == lessons_in(@met_in, tally.entry)
@@ -178,7 +178,7 @@ pub fn Coverage.tallies(self, board: Board) -> List<Tally> {
       and tally.wanted == @examples_per_word
   }
 
-  entries = board.course.entries().filter(entry => entry.kind != :name)
+  entries = board.course.entries_in_order().filter(entry => not entry.is_name())
   entries.map(entry => @tally(entry)).sorted_by(tally => (-tally.missing(), tally.is_met_again()))
 }
 

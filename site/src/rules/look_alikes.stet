@@ -42,14 +42,17 @@ spec fn Suggestion.covers(self, position: Int) -> Bool {
 }
 
 pub fn LookAlikes.new(course: Course) -> LookAlikes {
+  // A namesake is offered through its word, and a word's own entry comes before its set phrases.
+  entries = course.entries.values().filter(entry => not course.is_namesake(entry))
+  longer = entries.filter(entry => entry.spellings.size > 1)
   var words = Map<Text, Map<Text, Entry>>()
-  for entry in course.words.values() + course.phrases {
+  for entry in entries.filter(entry => entry.spellings.size == 1) + longer {
     for spelling in entry.spellings {
       _ = words.get_or_insert(bare_letters(spelling), Map()).get_or_insert(spelling, entry)
     }
   }
 
-  phrases = course.phrases.map(phrase => (phrase.spellings.map(it => bare_letters(it)), phrase))
+  phrases = longer.map(phrase => (phrase.spellings.map(it => bare_letters(it)), phrase))
   LookAlikes { words, phrases }
 }
 
@@ -102,7 +105,7 @@ fn Suggestion.differs_from(self, words: [Word]) -> Bool {
 
 // The entry that she'd be confirming, which a capital in the sentence may make a name.
 pub fn Suggestion.meant_in(self, course: Course, card: Card) -> Entry {
-  if @spellings == @entry.spellings { course.read_as(@entry, card.written[@start]) } else { @entry }
+  course.entry_for(@spellings, card.written[@start]) else @entry
 }
 
 // The suggested spelling of a word, if that isn't how it's written.

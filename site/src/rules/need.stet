@@ -24,8 +24,8 @@ pub spec fn need_of(course: Course, cards: [Card], wanted: Int, entry: Entry) ->
 // Whether these are the course's words and set phrases, each once, and no name.
 pub spec fn are_entries_of(course: Course, entries: [Entry]) -> Bool {
   every entry: Entry {
-    is_listed = course.phrases.has(entry) or any _, word in course.words { word == entry }
-    entries.count_of(entry) == if is_listed and entry.kind != :name { 1 } else { 0 }
+    is_listed = any _, listed in course.entries { listed == entry }
+    entries.count_of(entry) == if is_listed and not entry.is_name() { 1 } else { 0 }
   }
 }
 

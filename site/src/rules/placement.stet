@@ -10,50 +10,49 @@ pub spec fn is_ready(course: Course, words: [Word], lesson: Int) -> Bool {
   phrases_are_taught = every phrase in course.phrases {
     every start in 0..words.size {
       if stands_alone(course, phrase, words, start) {
-        course.read_as(phrase, words[start]).lesson <= lesson
+        is_taught(course, phrase, words[start], lesson)
       }
     }
   }
 
   words_are_taught = every at in 0..words.size {
-    is_in_phrase(course, words, at)
-      or (course.words.get(words[at].spelling) is some(entry)
-        and course.read_as(entry, words[at]).lesson <= lesson)
+    is_in_phrase(course, words, at) or is_taught(course, [words[at].spelling], words[at], lesson)
   }
 
   words.size > 0 and phrases_are_taught and words_are_taught
 }
 
+spec fn is_taught(course: Course, spellings: [Text], first: Word, lesson: Int) -> Bool {
+  course.entry_for(spellings, first) is some(entry) and entry.lesson <= lesson
+}
+
 spec fn is_in_phrase(course: Course, words: [Word], at: Int) -> Bool {
   any phrase in course.phrases {
     any start in 0..words.size {
-      occurs(phrase, words, start) and start <= at < start + phrase.spellings.size
+      occurs(phrase, words, start) and start <= at < start + phrase.size
     }
   }
 }
 
 // Whether a set phrase is here, and isn't wholly inside a longer one.
-pub spec fn stands_alone(course: Course, phrase: Entry, words: [Word], start: Int) -> Bool {
+pub spec fn stands_alone(course: Course, phrase: [Text], words: [Word], start: Int) -> Bool {
   occurs(phrase, words, start) and not any outer in course.phrases {
     any from in 0..words.size {
       occurs(outer, words, from)
-        and outer.spellings.size > phrase.spellings.size
+        and outer.size > phrase.size
         and lies_within(phrase, start, outer, from)
     }
   }
 }
 
-spec fn lies_within(phrase: Entry, start: Int, outer: Entry, from: Int) -> Bool {
-  from <= start and start + phrase.spellings.size <= from + outer.spellings.size
+spec fn lies_within(phrase: [Text], start: Int, outer: [Text], from: Int) -> Bool {
+  from <= start and start + phrase.size <= from + outer.size
 }
 
-pub spec fn occurs(phrase: Entry, words: [Word], start: Int) -> Bool {
-  0 <= start
-    and start + phrase.spellings.size <= words.size
-    and every k in 0..phrase.spellings.size {
-      words[start + k].spelling == phrase.spellings[k]
-        and (k == 0 or not words[start + k].follows_stop)
-    }
+pub spec fn occurs(phrase: [Text], words: [Word], start: Int) -> Bool {
+  0 <= start and start + phrase.size <= words.size and every k in 0..phrase.size {
+    words[start + k].spelling == phrase[k] and (k == 0 or not words[start + k].follows_stop)
+  }
 }
 
 // A place where a sentence uses an entry of the word lists.
@@ -66,21 +65,18 @@ fn Use.is_inside(self, outer: Use) -> Bool {
   spare > 0 and 0 <= @start - outer.start <= spare
 }
 
-// A sentence spells each set phrase that stands alone in it, and each listed word that's outside
-// those.
-pub spec fn is_spelled(course: Course, words: [Word], use: Use) -> Bool {
+// A sentence uses the entry for each set phrase that stands alone in it, and for each word that's
+// outside those.
+pub spec fn is_used(course: Course, words: [Word], use: Use) -> Bool {
+  spellings = use.entry.spellings
   use.start < words.size
-    and ((course.phrases.has(use.entry) and stands_alone(course, use.entry, words, use.start))
-      or (not is_in_phrase(course, words, use.start)
-        and course.words.get(words[use.start].spelling) == use.entry))
+    and course.entry_for(spellings, words[use.start]) == use.entry
+    and is_spelled(course, spellings, words, use.start)
 }
 
-// It uses each of those, unless a capital makes a name of it.
-pub spec fn is_used(course: Course, words: [Word], use: Use) -> Bool {
-  any entry: Entry {
-    is_spelled(course, words, Use { entry, start: use.start })
-      and use.entry == course.read_as(entry, words[use.start])
-  }
+pub spec fn is_spelled(course: Course, spellings: List<Text>, words: [Word], start: Int) -> Bool {
+  (course.phrases.has(spellings) and stands_alone(course, spellings, words, start))
+    or (not is_in_phrase(course, words, start) and spellings == [words[start].spelling])
 }
 
 pub data Reading {
@@ -104,7 +100,7 @@ pub fn Reading.begins_name(self, at: Size) -> Bool {
 }
 
 pub spec fn Reading.practices(self, entry: Entry) -> Bool {
-  entry.kind != :name and any use in @uses { use.entry == entry }
+  not entry.is_name() and any use in @uses { use.entry == entry }
 }
 
 // The words and set phrases that a sentence gives practice in, each listed once.
@@ -115,7 +111,7 @@ pub fn Reading.practiced(self) -> List<Entry> {
 
   var entries = List<Entry>()
   for use in @uses.sorted_by(use => use.start) {
-    if use.entry.kind != :name and not entries.has(use.entry) { entries.push(use.entry) }
+    if not use.entry.is_name() and not entries.has(use.entry) { entries.push(use.entry) }
   }
 
   entries
@@ -127,7 +123,7 @@ pub fn read_sentence(course: Course, words: [Word]) -> Reading {
 
   claim every at in 0..words.size {
     result.untaught.has(at)
-      == (not is_in_phrase(course, words, at) and not course.words.has(words[at].spelling))
+      == (not is_in_phrase(course, words, at) and not course.lists([words[at].spelling]))
   }
 
   claim every use: Use { result.uses.has(use) == is_used(course, words, use) }
@@ -137,34 +133,34 @@ pub fn read_sentence(course: Course, words: [Word]) -> Reading {
   proof outermost_phrases_cover_the_rest(course, words)
   prove every at in 0..words.size { loose.has(at) == not is_in_phrase(course, words, at) }
 
-  untaught = loose.filter(at => not course.words.has(words[at].spelling))
-  spelled = phrases + listed_words(course, words, loose)
-  prove every use: Use { spelled.has(use) == is_spelled(course, words, use) }
-  prove every lesson: Int {
-    is_ready(course, words, lesson)
-      == (untaught.is_empty()
-        and not spelled.is_empty()
-        and every use in spelled { course.read_as(use.entry, words[use.start]).lesson <= lesson })
-  }
-
-  uses = with_names(course, words, spelled)
-  earliest = if untaught.is_empty() { last_lesson(uses) } else { none }
-  Reading { uses, untaught, earliest }
-}
-
-fn with_names(course: Course, words: [Word], spelled: [Use]) -> List<Use> {
-  require spelled.all(use => use.start < words.size)
-  claim every use in spelled {
-    result.has(Use { ..use, entry: course.read_as(use.entry, words[use.start]) })
-  }
-
-  claim every named in result {
-    any use in spelled {
-      named.start == use.start and named.entry == course.read_as(use.entry, words[use.start])
+  (listed, untaught) = look_up(course, words, loose)
+  uses = phrases + listed
+  prove every use: Use { uses.has(use) == is_used(course, words, use) }
+  prove every at in 0..words.size {
+    if not is_in_phrase(course, words, at) {
+      if course.entry_for([words[at].spelling], words[at]) is some(entry) {
+        uses.has(Use { entry, start: at })
+      } else {
+        untaught.has(at)
+      }
     }
   }
 
-  spelled.map(use => Use { ..use, entry: course.read_as(use.entry, words[use.start]) })
+  prove if untaught.first() is some(at) {
+    untaught.has(at)
+      and not is_in_phrase(course, words, at)
+      and course.entry_for([words[at].spelling], words[at]) is none
+  }
+
+  prove every lesson: Int {
+    is_ready(course, words, lesson)
+      == (untaught.is_empty()
+        and not uses.is_empty()
+        and every use in uses { use.entry.lesson <= lesson })
+  }
+
+  earliest = if untaught.is_empty() { last_lesson(uses) } else { none }
+  Reading { uses, untaught, earliest }
 }
 
 fn last_lesson(uses: [Use]) -> Int? {
@@ -191,34 +187,47 @@ fn outside_phrases(phrases: [Use], word_count: Size) -> List<Size> {
   loose
 }
 
-fn listed_words(course: Course, words: [Word], positions: [Size]) -> List<Use> {
+// Returns the uses of the words at these positions, and the positions of those that have no entry.
+fn look_up(course: Course, words: [Word], positions: [Size]) -> (List<Use>, List<Size>) {
   require positions.all(at => at < words.size)
-  claim every use in result {
-    positions.has(use.start) and course.words.get(words[use.start].spelling) == use.entry
+  claim every use: Use {
+    result.0.has(use)
+      == (positions.has(use.start)
+        and course.entry_for([words[use.start].spelling], words[use.start]) == use.entry)
   }
 
-  claim every at in positions {
-    if course.words.get(words[at].spelling) is some(entry) { result.has(Use { entry, start: at }) }
+  claim every at: Size {
+    result.1.has(at) == (positions.has(at) and not course.lists([words[at].spelling]))
   }
 
-  var found = List<Use>()
+  var uses = List<Use>(), untaught = List<Size>()
   for at in positions {
-    if course.words.get(words[at].spelling) is some(entry) { found.push(Use { entry, start: at }) }
+    match course.entry_for([words[at].spelling], words[at]) {
+      some(entry) => uses.push(Use { entry, start: at })
+      none => untaught.push(at)
+    }
   }
 
-  found
+  (uses, untaught)
+}
+
+spec fn is_phrase_at(course: Course, words: [Word], use: Use) -> Bool {
+  course.phrases.has(use.entry.spellings)
+    and use.start < words.size
+    and occurs(use.entry.spellings, words, use.start)
+    and course.entry_for(use.entry.spellings, words[use.start]) == use.entry
 }
 
 fn outermost_phrases(course: Course, words: [Word]) -> List<Use> {
   claim every use in result {
-    course.phrases.has(use.entry)
-      and use.start < words.size
-      and stands_alone(course, use.entry, words, use.start)
+    is_phrase_at(course, words, use) and stands_alone(course, use.entry.spellings, words, use.start)
   }
 
   claim every start in 0..words.size {
-    every entry in course.phrases {
-      if stands_alone(course, entry, words, start) { result.has(Use { entry, start }) }
+    every phrase in course.phrases {
+      if stands_alone(course, phrase, words, start) {
+        course.entry_for(phrase, words[start]) is some(entry) and result.has(Use { entry, start })
+      }
     }
   }
 
@@ -228,31 +237,32 @@ fn outermost_phrases(course: Course, words: [Word]) -> List<Use> {
 
 // Finds every set phrase in a sentence, including those that overlap or lie inside another.
 fn phrases_in(course: Course, words: [Word]) -> List<Use> {
-  claim every use in result {
-    course.phrases.has(use.entry) and use.start < words.size and occurs(use.entry, words, use.start)
-  }
-
+  claim every use in result { is_phrase_at(course, words, use) }
   claim every start in 0..words.size {
-    every entry in course.phrases {
-      if occurs(entry, words, start) { result.has(Use { entry, start }) }
+    every phrase in course.phrases {
+      if occurs(phrase, words, start) {
+        course.entry_for(phrase, words[start]) is some(entry) and result.has(Use { entry, start })
+      }
     }
   }
 
   var found = List<Use>()
   for start in 0..words.size {
-    for entry in course.phrases {
-      if starts_at(entry, words, start) { found.push(Use { entry, start }) }
+    for phrase in course.phrases {
+      if starts_at(phrase, words, start) and course.entry_for(phrase, words[start]) is some(entry) {
+        found.push(Use { entry, start })
+      }
     }
   }
 
   found
 }
 
-fn starts_at(phrase: Entry, words: [Word], start: Size) -> Bool {
+fn starts_at(phrase: [Text], words: [Word], start: Size) -> Bool {
   claim result == occurs(phrase, words, start)
 
-  if phrase.spellings.size > words.size - start { return false }
-  for k, spelling in phrase.spellings {
+  if phrase.size > words.size - start { return false }
+  for k, spelling in phrase {
     word = words[start + k]
     if word.spelling != spelling or (k > 0 and word.follows_stop) { return false }
   }
@@ -277,7 +287,7 @@ pub proof fn outermost_phrases_cover_the_rest(course: Course, words: [Word]) {
   }
 }
 
-spec fn is_in_outermost(course: Course, phrase: Entry, words: [Word], start: Int) -> Bool {
+spec fn is_in_outermost(course: Course, phrase: [Text], words: [Word], start: Int) -> Bool {
   any outer in course.phrases {
     any from in 0..words.size {
       stands_alone(course, outer, words, from) and lies_within(phrase, start, outer, from)
@@ -285,19 +295,19 @@ spec fn is_in_outermost(course: Course, phrase: Entry, words: [Word], start: Int
   }
 }
 
-proof fn go_outward(course: Course, phrase: Entry, words: [Word], start: Int) {
-  decreases max(words.size - phrase.spellings.size, 0)
+proof fn go_outward(course: Course, phrase: List<Text>, words: [Word], start: Int) {
+  decreases max(words.size - phrase.size, 0)
   require course.phrases.has(phrase) and 0 <= start < words.size
   claim if occurs(phrase, words, start) { is_in_outermost(course, phrase, words, start) }
 
   prove every outer in course.phrases {
     every from in 0..words.size {
-      if occurs(outer, words, from) and outer.spellings.size > phrase.spellings.size {
+      if occurs(outer, words, from) and outer.size > phrase.size {
         is_in_outermost(course, outer, words, from)
       }
     }
   } by {
-    if occurs(outer, words, from) and outer.spellings.size > phrase.spellings.size {
+    if occurs(outer, words, from) and outer.size > phrase.size {
       go_outward(course, outer, words, from)
     }
   }
@@ -308,13 +318,9 @@ proof fn go_outward(course: Course, phrase: Entry, words: [Word], start: Int) {
 pub proof fn no_word_is_new(course: Course, words: [Word], lesson: Int) {
   require is_ready(course, words, lesson)
   claim every word in words {
-    (course.words.get(word.spelling) is some(entry) and entry.lesson <= lesson)
-      or (any phrase in course.phrases {
-        phrase.lesson <= lesson and phrase.spellings.has(word.spelling)
-      })
-      or any _, name in course.namesakes {
-        name.lesson <= lesson and name.spellings.has(word.spelling)
-      }
+    any _, entry in course.entries {
+      entry.lesson <= lesson and entry.spellings.has(word.spelling)
+    }
   }
 
   outermost_phrases_cover_the_rest(course, words)
@@ -323,12 +329,12 @@ pub proof fn no_word_is_new(course: Course, words: [Word], lesson: Int) {
 // The opposite harm: a lesson that can't have an example of its own set phrase, whatever else the
 // course teaches.
 pub proof fn a_phrase_is_ready_in_its_own_lesson(course: Course, words: [Word], phrase: Entry) {
-  require course.phrases.has(phrase) and occurs(phrase, words, 0)
-  require words.size > 0 and words.size == phrase.spellings.size
-  require every other in course.phrases {
+  require course.entries.get(phrase.key()) == phrase and not course.is_namesake(phrase)
+  require words.size > 1 and words.size == phrase.spellings.size
+  require occurs(phrase.spellings, words, 0)
+  require every _, other in course.entries {
     if other.spellings == phrase.spellings { other.lesson <= phrase.lesson }
   }
 
-  require if course.namesakes.get(phrase.spellings) is some(name) { name.lesson <= phrase.lesson }
   claim is_ready(course, words, phrase.lesson)
 }

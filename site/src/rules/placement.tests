@@ -135,7 +135,7 @@ test "a sentence uses just the listed stretches that no other holds, and waits f
       start: use.start,
       end: use.start + use.entry.spellings.size,
       lesson: use.entry.lesson,
-      is_name: use.entry.kind == :name,
+      is_name: use.entry.is_name(),
     }
   })
 

@@ -1,6 +1,6 @@
 // Puts the sentences that are waiting in the order that they're worth reviewing.
 import ./board { Board, Card, Shelf, first_open_lesson }
-import ./course { Entry }
+import ./course { Entry, EntryKey }
 import ./coverage { Coverage, Tally }
 import ./placement { is_ready }
 import ./spelling { bare_letters, spelling_of }
@@ -198,8 +198,8 @@ pub fn Offer.searched_text(self) -> Text {
 }
 
 // How many sentences in the queue use each entry, by its key.
-pub fn waiting_examples(offers: [Offer]) -> Map<Text, Int> {
-  var counts = Map<Text, Int>()
+pub fn waiting_examples(offers: [Offer]) -> Map<EntryKey, Int> {
+  var counts = Map<EntryKey, Int>()
   for offer in offers {
     for entry in offer.card.reading.practiced() { counts.increment(entry.key()) }
   }

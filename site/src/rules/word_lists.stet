@@ -8,7 +8,7 @@
 // The work is done in word_lists/. lines.stet says what sort each line is, and entries.stet what it
 // teaches. lessons.stet gives the lines to lessons, and gathering.stet makes a course of those.
 import ./course { Course, Entry }
-import ./word_lists/gathering { Gathered, gather, is_in_order, is_namesake, teaches }
+import ./word_lists/gathering { Gathered, gather, is_brought_forward, is_in_order, teaches }
 import ./word_lists/lessons { are_left_out, heads, is_left_out, is_listed, read_lines }
 import ./word_lists/lines { heading_word, kinds_of }
 import ./word_lists/problems { Problem }
@@ -26,34 +26,29 @@ pub fn read_word_lists(text: Str) -> WordLists {
   spec all_lines = text.lines()
   spec all_kinds = kinds_of(all_lines)
 
-  // Every entry of the course is on a line of the lesson that it counts from.
-  claim every spelling, word in result.course.words {
-    word.spellings == [spelling] and is_listed(all_lines, all_kinds, word)
-  }
-
-  claim every phrase in result.course.phrases { is_listed(all_lines, all_kinds, phrase) }
-
-  // A name that's spelled like a word or a set phrase counts from the first lesson that lists
-  // either.
-  claim every _, name in result.course.namesakes {
-    any listed_name: Entry {
+  // Every entry of the course is on a line of the lesson that it counts from. But a name that's
+  // spelled like a word or a set phrase counts from the first lesson that lists either.
+  claim every _, entry in result.course.entries {
+    is_listed(all_lines, all_kinds, entry) or any name: Entry {
       any word: Entry {
-        is_listed(all_lines, all_kinds, listed_name)
+        is_listed(all_lines, all_kinds, name)
           and is_listed(all_lines, all_kinds, word)
-          and is_namesake(name, listed_name, word)
+          and is_brought_forward(entry, name, word)
       }
     }
   }
 
   // No entry is lost, and one that's listed twice counts from the earlier lesson.
   claim every entry: Entry {
-    if is_listed(all_lines, all_kinds, entry) { teaches(result.course, entry) }
+    if is_listed(all_lines, all_kinds, entry) { teaches(result.course.entries, entry) }
   }
 
   // The harm to rule out: a listed word that's never wanted, because it's taken for a name.
   claim every entry: Entry {
     if is_listed(all_lines, all_kinds, entry) and not entry.is_name() {
-      any it in result.course.entries() { it.spellings == entry.spellings and not it.is_name() }
+      any it in result.course.entries_in_order() {
+        it.spellings == entry.spellings and not it.is_name()
+      }
     }
   }
 

@@ -3,7 +3,7 @@ import ./word_lists/problems { Trouble }
 
 fn listing(text: Str) -> List<Text> {
   read_word_lists(text).course
-    .entries()
+    .entries_in_order()
     .map(it => "{it.lesson} {it.kind.name} {it.written}={it.meaning}")
 }
 
@@ -221,7 +221,7 @@ expect troubles("fale\nLesson 1\n= house") == [(1, :no_lesson), (3, :no_word)]
 
 test "any text can be read, and every entry is in a lesson" (parts: List<Text>) {
   course = read_word_lists("Lesson 1\n" + parts.join("\nLesson ")).course
-  expect course.entries().all(entry => course.has_lesson(entry.lesson))
+  expect course.entries_in_order().all(entry => course.has_lesson(entry.lesson))
 }
 
 test "a name and a word with one spelling are warned of once, and leave no line out" {

@@ -50,7 +50,7 @@ view Gloss(card: Card, stretch: Stretch) {
         "{entry.lesson}"
       </span>
       " "
-      if entry.kind == :name { <i>"name"</i> } else { {entry.meaning} }
+      if entry.is_name() { <i>"name"</i> } else { {entry.meaning} }
     </span>
   }
   if stretch.entries.is_empty() and not card.words.is_empty() {

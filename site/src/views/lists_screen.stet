@@ -16,7 +16,7 @@ const example = """
   """
 
 pub view ListsScreen() {
-  live entries = state.course.entries().group_by(entry => entry.lesson)
+  live entries = state.course.entries_in_order().group_by(entry => entry.lesson)
 
   <p class="lead">
     "Begin each lesson with a line such as “{state.lists.heading_word} 3: At home”. Below it, write “word = meaning”, or several words with commas between. Words with only spaces between are a set phrase. Changes are saved as you type."
@@ -114,7 +114,7 @@ view LessonWords(lesson: Lesson, entries: [Entry]) {
       <small class="muted">{entries.size.with_noun("entry", "entries")}</small>
     </header>
     <p class="entries">
-      for entry in entries key (entry.key(), entry.is_name()) {
+      for entry in entries key entry.key() {
         <span class="entry kind-{entry.kind.name}" title={entry.meaning}>
           <span lang="sm" translate="no">{entry.written}</span>
           if entry.kind != :word { " " <small>{entry.kind.name}</small> }

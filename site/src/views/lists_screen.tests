@@ -108,6 +108,6 @@ test "every heading that the screen suggests adds a lesson, and leaves the other
   for text in advice {
     heading = text.split_text("“")[1].cut_text("”").0
     course = read_word_lists("{top}\nle\n{heading}\nfale").course
-    expect course.entries().map(it => (it.lesson, it.written)) == [(1, "le"), (3, "fale")]
+    expect course.entries_in_order().map(it => (it.lesson, it.written)) == [(1, "le"), (3, "fale")]
   }
 }

@@ -41,7 +41,7 @@ pub view WordPanel(card: Card, position: Size) {
 fn describe(entry: Entry, word_count: Int = 1) -> Text {
   what = if entry.spellings.size > word_count {
     "part of {entry.written}"
-  } else if entry.kind == :name {
+  } else if entry.is_name() {
     "a name"
   } else if entry.meaning.is_empty() {
     "a {entry.kind.name}"

@@ -35,7 +35,7 @@ fn word_rows() -> List<WordRow> {
     WordRow {
       place,
       word: tally.entry.written,
-      letters: bare_letters(tally.entry.key()),
+      letters: bare_letters(tally.entry.spellings.join(" ")),
       meaning: tally.entry.meaning,
       lesson: tally.entry.lesson,
       examples: tally.examples,
