@@ -72,7 +72,7 @@ fn count_for(screen: Screen) -> Int {
   match screen {
     :queue => state.offers.size
     :sets => state.shelves.sum(shelf => shelf.filled)
-    :words => state.tallies.count(tally => tally.need(state.board) != :covered)
+    :words => state.tallies.count(tally => tally.status(state.board) != :covered)
     :returned => state.board.cards.count(card => card.standing is :returned(_))
     :lists => state.lists.problems.size
   }

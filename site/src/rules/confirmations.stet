@@ -7,7 +7,7 @@ pub fn spellings_in(text: Str) -> List<Text> {
 }
 
 // If a word occurs as often as it did, the first is still the first, and so on. Otherwise it's only
-// known by its place, among as many words as before.
+// known by its position, among as many words as before.
 pub spec fn is_same_word(was: [Text], from: Int, now: [Text], to: Int) -> Bool {
   was.get(from) is some(word)
     and now.get(to) == word
@@ -52,11 +52,11 @@ pub fn carried_over(was: [Text], confirmed: Map<Int, Text>, now: [Text]) -> Map<
       }
     }
 
-    to = place_after(was, from, now) else continue
+    to = position_after(was, from, now) else continue
 
-    // No two words end up in one place, since each can be followed back from there.
+    // No two words end up in one position, since each can be followed back from there.
     prove every at in 0..was.size {
-      if is_same_word(was, at, now, to) { place_after(now, to, was) == at }
+      if is_same_word(was, at, now, to) { position_after(now, to, was) == at }
     }
 
     kept[to] = taught
@@ -78,38 +78,38 @@ pub fn unconfirmed_words(was: [Text], confirmed: Map<Int, Text>, now: [Text]) ->
 
   var words = List<Text>()
   for from, word in was {
-    is_dropped = confirmed.has(from) and place_after(was, from, now) is none
+    is_dropped = confirmed.has(from) and position_after(was, from, now) is none
     if is_dropped and now.has(word) and not words.has(word) { words.push(word) }
   }
 
   words
 }
 
-fn place_after(was: [Text], from: Int, now: [Text]) -> Int? {
+fn position_after(was: [Text], from: Int, now: [Text]) -> Int? {
   claim every to: Int { (result == to) == is_same_word(was, from, now, to) }
 
   word = try was.get(from)
-  places = places_of(now, word)
-  if places.size == was.count(it => it == word) {
-    return places[was[..from].count(it => it == word)]
+  positions = positions_of(now, word)
+  if positions.size == was.count(it => it == word) {
+    return positions[was[..from].count(it => it == word)]
   }
 
   if was.size == now.size and now[from] == word { from } else { none }
 }
 
-fn places_of(words: [Text], word: Text) -> List<Int> {
+fn positions_of(words: [Text], word: Text) -> List<Int> {
   claim result.size == words.count_of(word)
   claim every k, at in result { words.get(at) == word and words[..at].count_of(word) == k }
   claim every at, it in words {
     if it == word { result.get(words[..at].count_of(word)) == at }
   }
 
-  var places = List<Int>()
+  var positions = List<Int>()
   for at, it in words {
-    if it == word { places.push(at) }
+    if it == word { positions.push(at) }
   }
 
-  places
+  positions
 }
 
 // The harm to rule out: a word that she confirmed is read another way, and she isn't told.

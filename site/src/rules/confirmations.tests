@@ -3,20 +3,20 @@ import ./helpers { Gap, Term, board_after }
 
 type Token { term: Term, is_retyped: Bool, gap: Gap }
 type Tokens = List<Token> where 1 <= it.size <= 5
-type Place = Int where 0 <= it <= 4
+type Position = Int where 0 <= it <= 4
 
 fn text_of(tokens: [Token]) -> Text {
   tokens.map(it => "{it.term.text(it.is_retyped)}{it.gap.text}").join("")
 }
 
-fn places_with(tokens: [Token], term: Term) -> List<Int> {
+fn positions_with(tokens: [Token], term: Term) -> List<Int> {
   List.filled_by(tokens.size, at => Int(at)).filter(at => tokens[at].term == term)
 }
 
 // Pairs the old and new places of each word that's still there.
 fn pairs(was: [Token], now: [Token]) -> List<(Int, Int)> {
   Term.all.flat_map(term => {
-    (before, after) = (places_with(was, term), places_with(now, term))
+    (before, after) = (positions_with(was, term), positions_with(now, term))
     if before.size == after.size {
       List.filled_by(before.size, k => (before[k], after[k]))
     } else {
@@ -29,7 +29,7 @@ fn pairs(was: [Token], now: [Token]) -> List<(Int, Int)> {
 test "after any correction, each confirmation is with its own word, or she's told if that's there" (
   was: Tokens,
   now: Tokens,
-  confirmed: List<Place>,
+  confirmed: List<Position>,
 ) {
   var expected = now.map(token => Text(token.term.typed))
   for (from, to) in pairs(was, now) {

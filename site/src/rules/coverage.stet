@@ -200,13 +200,13 @@ pub fn Tally.comes_back_in(self, lesson: Int) -> Bool {
 
 // An entry is worth a point for every example that it still needs, and 2 more if this would be the
 // first time that it came back in a later lesson.
-spec fn worth_with(met_in: [Int], examples: Int, wanted: Int, entry: Entry, lesson: Int) -> Int {
+spec fn points_with(met_in: [Int], examples: Int, wanted: Int, entry: Entry, lesson: Int) -> Int {
   comes_back = lesson > entry.lesson and every met in met_in { met <= entry.lesson }
   max(wanted - examples, 0) + if comes_back { 2 } else { 0 }
 }
 
-pub spec fn Coverage.worth(self, entry: Entry, lesson: Int) -> Int {
-  worth_with(
+pub spec fn Coverage.points(self, entry: Entry, lesson: Int) -> Int {
+  points_with(
     lessons_in(@met_in, entry),
     @examples.get(entry) else 0,
     @examples_per_word,
@@ -217,7 +217,7 @@ pub spec fn Coverage.worth(self, entry: Entry, lesson: Int) -> Int {
 
 // What a sentence earns by using this entry in a lesson.
 pub fn Tally.points(self, lesson: Int) -> Int {
-  claim result == worth_with(@met_in, @examples, @wanted, @entry, lesson)
+  claim result == points_with(@met_in, @examples, @wanted, @entry, lesson)
   claim result >= 0
   claim if @examples < @wanted { result > 0 }
   claim if @examples >= @wanted and @is_met_again() { result == 0 }
@@ -282,14 +282,14 @@ pub proof fn examples_lower_points(before: Tally, after: Tally, added: Int, less
   claim after.points(lesson) <= before.points(lesson)
 }
 
-pub table Need  | label: Str {
-  short         | "Needs examples"
-  not_met_again | "Never met again"
-  covered       | "Covered"
+pub table Status | label: Str {
+  short          | "Needs examples"
+  not_met_again  | "Never met again"
+  covered        | "Covered"
 }
 
 // Words from the last lesson have no later one to be met in.
-pub fn Tally.need(self, board: Board) -> Need {
+pub fn Tally.status(self, board: Board) -> Status {
   claim (result == :short) == (@examples < @wanted)
 
   // An entry is wanted for just as long as some lesson would give points for it.

@@ -2,11 +2,11 @@ import ./desk { Change }
 import ./helpers { Gap, Term, board_after }
 import ./queue { rank }
 
-fn needs(pasted: Str, changes: [Change]) -> List<Text> {
+fn statuses(pasted: Str, changes: [Change]) -> List<Text> {
   board = board_after(pasted, changes)
   Coverage(board, 2)
     .tallies(board)
-    .map(it => "{it.entry.written} {it.examples} {it.need(board).name}")
+    .map(it => "{it.entry.written} {it.examples} {it.status(board).name}")
 }
 
 test "a placed sentence counts once for each entry, and a phrase doesn't count for its words" {
@@ -21,7 +21,7 @@ test "a placed sentence counts once for each entry, and a phrase doesn't count f
     :decide(6, :accepted(2)),
     :decide(7, :returned("")),
   ]
-  expect needs(pasted, changes) == [
+  expect statuses(pasted, changes) == [
     "tamā 0 short",
     "fale 0 short",
     "maʻi 0 short",

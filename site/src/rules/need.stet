@@ -107,7 +107,7 @@ spec fn is_swap_of(after: [Card], board: Board, at: Int, place: Place) -> Bool {
     and every other, card in board.cards {
       if other == at {
         reads_alike(after[other], card) and after[other].standing == :placed(place.lesson)
-      } else if other == place.position {
+      } else if other == place.card_index {
         reads_alike(after[other], card) and after[other].standing == :waiting
       } else {
         identical(after[other], card)
@@ -136,18 +136,18 @@ pub proof fn need_changes_as_shown(
     == (examples_before(board.cards, board.cards.size, entry) > 0
       and examples_before(after, after.size, entry) == 0)
 
-  between = board.cards.with_item_at(place.position, after[place.position])
+  between = board.cards.with_item_at(place.card_index, after[place.card_index])
   incoming = board.cards[at]
 
   // A swap empties a place and then fills it, so both sides have one more sentence than in between.
-  prove has_one_more(board.cards, between, place.position, place.lesson)
+  prove has_one_more(board.cards, between, place.card_index, place.lesson)
   prove has_one_more(after, between, at, place.lesson)
   tally_is_true(board, coverage, entry)
-  placing_is_counted(board.cards, between, place.position, place.lesson, entry)
+  placing_is_counted(board.cards, between, place.card_index, place.lesson, entry)
   placing_is_counted(after, between, at, place.lesson, entry)
-  placing_adds_a_copy(board.cards, between, place.position, place.lesson, place.card)
+  placing_adds_a_copy(board.cards, between, place.card_index, place.lesson, place.card)
   copies_share_a_wording(board, incoming, place.card)
-  prove place.has_copy == (copies_in(between, between[place.position]) > 0)
+  prove place.has_copy == (copies_in(between, between[place.card_index]) > 0)
   prove place.is_copied_elsewhere(coverage, incoming) == (copies_in(between, between[at]) > 0)
   prove board.course.has_lesson(place.lesson)
   a_placed_entry_has_an_example(after, entry, after.size)
@@ -178,8 +178,8 @@ proof fn sum_with_one_more(all: [Entry], chosen: [Entry], added: Entry, f: fn(En
   if all.size > 0 { sum_with_one_more(all[..all.size - 1], chosen, added, f) }
 }
 
-// What a sentence is worth in a place comes only from its own entries, which are the course's.
-proof fn worth_is_over_all_entries(
+// A sentence's relief in a place comes only from its own entries, which are the course's.
+proof fn relief_is_over_all_entries(
   board: Board,
   coverage: Coverage,
   place: Place,
@@ -189,7 +189,7 @@ proof fn worth_is_over_all_entries(
   require board.cards.has(card) and are_entries_of(board.course, entries)
 
   spec is_copy = place.is_copied_elsewhere(coverage, card)
-  claim place.worth(coverage, card) == entries.sum(entry => {
+  claim place.total_relief(coverage, card) == entries.sum(entry => {
     if card.reading.practiced().has(entry) {
       place.relief(coverage.tally(entry), is_copy)
     } else {
@@ -228,8 +228,8 @@ proof fn total_falls_by_the_gain(
     need_changes_as_shown(board, coverage, after, at, place, entry)
   }
 
-  worth_is_over_all_entries(board, coverage, place, board.cards[at], entries)
-  worth_is_over_all_entries(board, coverage, place, place.card, entries)
+  relief_is_over_all_entries(board, coverage, place, board.cards[at], entries)
+  relief_is_over_all_entries(board, coverage, place, place.card, entries)
 }
 
 // The need is never below 0, and an offer gains at least 1, so following the offers comes to an
@@ -257,18 +257,18 @@ pub proof fn a_swap_lowers_the_need_by_its_gain(
     == total_need(board.course, board.cards, wanted, entries)
       - place.gain(coverage, board.cards[at])
 
-  swaps_are_allowed_as_shown(desk, board, at, place.position)
+  swaps_are_allowed_as_shown(desk, board, at, place.card_index)
   prove identical(after.course, board.course) and after.cards.size == board.cards.size
   prove every other, card in board.cards {
     (card.id == board.cards[at].id) == (other == at)
-      and (card.id == place.card.id) == (other == place.position)
+      and (card.id == place.card.id) == (other == place.card_index)
   }
 
   prove every other, card in board.cards { reads_alike(after.cards[other], card) }
   prove after.cards[at].standing == :placed(place.lesson)
-  prove after.cards[place.position].standing == :waiting
+  prove after.cards[place.card_index].standing == :waiting
   prove every other, card in board.cards {
-    other == at or other == place.position or identical(after.cards[other], card)
+    other == at or other == place.card_index or identical(after.cards[other], card)
   }
 
   total_falls_by_the_gain(board, coverage, after.cards, at, place, entries)

@@ -148,7 +148,7 @@ test "whatever names are listed, each word is wanted, from its own first lesson"
 ) {
   board = board_after("", [:set_word_lists(lists_of(tokens, listings))])
   words = listings.filter(it => not it.is_name).group_by(it => it.written(tokens))
-  wanted = Coverage(board, 1).tallies(board).filter(tally => tally.need(board) == :short)
+  wanted = Coverage(board, 1).tallies(board).filter(tally => tally.status(board) == :short)
   expect wanted.map(tally => (tally.entry.written, tally.entry.lesson)).sorted()
     == words
       .map((written, listed) => (written, Int(listed.sorted_by(it => it.lesson)[0].lesson)))

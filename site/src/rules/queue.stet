@@ -20,20 +20,20 @@ pub data Offer {
 }
 
 // The entries that a sentence would earn points for in a lesson, with the most valuable first.
-pub fn gains(coverage: Coverage, card: Card, lesson: Int) -> List<Tally> {
+pub fn earning_tallies(coverage: Coverage, card: Card, lesson: Int) -> List<Tally> {
   if coverage.lesson_with_copy(card) is not none { return [] }
   tallies = card.reading.practiced().map(entry => coverage.tally(entry))
   tallies.filter(tally => tally.points(lesson) > 0).sorted_by(tally => -tally.points(lesson))
 }
 
 // A copy of a sentence that's in a set earns nothing.
-spec fn worth_of(coverage: Coverage, card: Card, lesson: Int) -> Int {
+spec fn points_due(coverage: Coverage, card: Card, lesson: Int) -> Int {
   if coverage.lesson_with_copy(card) is not none { return 0 }
-  card.reading.practiced().sum(entry => coverage.worth(entry, lesson))
+  card.reading.practiced().sum(entry => coverage.points(entry, lesson))
 }
 
 pub fn points_for(coverage: Coverage, card: Card, lesson: Int) -> Int {
-  claim result == worth_of(coverage, card, lesson)
+  claim result == points_due(coverage, card, lesson)
 
   if coverage.lesson_with_copy(card) is not none { return 0 }
   card.reading.practiced().sum(entry => coverage.tally(entry).points(lesson))
@@ -54,7 +54,7 @@ spec fn is_offered_rightly(board: Board, coverage: Coverage, offer: Offer) -> Bo
         and (every other: Int {
           if is_open(board, card, other) { lesson <= other }
         })
-        and offer.points == worth_of(coverage, card, lesson)
+        and offer.points == points_due(coverage, card, lesson)
     } else {
       offer.points == 0 and every other: Int { not is_open(board, card, other) }
     }

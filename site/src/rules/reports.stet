@@ -21,7 +21,7 @@ pub fn all_lessons_text(board: Board) -> Text {
 
 // What to ask volunteers for next, lesson by lesson.
 pub fn wanted_words_text(board: Board, tallies: [Tally]) -> Text {
-  wanted = tallies.filter(tally => tally.need(board) != :covered)
+  wanted = tallies.filter(tally => tally.status(board) != :covered)
   sections = board.course.lessons.filter_map(lesson => {
     lines = wanted.filter(tally => tally.entry.lesson == lesson.number).map(request_for)
     if lines.is_empty() { none } else { "{lesson.heading()}\n{lines.join("\n")}" }

@@ -18,18 +18,18 @@ table Word | listed: Str | typed: Str {
 
 type Lesson = Int where 1 <= it <= 3
 type Small = Int where 1 <= it <= 2
-type Place = Int where 0 <= it <= 4
+type RowIndex = Int where 0 <= it <= 4
 
 type Step =
-  | accept(Place)
-  | follow(Place)
-  | force(Place, Lesson)
-  | reopen(Place)
-  | swap(Place, Place)
-  | move(Place, Lesson, partner: Place?)
-  | pin(Place, Bool)
-  | correct(Place, Word)
-  | confirm(Place, Word)
+  | accept(RowIndex)
+  | follow(RowIndex)
+  | force(RowIndex, Lesson)
+  | reopen(RowIndex)
+  | swap(RowIndex, RowIndex)
+  | move(RowIndex, Lesson, partner: RowIndex?)
+  | pin(RowIndex, Bool)
+  | correct(RowIndex, Word)
+  | confirm(RowIndex, Word)
   | teach_in(Word, Lesson?)
   | resize(Small)
 
@@ -264,10 +264,10 @@ fn compare(model: Model, desk: Desk) {
   expect queue.sorted() == model.queue()
   expect queue.map(it => (it.0, it.1)) == model.queue().map(it => (it.0, it.1))
   for offer in offers {
-    expect offer.swap.map(it => (it.gain, it.lesson, Int(it.position)))
+    expect offer.swap.map(it => (it.gain, it.lesson, Int(it.card_index)))
       == model.offered_swap(offer.id - 1)
     for place in places_to_swap(board, coverage) {
-      after = model.swapped(offer.id - 1, place.position) else continue
+      after = model.swapped(offer.id - 1, place.card_index) else continue
       expect place.gain(coverage, offer.card) == model.need() - after.need()
       expect place.effects(coverage, offer.card).sum(it => it.rise) == after.need() - model.need()
     }

@@ -5,13 +5,13 @@ import ./course { Entry }
 import ./coverage { Coverage }
 import ./swap_gains { Place, are_places_of, places_to_swap }
 
-// `position` is that of the place that the swap would take.
-pub data OfferedSwap { lesson: Int, position: Size, gain: Int }
+// `card_index` is that of the place that the swap would take.
+pub data OfferedSwap { lesson: Int, card_index: Size, gain: Int }
 
 // Ties go to the earliest lesson, and then to the sentence that's listed last in its set.
 fn OfferedSwap.beats(self, other: OfferedSwap) -> Bool {
   if @gain != other.gain { return @gain > other.gain }
-  if @lesson != other.lesson { @lesson < other.lesson } else { @position > other.position }
+  if @lesson != other.lesson { @lesson < other.lesson } else { @card_index > other.card_index }
 }
 
 // A sentence that's no copy gains its points in a place's lesson, less what's lost by emptying that
@@ -33,7 +33,7 @@ spec fn refund_due(coverage: Coverage, place: Place, entry: Entry) -> Int {
 
 pub spec fn SwapFinder.is_for(self, coverage: Coverage) -> Bool {
   @losses.size == @places.size and every index, place in @places {
-    @losses[index] == place.exact_worth(coverage, place.card) and every entry: Entry {
+    @losses[index] == place.exact_total_relief(coverage, place.card) and every entry: Entry {
       refund_in(@refunds, entry, index) == refund_due(coverage, place, entry)
     }
   }
@@ -55,7 +55,7 @@ pub fn SwapFinder.new(board: Board, coverage: Coverage) -> SwapFinder {
     add_refunds(edit refunds, coverage, place, index)
   }
 
-  losses = places.map(place => place.worth(coverage, place.card))
+  losses = places.map(place => place.total_relief(coverage, place.card))
   SwapFinder { places, losses, refunds }
 }
 
@@ -120,7 +120,7 @@ fn add_each(edit totals: List<Int>, amounts: Map<Int, Int>) {
 spec fn is_swap_at(swap: OfferedSwap, place: Place, coverage: Coverage, card: Card) -> Bool {
   card.reading.allows(place.lesson)
     and swap.lesson == place.lesson
-    and swap.position == place.position
+    and swap.card_index == place.card_index
     and swap.gain == place.exact_gain(coverage, card)
 }
 
@@ -142,7 +142,7 @@ pub spec fn is_best_swap(
         and (swap.gain > gain
           or (swap.gain == gain
             and (swap.lesson < place.lesson
-              or (swap.lesson == place.lesson and swap.position >= place.position))))
+              or (swap.lesson == place.lesson and swap.card_index >= place.card_index))))
     }
   }
 }
@@ -170,7 +170,7 @@ pub fn SwapFinder.offer_for(self, coverage: Coverage, card: Card) -> OfferedSwap
 
     gain = points - @losses[index] + refunds[index]
     prove gain == place.exact_gain(coverage, card)
-    swap = OfferedSwap { lesson: place.lesson, position: place.position, gain }
+    swap = OfferedSwap { lesson: place.lesson, card_index: place.card_index, gain }
     if gain >= 1 and not (best is some(other) and other.beats(swap)) { best = swap }
   }
 

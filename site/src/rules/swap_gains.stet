@@ -5,13 +5,13 @@ import ./course { Entry }
 import ./coverage { Coverage, Tally, comeback_points }
 import ./swaps { is_open_to_swaps }
 
-// A place in a lesson set, and the sentence that has it now. `position` is that sentence's among
-// the board's cards, which is the order that a set lists them in.
-pub data Place { key position: Size, card: Card, lesson: Int, has_copy: Bool }
+// A place in a lesson set, and the sentence that has it now. `card_index` finds that among the
+// board's cards, and a set lists its sentences in their order.
+pub data Place { key card_index: Size, card: Card, lesson: Int, has_copy: Bool }
 
 pub spec fn is_place_in(board: Board, coverage: Coverage, place: Place) -> Bool {
-  place.position < board.cards.size
-    and identical(place.card, board.cards[place.position])
+  place.card_index < board.cards.size
+    and identical(place.card, board.cards[place.card_index])
     and place.card.standing == :placed(place.lesson)
     and is_open_to_swaps(board, place.card)
     and place.has_copy == (coverage.copies_of(place.card) > 1)
@@ -19,9 +19,9 @@ pub spec fn is_place_in(board: Board, coverage: Coverage, place: Place) -> Bool 
 
 pub spec fn are_places_of(board: Board, coverage: Coverage, places: [Place]) -> Bool {
   (every place in places { is_place_in(board, coverage, place) })
-    and every position, card in board.cards {
+    and every card_index, card in board.cards {
       if is_open_to_swaps(board, card) {
-        any place in places { place.position == position }
+        any place in places { place.card_index == card_index }
       }
     }
 }
@@ -31,16 +31,16 @@ pub fn places_to_swap(board: Board, coverage: Coverage) -> List<Place> {
 
   full = board.shelves().filter(shelf => shelf.free == 0).map(shelf => shelf.lesson)
   var places = List<Place>()
-  for position, card in board.cards {
-    invariant every done in 0..position {
+  for card_index, card in board.cards {
+    invariant every done in 0..card_index {
       if is_open_to_swaps(board, board.cards[done]) {
-        any place in places { place.position == done }
+        any place in places { place.card_index == done }
       }
     }
 
     :placed(lesson) = card.standing else continue
     if card.sentence.is_pinned or not full.has(lesson) { continue }
-    places.push(Place { position, card, lesson, has_copy: coverage.copies_of(card) > 1 })
+    places.push(Place { card_index, card, lesson, has_copy: coverage.copies_of(card) > 1 })
   }
 
   places
@@ -61,8 +61,8 @@ pub fn Place.is_copied_elsewhere(self, coverage: Coverage, card: Card) -> Bool {
 }
 
 // How far the total need would fall if this place were empty, and a sentence then took it.
-pub fn Place.worth(self, coverage: Coverage, card: Card) -> Int {
-  claim result == @exact_worth(coverage, card)
+pub fn Place.total_relief(self, coverage: Coverage, card: Card) -> Int {
+  claim result == @exact_total_relief(coverage, card)
 
   is_copy = @is_copied_elsewhere(coverage, card)
   card.reading.practiced().sum(entry => @relief(coverage.tally(entry), is_copy))
@@ -72,18 +72,18 @@ pub fn Place.worth(self, coverage: Coverage, card: Card) -> Int {
 pub fn Place.gain(self, coverage: Coverage, incoming: Card) -> Int {
   claim result == @exact_gain(coverage, incoming)
 
-  @worth(coverage, incoming) - @worth(coverage, @card)
+  @total_relief(coverage, incoming) - @total_relief(coverage, @card)
 }
 
 // These two can't overflow, so a claim can compare every place by them. need.stet proves them
 // right.
-pub spec fn Place.exact_worth(self, coverage: Coverage, card: Card) -> Int {
+pub spec fn Place.exact_total_relief(self, coverage: Coverage, card: Card) -> Int {
   is_copy = @is_copied_elsewhere(coverage, card)
   card.reading.practiced().sum(entry => @relief(coverage.tally(entry), is_copy))
 }
 
 pub spec fn Place.exact_gain(self, coverage: Coverage, incoming: Card) -> Int {
-  @exact_worth(coverage, incoming) - @exact_worth(coverage, @card)
+  @exact_total_relief(coverage, incoming) - @exact_total_relief(coverage, @card)
 }
 
 // `rise` is negative if the entry's need would fall.

@@ -32,24 +32,24 @@ fn partners(tab: BrowserTab) -> List<Text> { tab.texts(css(".partner")) }
 
 fn why(tab: BrowserTab) -> List<Text> { tab.texts(css(".why p")) }
 
-fn worth(tab: BrowserTab) -> List<Text> {
+fn points(tab: BrowserTab) -> List<Text> {
   go_to(tab, "Queue")
-  shown = tab.texts(css(".gains h2"))
+  shown = tab.texts(css(".points h2"))
   go_to(tab, "Lesson sets")
   shown
 }
 
 test "a sentence moves to a lesson with room, the queue follows, and one Undo takes it back" {
   tab = open_sets(2, "Le fale.\nLe sami.\nLe talo.\nSami.", [1, 1, 2])
-  expect worth(tab) == ["Worth 3 points in Lesson 2"]
+  expect points(tab) == ["Worth 3 points in Lesson 2"]
   start_move(tab, "Le sami.", "Lesson 2 (has room)")
   tab.click("Move it")
   expect sets(tab) == ["Le fale.", "Le sami. Le talo.", ""]
   expect tab.is_visible("Moved to Lesson 2.")
-  expect worth(tab) == ["Worth 1 point in Lesson 1"]
+  expect points(tab) == ["Worth 1 point in Lesson 1"]
   tab.click("Undo")
   expect sets(tab) == ["Le fale. Le sami.", "Le talo.", ""] and tab.is_disabled("Undo")
-  expect worth(tab) == ["Worth 3 points in Lesson 2"]
+  expect points(tab) == ["Worth 3 points in Lesson 2"]
 }
 
 test "a word is wanted again once its sentence moves back to the word's own lesson" {

@@ -73,13 +73,13 @@ test "a copy of a sentence in a set earns nothing and says where that is, but ca
 
   tab.click(css(".offer", showing: "le fale!"))
   tab.click("Choose Lesson 2")
-  expect tab.texts(css(".gains :is(h2, p, li)")) == [
+  expect tab.texts(css(".points :is(h2, p, li)")) == [
     "Worth 0 points in Lesson 2",
     "Lesson 1 already has this sentence, and a copy is no new example.",
   ]
   tab.click("Accept for Lesson 2")
   expect tab.texts(css(".tile .fill")) == ["1/10", "1/10"]
-  expect tab.texts(css(".gains li")) == ["+2 sami no examples yet", "+1 le 1 of 2 examples"]
+  expect tab.texts(css(".points li")) == ["+2 sami no examples yet", "+1 le 1 of 2 examples"]
 }
 
 test "the same words in another order are no copy" {

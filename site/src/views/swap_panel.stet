@@ -58,7 +58,7 @@ view Choices(card: Card, place: Place) {
     for choice in review.swap_choices {
       <button
         class="plain"
-        aria-pressed={choice.position == place.position}
+        aria-pressed={choice.card_index == place.card_index}
         on.click={review.pick_swap(card.id, choice.lesson, outgoing: choice.card.id)}
       >
         <Samoan card={choice.card}/>

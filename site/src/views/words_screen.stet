@@ -4,7 +4,7 @@ import fields
 import icons { Icon }
 import extra/data_table { DataTable, FilterOption, column }
 import ../review
-import ../rules/coverage { Need, Tally }
+import ../rules/coverage { Status, Tally }
 import ../rules/queue { waiting_examples }
 import ../rules/reports { wanted_words_text }
 import ../rules/spelling { bare_letters }
@@ -14,15 +14,15 @@ import ./copy_button { CopyButton }
 import ./getting_started { NoWordLists }
 import ./target_field { TargetField }
 
-// `place` is the row's position in state.tallies, and `letters` lets a search leave out the marks.
+// `index` finds the row in state.tallies, and `letters` lets a search leave out the marks.
 data WordRow {
-  place: Int,
+  index: Int,
   word: Text,
   letters: Text,
   meaning: Text,
   lesson: Int,
   examples: Int,
-  need: Need,
+  status: Status,
   waiting: Int,
 }
 
@@ -30,16 +30,16 @@ pub WordRow is fields.Fields
 
 fn word_rows() -> List<WordRow> {
   waiting = waiting_examples(state.offers)
-  List.filled_by(state.tallies.size, place => {
-    tally = state.tallies[place]
+  List.filled_by(state.tallies.size, index => {
+    tally = state.tallies[index]
     WordRow {
-      place,
+      index,
       word: tally.entry.written,
       letters: bare_letters(tally.entry.spellings.join(" ")),
       meaning: tally.entry.meaning,
       lesson: tally.entry.lesson,
       examples: tally.examples,
-      need: tally.need(state.board),
+      status: tally.status(state.board),
       waiting: waiting.get(tally.entry.key()) else 0,
     }
   })
@@ -54,10 +54,10 @@ pub view WordsScreen() {
     column("examples", "Examples", numeric: true, searchable: false),
     column("met", "Where learners meet it", sortable: false, has_data: false),
     column(
-      "need",
+      "status",
       "Status",
       filter: true,
-      options: Need.all.map(need => FilterOption { value: need.name, label: need.label }),
+      options: Status.all.map(status => FilterOption { value: status.name, label: status.label }),
       searchable: false,
     ),
     column("waiting", "In the queue", numeric: true, searchable: false),
@@ -71,24 +71,24 @@ pub view WordsScreen() {
 
   <Controls/>
   <dl class="stats">
-    for need in Need.all {
-      <div><dt>{need.label}</dt><dd>"{@rows.count(row => row.need == need)}"</dd></div>
+    for status in Status.all {
+      <div><dt>{status.label}</dt><dd>"{@rows.count(row => row.status == status)}"</dd></div>
     }
   </dl>
   <div class="words">
     <DataTable table={@table} label="Words" empty="The word lists have no words yet.">
       view cell(row, field) {
-        tally = state.tallies.get(row.place) else return
+        tally = state.tallies.get(row.index) else return
         match field {
           "word" => <span class="samoan" lang="sm" translate="no">{row.word}</span>
           "examples" => "{row.examples} of {tally.wanted}"
           "met" => <Meetings tally={tally}/>
-          "need" => <span
+          "status" => <span
             class="badge"
-            class.warning={row.need == :short}
-            class.success={row.need == :covered}
+            class.warning={row.status == :short}
+            class.success={row.status == :covered}
           >
-            {row.need.label}
+            {row.status.label}
           </span>
           "waiting" => <Waiting tally={tally} count={row.waiting}/>
           else => "{@table.cell_text(row, field)}"
@@ -100,7 +100,7 @@ pub view WordsScreen() {
 
 view Controls() {
   live wanted = wanted_words_text(state.board, state.tallies)
-  live is_done = state.tallies.all(tally => tally.need(state.board) == :covered)
+  live is_done = state.tallies.all(tally => tally.status(state.board) == :covered)
 
   <div class="controls">
     <TargetField

@@ -14,7 +14,7 @@ header { display: flex; align-items: center; gap: 0.25rem }
 p { margin: 0; overflow-wrap: anywhere }
 .english { font-family: var(--font-serif); font-size: 1.15rem; font-style: italic }
 
-.placing, .gains { display: grid; gap: 0.65rem; padding-block-start: 0.85rem; border-block-start: 1px solid var(--border) }
+.placing, .points { display: grid; gap: 0.65rem; padding-block-start: 0.85rem; border-block-start: 1px solid var(--border) }
 
 .lessons { display: grid; grid-template-columns: repeat(auto-fit, minmax(3.9rem, 1fr)); gap: 0.3rem }
 
@@ -36,8 +36,8 @@ p { margin: 0; overflow-wrap: anywhere }
 .lessons button.early { background: repeating-linear-gradient(135deg, transparent 0 5px, var(--muted) 5px 10px) }
 .lessons button:enabled[aria-pressed="true"] { background: color-mix(in oklab, var(--primary) 18%, var(--card)); box-shadow: 0 0 0 2px var(--primary) }
 
-.gains h2 { margin: 0; font-family: var(--font-sans); font-size: 0.875rem; letter-spacing: 0 }
-.gains ul { display: grid; grid-template-columns: repeat(auto-fill, minmax(15rem, 1fr)); gap: 0.1rem 1rem; margin: 0; padding: 0; list-style: none }
-.gains b { display: inline-block; min-width: 1.6rem; color: var(--bark); font-variant-numeric: tabular-nums }
+.points h2 { margin: 0; font-family: var(--font-sans); font-size: 0.875rem; letter-spacing: 0 }
+.points ul { display: grid; grid-template-columns: repeat(auto-fill, minmax(15rem, 1fr)); gap: 0.1rem 1rem; margin: 0; padding: 0; list-style: none }
+.points b { display: inline-block; min-width: 1.6rem; color: var(--bark); font-variant-numeric: tabular-nums }
 .samoan { font-size: 1.1rem }
-.gains .samoan { margin-inline-end: 0.2rem }
+.points .samoan { margin-inline-end: 0.2rem }

@@ -4,7 +4,7 @@ import ../review
 import ../rules/board { Card }
 import ../rules/coverage { Tally }
 import ../rules/glosses { deciding_entries, untaught_words }
-import ../rules/queue { Offer, gains, points_for }
+import ../rules/queue { Offer, earning_tallies, points_for }
 import ../state
 import ./interlinear { Interlinear }
 import ./swap_panel { Outgoing, SwapPanel }
@@ -82,7 +82,7 @@ pub view Workbench(offer: Offer) {
         </button>
       </footer>
     </section>
-    if review.lesson is some(lesson) { <Gains card={@card} lesson={lesson}/> }
+    if review.lesson is some(lesson) { <Points card={@card} lesson={lesson}/> }
     if review.swap_place is some(place) { <SwapPanel card={@card} place={place}/> }
   </article>
 }
@@ -156,10 +156,10 @@ view LessonPicker(card: Card) {
   }
 }
 
-view Gains(card: Card, lesson: Int) {
-  live tallies = gains(state.coverage, card, lesson)
+view Points(card: Card, lesson: Int) {
+  live tallies = earning_tallies(state.coverage, card, lesson)
 
-  <section class="gains">
+  <section class="points">
     <h2>
       "Worth {points_for(state.coverage, card, lesson).with_noun("point", "points")} in Lesson {lesson}"
     </h2>

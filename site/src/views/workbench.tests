@@ -15,7 +15,7 @@ test "a sentence shows its meanings, what decides its lesson, and what it's wort
   expect tab.texts(css(".lessons button")) == ["1 too early", "2 too early", "3 10 free"]
   expect tab.is_disabled("Choose Lesson 2")
   expect tab.is_visible("Worth 10 points in Lesson 3")
-  expect tab.texts(css(".gains li")) == [
+  expect tab.texts(css(".points li")) == [
     "+4 tamā unused since Lesson 2",
     "+3 tama only met in Lesson 1",
     "+2 fale maʻi no examples yet",
