@@ -82,7 +82,8 @@ pub live swap_choices = state.places.filter(place => place.lesson == @swap_lesso
 pub live swap_place = if @current is some(offer) { place_for(offer) } else { none }
 
 fn place_for(offer: Offer) -> Place? {
-  pick = @swap_pick else return @swap_choices.first_where(it => it.card_index == offer.swap?.card_index)
+  pick =
+    @swap_pick else return @swap_choices.first_where(it => it.card_index == offer.swap?.card_index)
   @swap_choices.first_where(it => it.card.id == pick.outgoing)
     else @swap_choices.max_by(it => (it.gain(state.coverage, offer.card), it.card_index))
 }

@@ -7,13 +7,14 @@ import ./desk { Target }
 // Bringing a word back after its own lesson, for the first time, earns this many extra points.
 pub const comeback_points = 2
 
+// How many times the sets have a sentence, and the earliest lesson that has it.
+data Copies { count: Int where it >= 1, first_lesson: Int }
+
 pub type Coverage {
   // For each entry, this has the lesson of every placed sentence that uses it.
   met_in: Map<Entry, List<Int>>,
   examples: Map<Entry, Size>,
-  // For each placed sentence, this has the earliest lesson that has it or a copy.
-  first_placed: Map<Wording, Int>,
-  copies: Map<Wording, Size>,
+  copies: Map<Wording, Copies>,
   pub readonly examples_per_word: Target,
 }
 
@@ -84,7 +85,7 @@ pub fn Coverage.new(board: Board, examples_per_word: Target) -> Coverage {
   }
 
   var met_in = Map<Entry, List<Int>>(), examples = Map<Entry, Size>()
-  var first_placed = Map<Wording, Int>(), copies = Map<Wording, Size>()
+  var copies = Map<Wording, Copies>()
   for done, card in board.cards {
     invariant every entry: Entry {
       lessons_in(met_in, entry) == meetings_of(board.cards[..done], entry)
@@ -95,11 +96,11 @@ pub fn Coverage.new(board: Board, examples_per_word: Target) -> Coverage {
     }
 
     invariant every other in board.cards {
-      is_first_with_copy(board.cards[..done], other, first_placed.get(wording_of(other)))
+      is_first_with_copy(board.cards[..done], other, copies.get(wording_of(other))?.first_lesson)
     }
 
     invariant every other in board.cards {
-      (copies.get(wording_of(other)) else 0) == copies_in(board.cards[..done], other)
+      (copies.get(wording_of(other))?.count else 0) == copies_in(board.cards[..done], other)
     }
 
     :placed(lesson) = card.standing else continue
@@ -109,23 +110,25 @@ pub fn Coverage.new(board: Board, examples_per_word: Target) -> Coverage {
       copies_share_a_wording(board, card, other)
     }
 
-    prove first_placed.has(wording_of(card)) == any other in 0..done {
+    prove copies.has(wording_of(card)) == any other in 0..done {
       board.cards[other].standing is :placed(_) and are_copies(board.cards[other], card)
     }
 
     entries = card.reading.practiced()
     add_meeting(edit met_in, entries, lesson)
     wording = wording_of(card)
-    copies.get_or_insert(wording, 0) += 1
-    if first_placed.get(wording) is some(first) {
-      first_placed[wording] = min(first, lesson)
+    if copies.get(wording) is some(found) {
+      copies[wording] = Copies {
+        count: found.count + 1,
+        first_lesson: min(found.first_lesson, lesson),
+      }
     } else {
-      first_placed[wording] = lesson
+      copies[wording] = Copies { count: 1, first_lesson: lesson }
       add_example(edit examples, entries)
     }
   }
 
-  Coverage { met_in, examples, first_placed, copies, examples_per_word }
+  Coverage { met_in, examples, copies, examples_per_word }
 }
 
 fn add_meeting(edit met_in: Map<Entry, List<Int>>, entries: [Entry], lesson: Int) {
@@ -146,10 +149,19 @@ fn add_example(edit examples: Map<Entry, Size>, entries: [Entry]) {
   for entry in entries { examples.get_or_insert(entry, 0) += 1 }
 }
 
-pub fn Coverage.lesson_with_copy(self, card: Card) -> Int? { @first_placed.get(wording_of(card)) }
-
 // How many times the sets have a sentence, counting the sentence itself if it's in one.
-pub fn Coverage.copies_of(self, card: Card) -> Size { @copies.get(wording_of(card)) else 0 }
+pub fn Coverage.copies_of(self, card: Card) -> Int { @copies.get(wording_of(card))?.count else 0 }
+
+// A waiting sentence that the sets have already earns no points, and is offered no swap.
+pub fn Coverage.sets_have(self, card: Card) -> Bool {
+  claim result == (@copies_of(card) > 0) and result == (@lesson_with_copy(card) is not none)
+
+  @copies.has(wording_of(card))
+}
+
+pub fn Coverage.lesson_with_copy(self, card: Card) -> Int? {
+  @copies.get(wording_of(card))?.first_lesson
+}
 
 pub data Tally { entry: Entry, met_in: List<Int>, examples: Size, wanted: Target }
 

@@ -21,21 +21,21 @@ pub data Offer {
 
 // The entries that a sentence would earn points for in a lesson, with the most valuable first.
 pub fn earning_tallies(coverage: Coverage, card: Card, lesson: Int) -> List<Tally> {
-  if coverage.lesson_with_copy(card) is not none { return [] }
+  if coverage.sets_have(card) { return [] }
   tallies = card.reading.practiced().map(entry => coverage.tally(entry))
   tallies.filter(tally => tally.points(lesson) > 0).sorted_by(tally => -tally.points(lesson))
 }
 
 // A copy of a sentence that's in a set earns nothing.
 spec fn points_due(coverage: Coverage, card: Card, lesson: Int) -> Int {
-  if coverage.lesson_with_copy(card) is not none { return 0 }
+  if coverage.sets_have(card) { return 0 }
   card.reading.practiced().sum(entry => coverage.points(entry, lesson))
 }
 
 pub fn points_for(coverage: Coverage, card: Card, lesson: Int) -> Int {
   claim result == points_due(coverage, card, lesson)
 
-  if coverage.lesson_with_copy(card) is not none { return 0 }
+  if coverage.sets_have(card) { return 0 }
   card.reading.practiced().sum(entry => coverage.tally(entry).points(lesson))
 }
 
@@ -73,7 +73,7 @@ spec fn is_grouped_rightly(board: Board, offer: Offer) -> Bool {
 
 // A sentence that has no room is offered its best swap, unless it's a copy of one in a set.
 spec fn has_right_swap(places: [Place], coverage: Coverage, offer: Offer) -> Bool {
-  if offer.group is :swap | :no_room and coverage.copies_of(offer.card) == 0 {
+  if offer.group is :swap | :no_room and not coverage.sets_have(offer.card) {
     is_best_swap(offer.swap, places, coverage, offer.card)
   } else {
     offer.swap is none

@@ -150,10 +150,10 @@ pub spec fn is_best_swap(
 // A sentence is offered its best swap if that gains anything, unless it's a copy of one in a set.
 pub fn SwapFinder.offer_for(self, coverage: Coverage, card: Card) -> OfferedSwap? {
   proved require @is_for(coverage)
-  claim if coverage.copies_of(card) > 0 { result is none }
-  claim if coverage.copies_of(card) == 0 { is_best_swap(result, @places, coverage, card) }
+  claim if coverage.sets_have(card) { result is none }
+  claim if not coverage.sets_have(card) { is_best_swap(result, @places, coverage, card) }
 
-  if coverage.copies_of(card) > 0 { return none }
+  if coverage.sets_have(card) { return none }
   entries = card.reading.practiced()
   tallies = entries.map(entry => coverage.tally(entry))
   refunds = @refunds_for(entries)
