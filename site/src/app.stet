@@ -3,6 +3,7 @@ import widgets/tabs
 import widgets/toasts
 import widgets/tooltips
 import ./commands
+import ./dialogs
 import ./review
 import ./screens { Screen }
 import ./state
@@ -54,7 +55,7 @@ view Page() {
         }
       </tabs.Panel>
     </main>
-    match review.open_dialog {
+    match dialogs.open {
       some(:help) => <HelpDialog/>
       some(:adding) => <AddDialog/>
       some(:returning(card)) => <ReturnDialog key={card.id} card={card}/>

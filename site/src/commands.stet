@@ -1,4 +1,6 @@
 import widgets/shortcuts { Command }
+import ./actions
+import ./dialogs
 import ./review
 import ./screens
 import ./state
@@ -30,15 +32,15 @@ pub fn press(key: KeyEvent) {
   chosen = @listener.press(key, available) else return
   match chosen {
     // A key that's held down mustn't accept or swap sentences that nobody has read.
-    :accept => if not key.repeat { review.accept() }
-    :swap => if not key.repeat { review.swap() }
-    :send_back => review.start_returning()
-    :correct => review.start_editing()
+    :accept => if not key.repeat { actions.accept() }
+    :swap => if not key.repeat { actions.swap() }
+    :send_back => dialogs.start_returning()
+    :correct => dialogs.start_editing()
     :next => review.step(1)
     :previous => review.step(-1)
-    :add => review.start_adding()
+    :add => dialogs.start_adding()
     :undo => state.undo_change()
     :redo => state.redo_change()
-    :help => review.show_help()
+    :help => dialogs.show_help()
   }
 }

@@ -1,14 +1,7 @@
 // Where the reviewer is in the queue.
-import widgets/toasts
-import ./rules/board { Card }
-import ./rules/confirmations { spellings_in, unconfirmed_words }
 import ./rules/desk { Change }
-import ./rules/moves { Move }
 import ./rules/queue { Filter, Offer, searchable }
-import ./rules/submissions { Submission }
 import ./rules/swap_gains { Place }
-import ./rules/swaps { Swap }
-import ./screens
 import ./state
 
 pub var filter: Filter = :all
@@ -24,21 +17,6 @@ var opened: (Int, Size)? = none
 // changes.
 data PickedSwap { id: Int, offered: Int?, lesson: Int, outgoing: Int? }
 var picked_swap: PickedSwap? = none
-
-// A dialog keeps the card that it was opened for, whatever another tab does to the queue.
-pub type Dialog = help | adding | returning(Card) | editing(Card) | moving(Card)
-var asked_dialog: Dialog? = none
-
-// If another tab has deleted or replaced that sentence, saving could change someone else's.
-pub live open_dialog: Dialog? = match @asked_dialog {
-  some(:returning(card)) | some(:editing(card)) | some(:moving(card)) if not is_still_here(card) =>
-    none
-  else => @asked_dialog
-}
-
-fn is_still_here(card: Card) -> Bool {
-  state.desk.sentences.get(card.id)?.original == card.sentence.original
-}
 
 // These are worked out at the first key of a search, and not again at each one.
 live searched_texts = Map.of(state.offers, offer => (offer.id, offer.searched_text()))
@@ -88,8 +66,6 @@ fn place_for(offer: Offer) -> Place? {
     else @swap_choices.max_by(it => (it.gain(state.coverage, offer.card), it.card_index))
 }
 
-pub live is_held_up = not state.lists.left_out.is_empty()
-
 // Until she opens a word, the first one that's untaught is open.
 pub live open_word: Size? = if @opened is some((id, position)) and id == @current?.id {
   position
@@ -131,6 +107,8 @@ pub fn pick_swap(id: Int, number: Int, outgoing: Int? = none) {
   @picked_swap = PickedSwap { id, offered: @current?.lesson, lesson: number, outgoing }
 }
 
+pub fn forget_swap() { @picked_swap = none }
+
 pub fn show(next: Filter, text: Str = "") {
   @filter = next
   @search = text
@@ -141,96 +119,8 @@ pub fn show(next: Filter, text: Str = "") {
   Window.scroll("queue", 0, 0)
 }
 
-pub fn accept() {
-  if @is_held_up { return }
-  id = @current?.id else return
-  number = @lesson else return
-  if not settle(id, :decide(id, :accepted(number))) { return }
-  toasts.show("Accepted for Lesson {number}.", kind: :success, duration: 2s)
-}
-
-pub fn swap() {
-  if @is_held_up { return }
-  id = @current?.id else return
-  place = copy @swap_place else return
-  if not settle(id, :swap(Swap { incoming: id, outgoing: place.card.id })) { return }
-  @picked_swap = none
-  toasts.show(
-    "Swapped into Lesson {place.lesson}. The other is back in the queue.",
-    kind: :success,
-    duration: 2s,
-  )
-}
-
-pub fn show_help() { @asked_dialog = :help }
-
-pub fn start_adding() { @asked_dialog = :adding }
-
-pub fn start_returning() {
-  if @current is some(offer) { @asked_dialog = :returning(offer.card) }
-}
-
-pub fn start_editing() {
-  if @current is some(offer) { @asked_dialog = :editing(offer.card) }
-}
-
-pub fn start_moving(card: Card) { @asked_dialog = :moving(card) }
-
-pub fn close_dialog() { @asked_dialog = none }
-
-pub fn add(submissions: [Submission]) -> Bool {
-  count = submissions.size
-  if not state.apply([:add(submissions)]) { return false }
-  close_dialog()
-  show(:all)
-  screens.go_to(:queue)
-  toasts.show("Added {count.with_noun("sentence", "sentences")}.", kind: :success, duration: 3s)
-  true
-}
-
-pub fn correct(id: Int, samoan: Str, english: Str) {
-  // Another tab may have changed the sentence since the dialog opened.
-  before = copy state.desk.sentences.get(id) else return
-  if not amend([:correct(id, samoan, english)]) { return }
-  close_dialog()
-
-  words = unconfirmed_words(spellings_in(before.samoan), before.confirmed, spellings_in(samoan))
-  if words.is_empty() { return }
-  named = words.map(word => "“{word}”").join(", ")
-  message = if words.size == 1 {
-    "Your confirmation of {named} was dropped. Select the word to confirm it again."
-  } else {
-    "Your confirmations of {named} were dropped. Select each word to confirm it again."
-  }
-
-  toasts.show(message, kind: :warning, duration: 15s)
-}
-
-pub fn send_back(id: Int, note: Str) {
-  if not settle(id, :decide(id, :returned(note))) { return }
-  close_dialog()
-  toasts.show("Moved to Returned.", duration: 2s)
-}
-
-pub fn delete(id: Int) {
-  if not settle(id, :remove(id)) { return }
-  toasts.show("Deleted. Undo brings it back.", duration: 3s)
-}
-
-pub fn reopen(id: Int) {
-  if not state.apply([:decide(id, :waiting)]) { return }
-  toasts.show("It’s back in the queue.", duration: 2s)
-}
-
-pub fn move(chosen: Move) {
-  if not state.apply([:move(chosen)]) { return }
-  close_dialog()
-  done = if chosen.partner is none { "Moved to" } else { "Traded into" }
-  toasts.show("{done} Lesson {chosen.lesson}.", kind: :success, duration: 2s)
-}
-
 // Takes a sentence out of the queue, and opens whichever one then has its place.
-fn settle(id: Int, change: Change) -> Bool {
+pub fn settle(id: Int, change: Change) -> Bool {
   place = @shown.find_where(offer => offer.id == id) else 0
   if not state.apply([change]) { return false }
   @chosen_id = if place == 0 { none } else { (@shown.get(place) else @shown.last())?.id }

@@ -27,6 +27,7 @@ pub live is_unreadable = @saved.is_unreadable
 pub live typed_lists = @unsaved_typing?.text else @desk.word_lists
 live lists_text = @desk.word_lists
 pub live lists = read_word_lists(@lists_text)
+pub live is_held_up = not @lists.left_out.is_empty()
 pub live course = @lists.course
 pub live look_alikes = LookAlikes(@course)
 pub live board = Board(@course, @desk)

@@ -1,4 +1,6 @@
 import widgets/dialog
+import ../actions
+import ../dialogs
 import ../review
 import ../rules/repeats { without_repeats }
 import ../rules/submissions { Submission, read_paste }
@@ -17,12 +19,12 @@ pub view AddDialog() {
   live unseen = without_repeats(state.desk, @paste.submissions)
 
   fn add() {
-    if not review.add(@unseen) { return }
+    if not actions.add(@unseen) { return }
     @pasted = ""
     @volunteer = ""
   }
 
-  <dialog.Dialog aria-label="Add sentences" on.close={review.close_dialog()}>
+  <dialog.Dialog aria-label="Add sentences" on.close={dialogs.close()}>
     <form on.submit={add()}>
       <h2>"Add sentences"</h2>
       <p class="muted">
@@ -42,7 +44,7 @@ pub view AddDialog() {
       <WithoutSamoan lines={@paste.without_samoan}/>
       if not @unseen.is_empty() { <Unsaved/> }
       <footer>
-        <button type="button" on.click={review.close_dialog()}>"Close"</button>
+        <button type="button" on.click={dialogs.close()}>"Close"</button>
         <button class="primary" disabled={@unseen.is_empty()}>
           "Add {@unseen.size.with_noun("sentence", "sentences")}"
         </button>

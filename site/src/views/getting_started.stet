@@ -1,4 +1,5 @@
 import ../course_file
+import ../dialogs
 import ../review
 import ../sample/sample { sample_word_lists }
 import ../screens
@@ -36,6 +37,6 @@ pub view NothingWaiting() {
         "Your lessons are under Lesson sets, and what to ask volunteers for next is under Words wanted."
       </p>
     }
-    <button class="primary" on.click={review.start_adding()}>"Paste sentences"</button>
+    <button class="primary" on.click={dialogs.start_adding()}>"Paste sentences"</button>
   </div>
 }

@@ -1,11 +1,12 @@
 import widgets/dialog
 import widgets/shortcuts
 import ../commands { all_commands }
+import ../dialogs
 import ../review
 import ../rules/coverage { comeback_points }
 
 pub view HelpDialog() {
-  <dialog.Dialog aria-label="How it works" on.close={review.close_dialog()}>
+  <dialog.Dialog aria-label="How it works" on.close={dialogs.close()}>
     <div class="stack">
       <h2 tabindex="-1" autofocus>"How it works"</h2>
       <p>
@@ -33,7 +34,7 @@ pub view HelpDialog() {
         "Your work is kept in this browser only, so save a backup now and then."
       </p>
       <shortcuts.Sheet commands={all_commands}/>
-      <footer><button on.click={review.close_dialog()}>"Close"</button></footer>
+      <footer><button on.click={dialogs.close()}>"Close"</button></footer>
     </div>
   </dialog.Dialog>
 }

@@ -1,5 +1,7 @@
 // Asks which lesson a sentence should go to, and says why if it can't.
 import widgets/dialog
+import ../actions
+import ../dialogs
 import ../review
 import ../rules/board { Card }
 import ../rules/glosses { deciding_entries }
@@ -12,10 +14,10 @@ pub view MoveDialog(id: Int) {
   // An open dialog would be printed in place of the sets.
   task close_for_printing {
     await Window.wait_for(["beforeprint"])
-    review.close_dialog()
+    dialogs.close()
   }
 
-  <dialog.Dialog aria-label="Move this sentence" on.close={review.close_dialog()}>
+  <dialog.Dialog aria-label="Move this sentence" on.close={dialogs.close()}>
     if state.board.cards.first_where(card => card.id == id) is some(card) {
       <MoveForm card={card}/>
     }
@@ -35,7 +37,7 @@ view MoveForm(card: Card) {
     @alone.map(it => if @obstacle == :full { Move { ..it, partner: @partner } } else { it })
   live can_move = @move is some(move) and obstacle_to(move) is none
 
-  <form on.submit={if @can_move and @move is some(move) { review.move(move) }}>
+  <form on.submit={if @can_move and @move is some(move) { actions.move(move) }}>
     <h2>"Move this sentence"</h2>
     <p><Samoan card={card}/> " " <i>{card.sentence.english}</i></p>
     if @held_by is none {
@@ -62,7 +64,7 @@ view MoveForm(card: Card) {
       <Partners move={alone} chosen={@partner} on.choose={@partner = value}/>
     }
     <footer>
-      <button type="button" on.click={review.close_dialog()}>"Cancel"</button>
+      <button type="button" on.click={dialogs.close()}>"Cancel"</button>
       <button class="primary" disabled={not @can_move}>
         if @obstacle == :full { "Trade them" } else { "Move it" }
       </button>

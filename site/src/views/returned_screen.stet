@@ -1,3 +1,4 @@
+import ../actions
 import ../review
 import ../rules/reports { Bundle, returned_bundles }
 import ../state
@@ -40,7 +41,7 @@ view Volunteer(bundle: Bundle) {
           <button
             class="ghost small"
             aria-label="Reopen {returned.samoan}"
-            on.click={review.reopen(returned.id)}
+            on.click={actions.reopen(returned.id)}
           >
             "Reopen"
           </button>

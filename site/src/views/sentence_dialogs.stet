@@ -1,6 +1,8 @@
 // These are alert dialogs, so that a stray click outside doesn't lose what she has typed.
 import unicode
 import widgets/dialog
+import ../actions
+import ../dialogs
 import ../review
 import ../rules/board { Card }
 import ../rules/reports { suggested_note }
@@ -12,8 +14,8 @@ import ./unsaved { Unsaved }
 pub view ReturnDialog(card: Card) {
   var note = suggested_note(card)
 
-  <dialog.AlertDialog aria-label="Return this sentence" on.close={review.close_dialog()}>
-    <form on.submit={review.send_back(card.id, unicode.trim(@note))}>
+  <dialog.AlertDialog aria-label="Return this sentence" on.close={dialogs.close()}>
+    <form on.submit={actions.send_back(card.id, unicode.trim(@note))}>
       <h2>"Return this sentence"</h2>
       <p><Samoan card={card}/></p>
       <ChangedElsewhere card={card}/>
@@ -26,7 +28,7 @@ pub view ReturnDialog(card: Card) {
       />
       if @note != suggested_note(card) { <Unsaved/> }
       <footer>
-        <button type="button" on.click={review.close_dialog()}>"Cancel"</button>
+        <button type="button" on.click={dialogs.close()}>"Cancel"</button>
         <button class="primary">"Return it"</button>
       </footer>
     </form>
@@ -37,8 +39,8 @@ pub view EditDialog(card: Card) {
   var samoan = card.sentence.samoan
   var english = card.sentence.english
 
-  <dialog.AlertDialog aria-label="Correct this sentence" on.close={review.close_dialog()}>
-    <form on.submit={review.correct(card.id, unicode.trim(@samoan), unicode.trim(@english))}>
+  <dialog.AlertDialog aria-label="Correct this sentence" on.close={dialogs.close()}>
+    <form on.submit={actions.correct(card.id, unicode.trim(@samoan), unicode.trim(@english))}>
       <h2>"Correct this sentence"</h2>
       <ChangedElsewhere card={card}/>
       <SamoanField id="samoan" label="Samoan" text={@samoan} on.change={@samoan = value} autofocus/>
@@ -48,7 +50,7 @@ pub view EditDialog(card: Card) {
         "The original is kept: " <span class="samoan" lang="sm">{card.sentence.original}</span>
       </p>
       <footer>
-        <button type="button" on.click={review.close_dialog()}>"Cancel"</button>
+        <button type="button" on.click={dialogs.close()}>"Cancel"</button>
         <button class="primary" disabled={unicode.trim(@samoan).is_empty()}>"Save"</button>
       </footer>
     </form>

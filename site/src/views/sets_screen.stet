@@ -1,5 +1,7 @@
 import browser
 import icons { Icon }
+import ../actions
+import ../dialogs
 import ../review
 import ../rules/board { Card }
 import ../rules/course { Lesson }
@@ -141,14 +143,14 @@ view Placed(card: Card) {
     <button
       class="ghost small"
       aria-label="Move {card.sentence.samoan}"
-      on.click={review.start_moving(card)}
+      on.click={dialogs.start_moving(card)}
     >
       "Move"
     </button>
     <button
       class="ghost small"
       aria-label="Take out {card.sentence.samoan}"
-      on.click={review.reopen(card.id)}
+      on.click={actions.reopen(card.id)}
     >
       "Take out"
     </button>

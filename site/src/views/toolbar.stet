@@ -2,6 +2,7 @@ import icons { Icon }
 import uploads
 import widgets/menus
 import ../course_file
+import ../dialogs
 import ../review
 import ../state
 
@@ -29,7 +30,7 @@ pub view Toolbar() {
       class="ghost icon"
       aria-label="How it works"
       data-tip="How it works"
-      on.click={review.show_help()}
+      on.click={dialogs.show_help()}
     >
       <Icon name={icons.circle_help}/>
     </button>
@@ -37,7 +38,7 @@ pub view Toolbar() {
       view label() { "Course" <Icon name={icons.chevron_down}/> }
       <CourseButtons/>
     </menus.Popover>
-    <button on.click={review.start_adding()}><Icon name={icons.plus}/>"Add sentences"</button>
+    <button on.click={dialogs.start_adding()}><Icon name={icons.plus}/>"Add sentences"</button>
   </div>
 }
 

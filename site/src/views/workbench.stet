@@ -1,5 +1,7 @@
 // The sentence that's being reviewed, and all that the reviewer can do with it.
 import icons { Icon }
+import ../actions
+import ../dialogs
 import ../review
 import ../rules/board { Card }
 import ../rules/coverage { Tally }
@@ -19,10 +21,10 @@ pub view Workbench(offer: Offer) {
       <small class="muted credit">
         if not @sentence.volunteer.is_empty() { "From {@sentence.volunteer}" }
       </small>
-      <button class="ghost small" on.click={review.start_editing()}>
+      <button class="ghost small" on.click={dialogs.start_editing()}>
         <Icon name={icons.pencil}/>"Correct"
       </button>
-      <button class="ghost small" on.click={if event.click_count < 2 { review.delete(@card.id) }}>
+      <button class="ghost small" on.click={if event.click_count < 2 { actions.delete(@card.id) }}>
         <Icon name={icons.trash_2}/>"Delete"
       </button>
     </header>
@@ -49,7 +51,7 @@ pub view Workbench(offer: Offer) {
     <section class="placing">
       <Verdict card={@card}/>
       if @card.reading.earliest is not none { <LessonPicker card={@card}/> }
-      if review.is_held_up {
+      if state.is_held_up {
         <p id="held-up" class="warning">
           if review.swap_place is none { "You can’t accept this" } else { "You can’t swap this in" }
           " until the word lists are mended, since a line that’s left out may have a set phrase."
@@ -61,23 +63,23 @@ pub view Workbench(offer: Offer) {
         // too.
         <button
           class.primary={review.swap_place is none}
-          disabled={review.lesson is none or review.is_held_up}
-          aria-describedby={if review.is_held_up { "held-up" } else { none }}
-          on.click={if event.click_count < 2 { review.accept() }}
+          disabled={review.lesson is none or state.is_held_up}
+          aria-describedby={if state.is_held_up { "held-up" } else { none }}
+          on.click={if event.click_count < 2 { actions.accept() }}
         >
           <Icon name={icons.check}/>
           if review.lesson is some(lesson) { "Accept for Lesson {lesson}" } else { "Accept" }
         </button>
         <button
           class.primary={review.swap_place is not none}
-          disabled={review.swap_place is none or review.is_held_up}
-          aria-describedby={if review.is_held_up { "held-up" } else { none }}
-          on.click={if event.click_count < 2 { review.swap() }}
+          disabled={review.swap_place is none or state.is_held_up}
+          aria-describedby={if state.is_held_up { "held-up" } else { none }}
+          on.click={if event.click_count < 2 { actions.swap() }}
         >
           <Icon name={icons.arrow_left_right}/>
           if review.swap_place is some(place) { "Swap into Lesson {place.lesson}" } else { "Swap" }
         </button>
-        <button on.click={review.start_returning()}>
+        <button on.click={dialogs.start_returning()}>
           <Icon name={icons.corner_up_left}/>"Return"
         </button>
       </footer>
