@@ -1,5 +1,6 @@
 // What the reviewer does to a sentence, and what she's told when it's done.
 import widgets/toasts
+import ./destination
 import ./dialogs
 import ./review
 import ./rules/confirmations { spellings_in, unconfirmed_words }
@@ -12,7 +13,7 @@ import ./state
 pub fn accept() {
   if state.is_held_up { return }
   id = review.current?.id else return
-  number = review.lesson else return
+  number = destination.accept_lesson else return
   if not review.settle(id, :decide(id, :accepted(number))) { return }
   toasts.show("Accepted for Lesson {number}.", kind: :success, duration: 2s)
 }
@@ -20,9 +21,9 @@ pub fn accept() {
 pub fn swap() {
   if state.is_held_up { return }
   id = review.current?.id else return
-  place = copy review.swap_place else return
+  place = copy destination.swap_place else return
   if not review.settle(id, :swap(Swap { incoming: id, outgoing: place.card.id })) { return }
-  review.forget_swap()
+  destination.forget_full_lesson()
   toasts.show(
     "Swapped into Lesson {place.lesson}. The other is back in the queue.",
     kind: :success,

@@ -1,5 +1,6 @@
 // What a swap would take out, and what it would do to each word's need.
 import icons { Icon }
+import ../destination
 import ../review
 import ../rules/board { Card }
 import ../rules/swap_gains { Effect, Place }
@@ -40,14 +41,14 @@ pub view SwapPanel(card: Card, place: Place) {
     <ul class="effects">
       for effect in @effects key effect.entry.key() { <EffectRow effect={effect}/> }
     </ul>
-    if review.swap_choices.size > 1 { <Choices card={card} place={place}/> }
+    if destination.open_places.size > 1 { <Choices card={card} place={place}/> }
   </section>
 }
 
 // The whole set is drawn only when she asks, so that a large one doesn't slow a search.
 view Choices(card: Card, place: Place) {
-  if not review.has_picked_swap {
-    <button class="link" on.click={review.pick_swap(card.id, place.lesson)}>
+  if not destination.has_chosen_full_lesson {
+    <button class="link" on.click={destination.choose_full_lesson(card.id, place.lesson)}>
       "Take out another instead"
     </button>
     return
@@ -55,11 +56,11 @@ view Choices(card: Card, place: Place) {
 
   <div class="choices" role="group" aria-label="Sentence to take out">
     <h3>"Choose which to take out"</h3>
-    for choice in review.swap_choices {
+    for choice in destination.open_places {
       <button
         class="plain"
         aria-pressed={choice.card_index == place.card_index}
-        on.click={review.pick_swap(card.id, choice.lesson, outgoing: choice.card.id)}
+        on.click={destination.choose_full_lesson(card.id, choice.lesson, outgoing: choice.card.id)}
       >
         <Samoan card={choice.card}/>
         " "

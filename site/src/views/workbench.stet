@@ -1,6 +1,7 @@
 // The sentence that's being reviewed, and all that the reviewer can do with it.
 import icons { Icon }
 import ../actions
+import ../destination
 import ../dialogs
 import ../review
 import ../rules/board { Card }
@@ -53,39 +54,51 @@ pub view Workbench(offer: Offer) {
       if @card.reading.earliest is not none { <LessonPicker card={@card}/> }
       if state.is_held_up {
         <p id="held-up" class="warning">
-          if review.swap_place is none { "You can’t accept this" } else { "You can’t swap this in" }
+          if destination.swap_place is none {
+            "You can’t accept this"
+          } else {
+            "You can’t swap this in"
+          }
           " until the word lists are mended, since a line that’s left out may have a set phrase."
         </p>
       }
-      if review.swap_place is some(place) { <Outgoing card={@card} place={place}/> }
+      if destination.swap_place is some(place) { <Outgoing card={@card} place={place}/> }
       <footer class="row">
         // The next sentence appears under the pointer at once, so a double click mustn't take it
         // too.
         <button
-          class.primary={review.swap_place is none}
-          disabled={review.lesson is none or state.is_held_up}
+          class.primary={destination.swap_place is none}
+          disabled={destination.accept_lesson is none or state.is_held_up}
           aria-describedby={if state.is_held_up { "held-up" } else { none }}
           on.click={if event.click_count < 2 { actions.accept() }}
         >
           <Icon name={icons.check}/>
-          if review.lesson is some(lesson) { "Accept for Lesson {lesson}" } else { "Accept" }
+          if destination.accept_lesson is some(lesson) {
+            "Accept for Lesson {lesson}"
+          } else {
+            "Accept"
+          }
         </button>
         <button
-          class.primary={review.swap_place is not none}
-          disabled={review.swap_place is none or state.is_held_up}
+          class.primary={destination.swap_place is not none}
+          disabled={destination.swap_place is none or state.is_held_up}
           aria-describedby={if state.is_held_up { "held-up" } else { none }}
           on.click={if event.click_count < 2 { actions.swap() }}
         >
           <Icon name={icons.arrow_left_right}/>
-          if review.swap_place is some(place) { "Swap into Lesson {place.lesson}" } else { "Swap" }
+          if destination.swap_place is some(place) {
+            "Swap into Lesson {place.lesson}"
+          } else {
+            "Swap"
+          }
         </button>
         <button on.click={dialogs.start_returning()}>
           <Icon name={icons.corner_up_left}/>"Return"
         </button>
       </footer>
     </section>
-    if review.lesson is some(lesson) { <Points card={@card} lesson={lesson}/> }
-    if review.swap_place is some(place) { <SwapPanel card={@card} place={place}/> }
+    if destination.accept_lesson is some(lesson) { <Points card={@card} lesson={lesson}/> }
+    if destination.swap_place is some(place) { <SwapPanel card={@card} place={place}/> }
   </article>
 }
 
@@ -120,13 +133,13 @@ view LessonPicker(card: Card) {
         class.early={not is_ready}
         class.full={shelf.free == 0}
         aria-label="Choose Lesson {shelf.lesson}"
-        aria-pressed={(review.lesson else review.swap_lesson) == shelf.lesson}
+        aria-pressed={(destination.accept_lesson else destination.swap_lesson) == shelf.lesson}
         disabled={not shelf.can_take(card) and not shelf.can_swap_in(card)}
         on.click={
           if shelf.free > 0 {
-            review.pick_lesson(card.id, shelf.lesson)
+            destination.choose_lesson_with_room(card.id, shelf.lesson)
           } else {
-            review.pick_swap(card.id, shelf.lesson)
+            destination.choose_full_lesson(card.id, shelf.lesson)
           }
         }
       >
@@ -144,13 +157,13 @@ view LessonPicker(card: Card) {
       </button>
     }
   </div>
-  if review.swap_lesson is some(lesson) {
-    if review.swap_place is none {
+  if destination.swap_lesson is some(lesson) {
+    if destination.swap_place is none {
       <p class="muted">
         "Nothing can be swapped out of Lesson {lesson}, since each of its sentences is pinned or no longer fits."
       </p>
     }
-  } else if review.lesson is none {
+  } else if destination.accept_lesson is none {
     <p class="muted">
       "Every lesson that could take it is full. You can make room under Lesson sets."
       if card.standing == :waiting { " Or choose a lesson to swap it into." }
