@@ -76,9 +76,8 @@ pub live swap_place = if review.current is some(offer) { place_for(offer) } else
 
 // Until she chooses a sentence to take out, that's the best one.
 fn place_for(offer: Offer) -> Place? {
-  choice = @choice_in_force else {
-    return @open_places.first_where(it => it.card_index == offer.swap?.card_index)
-  }
+  choice = @choice_in_force
+    else return @open_places.first_where(it => it.card_index == offer.swap?.card_index)
 
   @open_places.first_where(it => it.card.id == choice.outgoing)
     else @open_places.max_by(it => (it.gain(state.coverage, offer.card), it.card_index))

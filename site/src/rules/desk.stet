@@ -121,7 +121,8 @@ pub spec fn is_redecided(before: Desk, after: Desk, decision_of: fn(Int) -> Deci
     }
 }
 
-// The claims of the next two only seem to repeat those of `apply`, whose proof is built on them.
+// The claims of `swap`, `move` and `add` only seem to repeat those of `apply`, whose proof is built
+// on them.
 fn Desk.swap(edit self, swap: Swap) {
   proved require swap.is_allowed(self)
   claim is_swapped(old self, self, swap)
@@ -173,6 +174,7 @@ fn Desk.add(edit self, pasted: [Submission]) {
   }
 
   claim every it in pasted { is_here(self, it.samoan, it.english) }
+  claim if pasted.all(it => is_here(old self, it.samoan, it.english)) { identical(self, old self) }
   claim every lesson: Int { @places_taken(lesson) == (old self).places_taken(lesson) }
 
   unseen = without_repeats(self, pasted)

@@ -84,12 +84,6 @@ proof fn placing_is_counted(fuller: [Card], cards: [Card], at: Int, lesson: Int,
   prove identical(fuller, cards.with_item_at(at, fuller[at]))
 }
 
-proof fn placing_adds_a_copy(fuller: [Card], cards: [Card], at: Int, lesson: Int, card: Card) {
-  require has_one_more(fuller, cards, at, lesson)
-  claim copies_in(fuller, card)
-    == copies_in(cards, card) + if are_copies(cards[at], card) { 1 } else { 0 }
-}
-
 proof fn a_placed_entry_has_an_example(cards: [Card], entry: Entry, end: Int) {
   require 0 <= end <= cards.size
   claim (examples_before(cards, end, entry) > 0) == any at in 0..end {
@@ -145,7 +139,6 @@ pub proof fn need_changes_as_shown(
   tally_is_true(board, coverage, entry)
   placing_is_counted(board.cards, between, place.card_index, place.lesson, entry)
   placing_is_counted(after, between, at, place.lesson, entry)
-  placing_adds_a_copy(board.cards, between, place.card_index, place.lesson, place.card)
   copies_share_a_wording(board, incoming, place.card)
   prove place.has_copy == (copies_in(between, between[place.card_index]) > 0)
   prove place.is_copied_elsewhere(coverage, incoming) == (copies_in(between, between[at]) > 0)

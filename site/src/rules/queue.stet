@@ -141,12 +141,6 @@ pub fn rank(board: Board, coverage: Coverage) -> List<Offer> {
   waiting = board.cards.filter(card => card.is_in_queue())
   var offers = List<Offer>()
   for card in waiting {
-    invariant every offer in offers {
-      is_offered_rightly(board, coverage, offer) and is_grouped_rightly(board, offer)
-    }
-
-    invariant every offer in offers { has_right_swap(finder.places, coverage, offer) }
-
     offer = offer_for(shelves, finder, coverage, card)
     proof shelves_show_what_is_open(board, shelves, card)
     prove is_offered_rightly(board, coverage, offer)
