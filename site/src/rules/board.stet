@@ -102,6 +102,8 @@ pub fn Board.new(course: Course, desk: Desk) -> Board {
       and is_read_from_text(course, desk.confirmed, card)
   }
 
+  // This seems to repeat the claim above. The proofs about swaps and moves need it, since those
+  // read their sentences one at a time.
   claim every at, card in result.cards {
     card_for(course, desk.confirmed, card.id, desk.sentences.value_at(at)) returns _
       and identical(card, card_for(course, desk.confirmed, card.id, desk.sentences.value_at(at)))

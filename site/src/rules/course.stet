@@ -24,7 +24,8 @@ pub type Entries = Map<EntryKey, Entry>
 pub type Course {
   // These are in the order of their numbers, which is the order that they're taught in.
   pub readonly lessons: List<Lesson>,
-  // Every word, name and set phrase is here once.
+  // Every word, name and set phrase is here once, in the order that they're taught in. A name
+  // that's spelled like a word or a set phrase has the first lesson that lists either.
   pub readonly entries: Entries,
   // These are the runs of spellings to look for in a sentence. A name of several words is one too.
   pub readonly phrases: List<List<Text>>,
@@ -69,7 +70,6 @@ pub fn Course.entry_for(self, spellings: [Text], first: Word) -> Entry? {
 
   // A capital matters only if they're listed both as a name and as a word or set phrase.
   claim result == if word is none or (name is not none and first.has_capital) { name } else { word }
-  claim if result is some(entry) { entry.spellings == spellings }
 
   @entries.get(EntryKey { spellings, is_name: first.has_capital })
     else @entries.get(EntryKey { spellings, is_name: not first.has_capital })
@@ -93,7 +93,6 @@ pub fn Course.spells(self, spelling: Str) -> Bool {
 // then its phrases.
 pub fn Course.entries_in_order(self) -> List<Entry> {
   claim is_permutation(result, @entries.values())
-  claim every _, entry in @entries { result.has(entry) }
 
   @entries.values().sorted_by(entry => {
     (entry.lesson, if @is_namesake(entry) { 1 } else if entry.spellings.size > 1 { 2 } else { 0 })

@@ -59,6 +59,8 @@ pub fn read_word_lists(text: Str) -> WordLists {
 
   // Every line that's left out is reported, and no other is.
   claim are_left_out(all_lines, all_kinds, all_lines.size, result.left_out)
+
+  // This follows from the claim above, but the proof of `Desk.apply` needs it in this form.
   claim result.left_out.is_empty() == not leaves_out_a_line(text)
 
   lines = text.lines()

@@ -37,7 +37,8 @@ pub spec fn is_in_order(lessons: [Lesson]) -> Bool {
 // `clashes` warns of each listing whose spellings are listed already.
 pub data Gathered { course: Course, clashes: List<Problem> }
 
-// An entry that's listed twice belongs to the earlier lesson, wherever that is in the text.
+// An entry that's listed twice belongs to the earlier lesson, wherever that is in the text. The
+// claims seem to repeat those of `read_word_lists`, whose proof is built on them.
 pub fn gather(lessons: [Lesson], listings: [Listing]) -> Gathered {
   claim is_permutation(result.course.lessons, lessons) and is_in_order(result.course.lessons)
   claim every _, entry in result.course.entries { comes_from(listings, entry) }
