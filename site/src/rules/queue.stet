@@ -1,6 +1,6 @@
 // Puts the sentences that are waiting in the order that they're worth reviewing.
 import ./board { Board, Card, Shelf, first_open_lesson }
-import ./course { Entry, EntryKey }
+import ./course { Entry }
 import ./coverage { Coverage, Tally }
 import ./placement { is_ready }
 import ./spelling { bare_letters, spelling_of }
@@ -191,11 +191,12 @@ pub fn Offer.searched_text(self) -> Text {
   searchable("{sentence.samoan}\n{sentence.english}\n{sentence.volunteer}")
 }
 
-// How many sentences in the queue use each entry, by its key.
-pub fn waiting_examples(offers: [Offer]) -> Map<EntryKey, Int> {
-  var counts = Map<EntryKey, Int>()
+// How many sentences in the queue use each word or set phrase. No two of those are written alike,
+// and a text is quicker to look up than an entry's key.
+pub fn waiting_examples(offers: [Offer]) -> Map<Text, Int> {
+  var counts = Map<Text, Int>()
   for offer in offers {
-    for entry in offer.card.reading.practiced() { counts.increment(entry.key()) }
+    for entry in offer.card.reading.practiced() { counts.increment(entry.written) }
   }
 
   counts

@@ -40,7 +40,7 @@ fn word_rows() -> List<WordRow> {
       lesson: tally.entry.lesson,
       examples: tally.examples,
       status: tally.status(state.board),
-      waiting: waiting.get(tally.entry.key()) else 0,
+      waiting: waiting.get(tally.entry.written) else 0,
     }
   })
 }
