@@ -142,9 +142,9 @@ lasts until you unpin it or that acceptance ends.
 - **Reading a line of the word lists is only tested,** as are the warnings, and adding a word from a sentence. The
   proofs go by the lines as they're read, so a heading or a set phrase that's misread without a flag can let a sentence
   in too early. Look over the lessons that are shown beside the lists, and see "Limits".
-- **Undo, Redo, backups and starting over are only tested,** as is opening an older backup. Undo, Redo and a backup
-  bring back a whole course as it was, with its acceptances and pins, even if a line was left out or a lesson had too
-  many.
+- **Undo, Redo, backups, the sample and starting over are only tested,** as is opening an older backup. Undo, Redo and a
+  backup bring back a whole course as it was, with its acceptances and pins, even if a line was left out or a lesson had
+  too many.
 - **Some of the reading of text is only tested:** splitting a paste, which signs end a word or are full stops, and which
   words begin with a capital or can't be Samoan. So is that every look-alike is offered, and that **Yes, and correct
   it** keeps the capitals that were written. That *tāma* and *tamā* differ when their long marks are separate characters
